@@ -1,0 +1,2 @@
+# Log Pattern Watch
+A live monitor that collapses a growing log into message templates.

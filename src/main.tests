@@ -1,0 +1,49 @@
+// These tests run the real main on a simulated machine, so waiting takes no time.
+import extra/tui
+import server/scenarios { HostProcess, becomes_true, run_command, start_command, write_file }
+
+fn screen(monitor: HostProcess) -> Text {
+  var pane = tui.Pane.new(80, 24, 0)
+  _ = pane.push(monitor.terminal_output().bytes)
+  pane.frame(0).text()
+}
+
+fn shows(monitor: HostProcess, text: Str) -> Bool {
+  becomes_true(1s, () => screen(monitor).contains(text))
+}
+
+fn append(text: Str) {
+  scenarios.main_host().edit_disk(disk => disk.files["app.log"].extend(text))
+}
+
+test "it counts lines as they arrive, until q" with scenarios {
+  scenarios.run(main, autostart: false, () => {
+    write_file("app.log", "one\ntwo\nthr")
+    monitor = start_command("app.log", has_terminal: true)
+    expect shows(monitor, "2 lines")
+    append("ee\n")
+    expect shows(monitor, "3 lines")
+    monitor.type_text("q")
+    expect monitor.wait_for_exit(1s) == 0
+  })
+}
+
+test "Ctrl-C isn't a success" with scenarios {
+  scenarios.run(main, autostart: false, () => {
+    write_file("app.log", "")
+    monitor = start_command("app.log", has_terminal: true)
+    expect shows(monitor, "0 lines")
+    monitor.type_text("\x03")
+    expect monitor.wait_for_exit(1s) == 130
+  })
+}
+
+test "it says so if there's no file or no terminal" with scenarios {
+  scenarios.run(main, autostart: false, () => {
+    missing = run_command("app.log")
+    expect missing.exit_code == 1 and missing.stderr.contains("no such file")
+    write_file("app.log", "")
+    piped = run_command("app.log")
+    expect piped.exit_code == 1 and piped.stderr.contains("can't use the terminal")
+  })
+}
