@@ -1,34 +1,96 @@
-// Follows a log file as it grows.
+// Follows a log by its name, as it grows, is truncated or is replaced.
 import io
 import ./lines { Splitter }
 
 const chunk_bytes = 64 * 1024
 
+// This many bytes before each chunk are read again, to see that it's still the same log.
+const overlap_bytes = 1024
+
+// A service may go on writing to a file that was rotated away, so it's read until it's been quiet
+// for this long.
+const rotation_grace = 5m
+
 // Complete lines, each with its line feed. A backlog is what the file held before the watch began.
 pub data Batch { lines: List<u8>, is_backlog: Bool = false }
 
-pub type Follower {
+// One file that has had the log's name. `overlap` is the bytes just before `offset`.
+type Reader {
   file: io.File,
+  active_at: MonotonicTime,
   offset: Size = 0,
-  backlog_end: Size,
+  overlap: List<u8> = [],
+  backlog_end: Size = 0,
   splitter: Splitter = Splitter.new(),
 }
 
-pub fn Follower.open(path: Path) -> Follower {
+fn Reader.open(path: Path) -> Reader {
   file = io.open(path)
   if file.stat().kind is not :file { fail file.error(:not_file) }
-  backlog_end = file.size()
-  Follower { file, backlog_end }
+  Reader { file, active_at: Clock.monotonic() }
 }
 
-// Reads one more chunk. Returns none if there's nothing new.
-pub fn Follower.next(edit self) -> Batch? {
+fn Reader.next(edit self) -> Batch? {
   is_backlog = @offset < @backlog_end
   wanted = if is_backlog { min(chunk_bytes, @backlog_end - @offset) } else { chunk_bytes }
-  var chunk = List.filled(wanted, u8(0))
-  chunk.truncate(@file.read_at(@offset, edit chunk))
-  if chunk.is_empty() { return none }
+  var bytes = List.filled(@overlap.size + wanted, u8(0))
+  bytes.truncate(@file.read_at(@offset - @overlap.size, edit bytes))
 
+  // The size alone wouldn't show a file that was truncated and has already grown back.
+  chunk = bytes.strip_prefix(@overlap) else {
+    @start_over()
+    return Batch { lines: [] }
+  }
+
+  if chunk.is_empty() {
+    @backlog_end = 0
+    return none
+  }
+
+  // A writer that keeps its position when its file is truncated leaves a hole of zeros before it.
+  hole = if @splitter.unfinished.is_empty() { chunk.skip(0, "\x00") } else { 0 }
   @offset += chunk.size
-  Batch { lines: @splitter.feed(chunk), is_backlog }
+  @overlap = copy bytes.last_items(overlap_bytes)
+  @active_at = Clock.monotonic()
+  Batch { lines: @splitter.feed(chunk[hole..]), is_backlog }
+}
+
+// A line that was unfinished at the truncation never will be finished, so it's dropped.
+fn Reader.start_over(edit self) {
+  (@offset, @backlog_end) = (0, 0)
+  @overlap.clear()
+  @splitter = Splitter.new()
+}
+
+// The last of the readers has the file that was most recently seen at `path`.
+pub type Follower { path: Path, readers: List<Reader> }
+
+pub fn Follower.open(path: Path) -> Follower {
+  var reader = Reader.open(path)
+  reader.backlog_end = reader.file.size()
+  Follower { path, readers: [reader] }
+}
+
+// Starts on a new file if one has taken the log's name. If this fails, as it does in the middle of
+// a rotation, the files that are already open can still be read.
+pub fn Follower.check_name(edit self) {
+  named = Reader.open(@path)
+  identity = named.file.stat()
+  known = @readers.find_where(reader => reader.file.stat().is_same_file(identity))
+  var current = if known is some(at) { @readers.remove(at) } else { named }
+  current.active_at = Clock.monotonic()
+  @readers.push(current)
+}
+
+// Reads one more chunk, from the oldest file that has one. Returns none if there's nothing new.
+pub fn Follower.next(edit self) -> Batch? {
+  for edit reader in @readers {
+    if reader.next() is some(batch) { return batch }
+  }
+
+  if @readers.size > 1 and Clock.monotonic() - @readers[0].active_at > rotation_grace {
+    _ = @readers.remove(0)
+  }
+
+  none
 }

@@ -1,12 +1,16 @@
 import system { FakeDisk }
+import tasks
 
 with Fs, Disk, FileInfo, FileControl = FakeDisk.new()
 
 fn append(path: Path, text: Str) { io.open_to_write(path).add(text) }
 
+fn truncate(path: Path) { io.open_to_write(path).resize(0) }
+
 // Returns all the complete lines that can be read now.
 fn drain(edit follower: Follower) -> Text {
   var text = ""
+  follower.check_name() catch io.Error { reason: :missing, .. } {}
   while follower.next() is some(batch) { text.add(batch.lines.utf8_lossy()) }
   text
 }
@@ -39,4 +43,85 @@ test "a folder or a missing file is refused" {
   io.make_folders("logs")
   expect Follower.open("logs") fails io.Error { reason: :not_file, .. }
   expect Follower.open("app.log") fails io.Error { reason: :missing, .. }
+}
+
+test "a file that's rotated away is read to its end, and for a while longer" {
+  append("app.log", "one\ntw")
+  var follower = Follower.open("app.log")
+  io.rename("app.log", "app.log.1")
+  expect drain(edit follower) == "one\n"
+
+  append("app.log", "three\n")
+  append("app.log.1", "o\n")
+  expect drain(edit follower) == "two\nthree\n"
+
+  _ = tasks.sleep(rotation_grace - 1s)
+  expect drain(edit follower) == ""
+  append("app.log.1", "late\n")
+  expect drain(edit follower) == "late\n"
+
+  _ = tasks.sleep(rotation_grace + 1s)
+  expect drain(edit follower) == "" and Disk.open_count() == 1
+}
+
+test "a file that gets its name back isn't read again" {
+  append("app.log", "one\n")
+  var follower = Follower.open("app.log")
+  io.rename("app.log", "aside")
+  append("app.log", "two\n")
+  expect drain(edit follower) == "one\ntwo\n"
+  io.rename("aside", "app.log")
+  append("app.log", "three\n")
+  expect drain(edit follower) == "three\n"
+}
+
+test "a truncated file is read from its start, even if it has grown back" {
+  append("app.log", "one\nhalf")
+  var follower = Follower.open("app.log")
+  expect drain(edit follower) == "one\n"
+  truncate("app.log")
+  fresh = each("", "two\n", "1234567\n", "longer than before\n")
+  append("app.log", fresh)
+  expect drain(edit follower) == fresh
+}
+
+test "the hole that a truncation leaves isn't part of a line" {
+  append("app.log", "one\n")
+  var follower = Follower.open("app.log")
+  expect drain(edit follower) == "one\n"
+  truncate("app.log")
+  io.open_to_write("app.log").write_at(2 * chunk_bytes + 5, "two\n")
+  expect drain(edit follower) == "two\n"
+}
+
+type Step = write_half | poll | rotate | reopen | copy_and_truncate
+
+// The writer keeps its file across a rotation until it reopens the log, as a service does.
+test "every line is read once, however writes, reads and rotations interleave" (steps: List<Step>) {
+  var writer = io.open_to_write("app.log"), follower = Follower.open("app.log")
+  var written = List<Text>(), seen = "", is_mid_line = false
+  for number, step in steps {
+    match step {
+      :write_half => {
+        writer.add(if is_mid_line { "{number}\n" } else { "line " })
+        if is_mid_line { written.push("line {number}") }
+        is_mid_line = not is_mid_line
+      }
+      :poll => seen.add(drain(edit follower))
+      :rotate => {
+        follower.check_name()  // A file has to keep the name for one poll to be noticed.
+        io.rename("app.log", "app.log.{number}")
+        append("app.log", "")
+      }
+      :reopen => if not is_mid_line { writer = io.open_to_write("app.log") }
+      :copy_and_truncate => {
+        seen.add(drain(edit follower))  // Nobody can read what a truncation has destroyed.
+        writer.resize(0)
+        is_mid_line = false
+      }
+    }
+  }
+
+  seen.add(drain(edit follower))
+  expect seen.lines().map(line => "{line}").sorted() == written.sorted()
 }

@@ -28,6 +28,7 @@ const reading_turn = 50ms
 fn read_log(edit follower: Follower, edit app: App) -> Bool {
   deadline = Clock.monotonic() + reading_turn
   app.problem = none
+  follower.check_name() catch e { app.problem = "Waiting for the log: {e}" }
   while Clock.monotonic() < deadline {
     batch = follower.next() catch e {
       app.problem = "Can't read the log, still trying: {e}"

@@ -47,3 +47,15 @@ test "it says so if there's no file or no terminal" with scenarios {
     expect piped.exit_code == 1 and piped.stderr.contains("can't use the terminal")
   })
 }
+
+test "it waits for a log that's removed, and follows the next" with scenarios {
+  scenarios.run(main, autostart: false, () => {
+    write_file("app.log", "one\n")
+    monitor = start_command("app.log", has_terminal: true)
+    expect shows(monitor, "1 line")
+    scenarios.remove_file("app.log")
+    expect shows(monitor, "Waiting for the log")
+    write_file("app.log", "two\nthree\n")
+    expect shows(monitor, "3 lines") and not screen(monitor).contains("Waiting")
+  })
+}
