@@ -1,0 +1,64 @@
+fn template(line: Str) -> Text { pattern_of(line).text() }
+
+expect template("") == ""
+expect template("2027-01-06 05:36:30,120 GET /cart?id=7&x=y took 12 ms.") == "___ GET ___ took ___."
+
+expect template("Jan  6 05:36:30 web-1 sshd[4242]: session opened")
+  == "___ sshd[___]: session opened"
+
+expect template(`{"port":8080,"peer":"::1"}`) == `{"port":___,"peer":"___"}`
+expect template("INFO:root:disk:93% can't read/write") == "INFO:root:disk:___ can't read/write"
+expect template("\x1b[1;32mready\x1b[0m\tin\x075s") == "ready in ___"
+expect template("任务42完成") == "任务___完成"
+
+const ids: List<Text> = [
+  "7", "-12", "1,234", "req-8f3a", "0xDEADBEEF", "deadbeef", "A1b2C3", "_x9-Yz_",
+  "550e8400-e29b-41d4-a716-446655440000", "abcdefab-dead-beef-face-abcdefabcdef",
+]
+
+const addresses: List<Text> = [
+  "10.0.0.1", "10.0.0.1:8080", "10.0.0.0/8", "::1", "fe80::", "dead:beef::cafe", "[::1]:443",
+  "aa:bb:cc:dd:ee:ff", "localhost", "localhost:80", "db:5432", "db.example.com", "db.prod.cluster",
+  "ann@example.org", "https://example.com/a?b=c&d=e", "/", "/var/run/db.sock", "src/main.py",
+]
+
+const durations: List<Text> = [
+  "5ms",
+  "5 ms",
+  "0.3s",
+  "12µs",
+  "1m30s",
+  "1m 30s",
+  "1 second",
+  "2 Minutes",
+  "00:01:30",
+  "PT5S",
+  "1 hour and 5 minutes",
+  "2 days, 3 hours",
+  "1,200 ms",
+]
+
+test "any ID, address or duration gives the same pattern" {
+  value = each(ids + addresses + durations)
+  (before, after) =
+    each(("sent to ", ""), ("sent to ", ", twice."), ("(peer=", ")"), ("at \"", "\""))
+  expect pattern_of("{before}{value}{after}").tokens == pattern_of("{before}1{after}").tokens
+}
+
+test "padding doesn't set lines apart" {
+  expect pattern_of("[ 5] Jan  6 up").tokens == pattern_of("[15] Dec 31 up").tokens
+}
+
+test "any line can be scanned, and leaves no control character" (line: Text) {
+  expect template(line).bytes.all(b => b >= ' ' and b != 0x7f)
+}
+
+const awkward_pieces = [
+  "a", "7", " ", ":", "::", ".", ",", "/", "://", "[", "]:", "'", "-", "=", "é", "成", "✓", "\x1b[",
+  "ms", "and", "to",
+]
+
+test "so can one that's made of the pieces that the scanner looks for" (choices: List<u8>) {
+  line = choices.map(choice => awkward_pieces[choice % awkward_pieces.size]).join("")
+  expect template(line).bytes.all(b => b >= ' ')
+}

@@ -1,0 +1,116 @@
+// Cuts a line into terms: words, punctuation, and things such as URLs that have to stay whole.
+import ./vocabulary
+
+const spacing = ascii_set_where(c => c <= ' ' or c == 0x7f)
+const joiners = ascii_set("_-./:@+%~\\")
+const url_endings = ascii_set_where(c => c <= ' ' or c == 0x7f or "\"'`<>()[]\{}|".has(c))
+const sentence_endings = ascii_set(".:,;")
+const address_digits = ascii_set("0123456789abcdefABCDEF:.")
+const digits = ascii_set("0123456789")
+const color_settings = ascii_set("0123456789;")
+const max_ipv6_bytes = 45
+
+// UTF-8 from here up has symbols and the scripts that are written without spaces. A run of those is
+// a term of its own, or a number next to it would blank the whole message.
+const first_wide_byte = 0xe0
+
+pub data Term { text: Str, is_spaced: Bool }
+
+pub fn Term.is_mark(self) -> Bool { @text.bytes.all(b => not is_letter_or_digit(b)) }
+
+fn is_letter_or_digit(byte: u8) -> Bool { byte.is_letter() or byte.is_digit() or byte >= 0x80 }
+
+pub fn without_colors(line: Str) -> Text {
+  var plain = "", rest = line
+  while rest.cut_text("\x1b[") is (before, some(after)) {
+    plain.add(before)
+    rest = after.trim_start_chars(color_settings)
+    if rest.get(0) is some(command) and command.is_letter() { rest = rest[1..] }
+  }
+
+  plain.add(rest)
+  plain
+}
+
+pub fn split(line: Str) -> List<Term> {
+  var terms = List<Term>(), at = 0
+  loop {
+    start = line.bytes.skip(at, spacing)
+    if start == line.size { return terms }
+    run = line[start..start + run_size(line[start..])]
+    add_run(edit terms, run, start > at)
+    at = start + run.size
+  }
+}
+
+// The size of the run of bytes that belong together at the start of `text`.
+fn run_size(text: Str) -> Size {
+  if text[0] >= first_wide_byte {
+    return text.bytes.find_where(b => b < 0x80 or 0xc0 <= b < first_wide_byte) else text.size
+  }
+
+  if bracketed_address_size(text) is some(size) { return size }
+
+  var size = 0
+  while size < text.size and continues_run(text, size) { size += 1 }
+  is_url = text[..size].trim_start_chars(":").starts_with("/") or text[..size].contains("://")
+  if is_url { text.bytes.find_in_or_end(url_endings) } else { max(size, 1) }
+}
+
+fn continues_run(text: Str, at: Size) -> Bool {
+  is_inside = 0 < at < text.size - 1
+  match text[at] {
+    ',' => is_inside and text[at - 1].is_digit() and text[at + 1].is_digit()
+    '\'' => is_inside and text[at - 1].is_letter() and text[at + 1].is_letter()
+    byte => byte < first_wide_byte and (is_letter_or_digit(byte) or joiners.has(byte))
+  }
+}
+
+// As in [::1]:8080.
+fn bracketed_address_size(text: Str) -> Size? {
+  if text[0] != '[' { return none }
+  close = text.bytes.skip(1, address_digits)
+  if not text[..close].has(':') or not text[close..].starts_with("]:") { return none }
+  end = text.bytes.skip(close + 2, digits)
+  if end > close + 2 { end } else { none }
+}
+
+// Takes off the labels at the front of a run, as in INFO:root:ready, and the full stop at its end.
+fn add_run(edit terms: List<Term>, run: Str, is_spaced: Bool) {
+  from run
+
+  is_whole = run.ends_with("::") and is_hex_address(run)
+  body = if is_whole { run } else { run.trim_end_chars(sentence_endings) }
+  var rest = body, follows_space = is_spaced
+  while rest.cut(':') is (label, some(after)) and is_label(label, after, rest, terms) {
+    if not label.is_empty() { terms.push(Term { text: label, is_spaced: follows_space }) }
+    terms.push(Term { text: ":", is_spaced: follows_space and label.is_empty() })
+    (rest, follows_space) = (after, false)
+  }
+
+  if not rest.is_empty() { terms.push(Term { text: rest, is_spaced: follows_space }) }
+  if body.size < run.size {
+    terms.push(Term { text: run[body.size..], is_spaced: is_spaced and body.is_empty() })
+  }
+}
+
+// Whether `whole`, which is `label`, a colon and `after`, is two things and not one address.
+fn is_label(label: Str, after: Str, whole: Str, earlier: [Term]) -> Bool {
+  if after.starts_with("//") or is_hex_address(whole) { return false }
+  if label.bytes.any(b => b.is_digit() or b is '/' | '@' | '[') { return false }
+
+  has_port = not label.is_empty() and after.bytes.all(b => b.is_digit())
+  previous = earlier.last_items(3).last_where(term => not term.is_mark())?.text else ""
+  not (has_port and (is_host(label) or vocabulary.is_address_label(previous.lower_ascii())))
+}
+
+// An IPv6 or MAC address, which may have no digit in it.
+pub fn is_hex_address(text: Str) -> Bool {
+  text.size <= max_ipv6_bytes
+    and text.bytes.skip(0, address_digits) == text.size
+    and text.count(":") >= 2
+}
+
+pub fn is_host(text: Str) -> Bool {
+  text == "localhost" or text.cut_last('.') is (_, some(ending)) and vocabulary.is_domain(ending)
+}
