@@ -3,7 +3,8 @@
 pub const blank = "___"
 
 pub type Kind =
-  | mark  // punctuation
+  | mark     // punctuation
+  | outcome  // a word that says how something went, which is never blanked
   | word
   | value  // a blank for an ID, an address, a duration or another number
 

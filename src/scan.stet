@@ -1,4 +1,5 @@
-// Turns one line into a pattern, by blanking what's plainly an ID, an address or a duration.
+// Turns one line into a pattern, by blanking what's plainly an ID, an address or a duration, and
+// marking the words that say how something went.
 import ./pattern { Pattern, Token, blank }
 import ./terms { Term }
 import ./vocabulary
@@ -8,10 +9,14 @@ const hex_letters = ascii_set("abcdefABCDEF-")
 
 // Few words this long can be spelled with the letters a to f.
 const min_hex_id_bytes = 6
+const max_code_bytes = 3
 
-// `label` is the last term that wasn't punctuation, in lower case. `quantity_end` is the number of
-// tokens that there were after the last number that had a unit.
-type Scanner { pattern: Pattern = Pattern {}, label: Text = "", quantity_end: Size? = none }
+type Scanner {
+  pattern: Pattern = Pattern {},
+  label: Text = "",            // the last term that wasn't punctuation, in lower case
+  is_assigned: Bool = false,   // whether a colon or an equals sign has come since
+  quantity_end: Size? = none,  // how many tokens there were after the last number with a unit
+}
 
 pub fn pattern_of(line: Str) -> Pattern {
   plain = terms.without_colors(line)
@@ -21,19 +26,25 @@ pub fn pattern_of(line: Str) -> Pattern {
 }
 
 fn Scanner.add(edit self, term: Term) {
-  if term.is_mark() { return @push(mark_token(term.text), term.is_spaced) }
+  if term.is_mark() {
+    if term.text is ":" | "=" { @is_assigned = true }
+    return @push(mark_token(term.text), term.is_spaced)
+  }
 
   lower = term.text.lower_ascii()
   if @ends_with_number() and vocabulary.is_unit(lower) {
+    // With a unit, it wasn't a status code after all.
+    @pattern.tokens[@pattern.tokens.size - 1] = Token { kind: :value, text: blank }
     @end_quantity()
   } else {
-    @push(@token_for(term.text), term.is_spaced)
+    @push(@token_for(term, lower), term.is_spaced)
     if lower[0].is_digit() and vocabulary.is_unit(lower.trim_start_chars(number_bytes)) {
       @end_quantity()
     }
   }
 
   @label = lower
+  @is_assigned = false
 }
 
 fn Scanner.push(edit self, take token: Token, is_spaced: Bool) {
@@ -70,12 +81,31 @@ fn mark_token(text: Str) -> Token {
   }
 }
 
-fn Scanner.token_for(self, text: Str) -> Token {
+fn Scanner.token_for(self, term: Term, lower: Str) -> Token {
+  text = term.text
+  if @is_status_code(text) { return Token { kind: :outcome, text } }
   if is_value(text, @label) {
-    Token { kind: :value, text: blank }
-  } else {
-    Token { kind: :word, text }
+    verdicts = vocabulary.verdicts_in(lower)
+    return Token {
+      kind: if verdicts.is_empty() { :value } else { :outcome },
+      text: blank + verdicts.join("-"),
+    }
   }
+
+  // We can't tell what a wide symbol or phrase means, so it's safest to keep it.
+  is_outcome = term.is_wide()
+    or vocabulary.is_outcome(lower)
+    or (@is_assigned and vocabulary.is_outcome_label(@label))
+  Token { kind: if is_outcome { :outcome } else { :word }, text }
+}
+
+// As in "exit code 1", "status=503" or "GET /cart 503".
+fn Scanner.is_status_code(self, text: Str) -> Bool {
+  if text.size > max_code_bytes or text.to_int() is none { return false }
+  follows_request = @label.starts_with("/")
+    and text.size == max_code_bytes
+    and @pattern.tokens.last_items(3).any(token => vocabulary.is_http_method(token.text))
+  follows_request or vocabulary.is_code_label(@label)
 }
 
 fn is_value(text: Str, label: Str) -> Bool {

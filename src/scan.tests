@@ -62,3 +62,19 @@ test "so can one that's made of the pieces that the scanner looks for" (choices:
   line = choices.map(choice => awkward_pieces[choice % awkward_pieces.size]).join("")
   expect template(line).bytes.all(b => b >= ' ')
 }
+
+fn outcomes(line: Str) -> Text {
+  pattern_of(line).tokens.filter(token => token.kind is :outcome).map(token => token.text).join(" ")
+}
+
+expect outcomes("INFO backup 7 succeeded") == "INFO succeeded"
+expect outcomes("backup did not finish, and can't") == "not can't"
+expect outcomes("BackupFailed: java.io.IOException") == "BackupFailed java.io.IOException"
+expect outcomes("job-42-done /jobs/42/FAILED job42succeeded") == "___done ___failed ___succeed"
+expect outcomes(`{"job_status": "wedged", "job": "nightly"}`) == "wedged"
+expect outcomes("备份7失败 ✗") == "备份 失败 ✗"
+expect outcomes("exit code 1, status=503, code 483920") == "1 503"
+expect outcomes(`"GET /a HTTP/1.1" 404 512`) == "404"
+expect outcomes("GET /cart 503 512") == "503"
+expect outcomes("GET /cart 503 ms") == ""
+expect outcomes("a8Ok3x debug-node-1 550e8400-dead-41d4 /user/login") == ""

@@ -18,6 +18,8 @@ pub data Term { text: Str, is_spaced: Bool }
 
 pub fn Term.is_mark(self) -> Bool { @text.bytes.all(b => not is_letter_or_digit(b)) }
 
+pub fn Term.is_wide(self) -> Bool { @text[0] >= first_wide_byte }
+
 fn is_letter_or_digit(byte: u8) -> Bool { byte.is_letter() or byte.is_digit() or byte >= 0x80 }
 
 pub fn without_colors(line: Str) -> Text {

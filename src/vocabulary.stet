@@ -1,5 +1,7 @@
 // What single words suggest about a line. Unless it says otherwise, a function takes lower case.
 
+const punctuation = ascii_set_where(c => not c.is_letter() and not c.is_digit())
+
 fn set_of(words: Str) -> Set<Text> { Set.of(words.words().map(word => "{word}")) }
 
 const units = set_of("""
@@ -20,6 +22,72 @@ const domains = set_of("""
   """)
 
 const address_labels = set_of("to from at on via host hostname addr address peer server upstream")
+
+// These are found anywhere in a term, as in BackupFailed. They're long, so that a random ID won't
+// have one by chance.
+const verdict_stems = ["failed", "failure", "succeed", "success", "unsuccess"]
+
+// These count as part of a longer term too, between punctuation, as in job-42-done.
+const verdicts = set_of("""
+  ok fail fails failing error fatal panic denied refused rejected accepted timeout aborted crashed
+  killed passed done completed started stopped up down not
+  """)
+
+// These count only on their own, since they could well be part of a host's name or a path.
+const states = set_of("""
+  trace debug info notice warn warning err errors crit critical severe alert emerg exception
+  no never cannot unable without true false yes on off null nil none
+  start starting stop stopping restart restarted restarting begin end ended running pending queued
+  finished complete incomplete partial skipped ignored canceled cancelled interrupted terminated
+  paused resumed suspended retry retrying exited died dead alive hung stuck stalled timed expired
+  open opened close closed connected disconnected reset lost dropped broken restored recovered
+  allowed granted blocked forbidden declined approved revoked authorized unauthorized login logout
+  enabled disabled locked unlocked added removed created updated deleted sent received
+  valid invalid corrupt corrupted found missing unknown unexpected hit miss pass good bad
+  healthy unhealthy degraded available unavailable reachable unreachable online offline ready
+  active inactive busy idle slow full empty high low exceeded exhausted
+  """)
+
+const outcome_labels =
+  set_of("status state result outcome level severity reason event error msg message")
+
+const code_labels = set_of("status statuscode code exit exitcode rc errno")
+const http_methods = set_of("GET HEAD POST PUT PATCH DELETE OPTIONS")
+
+// The words inside a term that tell success from failure.
+pub fn verdicts_in(term: Str) -> List<Str> {
+  var found = List<Str>()
+  for part in term.split_in(punctuation) {
+    if verdicts.has(part) { found.push(part) }
+    for stem in verdict_stems {
+      if part.contains(stem) { found.push(stem) }
+    }
+  }
+
+  found
+}
+
+pub fn is_outcome(word: Str) -> Bool {
+  states.has(word)
+    or ["error", "exception", "n't"].any(ending => word.ends_with(ending))
+    or not verdicts_in(word).is_empty()
+}
+
+// Whether a word that follows this one and a colon or an equals sign is an outcome.
+pub fn is_outcome_label(word: Str) -> Bool { outcome_labels.has(last_part(word)) }
+
+// Whether a small number that follows is a status code.
+pub fn is_code_label(word: Str) -> Bool {
+  code_labels.has(last_part(word)) or word.starts_with("http/")
+}
+
+// This one takes the word as it was written.
+pub fn is_http_method(word: Str) -> Bool { http_methods.has(word) }
+
+// The "status" of "http.status" or "backup_status".
+fn last_part(word: Str) -> Str {
+  word[(word.bytes.find_last_where(b => punctuation.has(b)) else -1) + 1..]
+}
 
 pub fn is_unit(word: Str) -> Bool { units.has(word) }
 
