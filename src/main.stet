@@ -52,6 +52,7 @@ fn watch(edit follower: Follower, edit app: App) -> ui.Ending {
       view.show(app)
       if ui.every("read", if is_behind { 1ms } else { poll_interval }) {
         is_behind = read_log(edit follower, edit app)
+        app.refresh()
       }
     })
   })
@@ -64,7 +65,7 @@ fn watch(edit follower: Follower, edit app: App) -> ui.Ending {
 fn main() -> u8 {
   options = cli.read<Options>("logwatch") catch e { return cli.report(e) }
   var follower = Follower.open(options.file.path()) catch e { return io.report(1, "logwatch: {e}") }
-  var app = App.new()
+  var app = App.new(options.file.text())
   ending = watch(edit follower, edit app) catch e {
     return io.report(1, "logwatch: can't use the terminal: {e}")
   }

@@ -1,12 +1,63 @@
 // What the screen shows, and what each key does.
+import printf
 import extra/term_ui as ui
-import extra/tui { Style }
+import extra/tui { Run, Style }
 import ./app { App }
+import ./pattern { Pattern, blank }
+import ./rows { Row }
+
+const count_columns = 11
+
+const heading_style = Style { dim: true }
+const blank_style = Style { color: :cyan }
 
 pub fn show(app: App) {
-  ui.label(app.total.with_noun("line", "lines"))
-  if app.problem is some(problem) { ui.label(problem, style: Style { color: :red }) }
-  ui.spacer()
+  status_bar(app)
+  template_table(app)
+  if app.problem is some(problem) { ui.label(problem, style: Style { color: :red, bold: true }) }
   if ui.is_pressed(:char('q'), help: "quit") { ui.quit() }
   ui.key_help()
+}
+
+fn status_bar(app: App) {
+  ui.row(gap: 2, () => {
+    ui.label(app.title, style: Style { bold: true }, width: :fill)
+    ui.label(counted(app.rows().total, "line"))
+    ui.label(counted(app.ranking.size, "template"))
+  })
+}
+
+fn counted(count: Int, noun: Str) -> Text {
+  "{count.with_commas()} {noun}{if count == 1 { "" } else { "s" }}"
+}
+
+fn template_table(app: App) {
+  ui.row(gap: 1, () => {
+    ui.label("COUNT", style: heading_style, align: :right, width: :fixed(count_columns))
+    ui.label("TEMPLATE", style: heading_style)
+  })
+
+  ui.with_size((_, height) => {
+    for id in app.ranking.first_items(height) { template_row(app.rows().row(id)) }
+  })
+}
+
+fn template_row(row: Row) {
+  ui.row(gap: 1, () => {
+    ui.label(row.count.with_commas(), align: :right, width: :fixed(count_columns))
+    ui.styled_text(template_runs(row.pattern), wraps: false, width: :fill)
+  })
+}
+
+fn template_runs(pattern: Pattern) -> List<Run> {
+  if pattern.tokens.is_empty() { return [Run { text: "(blank line)", style: heading_style }] }
+
+  text = printf.replace_control_chars(pattern.text())
+  var runs = List<Run>()
+  for at, words in text.split_text(blank) {
+    if at > 0 { runs.push(Run { text: blank, style: blank_style }) }
+    runs.push(Run { text: words })
+  }
+
+  runs
 }
