@@ -3,12 +3,79 @@
 pub const blank = "___"
 
 pub type Kind =
-  | mark     // punctuation
+  | mark     // punctuation, which is never blanked
   | outcome  // a word that says how something went, which is never blanked
   | word
+  | name   // a word in a place for an ID, such as after "user"
   | value  // a blank for an ID, an address, a duration or another number
+  | guess  // a blank for ordinary words that were seen to vary
 
 pub data Token { kind: Kind, text: Text }
+
+pub fn Token.is_fixed(self) -> Bool { @kind is :mark | :outcome }
+
+pub fn Token.is_blank(self) -> Bool { @kind is :value | :guess }
+
+// The kind of token that stands for both.
+pub fn joined_kind(a: Token, b: Token) -> Kind {
+  if a == b { return a.kind }
+  if a.kind is :name | :value and b.kind is :name | :value { :value } else { :guess }
+}
+
+// Whether the two differ only where there could be a blank.
+pub fn lines_up(a: [Token], b: [Token]) -> Bool {
+  a.size == b.size and every at in 0..a.size {
+    a[at] == b[at] or (not a[at].is_fixed() and not b[at].is_fixed())
+  }
+}
+
+// Whether filling in the template's blanks can give the line.
+pub fn covers(template: [Token], line: [Token]) -> Bool {
+  template.size == line.size and every at in 0..line.size {
+    template[at] == line[at] or (template[at].is_blank() and not line[at].is_fixed())
+  }
+}
+
+// **Outcomes stay apart.** Two lines under one template have the same outcomes in the same places.
+pub proof fn shared_template_means_same_outcomes(template: [Token], a: [Token], b: [Token]) {
+  require covers(template, a), covers(template, b)
+  claim a.size == b.size
+  claim every at in 0..a.size {
+    if a[at].kind is :outcome or b[at].kind is :outcome { a[at] == b[at] }
+  }
+}
+
+// A template never loses a line by growing wider.
+pub proof fn widening_keeps_lines(wider: [Token], template: [Token], line: [Token]) {
+  require covers(wider, template), covers(template, line)
+  claim covers(wider, line)
+}
+
+// Blanks the tokens of `template` that differ from `other`.
+pub fn widen(edit template: [Token], other: [Token]) {
+  require lines_up(template, other)
+  claim covers(template, old template) and covers(template, other)
+  claim every at in 0..other.size {
+    if (old template)[at] == other[at] { template[at] == other[at] }
+  }
+
+  for at, token in other {
+    if template[at] != token {
+      template[at] = Token { kind: joined_kind(template[at], token), text: blank }
+    }
+  }
+}
+
+// A key that's the same for any patterns that line up.
+pub fn outline(tokens: [Token]) -> Text {
+  var key = ""
+  for token in tokens {
+    if token.is_fixed() { key.add(token.text) }
+    key.push(' ')
+  }
+
+  key
+}
 
 // `spaces` has the positions of the tokens that follow a space. It's only for display, so that
 // padding doesn't set lines apart.

@@ -96,7 +96,10 @@ fn Scanner.token_for(self, term: Term, lower: Str) -> Token {
   is_outcome = term.is_wide()
     or vocabulary.is_outcome(lower)
     or (@is_assigned and vocabulary.is_outcome_label(@label))
-  Token { kind: if is_outcome { :outcome } else { :word }, text }
+  if is_outcome { return Token { kind: :outcome, text } }
+
+  is_name = vocabulary.is_name_label(@label) and (@is_assigned or not vocabulary.is_action(lower))
+  Token { kind: if is_name { :name } else { :word }, text }
 }
 
 // As in "exit code 1", "status=503" or "GET /cart 503".

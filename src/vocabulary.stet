@@ -1,5 +1,7 @@
 // What single words suggest about a line. Unless it says otherwise, a function takes lower case.
 
+// This leaves out names such as Fred and Ahmed.
+const min_action_bytes = 6
 const punctuation = ascii_set_where(c => not c.is_letter() and not c.is_digit())
 
 fn set_of(words: Str) -> Set<Text> { Set.of(words.words().map(word => "{word}")) }
@@ -51,6 +53,11 @@ const states = set_of("""
 const outcome_labels =
   set_of("status state result outcome level severity reason event error msg message")
 
+const name_labels = set_of("""
+  id uid uuid name user username userid account customer tenant client session token key request
+  order job task worker host hostname peer node pod shard for from by
+  """)
+
 const code_labels = set_of("status statuscode code exit exitcode rc errno")
 const http_methods = set_of("GET HEAD POST PUT PATCH DELETE OPTIONS")
 
@@ -75,6 +82,14 @@ pub fn is_outcome(word: Str) -> Bool {
 
 // Whether a word that follows this one and a colon or an equals sign is an outcome.
 pub fn is_outcome_label(word: Str) -> Bool { outcome_labels.has(last_part(word)) }
+
+// Whether a word that follows is likely to be an ID.
+pub fn is_name_label(word: Str) -> Bool { name_labels.has(last_part(word)) }
+
+// Whether a word reads as something that happened, like "wedged", "draining" or "eviction".
+pub fn is_action(word: Str) -> Bool {
+  word.size >= min_action_bytes and ["ed", "ing", "ion"].any(ending => word.ends_with(ending))
+}
 
 // Whether a small number that follows is a status code.
 pub fn is_code_label(word: Str) -> Bool {
