@@ -1,5 +1,5 @@
 // Each row's count and template, after these lines.
-fn summary(lines: [Str]) -> List<Text> {
+fn summary(lines: [Text]) -> List<Text> {
   var catalog = Catalog.new()
   for line in lines { _ = catalog.add(line) }
   catalog.rows.ids().map(id => "{catalog.rows.row(id).count} {catalog.rows.row(id).pattern.text()}")
@@ -13,4 +13,82 @@ test "lines that differ only in an ID, an address or a duration share a row" {
 test "success and failure don't" {
   expect summary(["backup succeeded", "backup failed", "backup succeeded"])
     == ["2 backup succeeded", "1 backup failed"]
+}
+
+test "two names are enough for a blank" {
+  expect summary(["user ann logged in", "user ann logged in", "user bob logged in"])
+    == ["3 user ___ logged in"]
+}
+
+test "an ID that happens to have no digit joins the others, whichever comes first" {
+  expect summary(["lease k3x9 renewed", "lease kqxz renewed"]) == ["2 lease ___ renewed"]
+  expect summary(["lease kqxz renewed", "lease pwvm renewed", "lease k3x9 renewed"])
+    == ["3 lease ___ renewed"]
+}
+
+test "rows merge at the fourth ordinary word, and keep their lines" {
+  lines: List<Text> = [
+    "copied db to tape",
+    "copied web to tape",
+    "copied db to tape",
+    "copied mail to tape",
+  ]
+  expect summary(lines).size == 3
+  more: List<Text> = ["copied wiki to tape", "copied logs to tape"]
+  expect summary(lines + more) == ["6 copied ___ to tape"]
+}
+
+test "a learned blank doesn't swallow an outcome" {
+  shared = "nightly backup of main database"
+  lines = ["north", "south", "east", "west", "succeeded", "failed"].map(last => "{shared} {last}")
+  expect summary(lines) == ["4 {shared} ___", "1 {shared} succeeded", "1 {shared} failed"]
+}
+
+test "two words can vary at once" {
+  words = ["red", "green", "blue", "pink", "gray"]
+  var lines = List<Text>()
+  for a in words {
+    for b in words { lines.push("moved {a} box onto the {b} shelf") }
+  }
+
+  expect summary(lines) == ["25 moved ___ box onto the ___ shelf"]
+}
+
+test "a template that's learned again after a flood joins its first row" {
+  var catalog = Catalog.new()
+  first = catalog.add("user ann left")
+  _ = catalog.add("user bob left")
+  for size in 1..=max_candidates {
+    _ = catalog.add("{"x".repeat(size)} {"y".repeat(size)} left")
+  }
+
+  _ = catalog.add("user cy left")
+  expect catalog.add("user di left") == first and catalog.rows.row(first).count == 4
+}
+
+type Subject = db | web | mail | wiki | ann | n7 | user
+type Ending = succeeded | failed | again | soon | twice | later | n42
+
+// The model is a plain list of where each line went.
+test "each line is in one row, which covers it and has no other outcome" (
+  lines: List<(Subject, Subject, Ending)>,
+) {
+  var catalog = Catalog.new()
+  texts = lines.map(((a, b, ending)) => "the {a} backup copy {b} of today {ending}")
+  placed = texts.map(text => catalog.add(text))
+  expect catalog.rows.total == lines.size
+
+  for id in catalog.rows.ids() {
+    var members = List<Text>()
+    for at, text in texts {
+      if catalog.rows.current(placed[at]) == id { members.push(text) }
+    }
+
+    row = catalog.rows.row(id)
+    expect row.count == members.size and row.count > 0
+    expect members.all(text => pattern.covers(row.pattern.tokens, scan.pattern_of(text).tokens))
+    for outcome in ["succeeded", "failed"] {
+      expect members.all(text => text.ends_with(outcome) == members[0].ends_with(outcome))
+    }
+  }
 }

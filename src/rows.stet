@@ -1,33 +1,91 @@
 // The templates and their counts. The catalog decides where a line goes, and this module keeps the
 // books.
-import ./pattern { Pattern }
+import ./pattern { Pattern, Token, covers, lines_up }
 
-// A row's place in the order that rows were added. It stays valid for good.
+// A row's place in the order that rows were added. It stays valid for good, and after a merge it
+// stands for the merged row.
 pub type Id = Size
 
 pub type Row { pub readonly pattern: Pattern, pub readonly count: Size = 0 }
 
-pub type Rows { rows: List<Row> = [], pub readonly total: Size = 0 }
+fn Row.absorb(edit self, take other: Row) {
+  claim @count == old @count + other.count
+  claim covers(@pattern.tokens, old @pattern.tokens)
+    and covers(@pattern.tokens, other.pattern.tokens)
+
+  pattern.widen(edit @pattern.tokens, other.pattern.tokens)
+  @count += other.count
+}
+
+type Slot = row(Row) | merged_into(Id)
+
+spec fn lines_in(slot: Slot) -> Int {
+  if slot is :row(row) { row.count } else { 0 }
+}
+
+pub type Rows { slots: List<Slot> = [], pub readonly total: Size = 0 }
   // **Counted once.** The rows' counts add up to the number of lines.
-  claim @total == @rows.sum(row => row.count)
+  claim @total == @slots.sum(slot => lines_in(slot))
 
 pub fn Rows.new() -> Rows { Rows {} }
 
-pub fn Rows.ids(self) -> List<Id> { List.filled_by(@rows.size, id => id) }
+// The rows that haven't been merged into others.
+pub fn Rows.ids(self) -> List<Id> {
+  var ids = List<Id>()
+  for id, slot in @slots {
+    if slot is :row(_) { ids.push(id) }
+  }
 
-pub fn Rows.row(self, id: Id) -> read Row { @rows[id] }
-
-// Adds a row that has no lines yet.
-pub fn Rows.add(edit self, take pattern: Pattern) -> Id {
-  claim @total == old @total
-
-  @rows.push(Row { pattern })
-  @rows.size - 1
+  ids
 }
 
-pub fn Rows.count_line(edit self, id: Id) {
+// The row that has this one's lines now.
+pub fn Rows.current(self, id: Id) -> Id {
+  var at = id
+  while @slots[at] is :merged_into(next) { at = next }
+  at
+}
+
+pub fn Rows.row(self, id: Id) -> read Row {
+  :row(row) = @slots[@current(id)] else panic("a current ID has a row")
+  row
+}
+
+// Adds a row that has no lines yet.
+pub fn Rows.add(edit self, take first: Pattern) -> Id {
+  claim @total == old @total
+
+  @slots.push(:row(Row { pattern: first }))
+  @slots.size - 1
+}
+
+// Counts a line in a row, whose template is widened to cover it.
+pub fn Rows.count_line(edit self, id: Id, tokens: [Token]) {
+  require lines_up(@row(id).pattern.tokens, tokens)
   claim @total == old @total + 1
 
-  @rows[id].count += 1
-  @total += 1
+  at = @current(id)
+  if edit @slots[at] is :row(row) {
+    pattern.widen(edit row.pattern.tokens, tokens)
+    row.count += 1
+    @total += 1
+  } else {
+    panic("a current ID has a row")
+  }
+}
+
+// Makes one row of two. It keeps the older ID, so that `current` can't go around in a circle.
+pub fn Rows.merge(edit self, a: Id, b: Id) {
+  require @current(a) != @current(b), lines_up(@row(a).pattern.tokens, @row(b).pattern.tokens)
+  claim @total == old @total
+
+  older = min(@current(a), @current(b))
+  newer = max(@current(a), @current(b))
+  :row(absorbed) =
+    replace(edit @slots[newer], :merged_into(older)) else panic("a current ID has a row")
+  if edit @slots[older] is :row(row) {
+    row.absorb(absorbed)
+  } else {
+    panic("a current ID has a row")
+  }
 }
