@@ -1,7 +1,7 @@
 // Finds the row that each line belongs in, and merges rows that turn out to be one message.
 import ./likeness
 import ./pattern { Pattern, Token }
-import ./rows { Id, Rows }
+import ./rows { Id, Line, Rows }
 import ./scan
 
 // An ordinary word becomes a blank once this many different ones have been seen in its place.
@@ -22,19 +22,19 @@ pub type Catalog {
 pub fn Catalog.new() -> Catalog { Catalog {} }
 
 // Counts the line, and returns its row.
-pub fn Catalog.add(edit self, line: Str) -> Id {
+pub fn Catalog.add(edit self, line: Line) -> Id {
   claim @rows.total == old @rows.total + 1
 
-  scanned = scan.pattern_of(line)
+  scanned = scan.pattern_of(line.text)
   if @by_tokens.get(scanned.tokens) is some(id) {
-    @rows.count_line(id, scanned.tokens)
+    @rows.count_line(id, line, scanned.tokens)
     return @rows.current(id)
   }
 
   edit candidates = @by_outline.get_or_insert(pattern.outline(scanned.tokens), [])
   found = find_match(@rows, candidates, scanned.tokens)
   id = if found.rows is [first, ..] { first } else { @rows.add(scanned) }
-  @rows.count_line(id, scanned.tokens)
+  @rows.count_line(id, line, scanned.tokens)
 
   if not found.is_covered {
     merge_matches(edit @rows, edit candidates, id, found)

@@ -1,7 +1,9 @@
+fn Catalog.add_text(edit self, text: Str) -> Id { @add(Line { text }) }
+
 // Each row's count and template, after these lines.
 fn summary(lines: [Text]) -> List<Text> {
   var catalog = Catalog.new()
-  for line in lines { _ = catalog.add(line) }
+  for line in lines { _ = catalog.add_text(line) }
   catalog.rows.ids().map(id => "{catalog.rows.row(id).count} {catalog.rows.row(id).pattern.text()}")
 }
 
@@ -56,14 +58,14 @@ test "two words can vary at once" {
 
 test "a template that's learned again after a flood joins its first row" {
   var catalog = Catalog.new()
-  first = catalog.add("user ann left")
-  _ = catalog.add("user bob left")
+  first = catalog.add_text("user ann left")
+  _ = catalog.add_text("user bob left")
   for size in 1..=max_candidates {
-    _ = catalog.add("{"x".repeat(size)} {"y".repeat(size)} left")
+    _ = catalog.add_text("{"x".repeat(size)} {"y".repeat(size)} left")
   }
 
-  _ = catalog.add("user cy left")
-  expect catalog.add("user di left") == first and catalog.rows.row(first).count == 4
+  _ = catalog.add_text("user cy left")
+  expect catalog.add_text("user di left") == first and catalog.rows.row(first).count == 4
 }
 
 type Subject = db | web | mail | wiki | ann | n7 | user
@@ -75,7 +77,7 @@ test "each line is in one row, which covers it and has no other outcome" (
 ) {
   var catalog = Catalog.new()
   texts = lines.map(((a, b, ending)) => "the {a} backup copy {b} of today {ending}")
-  placed = texts.map(text => catalog.add(text))
+  placed = texts.map(text => catalog.add_text(text))
   expect catalog.rows.total == lines.size
 
   for id in catalog.rows.ids() {

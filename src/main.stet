@@ -25,7 +25,7 @@ const poll_interval = 200ms
 const reading_turn = 50ms
 
 // Reads for one turn. Returns true if there may be more to read already.
-fn read_log(edit follower: Follower, edit app: App) -> Bool {
+fn read_log(edit follower: Follower, edit app: App, start: MonotonicTime) -> Bool {
   deadline = Clock.monotonic() + reading_turn
   app.problem = none
   follower.check_name() catch e { app.problem = "Waiting for the log: {e}" }
@@ -35,13 +35,14 @@ fn read_log(edit follower: Follower, edit app: App) -> Bool {
       return false
     }
 
-    app.take_in(batch else return false)
+    app.take_in(batch else return false, Clock.monotonic() - start)
   }
 
   true
 }
 
 fn watch(edit follower: Follower, edit app: App) -> ui.Ending {
+  start = Clock.monotonic()
   var is_behind = true
 
   // The mouse is left to the terminal, so that lines can be selected and copied.
@@ -49,10 +50,10 @@ fn watch(edit follower: Follower, edit app: App) -> ui.Ending {
   (ending, received) = terminal.full_screen(time_to_stop, screen => with ScreenIo = screen.io() {
     // `ui.run` would copy the whole state at each event.
     ui.run_without_undo(options, (edit provider) => with ui.View = edit provider {
-      view.show(app)
+      view.show(edit app)
       if ui.every("read", if is_behind { 1ms } else { poll_interval }) {
-        is_behind = read_log(edit follower, edit app)
-        app.refresh()
+        is_behind = read_log(edit follower, edit app, start)
+        app.refresh(Clock.monotonic() - start)
       }
     })
   })

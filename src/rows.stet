@@ -1,12 +1,20 @@
 // The templates and their counts. The catalog decides where a line goes, and this module keeps the
 // books.
+import ./activity { Activity }
 import ./pattern { Pattern, Token, covers, lines_up }
 
 // A row's place in the order that rows were added. It stays valid for good, and after a merge it
 // stands for the merged row.
 pub type Id = Size
 
-pub type Row { pub readonly pattern: Pattern, pub readonly count: Size = 0 }
+// `second` is when it arrived, or none if it was in the file before the watch began.
+pub data Line { text: Str, second: Size? = none }
+
+pub type Row {
+  pub readonly pattern: Pattern,
+  pub readonly count: Size = 0,
+  pub readonly activity: Activity = Activity.new(),
+}
 
 fn Row.absorb(edit self, take other: Row) {
   claim @count == old @count + other.count
@@ -15,6 +23,7 @@ fn Row.absorb(edit self, take other: Row) {
 
   pattern.widen(edit @pattern.tokens, other.pattern.tokens)
   @count += other.count
+  @activity.absorb(take other.activity)
 }
 
 type Slot = row(Row) | merged_into(Id)
@@ -23,7 +32,11 @@ spec fn lines_in(slot: Slot) -> Int {
   if slot is :row(row) { row.count } else { 0 }
 }
 
-pub type Rows { slots: List<Slot> = [], pub readonly total: Size = 0 }
+pub type Rows {
+  slots: List<Slot> = [],
+  pub readonly total: Size = 0,
+  pub readonly activity: Activity = Activity.new(),
+}
   // **Counted once.** The rows' counts add up to the number of lines.
   claim @total == @slots.sum(slot => lines_in(slot))
 
@@ -60,7 +73,7 @@ pub fn Rows.add(edit self, take first: Pattern) -> Id {
 }
 
 // Counts a line in a row, whose template is widened to cover it.
-pub fn Rows.count_line(edit self, id: Id, tokens: [Token]) {
+pub fn Rows.count_line(edit self, id: Id, line: Line, tokens: [Token]) {
   require lines_up(@row(id).pattern.tokens, tokens)
   claim @total == old @total + 1
 
@@ -69,6 +82,10 @@ pub fn Rows.count_line(edit self, id: Id, tokens: [Token]) {
     pattern.widen(edit row.pattern.tokens, tokens)
     row.count += 1
     @total += 1
+    if line.second is some(second) {
+      row.activity.record(second)
+      @activity.record(second)
+    }
   } else {
     panic("a current ID has a row")
   }

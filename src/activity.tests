@@ -1,0 +1,26 @@
+fn activity_of(seconds: [Size]) -> Activity {
+  var activity = Activity.new()
+  for second in seconds { activity.record(second) }
+  activity
+}
+
+test "a steady log has a steady rate from its first second, which fades when it stops" {
+  var activity = Activity.new()
+  for second in 0..100 {
+    for _ in 0..3 { activity.record(second) }
+    expect activity.rate(second) == if second == 0 { 0.0 } else { 3.0 }
+  }
+
+  expect activity.rate(105) == 1.5 and activity.rate(110) == 0.0
+  expect activity.ticks.size == history_seconds + 1
+}
+
+expect activity_of([9, 10, 19, 20, 69, 70]).trend(70, 6) == [2, 1, 0, 0, 0, 1]
+
+test "a merged history is that of both rows' lines" (a: List<u8>, b: List<u8>, later: u8) {
+  (first, second) = (a.map(n => Size(n)).sorted(), b.map(n => Size(n)).sorted())
+  var merged = activity_of(first)
+  merged.absorb(activity_of(second))
+  now = ((first + second).max() else 0) + later
+  expect merged.trend(now, 12) == activity_of((first + second).sorted()).trend(now, 12)
+}
