@@ -11,6 +11,10 @@ pub type App {
   pub readonly now: Size = 0,  // whole seconds since the watch began
   pub readonly order: Order = :count,
   pub readonly ranking: List<Id> = [],  // the rows, from the top of the screen down
+  // This is a row and not a position, so nothing has to be done when the ranking shifts.
+  pub readonly selected: Id? = none,
+  pub readonly top: Size = 0,  // the first position on the screen
+  pub first_column: Size = 0,  // how far the text is scrolled sideways
 }
 
 pub fn App.new(title: Str) -> App { App { title } }
@@ -19,6 +23,8 @@ pub fn App.rows(self) -> read Rows { @catalog.rows }
 
 // `elapsed` is the time since the watch began.
 pub fn App.take_in(edit self, batch: Batch, elapsed: Duration) {
+  claim @selected == old @selected
+
   second: Size? = if batch.is_backlog { none } else { elapsed.seconds() }
   for bytes in batch.lines.lines() {
     text = bytes.utf8_lossy()
@@ -28,6 +34,8 @@ pub fn App.take_in(edit self, batch: Batch, elapsed: Duration) {
 
 // Call this after taking lines in, and before drawing.
 pub fn App.refresh(edit self, elapsed: Duration) {
+  claim @selected == old @selected
+
   @now = elapsed.seconds()
   @rank()
 }
@@ -35,6 +43,34 @@ pub fn App.refresh(edit self, elapsed: Duration) {
 fn App.rank(edit self) { @ranking = ranking.rank(@rows(), @order, @now) }
 
 pub fn App.change_order(edit self) {
+  claim @selected == old @selected
+
   @order = @order.next
   @rank()
+}
+
+// Where the selected row is in the ranking.
+pub fn App.position(self) -> Size? {
+  claim if result is some(at) {
+    @selected is some(id) and @ranking[at] == @rows().current(id)
+  }
+
+  @ranking.find(@rows().current(try @selected))
+}
+
+// Moves down by so many rows, or up, and stops at the ends. With nothing selected, it starts from
+// just above the top.
+pub fn App.move_selection(edit self, rows_down: Int) {
+  if @ranking.is_empty() { return }
+  @selected = @ranking[((@position() else -1) + rows_down).clamp(0, @ranking.size - 1)]
+}
+
+pub fn App.clear_selection(edit self) { @selected = none }
+
+// Scrolls as little as it takes to show the selected row, or to the top if there's none.
+pub fn App.scroll_to_selection(edit self, height: Size) {
+  at = @position() else 0
+  lowest = max(at - max(height, 1) + 1, 0)
+  highest = min(at, max(@ranking.size - height, 0))
+  @top = max(min(@top, highest), lowest)
 }

@@ -9,6 +9,7 @@ import ./rows { Row }
 const count_columns = 11
 const rate_columns = 9
 const wide_screen = 100
+const sideways_step = 20
 
 const heading_style = Style { dim: true }
 const trend_style = Style { color: :green }
@@ -16,7 +17,7 @@ const blank_style = Style { color: :cyan }
 
 pub fn show(edit app: App) {
   status_bar(app)
-  template_table(app)
+  template_table(edit app)
   if app.problem is some(problem) { ui.label(problem, style: Style { color: :red, bold: true }) }
   if ui.is_pressed(:char('s'), help: "sort") { app.change_order() }
   if ui.is_pressed(:char('q'), help: "quit") { ui.quit() }
@@ -40,7 +41,7 @@ fn rate_text(rate: F64) -> Text {
   "{rate.to_fixed(if rate < 100.0 { 1 } else { 0 }).with_commas()}/s"
 }
 
-fn template_table(app: App) {
+fn template_table(edit app: App) {
   ui.with_size((width, height) => {
     trend_columns = if width >= wide_screen { 12 } else { 6 }
     ui.row(gap: 1, () => {
@@ -50,22 +51,40 @@ fn template_table(app: App) {
       ui.label("TEMPLATE, by {app.order}", style: heading_style)
     })
 
-    for id in app.ranking.first_items(max(height - 1, 0)) {
-      template_row(app.rows().row(id), app.now, trend_columns)
+    page = max(height - 1, 0)
+    selection_keys(edit app, page)
+    app.scroll_to_selection(page)
+    selected = app.position()
+    for offset, id in app.ranking[app.top..].first_items(page) {
+      template_row(app, app.rows().row(id), trend_columns, selected == some(app.top + offset))
     }
   })
 }
 
-fn template_row(row: Row, now: Size, trend_columns: Size) {
-  ui.row(gap: 1, () => {
+fn selection_keys(edit app: App, page: Size) {
+  if ui.is_pressed(:down) or ui.is_pressed(:char('j')) { app.move_selection(1) }
+  if ui.is_pressed(:up) or ui.is_pressed(:char('k')) { app.move_selection(-1) }
+  if ui.is_pressed(:page_down) { app.move_selection(page) }
+  if ui.is_pressed(:page_up) { app.move_selection(-page) }
+  if ui.is_pressed(:end) or ui.is_pressed(:char('G')) { app.move_selection(app.ranking.size) }
+  if ui.is_pressed(:home) or ui.is_pressed(:char('g')) { app.move_selection(-app.ranking.size) }
+  if ui.is_pressed(:escape) { app.clear_selection() }
+  if ui.is_pressed(:right) { app.first_column += sideways_step }
+  if ui.is_pressed(:left) { app.first_column = max(app.first_column - sideways_step, 0) }
+}
+
+fn template_row(app: App, row: Row, trend_columns: Size, is_selected: Bool) {
+  ui.row(gap: 1, style: Style { reverse: is_selected }, () => {
     ui.label(row.count.with_commas(), align: :right, width: :fixed(count_columns))
-    ui.label(rate_text(row.activity.rate(now)), align: :right, width: :fixed(rate_columns))
-    ui.sparkline(
-      row.activity.trend(now, trend_columns),
-      style: trend_style,
-      width: :fixed(trend_columns),
+    ui.label(rate_text(row.activity.rate(app.now)), align: :right, width: :fixed(rate_columns))
+    trend = row.activity.trend(app.now, trend_columns)
+    ui.sparkline(trend, style: trend_style, width: :fixed(trend_columns))
+    ui.styled_text(
+      template_runs(row.pattern),
+      wraps: false,
+      width: :fill,
+      first_column: app.first_column,
     )
-    ui.styled_text(template_runs(row.pattern), wraps: false, width: :fill)
   })
 }
 

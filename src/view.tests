@@ -1,6 +1,12 @@
 // A Session runs the view with no terminal.
 import ./follow { Batch }
 
+const up = "\x1b[A"
+const down = "\x1b[B"
+const right = "\x1b[C"
+const left = "\x1b[D"
+const escape = "\x1b"
+
 type Monitor {
   app: App = App.new("app.log"),
   session: ui.Session = ui.Session.new((80, 12)),
@@ -21,6 +27,8 @@ fn Monitor.screen(edit self) -> List<Text> {
 fn Monitor.templates(self) -> List<Text> {
   @app.ranking.map(id => @app.rows().row(id).pattern.text())
 }
+
+fn Monitor.highlighted(edit self) -> Text { squeezed(ui.highlighted_text(@frame())) }
 
 fn Monitor.wait(edit self, time: Duration) {
   @elapsed += time
@@ -69,4 +77,51 @@ test "no bytes in the log reach the terminal as controls" (bytes: List<u8>) {
   var monitor = Monitor {}
   monitor.log(concat(["\x1b]0;title\x07\u{9b}2J", bytes, "\n"]))
   expect monitor.frame().text().chars.all(char => char == '\n' or not char.is_unsafe_to_print())
+}
+
+// One line each of "x", "xx" and so on, which have nothing in common.
+fn distinct_lines(count: Size) -> Text {
+  List.filled_by(count, at => "x".repeat(at + 1) + "\n").join("")
+}
+
+test "the selection stays on its row, and in sight, as the ranking shifts" {
+  var monitor = Monitor {}
+  monitor.log("mine\nother\n")
+  expect monitor.highlighted() == ""
+  monitor.press(down)
+  monitor.log(distinct_lines(30).repeat(2))
+  expect monitor.app.position() == 30 and monitor.highlighted().ends_with("mine")
+  monitor.press("ss")
+  expect monitor.app.position() == 31 and monitor.highlighted().ends_with("mine")
+}
+
+test "the selection follows its row into a merge" {
+  var monitor = Monitor {}
+  monitor.log("copied db to tape\ncopied web to tape\nother\n")
+  monitor.press(down + down)
+  expect monitor.highlighted().ends_with("copied web to tape")
+  monitor.log("copied mail to tape\ncopied wiki to tape\n")
+  expect monitor.highlighted().ends_with("copied ___ to tape")
+}
+
+test "the selection stops at the ends, and Esc goes back to the top" {
+  var monitor = Monitor {}
+  monitor.press(down)
+  monitor.log(distinct_lines(30))
+  monitor.press(up + up)
+  expect monitor.app.position() == 0
+  monitor.press("\x1b[6~")
+  expect monitor.app.position() == 9
+  monitor.press("Gj")
+  expect monitor.app.position() == 29 and monitor.app.top == 21
+  monitor.press(escape)
+  expect monitor.highlighted() == "" and monitor.app.top == 0
+}
+
+test "a long template can be scrolled sideways" {
+  var monitor = Monitor {}
+  monitor.log("{"very ".repeat(12)}long\n")
+  expect monitor.screen()[2].ends_with("…")
+  monitor.press(left + right)
+  expect monitor.screen()[2].ends_with("long")
 }
