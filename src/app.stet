@@ -6,9 +6,10 @@ import ./rows { Id, Line, Rows }
 
 pub type App {
   pub readonly title: Text,
+  settling_time: Duration,
   pub problem: Text? = none,  // why the log can't be read just now
   catalog: Catalog = Catalog.new(),
-  pub readonly now: Size = 0,  // whole seconds since the watch began
+  elapsed: Duration = 0s,  // since the watch began
   pub readonly order: Order = :count,
   pub readonly ranking: List<Id> = [],  // the rows, from the top of the screen down
   // This is a row and not a position, so nothing has to be done when the ranking shifts.
@@ -17,7 +18,16 @@ pub type App {
   pub first_column: Size = 0,  // how far the text is scrolled sideways
 }
 
-pub fn App.new(title: Str) -> App { App { title } }
+pub fn App.new(title: Str, settling_time: Duration) -> App { App { title, settling_time } }
+
+// Whole seconds since the watch began.
+pub fn App.now(self) -> Size { @elapsed.seconds() }
+
+pub fn App.settling_left(self) -> Duration? {
+  if @elapsed < @settling_time { @settling_time - @elapsed } else { none }
+}
+
+pub fn App.lit_count(self) -> Size { @ranking.count(id => @rows().row(id).attention is :lit) }
 
 pub fn App.rows(self) -> read Rows { @catalog.rows }
 
@@ -26,9 +36,10 @@ pub fn App.take_in(edit self, batch: Batch, elapsed: Duration) {
   claim @selected == old @selected
 
   second: Size? = if batch.is_backlog { none } else { elapsed.seconds() }
+  is_after_settling = not batch.is_backlog and elapsed >= @settling_time
   for bytes in batch.lines.lines() {
     text = bytes.utf8_lossy()
-    _ = @catalog.add(Line { text, second })
+    _ = @catalog.add(Line { text, second, is_after_settling })
   }
 }
 
@@ -36,11 +47,11 @@ pub fn App.take_in(edit self, batch: Batch, elapsed: Duration) {
 pub fn App.refresh(edit self, elapsed: Duration) {
   claim @selected == old @selected
 
-  @now = elapsed.seconds()
+  @elapsed = elapsed
   @rank()
 }
 
-fn App.rank(edit self) { @ranking = ranking.rank(@rows(), @order, @now) }
+fn App.rank(edit self) { @ranking = ranking.rank(@rows(), @order, @now()) }
 
 pub fn App.change_order(edit self) {
   claim @selected == old @selected
@@ -73,4 +84,21 @@ pub fn App.scroll_to_selection(edit self, height: Size) {
   lowest = max(at - max(height, 1) + 1, 0)
   highest = min(at, max(@ranking.size - height, 0))
   @top = max(min(@top, highest), lowest)
+}
+
+// The row that a key acts on: the selected one, or else the top one.
+fn App.target(self) -> Id? { @selected else @ranking.first() }
+
+pub fn App.acknowledge(edit self) {
+  @put_out(@target() else return)
+  @rank()
+}
+
+pub fn App.acknowledge_all(edit self) {
+  for id in copy @ranking { @put_out(id) }
+  @rank()
+}
+
+fn App.put_out(edit self, id: Id) {
+  if @rows().row(id).attention is :lit { @catalog.set_attention(id, :familiar) }
 }

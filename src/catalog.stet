@@ -1,7 +1,7 @@
 // Finds the row that each line belongs in, and merges rows that turn out to be one message.
 import ./likeness
 import ./pattern { Pattern, Token }
-import ./rows { Id, Line, Rows }
+import ./rows { Attention, Id, Line, Rows }
 import ./scan
 
 // An ordinary word becomes a blank once this many different ones have been seen in its place.
@@ -36,7 +36,8 @@ pub fn Catalog.add(edit self, line: Line) -> Id {
   id = if found.rows is [first, ..] { first } else { @rows.add(scanned) }
   @rows.count_line(id, line, scanned.tokens)
 
-  if not found.is_covered {
+  if found.fit is :unfamiliar and line.is_after_settling { @rows.set_attention(id, :lit) }
+  if found.fit is not :covered {
     merge_matches(edit @rows, edit candidates, id, found)
     template = @rows.row(id).pattern.tokens
 
@@ -49,27 +50,39 @@ pub fn Catalog.add(edit self, line: Line) -> Id {
   @rows.current(id)
 }
 
-// The rows that are the same message as some pattern. `is_covered` means that there's one, whose
-// template can stay as it is.
-type Match { rows: List<Id>, is_covered: Bool = false }
+pub fn Catalog.set_attention(edit self, id: Id, attention: Attention) {
+  claim @rows.total == old @rows.total
+
+  @rows.set_attention(id, attention)
+}
+
+// The rows that are the same message as some pattern.
+type Match { rows: List<Id>, fit: Fit }
+
+type Fit =
+  | covered     // one row, whose template can stay as it is
+  | alike       // one row, whose template needs another blank
+  | unfamiliar  // no row, or several that match only by a guess that someone should see
 
 fn find_match(rows: Rows, candidates: [Id], tokens: [Token]) -> Match {
   var alike: Id? = none, undecided = Map<List<Size>, List<Id>>()
   for id in reverse candidates {
     match likeness.compare(rows.row(id).pattern.tokens, tokens) {
       :unlike => {}
-      :covered => return Match { rows: [id], is_covered: true }
+      :covered => return Match { rows: [id], fit: :covered }
       :alike => alike = alike else id
       :undecided(positions) => undecided.get_or_insert(positions, []).push(id)
     }
   }
 
-  if alike is some(id) { return Match { rows: [id] } }
+  if alike is some(id) { return Match { rows: [id], fit: :alike } }
   for positions, group in undecided {
-    if justifies_guess(rows, group, tokens, positions) { return Match { rows: group } }
+    if justifies_guess(rows, group, tokens, positions) {
+      return Match { rows: group, fit: :unfamiliar }
+    }
   }
 
-  Match { rows: [] }
+  Match { rows: [], fit: :unfamiliar }
 }
 
 // Whether the pattern and this group of rows show that the words at these positions vary freely.

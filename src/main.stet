@@ -1,4 +1,4 @@
-// logwatch FILE
+// logwatch [--settle TIME] FILE
 //
 // Follows a log, and shows its lines as message templates until the operator quits.
 import cli
@@ -11,7 +11,10 @@ import ./follow { Follower }
 import ./view
 
 // Collapses a growing log into message templates, and highlights the unfamiliar ones.
-data Options { file: cli.File }
+data Options {
+  file: cli.File,
+  settle: Duration = 30s,  // how long to learn what's normal before anything lights up
+}
 
 Options is cli.Cli { file as "FILE" }
 
@@ -66,7 +69,7 @@ fn watch(edit follower: Follower, edit app: App) -> ui.Ending {
 fn main() -> u8 {
   options = cli.read<Options>("logwatch") catch e { return cli.report(e) }
   var follower = Follower.open(options.file.path()) catch e { return io.report(1, "logwatch: {e}") }
-  var app = App.new(options.file.text())
+  var app = App.new(options.file.text(), options.settle)
   ending = watch(edit follower, edit app) catch e {
     return io.report(1, "logwatch: can't use the terminal: {e}")
   }

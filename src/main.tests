@@ -59,3 +59,14 @@ test "it waits for a log that's removed, and follows the next" with scenarios {
     expect shows(monitor, "3 lines") and not screen(monitor).contains("Waiting")
   })
 }
+
+test "--settle sets when messages begin to light up" with scenarios {
+  scenarios.run(main, autostart: false, () => {
+    write_file("app.log", "backup succeeded\n")
+    monitor = start_command("app.log --settle 2s", has_terminal: true)
+    expect shows(monitor, "settling in, 2s")
+    scenarios.wait(3s)
+    append("backup succeeded\nbackup failed\n")
+    expect shows(monitor, " 1 NEW ")
+  })
+}

@@ -7,7 +7,8 @@ pub table Order | next: Order {
   newest        | :count
 }
 
-// Ties go to the commoner row and then the older, so that rows don't trade places for no reason.
+// Lit rows come first in any order. Ties go to the commoner row and then the older, so that rows
+// don't trade places for no reason.
 pub fn rank(rows: Rows, order: Order, now: Size) -> List<Id> {
   keys = rows.ids().map(id => {
     row = rows.row(id)
@@ -17,8 +18,8 @@ pub fn rank(rows: Rows, order: Order, now: Size) -> List<Id> {
       :newest => id
     }
 
-    (-score, -row.count, id)
+    (row.attention is not :lit, -score, -row.count, id)
   })
 
-  keys.sorted().map(key => key.2)
+  keys.sorted().map(key => key.3)
 }

@@ -7,22 +7,32 @@ import ./pattern { Pattern, Token, covers, lines_up }
 // stands for the merged row.
 pub type Id = Size
 
-// `second` is when it arrived, or none if it was in the file before the watch began.
-pub data Line { text: Str, second: Size? = none }
+pub data Line {
+  text: Str,
+  second: Size? = none,  // when it arrived, unless it was in the file before the watch began
+  is_after_settling: Bool = false,
+}
+
+pub type Attention = familiar | lit
 
 pub type Row {
   pub readonly pattern: Pattern,
   pub readonly count: Size = 0,
+  pub readonly attention: Attention = :familiar,
   pub readonly activity: Activity = Activity.new(),
 }
 
 fn Row.absorb(edit self, take other: Row) {
   claim @count == old @count + other.count
+
+  // **Stays lit.** A merge never puts a light out.
+  claim (@attention is :lit) == (old @attention is :lit or other.attention is :lit)
   claim covers(@pattern.tokens, old @pattern.tokens)
     and covers(@pattern.tokens, other.pattern.tokens)
 
   pattern.widen(edit @pattern.tokens, other.pattern.tokens)
   @count += other.count
+  if other.attention is :lit { @attention = :lit }
   @activity.absorb(take other.activity)
 }
 
@@ -86,6 +96,17 @@ pub fn Rows.count_line(edit self, id: Id, line: Line, tokens: [Token]) {
       row.activity.record(second)
       @activity.record(second)
     }
+  } else {
+    panic("a current ID has a row")
+  }
+}
+
+pub fn Rows.set_attention(edit self, id: Id, attention: Attention) {
+  claim @total == old @total
+
+  at = @current(id)
+  if edit @slots[at] is :row(row) {
+    row.attention = attention
   } else {
     panic("a current ID has a row")
   }

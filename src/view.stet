@@ -6,12 +6,15 @@ import ./app { App }
 import ./pattern { Pattern, blank }
 import ./rows { Row }
 
+const badge_columns = 3
 const count_columns = 11
 const rate_columns = 9
 const wide_screen = 100
 const sideways_step = 20
 
 const heading_style = Style { dim: true }
+const lit_style = Style { color: :yellow, bold: true }
+const lit_badge_style = Style { color: :black, background: :yellow, bold: true }
 const trend_style = Style { color: :green }
 const blank_style = Style { color: :cyan }
 
@@ -19,6 +22,8 @@ pub fn show(edit app: App) {
   status_bar(app)
   template_table(edit app)
   if app.problem is some(problem) { ui.label(problem, style: Style { color: :red, bold: true }) }
+  if ui.is_pressed(:char('a'), help: "ack") { app.acknowledge() }
+  if ui.is_pressed(:char('A'), help: "ack all") { app.acknowledge_all() }
   if ui.is_pressed(:char('s'), help: "sort") { app.change_order() }
   if ui.is_pressed(:char('q'), help: "quit") { ui.quit() }
   ui.key_help()
@@ -27,8 +32,14 @@ pub fn show(edit app: App) {
 fn status_bar(app: App) {
   ui.row(gap: 2, () => {
     ui.label(app.title, style: Style { bold: true }, width: :fill)
+    if app.settling_left() is some(left) { ui.label("settling in, {left.ms().ceil_div(1000)}s") }
+    lit = app.lit_count()
+    if lit > 0 {
+      ui.label(" {lit.with_commas()} NEW ", style: lit_badge_style)
+    }
+
     ui.label(counted(app.rows().total, "line"))
-    ui.label(rate_text(app.rows().activity.rate(app.now)))
+    ui.label(rate_text(app.rows().activity.rate(app.now())))
     ui.label(counted(app.ranking.size, "template"))
   })
 }
@@ -45,6 +56,7 @@ fn template_table(edit app: App) {
   ui.with_size((width, height) => {
     trend_columns = if width >= wide_screen { 12 } else { 6 }
     ui.row(gap: 1, () => {
+      ui.label("", width: :fixed(badge_columns))
       ui.label("COUNT", style: heading_style, align: :right, width: :fixed(count_columns))
       ui.label("RATE", style: heading_style, align: :right, width: :fixed(rate_columns))
       ui.label("1 MIN", style: heading_style, width: :fixed(trend_columns))
@@ -74,10 +86,16 @@ fn selection_keys(edit app: App, page: Size) {
 }
 
 fn template_row(app: App, row: Row, trend_columns: Size, is_selected: Bool) {
-  ui.row(gap: 1, style: Style { reverse: is_selected }, () => {
+  (badge, style) = match row.attention {
+    :lit => ("NEW", lit_style)
+    :familiar => ("", Style {})
+  }
+
+  ui.row(gap: 1, style: Style { ..style, reverse: is_selected }, () => {
+    ui.label(badge, width: :fixed(badge_columns))
     ui.label(row.count.with_commas(), align: :right, width: :fixed(count_columns))
-    ui.label(rate_text(row.activity.rate(app.now)), align: :right, width: :fixed(rate_columns))
-    trend = row.activity.trend(app.now, trend_columns)
+    ui.label(rate_text(row.activity.rate(app.now())), align: :right, width: :fixed(rate_columns))
+    trend = row.activity.trend(app.now(), trend_columns)
     ui.sparkline(trend, style: trend_style, width: :fixed(trend_columns))
     ui.styled_text(
       template_runs(row.pattern),

@@ -1,6 +1,7 @@
 // A Session runs the view with no terminal.
 import ./follow { Batch }
 
+const settling_time = 100s
 const up = "\x1b[A"
 const down = "\x1b[B"
 const right = "\x1b[C"
@@ -8,7 +9,7 @@ const left = "\x1b[D"
 const escape = "\x1b"
 
 type Monitor {
-  app: App = App.new("app.log"),
+  app: App = App.new("app.log", settling_time),
   session: ui.Session = ui.Session.new((80, 12)),
   elapsed: Duration = 0s,
 }
@@ -27,6 +28,8 @@ fn Monitor.screen(edit self) -> List<Text> {
 fn Monitor.templates(self) -> List<Text> {
   @app.ranking.map(id => @app.rows().row(id).pattern.text())
 }
+
+fn Monitor.lit_rows(edit self) -> List<Text> { @screen().filter(line => line.starts_with("NEW")) }
 
 fn Monitor.highlighted(edit self) -> Text { squeezed(ui.highlighted_text(@frame())) }
 
@@ -51,7 +54,7 @@ test "each row has a count and a rate, and the backlog isn't in the rate" {
   monitor.log("backup failed\ntook 1 ms\n\n", is_backlog: true)
   monitor.log("took 5ms\r\ntook 1.2s\ntook 1m\n")
   expect monitor.screen()[..5] == [
-    "app.log 6 lines 1.5/s 3 templates",
+    "app.log settling in, 98s 6 lines 1.5/s 3 templates",
     "COUNT RATE 1 MIN TEMPLATE, by count",
     "4 1.5/s █ took ___",
     "1 0.0/s backup failed",
@@ -124,4 +127,59 @@ test "a long template can be scrolled sideways" {
   expect monitor.screen()[2].ends_with("…")
   monitor.press(left + right)
   expect monitor.screen()[2].ends_with("long")
+}
+
+// A monitor that has learned these lines, and has finished settling in.
+fn settled_on(lines: Str) -> Monitor {
+  var monitor = Monitor {}
+  monitor.log(lines)
+  monitor.wait(settling_time)
+  monitor
+}
+
+test "after settling in, an unfamiliar message is lit at the top until it's acknowledged" {
+  var monitor = settled_on("backup 1 succeeded\nuser ann left\n")
+  monitor.log("backup 2 succeeded\nuser bob left\n")
+  expect monitor.lit_rows().is_empty()
+
+  monitor.log("backup 3 failed\n")
+  monitor.wait(24h)
+  monitor.press("s" + down + down + "a")
+  expect monitor.screen()[0].contains("1 NEW")
+  expect monitor.screen()[2] == "NEW 1 0.0/s backup ___ failed"
+
+  monitor.press("ga")
+  monitor.log("backup 4 failed\n")
+  expect monitor.lit_rows().is_empty() and monitor.highlighted().ends_with("backup ___ failed")
+}
+
+test "settling in ends on time, and a backlog that's read later is still familiar" {
+  var monitor = Monitor { elapsed: settling_time - 1s }
+  monitor.log("just in time\n")
+  monitor.log("late\n")
+  monitor.log("from the backlog\n", is_backlog: true)
+  expect monitor.lit_rows() == ["NEW 1 0.1/s █ late"]
+}
+
+test "a lit row stays lit when it merges with a familiar one" {
+  var monitor = settled_on("copied db to tape\n")
+  monitor.log("copied web to tape\n")
+  monitor.log("copied db2 to tape\n")
+  expect monitor.templates() == ["copied ___ to tape"] and monitor.lit_rows().size == 1
+}
+
+test "a new word lights up even if it makes familiar rows merge" {
+  var monitor = settled_on("the cache is warm\nthe cache is cold\nthe cache is stale\n")
+  monitor.log("the cache is kaput\n")
+  expect monitor.templates() == ["the cache is ___"] and monitor.lit_rows().size == 1
+}
+
+test "with nothing selected a acknowledges the top row, and A acknowledges them all" {
+  var monitor = settled_on("")
+  monitor.press("aA")
+  monitor.log(distinct_lines(3))
+  monitor.press("a")
+  expect monitor.templates() == ["xx", "xxx", "x"] and monitor.lit_rows().size == 2
+  monitor.press("A")
+  expect monitor.lit_rows().is_empty()
 }
