@@ -2,7 +2,7 @@
 import ./catalog { Catalog }
 import ./follow { Batch }
 import ./ranking { Order }
-import ./rows { Id, Line, Rows }
+import ./rows { Attention, Id, Line, Rows }
 
 pub type App {
   pub readonly title: Text,
@@ -27,7 +27,9 @@ pub fn App.settling_left(self) -> Duration? {
   if @elapsed < @settling_time { @settling_time - @elapsed } else { none }
 }
 
-pub fn App.lit_count(self) -> Size { @ranking.count(id => @rows().row(id).attention is :lit) }
+pub fn App.count_rows(self, attention: Attention) -> Size {
+  @ranking.count(id => @rows().row(id).attention == attention)
+}
 
 pub fn App.rows(self) -> read Rows { @catalog.rows }
 
@@ -101,4 +103,11 @@ pub fn App.acknowledge_all(edit self) {
 
 fn App.put_out(edit self, id: Id) {
   if @rows().row(id).attention is :lit { @catalog.set_attention(id, :familiar) }
+}
+
+// Muting a lit row acknowledges it too.
+pub fn App.toggle_mute(edit self) {
+  id = @target() else return
+  @catalog.set_attention(id, if @rows().row(id).attention is :muted { :familiar } else { :muted })
+  @rank()
 }

@@ -7,8 +7,8 @@ pub table Order | next: Order {
   newest        | :count
 }
 
-// Lit rows come first in any order. Ties go to the commoner row and then the older, so that rows
-// don't trade places for no reason.
+// In any order, lit rows come first and muted rows last. Ties go to the commoner row and then the
+// older, so that rows don't trade places for no reason.
 pub fn rank(rows: Rows, order: Order, now: Size) -> List<Id> {
   keys = rows.ids().map(id => {
     row = rows.row(id)
@@ -18,7 +18,7 @@ pub fn rank(rows: Rows, order: Order, now: Size) -> List<Id> {
       :newest => id
     }
 
-    (row.attention is not :lit, -score, -row.count, id)
+    (-row.attention.urgency, -score, -row.count, id)
   })
 
   keys.sorted().map(key => key.3)

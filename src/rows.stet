@@ -13,7 +13,11 @@ pub data Line {
   is_after_settling: Bool = false,
 }
 
-pub type Attention = familiar | lit
+pub table Attention | urgency: Int {
+  muted             | 0
+  familiar          | 1
+  lit               | 2
+}
 
 pub type Row {
   pub readonly pattern: Pattern,
@@ -27,12 +31,15 @@ fn Row.absorb(edit self, take other: Row) {
 
   // **Stays lit.** A merge never puts a light out.
   claim (@attention is :lit) == (old @attention is :lit or other.attention is :lit)
+
+  // A merge never mutes lines that weren't muted.
+  claim (@attention is :muted) == (old @attention is :muted and other.attention is :muted)
   claim covers(@pattern.tokens, old @pattern.tokens)
     and covers(@pattern.tokens, other.pattern.tokens)
 
   pattern.widen(edit @pattern.tokens, other.pattern.tokens)
   @count += other.count
-  if other.attention is :lit { @attention = :lit }
+  if other.attention.urgency > @attention.urgency { @attention = other.attention }
   @activity.absorb(take other.activity)
 }
 

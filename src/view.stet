@@ -6,7 +6,7 @@ import ./app { App }
 import ./pattern { Pattern, blank }
 import ./rows { Row }
 
-const badge_columns = 3
+const badge_columns = 5
 const count_columns = 11
 const rate_columns = 9
 const wide_screen = 100
@@ -24,6 +24,7 @@ pub fn show(edit app: App) {
   if app.problem is some(problem) { ui.label(problem, style: Style { color: :red, bold: true }) }
   if ui.is_pressed(:char('a'), help: "ack") { app.acknowledge() }
   if ui.is_pressed(:char('A'), help: "ack all") { app.acknowledge_all() }
+  if ui.is_pressed(:char('m'), help: "mute") { app.toggle_mute() }
   if ui.is_pressed(:char('s'), help: "sort") { app.change_order() }
   if ui.is_pressed(:char('q'), help: "quit") { ui.quit() }
   ui.key_help()
@@ -33,7 +34,7 @@ fn status_bar(app: App) {
   ui.row(gap: 2, () => {
     ui.label(app.title, style: Style { bold: true }, width: :fill)
     if app.settling_left() is some(left) { ui.label("settling in, {left.ms().ceil_div(1000)}s") }
-    lit = app.lit_count()
+    lit = app.count_rows(:lit)
     if lit > 0 {
       ui.label(" {lit.with_commas()} NEW ", style: lit_badge_style)
     }
@@ -41,6 +42,8 @@ fn status_bar(app: App) {
     ui.label(counted(app.rows().total, "line"))
     ui.label(rate_text(app.rows().activity.rate(app.now())))
     ui.label(counted(app.ranking.size, "template"))
+    muted = app.count_rows(:muted)
+    if muted > 0 { ui.label("{muted.with_commas()} muted") }
   })
 }
 
@@ -89,6 +92,7 @@ fn template_row(app: App, row: Row, trend_columns: Size, is_selected: Bool) {
   (badge, style) = match row.attention {
     :lit => ("NEW", lit_style)
     :familiar => ("", Style {})
+    :muted => ("muted", Style { dim: true })
   }
 
   ui.row(gap: 1, style: Style { ..style, reverse: is_selected }, () => {

@@ -183,3 +183,21 @@ test "with nothing selected a acknowledges the top row, and A acknowledges them 
   monitor.press("A")
   expect monitor.lit_rows().is_empty()
 }
+
+test "a muted row sinks, is still counted, and can be unmuted" {
+  var monitor = settled_on("user ann left\nuser ann left\nquiet\n")
+  monitor.press(down + "m")
+  monitor.log("user bob left\n")
+  expect monitor.templates() == ["quiet", "user ___ left"]
+  expect monitor.highlighted().starts_with("muted 3 ") and monitor.screen()[0].ends_with("1 muted")
+  monitor.press("m")
+  expect monitor.templates() == ["user ___ left", "quiet"]
+}
+
+test "muting hides neither a failure nor a row that merges with the muted one" {
+  var monitor = settled_on("copied db to tape\ncopied web to tape\n")
+  monitor.press("m")
+  monitor.log("copied db to tape failed\ncopied db2 to tape\n")
+  expect monitor.templates() == ["copied db to tape failed", "copied ___ to tape"]
+  expect monitor.lit_rows().size == 1 and monitor.app.count_rows(:muted) == 0
+}
