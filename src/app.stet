@@ -4,11 +4,15 @@ import ./follow { Batch }
 import ./ranking { Order }
 import ./rows { Attention, Id, Line, Rows }
 
+// What a frozen view shows. The catalog goes on counting behind it.
+type Snapshot { rows: Rows, elapsed: Duration }
+
 pub type App {
   pub readonly title: Text,
   settling_time: Duration,
   pub problem: Text? = none,  // why the log can't be read just now
   catalog: Catalog = Catalog.new(),
+  frozen: Snapshot? = none,
   elapsed: Duration = 0s,  // since the watch began
   pub readonly order: Order = :count,
   pub readonly ranking: List<Id> = [],  // the rows, from the top of the screen down
@@ -20,22 +24,36 @@ pub type App {
 
 pub fn App.new(title: Str, settling_time: Duration) -> App { App { title, settling_time } }
 
-// Whole seconds since the watch began.
-pub fn App.now(self) -> Size { @elapsed.seconds() }
+pub fn App.is_frozen(self) -> Bool { @frozen is not none }
+
+fn App.shown_time(self) -> Duration { @frozen?.elapsed else @elapsed }
+
+// The time on the screen, in whole seconds since the watch began.
+pub fn App.now(self) -> Size { @shown_time().seconds() }
 
 pub fn App.settling_left(self) -> Duration? {
-  if @elapsed < @settling_time { @settling_time - @elapsed } else { none }
+  if @shown_time() < @settling_time { @settling_time - @shown_time() } else { none }
 }
 
 pub fn App.count_rows(self, attention: Attention) -> Size {
   @ranking.count(id => @rows().row(id).attention == attention)
 }
 
-pub fn App.rows(self) -> read Rows { @catalog.rows }
+// The rows on the screen.
+pub fn App.rows(self) -> read Rows {
+  if @frozen is some(snapshot) { snapshot.rows } else { @catalog.rows }
+}
+
+// The lines that have been counted since the view was frozen.
+pub fn App.unshown_lines(self) -> Size { @catalog.rows.total - @rows().total }
 
 // `elapsed` is the time since the watch began.
 pub fn App.take_in(edit self, batch: Batch, elapsed: Duration) {
   claim @selected == old @selected
+  claim identical(@frozen, old @frozen)
+
+  // **Counted once,** whether or not the view is frozen.
+  claim @catalog.rows.total == old @catalog.rows.total + batch.lines.lines().size
 
   second: Size? = if batch.is_backlog { none } else { elapsed.seconds() }
   is_after_settling = not batch.is_backlog and elapsed >= @settling_time
@@ -48,9 +66,11 @@ pub fn App.take_in(edit self, batch: Batch, elapsed: Duration) {
 // Call this after taking lines in, and before drawing.
 pub fn App.refresh(edit self, elapsed: Duration) {
   claim @selected == old @selected
+  claim identical(@frozen, old @frozen)
+  claim if @is_frozen() { @ranking == old @ranking }
 
   @elapsed = elapsed
-  @rank()
+  if not @is_frozen() { @rank() }
 }
 
 fn App.rank(edit self) { @ranking = ranking.rank(@rows(), @order, @now()) }
@@ -59,6 +79,14 @@ pub fn App.change_order(edit self) {
   claim @selected == old @selected
 
   @order = @order.next
+  @rank()
+}
+
+pub fn App.toggle_freeze(edit self) {
+  claim @selected == old @selected
+  claim identical(@catalog, old @catalog)
+
+  @frozen = if @is_frozen() { none } else { Snapshot { rows: @catalog.rows, elapsed: @elapsed } }
   @rank()
 }
 
@@ -102,12 +130,19 @@ pub fn App.acknowledge_all(edit self) {
 }
 
 fn App.put_out(edit self, id: Id) {
-  if @rows().row(id).attention is :lit { @catalog.set_attention(id, :familiar) }
+  if @rows().row(id).attention is :lit { @set_attention(id, :familiar) }
 }
 
 // Muting a lit row acknowledges it too.
 pub fn App.toggle_mute(edit self) {
   id = @target() else return
-  @catalog.set_attention(id, if @rows().row(id).attention is :muted { :familiar } else { :muted })
+  @set_attention(id, if @rows().row(id).attention is :muted { :familiar } else { :muted })
   @rank()
+}
+
+// Behind a frozen view the row may have lit up since. Nobody has seen that, so it stays lit.
+fn App.set_attention(edit self, id: Id, attention: Attention) {
+  is_lit_unseen = @catalog.rows.row(id).attention is :lit and @rows().row(id).attention is not :lit
+  if not is_lit_unseen { @catalog.set_attention(id, attention) }
+  if edit @frozen is some(snapshot) { snapshot.rows.set_attention(id, attention) }
 }

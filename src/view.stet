@@ -15,16 +15,28 @@ const sideways_step = 20
 const heading_style = Style { dim: true }
 const lit_style = Style { color: :yellow, bold: true }
 const lit_badge_style = Style { color: :black, background: :yellow, bold: true }
+const frozen_style = Style { color: :black, background: :cyan }
 const trend_style = Style { color: :green }
 const blank_style = Style { color: :cyan }
 
 pub fn show(edit app: App) {
   status_bar(app)
   template_table(edit app)
+  if app.is_frozen() {
+    ui.label(
+      " FROZEN, with {counted(app.unshown_lines(), "more line")} counted since",
+      style: frozen_style,
+    )
+  }
+
   if app.problem is some(problem) { ui.label(problem, style: Style { color: :red, bold: true }) }
   if ui.is_pressed(:char('a'), help: "ack") { app.acknowledge() }
   if ui.is_pressed(:char('A'), help: "ack all") { app.acknowledge_all() }
   if ui.is_pressed(:char('m'), help: "mute") { app.toggle_mute() }
+  if ui.is_pressed(:char('f'), help: if app.is_frozen() { "resume" } else { "freeze" }) {
+    app.toggle_freeze()
+  }
+
   if ui.is_pressed(:char('s'), help: "sort") { app.change_order() }
   if ui.is_pressed(:char('q'), help: "quit") { ui.quit() }
   ui.key_help()

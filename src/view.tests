@@ -201,3 +201,30 @@ test "muting hides neither a failure nor a row that merges with the muted one" {
   expect monitor.templates() == ["copied db to tape failed", "copied ___ to tape"]
   expect monitor.lit_rows().size == 1 and monitor.app.count_rows(:muted) == 0
 }
+
+test "a frozen view stands still while lines are counted and rows merge behind it" {
+  var monitor = Monitor {}
+  monitor.log("copied db to tape\ncopied web to tape\n")
+  monitor.press("f")
+  before = monitor.screen()
+  monitor.log("copied db2 to tape\nother\n")
+  monitor.wait(1h)
+  expect monitor.screen()[..4] == before[..4]
+  expect monitor.screen()[4] == "FROZEN, with 2 more lines counted since"
+
+  monitor.press("Gf")
+  expect monitor.screen()[0] == "app.log 4 lines 0.0/s 2 templates"
+  expect monitor.highlighted() == "3 0.0/s copied ___ to tape"
+}
+
+test "in a frozen view, keys act on what's shown and leave unseen lights on" {
+  var monitor = settled_on("copied db to tape\n")
+  monitor.log("seen\n")
+  monitor.press("f")
+  monitor.log("unseen\ncopied web to tape\ncopied db2 to tape\n")
+  monitor.press("Agm")
+  expect monitor.lit_rows().is_empty() and monitor.highlighted().starts_with("muted 1 0.0/s copied")
+  monitor.press("f")
+  expect monitor.templates() == ["copied ___ to tape", "unseen", "seen"]
+  expect monitor.lit_rows().size == 2
+}
