@@ -18,8 +18,9 @@ pub type App {
   pub readonly ranking: List<Id> = [],  // the rows, from the top of the screen down
   // This is a row and not a position, so nothing has to be done when the ranking shifts.
   pub readonly selected: Id? = none,
-  pub readonly top: Size = 0,  // the first position on the screen
-  pub first_column: Size = 0,  // how far the text is scrolled sideways
+  pub readonly opened: Id? = none,  // the row whose real lines are shown
+  pub readonly top: Size = 0,       // the first position on the screen
+  pub first_column: Size = 0,       // how far the text is scrolled sideways
 }
 
 pub fn App.new(title: Str, settling_time: Duration) -> App { App { title, settling_time } }
@@ -118,6 +119,13 @@ pub fn App.scroll_to_selection(edit self, height: Size) {
 
 // The row that a key acts on: the selected one, or else the top one.
 fn App.target(self) -> Id? { @selected else @ranking.first() }
+
+pub fn App.open_lines(edit self) {
+  @selected = @target()
+  @opened = @selected
+}
+
+pub fn App.close_lines(edit self) { @opened = none }
 
 pub fn App.acknowledge(edit self) {
   @put_out(@target() else return)

@@ -2,6 +2,9 @@
 
 pub const blank = "___"
 
+// More than this of a template is too much to read, and slow to draw.
+const max_shown_bytes = 2048
+
 pub type Kind =
   | mark     // punctuation, which is never blanked
   | outcome  // a word that says how something went, which is never blanked
@@ -90,6 +93,7 @@ pub fn Pattern.text(self) -> Text {
     if at > 0 and token.text == blank and @tokens[at - 1].text == blank { continue }
     if at > 0 and is_spaced { text.push(' ') }
     text.add(token.text)
+    if text.size > max_shown_bytes { return "{text.first_bytes(max_shown_bytes)}…" }
   }
 
   text

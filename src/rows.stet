@@ -2,6 +2,7 @@
 // books.
 import ./activity { Activity }
 import ./pattern { Pattern, Token, covers, lines_up }
+import ./samples { Samples }
 
 // A row's place in the order that rows were added. It stays valid for good, and after a merge it
 // stands for the merged row.
@@ -24,6 +25,7 @@ pub type Row {
   pub readonly count: Size = 0,
   pub readonly attention: Attention = :familiar,
   pub readonly activity: Activity = Activity.new(),
+  pub readonly samples: Samples = Samples.new(),
 }
 
 fn Row.absorb(edit self, take other: Row) {
@@ -41,6 +43,7 @@ fn Row.absorb(edit self, take other: Row) {
   @count += other.count
   if other.attention.urgency > @attention.urgency { @attention = other.attention }
   @activity.absorb(take other.activity)
+  @samples.absorb(take other.samples)
 }
 
 type Slot = row(Row) | merged_into(Id)
@@ -99,6 +102,7 @@ pub fn Rows.count_line(edit self, id: Id, line: Line, tokens: [Token]) {
     pattern.widen(edit row.pattern.tokens, tokens)
     row.count += 1
     @total += 1
+    row.samples.record(@total, line.text)
     if line.second is some(second) {
       row.activity.record(second)
       @activity.record(second)

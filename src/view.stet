@@ -4,12 +4,15 @@ import extra/term_ui as ui
 import extra/tui { Run, Style }
 import ./app { App }
 import ./pattern { Pattern, blank }
-import ./rows { Row }
+import ./rows { Attention, Id, Row }
+import ./samples { Sample }
+import ./terms
 
 const badge_columns = 5
 const count_columns = 11
 const rate_columns = 9
 const wide_screen = 100
+const max_template_rows = 4
 const sideways_step = 20
 
 const heading_style = Style { dim: true }
@@ -21,7 +24,7 @@ const blank_style = Style { color: :cyan }
 
 pub fn show(edit app: App) {
   status_bar(app)
-  template_table(edit app)
+  if app.opened is some(id) { real_lines(edit app, id) } else { template_table(edit app) }
   if app.is_frozen() {
     ui.label(
       " FROZEN, with {counted(app.unshown_lines(), "more line")} counted since",
@@ -96,17 +99,21 @@ fn selection_keys(edit app: App, page: Size) {
   if ui.is_pressed(:end) or ui.is_pressed(:char('G')) { app.move_selection(app.ranking.size) }
   if ui.is_pressed(:home) or ui.is_pressed(:char('g')) { app.move_selection(-app.ranking.size) }
   if ui.is_pressed(:escape) { app.clear_selection() }
+  if ui.is_pressed(:enter, help: "lines") { app.open_lines() }
   if ui.is_pressed(:right) { app.first_column += sideways_step }
   if ui.is_pressed(:left) { app.first_column = max(app.first_column - sideways_step, 0) }
 }
 
-fn template_row(app: App, row: Row, trend_columns: Size, is_selected: Bool) {
-  (badge, style) = match row.attention {
+fn appearance(attention: Attention) -> (Text, Style) {
+  match attention {
     :lit => ("NEW", lit_style)
     :familiar => ("", Style {})
     :muted => ("muted", Style { dim: true })
   }
+}
 
+fn template_row(app: App, row: Row, trend_columns: Size, is_selected: Bool) {
+  (badge, style) = appearance(row.attention)
   ui.row(gap: 1, style: Style { ..style, reverse: is_selected }, () => {
     ui.label(badge, width: :fixed(badge_columns))
     ui.label(row.count.with_commas(), align: :right, width: :fixed(count_columns))
@@ -133,4 +140,37 @@ fn template_runs(pattern: Pattern) -> List<Run> {
   }
 
   runs
+}
+
+fn real_lines(edit app: App, id: Id) {
+  row = app.rows().row(id)
+  (badge, style) = appearance(row.attention)
+  ui.column(
+    height: :at_most(max_template_rows),
+    style: style,
+    () => ui.styled_text(template_runs(row.pattern)),
+  )
+  latest = row.samples.latest
+  summary = "the last {latest.size} of {counted(row.count, "line")}, {rate_text(row.activity.rate(app.now()))}"
+  ui.label("{summary}  {badge}", style: heading_style)
+  ui.separator()
+
+  ui.scroll_list("lines", latest.size, follows_end: true, at => sample_row(latest[at]))
+  if ui.is_pressed(:char('j')) { ui.scroll_by("lines", 1) }
+  if ui.is_pressed(:char('k')) { ui.scroll_by("lines", -1) }
+  if ui.is_pressed(:escape, help: "back") or ui.is_pressed(:enter) { app.close_lines() }
+}
+
+fn sample_row(sample: Sample) {
+  text = printf.replace_control_chars(terms.without_colors(sample.text).replace("\t", "  "))
+  ending = if sample.cut_bytes > 0 { "… and {counted(sample.cut_bytes, "more byte")}" } else { "" }
+  ui.row(gap: 1, () => {
+    ui.label(
+      sample.number.with_commas(),
+      style: heading_style,
+      align: :right,
+      width: :fixed(count_columns),
+    )
+    ui.styled_text([Run { text }, Run { text: ending, style: heading_style }], width: :fill)
+  })
 }

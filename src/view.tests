@@ -79,7 +79,10 @@ test "s sorts by rate, then by what's newest, then by count again" {
 test "no bytes in the log reach the terminal as controls" (bytes: List<u8>) {
   var monitor = Monitor {}
   monitor.log(concat(["\x1b]0;title\x07\u{9b}2J", bytes, "\n"]))
-  expect monitor.frame().text().chars.all(char => char == '\n' or not char.is_unsafe_to_print())
+  for keys in ["", "\r"] {
+    monitor.press(keys)
+    expect monitor.frame().text().chars.all(char => char == '\n' or not char.is_unsafe_to_print())
+  }
 }
 
 // One line each of "x", "xx" and so on, which have nothing in common.
@@ -227,4 +230,68 @@ test "in a frozen view, keys act on what's shown and leave unseen lights on" {
   monitor.press("f")
   expect monitor.templates() == ["copied ___ to tape", "unseen", "seen"]
   expect monitor.lit_rows().size == 2
+}
+
+test "Enter opens the real lines, which follow their row into a merge" {
+  var monitor = Monitor {}
+  monitor.press("\r")
+  monitor.log("copied web to tape\ncopied db to tape\nother\n")
+  monitor.press("jj\r")
+  expect monitor.screen()[1] == "copied db to tape" and monitor.screen()[4] == "2 copied db to tape"
+
+  monitor.log("copied \x1b[1mdb2\x1b[0m to\ttape\n")
+  expect monitor.screen()[1..3] == ["copied ___ to tape", "the last 3 of 3 lines, 1.5/s"]
+  expect monitor.screen()[4..7]
+    == ["1 copied web to tape", "2 copied db to tape", "4 copied db2 to tape"]
+
+  monitor.press(escape)
+  expect monitor.highlighted().ends_with("copied ___ to tape")
+}
+
+test "the real lines can be frozen and scrolled" {
+  var monitor = Monitor {}
+  monitor.log(List.filled_by(20, at => "job {at + 1}\n").join(""))
+  monitor.press("\rf")
+  monitor.log("job 21\n")
+  expect monitor.frame().text().contains("job 20") and not monitor.frame().text().contains("job 21")
+  monitor.press(up + "k")
+  expect monitor.frame().text().contains("job 18") and not monitor.frame().text().contains("job 19")
+}
+
+type Step = key(u8) | line(u8) | pause | resize(u8, u8)
+
+const sample_lines = [
+  "copied db to tape",
+  "copied web to tape",
+  "copied db2 to tape",
+  "copied db to tape failed",
+  "user ann left",
+  "user bob left",
+  "",
+]
+
+test "whatever is pressed, the rows on the screen hold every line once" (steps: List<Step>) {
+  var monitor = settled_on(""), logged = 0
+  _ = monitor.frame()
+  for step in steps {
+    selected = monitor.app.selected
+    match step {
+      :key(choice) => {
+        events = monitor.session.active_events()
+        if not events.is_empty() { monitor.session.send_event(events[choice % events.size]) }
+      }
+      :line(choice) => {
+        monitor.log("{sample_lines[choice % sample_lines.size]}\n")
+        logged += 1
+      }
+      :pause => monitor.wait(20s)
+      :resize(columns, rows) => monitor.session.resize((Int(columns), Int(rows % 16)))
+    }
+
+    _ = monitor.frame()
+    shown = monitor.app.ranking.sum(id => monitor.app.rows().row(id).count)
+    expect shown + monitor.app.unshown_lines() == logged
+    expect step is :key(_) or monitor.app.selected == selected
+    expect (monitor.app.selected is none) == (monitor.app.position() is none)
+  }
 }
