@@ -1,4 +1,5 @@
 // logwatch [--settle TIME] FILE
+// logwatch [--settle TIME] --practice
 //
 // Follows a log, and shows its lines as message templates until the operator quits.
 import cli
@@ -8,13 +9,16 @@ import terminal
 import extra/term_ui as ui
 import ./app { App }
 import ./follow { Follower }
+import ./practice { Practice }
+import ./source { Source }
 import ./view
 
 // Collapses a growing log into message templates, and highlights the unfamiliar ones.
 data Options {
-  file: cli.File,
+  file: cli.File?,
+  practice: Bool,          // watch a made-up log that has occasional incidents
   settle: Duration = 30s,  // how long to learn what's normal before anything lights up
-}
+} where (file is none) == practice, "give either a FILE or --practice"
 
 Options is cli.Cli { file as "FILE" }
 
@@ -24,27 +28,7 @@ const time_to_stop = 5s
 // How often the log is looked at, once all of it has been read.
 const poll_interval = 200ms
 
-// How long to read before the keys and the screen get a turn.
-const reading_turn = 50ms
-
-// Reads for one turn. Returns true if there may be more to read already.
-fn read_log(edit follower: Follower, edit app: App, start: MonotonicTime) -> Bool {
-  deadline = Clock.monotonic() + reading_turn
-  app.problem = none
-  follower.check_name() catch e { app.problem = "Waiting for the log: {e}" }
-  while Clock.monotonic() < deadline {
-    batch = follower.next() catch e {
-      app.problem = "Can't read the log, still trying: {e}"
-      return false
-    }
-
-    app.take_in(batch else return false, Clock.monotonic() - start)
-  }
-
-  true
-}
-
-fn watch(edit follower: Follower, edit app: App) -> ui.Ending {
+fn watch(edit source: Source, edit app: App) -> ui.Ending {
   start = Clock.monotonic()
   var is_behind = true
 
@@ -55,7 +39,7 @@ fn watch(edit follower: Follower, edit app: App) -> ui.Ending {
     ui.run_without_undo(options, (edit provider) => with ui.View = edit provider {
       view.show(edit app)
       if ui.every("read", if is_behind { 1ms } else { poll_interval }) {
-        is_behind = read_log(edit follower, edit app, start)
+        is_behind = source.read_into(edit app, start)
         app.refresh(Clock.monotonic() - start)
       }
     })
@@ -66,11 +50,16 @@ fn watch(edit follower: Follower, edit app: App) -> ui.Ending {
   ending
 }
 
+fn open_source(file: cli.File?) -> Source {
+  if file is some(log) { return :file(Follower.open(log.path())) }
+  :practice(Practice.new(Random.below(1 << 32), Clock.now()))
+}
+
 fn main() -> u8 {
   options = cli.read<Options>("logwatch") catch e { return cli.report(e) }
-  var follower = Follower.open(options.file.path()) catch e { return io.report(1, "logwatch: {e}") }
-  var app = App.new(options.file.text(), options.settle)
-  ending = watch(edit follower, edit app) catch e {
+  var source = open_source(options.file) catch e { return io.report(1, "logwatch: {e}") }
+  var app = App.new(options.file?.text() else "practice log", options.settle)
+  ending = watch(edit source, edit app) catch e {
     return io.report(1, "logwatch: can't use the terminal: {e}")
   }
 

@@ -70,3 +70,12 @@ test "--settle sets when messages begin to light up" with scenarios {
     expect shows(monitor, " 1 NEW ")
   })
 }
+
+test "it takes a file or --practice, and not both" with scenarios {
+  scenarios.run(main, autostart: false, () => {
+    for arguments in ["", "app.log --practice"] {
+      refused = run_command(arguments)
+      expect refused.exit_code == 2 and refused.stderr.contains("either a FILE or --practice")
+    }
+  })
+}

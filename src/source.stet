@@ -1,0 +1,38 @@
+// Where the lines come from, and how they get to the monitor.
+import ./app { App }
+import ./follow { Batch, Follower }
+import ./practice { Practice }
+
+// How long to read before the keys and the screen get a turn.
+const reading_turn = 50ms
+
+pub type Source = file(Follower) | practice(Practice)
+
+fn Source.next(edit self, elapsed: Duration) -> Batch? {
+  match edit self {
+    :file(follower) => follower.next()
+    :practice(shop) => shop.next(elapsed)
+  }
+}
+
+// Reads for one turn. Returns true if there may be more to read already. `start` is when the watch
+// began.
+pub fn Source.read_into(edit self, edit app: App, start: MonotonicTime) -> Bool {
+  deadline = Clock.monotonic() + reading_turn
+  app.problem = none
+  if edit self is :file(follower) {
+    follower.check_name() catch e { app.problem = "Waiting for the log: {e}" }
+  }
+
+  while Clock.monotonic() < deadline {
+    elapsed = Clock.monotonic() - start
+    batch = @next(elapsed) catch e {
+      app.problem = "Can't read the log, still trying: {e}"
+      return false
+    }
+
+    app.take_in(batch else return false, elapsed)
+  }
+
+  true
+}
