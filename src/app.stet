@@ -10,7 +10,8 @@ type Snapshot { rows: Rows, elapsed: Duration }
 pub type App {
   pub readonly title: Text,
   settling_time: Duration,
-  pub problem: Text? = none,  // why the log can't be read just now
+  pub problem: Text? = none,   // why the log can't be read just now
+  pub unread_bytes: Size = 0,  // how far the monitor is behind the log
   catalog: Catalog = Catalog.new(),
   frozen: Snapshot? = none,
   elapsed: Duration = 0s,  // since the watch began

@@ -62,12 +62,28 @@ fn Reader.start_over(edit self) {
   @splitter = Splitter.new()
 }
 
+// Moves to the start of the file's last line if that's unfinished, and otherwise to its end.
+fn Reader.skip_backlog(edit self) {
+  var end = @file.size()
+  while end > 0 {
+    start = max(end - chunk_bytes, 0)
+    bytes = @file.read_exact(start, end - start) else fail @file.error(:changed)
+    if bytes.find_last('\n') is some(last_feed) {
+      @offset = start + last_feed + 1
+      @overlap = copy bytes[..=last_feed].last_items(overlap_bytes)
+      return
+    }
+
+    end = start
+  }
+}
+
 // The last of the readers has the file that was most recently seen at `path`.
 pub type Follower { path: Path, readers: List<Reader> }
 
-pub fn Follower.open(path: Path) -> Follower {
+pub fn Follower.open(path: Path, skips_backlog: Bool = false) -> Follower {
   var reader = Reader.open(path)
-  reader.backlog_end = reader.file.size()
+  if skips_backlog { reader.skip_backlog() } else { reader.backlog_end = reader.file.size() }
   Follower { path, readers: [reader] }
 }
 
@@ -93,4 +109,8 @@ pub fn Follower.next(edit self) -> Batch? {
   }
 
   none
+}
+
+pub fn Follower.unread_bytes(self) -> Size {
+  @readers.sum(reader => max(reader.file.size() - reader.offset, 0))
 }

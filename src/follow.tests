@@ -125,3 +125,12 @@ test "every line is read once, however writes, reads and rotations interleave" (
   seen.add(drain(edit follower))
   expect seen.lines().map(line => "{line}").sorted() == written.sorted()
 }
+
+test "skipping the backlog keeps a line that's half written" {
+  half = "x".repeat(each(0, 3, chunk_bytes + 1))
+  append("app.log", each("", "one\ntwo\n") + half)
+  var follower = Follower.open("app.log", skips_backlog: true)
+  expect follower.unread_bytes() == half.size
+  append("app.log", "end\n")
+  expect drain(edit follower) == "{half}end\n" and follower.unread_bytes() == 0
+}

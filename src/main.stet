@@ -1,4 +1,4 @@
-// logwatch [--settle TIME] FILE
+// logwatch [--settle TIME] [--tail] FILE
 // logwatch [--settle TIME] --practice
 //
 // Follows a log, and shows its lines as message templates until the operator quits.
@@ -17,6 +17,7 @@ import ./view
 data Options {
   file: cli.File?,
   practice: Bool,          // watch a made-up log that has occasional incidents
+  tail: Bool,              // skip the lines that are already in FILE
   settle: Duration = 30s,  // how long to learn what's normal before anything lights up
 } where (file is none) == practice, "give either a FILE or --practice"
 
@@ -50,14 +51,14 @@ fn watch(edit source: Source, edit app: App) -> ui.Ending {
   ending
 }
 
-fn open_source(file: cli.File?) -> Source {
-  if file is some(log) { return :file(Follower.open(log.path())) }
+fn open_source(options: Options) -> Source {
+  if options.file is some(log) { return :file(Follower.open(log.path(), options.tail)) }
   :practice(Practice.new(Random.below(1 << 32), Clock.now()))
 }
 
 fn main() -> u8 {
   options = cli.read<Options>("logwatch") catch e { return cli.report(e) }
-  var source = open_source(options.file) catch e { return io.report(1, "logwatch: {e}") }
+  var source = open_source(options) catch e { return io.report(1, "logwatch: {e}") }
   var app = App.new(options.file?.text() else "practice log", options.settle)
   ending = watch(edit source, edit app) catch e {
     return io.report(1, "logwatch: can't use the terminal: {e}")

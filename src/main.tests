@@ -79,3 +79,13 @@ test "it takes a file or --practice, and not both" with scenarios {
     }
   })
 }
+
+test "--tail counts only what's written from now on" with scenarios {
+  scenarios.run(main, autostart: false, () => {
+    write_file("app.log", "one\ntwo\n")
+    monitor = start_command("--tail app.log", has_terminal: true)
+    expect shows(monitor, " 0 lines")
+    append("three\n")
+    expect shows(monitor, " 1 line ")
+  })
+}

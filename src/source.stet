@@ -18,21 +18,24 @@ fn Source.next(edit self, elapsed: Duration) -> Batch? {
 // Reads for one turn. Returns true if there may be more to read already. `start` is when the watch
 // began.
 pub fn Source.read_into(edit self, edit app: App, start: MonotonicTime) -> Bool {
-  deadline = Clock.monotonic() + reading_turn
-  app.problem = none
+  (app.problem, app.unread_bytes) = (none, 0)
   if edit self is :file(follower) {
     follower.check_name() catch e { app.problem = "Waiting for the log: {e}" }
   }
 
+  @read_batches(edit app, start) catch e {
+    app.problem = "Can't read the log, still trying: {e}"
+    false
+  }
+}
+
+fn Source.read_batches(edit self, edit app: App, start: MonotonicTime) -> Bool {
+  deadline = Clock.monotonic() + reading_turn
   while Clock.monotonic() < deadline {
     elapsed = Clock.monotonic() - start
-    batch = @next(elapsed) catch e {
-      app.problem = "Can't read the log, still trying: {e}"
-      return false
-    }
-
-    app.take_in(batch else return false, elapsed)
+    app.take_in(@next(elapsed) else return false, elapsed)
   }
 
+  if self is :file(follower) { app.unread_bytes = follower.unread_bytes() }
   true
 }

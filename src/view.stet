@@ -13,6 +13,7 @@ const count_columns = 11
 const rate_columns = 9
 const wide_screen = 100
 const max_template_rows = 4
+const megabyte = 1_000_000
 const sideways_step = 20
 
 const heading_style = Style { dim: true }
@@ -30,6 +31,10 @@ pub fn show(edit app: App) {
       " FROZEN, with {counted(app.unshown_lines(), "more line")} counted since",
       style: frozen_style,
     )
+  }
+
+  if app.unread_bytes >= megabyte {
+    ui.label("Catching up, {(app.unread_bytes / megabyte).with_commas()} MB to go")
   }
 
   if app.problem is some(problem) { ui.label(problem, style: Style { color: :red, bold: true }) }

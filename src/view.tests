@@ -295,3 +295,9 @@ test "whatever is pressed, the rows on the screen hold every line once" (steps: 
     expect (monitor.app.selected is none) == (monitor.app.position() is none)
   }
 }
+
+test "it says when it's behind the log" {
+  var monitor = Monitor {}
+  monitor.app.unread_bytes = 1_200_500_000
+  expect monitor.screen().has("Catching up, 1,200 MB to go")
+}
