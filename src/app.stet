@@ -56,6 +56,7 @@ pub fn App.take_in(edit self, batch: Batch, elapsed: Duration) {
 
   // **Counted once,** whether or not the view is frozen.
   claim @catalog.rows.total == old @catalog.rows.total + batch.lines.lines().size
+  claim @catalog.rows.continues(old @catalog.rows)
 
   second: Size? = if batch.is_backlog { none } else { elapsed.seconds() }
   is_after_settling = not batch.is_backlog and elapsed >= @settling_time

@@ -1,7 +1,7 @@
 // Finds the row that each line belongs in, and merges rows that turn out to be one message.
 import ./likeness
-import ./pattern { Pattern, Token }
-import ./rows { Attention, Id, Line, Rows }
+import ./pattern { Pattern, Token, covers }
+import ./rows { Attention, Id, Line, Rows, continues_twice }
 import ./scan
 
 // An ordinary word becomes a blank once this many different ones have been seen in its place.
@@ -25,29 +25,59 @@ pub fn Catalog.new() -> Catalog { Catalog {} }
 pub fn Catalog.add(edit self, line: Line) -> Id {
   claim @rows.total == old @rows.total + 1
 
+  // The row's template covers the line, and no later line will change that or put a light out.
+  claim covers(@rows.template(result), scan.pattern_of(line.text).tokens)
+  claim @rows.continues(old @rows)
+
   scanned = scan.pattern_of(line.text)
-  if @by_tokens.get(scanned.tokens) is some(id) {
-    @rows.count_line(id, line, scanned.tokens)
-    return @rows.current(id)
-  }
+  id = @by_tokens.get(scanned.tokens) else return @add_by_likeness(line, scanned)
+  @rows.count_line(id, line, scanned.tokens)
+  id
+}
+
+fn Catalog.add_by_likeness(edit self, line: Line, scanned: Pattern) -> Id {
+  claim @rows.total == old @rows.total + 1
+  claim covers(@rows.template(result), scanned.tokens) and @rows.continues(old @rows)
 
   edit candidates = @by_outline.get_or_insert(pattern.outline(scanned.tokens), [])
   found = find_match(@rows, candidates, scanned.tokens)
-  id = if found.rows is [first, ..] { first } else { @rows.add(scanned) }
-  @rows.count_line(id, line, scanned.tokens)
-
-  if found.fit is :unfamiliar and line.is_after_settling { @rows.set_attention(id, :lit) }
+  id = count_in_match(edit @rows, found, line, scanned)
+  spec counted = @rows
   if found.fit is not :covered {
     merge_matches(edit @rows, edit candidates, id, found)
-    template = @rows.row(id).pattern.tokens
-
-    // A row that had dropped out of the candidates may have this template already.
-    twin = @by_tokens.get_or_insert(template, id)
-    if @rows.current(twin) != @rows.current(id) { @rows.merge(twin, id) }
+    spec merged = @rows
+    merge_with_twin(edit @rows, edit @by_tokens, id)
+    proof continues_twice(counted, merged, @rows)
   }
 
+  proof continues_twice(old @rows, counted, @rows)
+  proof pattern.widening_keeps_lines(@rows.template(id), counted.template(id), scanned.tokens)
   move_to_end(edit candidates, @rows.current(id))
-  @rows.current(id)
+  id
+}
+
+// Counts the line in the first row that it matched, or in a new one.
+fn count_in_match(edit rows: Rows, found: Match, line: Line, scanned: Pattern) -> Id {
+  claim rows.total == old rows.total + 1 and result < rows.id_count()
+  claim covers(rows.template(result), scanned.tokens) and rows.continues(old rows)
+  claim if found.fit is :unfamiliar and line.is_after_settling { rows.is_lit(result) }
+
+  id = if found.rows is [first, ..] { first } else { rows.add(scanned) }
+  spec added = rows
+  if found.fit is :unfamiliar and line.is_after_settling { rows.set_attention(id, :lit) }
+  spec lit = rows
+  rows.count_line(id, line, scanned.tokens)
+  proof continues_twice(old rows, added, lit)
+  proof continues_twice(old rows, lit, rows)
+  id
+}
+
+// A row that had dropped out of the candidates may have this row's template already.
+fn merge_with_twin(edit rows: Rows, edit by_tokens: Map<List<Token>, Id>, id: Id) {
+  claim rows.total == old rows.total and rows.continues(old rows)
+
+  twin = by_tokens.get_or_insert(rows.row(id).pattern.tokens, id)
+  if rows.current(twin) != rows.current(id) { rows.merge(twin, id) }
 }
 
 pub fn Catalog.set_attention(edit self, id: Id, attention: Attention) {
@@ -99,7 +129,7 @@ fn justifies_guess(rows: Rows, group: [Id], tokens: [Token], positions: [Size]) 
 
 // Merges the matching rows into `id`. Its wider template may then match more.
 fn merge_matches(edit rows: Rows, edit candidates: List<Id>, id: Id, take first: Match) {
-  claim rows.total == old rows.total
+  claim rows.total == old rows.total and rows.continues(old rows)
 
   var found = first
   while not found.rows.is_empty() {

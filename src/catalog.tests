@@ -65,7 +65,8 @@ test "a template that's learned again after a flood joins its first row" {
   }
 
   _ = catalog.add_text("user cy left")
-  expect catalog.add_text("user di left") == first and catalog.rows.row(first).count == 4
+  expect catalog.rows.current(catalog.add_text("user di left")) == first
+    and catalog.rows.row(first).count == 4
 }
 
 type Subject = db | web | mail | wiki | ann | n7 | user

@@ -52,6 +52,18 @@ spec fn lines_in(slot: Slot) -> Int {
   if slot is :row(row) { row.count } else { 0 }
 }
 
+// Where the merges that began at `id` have led.
+spec fn home(slots: [Slot], id: Int) -> Int {
+  claim if 0 <= id { 0 <= result <= id }
+  decreases max(id, 0)
+
+  if 0 <= id < slots.size and slots[id] is :merged_into(next) and next < id {
+    home(slots, next)
+  } else {
+    id
+  }
+}
+
 pub type Rows {
   slots: List<Slot> = [],
   pub readonly total: Size = 0,
@@ -59,6 +71,59 @@ pub type Rows {
 }
   // **Counted once.** The rows' counts add up to the number of lines.
   claim @total == @slots.sum(slot => lines_in(slot))
+  claim every id, slot in @slots {
+    if slot is :merged_into(older) { older < id }
+  }
+
+pub spec fn Rows.id_count(self) -> Int { @slots.size }
+
+pub spec fn Rows.template(self, id: Int) -> [Token] {
+  if @slots.get(home(@slots, id)) is some(:row(row)) { row.pattern.tokens } else { [] }
+}
+
+pub spec fn Rows.is_lit(self, id: Int) -> Bool {
+  @slots.get(home(@slots, id)) is some(:row(row)) and row.attention is :lit
+}
+
+// Each earlier row's template still covers all that it did, and each light is still on.
+pub spec fn Rows.continues(self, earlier: Rows) -> Bool {
+  earlier.id_count() <= @id_count() and every id in 0..earlier.id_count() {
+    covers(@template(id), earlier.template(id)) and if earlier.is_lit(id) { @is_lit(id) }
+  }
+}
+
+pub proof fn continues_twice(first: Rows, second: Rows, third: Rows) {
+  require second.continues(first), third.continues(second)
+  claim third.continues(first)
+}
+
+proof fn same_links_same_home(before: [Slot], after: [Slot], id: Int) {
+  require 0 <= id < before.size <= after.size
+  require every at in 0..before.size {
+    (before[at] is :row(_) and after[at] is :row(_)) or identical(before[at], after[at])
+  }
+
+  claim home(after, id) == home(before, id)
+  decreases id
+
+  if before[id] is :merged_into(next) and next < id { same_links_same_home(before, after, next) }
+}
+
+proof fn home_after_merge(before: [Slot], after: [Slot], older: Id, newer: Id, id: Int) {
+  require 0 <= id < before.size, before.size == after.size, older < newer < before.size
+  require before[older] is :row(_), after[older] is :row(_), before[newer] is :row(_)
+  require after[newer] is :merged_into(target) and target == older
+  require every at in 0..before.size {
+    at == older or at == newer or identical(before[at], after[at])
+  }
+
+  claim home(after, id) == if home(before, id) == newer { older } else { home(before, id) }
+  decreases id
+
+  if before[id] is :merged_into(next) and next < id {
+    home_after_merge(before, after, older, newer, next)
+  }
+}
 
 pub fn Rows.new() -> Rows { Rows {} }
 
@@ -74,67 +139,86 @@ pub fn Rows.ids(self) -> List<Id> {
 
 // The row that has this one's lines now.
 pub fn Rows.current(self, id: Id) -> Id {
+  claim id < @id_count() and result == home(@slots, id) and @slots[result] is :row(_)
+
   var at = id
-  while @slots[at] is :merged_into(next) { at = next }
+  while @slots[at] is :merged_into(next) {
+    invariant at <= id and home(@slots, at) == home(@slots, id)
+    decreases at
+
+    at = next
+  }
+
   at
 }
 
 pub fn Rows.row(self, id: Id) -> read Row {
+  claim result.pattern.tokens == @template(id) and (result.attention is :lit) == @is_lit(id)
+
   :row(row) = @slots[@current(id)] else panic("a current ID has a row")
   row
 }
 
 // Adds a row that has no lines yet.
 pub fn Rows.add(edit self, take first: Pattern) -> Id {
-  claim @total == old @total
+  claim @total == old @total and @continues(old self)
 
   @slots.push(:row(Row { pattern: first }))
+  prove every id in 0..(old @slots).size { home(@slots, id) == home(old @slots, id) } by {
+    same_links_same_home(old @slots, @slots, id)
+  }
+
   @slots.size - 1
 }
 
 // Counts a line in a row, whose template is widened to cover it.
 pub fn Rows.count_line(edit self, id: Id, line: Line, tokens: [Token]) {
   require lines_up(@row(id).pattern.tokens, tokens)
-  claim @total == old @total + 1
+  claim @total == old @total + 1 and @continues(old self)
+  claim id < @id_count() and covers(@template(id), tokens)
 
   at = @current(id)
-  if edit @slots[at] is :row(row) {
-    pattern.widen(edit row.pattern.tokens, tokens)
-    row.count += 1
-    @total += 1
-    row.samples.record(@total, line.text)
-    if line.second is some(second) {
-      row.activity.record(second)
-      @activity.record(second)
-    }
-  } else {
-    panic("a current ID has a row")
+  :row(row) = edit @slots[at] else panic("a current ID has a row")
+  pattern.widen(edit row.pattern.tokens, tokens)
+  row.count += 1
+  @total += 1
+  row.samples.record(@total, line.text)
+  if line.second is some(second) {
+    row.activity.record(second)
+    @activity.record(second)
+  }
+
+  prove every other in 0..@slots.size { home(@slots, other) == home(old @slots, other) } by {
+    same_links_same_home(old @slots, @slots, other)
   }
 }
 
 pub fn Rows.set_attention(edit self, id: Id, attention: Attention) {
   claim @total == old @total
+  claim if attention is :lit { @continues(old self) and @is_lit(id) }
 
   at = @current(id)
-  if edit @slots[at] is :row(row) {
-    row.attention = attention
-  } else {
-    panic("a current ID has a row")
+  :row(row) = edit @slots[at] else panic("a current ID has a row")
+  row.attention = attention
+  prove every other in 0..@slots.size { home(@slots, other) == home(old @slots, other) } by {
+    same_links_same_home(old @slots, @slots, other)
   }
 }
 
 // Makes one row of two. It keeps the older ID, so that `current` can't go around in a circle.
 pub fn Rows.merge(edit self, a: Id, b: Id) {
   require @current(a) != @current(b), lines_up(@row(a).pattern.tokens, @row(b).pattern.tokens)
-  claim @total == old @total
+  claim @total == old @total and @continues(old self)
 
   older = min(@current(a), @current(b))
   newer = max(@current(a), @current(b))
   :row(absorbed) =
     replace(edit @slots[newer], :merged_into(older)) else panic("a current ID has a row")
-  if edit @slots[older] is :row(row) {
-    row.absorb(absorbed)
-  } else {
-    panic("a current ID has a row")
+  :row(row) = edit @slots[older] else panic("a current ID has a row")
+  row.absorb(absorbed)
+  prove every id in 0..@slots.size {
+    home(@slots, id) == if home(old @slots, id) == newer { older } else { home(old @slots, id) }
+  } by {
+    home_after_merge(old @slots, @slots, older, newer, id)
   }
 }
