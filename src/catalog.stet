@@ -50,8 +50,6 @@ fn Catalog.add_by_likeness(edit self, line: Line, scanned: Pattern) -> Id {
     proof continues_twice(counted, merged, @rows)
   }
 
-  proof continues_twice(old @rows, counted, @rows)
-  proof pattern.widening_keeps_lines(@rows.template(id), counted.template(id), scanned.tokens)
   move_to_end(edit candidates, @rows.current(id))
   id
 }
@@ -68,7 +66,6 @@ fn count_in_match(edit rows: Rows, found: Match, line: Line, scanned: Pattern) -
   spec lit = rows
   rows.count_line(id, line, scanned.tokens)
   proof continues_twice(old rows, added, lit)
-  proof continues_twice(old rows, lit, rows)
   id
 }
 

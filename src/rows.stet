@@ -97,18 +97,6 @@ pub proof fn continues_twice(first: Rows, second: Rows, third: Rows) {
   claim third.continues(first)
 }
 
-proof fn same_links_same_home(before: [Slot], after: [Slot], id: Int) {
-  require 0 <= id < before.size <= after.size
-  require every at in 0..before.size {
-    (before[at] is :row(_) and after[at] is :row(_)) or identical(before[at], after[at])
-  }
-
-  claim home(after, id) == home(before, id)
-  decreases id
-
-  if before[id] is :merged_into(next) and next < id { same_links_same_home(before, after, next) }
-}
-
 proof fn home_after_merge(before: [Slot], after: [Slot], older: Id, newer: Id, id: Int) {
   require 0 <= id < before.size, before.size == after.size, older < newer < before.size
   require before[older] is :row(_), after[older] is :row(_), before[newer] is :row(_)
@@ -164,10 +152,6 @@ pub fn Rows.add(edit self, take first: Pattern) -> Id {
   claim @total == old @total and @continues(old self)
 
   @slots.push(:row(Row { pattern: first }))
-  prove every id in 0..(old @slots).size { home(@slots, id) == home(old @slots, id) } by {
-    same_links_same_home(old @slots, @slots, id)
-  }
-
   @slots.size - 1
 }
 
@@ -187,10 +171,6 @@ pub fn Rows.count_line(edit self, id: Id, line: Line, tokens: [Token]) {
     row.activity.record(second)
     @activity.record(second)
   }
-
-  prove every other in 0..@slots.size { home(@slots, other) == home(old @slots, other) } by {
-    same_links_same_home(old @slots, @slots, other)
-  }
 }
 
 pub fn Rows.set_attention(edit self, id: Id, attention: Attention) {
@@ -200,9 +180,6 @@ pub fn Rows.set_attention(edit self, id: Id, attention: Attention) {
   at = @current(id)
   :row(row) = edit @slots[at] else panic("a current ID has a row")
   row.attention = attention
-  prove every other in 0..@slots.size { home(@slots, other) == home(old @slots, other) } by {
-    same_links_same_home(old @slots, @slots, other)
-  }
 }
 
 // Makes one row of two. It keeps the older ID, so that `current` can't go around in a circle.
