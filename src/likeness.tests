@@ -7,6 +7,8 @@ fn of(template: Str, line: Str) -> Likeness {
 expect of("user 7 logged in", "user ann logged in") == :covered
 expect of("user ann logged in", "user bob logged in") == :alike
 expect of("owner_id=wicked", "owner_id=bob") == :alike
+expect of("connected to db-primary", "connected to db-replica") == :alike
+expect of("requestId=kqxz", "requestId=pwvm") == :alike
 expect of("copied db to tape", "copied db2 to tape") == :alike
 expect of("copied db to tape", "copied web to tape") == :undecided([1])
 expect of("copied db to the old tape", "copied web to the new tape") == :undecided([1, 4])

@@ -98,8 +98,9 @@ fn Scanner.token_for(self, term: Term, lower: Str) -> Token {
     or (@is_assigned and vocabulary.is_outcome_label(@label))
   if is_outcome { return Token { kind: :outcome, text } }
 
+  is_host_name = text.has('-') and vocabulary.is_address_label(@label)
   is_name = vocabulary.is_name_label(@label) and (@is_assigned or not vocabulary.is_action(lower))
-  Token { kind: if is_name { :name } else { :word }, text }
+  Token { kind: if is_name or is_host_name { :name } else { :word }, text }
 }
 
 // As in "exit code 1", "status=503" or "GET /cart 503".

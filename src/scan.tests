@@ -58,9 +58,12 @@ const awkward_pieces = [
   "ms", "and", "to",
 ]
 
+fn from_pieces(choices: [u8]) -> Text {
+  choices.map(choice => awkward_pieces[choice % awkward_pieces.size]).join("")
+}
+
 test "so can one that's made of the pieces that the scanner looks for" (choices: List<u8>) {
-  line = choices.map(choice => awkward_pieces[choice % awkward_pieces.size]).join("")
-  expect template(line).bytes.all(b => b >= ' ')
+  expect template(from_pieces(choices)).bytes.all(b => b >= ' ')
 }
 
 fn outcomes(line: Str) -> Text {
@@ -78,3 +81,14 @@ expect outcomes(`"GET /a HTTP/1.1" 404 512`) == "404"
 expect outcomes("GET /cart 503 512") == "503"
 expect outcomes("GET /cart 503 ms") == ""
 expect outcomes("a8Ok3x debug-node-1 550e8400-dead-41d4 /user/login") == ""
+
+test "success and failure never line up, whatever is around them" (
+  before: List<u8>,
+  after: List<u8>,
+) {
+  // An unfinished color code would take the word's first letter as its own last.
+  (start, end) = (from_pieces(before).replace("\x1b", ""), from_pieces(after))
+  succeeded = pattern_of("{start}succeeded{end}")
+  failed = pattern_of("{start}failed{end}")
+  expect not pattern.lines_up(succeeded.tokens, failed.tokens)
+}

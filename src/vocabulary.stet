@@ -56,6 +56,7 @@ const outcome_labels =
 const name_labels = set_of("""
   id uid uuid name user username userid account customer tenant client session token key request
   order job task worker host hostname peer node pod shard for from by
+  reqid requestid traceid spanid sessionid orderid jobid
   """)
 
 const code_labels = set_of("status statuscode code exit exitcode rc errno")
