@@ -39,7 +39,7 @@ pub fn show(edit app: App) {
 
   if app.problem is some(problem) { ui.label(problem, style: Style { color: :red, bold: true }) }
   if ui.is_pressed(:char('a'), help: "ack") { app.acknowledge() }
-  if ui.is_pressed(:char('A'), help: "ack all") { app.acknowledge_all() }
+  if ui.is_pressed(:char('A'), help: "all") { app.acknowledge_all() }
   if ui.is_pressed(:char('m'), help: "mute") { app.toggle_mute() }
   if ui.is_pressed(:char('f'), help: if app.is_frozen() { "resume" } else { "freeze" }) {
     app.toggle_freeze()
@@ -97,7 +97,7 @@ fn template_table(edit app: App) {
 }
 
 fn selection_keys(edit app: App, page: Size) {
-  if ui.is_pressed(:down) or ui.is_pressed(:char('j')) { app.move_selection(1) }
+  if ui.is_pressed(:down, help: "select") or ui.is_pressed(:char('j')) { app.move_selection(1) }
   if ui.is_pressed(:up) or ui.is_pressed(:char('k')) { app.move_selection(-1) }
   if ui.is_pressed(:page_down) { app.move_selection(page) }
   if ui.is_pressed(:page_up) { app.move_selection(-page) }
@@ -119,14 +119,21 @@ fn appearance(attention: Attention) -> (Text, Style) {
 
 fn template_row(app: App, row: Row, trend_columns: Size, is_selected: Bool) {
   (badge, style) = appearance(row.attention)
+
+  // In reverse, colored parts would break the selection into patches.
+  is_colored = not is_selected
   ui.row(gap: 1, style: Style { ..style, reverse: is_selected }, () => {
     ui.label(badge, width: :fixed(badge_columns))
     ui.label(row.count.with_commas(), align: :right, width: :fixed(count_columns))
     ui.label(rate_text(row.activity.rate(app.now())), align: :right, width: :fixed(rate_columns))
     trend = row.activity.trend(app.now(), trend_columns)
-    ui.sparkline(trend, style: trend_style, width: :fixed(trend_columns))
+    ui.sparkline(
+      trend,
+      style: if is_colored { trend_style } else { Style {} },
+      width: :fixed(trend_columns),
+    )
     ui.styled_text(
-      template_runs(row.pattern),
+      template_runs(row.pattern, is_colored),
       wraps: false,
       width: :fill,
       first_column: app.first_column,
@@ -134,13 +141,16 @@ fn template_row(app: App, row: Row, trend_columns: Size, is_selected: Bool) {
   })
 }
 
-fn template_runs(pattern: Pattern) -> List<Run> {
+fn template_runs(pattern: Pattern, is_colored: Bool = true) -> List<Run> {
   if pattern.tokens.is_empty() { return [Run { text: "(blank line)", style: heading_style }] }
 
   text = printf.replace_control_chars(pattern.text())
   var runs = List<Run>()
   for at, words in text.split_text(blank) {
-    if at > 0 { runs.push(Run { text: blank, style: blank_style }) }
+    if at > 0 {
+      runs.push(Run { text: blank, style: if is_colored { blank_style } else { Style {} } })
+    }
+
     runs.push(Run { text: words })
   }
 
@@ -156,8 +166,11 @@ fn real_lines(edit app: App, id: Id) {
     () => ui.styled_text(template_runs(row.pattern)),
   )
   latest = row.samples.latest
-  summary = "the last {latest.size} of {counted(row.count, "line")}, {rate_text(row.activity.rate(app.now()))}"
-  ui.label("{summary}  {badge}", style: heading_style)
+  rate = rate_text(row.activity.rate(app.now()))
+  ui.label(
+    "the last {latest.size} of {counted(row.count, "line")}, {rate}  {badge}",
+    style: heading_style,
+  )
   ui.separator()
 
   ui.scroll_list("lines", latest.size, follows_end: true, at => sample_row(latest[at]))

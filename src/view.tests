@@ -301,3 +301,9 @@ test "it says when it's behind the log" {
   monitor.app.unread_bytes = 1_200_500_000
   expect monitor.screen().has("Catching up, 1,200 MB to go")
 }
+
+test "the help fits on a narrow terminal" {
+  var monitor = Monitor {}
+  expect monitor.screen().last()
+    == "down select enter lines a ack shift+a all m mute f freeze s sort q quit"
+}
