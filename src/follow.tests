@@ -134,3 +134,13 @@ test "skipping the backlog keeps a line that's half written" {
   append("app.log", "end\n")
   expect drain(edit follower) == "{half}end\n" and follower.unread_bytes() == 0
 }
+
+test "a read that fails is tried again, and nothing is lost or repeated" {
+  append("app.log", "one\ntw")
+  var follower = Follower.open("app.log")
+  expect drain(edit follower) == "one\n"
+  append("app.log", "o\n")
+  Disk.read_at_yielding.answer_next(:failed(:busy))
+  expect follower.next() fails io.Error { reason: :busy, .. }
+  expect drain(edit follower) == "two\n"
+}

@@ -89,3 +89,13 @@ test "--tail counts only what's written from now on" with scenarios {
     expect shows(monitor, " 1 line ")
   })
 }
+
+test "the terminal is put back after SIGTERM" with scenarios {
+  scenarios.run(main, autostart: false, () => {
+    write_file("app.log", "")
+    monitor = start_command("app.log", has_terminal: true)
+    expect shows(monitor, "0 lines")
+    monitor.signal(:term)
+    expect monitor.wait_for_exit(1s) == 143 and not screen(monitor).contains("0 lines")
+  })
+}

@@ -1,39 +1,93 @@
-// Types into the built program, PROGRAM, on a terminal of its own, and checks what it draws.
+// Runs the built program, PROGRAM, on a terminal of its own, and checks what it draws.
 import exec
 import io
 import net
-import settings
 import tasks
 import extra/tui
 
-// Plays the program's output on `screen`, which is a terminal emulator, until that shows `text`.
-fn wait_for(terminal: net.Conn, edit screen: tui.Pane, text: Str) {
-  while not screen.frame(0).text().contains(text) {
-    output = tasks.limit_waits(10s, () => terminal.next()) catch _ { none }
-    _ = screen.push(output else panic("it didn't show {text}, but {screen.frame(0).text()}"))
-  }
-}
+const columns = 100
+const rows = 24
 
-fn main() {
-  program = settings.program("PROGRAM") else panic("PROGRAM isn't set")
+type Monitor { child: exec.Child, terminal: net.ConnId, screen: tui.Pane }
+
+fn Monitor.start(command: Command) -> Monitor {
   options = exec.Start {
     input: :terminal,
     output: :terminal,
-    rows: 24,
-    columns: 80,
+    rows,
+    columns,
     input_permit: exec.any_input(),
   }
 
-  io.append_lines("app.log", "backup succeeded\n")
-  :started(child) = exec.start("{program} app.log", options) else panic("it didn't start")
+  :started(child) = exec.start(command, options) else panic("it didn't start")
   terminal = Exec.stream(child, :input) else panic("it has no terminal")
-  var screen = tui.Pane.new(80, 24, 0)
-  wait_for(terminal, edit screen, "1 line")
-  io.append_lines("app.log", "backup failed\n")
-  wait_for(terminal, edit screen, "2 lines")
-  terminal.add("q".bytes)
+  Monitor { child, terminal, screen: tui.Pane.new(columns, rows, 0) }
+}
+
+// Plays the program's output on a terminal emulator, until a line there has all of these parts.
+fn Monitor.wait_for(edit self, parts: [Str]) {
+  deadline = Clock.monotonic() + 60s
+  loop {
+    shown = @screen.frame(0).text()
+    if shown.lines().any(line => parts.all(part => line.contains(part))) { return }
+    output = tasks.limit_waits(deadline - Clock.monotonic(), () => @terminal.next()) catch _ {
+      none
+    }
+
+    if output is none or Clock.monotonic() > deadline {
+      panic("it didn't show {parts}, but {shown}")
+    }
+
+    _ = @screen.push(output else [])
+  }
+}
+
+fn Monitor.quit(take self) {
+  @terminal.add("q")
 
   // Read to the end, since it can't end while the terminal's buffer is full.
-  while tasks.limit_waits(10s, () => terminal.next()) is not none {}
-  if not exec.wait_for_end(child) is :exited(0) { panic("it didn't end cleanly") }
+  while tasks.limit_waits(10s, () => @terminal.next()) is not none {}
+  if not exec.wait_for_end(@child) is :exited(0) { panic("it didn't end cleanly") }
+}
+
+// The writes end in the middle of lines, and race with the program's reads.
+fn write_requests(log: io.File, count: Size) {
+  text =
+    List.filled_by(count, n => "request r{n} from 10.0.0.{n % 250} took {n % 900} ms\n").join("")
+  for piece in text.bytes.chunks(1000) { log.add(piece) }
+}
+
+fn watch_a_busy_log(program: Setting) {
+  first = io.open_to_write("app.log")
+  first.add("backup succeeded\n")
+  write_requests(first, 300_000)
+  var monitor = Monitor.start("{program} --settle 0s app.log")
+  monitor.wait_for(["300,001 lines", "2 templates"])
+
+  monitor.terminal.add("f")
+  monitor.wait_for(["FROZEN"])
+  write_requests(first, 100_000)
+  io.rename("app.log", "app.log.1")
+  second = io.open_to_write("app.log")
+  write_requests(second, 100_000)
+  write_requests(first, 1000)
+  monitor.wait_for(["201,000 more lines"])
+  monitor.wait_for(["300,000", "request ___ from ___ took ___"])
+
+  second.resize(0)
+  second.add("backup failed\n{"very long ".repeat(200_000)}\nhalf a li")
+  monitor.terminal.add("f")
+  monitor.wait_for(["2 NEW", "501,003 lines", "4 templates"])
+  monitor.wait_for(["501,000", "request ___ from ___ took ___"])
+  monitor.wait_for(["NEW", "backup failed"])
+  monitor.quit()
+}
+
+fn main() {
+  program = Env.get("PROGRAM") else panic("PROGRAM isn't set")
+  watch_a_busy_log(program)
+
+  var practice = Monitor.start("{program} --practice")
+  practice.wait_for(["user ___ signed in from ___"])
+  practice.quit()
 }
