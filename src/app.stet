@@ -52,7 +52,7 @@ pub fn App.unshown_lines(self) -> Size { @catalog.rows.total - @rows().total }
 // `elapsed` is the time since the watch began.
 pub fn App.take_in(edit self, batch: Batch, elapsed: Duration) {
   claim @selected == old @selected
-  claim identical(@frozen, old @frozen)
+  claim identical(@frozen, old @frozen) and @ranking == old @ranking
 
   // **Counted once,** whether or not the view is frozen.
   claim @catalog.rows.total == old @catalog.rows.total + batch.lines.lines().size

@@ -156,6 +156,7 @@ pub fn Rows.add(edit self, take first: Pattern) -> Id {
 }
 
 // Counts a line in a row, whose template is widened to cover it.
+// allow(slow-guard): widening goes through the same tokens anyway
 pub fn Rows.count_line(edit self, id: Id, line: Line, tokens: [Token]) {
   require lines_up(@row(id).pattern.tokens, tokens)
   claim @total == old @total + 1 and @continues(old self)
@@ -175,6 +176,7 @@ pub fn Rows.count_line(edit self, id: Id, line: Line, tokens: [Token]) {
 
 pub fn Rows.set_attention(edit self, id: Id, attention: Attention) {
   claim @total == old @total
+  claim every other in 0..@id_count() { @template(other) == (old self).template(other) }
   claim if attention is :lit { @continues(old self) and @is_lit(id) }
 
   at = @current(id)
@@ -183,6 +185,7 @@ pub fn Rows.set_attention(edit self, id: Id, attention: Attention) {
 }
 
 // Makes one row of two. It keeps the older ID, so that `current` can't go around in a circle.
+// allow(slow-guard): widening goes through the same tokens anyway
 pub fn Rows.merge(edit self, a: Id, b: Id) {
   require @current(a) != @current(b), lines_up(@row(a).pattern.tokens, @row(b).pattern.tokens)
   claim @total == old @total and @continues(old self)
