@@ -13,3 +13,21 @@
 5. After settling in, an unfamiliar message lights up, and stays lit until I acknowledge it.
 6. A frozen view doesn't change unless I change it.
 7. Nothing in the log can crash the monitor or send commands to my terminal.
+
+## Other rules
+- A line is complete at its line feed. An empty line counts, and has a row of its own.
+- An unfinished line is dropped when its file is truncated or given up. With `--tail`, one that's unfinished at the start is counted once it's complete.
+- A replacement that's a copy of the old file is a new log, so its lines are counted again.
+- The log is looked at five times a second. Lines that are truncated away before they're read can't be counted, and nor can a file that has the name only between two looks.
+- A truncation is noticed by the 1 KB before the reading position. If the file regrows with just those bytes there, it passes for the same log.
+- A log that's missing or isn't a regular file at the start is an error, with exit code 1. Later, the monitor says so and keeps trying.
+- Lines are timed by when they're read, and not by their timestamps.
+- A message lights up if it needs a new row, or if it's the variant that turns an ordinary word into a blank. One that differs from a known row only in a name or at a blank doesn't.
+- Different words that end in -ed, -ing or -ion aren't taken as variants, and two ordinary words in a row are never both blanked.
+- Symbols such as ✓, and text in scripts without spaces, are treated as outcomes.
+- A line that matches no template exactly is compared with the 100 latest rows that have the same punctuation and outcomes. In a flood of free text, a variant of an older row may get its own.
+- A merged row is lit if any of its parts was, and muted only if all were. A muted row that lights up is unmuted.
+- Muting a lit row acknowledges it. The selection follows a row that's muted or acknowledged.
+- In a frozen view, keys act on what's shown. A row that has lit up behind it stays lit.
+- Only the first 4 KB of a real line is kept to show, and the first 2 KB of a template is drawn. The whole line decides its row.
+- Color codes are left out, and other control characters and invalid UTF-8 show as �. In a template, an ASCII control character is a space.

@@ -1,2 +1,51 @@
 # Log Pattern Watch
-A live monitor that collapses a growing log into message templates.
+A live monitor for a log that's growing too fast to read. It collapses the lines into message templates, shows how often each occurs, and lights up the ones that it hasn't seen before.
+
+    practice log                        2 NEW   83,215 lines  81.1/s  15 templates
+                COUNT      RATE 1 MIN  TEMPLATE, by count
+    NEW             8     0.8/s      █ ___ WARN disk on ___ is full
+    NEW             3     0.3/s      █ ___ INFO backup ___ failed
+               32,032    31.4/s  ▃█▇▅▃ ___ INFO GET ___ 200 in ___ from ___
+                2,597     1.6/s  ▃▇█▅▂ ___ INFO user ___ signed in from ___
+                   92     0.0/s  ▂▅▂█  ___ INFO backup ___ succeeded
+
+## Running it
+    stet build -o tmp/logwatch
+    tmp/logwatch --practice                  # a made-up shop, whose first incident comes after 35 s
+    tmp/logwatch app.log                     # counts what's in the file, and then follows it
+    tmp/logwatch --tail --settle 2m app.log  # only new lines, and learns for 2 minutes, not 30 s
+
+| Key | What it does |
+|-|-|
+| Up, Down, `k`, `j`, Page Up, Page Down | Selects a row |
+| Home, End, `g`, `G` | Selects the first or the last row |
+| Left, Right | Scrolls long templates sideways |
+| Enter | Opens the real lines behind the row |
+| Esc | Closes them, or drops the selection and goes back to the top |
+| `a`, `A` | Acknowledges the row, or every row |
+| `m` | Mutes or unmutes the row. A muted row is dimmed at the bottom, and is still counted |
+| `f` | Freezes or resumes the view. Counting goes on behind it |
+| `s` | Sorts by count, by rate or by the newest template. Lit rows always come first |
+| `q` | Quits |
+
+With nothing selected, Enter, `a` and `m` act on the top row.
+
+## How it works
+**Likeness.** IDs, addresses, dates, durations and other numbers are blanked at once. Outcomes are never blanked: those are words such as "failed", "not" and "ERROR", status codes, and whatever follows `status=`. A name after a word such as "user" becomes a blank when a second one is seen. Any other word takes four variants, and then only if most of the words are shared. The vocabulary is English, and is in src/vocabulary.stet.
+
+**History.** Each row keeps its count, a minute of activity and its last 100 lines. The rate is over the last 10 seconds. Templates are never forgotten, and nothing is saved between runs.
+
+**A replaced file.** The log is followed by its name. A file that takes the name is read from its start, and the old one is read until it's been quiet for five minutes. A truncated file is read again from its start, even if it has already grown back.
+
+**Speed.** On one test machine it read about 180,000 lines a second, in 4 MB of memory. A log of free text, where every line is its own template, took 1.3 KB for each.
+
+## What's proved
+- Cutting the input into lines loses and repeats no byte, and never passes on half a line.
+- Each line that's taken in adds exactly one to the total, frozen or not, and the rows' counts always add up to that total, through any merge.
+- A row's template covers every line that it has counted, and two lines under one template have the same outcomes in the same places. Recognizing a word such as "failed" as an outcome is only tested.
+- No new line or merge puts a light out.
+- New lines, the clock, sorting and freezing don't change which row is selected. New lines and the clock don't change a frozen view's rows or their order.
+
+These hold for calls that return. That the catalog only merges rows whose outcomes agree is checked on every merge and every line, and a mismatch would stop the program.
+
+The rest is only tested: which lines are grouped together, when a row lights up, following a rotated file, the rates, the ranking, the keys and all that's drawn, including that a log's control characters don't reach the terminal.
