@@ -95,3 +95,43 @@ test "each line is in one row, which covers it and has no other outcome" (
     }
   }
 }
+
+test "failed requests in a load balancer's log get their own row" {
+  (source, request) = ("10.0.1.2:33317 http-in web/srv1 10/0/30/69/109", `"GET /cart HTTP/1.1"`)
+  lines: List<Text> = [
+    "lb haproxy[412]: {source} 200 275 - - ---- {request}",
+    "lb haproxy[413]: {source} 200 512 - - ---- {request}",
+    "lb haproxy[412]: {source} 503 275 - - ---- {request}",
+  ]
+  expect summary(lines) == [
+    `2 lb haproxy[___]: ___ http-in ___ 200 ___ - - ---- "GET ___"`,
+    `1 lb haproxy[___]: ___ http-in ___ 503 ___ - - ---- "GET ___"`,
+  ]
+}
+
+test "so do those whose status comes after an arrow" {
+  expect summary(["GET /cart -> 200 (5ms)", "GET /cart -> 500 (7ms)", "GET /orders/7 -> 200 (9ms)"])
+    == ["2 GET ___ -> 200 (___)", "1 GET ___ -> 500 (___)"]
+}
+
+test "a duration, an ID or a number outside a request line isn't a status" {
+  lines: List<Text> = [
+    "GET /cart took 200 ms",
+    "GET /cart took 500 ms",
+    "request 200 GET /cart",
+    "request 500 GET /cart",
+    "copied 200 rows",
+    "copied 500 rows",
+  ]
+  expect summary(lines) == ["2 GET ___ took ___", "2 request ___ GET ___", "2 copied ___ rows"]
+}
+
+test "a line that shows which number is its status has no other" {
+  lines: List<Text> = [
+    `"GET /a HTTP/1.1" 200 404`,
+    `"GET /b HTTP/1.1" 200 503`,
+    "slot 301 GET /a 200",
+    "slot 302 GET /a 200",
+  ]
+  expect summary(lines) == [`2 "GET ___" 200 ___`, "2 slot ___ GET ___ 200"]
+}

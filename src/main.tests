@@ -99,3 +99,28 @@ test "the terminal is put back after SIGTERM" with scenarios {
     expect monitor.wait_for_exit(1s) == 143 and not screen(monitor).contains("0 lines")
   })
 }
+
+// The screen's rows, each as its light, its count and its template.
+fn shown_rows(monitor: HostProcess) -> List<Text> {
+  lines = screen(monitor).lines().map(line => "{line}")
+  heading = lines.find_where(line => line.contains("TEMPLATE")) else panic("there's no heading")
+  template_column = lines[heading].find_bytes("TEMPLATE") else panic("it was just found")
+  lines[heading + 1..].filter(line => line.contains("/s ")).map(line => {
+    words = line.words().list()
+    light_and_count = words[..if words[0] == "NEW" { 2 } else { 1 }].join(" ")
+    template = line.char_list()[template_column..].map(char => "{char}").join("")
+    "{light_and_count} {template.trim()}"
+  })
+}
+
+test "a failed request lights up, though its status comes before the request" with scenarios {
+  scenarios.run(main, autostart: false, () => {
+    write_file("app.log", "06:00:00 | 200 | 1.2ms | 10.0.0.1 | GET \"/ping\"\n")
+    monitor = start_command("app.log --settle 0s", has_terminal: true)
+    expect shows(monitor, " 1 line ")
+    append("06:00:01 | 500 | 3.4ms | 10.0.0.2 | GET \"/ping\"\n")
+    expect shows(monitor, " 2 lines ")
+    expect shown_rows(monitor)
+      == [`NEW 1 ___ | 500 | ___ | ___ | GET "___"`, `1 ___ | 200 | ___ | ___ | GET "___"`]
+  })
+}
