@@ -92,3 +92,121 @@ test "success and failure never line up, whatever is around them" (
   failed = pattern_of("{start}failed{end}")
   expect not pattern.lines_up(succeeded.tokens, failed.tokens)
 }
+
+// Request lines are put together from fields, so the tests know which number is the status without
+// reading the line.
+type Code = Int where 100 <= it <= 599
+type Field = bare(Code) | decoy(Code, form: u8)
+
+// Whatever the code is, none of these is a status, and none makes a status or an ID of what
+// follows.
+fn decoys(code: Code) -> List<Text> {
+  [
+    "|",
+    "-",
+    "->",
+    "10.0.0.1",
+    "7ms",
+    "99",
+    "600",
+    "{code}0",
+    "{code % 100}",
+    "-{code}",
+    "{code}.5",
+    "[{code}]",
+    "{code},",
+    "size={code}",
+    "{code}ms",
+    "took {code} ms",
+    "{code} Bytes",
+    "user {code}",
+    "requestId {code}",
+    "trace_id {code}",
+    "user: {code}",
+    "\"user\" = {code}",
+    "[worker]",
+    "user |",
+    "https://shop.example/user",
+    "pod-{code}-worker",
+  ]
+}
+
+fn field_text(field: Field) -> Text {
+  match field {
+    :bare(code) => "{code}"
+    :decoy(code, form) => decoys(code)[form % decoys(code).size]
+  }
+}
+
+fn line_of(before: [Field], middle: Str, after: [Field]) -> Text {
+  (before.map(field_text) + ["{middle}"] + after.map(field_text)).join(" ")
+}
+
+// None of these shows that the next number is a status, as "GET /cart" does.
+const requests: List<Text> = [
+  "GET /cart ->",
+  "GET /",
+  "POST /user ->",
+  `PUT "/ping"`,
+  `"HEAD /a?b=c" -`,
+  "DELETE '/orders/7'",
+  "PATCH https://shop.example/order",
+  `\"OPTIONS /a\" -`,
+  "GET | /ping |",
+  `GET "http://db:80"`,
+]
+
+test "a request line's status is its first bare number from 100 to 599" (
+  before: List<Field>,
+  after: List<Field>,
+) {
+  bare = (before + after).first_where(field => field is :bare(_))
+  expect outcomes(line_of(before, each(requests), after)) == (bare.map(field_text) else "")
+}
+
+test "a line that labels its status, or has no request, takes none from its bare numbers" (
+  before: List<Field>,
+  after: List<Field>,
+) {
+  (middle, status) = each(
+    ("GET /a 404", "404"),
+    (`"GET /a HTTP/1.1" 404`, "404"),
+    ("GET /a -> rc=1", "1"),
+    ("GET cache /a", ""),
+    (`GET \"`, ""),
+    ("get /a", ""),
+    ("TARGET /a", ""),
+    ("/a GET cache", ""),
+  )
+  expect outcomes(line_of(before, "{middle} then", after)) == status
+}
+
+test "a number is a status unless it's one of the decoys, at either end of the range" {
+  (code, request) = (each(100, 599), each(requests))
+  decoy = each(decoys(code))
+  expect outcomes("{request} {decoy}") == ""
+  expect outcomes("{decoy} {code} {request}") == "{code}"
+  expect outcomes("{request} {decoy}\t{code}") == "{code}"
+}
+
+// The catalog is proved to put lines in one row only if they line up.
+test "a failed request can't join the good ones, and their other numbers don't split them" (
+  good: Code,
+  bad: Code,
+  other: Code,
+  after: List<Field>,
+) {
+  request = each(requests)
+  is_status_first = each(true, false)
+  [first, second, failure] = [(good, 200), (good, other), (bad, 200)].map(((status, size)) => {
+    middle = if is_status_first { "{status} {size} {request}" } else { "{request} {status} {size}" }
+    pattern_of(line_of([], middle, after)).tokens
+  }) else panic("there are three")
+
+  expect pattern.lines_up(first, failure) == (good == bad)
+  expect first == second
+}
+
+expect outcomes("GET /cart 503 ms 200") == "200"
+expect outcomes("ERROR 500 GET / failed") == "ERROR 500 failed"
+expect outcomes("|\x1b[97;41m 500 \x1b[0m| 3ms |\x1b[97;44m GET \x1b[0m \"/ping\"") == "500"
