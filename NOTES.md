@@ -1,20 +1,21 @@
 # Notes
 
 ## Open questions
-- **Is a status code an ID or an outcome?** It's taken as an outcome, so `status=200` and `status=500` get separate rows. Any other number is a changing part, so `errors=0` and `errors=5` share one.
-- **Is a path an address?** It's taken as one, so `GET /cart` and `GET /orders/7` share a row.
-- **Do the lines that are already in the file count?** They do. They're taken as familiar, and stay out of the rates.
+- **Are TRACE and CONNECT methods that make a request line?** They're taken not to be. TRACE is far more often a log level, and CONNECT has no path.
+- **What may come between a method and its path, or between an ID's label and its number?** Any punctuation is allowed in the first, so `GET | /ping` is a request and `method=GET path=/ping` isn't. Only `:` or `=` is allowed in the second, so `user: 200` is an ID and `user | 200` isn't.
 
 ## Rules that must always hold
 1. Every complete line is counted exactly once, even while the view is frozen, templates merge or the file is rotated. Half a line isn't counted.
 2. "backup succeeded" and "backup failed" never share a row, however many other words they have in common.
-3. Lines that differ only in an ID, an address or a duration share a row.
-4. The row that I selected stays selected as the rankings shift. If it merges, the merged row is selected.
-5. After settling in, an unfamiliar message lights up, and stays lit until I acknowledge it.
-6. A frozen view doesn't change unless I change it.
-7. Nothing in the log can crash the monitor or send commands to my terminal.
+3. Two request lines whose status codes differ, by README.md's rule, never share a row.
+4. Lines that differ only in an ID, an address or a duration share a row, within the limits that README.md gives.
+5. The row that I selected stays selected as the rankings shift. If it merges, the merged row is selected.
+6. After settling in, an unfamiliar message lights up, and stays lit until I acknowledge it.
+7. A frozen view doesn't change unless I change it.
+8. Nothing in the log can crash the monitor or send commands to my terminal.
 
 ## Other rules
+- Lines that are already in the file are counted. They're familiar, and stay out of the rates.
 - A line is complete at its line feed. An empty line counts, and has a row of its own.
 - An unfinished line is dropped when its file is truncated or given up. With `--tail`, one that's unfinished at the start is counted once it's complete.
 - A replacement that's a copy of the old file is a new log, so its lines are counted again.

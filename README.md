@@ -33,6 +33,15 @@ With nothing selected, Enter, `a` and `m` act on the top row.
 ## How it works
 **Likeness.** IDs, addresses, dates, durations and other numbers are blanked at once. Outcomes are never blanked: those are words such as "failed", "not" and "ERROR", status codes, and whatever follows `status=`. A name after a word such as "user" becomes a blank when a second one is seen. Any other word takes four variants, and then only if most of the words are shared. The vocabulary is English, and is in src/vocabulary.stet.
 
+**Status codes.** A status code is an outcome, and any other number is a changing part, so `errors=0` and `errors=5` share a row. A path is an address, so `GET /cart` and `GET /orders/7` do too. A short number is a status code after a word such as "status", "code", "exit" or "HTTP/1.1", or right after a request such as `GET /cart`.
+
+A request line has GET, HEAD, POST, PUT, PATCH, DELETE or OPTIONS followed by a path or a URL, quoted or not. If it has no status code in those places, its status code is the first whole number from 100 to 599 that
+- has white space, or an end of the line, on each side,
+- has no unit after it, such as "ms" or "bytes", and
+- doesn't come straight after a word that labels an ID, such as "request" or "user".
+
+That rule has two limits. A request line with some other bare number from 100 to 599 ahead of its status is split by that number, and its real status is a blank. A status in any other form, such as `[500] GET /cart`, is a blank too, so those failures are counted with the good requests.
+
 **History.** Each row keeps its count, a minute of activity and its last 100 lines. The rate is over the last 10 seconds. Templates are never forgotten, and nothing is saved between runs.
 
 **A replaced file.** The log is followed by its name. A file that takes the name is read from its start, and the old one is read until it's been quiet for five minutes. A truncated file is read again from its start, even if it has already grown back.

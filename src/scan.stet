@@ -11,6 +11,8 @@ const hex_letters = ascii_set("abcdefABCDEF-")
 const min_hex_id_bytes = 6
 const max_code_bytes = 3
 
+type HttpStatus = Int where 100 <= it <= 599
+
 type Scanner {
   pattern: Pattern = Pattern {},
   label: Text = "",            // the last term that wasn't punctuation, in lower case
@@ -20,8 +22,23 @@ type Scanner {
 
 pub fn pattern_of(line: Str) -> Pattern {
   plain = terms.without_colors(line)
-  var scanner = Scanner {}
-  for term in terms.split(plain) { scanner.add(term) }
+  line_terms = terms.split(plain)
+
+  // The first number that could be a request's status, and the position of its token. Only the
+  // whole line shows whether it is one.
+  var scanner = Scanner {}, candidate: (Str, Size)? = none
+  for at, term in line_terms {
+    if candidate is none and is_bare_status(line_terms, at) and not scanner.ends_with_id_label() {
+      candidate = (term.text, scanner.pattern.tokens.size)
+    }
+
+    scanner.add(term)
+  }
+
+  if candidate is some((text, at)) and not scanner.has_status_code() and is_request(line_terms) {
+    scanner.pattern.tokens[at] = Token { kind: :outcome, text }
+  }
+
   scanner.pattern
 }
 
@@ -112,6 +129,44 @@ fn Scanner.is_status_code(self, text: Str) -> Bool {
   follows_request or vocabulary.is_code_label(@label)
 }
 
+fn Scanner.has_status_code(self) -> Bool {
+  @pattern.tokens.any(token => token.kind is :outcome and token.text.to_int() is not none)
+}
+
+// As in `user`, `user:` or `"user" =`. A path such as /user is a blank by now, so it isn't one.
+fn Scanner.ends_with_id_label(self) -> Bool {
+  var end = @pattern.tokens.size
+  if end > 1 and @pattern.tokens[end - 1].text is ":" | "=" {
+    end -= if @pattern.tokens[end - 2].text is "\"" | "'" { 2 } else { 1 }
+  }
+
+  end > 0 and vocabulary.is_name_label(@pattern.tokens[end - 1].text.lower_ascii())
+}
+
+// Whether this term is a number from 100 to 599 that stands by itself, and has no unit.
+fn is_bare_status(line: [Term], at: Size) -> Bool {
+  term = line[at]
+  if term.text.size != max_code_bytes { return false }
+  if HttpStatus.of(term.text.to_int() else return false) is none { return false }
+  if at > 0 and not term.is_spaced { return false }
+
+  next = line.get(at + 1) else return true
+  next.is_spaced and not vocabulary.is_unit(next.text.lower_ascii())
+}
+
+// Whether the line has an HTTP method and then a path or a URL, with only punctuation between them.
+fn is_request(line: [Term]) -> Bool {
+  var follows_method = false
+  for term in line {
+    // The path / has no letter in it.
+    if term.is_mark() and not term.text.starts_with("/") { continue }
+    if follows_method and is_path(term.text) { return true }
+    follows_method = vocabulary.is_http_method(term.text)
+  }
+
+  false
+}
+
 fn is_value(text: Str, label: Str) -> Bool {
   if text.bytes.all(b => b.is_letter()) {
     return is_hex_id(text) or text == "localhost" or vocabulary.is_calendar_name(text)
@@ -124,13 +179,16 @@ fn is_hex_id(text: Str) -> Bool {
   text.size >= min_hex_id_bytes and text.bytes.skip(0, hex_letters) == text.size
 }
 
-fn is_address(text: Str, label: Str) -> Bool {
-  // One slash between two words, as in read/write, doesn't make a path.
-  is_path = text.trim_start_chars(ascii_set(".~")).starts_with("/")
+// A URL counts too. One slash between two words, as in read/write, doesn't make a path.
+fn is_path(text: Str) -> Bool {
+  text.trim_start_chars(ascii_set(".~")).starts_with("/")
     or text.count("/") >= 2
     or (text.has('/') and text.has('.'))
     or text.has('\\')
-  is_path
+}
+
+fn is_address(text: Str, label: Str) -> Bool {
+  is_path(text)
     or text.has('@')
     or terms.is_hex_address(text)
     or terms.is_host(text)
