@@ -135,3 +135,22 @@ test "a line that shows which number is its status has no other" {
   ]
   expect summary(lines) == [`2 "GET ___" 200 ___`, "2 slot ___ GET ___ 200"]
 }
+
+test "an address that has \"up\" in it shares a row with the others" {
+  lines: List<Text> = [
+    "GET /cart 200",
+    "GET /sign-up 200",
+    "sent to api-2.example.com",
+    "sent to api-up-1.example.com",
+  ]
+  expect summary(lines) == ["2 GET ___ 200", "2 sent to ___"]
+}
+
+test "\"ok\" and \"up\" still tell success from failure" {
+  lines: List<Text> = [
+    "job-42-ok", "job-42-failed", "link 7 up", "link 7 down", "backup_ok", "backup_failed",
+  ]
+  expect summary(lines) == [
+    "1 ___", "1 ___failed", "1 link ___ up", "1 link ___ down", "1 backup_ok", "1 backup_failed",
+  ]
+}

@@ -124,3 +124,14 @@ test "a failed request lights up, though its status comes before the request" wi
       == [`NEW 1 ___ | 500 | ___ | ___ | GET "___"`, `1 ___ | 200 | ___ | ___ | GET "___"`]
   })
 }
+
+test "an ID that happens to have \"ok\" or \"up\" in it doesn't light up" with scenarios {
+  scenarios.run(main, autostart: false, () => {
+    write_file("app.log", "upload V1StGXR8_Z5jdHi6B-myT stored\n")
+    monitor = start_command("app.log --settle 0s", has_terminal: true)
+    expect shows(monitor, " 1 line ")
+    append("upload V1StGXR8-ok_jdHi6BmyT stored\nupload Up_tGXR8Z5jdHi6BxmyTq stored\n")
+    expect shows(monitor, " 3 lines ")
+    expect shown_rows(monitor) == ["3 upload ___ stored"]
+  })
+}
