@@ -214,3 +214,66 @@ expect outcomes("|\x1b[97;41m 500 \x1b[0m| 3ms |\x1b[97;44m GET \x1b[0m \"/ping\
 // These are the limits that README.md gives.
 expect outcomes("shelf 301 GET /cart -> 500") == "301"
 expect outcomes("[500] GET /cart") == ""
+
+type Part = ok | up | oK | uP | okay | setup | myT | x | failed | done | down
+type Parts = List<(Part, Bool)> where 1 <= it.size <= 5
+
+fn joined(parts: Parts, joiner: Str) -> Text {
+  parts
+    .map(((part, is_upper)) => if is_upper { part.name.upper_ascii() } else { "{part}" })
+    .join(joiner)
+}
+
+// Each is an ID or an address, whatever is put in place of the star.
+const id_forms: List<Text> = [
+  "V1StGXR8_*",
+  "*-7",
+  "a1-*_b2",
+  "/*",
+  "/api/*/list",
+  "https://shop.example/cart?step=*",
+  "*.example.com",
+  "*@example.org",
+  "*.internal:8080",
+  `\\files\*\`,
+  "/v1/things:*",
+  "src/*.py",
+]
+
+test "inside an ID or an address, only the longer outcome words set a line apart" (parts: Parts) {
+  (form, joiner) = (each(id_forms), each("-", "_"))
+  longer = parts.map(((part, _)) => part).filter(part => part is :failed | :done | :down)
+  expect template("upload {form.replace("*", joined(parts, joiner))} stored")
+    == "upload ___{longer.map(part => "{part}").join("-")} stored"
+}
+
+test "it's the same inside a name, or a host's name that has no digit" (parts: Parts) {
+  (label, joiner) = each(("user ann-", "-"), ("session=x_", "_"), ("connected to api-", "-"))
+  has_longer = parts.any(((part, _)) => part is :failed | :done | :down)
+  last = pattern_of("{label}{joined(parts, joiner)}").tokens.last()?.kind
+  expect last == some(if has_longer { pattern.Kind.outcome } else { :name })
+}
+
+test "anywhere else, \"ok\" and \"up\" are outcomes" {
+  word = each("ok", "OK", "Ok", "up", "UP", "uP")
+  line = each(
+    "*",
+    "link 7 *",
+    "backup_*",
+    "*-again",
+    "Backup.*",
+    "db:*",
+    "/health *",
+    "node *",
+    "job -*-",
+    "user=*",
+    "status=all-*",
+    "sent to *",
+    "NightlyDatabaseBackup_*",
+    "eth0:*",
+    "10.0.0.1:*",
+    `{\"health\":\"*\"}`,
+    `msg="backup *\r\n"`,
+  ).replace("*", word)
+  expect outcomes(line).lower_ascii().contains(word.lower_ascii())
+}
