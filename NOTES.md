@@ -3,6 +3,7 @@
 ## Open questions
 - **Are TRACE and CONNECT methods that make a request line?** They're taken not to be. TRACE is far more often a log level, and CONNECT has no path.
 - **What may come between a method and its path, or between an ID's label and its number?** Any punctuation is allowed in the first, so `GET | /ping` is a request and `method=GET path=/ping` isn't. Only `:` or `=` is allowed in the second, so `user: 200` is an ID and `user | 200` isn't.
+- **Is a name an ID, for the rule on "ok" and "up"?** It's taken as one after a word such as "user" or "job", and so is a hyphenated host after "to". So `job backup_ok` can share a row with `job backup_later`, though never with `job backup_failed`.
 
 ## Rules that must always hold
 1. Every complete line is counted exactly once, even while the view is frozen, templates merge or the file is rotated. Half a line isn't counted.
@@ -25,6 +26,7 @@
 - Lines are timed by when they're read, and not by their timestamps.
 - A message lights up if it needs a new row, or if it's the variant that turns an ordinary word into a blank. One that differs from a known row only in a name or at a blank doesn't.
 - Different words that end in -ed, -ing or -ion aren't taken as variants, and two ordinary words in a row are never both blanked.
+- "ok" and "up" are still outcomes where they only touch an ID or an escape, as in `eth0:up` and `\"ok\"`, or are the whole name, as in `node up`.
 - Symbols such as ✓, and text in scripts without spaces, are treated as outcomes.
 - A line that matches no template exactly is compared with the 100 latest rows that have the same punctuation and outcomes. In a flood of free text, a variant of an older row may get its own.
 - A merged row is lit if any of its parts was, and muted only if all were. A muted row that lights up is unmuted.

@@ -102,22 +102,22 @@ fn Scanner.token_for(self, term: Term, lower: Str) -> Token {
   text = term.text
   if @is_status_code(text) { return Token { kind: :outcome, text } }
   if is_value(text, @label) {
-    verdicts = vocabulary.verdicts_in(lower)
+    verdicts = vocabulary.verdicts_in(lower, is_id: is_all_id(lower, @label))
     return Token {
       kind: if verdicts.is_empty() { :value } else { :outcome },
       text: blank + verdicts.join("-"),
     }
   }
 
+  is_host_name = text.has('-') and vocabulary.is_address_label(@label)
+  is_name = is_host_name
+    or (vocabulary.is_name_label(@label) and (@is_assigned or not vocabulary.is_action(lower)))
+
   // We can't tell what a wide symbol or phrase means, so it's safest to keep it.
   is_outcome = term.is_wide()
-    or vocabulary.is_outcome(lower)
+    or vocabulary.is_outcome(lower, is_id: is_name)
     or (@is_assigned and vocabulary.is_outcome_label(@label))
-  if is_outcome { return Token { kind: :outcome, text } }
-
-  is_host_name = text.has('-') and vocabulary.is_address_label(@label)
-  is_name = vocabulary.is_name_label(@label) and (@is_assigned or not vocabulary.is_action(lower))
-  Token { kind: if is_name or is_host_name { :name } else { :word }, text }
+  Token { kind: if is_outcome { :outcome } else if is_name { :name } else { :word }, text }
 }
 
 // As in "exit code 1", "status=503" or "GET /cart 503".
@@ -173,6 +173,17 @@ fn is_value(text: Str, label: Str) -> Bool {
   }
 
   text.bytes.any(b => b.is_digit()) or is_hex_id(text) or is_address(text, label)
+}
+
+// Whether a value has no word in it besides its ID or address. The "up" of eth0:up is such a word,
+// and so is the "ok" of \"ok\", which passes for a path only by its escape.
+fn is_all_id(value: Str, label: Str) -> Bool {
+  if value.cut_last(':') is (_, some(last)) and vocabulary.is_short_verdict(last) {
+    return is_path(value)
+  }
+
+  if not value.has('\\') { return true }
+  is_value(terms.without_final_escapes(value), label)
 }
 
 fn is_hex_id(text: Str) -> Bool {

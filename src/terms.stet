@@ -34,6 +34,13 @@ pub fn without_colors(line: Str) -> Text {
   plain
 }
 
+// Takes off \n, \r and \t, and the backslash that came before a quote.
+pub fn without_final_escapes(text: Str) -> Str {
+  var rest = text
+  while rest.cut_last('\\') is (before, some("" | "n" | "r" | "t")) { rest = before }
+  rest
+}
+
 pub fn split(line: Str) -> List<Term> {
   var terms = List<Term>(), at = 0
   loop {

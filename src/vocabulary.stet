@@ -31,9 +31,12 @@ const verdict_stems = ["failed", "failure", "succeed", "success", "unsuccess"]
 
 // These count as part of a longer term too, between punctuation, as in job-42-done.
 const verdicts = set_of("""
-  ok fail fails failing error fatal panic denied refused rejected accepted timeout aborted crashed
-  killed passed done completed started stopped up down not
+  fail fails failing error fatal panic denied refused rejected accepted timeout aborted crashed
+  killed passed done completed started stopped down not
   """)
+
+// So do these, except in an ID or an address, where they turn up by chance or as in /sign-up.
+const short_verdicts = set_of("ok up")
 
 // These count only on their own, since they could well be part of a host's name or a path.
 const states = set_of("""
@@ -62,11 +65,12 @@ const name_labels = set_of("""
 const code_labels = set_of("status statuscode code exit exitcode rc errno")
 const http_methods = set_of("GET HEAD POST PUT PATCH DELETE OPTIONS")
 
-// The words inside a term that tell success from failure.
-pub fn verdicts_in(term: Str) -> List<Str> {
+// The words inside a term that tell success from failure. `is_id` says that the term is an ID or
+// an address.
+pub fn verdicts_in(term: Str, is_id: Bool) -> List<Str> {
   var found = List<Str>()
   for part in term.split_in(punctuation) {
-    if verdicts.has(part) { found.push(part) }
+    if verdicts.has(part) or (not is_id and short_verdicts.has(part)) { found.push(part) }
     for stem in verdict_stems {
       if part.contains(stem) { found.push(stem) }
     }
@@ -75,11 +79,15 @@ pub fn verdicts_in(term: Str) -> List<Str> {
   found
 }
 
-pub fn is_outcome(word: Str) -> Bool {
+// A word that's only "ok" or "up" is an outcome even in the place for an ID, as in "node up".
+pub fn is_outcome(word: Str, is_id: Bool) -> Bool {
   states.has(word)
+    or (is_id and is_short_verdict(word.trim_chars(punctuation)))
     or ["error", "exception", "n't"].any(ending => word.ends_with(ending))
-    or not verdicts_in(word).is_empty()
+    or not verdicts_in(word, is_id).is_empty()
 }
+
+pub fn is_short_verdict(word: Str) -> Bool { short_verdicts.has(word) }
 
 // Whether a word that follows this one and a colon or an equals sign is an outcome.
 pub fn is_outcome_label(word: Str) -> Bool { outcome_labels.has(last_part(word)) }
