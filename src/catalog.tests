@@ -154,3 +154,12 @@ test "\"ok\" and \"up\" still tell success from failure" {
     "1 ___", "1 ___failed", "1 link ___ up", "1 link ___ down", "1 backup_ok", "1 backup_failed",
   ]
 }
+
+test "a random ID with \"ok\" or \"up\" in it joins the others, even if it has no digit" {
+  ids = [
+    "V1StGXR8_Z5jdHi6B-myT", "R-_OXVQpk_Ok-gOwlOIxO", "w-lhuXVYwXBeVleJXc_UP",
+    "Up_sTirfyoYeWzVRfVQaw", "uP_zTECjxeTzZMcRSjnjQ", "raYditECiqMfnUPz_j_UP",
+    "UZbMDPhVPeWCDkTdlF-up",
+  ]
+  expect summary(ids.map(id => "upload {id} stored")) == ["7 upload ___ stored"]
+}

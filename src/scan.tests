@@ -270,6 +270,10 @@ test "anywhere else, \"ok\" and \"up\" are outcomes" {
     "status=all-*",
     "sent to *",
     "NightlyDatabaseBackup_*",
+    "NightlyDbBackupJob_*",
+    "NIGHTLY_DATABASE_BACKUP_*",
+    "MongoDBReplicaSet-*",
+    "isMyDbUp_*",
     "eth0:*",
     "10.0.0.1:*",
     `{\"health\":\"*\"}`,
