@@ -44,6 +44,8 @@ That rule has two limits. A request line with some other bare number from 100 to
 
 **Outcomes inside an ID or an address.** The short words "ok" and "up", in either case, aren't outcomes when they're only a part of an ID or an address, as in `V1St-ok_jd`, `/sign-up` or `user pick-up`. Everywhere else they are, as in `link 7 up` and `backup_ok`. Longer words such as "failed", "done" and "not" count there too, as in `job-42-failed`. So an ID or an address that spells a longer outcome word gets its own row.
 
+Any term with a digit in it is taken for an ID. One that has no digit and no label is taken for a word, though its "ok" or "up" is ignored if it's long and strewn with capitals. About one random ID in a million still gets its own row that way.
+
 **History.** Each row keeps its count, a minute of activity and its last 100 lines. The rate is over the last 10 seconds. Templates are never forgotten, and nothing is saved between runs.
 
 **A replaced file.** The log is followed by its name. A file that takes the name is read from its start, and the old one is read until it's been quiet for five minutes. A truncated file is read again from its start, even if it has already grown back.

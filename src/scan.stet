@@ -11,6 +11,11 @@ const hex_letters = ascii_set("abcdefABCDEF-")
 const min_hex_id_bytes = 6
 const max_code_bytes = 3
 
+// With these, most random IDs of 21 letters are jumbled, and few names in camel case are.
+const min_jumble_bytes = 16
+const min_jumble_humps = 3
+const max_bytes_per_capital = 3
+
 type HttpStatus = Int where 100 <= it <= 599
 
 type Scanner {
@@ -115,7 +120,7 @@ fn Scanner.token_for(self, term: Term, lower: Str) -> Token {
 
   // We can't tell what a wide symbol or phrase means, so it's safest to keep it.
   is_outcome = term.is_wide()
-    or vocabulary.is_outcome(lower, is_id: is_name)
+    or vocabulary.is_outcome(lower, is_id: is_name or is_jumbled(text))
     or (@is_assigned and vocabulary.is_outcome_label(@label))
   Token { kind: if is_outcome { :outcome } else if is_name { :name } else { :word }, text }
 }
@@ -188,6 +193,20 @@ fn is_all_id(value: Str, label: Str) -> Bool {
 
 fn is_hex_id(text: Str) -> Bool {
   text.size >= min_hex_id_bytes and text.bytes.skip(0, hex_letters) == text.size
+}
+
+// Whether capitals are strewn through a word, as in a random ID that happens to have no digit.
+fn is_jumbled(text: Str) -> Bool {
+  if text.size < min_jumble_bytes { return false }
+
+  var capitals = 0, humps = 0
+  for at, byte in text.bytes {
+    if byte is not 'A'..='Z' { continue }
+    capitals += 1
+    if at > 0 and text[at - 1] is 'a'..='z' { humps += 1 }
+  }
+
+  humps >= min_jumble_humps and capitals * max_bytes_per_capital >= text.size
 }
 
 // A URL counts too. One slash between two words, as in read/write, doesn't make a path.
