@@ -107,7 +107,11 @@ fn Scanner.token_for(self, term: Term, lower: Str) -> Token {
   text = term.text
   if @is_status_code(text) { return Token { kind: :outcome, text } }
   if is_value(text, @label) {
-    verdicts = vocabulary.verdicts_in(lower, is_id: is_all_id(lower, @label))
+    var verdicts = vocabulary.verdicts_in(lower)
+    if not verdicts.is_empty() and is_all_id(lower, @label) {
+      verdicts.retain(word => not vocabulary.is_short_verdict(word))
+    }
+
     return Token {
       kind: if verdicts.is_empty() { :value } else { :outcome },
       text: blank + verdicts.join("-"),
@@ -187,8 +191,7 @@ fn is_all_id(value: Str, label: Str) -> Bool {
     return is_path(value)
   }
 
-  if not value.has('\\') { return true }
-  is_value(terms.without_final_escapes(value), label)
+  not value.has('\\') or is_value(terms.without_final_escapes(value), label)
 }
 
 fn is_hex_id(text: Str) -> Bool {

@@ -31,11 +31,11 @@ const verdict_stems = ["failed", "failure", "succeed", "success", "unsuccess"]
 
 // These count as part of a longer term too, between punctuation, as in job-42-done.
 const verdicts = set_of("""
-  fail fails failing error fatal panic denied refused rejected accepted timeout aborted crashed
-  killed passed done completed started stopped down not
+  ok fail fails failing error fatal panic denied refused rejected accepted timeout aborted crashed
+  killed passed done completed started stopped up down not
   """)
 
-// So do these, except in an ID or an address, where they turn up by chance or as in /sign-up.
+// These don't count in an ID or an address, where they turn up by chance or as in /sign-up.
 const short_verdicts = set_of("ok up")
 
 // These count only on their own, since they could well be part of a host's name or a path.
@@ -63,14 +63,12 @@ const name_labels = set_of("""
   """)
 
 const code_labels = set_of("status statuscode code exit exitcode rc errno")
-const http_methods = set_of("GET HEAD POST PUT PATCH DELETE OPTIONS")
 
-// The words inside a term that tell success from failure. `is_id` says that the term is an ID or
-// an address.
-pub fn verdicts_in(term: Str, is_id: Bool) -> List<Str> {
+// The words inside a term that tell success from failure.
+pub fn verdicts_in(term: Str) -> List<Str> {
   var found = List<Str>()
   for part in term.split_in(punctuation) {
-    if verdicts.has(part) or (not is_id and short_verdicts.has(part)) { found.push(part) }
+    if verdicts.has(part) { found.push(part) }
     for stem in verdict_stems {
       if part.contains(stem) { found.push(stem) }
     }
@@ -79,12 +77,13 @@ pub fn verdicts_in(term: Str, is_id: Bool) -> List<Str> {
   found
 }
 
-// A word that's only "ok" or "up" is an outcome even in the place for an ID, as in "node up".
+// `is_id` says that the word is an ID or an address. One that's only "ok" or "up" is an outcome
+// even so, as in "node up".
 pub fn is_outcome(word: Str, is_id: Bool) -> Bool {
   states.has(word)
-    or (is_id and is_short_verdict(word.trim_chars(punctuation)))
     or ["error", "exception", "n't"].any(ending => word.ends_with(ending))
-    or not verdicts_in(word, is_id).is_empty()
+    or verdicts_in(word).any(part => not (is_id and is_short_verdict(part)))
+    or (is_id and is_short_verdict(word.trim_chars(punctuation)))
 }
 
 pub fn is_short_verdict(word: Str) -> Bool { short_verdicts.has(word) }
@@ -106,7 +105,9 @@ pub fn is_code_label(word: Str) -> Bool {
 }
 
 // This one takes the word as it was written.
-pub fn is_http_method(word: Str) -> Bool { http_methods.has(word) }
+pub fn is_http_method(word: Str) -> Bool {
+  word is "GET" | "HEAD" | "POST" | "PUT" | "PATCH" | "DELETE" | "OPTIONS"
+}
 
 // The "status" of "http.status" or "backup_status".
 fn last_part(word: Str) -> Str {
