@@ -275,6 +275,7 @@ test "anywhere else, \"ok\" and \"up\" are outcomes" {
     "MongoDBReplicaSet-*",
     "isMyDbUp_*",
     "eth0:*",
+    "status=200_*",
     "10.0.0.1:*",
     `{\"health\":\"*\"}`,
     `msg="backup *\r\n"`,
