@@ -55,7 +55,7 @@ test "any line can be scanned, and leaves no control character" (line: Text) {
 
 const awkward_pieces = [
   "a", "7", " ", ":", "::", ".", ",", "/", "://", "[", "]:", "'", "-", "=", "é", "成", "✓", "\x1b[",
-  "ms", "and", "to",
+  "ms", "and", "to", "GET /", " 200 ", "user", "ok", "\\", "\"",
 ]
 
 fn from_pieces(choices: [u8]) -> Text {
