@@ -42,9 +42,9 @@ A request line has GET, HEAD, POST, PUT, PATCH, DELETE or OPTIONS followed by a 
 
 That rule has two limits. A request line with some other bare number from 100 to 599 ahead of its status is split by that number, and its real status is a blank. A status in any other form, such as `[500] GET /cart`, is a blank too, so those failures are counted with the good requests.
 
-**Outcomes inside an ID or an address.** The short words "ok" and "up", in either case, aren't outcomes when they're only a part of an ID or an address, as in `V1St-ok_jd`, `/sign-up` or `user pick-up`. Everywhere else they are, as in `link 7 up` and `backup_ok`. Longer words such as "failed", "done" and "not" count there too, as in `job-42-failed`. So an ID or an address that spells a longer outcome word gets its own row.
+**Outcomes inside an ID or an address.** The short words "ok" and "up", in either case, aren't outcomes when they're only a part of an ID or an address, as in `V1St-ok_jd`, `/sign-up` or `user pick-up`. Everywhere else they are, as in `link 7 up` and `backup_ok`. Longer words such as "failed", "done" and "not" still count inside an ID or an address, as in `job-42-failed`. So an ID or an address that spells a longer outcome word gets its own row.
 
-Any term with a digit in it is taken for an ID. One that has no digit and no label is taken for a word, though its "ok" or "up" is ignored if it's long and strewn with capitals. About one random ID in a million still gets its own row that way.
+Any term with a digit in it is taken for an ID. One that has no digit and no label is taken for a word, though its "ok" or "up" is ignored if it's long and strewn with capitals. About one in a million random IDs of 21 characters still gets its own row for such a part.
 
 **History.** Each row keeps its count, a minute of activity and its last 100 lines. The rate is over the last 10 seconds. Templates are never forgotten, and nothing is saved between runs.
 
@@ -55,7 +55,7 @@ Any term with a digit in it is taken for an ID. One that has no digit and no lab
 ## What's proved
 - Cutting the input into lines loses and repeats no byte, and never passes on half a line.
 - Each line that's taken in adds exactly one to the total, frozen or not, and the rows' counts always add up to that total, through any merge.
-- A row's template covers every line that it has counted, and two lines under one template have the same outcomes in the same places. Recognizing a word such as "failed" as an outcome is only tested.
+- A row's template covers every line that it has counted, and two lines under one template have the same outcomes in the same places. Recognizing an outcome, such as "failed" or a request's status code, is only tested.
 - No new line or merge puts a light out.
 - New lines, the clock, sorting and freezing don't change which row is selected. New lines and the clock don't change a frozen view's rows or their order.
 
