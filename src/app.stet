@@ -130,17 +130,16 @@ pub fn App.open_lines(edit self) {
 pub fn App.close_lines(edit self) { @opened = none }
 
 pub fn App.acknowledge(edit self) {
-  @put_out(@target() else return)
+  id = @target() else return
+  if @rows().row(id).attention is :lit { @set_attention(id, :familiar) }
   @rank()
 }
 
 pub fn App.acknowledge_all(edit self) {
-  for id in copy @ranking { @put_out(id) }
+  seen = @rows().total
+  @catalog.acknowledge_first(seen)
+  if edit @frozen is some(snapshot) { snapshot.rows.acknowledge_first(seen) }
   @rank()
-}
-
-fn App.put_out(edit self, id: Id) {
-  if @rows().row(id).attention is :lit { @set_attention(id, :familiar) }
 }
 
 // Muting a lit row acknowledges it too.
@@ -150,9 +149,13 @@ pub fn App.toggle_mute(edit self) {
   @rank()
 }
 
-// Behind a frozen view the row may have lit up since. Nobody has seen that, so it stays lit.
+// Behind a frozen view the row may have lit up or merged. A key only speaks for what's shown, so
+// the row behind may be due more attention than this.
 fn App.set_attention(edit self, id: Id, attention: Attention) {
-  is_lit_unseen = @catalog.rows.row(id).attention is :lit and @rows().row(id).attention is not :lit
-  if not is_lit_unseen { @catalog.set_attention(id, attention) }
-  if edit @frozen is some(snapshot) { snapshot.rows.set_attention(id, attention) }
+  if edit @frozen is some(snapshot) {
+    snapshot.rows.set_attention(id, attention)
+    @catalog.set_attention(id, @catalog.rows.attention_due(id, snapshot.rows))
+  } else {
+    @catalog.set_attention(id, attention)
+  }
 }

@@ -62,10 +62,10 @@ fn count_in_match(edit rows: Rows, found: Match, line: Line, scanned: Pattern) -
 
   id = if found.rows is [first, ..] { first } else { rows.add(scanned) }
   spec added = rows
-  if found.fit is :unfamiliar and line.is_after_settling { rows.set_attention(id, :lit) }
-  spec lit = rows
   rows.count_line(id, line, scanned.tokens)
-  proof continues_twice(old rows, added, lit)
+  spec counted = rows
+  if found.fit is :unfamiliar and line.is_after_settling { rows.light_up(id) }
+  proof continues_twice(old rows, added, counted)
   id
 }
 
@@ -82,6 +82,8 @@ pub fn Catalog.set_attention(edit self, id: Id, attention: Attention) {
 
   @rows.set_attention(id, attention)
 }
+
+pub fn Catalog.acknowledge_first(edit self, seen: Size) { @rows.acknowledge_first(seen) }
 
 // The rows that are the same message as some pattern.
 type Match { rows: List<Id>, fit: Fit }

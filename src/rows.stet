@@ -24,6 +24,7 @@ pub type Row {
   pub readonly pattern: Pattern,
   pub readonly count: Size = 0,
   pub readonly attention: Attention = :familiar,
+  lit_at: Size = 0,  // how many lines had been counted when it last lit up
   pub readonly activity: Activity = Activity.new(),
   pub readonly samples: Samples = Samples.new(),
 }
@@ -42,9 +43,13 @@ fn Row.absorb(edit self, take other: Row) {
   pattern.widen(edit @pattern.tokens, other.pattern.tokens)
   @count += other.count
   if other.attention.urgency > @attention.urgency { @attention = other.attention }
+  @lit_at = max(@lit_at, other.lit_at)
   @activity.absorb(take other.activity)
   @samples.absorb(take other.samples)
 }
+
+// Whether it's lit by a line that came after the first `seen`.
+fn Row.is_lit_since(self, seen: Size) -> Bool { @attention is :lit and @lit_at > seen }
 
 type Slot = row(Row) | merged_into(Id)
 
@@ -174,6 +179,15 @@ pub fn Rows.count_line(edit self, id: Id, line: Line, tokens: [Token]) {
   }
 }
 
+// Lights a row up, for the line that was just counted.
+pub fn Rows.light_up(edit self, id: Id) {
+  claim @total == old @total and @continues(old self) and @is_lit(id)
+
+  at = @current(id)
+  :row(row) = edit @slots[at] else panic("a current ID has a row")
+  (row.attention, row.lit_at) = (:lit, @total)
+}
+
 pub fn Rows.set_attention(edit self, id: Id, attention: Attention) {
   claim @total == old @total
   claim every other in 0..@id_count() { @template(other) == (old self).template(other) }
@@ -182,6 +196,31 @@ pub fn Rows.set_attention(edit self, id: Id, attention: Attention) {
   at = @current(id)
   :row(row) = edit @slots[at] else panic("a current ID has a row")
   row.attention = attention
+}
+
+// Puts out the lights that the first `seen` lines turned on.
+pub fn Rows.acknowledge_first(edit self, seen: Size) {
+  for edit slot in @slots {
+    if edit slot is :row(row) and row.attention is :lit and not row.is_lit_since(seen) {
+      row.attention = :familiar
+    }
+  }
+}
+
+// The attention that a row is due, going by `shown`, an earlier copy of these rows that the
+// operator has been acting on. The row may be several rows there, and it may have lit up since.
+pub fn Rows.attention_due(self, id: Id, shown: Rows) -> Attention {
+  if @row(id).is_lit_since(shown.total) { return :lit }
+
+  at = @current(id)
+  var due = Attention.muted
+  for part in 0..@slots.size {
+    if @current(part) != at { continue }
+    attention = if part < shown.slots.size { shown.row(part).attention } else { :familiar }
+    if attention.urgency > due.urgency { due = attention }
+  }
+
+  due
 }
 
 // Makes one row of two. It keeps the older ID, so that `current` can't go around in a circle.

@@ -232,6 +232,40 @@ test "in a frozen view, keys act on what's shown and leave unseen lights on" {
   expect monitor.lit_rows().size == 2
 }
 
+test "acknowledging a frozen row leaves a light that has joined it behind the view" {
+  var monitor = settled_on("copied db to tape\n")
+  monitor.log("copied web to tape\n")
+  monitor.press("f")
+  monitor.log("copied mail to tape\n")
+  monitor.log(each("copied wiki to tape\n", "copied db2 to tape\n"))
+  monitor.press(each("a", "A", "m"))
+  expect monitor.lit_rows().is_empty()
+  monitor.press("f")
+  expect monitor.templates() == ["copied ___ to tape"] and monitor.lit_rows().size == 1
+}
+
+// The view is frozen on two rows, which have since become one.
+fn merged_behind_the_view(take monitor: Monitor) -> Monitor {
+  monitor.log("copied db to tape\ncopied web to tape\n")
+  monitor.press("f")
+  monitor.log("copied db2 to tape\n")
+  monitor
+}
+
+test "rows that merged behind a frozen view stay lit until each is acknowledged" {
+  (keys, lit) = each(("a", 1), ("m", 1), ("Ga", 1), ("aa", 0), ("am", 0), ("A", 0))
+  var monitor = merged_behind_the_view(settled_on(""))
+  for key in "{keys}f".chars { monitor.press("{key}") }
+  expect monitor.templates() == ["copied ___ to tape"] and monitor.lit_rows().size == lit
+}
+
+test "and they aren't muted until each is" {
+  (keys, muted) = each(("m", 0), ("mm", 1), ("mmm", 0))
+  var monitor = merged_behind_the_view(Monitor {})
+  for key in "{keys}f".chars { monitor.press("{key}") }
+  expect monitor.templates() == ["copied ___ to tape"] and monitor.app.count_rows(:muted) == muted
+}
+
 test "Enter opens the real lines, which follow their row into a merge" {
   var monitor = Monitor {}
   monitor.press("\r")
