@@ -10,6 +10,7 @@ expect template(`{"port":8080,"peer":"::1"}`) == `{"port":___,"peer":"___"}`
 expect template("INFO:root:disk:93% can't read/write") == "INFO:root:disk:___ can't read/write"
 expect template("\x1b[1;32mready\x1b[0m\tin\x075s") == "ready in ___"
 expect template("任务42完成") == "任务___完成"
+expect template("y'all'd've fetched b'https://example.com/a?b=c'") == "y'all'd've fetched b'___'"
 
 const ids: List<Text> = [
   "7", "-12", "1,234", "req-8f3a", "0xDEADBEEF", "deadbeef", "A1b2C3", "_x9-Yz_",

@@ -10,6 +10,10 @@ const digits = ascii_set("0123456789")
 const color_settings = ascii_set("0123456789;")
 const max_ipv6_bytes = 45
 
+// A run that turns out to have a URL in it is cut at its first apostrophe, and the rest is read
+// again. With no limit, one long line of those would take hours.
+const max_apostrophes = 3
+
 // UTF-8 from here up has symbols and the scripts that are written without spaces. A run of those is
 // a term of its own, or a number next to it would blank the whole message.
 const first_wide_byte = 0xe0
@@ -60,8 +64,13 @@ fn run_size(text: Str) -> Size {
 
   if bracketed_address_size(text) is some(size) { return size }
 
-  var size = 0
-  while size < text.size and continues_run(text, size) { size += 1 }
+  var size = 0, apostrophes = 0
+  while size < text.size and continues_run(text, size) {
+    if text[size] == '\'' { apostrophes += 1 }
+    if apostrophes > max_apostrophes { break }
+    size += 1
+  }
+
   is_url = text[..size].trim_start_chars(":").starts_with("/") or text[..size].contains("://")
   if is_url { text.bytes.find_in_or_end(url_endings) } else { max(size, 1) }
 }

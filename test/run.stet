@@ -83,9 +83,25 @@ fn watch_a_busy_log(program: Setting) {
   monitor.quit()
 }
 
+// Each piece makes the scanner look ahead or back. If it did that afresh for each one, a megabyte
+// of them would take hours.
+const awkward_pieces: List<Text> = [
+  "a'", "a://a'", "a:", ":", "[1:", "\\n", "1ms, ", "\x1b[", "/", ".", "1,", "ok-", "成é",
+  "GET 200 ",
+]
+
+fn watch_awkward_lines(program: Setting) {
+  lines = awkward_pieces.map(piece => "{piece.repeat(1_000_000 / piece.size)}a://\n")
+  io.save("awkward.log", lines.join(""))
+  var monitor = Monitor.start("{program} awkward.log")
+  monitor.wait_for([" {lines.size} lines"])
+  monitor.quit()
+}
+
 fn main() {
   program = Env.get("PROGRAM") else panic("PROGRAM isn't set")
   watch_a_busy_log(program)
+  watch_awkward_lines(program)
 
   var practice = Monitor.start("{program} --practice")
   practice.wait_for(["user ___ signed in from ___"])
