@@ -1,7 +1,7 @@
 // Finds the row that each line belongs in, and merges rows that turn out to be one message.
 import ./likeness
 import ./pattern { Pattern, Token, covers }
-import ./rows { Attention, Id, Line, Rows, continues_twice }
+import ./rows { Attention, Id, Line, Rows, continues_twice, one_row_has_the_new_lines }
 import ./scan
 
 // An ordinary word becomes a blank once this many different ones have been seen in its place.
@@ -25,6 +25,13 @@ pub fn Catalog.new() -> Catalog { Catalog {} }
 pub fn Catalog.add(edit self, line: Line) -> Id {
   claim @rows.total == old @rows.total + 1
 
+  // **Counted in its own row,** which has one more line than the rows that it was made from. No
+  // other row changes.
+  claim result < @rows.id_count() and @rows.changes_only(result, old @rows)
+  claim @rows.count(result) == @rows.inherited(result, old @rows) + 1 by {
+    one_row_has_the_new_lines(@rows, result, old @rows)
+  }
+
   // The row's template covers the line, and no later line will change that or put a light out.
   claim covers(@rows.template(result), scan.pattern_of(line.text).tokens)
   claim @rows.continues(old @rows)
@@ -38,6 +45,7 @@ pub fn Catalog.add(edit self, line: Line) -> Id {
 fn Catalog.add_by_likeness(edit self, line: Line, scanned: Pattern) -> Id {
   claim @rows.total == old @rows.total + 1
   claim covers(@rows.template(result), scanned.tokens) and @rows.continues(old @rows)
+  claim result < @rows.id_count() and @rows.changes_only(result, old @rows)
 
   edit candidates = @by_outline.get_or_insert(pattern.outline(scanned.tokens), [])
   found = find_match(@rows, candidates, scanned.tokens)
@@ -58,6 +66,7 @@ fn Catalog.add_by_likeness(edit self, line: Line, scanned: Pattern) -> Id {
 fn count_in_match(edit rows: Rows, found: Match, line: Line, scanned: Pattern) -> Id {
   claim rows.total == old rows.total + 1 and result < rows.id_count()
   claim covers(rows.template(result), scanned.tokens) and rows.continues(old rows)
+  claim rows.changes_only(result, old rows)
   claim if found.fit is :unfamiliar and line.is_after_settling { rows.is_lit(result) }
 
   id = if found.rows is [first, ..] { first } else { rows.add(scanned) }
@@ -72,6 +81,7 @@ fn count_in_match(edit rows: Rows, found: Match, line: Line, scanned: Pattern) -
 // A row that had dropped out of the candidates may have this row's template already.
 fn merge_with_twin(edit rows: Rows, edit by_tokens: Map<List<Token>, Id>, id: Id) {
   claim rows.total == old rows.total and rows.continues(old rows)
+  claim rows.changes_only(id, old rows)
 
   twin = by_tokens.get_or_insert(rows.row(id).pattern.tokens, id)
   if rows.current(twin) != rows.current(id) { rows.merge(twin, id) }
@@ -129,6 +139,7 @@ fn justifies_guess(rows: Rows, group: [Id], tokens: [Token], positions: [Size]) 
 // Merges the matching rows into `id`. Its wider template may then match more.
 fn merge_matches(edit rows: Rows, edit candidates: List<Id>, id: Id, take first: Match) {
   claim rows.total == old rows.total and rows.continues(old rows)
+  claim rows.changes_only(id, old rows)
 
   var found = first
   while not found.rows.is_empty() {

@@ -60,6 +60,7 @@ spec fn lines_in(slot: Slot) -> Int {
 // Where the merges that began at `id` have led.
 spec fn home(slots: [Slot], id: Int) -> Int {
   claim if 0 <= id { 0 <= result <= id }
+  claim not (0 <= result < slots.size and slots[result] is :merged_into(next) and next < result)
   decreases max(id, 0)
 
   if 0 <= id < slots.size and slots[id] is :merged_into(next) and next < id {
@@ -82,6 +83,12 @@ pub type Rows {
 
 pub spec fn Rows.id_count(self) -> Int { @slots.size }
 
+pub spec fn Rows.home(self, id: Int) -> Int { home(@slots, id) }
+
+pub spec fn Rows.count(self, id: Int) -> Int {
+  if @slots.get(home(@slots, id)) is some(slot) { lines_in(slot) } else { 0 }
+}
+
 pub spec fn Rows.template(self, id: Int) -> [Token] {
   if @slots.get(home(@slots, id)) is some(:row(row)) { row.pattern.tokens } else { [] }
 }
@@ -90,16 +97,62 @@ pub spec fn Rows.is_lit(self, id: Int) -> Bool {
   @slots.get(home(@slots, id)) is some(:row(row)) and row.attention is :lit
 }
 
-// Each earlier row's template still covers all that it did, and each light is still on.
+// Each earlier row is still in one piece, its template covers all that it did, and its light is on
+// if it was.
 pub spec fn Rows.continues(self, earlier: Rows) -> Bool {
   earlier.id_count() <= @id_count() and every id in 0..earlier.id_count() {
-    covers(@template(id), earlier.template(id)) and if earlier.is_lit(id) { @is_lit(id) }
+    @home(earlier.home(id)) == @home(id)
+      and covers(@template(id), earlier.template(id))
+      and if earlier.is_lit(id) { @is_lit(id) }
   }
 }
 
 pub proof fn continues_twice(first: Rows, second: Rows, third: Rows) {
   require second.continues(first), third.continues(second)
   claim third.continues(first)
+}
+
+// Every row is just as it was, apart from `id`'s and those that have merged into it.
+pub spec fn Rows.changes_only(self, id: Int, earlier: Rows) -> Bool {
+  earlier.id_count() <= @id_count() and every other in 0..@id_count() {
+    @home(other) == @home(id)
+      or (other < earlier.id_count()
+        and @home(other) == earlier.home(other)
+        and identical(@slots[other], earlier.slots[other]))
+  }
+}
+
+// How many of the earlier lines are in the rows that `id`'s has been made from.
+pub spec fn Rows.inherited(self, id: Int, earlier: Rows) -> Int {
+  inherited_below(self, id, earlier, earlier.id_count())
+}
+
+spec fn inherited_below(rows: Rows, id: Int, earlier: Rows, end: Int) -> Int {
+  if not 0 < end <= earlier.slots.size { return 0 }
+  last = if rows.home(end - 1) == rows.home(id) { lines_in(earlier.slots[end - 1]) } else { 0 }
+  inherited_below(rows, id, earlier, end - 1) + last
+}
+
+// If only one row has changed, it has all the new lines.
+pub proof fn one_row_has_the_new_lines(rows: Rows, id: Int, earlier: Rows) {
+  require 0 <= id < rows.id_count(), rows.changes_only(id, earlier)
+  claim rows.count(id) == rows.inherited(id, earlier) + rows.total - earlier.total
+
+  counts_below(rows, id, earlier, rows.id_count())
+}
+
+proof fn counts_below(rows: Rows, id: Int, earlier: Rows, end: Int) {
+  require 0 <= id < rows.id_count(), rows.changes_only(id, earlier), 0 <= end <= rows.id_count()
+
+  spec earlier_end = min(end, earlier.id_count())
+  claim rows.slots[..end].sum(slot => lines_in(slot))
+    == earlier.slots[..earlier_end].sum(slot => lines_in(slot))
+      - inherited_below(rows, id, earlier, earlier_end)
+      + (if rows.home(id) < end { rows.count(id) } else { 0 })
+
+  decreases end
+
+  if end > 0 { counts_below(rows, id, earlier, end - 1) }
 }
 
 proof fn home_after_merge(before: [Slot], after: [Slot], older: Id, newer: Id, id: Int) {
@@ -155,6 +208,8 @@ pub fn Rows.row(self, id: Id) -> read Row {
 // Adds a row that has no lines yet.
 pub fn Rows.add(edit self, take first: Pattern) -> Id {
   claim @total == old @total and @continues(old self)
+  claim result == (old self).id_count() and @id_count() == result + 1
+  claim @changes_only(result, old self)
 
   @slots.push(:row(Row { pattern: first }))
   @slots.size - 1
@@ -166,6 +221,7 @@ pub fn Rows.count_line(edit self, id: Id, line: Line, tokens: [Token]) {
   require lines_up(@row(id).pattern.tokens, tokens)
   claim @total == old @total + 1 and @continues(old self)
   claim id < @id_count() and covers(@template(id), tokens)
+  claim @changes_only(id, old self)
 
   at = @current(id)
   :row(row) = edit @slots[at] else panic("a current ID has a row")
@@ -182,6 +238,7 @@ pub fn Rows.count_line(edit self, id: Id, line: Line, tokens: [Token]) {
 // Lights a row up, for the line that was just counted.
 pub fn Rows.light_up(edit self, id: Id) {
   claim @total == old @total and @continues(old self) and @is_lit(id)
+  claim @changes_only(id, old self)
 
   at = @current(id)
   :row(row) = edit @slots[at] else panic("a current ID has a row")
@@ -228,6 +285,7 @@ pub fn Rows.attention_due(self, id: Id, shown: Rows) -> Attention {
 pub fn Rows.merge(edit self, a: Id, b: Id) {
   require @current(a) != @current(b), lines_up(@row(a).pattern.tokens, @row(b).pattern.tokens)
   claim @total == old @total and @continues(old self)
+  claim @home(a) == @home(b) and @changes_only(a, old self)
 
   older = min(@current(a), @current(b))
   newer = max(@current(a), @current(b))
