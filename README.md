@@ -56,9 +56,10 @@ Any term with a digit in it is taken for an ID. One that has no digit and no lab
 - Cutting the input into lines loses and repeats no byte, and never passes on half a line.
 - Each line that's taken in adds exactly one to the total, frozen or not, and the rows' counts always add up to that total, through any merge.
 - A row's template covers every line that it has counted, and two lines under one template have the same outcomes in the same places. Recognizing an outcome, such as "failed" or a request's status code, is only tested.
+- A line is counted in one row, and only rows whose outcomes agree are merged. No other row changes.
 - No new line or merge puts a light out.
 - New lines, the clock, sorting and freezing don't change which row is selected. New lines and the clock don't change a frozen view's rows or their order.
 
-These hold for calls that return. That the catalog only merges rows whose outcomes agree is checked on every merge and every line, and a mismatch would stop the program.
+These hold for calls that return.
 
 The rest is only tested: which lines are grouped together, when a row lights up, following a rotated file, the rates, the ranking, the keys and all that's drawn, including that a log's control characters don't reach the terminal.

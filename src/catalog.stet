@@ -1,6 +1,6 @@
 // Finds the row that each line belongs in, and merges rows that turn out to be one message.
 import ./likeness
-import ./pattern { Pattern, Token, covers }
+import ./pattern { Pattern, Token, covers, lines_up }
 import ./rows { Attention, Id, Line, Rows, continues_twice, one_row_has_the_new_lines }
 import ./scan
 
@@ -17,6 +17,20 @@ pub type Catalog {
   by_tokens: Map<List<Token>, Id> = Map(),
   // The rows to compare a pattern with. The one that was added or matched most recently is last.
   by_outline: Map<Text, List<Id>> = Map(),
+}
+  claim indexes(@by_tokens, @rows)
+  claim every _, candidates in @by_outline { are_rows(candidates, @rows) }
+
+spec fn indexes(by_tokens: Map<List<Token>, Id>, rows: Rows) -> Bool {
+  every tokens, id in by_tokens { id < rows.id_count() and covers(rows.template(id), tokens) }
+}
+
+spec fn are_rows(ids: [Id], rows: Rows) -> Bool {
+  every id in ids { id < rows.id_count() }
+}
+
+spec fn all_line_up(ids: [Id], rows: Rows, tokens: [Token]) -> Bool {
+  every id in ids { id < rows.id_count() and lines_up(rows.template(id), tokens) }
 }
 
 pub fn Catalog.new() -> Catalog { Catalog {} }
@@ -64,6 +78,7 @@ fn Catalog.add_by_likeness(edit self, line: Line, scanned: Pattern) -> Id {
 
 // Counts the line in the first row that it matched, or in a new one.
 fn count_in_match(edit rows: Rows, found: Match, line: Line, scanned: Pattern) -> Id {
+  proved require all_line_up(found.rows, rows, scanned.tokens)
   claim rows.total == old rows.total + 1 and result < rows.id_count()
   claim covers(rows.template(result), scanned.tokens) and rows.continues(old rows)
   claim rows.changes_only(result, old rows)
@@ -80,8 +95,9 @@ fn count_in_match(edit rows: Rows, found: Match, line: Line, scanned: Pattern) -
 
 // A row that had dropped out of the candidates may have this row's template already.
 fn merge_with_twin(edit rows: Rows, edit by_tokens: Map<List<Token>, Id>, id: Id) {
+  proved require id < rows.id_count() and indexes(by_tokens, rows)
   claim rows.total == old rows.total and rows.continues(old rows)
-  claim rows.changes_only(id, old rows)
+  claim rows.changes_only(id, old rows) and indexes(by_tokens, rows)
 
   twin = by_tokens.get_or_insert(rows.row(id).pattern.tokens, id)
   if rows.current(twin) != rows.current(id) { rows.merge(twin, id) }
@@ -104,8 +120,14 @@ type Fit =
   | unfamiliar  // no row, or several that match only by a guess that someone should see
 
 fn find_match(rows: Rows, candidates: [Id], tokens: [Token]) -> Match {
+  proved require are_rows(candidates, rows)
+  claim all_line_up(result.rows, rows, tokens)
+
   var alike: Id? = none, undecided = Map<List<Size>, List<Id>>()
   for id in reverse candidates {
+    invariant if alike is some(other) { all_line_up([other], rows, tokens) }
+    invariant every _, group in undecided { all_line_up(group, rows, tokens) }
+
     match likeness.compare(rows.row(id).pattern.tokens, tokens) {
       :unlike => {}
       :covered => return Match { rows: [id], fit: :covered }
@@ -126,24 +148,42 @@ fn find_match(rows: Rows, candidates: [Id], tokens: [Token]) -> Match {
 
 // Whether the pattern and this group of rows show that the words at these positions vary freely.
 fn justifies_guess(rows: Rows, group: [Id], tokens: [Token], positions: [Size]) -> Bool {
+  proved require all_line_up(group, rows, tokens)
+
   for at in positions {
     others = Set.of(group.map(id => rows.row(id).pattern.tokens[at]))
     if others.size + 1 < variants_for_guess { return false }
   }
 
   var template = copy tokens
-  for id in group { pattern.widen(edit template, rows.row(id).pattern.tokens) }
+  for id in group {
+    invariant covers(template, tokens)
+
+    pattern.widen(edit template, rows.row(id).pattern.tokens)
+  }
+
   likeness.shares_most_words(template, template)
 }
 
 // Merges the matching rows into `id`. Its wider template may then match more.
 fn merge_matches(edit rows: Rows, edit candidates: List<Id>, id: Id, take first: Match) {
+  proved require id < rows.id_count() and are_rows(candidates, rows)
+  proved require all_line_up(first.rows, rows, rows.template(id))
+  claim are_rows(candidates, rows)
   claim rows.total == old rows.total and rows.continues(old rows)
   claim rows.changes_only(id, old rows)
 
   var found = first
   while not found.rows.is_empty() {
+    invariant rows.total == old rows.total and rows.continues(old rows)
+    invariant rows.changes_only(id, old rows) and are_rows(candidates, rows)
+    invariant all_line_up(found.rows, rows, rows.template(id))
+
     for other in found.rows {
+      invariant rows.total == old rows.total and rows.continues(old rows)
+      invariant rows.changes_only(id, old rows) and are_rows(candidates, rows)
+      invariant all_line_up(found.rows, rows, rows.template(id))
+
       if rows.current(other) != rows.current(id) { rows.merge(id, other) }
     }
 

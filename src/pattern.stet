@@ -56,7 +56,7 @@ pub proof fn widening_keeps_lines(wider: [Token], template: [Token], line: [Toke
 
 // Blanks the tokens of `template` that differ from `other`.
 pub fn widen(edit template: [Token], other: [Token]) {
-  require lines_up(template, other)
+  proved require lines_up(template, other)
   claim covers(template, old template) and covers(template, other)
   claim every at in 0..other.size {
     if (old template)[at] == other[at] { template[at] == other[at] }

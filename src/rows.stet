@@ -30,6 +30,7 @@ pub type Row {
 }
 
 fn Row.absorb(edit self, take other: Row) {
+  proved require lines_up(@pattern.tokens, other.pattern.tokens)
   claim @count == old @count + other.count
 
   // **Stays lit.** A merge never puts a light out.
@@ -209,16 +210,15 @@ pub fn Rows.row(self, id: Id) -> read Row {
 pub fn Rows.add(edit self, take first: Pattern) -> Id {
   claim @total == old @total and @continues(old self)
   claim result == (old self).id_count() and @id_count() == result + 1
-  claim @changes_only(result, old self)
+  claim @changes_only(result, old self) and @template(result) == first.tokens
 
   @slots.push(:row(Row { pattern: first }))
   @slots.size - 1
 }
 
 // Counts a line in a row, whose template is widened to cover it.
-// allow(slow-guard): widening goes through the same tokens anyway
 pub fn Rows.count_line(edit self, id: Id, line: Line, tokens: [Token]) {
-  require lines_up(@row(id).pattern.tokens, tokens)
+  proved require id < @id_count() and lines_up(@template(id), tokens)
   claim @total == old @total + 1 and @continues(old self)
   claim id < @id_count() and covers(@template(id), tokens)
   claim @changes_only(id, old self)
@@ -247,6 +247,7 @@ pub fn Rows.light_up(edit self, id: Id) {
 
 pub fn Rows.set_attention(edit self, id: Id, attention: Attention) {
   claim @total == old @total
+  claim @id_count() == (old self).id_count()
   claim every other in 0..@id_count() { @template(other) == (old self).template(other) }
   claim if attention is :lit { @continues(old self) and @is_lit(id) }
 
@@ -257,6 +258,9 @@ pub fn Rows.set_attention(edit self, id: Id, attention: Attention) {
 
 // Puts out the lights that the first `seen` lines turned on.
 pub fn Rows.acknowledge_first(edit self, seen: Size) {
+  claim @id_count() == (old self).id_count()
+  claim every id in 0..@id_count() { @template(id) == (old self).template(id) }
+
   for edit slot in @slots {
     if edit slot is :row(row) and row.attention is :lit and not row.is_lit_since(seen) {
       row.attention = :familiar
@@ -281,9 +285,11 @@ pub fn Rows.attention_due(self, id: Id, shown: Rows) -> Attention {
 }
 
 // Makes one row of two. It keeps the older ID, so that `current` can't go around in a circle.
-// allow(slow-guard): widening goes through the same tokens anyway
 pub fn Rows.merge(edit self, a: Id, b: Id) {
-  require @current(a) != @current(b), lines_up(@row(a).pattern.tokens, @row(b).pattern.tokens)
+  proved require a < @id_count() and b < @id_count() and @home(a) != @home(b)
+
+  // **Outcomes stay apart.** Only rows with the same outcomes in the same places can merge.
+  proved require lines_up(@template(a), @template(b))
   claim @total == old @total and @continues(old self)
   claim @home(a) == @home(b) and @changes_only(a, old self)
 
