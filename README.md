@@ -57,9 +57,9 @@ Any term with a digit in it is taken for an ID. One that has no digit and no lab
 - Each line that's taken in adds exactly one to the total, frozen or not, and the rows' counts always add up to that total, through any merge.
 - A row's template covers every line that it has counted, and two lines under one template have the same outcomes in the same places. Recognizing an outcome, such as "failed" or a request's status code, is only tested.
 - A line is counted in one row, and only rows whose outcomes agree are merged. No other row changes.
-- No new line or merge puts a light out.
+- After settling in, a line lights up its row unless the catalog knows it, and one that's known leaves a dark row dark. Nothing lights up earlier, or for a backlog. No new line or merge puts a light out.
 - New lines, the clock, sorting and freezing don't change which row is selected. New lines and the clock don't change a frozen view's rows or their order.
 
 These hold for calls that return.
 
-The rest is only tested: which lines are grouped together, when a row lights up, following a rotated file, the rates, the ranking, the keys and all that's drawn, including that a log's control characters don't reach the terminal.
+The rest is only tested: which lines are grouped together, following a rotated file, the rates, the ranking, the keys and all that's drawn, including that a log's control characters don't reach the terminal.

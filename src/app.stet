@@ -58,9 +58,31 @@ pub fn App.take_in(edit self, batch: Batch, elapsed: Duration) {
   claim @catalog.rows.total == old @catalog.rows.total + batch.lines.lines().size
   claim @catalog.rows.continues(old @catalog.rows)
 
+  // **Lights up** only after settling in, and never for a backlog. From then on every new row does.
+  claim before Catalog.add(_, line) {
+    line.is_after_settling == (not batch.is_backlog and elapsed >= old @settling_time)
+  }
+
+  claim if batch.is_backlog or elapsed < @settling_time {
+    @catalog.rows.has_no_new_light(old @catalog.rows)
+  } else {
+    every id in (old @catalog.rows).id_count()..@catalog.rows.id_count() {
+      @catalog.rows.is_lit(id)
+    }
+  }
+
   second: Size? = if batch.is_backlog { none } else { elapsed.seconds() }
   is_after_settling = not batch.is_backlog and elapsed >= @settling_time
   for bytes in batch.lines.lines() {
+    invariant @catalog.rows.continues(old @catalog.rows)
+    invariant if is_after_settling {
+      every id in (old @catalog.rows).id_count()..@catalog.rows.id_count() {
+        @catalog.rows.is_lit(id)
+      }
+    } else {
+      @catalog.rows.has_no_new_light(old @catalog.rows)
+    }
+
     text = bytes.utf8_lossy()
     _ = @catalog.add(Line { text, second, is_after_settling })
   }

@@ -1,5 +1,5 @@
 // Finds the row that each line belongs in, and merges rows that turn out to be one message.
-import ./likeness
+import ./likeness { has_no_new_word, is_same_message }
 import ./pattern { Pattern, Token, covers, lines_up }
 import ./rows { Attention, Id, Line, Rows, continues_twice, one_row_has_the_new_lines }
 import ./scan
@@ -33,6 +33,17 @@ spec fn all_line_up(ids: [Id], rows: Rows, tokens: [Token]) -> Bool {
   every id in ids { id < rows.id_count() and lines_up(rows.template(id), tokens) }
 }
 
+spec fn any_is_same_message(ids: [Id], rows: Rows, tokens: [Token]) -> Bool {
+  any id in ids { is_same_message(rows.template(id), tokens) }
+}
+
+// Whether a row has had this very pattern, or one of the latest with this outline is the same
+// message.
+pub spec fn Catalog.knows(self, tokens: [Token], outline: Text) -> Bool {
+  @by_tokens.has(tokens)
+    or (@by_outline.get(outline) is some(latest) and any_is_same_message(latest, @rows, tokens))
+}
+
 pub fn Catalog.new() -> Catalog { Catalog {} }
 
 // Counts the line, and returns its row.
@@ -47,8 +58,21 @@ pub fn Catalog.add(edit self, line: Line) -> Id {
   }
 
   // The row's template covers the line, and no later line will change that or put a light out.
-  claim covers(@rows.template(result), scan.pattern_of(line.text).tokens)
+  spec tokens = scan.pattern_of(line.text).tokens
+  claim covers(@rows.template(result), tokens)
   claim @rows.continues(old @rows)
+
+  // **Lights up** if it's unfamiliar and settling in is over. Otherwise a dark row stays dark.
+  claim @rows.is_lit(result)
+    == (@rows.inherits_light(result, old @rows)
+      or (line.is_after_settling and not (old self).knows(tokens, pattern.outline(tokens))))
+
+  // Whatever the indexes hold, a line that has a word that's new to every row can't stay dark, and
+  // nor can a new row.
+  claim if line.is_after_settling and not @rows.is_lit(result) {
+    @rows.id_count() == (old @rows).id_count()
+      and any id in 0..@rows.id_count() { has_no_new_word((old @rows).template(id), tokens) }
+  }
 
   scanned = scan.pattern_of(line.text)
   id = @by_tokens.get(scanned.tokens) else return @add_by_likeness(line, scanned)
@@ -57,8 +81,13 @@ pub fn Catalog.add(edit self, line: Line) -> Id {
 }
 
 fn Catalog.add_by_likeness(edit self, line: Line, scanned: Pattern) -> Id {
+  proved require not @by_tokens.has(scanned.tokens)
   claim @rows.total == old @rows.total + 1
   claim covers(@rows.template(result), scanned.tokens) and @rows.continues(old @rows)
+  spec is_known = (old self).knows(scanned.tokens, pattern.outline(scanned.tokens))
+  claim @rows.is_lit(result)
+    == (@rows.inherits_light(result, old @rows) or (line.is_after_settling and not is_known))
+  claim if is_known { @rows.id_count() == (old @rows).id_count() }
   claim result < @rows.id_count() and @rows.changes_only(result, old @rows)
 
   edit candidates = @by_outline.get_or_insert(pattern.outline(scanned.tokens), [])
@@ -82,7 +111,10 @@ fn count_in_match(edit rows: Rows, found: Match, line: Line, scanned: Pattern) -
   claim rows.total == old rows.total + 1 and result < rows.id_count()
   claim covers(rows.template(result), scanned.tokens) and rows.continues(old rows)
   claim rows.changes_only(result, old rows)
-  claim if found.fit is :unfamiliar and line.is_after_settling { rows.is_lit(result) }
+  claim if not found.rows.is_empty() { rows.id_count() == (old rows).id_count() }
+  claim rows.is_lit(result)
+    == (rows.inherits_light(result, old rows)
+      or (found.fit is :unfamiliar and line.is_after_settling))
 
   id = if found.rows is [first, ..] { first } else { rows.add(scanned) }
   spec added = rows
@@ -98,6 +130,8 @@ fn merge_with_twin(edit rows: Rows, edit by_tokens: Map<List<Token>, Id>, id: Id
   proved require id < rows.id_count() and indexes(by_tokens, rows)
   claim rows.total == old rows.total and rows.continues(old rows)
   claim rows.changes_only(id, old rows) and indexes(by_tokens, rows)
+  claim rows.id_count() == (old rows).id_count()
+  claim rows.is_lit(id) == rows.inherits_light(id, old rows)
 
   twin = by_tokens.get_or_insert(rows.row(id).pattern.tokens, id)
   if rows.current(twin) != rows.current(id) { rows.merge(twin, id) }
@@ -122,9 +156,15 @@ type Fit =
 fn find_match(rows: Rows, candidates: [Id], tokens: [Token]) -> Match {
   proved require are_rows(candidates, rows)
   claim all_line_up(result.rows, rows, tokens)
+  claim (result.fit is not :unfamiliar) == any_is_same_message(candidates, rows, tokens)
+  claim result.fit is :unfamiliar or result.rows.size == 1
 
   var alike: Id? = none, undecided = Map<List<Size>, List<Id>>()
-  for id in reverse candidates {
+  for at, id in reverse candidates {
+    invariant (alike is not none) == any done in at..candidates.size {
+      is_same_message(rows.template(candidates[done]), tokens)
+    }
+
     invariant if alike is some(other) { all_line_up([other], rows, tokens) }
     invariant every _, group in undecided { all_line_up(group, rows, tokens) }
 
@@ -171,18 +211,23 @@ fn merge_matches(edit rows: Rows, edit candidates: List<Id>, id: Id, take first:
   proved require all_line_up(first.rows, rows, rows.template(id))
   claim are_rows(candidates, rows)
   claim rows.total == old rows.total and rows.continues(old rows)
-  claim rows.changes_only(id, old rows)
+  claim rows.changes_only(id, old rows) and rows.id_count() == (old rows).id_count()
+  claim rows.is_lit(id) == rows.inherits_light(id, old rows)
 
   var found = first
   while not found.rows.is_empty() {
     invariant rows.total == old rows.total and rows.continues(old rows)
     invariant rows.changes_only(id, old rows) and are_rows(candidates, rows)
     invariant all_line_up(found.rows, rows, rows.template(id))
+    invariant rows.id_count() == (old rows).id_count()
+      and rows.is_lit(id) == rows.inherits_light(id, old rows)
 
     for other in found.rows {
       invariant rows.total == old rows.total and rows.continues(old rows)
       invariant rows.changes_only(id, old rows) and are_rows(candidates, rows)
       invariant all_line_up(found.rows, rows, rows.template(id))
+      invariant rows.id_count() == (old rows).id_count()
+        and rows.is_lit(id) == rows.inherits_light(id, old rows)
 
       if rows.current(other) != rows.current(id) { rows.merge(id, other) }
     }

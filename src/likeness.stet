@@ -12,13 +12,49 @@ pub type Likeness =
   | alike                  // they differ only in names, or where one has a blank
   | undecided(List<Size>)  // they also have different ordinary words, at these positions
 
+// Whether the two differ only in names, or where one of them has a blank.
+pub spec fn has_no_new_word(template: [Token], line: [Token]) -> Bool {
+  template.size == line.size and every at in 0..line.size { is_no_news(template[at], line[at]) }
+}
+
+spec fn is_no_news(a: Token, b: Token) -> Bool {
+  a == b
+    or (a.kind is :name and b.kind is :name)
+    or (a.is_blank() and not b.is_fixed())
+    or (b.is_blank() and not a.is_fixed())
+}
+
+pub spec fn is_same_message(template: [Token], line: [Token]) -> Bool {
+  has_no_new_word(template, line) and is_mostly_shared(template, line)
+}
+
+// A template for both would have two words for each guess, and no two guesses in a row.
+spec fn is_mostly_shared(a: [Token], b: [Token]) -> Bool {
+  a.size == b.size and spare_words(a, b, a.size) >= 0 and every at in 1..a.size {
+    joined_kind(a[at - 1], b[at - 1]) is not :guess or joined_kind(a[at], b[at]) is not :guess
+  }
+}
+
+spec fn spare_words(a: [Token], b: [Token], end: Int) -> Int {
+  if not 0 < end <= min(a.size, b.size) { return 0 }
+  spare_words(a, b, end - 1) + match joined_kind(a[end - 1], b[end - 1]) {
+    :outcome | :word | :name => 1
+    :guess => -2
+    :mark | :value => 0
+  }
+}
+
 pub fn compare(template: [Token], line: [Token]) -> Likeness {
   claim if result is not :unlike { lines_up(template, line) }
+  claim (result is :covered | :alike) == is_same_message(template, line)
 
   if not shares_most_words(template, line) or not lines_up(template, line) { return :unlike }
 
   var open = List<Size>(), is_covered = true
   for at, token in line {
+    invariant open.is_empty() == every done in 0..at { is_no_news(template[done], line[done]) }
+    invariant if is_covered { open.is_empty() }
+
     known = template[at]
     if known == token { continue }
     kind = joined_kind(known, token)
@@ -36,10 +72,19 @@ fn is_action(token: Token) -> Bool { vocabulary.is_action(token.text.lower_ascii
 // Whether a template for both would still read as one message. Two guesses in a row would be a
 // different phrase, as in "loading config" and "disk melting".
 pub fn shares_most_words(a: [Token], b: [Token]) -> Bool {
+  claim result == is_mostly_shared(a, b)
+
   if a.size != b.size { return false }
 
   var words = 0, guesses = 0, follows_guess = false
   for at, token in a {
+    invariant words - words_per_guess * guesses == spare_words(a, b, at)
+    invariant follows_guess == (at > 0 and joined_kind(a[at - 1], b[at - 1]) is :guess)
+    invariant every done in 1..at {
+      joined_kind(a[done - 1], b[done - 1]) is not :guess
+        or joined_kind(a[done], b[done]) is not :guess
+    }
+
     kind = joined_kind(token, b[at])
     if kind is :guess and follows_guess { return false }
     follows_guess = kind is :guess

@@ -113,6 +113,17 @@ pub proof fn continues_twice(first: Rows, second: Rows, third: Rows) {
   claim third.continues(first)
 }
 
+// Whether one of the earlier rows that `id`'s has been made from was lit.
+pub spec fn Rows.inherits_light(self, id: Int, earlier: Rows) -> Bool {
+  any part in 0..earlier.id_count() { @home(part) == @home(id) and earlier.is_lit(part) }
+}
+
+pub spec fn Rows.has_no_new_light(self, earlier: Rows) -> Bool {
+  every id in 0..@id_count() {
+    if @is_lit(id) { @inherits_light(id, earlier) }
+  }
+}
+
 // Every row is just as it was, apart from `id`'s and those that have merged into it.
 pub spec fn Rows.changes_only(self, id: Int, earlier: Rows) -> Bool {
   earlier.id_count() <= @id_count() and every other in 0..@id_count() {
@@ -211,6 +222,7 @@ pub fn Rows.add(edit self, take first: Pattern) -> Id {
   claim @total == old @total and @continues(old self)
   claim result == (old self).id_count() and @id_count() == result + 1
   claim @changes_only(result, old self) and @template(result) == first.tokens
+  claim not @is_lit(result)
 
   @slots.push(:row(Row { pattern: first }))
   @slots.size - 1
@@ -221,7 +233,8 @@ pub fn Rows.count_line(edit self, id: Id, line: Line, tokens: [Token]) {
   proved require id < @id_count() and lines_up(@template(id), tokens)
   claim @total == old @total + 1 and @continues(old self)
   claim id < @id_count() and covers(@template(id), tokens)
-  claim @changes_only(id, old self)
+  claim @changes_only(id, old self) and @id_count() == (old self).id_count()
+  claim @is_lit(id) == (old self).is_lit(id)
 
   at = @current(id)
   :row(row) = edit @slots[at] else panic("a current ID has a row")
@@ -291,7 +304,8 @@ pub fn Rows.merge(edit self, a: Id, b: Id) {
   // **Outcomes stay apart.** Only rows with the same outcomes in the same places can merge.
   proved require lines_up(@template(a), @template(b))
   claim @total == old @total and @continues(old self)
-  claim @home(a) == @home(b) and @changes_only(a, old self)
+  claim @home(a) == @home(b) and @changes_only(a, old self) and @id_count() == (old self).id_count()
+  claim @is_lit(a) == ((old self).is_lit(a) or (old self).is_lit(b))
 
   older = min(@current(a), @current(b))
   newer = max(@current(a), @current(b))
