@@ -1,6 +1,6 @@
 // Finds the row that each line belongs in, and merges rows that turn out to be one message.
 import ./likeness { has_no_new_word, is_same_message }
-import ./pattern { Pattern, Token, covers, lines_up }
+import ./pattern { Pattern, Token, covers, lines_up, stands_for }
 import ./rows { Attention, Id, Line, Rows, continues_twice, one_row_has_the_new_lines }
 import ./scan
 
@@ -18,11 +18,17 @@ pub type Catalog {
   // The rows to compare a pattern with. The one that was added or matched most recently is last.
   by_outline: Map<Text, List<Id>> = Map(),
 }
-  claim indexes(@by_tokens, @rows)
+  claim indexes(@by_tokens, @rows) and has_every_template(@by_tokens, @rows)
   claim every _, candidates in @by_outline { are_rows(candidates, @rows) }
 
 spec fn indexes(by_tokens: Map<List<Token>, Id>, rows: Rows) -> Bool {
-  every tokens, id in by_tokens { id < rows.id_count() and covers(rows.template(id), tokens) }
+  every tokens, id in by_tokens {
+    id < rows.id_count() and stands_for(rows.template(id), tokens)
+  }
+}
+
+spec fn has_every_template(by_tokens: Map<List<Token>, Id>, rows: Rows) -> Bool {
+  every id in 0..rows.id_count() { by_tokens.has(rows.template(id)) }
 }
 
 spec fn are_rows(ids: [Id], rows: Rows) -> Bool {
@@ -66,6 +72,11 @@ pub fn Catalog.add(edit self, line: Line) -> Id {
   claim @rows.is_lit(result)
     == (@rows.inherits_light(result, old @rows)
       or (line.is_after_settling and not (old self).knows(tokens, pattern.outline(tokens))))
+
+  // However long ago it was seen, a line whose pattern is a row's template lights nothing.
+  claim if any id in 0..(old @rows).id_count() { (old @rows).template(id) == tokens } {
+    @rows.has_no_new_light(old @rows)
+  }
 
   // Whatever the indexes hold, a line that has a word that's new to every row can't stay dark, and
   // nor can a new row.
@@ -111,6 +122,10 @@ fn count_in_match(edit rows: Rows, found: Match, line: Line, scanned: Pattern) -
   claim rows.total == old rows.total + 1 and result < rows.id_count()
   claim covers(rows.template(result), scanned.tokens) and rows.continues(old rows)
   claim rows.changes_only(result, old rows)
+  claim if found.rows is [first, ..] and stands_for((old rows).template(first), scanned.tokens) {
+    rows.template(result) == (old rows).template(first)
+  }
+
   claim if not found.rows.is_empty() { rows.id_count() == (old rows).id_count() }
   claim rows.is_lit(result)
     == (rows.inherits_light(result, old rows)
@@ -128,8 +143,13 @@ fn count_in_match(edit rows: Rows, found: Match, line: Line, scanned: Pattern) -
 // A row that had dropped out of the candidates may have this row's template already.
 fn merge_with_twin(edit rows: Rows, edit by_tokens: Map<List<Token>, Id>, id: Id) {
   proved require id < rows.id_count() and indexes(by_tokens, rows)
+  proved require every other in 0..rows.id_count() {
+    rows.home(other) == rows.home(id) or by_tokens.has(rows.template(other))
+  }
+
   claim rows.total == old rows.total and rows.continues(old rows)
   claim rows.changes_only(id, old rows) and indexes(by_tokens, rows)
+  claim has_every_template(by_tokens, rows)
   claim rows.id_count() == (old rows).id_count()
   claim rows.is_lit(id) == rows.inherits_light(id, old rows)
 
@@ -158,6 +178,7 @@ fn find_match(rows: Rows, candidates: [Id], tokens: [Token]) -> Match {
   claim all_line_up(result.rows, rows, tokens)
   claim (result.fit is not :unfamiliar) == any_is_same_message(candidates, rows, tokens)
   claim result.fit is :unfamiliar or result.rows.size == 1
+  claim if result.fit is :covered { stands_for(rows.template(result.rows[0]), tokens) }
 
   var alike: Id? = none, undecided = Map<List<Size>, List<Id>>()
   for at, id in reverse candidates {
@@ -238,6 +259,8 @@ fn merge_matches(edit rows: Rows, edit candidates: List<Id>, id: Id, take first:
 }
 
 fn move_to_end(edit candidates: List<Id>, id: Id) {
+  claim every candidate in candidates { candidate == id or (old candidates).has(candidate) }
+
   if candidates.find(id) is some(at) { candidates.remove(at) }
   candidates.push(id)
   if candidates.size > max_candidates { candidates.remove(0) }

@@ -1,6 +1,6 @@
 // When two patterns are the same message. A wrong merge can hide an incident, while a missed one
 // only costs a row, so these rules lean toward keeping patterns apart.
-import ./pattern { Token, joined_kind, lines_up }
+import ./pattern { Token, joined_kind, lines_up, stands_for }
 import ./vocabulary
 
 // A template keeps at least this many words for each one that it has guessed to be a blank.
@@ -47,13 +47,14 @@ spec fn spare_words(a: [Token], b: [Token], end: Int) -> Int {
 pub fn compare(template: [Token], line: [Token]) -> Likeness {
   claim if result is not :unlike { lines_up(template, line) }
   claim (result is :covered | :alike) == is_same_message(template, line)
+  claim if result is :covered { stands_for(template, line) }
 
   if not shares_most_words(template, line) or not lines_up(template, line) { return :unlike }
 
   var open = List<Size>(), is_covered = true
   for at, token in line {
     invariant open.is_empty() == every done in 0..at { is_no_news(template[done], line[done]) }
-    invariant if is_covered { open.is_empty() }
+    invariant if is_covered { open.is_empty() and stands_for(template[..at], line[..at]) }
 
     known = template[at]
     if known == token { continue }

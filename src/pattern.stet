@@ -13,7 +13,7 @@ pub type Kind =
   | value  // a blank for an ID, an address, a duration or another number
   | guess  // a blank for ordinary words that were seen to vary
 
-pub data Token { kind: Kind, text: Text }
+pub data Token { kind: Kind, text: Text } where kind is not :value | :guess or text == blank
 
 pub fn Token.is_fixed(self) -> Bool { @kind is :mark | :outcome }
 
@@ -39,6 +39,16 @@ pub fn covers(template: [Token], line: [Token]) -> Bool {
   }
 }
 
+// Whether the template covers the line as it is. A blank for a value would have to become a guess
+// to take a word.
+pub spec fn stands_for(template: [Token], line: [Token]) -> Bool {
+  template.size == line.size and every at in 0..line.size {
+    template[at] == line[at]
+      or (template[at].kind is :value and line[at].kind is :name)
+      or (template[at].kind is :guess and not line[at].is_fixed())
+  }
+}
+
 // **Outcomes stay apart.** Two lines under one template have the same outcomes in the same places.
 pub proof fn shared_template_means_same_outcomes(template: [Token], a: [Token], b: [Token]) {
   require covers(template, a), covers(template, b)
@@ -58,6 +68,9 @@ pub proof fn widening_keeps_lines(wider: [Token], template: [Token], line: [Toke
 pub fn widen(edit template: [Token], other: [Token]) {
   proved require lines_up(template, other)
   claim covers(template, old template) and covers(template, other)
+  claim stands_for(template, old template) and stands_for(template, other)
+  claim if stands_for(old template, other) { template == old template }
+  claim if stands_for(other, old template) { template == other }
   claim every at in 0..other.size {
     if (old template)[at] == other[at] { template[at] == other[at] }
   }

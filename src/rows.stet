@@ -1,7 +1,7 @@
 // The templates and their counts. The catalog decides where a line goes, and this module keeps the
 // books.
 import ./activity { Activity }
-import ./pattern { Pattern, Token, covers, lines_up }
+import ./pattern { Pattern, Token, covers, lines_up, stands_for }
 import ./samples { Samples }
 
 // A row's place in the order that rows were added. It stays valid for good, and after a merge it
@@ -38,8 +38,15 @@ fn Row.absorb(edit self, take other: Row) {
 
   // A merge never mutes lines that weren't muted.
   claim (@attention is :muted) == (old @attention is :muted and other.attention is :muted)
-  claim covers(@pattern.tokens, old @pattern.tokens)
-    and covers(@pattern.tokens, other.pattern.tokens)
+  claim stands_for(@pattern.tokens, old @pattern.tokens)
+    and stands_for(@pattern.tokens, other.pattern.tokens)
+  claim if stands_for(old @pattern.tokens, other.pattern.tokens) {
+    @pattern.tokens == old @pattern.tokens
+  }
+
+  claim if stands_for(other.pattern.tokens, old @pattern.tokens) {
+    @pattern.tokens == other.pattern.tokens
+  }
 
   pattern.widen(edit @pattern.tokens, other.pattern.tokens)
   @count += other.count
@@ -103,7 +110,7 @@ pub spec fn Rows.is_lit(self, id: Int) -> Bool {
 pub spec fn Rows.continues(self, earlier: Rows) -> Bool {
   earlier.id_count() <= @id_count() and every id in 0..earlier.id_count() {
     @home(earlier.home(id)) == @home(id)
-      and covers(@template(id), earlier.template(id))
+      and stands_for(@template(id), earlier.template(id))
       and if earlier.is_lit(id) { @is_lit(id) }
   }
 }
@@ -232,7 +239,8 @@ pub fn Rows.add(edit self, take first: Pattern) -> Id {
 pub fn Rows.count_line(edit self, id: Id, line: Line, tokens: [Token]) {
   proved require id < @id_count() and lines_up(@template(id), tokens)
   claim @total == old @total + 1 and @continues(old self)
-  claim id < @id_count() and covers(@template(id), tokens)
+  claim id < @id_count() and stands_for(@template(id), tokens)
+  claim if stands_for((old self).template(id), tokens) { @template(id) == (old self).template(id) }
   claim @changes_only(id, old self) and @id_count() == (old self).id_count()
   claim @is_lit(id) == (old self).is_lit(id)
 
@@ -251,7 +259,7 @@ pub fn Rows.count_line(edit self, id: Id, line: Line, tokens: [Token]) {
 // Lights a row up, for the line that was just counted.
 pub fn Rows.light_up(edit self, id: Id) {
   claim @total == old @total and @continues(old self) and @is_lit(id)
-  claim @changes_only(id, old self)
+  claim @changes_only(id, old self) and @template(id) == (old self).template(id)
 
   at = @current(id)
   :row(row) = edit @slots[at] else panic("a current ID has a row")
@@ -305,6 +313,10 @@ pub fn Rows.merge(edit self, a: Id, b: Id) {
   proved require lines_up(@template(a), @template(b))
   claim @total == old @total and @continues(old self)
   claim @home(a) == @home(b) and @changes_only(a, old self) and @id_count() == (old self).id_count()
+  claim if stands_for((old self).template(a), (old self).template(b)) {
+    @template(a) == (old self).template(a)
+  }
+
   claim @is_lit(a) == ((old self).is_lit(a) or (old self).is_lit(b))
 
   older = min(@current(a), @current(b))
