@@ -151,13 +151,42 @@ pub fn App.open_lines(edit self) {
 
 pub fn App.close_lines(edit self) { @opened = none }
 
+// The same row is selected and open, and every row has the lines that it had, frozen or not.
+spec fn App.differs_only_in_attention(self, earlier: App) -> Bool {
+  @selected == earlier.selected
+    and @opened == earlier.opened
+    and @is_frozen() == earlier.is_frozen()
+    and @rows().has_same_lines(earlier.rows())
+    and @catalog.rows.has_same_lines(earlier.catalog.rows)
+}
+
+spec fn App.is_target(self, id: Int) -> Bool {
+  (@selected else @ranking.first()) is some(target) and @rows().home(id) == @rows().home(target)
+}
+
 pub fn App.acknowledge(edit self) {
+  claim @differs_only_in_attention(old self)
+
+  // That row's light goes out, and no other row changes.
+  claim every id in 0..@rows().id_count() {
+    spec was = (old self).rows().attention(id)
+    @rows().attention(id) == if (old self).is_target(id) and was is :lit { :familiar } else { was }
+  }
+
   id = @target() else return
   if @rows().row(id).attention is :lit { @set_attention(id, :familiar) }
   @rank()
 }
 
 pub fn App.acknowledge_all(edit self) {
+  claim @differs_only_in_attention(old self)
+
+  // Every light goes out, and no row is muted or unmuted.
+  claim every id in 0..@rows().id_count() {
+    spec was = (old self).rows().attention(id)
+    @rows().attention(id) == if was is :lit { :familiar } else { was }
+  }
+
   seen = @rows().total
   @catalog.acknowledge_first(seen)
   if edit @frozen is some(snapshot) { snapshot.rows.acknowledge_first(seen) }
@@ -166,6 +195,15 @@ pub fn App.acknowledge_all(edit self) {
 
 // Muting a lit row acknowledges it too.
 pub fn App.toggle_mute(edit self) {
+  claim @differs_only_in_attention(old self)
+
+  // That row is muted or unmuted, and no other row changes.
+  claim every id in 0..@rows().id_count() {
+    spec was = (old self).rows().attention(id)
+    @rows().attention(id)
+      == if not (old self).is_target(id) { was } else if was is :muted { :familiar } else { :muted }
+  }
+
   id = @target() else return
   @set_attention(id, if @rows().row(id).attention is :muted { :familiar } else { :muted })
   @rank()

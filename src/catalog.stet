@@ -158,7 +158,7 @@ fn merge_with_twin(edit rows: Rows, edit by_tokens: Map<List<Token>, Id>, id: Id
 }
 
 pub fn Catalog.set_attention(edit self, id: Id, attention: Attention) {
-  claim @rows.total == old @rows.total
+  claim @rows.has_same_lines(old @rows)
 
   @rows.set_attention(id, attention)
 }

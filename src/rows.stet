@@ -31,7 +31,7 @@ pub type Row {
 
 fn Row.absorb(edit self, take other: Row) {
   proved require lines_up(@pattern.tokens, other.pattern.tokens)
-  claim @count == old @count + other.count
+  claim @count == old @count + other.count and @lit_at == max(old @lit_at, other.lit_at)
 
   // **Stays lit.** A merge never puts a light out.
   claim (@attention is :lit) == (old @attention is :lit or other.attention is :lit)
@@ -86,7 +86,10 @@ pub type Rows {
   // **Counted once.** The rows' counts add up to the number of lines.
   claim @total == @slots.sum(slot => lines_in(slot))
   claim every id, slot in @slots {
-    if slot is :merged_into(older) { older < id }
+    match slot {
+      :row(row) => row.lit_at <= @total
+      :merged_into(older) => older < id
+    }
   }
 
 pub spec fn Rows.id_count(self) -> Int { @slots.size }
@@ -101,8 +104,28 @@ pub spec fn Rows.template(self, id: Int) -> [Token] {
   if @slots.get(home(@slots, id)) is some(:row(row)) { row.pattern.tokens } else { [] }
 }
 
-pub spec fn Rows.is_lit(self, id: Int) -> Bool {
-  @slots.get(home(@slots, id)) is some(:row(row)) and row.attention is :lit
+pub spec fn Rows.attention(self, id: Int) -> Attention {
+  if @slots.get(home(@slots, id)) is some(:row(row)) { row.attention } else { :familiar }
+}
+
+pub spec fn Rows.is_lit(self, id: Int) -> Bool { @attention(id) is :lit }
+
+pub spec fn Rows.lit_at(self, id: Int) -> Int {
+  if @slots.get(home(@slots, id)) is some(:row(row)) { row.lit_at } else { 0 }
+}
+
+pub spec fn Rows.is_lit_since(self, id: Int, seen: Int) -> Bool {
+  @is_lit(id) and @lit_at(id) > seen
+}
+
+// Nothing differs but which rows are lit or muted.
+pub spec fn Rows.has_same_lines(self, earlier: Rows) -> Bool {
+  @total == earlier.total and @id_count() == earlier.id_count() and every id in 0..@id_count() {
+    @home(id) == earlier.home(id)
+      and @count(id) == earlier.count(id)
+      and @template(id) == earlier.template(id)
+      and @lit_at(id) == earlier.lit_at(id)
+  }
 }
 
 // Each earlier row is still in one piece, its template covers all that it did, and its light is on
@@ -218,7 +241,8 @@ pub fn Rows.current(self, id: Id) -> Id {
 }
 
 pub fn Rows.row(self, id: Id) -> read Row {
-  claim result.pattern.tokens == @template(id) and (result.attention is :lit) == @is_lit(id)
+  claim result.pattern.tokens == @template(id) and result.attention == @attention(id)
+  claim result.count == @count(id) and result.lit_at == @lit_at(id)
 
   :row(row) = @slots[@current(id)] else panic("a current ID has a row")
   row
@@ -267,10 +291,11 @@ pub fn Rows.light_up(edit self, id: Id) {
 }
 
 pub fn Rows.set_attention(edit self, id: Id, attention: Attention) {
-  claim @total == old @total
-  claim @id_count() == (old self).id_count()
-  claim every other in 0..@id_count() { @template(other) == (old self).template(other) }
-  claim if attention is :lit { @continues(old self) and @is_lit(id) }
+  claim @has_same_lines(old self)
+  claim every other in 0..@id_count() {
+    @attention(other)
+      == if @home(other) == @home(id) { attention } else { (old self).attention(other) }
+  }
 
   at = @current(id)
   :row(row) = edit @slots[at] else panic("a current ID has a row")
@@ -279,8 +304,15 @@ pub fn Rows.set_attention(edit self, id: Id, attention: Attention) {
 
 // Puts out the lights that the first `seen` lines turned on.
 pub fn Rows.acknowledge_first(edit self, seen: Size) {
-  claim @id_count() == (old self).id_count()
-  claim every id in 0..@id_count() { @template(id) == (old self).template(id) }
+  claim @has_same_lines(old self)
+  claim every id in 0..@id_count() {
+    @attention(id)
+      == if (old self).is_lit(id) and @lit_at(id) <= seen {
+        :familiar
+      } else {
+        (old self).attention(id)
+      }
+  }
 
   for edit slot in @slots {
     if edit slot is :row(row) and row.attention is :lit and not row.is_lit_since(seen) {
