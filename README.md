@@ -60,6 +60,7 @@ Any term with a digit in it is taken for an ID. One that has no digit and no lab
 - After settling in, a line lights up its row unless the catalog knows it, and one that's known leaves a dark row dark. Nothing lights up earlier, or for a backlog. No new line or merge puts a light out.
 - New lines, the clock, sorting and freezing don't change which row is selected. New lines and the clock don't change a frozen view's rows or their order.
 - Acknowledging and muting change only the rows that they're meant for, and keep the selection and every count.
+- Behind a frozen view, a row is lit exactly if a part of it is shown lit, or it has lit up since. No key puts out a light that hasn't been shown.
 
 These hold for calls that return.
 

@@ -2,7 +2,7 @@
 import ./catalog { Catalog }
 import ./follow { Batch }
 import ./ranking { Order }
-import ./rows { Attention, Id, Line, Rows }
+import ./rows { Attention, Id, Line, Rows, lights_stay_dated }
 
 // What a frozen view shows. The catalog goes on counting behind it.
 type Snapshot { rows: Rows, elapsed: Duration }
@@ -22,6 +22,21 @@ pub type App {
   pub readonly opened: Id? = none,  // the row whose real lines are shown
   pub readonly top: Size = 0,       // the first position on the screen
   pub first_column: Size = 0,       // how far the text is scrolled sideways
+}
+  // **Stays lit.** Behind a frozen view, each row that's shown lit is still lit, and only those
+  // that are shown muted are muted, whatever they've merged with.
+  claim if @frozen is some(snapshot) { @catalog.rows.continues(snapshot.rows) }
+
+  // A light that has been acknowledged in a frozen view doesn't come back when it's resumed.
+  claim if @frozen is some(snapshot) { @catalog.rows.dates_new_lights(snapshot.rows) }
+
+  // Every ID that's kept is one of a row that's shown.
+  claim every id in @ranking { id < shown_rows(@catalog, @frozen).id_count() }
+  claim if @selected is some(id) { id < shown_rows(@catalog, @frozen).id_count() }
+  claim if @opened is some(id) { id < shown_rows(@catalog, @frozen).id_count() }
+
+spec fn shown_rows(catalog: Catalog, frozen: Snapshot?) -> Rows {
+  if frozen is some(snapshot) { snapshot.rows } else { catalog.rows }
 }
 
 pub fn App.new(title: Str, settling_time: Duration) -> App { App { title, settling_time } }
@@ -151,13 +166,18 @@ pub fn App.open_lines(edit self) {
 
 pub fn App.close_lines(edit self) { @opened = none }
 
-// The same row is selected and open, and every row has the lines that it had, frozen or not.
+// The same row is selected and open, and every row has the lines that it had, frozen or not. A row
+// that has lit up behind a frozen view is still lit, and no other has lit up.
 spec fn App.differs_only_in_attention(self, earlier: App) -> Bool {
   @selected == earlier.selected
     and @opened == earlier.opened
     and @is_frozen() == earlier.is_frozen()
     and @rows().has_same_lines(earlier.rows())
     and @catalog.rows.has_same_lines(earlier.catalog.rows)
+    and every id in 0..@catalog.rows.id_count() {
+      @catalog.rows.is_lit_since(id, @rows().total)
+        == earlier.catalog.rows.is_lit_since(id, @rows().total)
+    }
 }
 
 spec fn App.is_target(self, id: Int) -> Bool {
@@ -212,9 +232,15 @@ pub fn App.toggle_mute(edit self) {
 // Behind a frozen view the row may have lit up or merged. A key only speaks for what's shown, so
 // the row behind may be due more attention than this.
 fn App.set_attention(edit self, id: Id, attention: Attention) {
+  proved require id < @rows().id_count() and attention is not :lit
+  claim @differs_only_in_attention(old self)
+  claim @rows().sets_attention(id, attention, (old self).rows())
+
   if edit @frozen is some(snapshot) {
+    spec was_shown = snapshot.rows
     snapshot.rows.set_attention(id, attention)
     @catalog.set_attention(id, @catalog.rows.attention_due(id, snapshot.rows))
+    proof lights_stay_dated(old @catalog.rows, was_shown, @catalog.rows, snapshot.rows, id)
   } else {
     @catalog.set_attention(id, attention)
   }

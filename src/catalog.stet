@@ -73,6 +73,8 @@ pub fn Catalog.add(edit self, line: Line) -> Id {
     == (@rows.inherits_light(result, old @rows)
       or (line.is_after_settling and not (old self).knows(tokens, pattern.outline(tokens))))
 
+  claim @rows.dates_new_lights(old @rows)
+
   // However long ago it was seen, a line whose pattern is a row's template lights nothing.
   claim if any id in 0..(old @rows).id_count() { (old @rows).template(id) == tokens } {
     @rows.has_no_new_light(old @rows)
@@ -99,6 +101,7 @@ fn Catalog.add_by_likeness(edit self, line: Line, scanned: Pattern) -> Id {
   claim @rows.is_lit(result)
     == (@rows.inherits_light(result, old @rows) or (line.is_after_settling and not is_known))
   claim if is_known { @rows.id_count() == (old @rows).id_count() }
+  claim if line.is_after_settling and not is_known { @rows.lit_at(result) >= @rows.total }
   claim result < @rows.id_count() and @rows.changes_only(result, old @rows)
 
   edit candidates = @by_outline.get_or_insert(pattern.outline(scanned.tokens), [])
@@ -130,6 +133,7 @@ fn count_in_match(edit rows: Rows, found: Match, line: Line, scanned: Pattern) -
   claim rows.is_lit(result)
     == (rows.inherits_light(result, old rows)
       or (found.fit is :unfamiliar and line.is_after_settling))
+  claim if found.fit is :unfamiliar and line.is_after_settling { rows.lit_at(result) == rows.total }
 
   id = if found.rows is [first, ..] { first } else { rows.add(scanned) }
   spec added = rows
@@ -158,7 +162,7 @@ fn merge_with_twin(edit rows: Rows, edit by_tokens: Map<List<Token>, Id>, id: Id
 }
 
 pub fn Catalog.set_attention(edit self, id: Id, attention: Attention) {
-  claim @rows.has_same_lines(old @rows)
+  claim @rows.sets_attention(id, attention, old @rows)
 
   @rows.set_attention(id, attention)
 }

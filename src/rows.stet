@@ -128,14 +128,25 @@ pub spec fn Rows.has_same_lines(self, earlier: Rows) -> Bool {
   }
 }
 
-// Each earlier row is still in one piece, its template covers all that it did, and its light is on
-// if it was.
-pub spec fn Rows.continues(self, earlier: Rows) -> Bool {
-  earlier.id_count() <= @id_count() and every id in 0..earlier.id_count() {
-    @home(earlier.home(id)) == @home(id)
-      and stands_for(@template(id), earlier.template(id))
-      and if earlier.is_lit(id) { @is_lit(id) }
+// Nothing differs but that `id`'s row has this attention.
+pub spec fn Rows.sets_attention(self, id: Int, attention: Attention, earlier: Rows) -> Bool {
+  @has_same_lines(earlier) and every other in 0..@id_count() {
+    @attention(other)
+      == if @home(other) == @home(id) { attention } else { earlier.attention(other) }
   }
+}
+
+// Each earlier row is still in one piece, and its template covers all that it did. Its light is on
+// if it was, and it's only muted if it was.
+pub spec fn Rows.continues(self, earlier: Rows) -> Bool {
+  earlier.id_count() <= @id_count()
+    and earlier.total <= @total
+    and every id in 0..earlier.id_count() {
+      @home(earlier.home(id)) == @home(id)
+        and stands_for(@template(id), earlier.template(id))
+        and @attention(id).urgency >= earlier.attention(id).urgency
+        and @lit_at(id) >= earlier.lit_at(id)
+    }
 }
 
 pub proof fn continues_twice(first: Rows, second: Rows, third: Rows) {
@@ -146,6 +157,13 @@ pub proof fn continues_twice(first: Rows, second: Rows, third: Rows) {
 // Whether one of the earlier rows that `id`'s has been made from was lit.
 pub spec fn Rows.inherits_light(self, id: Int, earlier: Rows) -> Bool {
   any part in 0..earlier.id_count() { @home(part) == @home(id) and earlier.is_lit(part) }
+}
+
+// Each light was on earlier, or is dated later than that.
+pub spec fn Rows.dates_new_lights(self, earlier: Rows) -> Bool {
+  every id in 0..@id_count() {
+    if @is_lit(id) { @inherits_light(id, earlier) or @lit_at(id) > earlier.total }
+  }
 }
 
 pub spec fn Rows.has_no_new_light(self, earlier: Rows) -> Bool {
@@ -195,6 +213,19 @@ proof fn counts_below(rows: Rows, id: Int, earlier: Rows, end: Int) {
   decreases end
 
   if end > 0 { counts_below(rows, id, earlier, end - 1) }
+}
+
+// A key changes one row of a frozen view, and the row behind it gets the light that it's due.
+pub proof fn lights_stay_dated(was: Rows, was_shown: Rows, now: Rows, shown: Rows, id: Int) {
+  require 0 <= id < was_shown.id_count(), was.continues(was_shown), was.dates_new_lights(was_shown)
+  require shown.sets_attention(id, shown.attention(id), was_shown)
+  require now.sets_attention(id, now.attention(id), was)
+  require now.is_lit(id) == (was.is_lit_since(id, shown.total) or was.inherits_light(id, shown))
+  claim now.dates_new_lights(shown)
+
+  prove every part in 0..shown.id_count() {
+    if was.home(part) != was.home(id) { shown.home(part) != shown.home(id) }
+  }
 }
 
 proof fn home_after_merge(before: [Slot], after: [Slot], older: Id, newer: Id, id: Int) {
@@ -282,7 +313,7 @@ pub fn Rows.count_line(edit self, id: Id, line: Line, tokens: [Token]) {
 
 // Lights a row up, for the line that was just counted.
 pub fn Rows.light_up(edit self, id: Id) {
-  claim @total == old @total and @continues(old self) and @is_lit(id)
+  claim @total == old @total and @continues(old self) and @is_lit(id) and @lit_at(id) == @total
   claim @changes_only(id, old self) and @template(id) == (old self).template(id)
 
   at = @current(id)
@@ -291,11 +322,7 @@ pub fn Rows.light_up(edit self, id: Id) {
 }
 
 pub fn Rows.set_attention(edit self, id: Id, attention: Attention) {
-  claim @has_same_lines(old self)
-  claim every other in 0..@id_count() {
-    @attention(other)
-      == if @home(other) == @home(id) { attention } else { (old self).attention(other) }
-  }
+  claim @sets_attention(id, attention, old self)
 
   at = @current(id)
   :row(row) = edit @slots[at] else panic("a current ID has a row")
@@ -324,11 +351,35 @@ pub fn Rows.acknowledge_first(edit self, seen: Size) {
 // The attention that a row is due, going by `shown`, an earlier copy of these rows that the
 // operator has been acting on. The row may be several rows there, and it may have lit up since.
 pub fn Rows.attention_due(self, id: Id, shown: Rows) -> Attention {
+  proved require shown.id_count() <= @id_count()
+  claim (result is :lit) == (@is_lit_since(id, shown.total) or @inherits_light(id, shown))
+  claim every part in 0..shown.id_count() {
+    if @home(part) == @home(id) { result.urgency >= shown.attention(part).urgency }
+  }
+
+  claim if result is :familiar {
+    any part in 0..@id_count() {
+      @home(part) == @home(id) and (part >= shown.id_count() or shown.attention(part) is :familiar)
+    }
+  }
+
   if @row(id).is_lit_since(shown.total) { return :lit }
 
   at = @current(id)
   var due = Attention.muted
   for part in 0..@slots.size {
+    invariant (due is :lit)
+      == any done in 0..min(part, shown.id_count()) { @home(done) == at and shown.is_lit(done) }
+    invariant every done in 0..min(part, shown.id_count()) {
+      if @home(done) == at { due.urgency >= shown.attention(done).urgency }
+    }
+
+    invariant if due is :familiar {
+      any done in 0..part {
+        @home(done) == at and (done >= shown.id_count() or shown.attention(done) is :familiar)
+      }
+    }
+
     if @current(part) != at { continue }
     attention = if part < shown.slots.size { shown.row(part).attention } else { :familiar }
     if attention.urgency > due.urgency { due = attention }
