@@ -61,7 +61,8 @@ Any term with a digit in it is taken for an ID. One that has no digit and no lab
 - New lines, the clock, sorting and freezing don't change which row is selected. New lines and the clock don't change a frozen view's rows or their order.
 - Acknowledging and muting change only the rows that they're meant for, and keep the selection and every count.
 - Behind a frozen view, a row is lit exactly if a part of it is shown lit, or it has lit up since. No key puts out a light that hasn't been shown.
+- The ranking has each row once, with the lit ones first, so the selected row is always in it.
 
 These hold for calls that return.
 
-The rest is only tested: which lines are grouped together, following a rotated file, the rates, the ranking, the keys and all that's drawn, including that a log's control characters don't reach the terminal.
+The rest is only tested: which lines are grouped together, following a rotated file, the rates, the rest of the order, the keys and all that's drawn, including that a log's control characters don't reach the terminal.

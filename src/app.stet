@@ -107,7 +107,8 @@ pub fn App.take_in(edit self, batch: Batch, elapsed: Duration) {
 pub fn App.refresh(edit self, elapsed: Duration) {
   claim @selected == old @selected
   claim identical(@frozen, old @frozen)
-  claim if @is_frozen() { @ranking == old @ranking }
+  claim if @is_frozen() { @ranking == old @ranking } else { @rows().is_listed_by(@ranking) }
+  claim identical(@catalog, old @catalog)
 
   @elapsed = elapsed
   if not @is_frozen() { @rank() }
@@ -116,7 +117,8 @@ pub fn App.refresh(edit self, elapsed: Duration) {
 fn App.rank(edit self) { @ranking = ranking.rank(@rows(), @order, @now()) }
 
 pub fn App.change_order(edit self) {
-  claim @selected == old @selected
+  claim identical(self, App { ..old self, order: @order, ranking: @ranking })
+  claim @rows().is_listed_by(@ranking)
 
   @order = @order.next
   @rank()
@@ -125,6 +127,8 @@ pub fn App.change_order(edit self) {
 pub fn App.toggle_freeze(edit self) {
   claim @selected == old @selected
   claim identical(@catalog, old @catalog)
+  claim @is_frozen() != (old self).is_frozen() and identical(@rows(), @catalog.rows)
+  claim @rows().is_listed_by(@ranking)
 
   @frozen = if @is_frozen() { none } else { Snapshot { rows: @catalog.rows, elapsed: @elapsed } }
   @rank()
@@ -135,6 +139,9 @@ pub fn App.position(self) -> Size? {
   claim if result is some(at) {
     @selected is some(id) and @ranking[at] == @rows().current(id)
   }
+
+  // **Stays selected.** Wherever its row is ranked, and whatever it has merged with, it's found.
+  claim if @selected is not none and @rows().is_listed_by(@ranking) { result is not none }
 
   @ranking.find(@rows().current(try @selected))
 }
@@ -150,6 +157,9 @@ pub fn App.clear_selection(edit self) { @selected = none }
 
 // Scrolls as little as it takes to show the selected row, or to the top if there's none.
 pub fn App.scroll_to_selection(edit self, height: Size) {
+  claim identical(self, App { ..old self, top: @top }) and @top <= @ranking.size
+  claim if height > 0 and @position() is some(at) { @top <= at < @top + height }
+
   at = @position() else 0
   lowest = max(at - max(height, 1) + 1, 0)
   highest = min(at, max(@ranking.size - height, 0))

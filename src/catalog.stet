@@ -162,6 +162,7 @@ fn merge_with_twin(edit rows: Rows, edit by_tokens: Map<List<Token>, Id>, id: Id
 }
 
 pub fn Catalog.set_attention(edit self, id: Id, attention: Attention) {
+  proved require id < @rows.id_count()
   claim @rows.sets_attention(id, attention, old @rows)
 
   @rows.set_attention(id, attention)

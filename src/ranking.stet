@@ -10,7 +10,16 @@ pub table Order | next: Order {
 // In any order, lit rows come first and muted rows last. Ties go to the commoner row and then the
 // older, so that rows don't trade places for no reason.
 pub fn rank(rows: Rows, order: Order, now: Size) -> List<Id> {
-  keys = rows.ids().map(id => {
+  // No row is left off the screen, or shown twice.
+  claim rows.is_listed_by(result)
+
+  // A light is never ranked below a dark row.
+  claim every at in 1..result.size {
+    rows.attention(result[at - 1]).urgency >= rows.attention(result[at]).urgency
+  }
+
+  ids = rows.ids()
+  keys = ids.map(id => {
     row = rows.row(id)
     score = match order {
       :count => row.count
@@ -21,5 +30,7 @@ pub fn rank(rows: Rows, order: Order, now: Size) -> List<Id> {
     (-row.attention.urgency, -score, -row.count, id)
   })
 
+  prove keys.map(key => key.3) == ids
+  proof permutation_map(keys.sorted(), keys, key => key.3)
   keys.sorted().map(key => key.3)
 }

@@ -118,6 +118,13 @@ pub spec fn Rows.is_lit_since(self, id: Int, seen: Int) -> Bool {
   @is_lit(id) and @lit_at(id) > seen
 }
 
+// The list has each row once, and nothing else.
+pub spec fn Rows.is_listed_by(self, ids: [Id]) -> Bool {
+  every id: Id {
+    ids.count_of(id) == if id < @id_count() and @home(id) == id { 1 } else { 0 }
+  }
+}
+
 // Nothing differs but which rows are lit or muted.
 pub spec fn Rows.has_same_lines(self, earlier: Rows) -> Bool {
   @total == earlier.total and @id_count() == earlier.id_count() and every id in 0..@id_count() {
@@ -248,8 +255,14 @@ pub fn Rows.new() -> Rows { Rows {} }
 
 // The rows that haven't been merged into others.
 pub fn Rows.ids(self) -> List<Id> {
+  claim @is_listed_by(result)
+
   var ids = List<Id>()
   for id, slot in @slots {
+    invariant every other: Id {
+      ids.count_of(other) == if other < id and @slots[other] is :row(_) { 1 } else { 0 }
+    }
+
     if slot is :row(_) { ids.push(id) }
   }
 
@@ -258,7 +271,8 @@ pub fn Rows.ids(self) -> List<Id> {
 
 // The row that has this one's lines now.
 pub fn Rows.current(self, id: Id) -> Id {
-  claim id < @id_count() and result == home(@slots, id) and @slots[result] is :row(_)
+  proved require id < @id_count()
+  claim result == home(@slots, id) and @slots[result] is :row(_)
 
   var at = id
   while @slots[at] is :merged_into(next) {
@@ -272,6 +286,7 @@ pub fn Rows.current(self, id: Id) -> Id {
 }
 
 pub fn Rows.row(self, id: Id) -> read Row {
+  proved require id < @id_count()
   claim result.pattern.tokens == @template(id) and result.attention == @attention(id)
   claim result.count == @count(id) and result.lit_at == @lit_at(id)
 
@@ -313,6 +328,7 @@ pub fn Rows.count_line(edit self, id: Id, line: Line, tokens: [Token]) {
 
 // Lights a row up, for the line that was just counted.
 pub fn Rows.light_up(edit self, id: Id) {
+  proved require id < @id_count()
   claim @total == old @total and @continues(old self) and @is_lit(id) and @lit_at(id) == @total
   claim @changes_only(id, old self) and @template(id) == (old self).template(id)
 
@@ -322,6 +338,7 @@ pub fn Rows.light_up(edit self, id: Id) {
 }
 
 pub fn Rows.set_attention(edit self, id: Id, attention: Attention) {
+  proved require id < @id_count()
   claim @sets_attention(id, attention, old self)
 
   at = @current(id)
@@ -351,7 +368,7 @@ pub fn Rows.acknowledge_first(edit self, seen: Size) {
 // The attention that a row is due, going by `shown`, an earlier copy of these rows that the
 // operator has been acting on. The row may be several rows there, and it may have lit up since.
 pub fn Rows.attention_due(self, id: Id, shown: Rows) -> Attention {
-  proved require shown.id_count() <= @id_count()
+  proved require id < @id_count() and shown.id_count() <= @id_count()
   claim (result is :lit) == (@is_lit_since(id, shown.total) or @inherits_light(id, shown))
   claim every part in 0..shown.id_count() {
     if @home(part) == @home(id) { result.urgency >= shown.attention(part).urgency }

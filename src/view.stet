@@ -158,6 +158,8 @@ fn template_runs(pattern: Pattern, is_colored: Bool = true) -> List<Run> {
 }
 
 fn real_lines(edit app: App, id: Id) {
+  proved require id < app.rows().id_count()
+
   row = app.rows().row(id)
   (badge, style) = appearance(row.attention)
   ui.column(
