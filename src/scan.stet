@@ -25,7 +25,15 @@ type Scanner {
   quantity_end: Size? = none,  // how many tokens there were after the last number with a unit
 }
 
+// There's a token at this position, and joining the parts of a quantity can't take it away.
+spec fn Scanner.keeps(self, at: Int) -> Bool {
+  at < @pattern.tokens.size and if @quantity_end is some(end) { at < end }
+}
+
 pub fn pattern_of(line: Str) -> Pattern {
+  claim never panics
+  claim terminates
+
   plain = terms.without_colors(line)
   line_terms = terms.split(plain)
 
@@ -33,11 +41,16 @@ pub fn pattern_of(line: Str) -> Pattern {
   // whole line shows whether it is one.
   var scanner = Scanner {}, candidate: (Str, Size)? = none
   for at, term in line_terms {
-    if candidate is none and is_bare_status(line_terms, at) and not scanner.ends_with_id_label() {
-      candidate = (term.text, scanner.pattern.tokens.size)
-    }
+    invariant scanner.quantity_end != some(0)
+    invariant if candidate is some((_, position)) { scanner.keeps(position) }
 
+    is_candidate =
+      candidate is none and is_bare_status(line_terms, at) and not scanner.ends_with_id_label()
     scanner.add(term)
+    if is_candidate {
+      candidate = (term.text, scanner.pattern.tokens.size - 1)
+      scanner.quantity_end = none  // No quantity goes on past a bare number.
+    }
   }
 
   if candidate is some((text, at)) and not scanner.has_status_code() and is_request(line_terms) {
@@ -48,6 +61,11 @@ pub fn pattern_of(line: Str) -> Pattern {
 }
 
 fn Scanner.add(edit self, term: Term) {
+  claim if old @quantity_end != some(0) { @keeps(0) }
+  claim every at: Size {
+    if (old self).keeps(at) { @keeps(at) }
+  }
+
   if term.is_mark() {
     if term.text is ":" | "=" { @is_assigned = true }
     return @push(mark_token(term.text), term.is_spaced)
@@ -154,6 +172,8 @@ fn Scanner.ends_with_id_label(self) -> Bool {
 
 // Whether this term is a number from 100 to 599 that stands by itself, and has no unit.
 fn is_bare_status(line: [Term], at: Size) -> Bool {
+  require at < line.size
+
   term = line[at]
   if term.text.size != max_code_bytes { return false }
   if HttpStatus.of(term.text.to_int() else return false) is none { return false }

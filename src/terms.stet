@@ -18,7 +18,7 @@ const max_apostrophes = 3
 // a term of its own, or a number next to it would blank the whole message.
 const first_wide_byte = 0xe0
 
-pub data Term { text: Str, is_spaced: Bool }
+pub data Term { text: Str, is_spaced: Bool } where text.size > 0
 
 pub fn Term.is_mark(self) -> Bool { @text.bytes.all(b => not is_letter_or_digit(b)) }
 
@@ -48,6 +48,8 @@ pub fn without_final_escapes(text: Str) -> Str {
 pub fn split(line: Str) -> List<Term> {
   var terms = List<Term>(), at = 0
   loop {
+    decreases line.size - at
+
     start = line.bytes.skip(at, spacing)
     if start == line.size { return terms }
     run = line[start..start + run_size(line[start..])]
@@ -58,6 +60,9 @@ pub fn split(line: Str) -> List<Term> {
 
 // The size of the run of bytes that belong together at the start of `text`.
 fn run_size(text: Str) -> Size {
+  require text.size > 0
+  claim 0 < result <= text.size and text.is_boundary(result)
+
   if text[0] >= first_wide_byte {
     return text.bytes.find_where(b => b < 0x80 or 0xc0 <= b < first_wide_byte) else text.size
   }
