@@ -27,7 +27,8 @@ pub fn Activity.absorb(edit self, take other: Activity) {
 }
 
 fn Activity.lines_between(self, start: Int, end: Int) -> Size {
-  @ticks.sum(tick => if start <= tick.second < end { tick.lines } else { 0 })
+  lines = @ticks.sum(tick => if start <= tick.second < end { i128(tick.lines) } else { 0 })
+  Size.of(lines) else panic("a minute has fewer than 2^56 lines")
 }
 
 pub fn Activity.recent_lines(self, now: Size) -> Size { @lines_between(now - rate_seconds, now) }

@@ -1,4 +1,5 @@
 // The monitor's state, and what the operator can do to it. There are no ports here.
+import ./activity { Activity }
 import ./catalog { Catalog }
 import ./follow { Batch }
 import ./ranking { Order }
@@ -46,7 +47,11 @@ pub fn App.is_frozen(self) -> Bool { @frozen is not none }
 fn App.shown_time(self) -> Duration { @frozen?.elapsed else @elapsed }
 
 // The time on the screen, in whole seconds since the watch began.
-pub fn App.now(self) -> Size { @shown_time().seconds() }
+pub fn App.now(self) -> Size { whole_seconds(@shown_time()) }
+
+fn whole_seconds(elapsed: Duration) -> Size {
+  Size.of(elapsed.seconds()) else panic("the monotonic clock never goes back")
+}
 
 pub fn App.settling_left(self) -> Duration? {
   if @shown_time() < @settling_time { @settling_time - @shown_time() } else { none }
@@ -66,6 +71,10 @@ pub fn App.unshown_lines(self) -> Size { @catalog.rows.total - @rows().total }
 
 // `elapsed` is the time since the watch began.
 pub fn App.take_in(edit self, batch: Batch, elapsed: Duration) {
+  // **No log can stop the monitor.** The first two have a count of lines, which could overflow.
+  claim never panics except [Rows.count_line, Activity.record, whole_seconds]
+  claim terminates
+
   claim @selected == old @selected
   claim identical(@frozen, old @frozen) and @ranking == old @ranking
 
@@ -86,7 +95,7 @@ pub fn App.take_in(edit self, batch: Batch, elapsed: Duration) {
     }
   }
 
-  second: Size? = if batch.is_backlog { none } else { elapsed.seconds() }
+  second: Size? = if batch.is_backlog { none } else { whole_seconds(elapsed) }
   is_after_settling = not batch.is_backlog and elapsed >= @settling_time
   for bytes in batch.lines.lines() {
     invariant @catalog.rows.continues(old @catalog.rows)
@@ -149,6 +158,8 @@ pub fn App.position(self) -> Size? {
 // Moves down by so many rows, or up, and stops at the ends. With nothing selected, it starts from
 // just above the top.
 pub fn App.move_selection(edit self, rows_down: Int) {
+  require rows_down <= Size.largest() and rows_down >= -Size.largest()
+
   if @ranking.is_empty() { return }
   @selected = @ranking[((@position() else -1) + rows_down).clamp(0, @ranking.size - 1)]
 }

@@ -35,6 +35,10 @@ spec fn are_rows(ids: [Id], rows: Rows) -> Bool {
   every id in ids { id < rows.id_count() }
 }
 
+spec fn are_among(ids: [Id], candidates: [Id]) -> Bool {
+  every id in ids { candidates.has(id) }
+}
+
 spec fn all_line_up(ids: [Id], rows: Rows, tokens: [Token]) -> Bool {
   every id in ids { id < rows.id_count() and lines_up(rows.template(id), tokens) }
 }
@@ -182,6 +186,7 @@ fn find_match(rows: Rows, candidates: [Id], tokens: [Token]) -> Match {
   proved require are_rows(candidates, rows)
   claim all_line_up(result.rows, rows, tokens)
   claim (result.fit is not :unfamiliar) == any_is_same_message(candidates, rows, tokens)
+  claim are_among(result.rows, candidates)
   claim result.fit is :unfamiliar or result.rows.size == 1
   claim if result.fit is :covered { stands_for(rows.template(result.rows[0]), tokens) }
 
@@ -191,8 +196,15 @@ fn find_match(rows: Rows, candidates: [Id], tokens: [Token]) -> Match {
       is_same_message(rows.template(candidates[done]), tokens)
     }
 
-    invariant if alike is some(other) { all_line_up([other], rows, tokens) }
-    invariant every _, group in undecided { all_line_up(group, rows, tokens) }
+    invariant if alike is some(other) {
+      all_line_up([other], rows, tokens) and candidates.has(other)
+    }
+
+    invariant every positions, group in undecided {
+      all_line_up(group, rows, tokens)
+        and are_among(group, candidates)
+        and every position in positions { position < tokens.size }
+    }
 
     match likeness.compare(rows.row(id).pattern.tokens, tokens) {
       :unlike => {}
@@ -214,7 +226,7 @@ fn find_match(rows: Rows, candidates: [Id], tokens: [Token]) -> Match {
 
 // Whether the pattern and this group of rows show that the words at these positions vary freely.
 fn justifies_guess(rows: Rows, group: [Id], tokens: [Token], positions: [Size]) -> Bool {
-  proved require all_line_up(group, rows, tokens)
+  proved require all_line_up(group, rows, tokens) and every at in positions { at < tokens.size }
 
   for at in positions {
     others = Set.of(group.map(id => rows.row(id).pattern.tokens[at]))
@@ -235,6 +247,7 @@ fn justifies_guess(rows: Rows, group: [Id], tokens: [Token], positions: [Size]) 
 fn merge_matches(edit rows: Rows, edit candidates: List<Id>, id: Id, take first: Match) {
   proved require id < rows.id_count() and are_rows(candidates, rows)
   proved require all_line_up(first.rows, rows, rows.template(id))
+    and are_among(first.rows, candidates)
   claim are_rows(candidates, rows)
   claim rows.total == old rows.total and rows.continues(old rows)
   claim rows.changes_only(id, old rows) and rows.id_count() == (old rows).id_count()
@@ -242,6 +255,8 @@ fn merge_matches(edit rows: Rows, edit candidates: List<Id>, id: Id, take first:
 
   var found = first
   while not found.rows.is_empty() {
+    decreases candidates.size
+    invariant are_among(found.rows, candidates)
     invariant rows.total == old rows.total and rows.continues(old rows)
     invariant rows.changes_only(id, old rows) and are_rows(candidates, rows)
     invariant all_line_up(found.rows, rows, rows.template(id))
@@ -258,7 +273,10 @@ fn merge_matches(edit rows: Rows, edit candidates: List<Id>, id: Id, take first:
       if rows.current(other) != rows.current(id) { rows.merge(id, other) }
     }
 
+    spec before = candidates
+    prove before.has(found.rows[0])
     candidates.retain(candidate => not found.rows.has(candidate))
+    prove candidates.size < before.size
     found = find_match(rows, candidates, rows.row(id).pattern.tokens)
   }
 }

@@ -49,7 +49,7 @@ fn Reader.next(edit self) -> Batch? {
 
   // A writer that keeps its position when its file is truncated leaves a hole of zeros before it.
   hole = if @splitter.unfinished.is_empty() { chunk.skip(0, "\x00") } else { 0 }
-  @offset += chunk.size
+  @offset = byte_count(@offset + chunk.size)
   @overlap = copy bytes.last_items(overlap_bytes)
   @active_at = Clock.monotonic()
   Batch { lines: @splitter.feed(chunk[hole..]), is_backlog }
@@ -112,5 +112,7 @@ pub fn Follower.next(edit self) -> Batch? {
 }
 
 pub fn Follower.unread_bytes(self) -> Size {
-  @readers.sum(reader => max(reader.file.size() - reader.offset, 0))
+  byte_count(@readers.sum(reader => i128(max(reader.file.size() - reader.offset, 0))))
 }
+
+fn byte_count(bytes: i128) -> Size { Size.of(bytes) else panic("a log has fewer than 2^56 bytes") }

@@ -48,6 +48,9 @@ pub fn compare(template: [Token], line: [Token]) -> Likeness {
   claim if result is not :unlike { lines_up(template, line) }
   claim (result is :covered | :alike) == is_same_message(template, line)
   claim if result is :covered { stands_for(template, line) }
+  claim if result is :undecided(positions) {
+    every at in positions { at < line.size }
+  }
 
   if not shares_most_words(template, line) or not lines_up(template, line) { return :unlike }
 

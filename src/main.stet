@@ -2,6 +2,8 @@
 // logwatch [--settle TIME] --practice
 //
 // Follows a log, and shows its lines as message templates until the operator quits.
+must only panic explicitly
+
 import cli
 import io
 import screen_io { ScreenIo }

@@ -31,6 +31,7 @@ pub type Row {
 
 fn Row.absorb(edit self, take other: Row) {
   proved require lines_up(@pattern.tokens, other.pattern.tokens)
+  proved require @count + other.count <= Size.largest()
   claim @count == old @count + other.count and @lit_at == max(old @lit_at, other.lit_at)
 
   // **Stays lit.** A merge never puts a light out.
@@ -290,7 +291,7 @@ pub fn Rows.row(self, id: Id) -> read Row {
   claim result.pattern.tokens == @template(id) and result.attention == @attention(id)
   claim result.count == @count(id) and result.lit_at == @lit_at(id)
 
-  :row(row) = @slots[@current(id)] else panic("a current ID has a row")
+  :row(row) = @slots[@current(id)] else never
   row
 }
 
@@ -315,7 +316,7 @@ pub fn Rows.count_line(edit self, id: Id, line: Line, tokens: [Token]) {
   claim @is_lit(id) == (old self).is_lit(id)
 
   at = @current(id)
-  :row(row) = edit @slots[at] else panic("a current ID has a row")
+  :row(row) = edit @slots[at] else never
   pattern.widen(edit row.pattern.tokens, tokens)
   row.count += 1
   @total += 1
@@ -333,7 +334,7 @@ pub fn Rows.light_up(edit self, id: Id) {
   claim @changes_only(id, old self) and @template(id) == (old self).template(id)
 
   at = @current(id)
-  :row(row) = edit @slots[at] else panic("a current ID has a row")
+  :row(row) = edit @slots[at] else never
   (row.attention, row.lit_at) = (:lit, @total)
 }
 
@@ -342,7 +343,7 @@ pub fn Rows.set_attention(edit self, id: Id, attention: Attention) {
   claim @sets_attention(id, attention, old self)
 
   at = @current(id)
-  :row(row) = edit @slots[at] else panic("a current ID has a row")
+  :row(row) = edit @slots[at] else never
   row.attention = attention
 }
 
@@ -421,9 +422,8 @@ pub fn Rows.merge(edit self, a: Id, b: Id) {
 
   older = min(@current(a), @current(b))
   newer = max(@current(a), @current(b))
-  :row(absorbed) =
-    replace(edit @slots[newer], :merged_into(older)) else panic("a current ID has a row")
-  :row(row) = edit @slots[older] else panic("a current ID has a row")
+  :row(absorbed) = replace(edit @slots[newer], :merged_into(older)) else never
+  :row(row) = edit @slots[older] else never
   row.absorb(absorbed)
   prove every id in 0..@slots.size {
     home(@slots, id) == if home(old @slots, id) == newer { older } else { home(old @slots, id) }

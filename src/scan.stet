@@ -207,6 +207,8 @@ fn is_value(text: Str, label: Str) -> Bool {
 // Whether a value has no word in it besides its ID or address. The "up" of eth0:up is such a word.
 // So is the "ok" of status=200_ok, and of \"ok\", which passes for a path only by its escape.
 fn is_all_id(value: Str, label: Str) -> Bool {
+  require value.size > 0
+
   if vocabulary.is_code_label(label) and value[0].is_digit() { return false }
   if value.cut_last(':') is (_, some(last)) and vocabulary.is_short_verdict(last) {
     return is_path(value)

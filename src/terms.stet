@@ -81,6 +81,8 @@ fn run_size(text: Str) -> Size {
 }
 
 fn continues_run(text: Str, at: Size) -> Bool {
+  require at < text.size
+
   is_inside = 0 < at < text.size - 1
   match text[at] {
     ',' => is_inside and text[at - 1].is_digit() and text[at + 1].is_digit()
@@ -91,6 +93,8 @@ fn continues_run(text: Str, at: Size) -> Bool {
 
 // As in [::1]:8080.
 fn bracketed_address_size(text: Str) -> Size? {
+  require text.size > 0
+
   if text[0] != '[' { return none }
   close = text.bytes.skip(1, address_digits)
   if not text[..close].has(':') or not text[close..].starts_with("]:") { return none }

@@ -105,7 +105,7 @@ fn selection_keys(edit app: App, page: Size) {
   if ui.is_pressed(:home) or ui.is_pressed(:char('g')) { app.move_selection(-app.ranking.size) }
   if ui.is_pressed(:escape) { app.clear_selection() }
   if ui.is_pressed(:enter, help: "lines") { app.open_lines() }
-  if ui.is_pressed(:right) { app.first_column += sideways_step }
+  if ui.is_pressed(:right) { app.first_column.add_capped(sideways_step) }
   if ui.is_pressed(:left) { app.first_column = max(app.first_column - sideways_step, 0) }
 }
 
@@ -118,7 +118,10 @@ fn appearance(attention: Attention) -> (Text, Style) {
 }
 
 fn template_row(app: App, row: Row, trend_columns: Size, is_selected: Bool) {
+  require trend_columns is 6 | 12
+
   (badge, style) = appearance(row.attention)
+  trend = row.activity.trend(app.now(), trend_columns)
 
   // In reverse, colored parts would break the selection into patches.
   is_colored = not is_selected
@@ -126,7 +129,6 @@ fn template_row(app: App, row: Row, trend_columns: Size, is_selected: Bool) {
     ui.label(badge, width: :fixed(badge_columns))
     ui.label(row.count.with_commas(), align: :right, width: :fixed(count_columns))
     ui.label(rate_text(row.activity.rate(app.now())), align: :right, width: :fixed(rate_columns))
-    trend = row.activity.trend(app.now(), trend_columns)
     ui.sparkline(
       trend,
       style: if is_colored { trend_style } else { Style {} },
