@@ -25,14 +25,44 @@ type Scanner {
   quantity_end: Size? = none,  // how many tokens there were after the last number with a unit
 }
 
-// There's a token at this position, and joining the parts of a quantity can't take it away.
+// There's a token at this position, which can be written over, and joining the parts of a quantity
+// can't take it away.
 spec fn Scanner.keeps(self, at: Int) -> Bool {
-  at < @pattern.tokens.size and if @quantity_end is some(end) { at < end }
+  0 <= at < @pattern.tokens.size
+    and not is_verdict(@pattern.tokens[at].text)
+    and if @quantity_end is some(end) { at < end }
+}
+
+// A verdict can't be taken for the number before a unit, now or when a quantity is cut back.
+spec fn Scanner.is_sound(self) -> Bool {
+  (if @pattern.tokens.last() is some(last) and is_verdict(last.text) {
+    @label is "succeeded" | "failed"
+  }) and if @quantity_end is some(end) { @keeps(end - 1) }
+}
+
+// The words that the spec says must never share a row.
+pub spec fn is_verdict(word: [u8]) -> Bool {
+  word is "succeeded" | "Succeeded" | "SUCCEEDED" | "failed" | "Failed" | "FAILED"
+}
+
+pub spec fn has_outcome(tokens: [Token], word: [u8]) -> Bool {
+  any token in tokens { token.kind is :outcome and token.text == word }
 }
 
 pub fn pattern_of(line: Str) -> Pattern {
   claim never panics
   claim terminates
+
+  // **Outcomes stay apart.** A verdict among the line's terms is kept as an outcome, and none is
+  // made up.
+  spec all_terms = terms.split(terms.without_colors(line))
+  claim every term in all_terms {
+    if is_verdict(term.text) { has_outcome(result.tokens, term.text) }
+  }
+
+  claim every token in result.tokens {
+    if is_verdict(token.text) { all_terms.any(term => term.text == token.text) }
+  }
 
   plain = terms.without_colors(line)
   line_terms = terms.split(plain)
@@ -41,8 +71,20 @@ pub fn pattern_of(line: Str) -> Pattern {
   // whole line shows whether it is one.
   var scanner = Scanner {}, candidate: (Str, Size)? = none
   for at, term in line_terms {
-    invariant scanner.quantity_end != some(0)
-    invariant if candidate is some((_, position)) { scanner.keeps(position) }
+    invariant scanner.is_sound()
+    invariant if candidate is some((text, position)) {
+      scanner.keeps(position) and not is_verdict(text)
+    }
+
+    invariant every done in 0..at {
+      if is_verdict(line_terms[done].text) {
+        has_outcome(scanner.pattern.tokens, line_terms[done].text)
+      }
+    }
+
+    invariant every token in scanner.pattern.tokens {
+      if is_verdict(token.text) { line_terms.any(other => other.text == token.text) }
+    }
 
     is_candidate =
       candidate is none and is_bare_status(line_terms, at) and not scanner.ends_with_id_label()
@@ -61,7 +103,23 @@ pub fn pattern_of(line: Str) -> Pattern {
 }
 
 fn Scanner.add(edit self, term: Term) {
-  claim if old @quantity_end != some(0) { @keeps(0) }
+  proved require @is_sound()
+  claim @is_sound() and @pattern.tokens.size > 0
+  claim @pattern.tokens.last() is some(last)
+    and if is_verdict(term.text) {
+      last.kind is :outcome and last.text == term.text
+    } else {
+      not is_verdict(last.text)
+    }
+
+  claim every at, token in old @pattern.tokens {
+    if is_verdict(token.text) { @pattern.tokens.get(at) == some(token) }
+  }
+
+  claim every at in 0..@pattern.tokens.size - 1 {
+    (old @pattern.tokens).get(at) == some(@pattern.tokens[at])
+  }
+
   claim every at: Size {
     if (old self).keeps(at) { @keeps(at) }
   }
@@ -122,6 +180,11 @@ fn mark_token(text: Str) -> Token {
 }
 
 fn Scanner.token_for(self, term: Term, lower: Str) -> Token {
+  proved require lower == term.text.lower_ascii()
+  claim if is_verdict(term.text) { result.kind is :outcome and result.text == term.text }
+  claim if is_verdict(result.text) { result.text == term.text }
+
+  prove if is_verdict(term.text) { lower is "succeeded" | "failed" }
   text = term.text
   if @is_status_code(text) { return Token { kind: :outcome, text } }
   if is_value(text, @label) {
@@ -197,6 +260,8 @@ fn is_request(line: [Term]) -> Bool {
 }
 
 fn is_value(text: Str, label: Str) -> Bool {
+  claim if is_verdict(text) { not result }
+
   if text.bytes.all(b => b.is_letter()) {
     return is_hex_id(text) or text == "localhost" or vocabulary.is_calendar_name(text)
   }

@@ -66,10 +66,28 @@ const code_labels = set_of("status statuscode code exit exitcode rc errno")
 
 // The words inside a term that tell success from failure.
 pub fn verdicts_in(term: Str) -> List<Str> {
+  spec is_verdict = term is "succeeded" | "failed"
+  claim if is_verdict { result.any(word => word.size > 2) }
+
   var found = List<Str>()
-  for part in term.split_in(punctuation) {
+  parts = term.split_in(punctuation)
+  prove if is_verdict {
+    every byte in term.bytes { not punctuation.has(byte) }
+  }
+
+  prove if is_verdict { parts.size == 1 }
+  prove if is_verdict { parts[0] == term }
+  prove if term == "succeeded" { appears_at(term, "succeed", 0) }
+  prove if term == "failed" { appears_at(term, "failed", 0) }
+  for at, part in parts {
+    invariant if is_verdict and at > 0 { found.any(word => word.size > 2) }
+
     if verdicts.has(part) { found.push(part) }
-    for stem in verdict_stems {
+    for tried, stem in verdict_stems {
+      invariant if is_verdict and tried > 2 or term == "failed" and tried > 0 {
+        found.any(word => word.size > 2)
+      }
+
       if part.contains(stem) { found.push(stem) }
     }
   }
@@ -80,6 +98,8 @@ pub fn verdicts_in(term: Str) -> List<Str> {
 // `is_id` says that the word is an ID or an address. One that's only "ok" or "up" is an outcome
 // even so, as in "node up".
 pub fn is_outcome(word: Str, is_id: Bool) -> Bool {
+  claim if word is "succeeded" | "failed" { result }
+
   states.has(word)
     or ["error", "exception", "n't"].any(ending => word.ends_with(ending))
     or verdicts_in(word).any(part => not (is_id and is_short_verdict(part)))
