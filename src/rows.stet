@@ -157,6 +157,12 @@ pub spec fn Rows.continues(self, earlier: Rows) -> Bool {
     }
 }
 
+// So the template of a line's row covers it for good, through any merges.
+pub proof fn line_stays_covered(rows: Rows, earlier: Rows, id: Id, line: [Token]) {
+  require rows.continues(earlier), id < earlier.id_count(), covers(earlier.template(id), line)
+  claim covers(rows.template(id), line)
+}
+
 pub proof fn continues_twice(first: Rows, second: Rows, third: Rows) {
   require second.continues(first), third.continues(second)
   claim third.continues(first)

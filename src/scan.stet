@@ -1,6 +1,6 @@
 // Turns one line into a pattern, by blanking what's plainly an ID, an address or a duration, and
 // marking the words that say how something went.
-import ./pattern { Pattern, Token, blank }
+import ./pattern { Pattern, Token, blank, covers }
 import ./terms { Term }
 import ./vocabulary
 
@@ -100,6 +100,25 @@ pub fn pattern_of(line: Str) -> Pattern {
   }
 
   scanner.pattern
+}
+
+// **Outcomes stay apart.** If one line has the word "failed" or "succeeded" and another hasn't, no
+// template covers both, whatever else they say.
+pub proof fn verdicts_set_lines_apart(template: [Token], a: Str, b: Str, start: Int, end: Int) {
+  spec plain = terms.without_colors(a)
+
+  require terms.is_word_at(plain, start, end), is_verdict(plain.bytes[start..end])
+  require not terms.without_colors(b).bytes.contains(plain.bytes[start..end])
+
+  claim not (covers(template, pattern_of(a).tokens) and covers(template, pattern_of(b).tokens))
+}
+
+// The spec's own example, which also shows that the rule above can apply.
+pub proof fn backup_lines_stay_apart(template: [Token]) {
+  claim not (covers(template, pattern_of("backup failed").tokens)
+    and covers(template, pattern_of("backup succeeded").tokens))
+
+  verdicts_set_lines_apart(template, "backup failed", "backup succeeded", 7, 13)
 }
 
 fn Scanner.add(edit self, term: Term) {

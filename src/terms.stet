@@ -27,6 +27,8 @@ pub fn Term.is_wide(self) -> Bool { @text[0] >= first_wide_byte }
 fn is_letter_or_digit(byte: u8) -> Bool { byte.is_letter() or byte.is_digit() or byte >= 0x80 }
 
 pub fn without_colors(line: Str) -> Text {
+  claim if not line.has('\x1b') { result == line }
+
   var plain = "", rest = line
   while rest.cut_text("\x1b[") is (before, some(after)) {
     plain.add(before)
@@ -45,16 +47,63 @@ pub fn without_final_escapes(text: Str) -> Str {
   rest
 }
 
+// Whether these are letters that stand by themselves. One mark, such as a full stop, may follow.
+pub spec fn is_word_at(line: [u8], start: Int, end: Int) -> Bool {
+  0 <= start < end <= line.size
+    and (every at in start..end { line[at].is_letter() })
+    and is_gap(line, start - 1)
+    and (is_gap(line, end) or (line[end] is '.' | ':' | ',' | ';' and is_gap(line, end + 1)))
+}
+
+spec fn is_gap(line: [u8], at: Int) -> Bool { not 0 <= at < line.size or line[at] <= ' ' }
+
+pub spec fn has_term(terms: [Term], text: [u8]) -> Bool {
+  any term in terms { term.text == text }
+}
+
 pub fn split(line: Str) -> List<Term> {
+  // No word is lost, cut in two or joined to another, and no term is made up.
+  claim every start: Int, end: Int {
+    if is_word_at(line, start, end) { has_term(result, line.bytes[start..end]) }
+  }
+
+  claim every term in result { line.contains(term.text) }
+
   var terms = List<Term>(), at = 0
   loop {
+    invariant every first: Int, end: Int {
+      if first < at and is_word_at(line, first, end) { has_term(terms, line.bytes[first..end]) }
+    }
+
+    invariant every term in terms { line.contains(term.text) }
     decreases line.size - at
 
     start = line.bytes.skip(at, spacing)
     if start == line.size { return terms }
     run = line[start..start + run_size(line[start..])]
     add_run(edit terms, run, start > at)
+    prove every end: Int {
+      if is_word_at(line, start, end) {
+        is_word_at(line[start..], 0, end - start)
+          and is_word_at(run, 0, end - start)
+          and has_term(terms, line.bytes[start..end])
+      }
+    }
+
+    prove every term in terms { line.contains(term.text) } by {
+      is_in_whole(line, start, start + run.size, term.text)
+    }
+
     at = start + run.size
+  }
+}
+
+proof fn is_in_whole(whole: [u8], start: Int, end: Int, text: [u8]) {
+  require 0 <= start <= end <= whole.size
+  claim if whole[start..end].contains(text) { whole.contains(text) }
+
+  prove every at in 0..whole.size + 1 {
+    if appears_at(whole[start..end], text, at) { appears_at(whole, text, start + at) }
   }
 }
 
@@ -62,6 +111,13 @@ pub fn split(line: Str) -> List<Term> {
 fn run_size(text: Str) -> Size {
   require text.size > 0
   claim 0 < result <= text.size and text.is_boundary(result)
+  claim if text[0] > ' ' {
+    every at in 0..result { text[at] > ' ' }
+  }
+
+  claim every end: Int {
+    if is_word_at(text, 0, end) { end <= result }
+  }
 
   if text[0] >= first_wide_byte {
     return text.bytes.find_where(b => b < 0x80 or 0xc0 <= b < first_wide_byte) else text.size
@@ -71,6 +127,9 @@ fn run_size(text: Str) -> Size {
 
   var size = 0, apostrophes = 0
   while size < text.size and continues_run(text, size) {
+    invariant every at in 0..size { text[at] > ' ' }
+    invariant apostrophes == 0 or any at in 0..size { text[at] == '\'' }
+
     if text[size] == '\'' { apostrophes += 1 }
     if apostrophes > max_apostrophes { break }
     size += 1
@@ -105,16 +164,34 @@ fn bracketed_address_size(text: Str) -> Size? {
 // Takes off the labels at the front of a run, as in INFO:root:ready, and the full stop at its end.
 fn add_run(edit terms: List<Term>, run: Str, is_spaced: Bool) {
   from run
+  claim terms.size >= old terms.size
+    and every at in 0..old terms.size { terms[at].text == (old terms)[at].text }
+  claim every at in old terms.size..terms.size { run.contains(terms[at].text) }
+  claim every end: Int {
+    if is_word_at(run, 0, end) and run.size <= end + 1 and run[run.size - 1] > ' ' {
+      has_term(terms, run.bytes[..end])
+    }
+  }
 
   is_whole = run.ends_with("::") and is_hex_address(run)
   body = if is_whole { run } else { run.trim_end_chars(sentence_endings) }
   var rest = body, follows_space = is_spaced
   while rest.cut(':') is (label, some(after)) and is_label(label, after, rest, terms) {
+    invariant rest.size <= body.size and rest == body.bytes[body.size - rest.size..]
+    invariant body.has(':') or rest == body
+    invariant terms.size >= old terms.size
+      and every at in 0..old terms.size { terms[at].text == (old terms)[at].text }
+    invariant every at in old terms.size..terms.size { run.contains(terms[at].text) }
+
+    prove appears_at(run, label, body.size - rest.size)
+    prove appears_at(run, ":", body.size - rest.size + label.size)
     if not label.is_empty() { terms.push(Term { text: label, is_spaced: follows_space }) }
     terms.push(Term { text: ":", is_spaced: follows_space and label.is_empty() })
     (rest, follows_space) = (after, false)
   }
 
+  prove appears_at(run, rest, body.size - rest.size)
+    and appears_at(run, run[body.size..], body.size)
   if not rest.is_empty() { terms.push(Term { text: rest, is_spaced: follows_space }) }
   if body.size < run.size {
     terms.push(Term { text: run[body.size..], is_spaced: is_spaced and body.is_empty() })
