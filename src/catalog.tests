@@ -163,3 +163,49 @@ test "a random ID with \"ok\" or \"up\" in it joins the others, even if it has n
   ]
   expect summary(ids.map(id => "upload {id} stored")) == ["7 upload ___ stored"]
 }
+
+fn Catalog.add_settled(edit self, text: Str) -> Id { @add(Line { text, is_after_settling: true }) }
+
+fn Catalog.lit_count(self) -> Size { @rows.ids().count(id => @rows.row(id).attention is :lit) }
+
+// The claims say that a line is familiar if the indexes find its row. This checks that they do.
+test "a line that's been seen, or differs from one only in a name, lights nothing" (
+  lines: List<(Subject, Subject, Ending)>,
+) {
+  var catalog = Catalog.new()
+  texts = lines.first_items(100).map(((a, b, ending)) => "user ann has {a} copy {b} and {ending}")
+  for text in texts { _ = catalog.add_text(text) }
+  for text in texts {
+    _ = catalog.add_settled(text)
+    _ = catalog.add_settled(text.replace("user ann has", "user bob has"))
+  }
+
+  expect catalog.lit_count() == 0
+}
+
+// Three words that have nothing in common with those for any other number.
+fn free_text(number: Size) -> Text { "{"x".repeat(number + 1)} {"y".repeat(number + 1)} left" }
+
+test "a variant finds its row among the 100 latest that have its punctuation" {
+  (others, mark, is_found) = each((99, "?", true), (100, "?", false), (100, "!", true))
+  var catalog = Catalog.new()
+  first = catalog.add_text("user ann left ?")
+  for number in 0..others { _ = catalog.add_text("{free_text(number)} {mark}") }
+  variant = catalog.add_text("user bob left ?")
+  expect (variant == first) == is_found
+}
+
+test "a row that keeps matching outlasts a flood, and doesn't crowd out the others" {
+  var catalog = Catalog.new()
+  quiet = catalog.add_text("job tidy left")
+  busy = catalog.add_text("user 7 signs")
+  for _ in 0..200 { expect catalog.add_text("user ann signs") == busy }
+  expect catalog.add_text("job sweep left") == quiet
+
+  for number in 0..200 {
+    _ = catalog.add_text(free_text(number))
+    if number % 50 == 0 { expect catalog.add_text("user ann signs") == busy }
+  }
+
+  expect catalog.add_text("user bob signs") == busy
+}

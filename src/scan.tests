@@ -283,3 +283,56 @@ test "anywhere else, \"ok\" and \"up\" are outcomes" {
   ).replace("*", word)
   expect outcomes(line).lower_ascii().contains(word.lower_ascii())
 }
+
+// These are written out, so that a word can't drop out of the vocabulary unnoticed.
+const opposites: List<Text> = [
+  "succeeded failed",
+  "success failure",
+  "successful unsuccessful",
+  "ok error",
+  "pass fail",
+  "passed crashed",
+  "done aborted",
+  "up down",
+  "on off",
+  "yes no",
+  "true false",
+  "good bad",
+  "hit miss",
+  "accepted rejected",
+  "allowed denied",
+  "granted refused",
+  "approved declined",
+  "authorized unauthorized",
+  "started stopped",
+  "connected disconnected",
+  "enabled disabled",
+  "locked unlocked",
+  "valid invalid",
+  "found missing",
+  "healthy unhealthy",
+  "alive dead",
+  "available unavailable",
+  "reachable unreachable",
+  "online offline",
+  "complete incomplete",
+  "INFO WARN",
+  "DEBUG FATAL",
+]
+
+test "each of two opposite words is an outcome, even where a name could be" {
+  form = each("the nightly backup is *", "job *", "user=*", "backup 7 *; see the log", "[*] backup")
+  for pair in opposites {
+    for word in pair.words() { expect outcomes(form.replace("*", word)) == word }
+  }
+}
+
+test "a status keeps its place between two quantities" {
+  expect template("GET /cart -> 1m 30s, 500 , 2 ms and 3 us") == "GET ___ -> ___, 500 , ___"
+}
+
+test "only the first 2 KB of a template is drawn, and the whole line decides its row" {
+  long = "very long ".repeat(300)
+  expect template("{long}failed") == "{long[..2048]}…"
+  expect outcomes("{long}failed") == "failed"
+}
