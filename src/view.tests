@@ -341,3 +341,104 @@ test "the help fits on a narrow terminal" {
   expect monitor.screen().last()
     == "down select enter lines a ack shift+a all m mute f freeze s sort q quit"
 }
+
+fn Monitor.take_step(edit self, step: Step) {
+  match step {
+    :key(choice) => @press(every_key[choice % every_key.size])
+    :line(choice) => @log("{merging_lines[choice % merging_lines.size]}\n")
+    :pause => @wait(20s)
+    :resize(_, _) => {}
+  }
+}
+
+const every_key = ["a", "A", "m", "f", "s", "j", "k", "g", "G", "\r", escape, right, left]
+
+const merging_lines = [
+  "copied db to tape",
+  "copied web to tape",
+  "copied mail to tape",
+  "copied wiki to tape",
+  "copied db2 to tape",
+  "copied db to tape failed",
+  "user ann left",
+  "user bob left",
+]
+
+// All that's drawn, apart from the notice that counts the lines behind a frozen view.
+fn Monitor.still_parts(edit self) -> List<Text> {
+  @screen().filter(line => not line.starts_with("FROZEN")) + [@highlighted()]
+}
+
+test "a frozen screen is the one that was there, until a key is pressed" (steps: List<Step>) {
+  var monitor = settled_on("user ann left\n")
+  for step in steps {
+    (before, was_frozen) = (monitor.still_parts(), monitor.app.is_frozen())
+    monitor.take_step(step)
+    if was_frozen and step is not :key(_) { expect monitor.still_parts() == before }
+  }
+
+  if not monitor.app.is_frozen() and monitor.app.opened is none {
+    before = monitor.screen()
+    monitor.press("f")
+    expect monitor.screen()[..before.size - 1] == before[..before.size - 1]
+  }
+}
+
+test "only a, A and m put out a light, whatever else happens" (steps: List<Step>) {
+  var monitor = settled_on("copied db to tape\n")
+  _ = monitor.frame()
+  for step in steps {
+    lit = monitor.app.ranking.filter(id => monitor.app.rows().row(id).attention is :lit)
+    monitor.take_step(step)
+    key = if step is :key(choice) { every_key[choice % every_key.size] } else { "" }
+    put_out = lit.count(id => monitor.app.rows().row(id).attention is not :lit)
+    expect put_out <= if key == "A" { lit.size } else if key is "a" | "m" { 1 } else { 0 }
+    expect monitor.screen()[0].contains("NEW") == (monitor.app.count_rows(:lit) > 0)
+  }
+}
+
+test "a control character in the log is shown as a harmless one" {
+  control = each("\x1b", "\x07", "\x08", "\x7f", "\u{84}", "\u{9b}", "\u{202e}")
+  var monitor = Monitor {}
+  monitor.log("one {control}!\n")
+  expect monitor.screen()[2].ends_with(if control.size == 1 { " one !" } else { " one �!" })
+  monitor.press("\r")
+  expect monitor.screen()[4] == "1 one �!"
+}
+
+test "a row that merged with an unseen one behind a frozen view isn't muted with it" {
+  var monitor = Monitor {}
+  monitor.log("copied db to tape\n")
+  monitor.press("f")
+  monitor.log("copied web to tape\ncopied db2 to tape\n")
+  monitor.press("mf")
+  expect monitor.templates() == ["copied ___ to tape"] and monitor.app.count_rows(:muted) == 0
+}
+
+test "equal rates go to the commoner row, and a second counts once it's over" {
+  var monitor = Monitor {}
+  monitor.log("rare\ncommon\ncommon\n", is_backlog: true)
+  monitor.press("s")
+  monitor.app.take_in(Batch { lines: copy "just now\n".bytes }, monitor.elapsed)
+  monitor.wait(500ms)
+  expect monitor.templates() == ["common", "rare", "just now"]
+  monitor.wait(500ms)
+  expect monitor.templates() == ["just now", "common", "rare"]
+}
+
+test "Page Up goes back a page, and Enter selects the top row if there's no selection" {
+  var monitor = Monitor {}
+  monitor.log(distinct_lines(30))
+  monitor.press("\r")
+  monitor.press(escape)
+  expect monitor.app.position() == 0
+  monitor.press("G\x1b[5~")
+  expect monitor.app.position() == 20
+}
+
+test "a real line says how much of it wasn't kept" {
+  var monitor = Monitor { session: ui.Session.new((200, 40)) }
+  monitor.log("{"7".repeat(4100)}\n")
+  monitor.press("\r")
+  expect monitor.frame().text().contains("7… and 4 more bytes")
+}
