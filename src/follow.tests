@@ -144,3 +144,77 @@ test "a read that fails is tried again, and nothing is lost or repeated" {
   expect follower.next() fails io.Error { reason: :busy, .. }
   expect drain(edit follower) == "two\n"
 }
+
+// Reads as the monitor does: a failure ends this look, and the next one tries again.
+fn look(edit follower: Follower, edit seen: Text) {
+  follower.check_name() catch _ {}
+  while (follower.next() catch _ { none }) is some(batch) { seen.add(batch.lines.utf8_lossy()) }
+}
+
+test "whichever call to the disk fails during a rotation, every line is read once" {
+  append("app.log", "one\ntw")
+  var follower = Follower.open("app.log"), seen = ""
+  simulate(() => look(edit follower, edit seen))
+  io.rename("app.log", "app.log.1")
+  append("app.log.1", "o\n")
+  append("app.log", "three\n")
+  simulate(() => look(edit follower, edit seen))
+  seen.add(drain(edit follower))
+  expect seen == "one\ntwo\nthree\n"
+}
+
+test "what's written after a truncation isn't backlog, even if the backlog wasn't all read" {
+  is_read = each(true, false)
+  append("app.log", "old\n".repeat(chunk_bytes))
+  var follower = Follower.open("app.log")
+  if is_read { _ = follower.next() }
+  truncate("app.log")
+  if not is_read { expect follower.next() is none }
+  append("app.log", "new\n")
+  if is_read { expect follower.next() == Batch { lines: [] } }
+  expect follower.next() == Batch { lines: copy "new\n".bytes }
+}
+
+test "a truncation is noticed by any of the last 1,024 bytes, with or without --tail" {
+  skips_backlog = each(false, true)
+  rest = "x".repeat(1022) + "\n"
+  append("app.log", "a{rest}")
+  var follower = Follower.open("app.log", skips_backlog)
+  _ = drain(edit follower)
+  truncate("app.log")
+  append("app.log", "b{rest}")
+  expect drain(edit follower) == "b{rest}"
+}
+
+test "a file's five minutes begin when it loses its name, however long it was quiet before" {
+  append("app.log", "")
+  var follower = Follower.open("app.log")
+  _ = tasks.sleep(1h)
+  expect drain(edit follower) == ""
+  io.rename("app.log", "app.log.1")
+  append("app.log", "")
+  _ = tasks.sleep(299s)
+  expect drain(edit follower) == ""
+  append("app.log.1", "late\n")
+  expect drain(edit follower) == "late\n"
+}
+
+test "a file that nothing has replaced is never given up" {
+  append("app.log", "one\n")
+  var follower = Follower.open("app.log")
+  expect drain(edit follower) == "one\n"
+  io.rename("app.log", "aside")
+  _ = tasks.sleep(1h)
+  expect drain(edit follower) == ""
+  io.rename("aside", "app.log")
+  append("app.log", "two\n")
+  expect drain(edit follower) == "two\n"
+}
+
+test "zeros in the middle of a line aren't a hole" {
+  append("app.log", "one")
+  var follower = Follower.open("app.log")
+  expect drain(edit follower) == ""
+  append("app.log", "\x00two\n")
+  expect drain(edit follower) == "one\x00two\n"
+}

@@ -135,3 +135,15 @@ test "an ID that happens to have \"ok\" or \"up\" in it doesn't light up" with s
     expect shown_rows(monitor) == ["3 upload ___ stored"]
   })
 }
+
+test "it settles in for 30 seconds, and looks at the log five times a second" with scenarios {
+  scenarios.run(main, autostart: false, () => {
+    write_file("app.log", "")
+    monitor = start_command("app.log", has_terminal: true)
+    expect shows(monitor, "settling in, 30s")
+    for count in 1..=3 {
+      append("tick\n")
+      expect becomes_true(250ms, () => screen(monitor).contains(" {count} line"))
+    }
+  })
+}

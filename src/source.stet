@@ -30,6 +30,10 @@ pub fn Source.read_into(edit self, edit app: App, start: MonotonicTime) -> Bool 
 }
 
 fn Source.read_batches(edit self, edit app: App, start: MonotonicTime) -> Bool {
+  // **Counted once.** Each batch that's read is taken in once, before the next is read.
+  claim before App.take_in(_, batch, _) { last Source.next returned some(read) and batch == read }
+  claim App.take_in.calls.size == Source.next.calls.count(call => call.result is some(some(_)))
+
   deadline = Clock.monotonic() + reading_turn
   while Clock.monotonic() < deadline {
     elapsed = Clock.monotonic() - start
