@@ -21,6 +21,7 @@ pub type Catalog {
   claim indexes(@by_tokens, @rows) and has_every_template(@by_tokens, @rows)
   claim every _, candidates in @by_outline { are_rows(candidates, @rows) }
 
+// Each entry leads to a row whose template stands for its key.
 spec fn indexes(by_tokens: Map<List<Token>, Id>, rows: Rows) -> Bool {
   every tokens, id in by_tokens {
     id < rows.id_count() and stands_for(rows.template(id), tokens)
@@ -77,6 +78,7 @@ pub fn Catalog.add(edit self, line: Line) -> Id {
     == (@rows.inherits_light(result, old @rows)
       or (line.is_after_settling and not (old self).knows(tokens, pattern.outline(tokens))))
 
+  // This is how a frozen view can tell a light that it doesn't show.
   claim @rows.dates_new_lights(old @rows)
 
   // However long ago it was seen, a line whose pattern is a row's template lights nothing.
@@ -155,11 +157,8 @@ fn merge_with_twin(edit rows: Rows, edit by_tokens: Map<List<Token>, Id>, id: Id
     rows.home(other) == rows.home(id) or by_tokens.has(rows.template(other))
   }
 
-  claim rows.total == old rows.total and rows.continues(old rows)
-  claim rows.changes_only(id, old rows) and indexes(by_tokens, rows)
-  claim has_every_template(by_tokens, rows)
-  claim rows.id_count() == (old rows).id_count()
-  claim rows.is_lit(id) == rows.inherits_light(id, old rows)
+  claim rows.only_merges_into(id, old rows)
+  claim indexes(by_tokens, rows) and has_every_template(by_tokens, rows)
 
   twin = by_tokens.get_or_insert(rows.row(id).pattern.tokens, id)
   if rows.current(twin) != rows.current(id) { rows.merge(twin, id) }
@@ -248,27 +247,17 @@ fn merge_matches(edit rows: Rows, edit candidates: List<Id>, id: Id, take first:
   proved require id < rows.id_count() and are_rows(candidates, rows)
   proved require all_line_up(first.rows, rows, rows.template(id))
     and are_among(first.rows, candidates)
-  claim are_rows(candidates, rows)
-  claim rows.total == old rows.total and rows.continues(old rows)
-  claim rows.changes_only(id, old rows) and rows.id_count() == (old rows).id_count()
-  claim rows.is_lit(id) == rows.inherits_light(id, old rows)
+  claim rows.only_merges_into(id, old rows) and are_rows(candidates, rows)
 
   var found = first
   while not found.rows.is_empty() {
     decreases candidates.size
-    invariant are_among(found.rows, candidates)
-    invariant rows.total == old rows.total and rows.continues(old rows)
-    invariant rows.changes_only(id, old rows) and are_rows(candidates, rows)
-    invariant all_line_up(found.rows, rows, rows.template(id))
-    invariant rows.id_count() == (old rows).id_count()
-      and rows.is_lit(id) == rows.inherits_light(id, old rows)
+    invariant rows.only_merges_into(id, old rows) and are_rows(candidates, rows)
+    invariant all_line_up(found.rows, rows, rows.template(id)) and are_among(found.rows, candidates)
 
     for other in found.rows {
-      invariant rows.total == old rows.total and rows.continues(old rows)
-      invariant rows.changes_only(id, old rows) and are_rows(candidates, rows)
+      invariant rows.only_merges_into(id, old rows)
       invariant all_line_up(found.rows, rows, rows.template(id))
-      invariant rows.id_count() == (old rows).id_count()
-        and rows.is_lit(id) == rows.inherits_light(id, old rows)
 
       if rows.current(other) != rows.current(id) { rows.merge(id, other) }
     }

@@ -196,6 +196,15 @@ pub spec fn Rows.changes_only(self, id: Int, earlier: Rows) -> Bool {
   }
 }
 
+// All that has happened is that rows have merged into `id`'s, which is lit if any of them was.
+pub spec fn Rows.only_merges_into(self, id: Int, earlier: Rows) -> Bool {
+  @total == earlier.total
+    and @id_count() == earlier.id_count()
+    and @continues(earlier)
+    and @changes_only(id, earlier)
+    and @is_lit(id) == @inherits_light(id, earlier)
+}
+
 // How many of the earlier lines are in the rows that `id`'s has been made from.
 pub spec fn Rows.inherited(self, id: Int, earlier: Rows) -> Int {
   inherited_below(self, id, earlier, earlier.id_count())
