@@ -233,11 +233,7 @@ fn justifies_guess(rows: Rows, group: [Id], tokens: [Token], positions: [Size]) 
   }
 
   var template = copy tokens
-  for id in group {
-    invariant covers(template, tokens)
-
-    pattern.widen(edit template, rows.row(id).pattern.tokens)
-  }
+  for id in group { pattern.widen(edit template, rows.row(id).pattern.tokens) }
 
   likeness.shares_most_words(template, template)
 }

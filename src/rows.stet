@@ -292,6 +292,7 @@ pub fn Rows.current(self, id: Id) -> Id {
 
   var at = id
   while @slots[at] is :merged_into(next) {
+    // Each step leads to an older ID with the same home, so the walk ends there.
     invariant at <= id and home(@slots, at) == home(@slots, id)
     decreases at
 
@@ -405,12 +406,6 @@ pub fn Rows.attention_due(self, id: Id, shown: Rows) -> Attention {
       == any done in 0..min(part, shown.id_count()) { @home(done) == at and shown.is_lit(done) }
     invariant every done in 0..min(part, shown.id_count()) {
       if @home(done) == at { due.urgency >= shown.attention(done).urgency }
-    }
-
-    invariant if due is :familiar {
-      any done in 0..part {
-        @home(done) == at and (done >= shown.id_count() or shown.attention(done) is :familiar)
-      }
     }
 
     if @current(part) != at { continue }

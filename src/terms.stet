@@ -75,7 +75,6 @@ pub fn split(line: Str) -> List<Term> {
       if first < at and is_word_at(line, first, end) { has_term(terms, line.bytes[first..end]) }
     }
 
-    invariant every term in terms { line.contains(term.text) }
     decreases line.size - at
 
     start = line.bytes.skip(at, spacing)
@@ -90,20 +89,7 @@ pub fn split(line: Str) -> List<Term> {
       }
     }
 
-    prove every term in terms { line.contains(term.text) } by {
-      is_in_whole(line, start, start + run.size, term.text)
-    }
-
     at = start + run.size
-  }
-}
-
-proof fn is_in_whole(whole: [u8], start: Int, end: Int, text: [u8]) {
-  require 0 <= start <= end <= whole.size
-  claim if whole[start..end].contains(text) { whole.contains(text) }
-
-  prove every at in 0..whole.size + 1 {
-    if appears_at(whole[start..end], text, at) { appears_at(whole, text, start + at) }
   }
 }
 
@@ -127,7 +113,6 @@ fn run_size(text: Str) -> Size {
 
   var size = 0, apostrophes = 0
   while size < text.size and continues_run(text, size) {
-    invariant every at in 0..size { text[at] > ' ' }
     invariant apostrophes == 0 or any at in 0..size { text[at] == '\'' }
 
     if text[size] == '\'' { apostrophes += 1 }
@@ -179,12 +164,8 @@ fn add_run(edit terms: List<Term>, run: Str, is_spaced: Bool) {
   while rest.cut(':') is (label, some(after)) and is_label(label, after, rest, terms) {
     invariant rest.size <= body.size and rest == body.bytes[body.size - rest.size..]
     invariant body.has(':') or rest == body
-    invariant terms.size >= old terms.size
-      and every at in 0..old terms.size { terms[at].text == (old terms)[at].text }
-    invariant every at in old terms.size..terms.size { run.contains(terms[at].text) }
 
     prove appears_at(run, label, body.size - rest.size)
-    prove appears_at(run, ":", body.size - rest.size + label.size)
     if not label.is_empty() { terms.push(Term { text: label, is_spaced: follows_space }) }
     terms.push(Term { text: ":", is_spaced: follows_space and label.is_empty() })
     (rest, follows_space) = (after, false)

@@ -69,19 +69,10 @@ pub fn verdicts_in(term: Str) -> List<Str> {
   spec is_verdict = term is "succeeded" | "failed"
   claim if is_verdict { result.any(word => word.size > 2) }
 
-  var found = List<Str>()
-  parts = term.split_in(punctuation)
-  prove if is_verdict {
-    every byte in term.bytes { not punctuation.has(byte) }
-  }
-
-  prove if is_verdict { parts.size == 1 }
-  prove if is_verdict { parts[0] == term }
   prove if term == "succeeded" { appears_at(term, "succeed", 0) }
   prove if term == "failed" { appears_at(term, "failed", 0) }
-  for at, part in parts {
-    invariant if is_verdict and at > 0 { found.any(word => word.size > 2) }
-
+  var found = List<Str>()
+  for part in term.split_in(punctuation) {
     if verdicts.has(part) { found.push(part) }
     for tried, stem in verdict_stems {
       invariant if is_verdict and tried > 2 or term == "failed" and tried > 0 {
