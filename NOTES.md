@@ -32,5 +32,7 @@
 - A merged row is lit if any of its parts was, and muted only if all were. A muted row that lights up is unmuted.
 - Muting a lit row acknowledges it. The selection follows a row that's muted or acknowledged.
 - In a frozen view, keys act on what's shown. A row that has lit up behind it stays lit. Rows that have merged behind it stay lit until each one is acknowledged, and aren't muted until each one is.
+- The notices at the bottom, such as that the log is missing, still come and go while the view is frozen.
+- A word is cut in two at its fourth apostrophe.
 - Only the first 4 KB of a real line is kept to show, and the first 2 KB of a template is drawn. The whole line decides its row.
 - Color codes are left out, and other control characters and invalid UTF-8 show as �. In a template, an ASCII control character is a space.

@@ -53,16 +53,29 @@ Any term with a digit in it is taken for an ID. One that has no digit and no lab
 **Speed.** On one test machine it read about 180,000 lines a second, in 4 MB of memory. A log of free text, where every line is its own template, took 1.3 KB for each.
 
 ## What's proved
-- Cutting the input into lines loses and repeats no byte, and never passes on half a line.
-- Each line that's taken in adds exactly one to the total, frozen or not, and the rows' counts always add up to that total, through any merge.
-- A row's template covers every line that it has counted, and two lines under one template have the same outcomes in the same places. Recognizing an outcome, such as "failed" or a request's status code, is only tested.
-- A line is counted in one row, and only rows whose outcomes agree are merged. No other row changes.
-- After settling in, a line lights up its row unless the catalog knows it, and one that's known leaves a dark row dark. Nothing lights up earlier, or for a backlog. No new line or merge puts a light out.
-- New lines, the clock, sorting and freezing don't change which row is selected. New lines and the clock don't change a frozen view's rows or their order.
-- Acknowledging and muting change only the rows that they're meant for, and keep the selection and every count.
-- Behind a frozen view, a row is lit exactly if a part of it is shown lit, or it has lit up since. No key puts out a light that hasn't been shown.
-- The ranking has each row once, with the lit ones first, so the selected row is always in it.
+**Counting**
+- Cutting the input into lines loses and repeats no byte, and never passes on half a line. Each batch of lines that's read is taken in once. That the right bytes are read from a growing, truncated or rotated file is only tested.
+- Each line that's taken in adds exactly one to the total, frozen or not, and the rows' counts always add up to that total.
+- A line is counted in a row whose template covers it, and goes on covering it. That row has one more line than the rows that it was made from, and no other row changes.
 
-These hold for calls that return.
+**Outcomes**
+- Only rows with the same outcomes in the same places merge, and two lines under one template have the same outcomes in the same places.
+- A line with the word "failed" never shares a row with a line that doesn't have it, whatever else they say, and the same goes for "succeeded". That's proved for the word in lower case, capitalized or in capitals, with white space or an end of the line on each side, and at most one of `.:,;` after it. Finding it elsewhere, as in `[failed]` or `job-42-failed`, is only tested. So are the other outcome words, status codes, and taking out color codes.
 
-The rest is only tested: which lines are grouped together, following a rotated file, the rates, the rest of the order, the keys and all that's drawn, including that a log's control characters don't reach the terminal.
+**Lights**
+- After settling in, a line lights up its row unless it's familiar, and a familiar line leaves a dark row dark, unless it merges with a lit one. Nothing lights up while settling in, or for a batch that's marked as backlog.
+- A line can only be familiar if some row differs from it in nothing but names and blanks. It always is if its pattern is a row's template, however long ago that was seen. A variant is familiar if it's like one of the rows that it's compared with. That those are the 100 latest is only tested.
+- No line or merge puts a light out, or mutes a row.
+- Acknowledging or muting a row changes only that row, and acknowledging all only puts out lights. They keep the selection, and every row's count and template.
+- Behind a frozen view, a row is lit only if a part of it is shown lit or it has lit up since, and then it stays lit. No row that's shown unmuted is muted behind it. That muting in a frozen view lasts after it's resumed is only tested.
+
+**The view**
+- New lines, the clock, sorting and freezing don't change which row is selected. The ranking has each row once, with the lit ones first, and the selected row is found in it, whatever it has merged with.
+- New lines and the clock don't change a frozen view's rows or their order.
+
+**Crashes**
+- Scanning and counting any lines comes to an end, and can't panic. How long it takes is only tested, on lines of a megabyte or two.
+- No index, sum or conversion in the rest of the program's own code can fail either. The libraries that read the file and draw the screen aren't covered.
+- Both assume that counts of lines and bytes stay under 2^56, and that the monotonic clock never goes back. Those are checked at run time. Neither covers running out of memory, which a line that never ends or an endless flood of new templates can cause.
+
+The rest is only tested: what's taken for an ID, an address or a duration, and so which lines are grouped together; the rates; the rest of the order; the real lines that are kept; which key does what; and all that's drawn, including that a log's control characters don't reach the terminal.
