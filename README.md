@@ -60,7 +60,7 @@ Any term with a digit in it is taken for an ID. One that has no digit and no lab
 
 **Outcomes**
 - Only rows with the same outcomes in the same places merge, and two lines under one template have the same outcomes in the same places.
-- A line with the word "failed" never shares a row with a line that doesn't have it, whatever else they say, and the same goes for "succeeded". That's proved for the word in lower case, capitalized or in capitals, with white space or an end of the line on each side, and at most one of `.:,;` after it. Finding it elsewhere, as in `[failed]` or `job-42-failed`, is only tested. So are the other outcome words, status codes, and taking out color codes.
+- A line with the word "failed" never shares a row with a line that doesn't contain it anywhere, whatever else they say, and the same goes for "succeeded". That's proved for the word in lower case, capitalized or in capitals, with white space or an end of the line on each side, and at most one of `.:,;` after it. Finding it elsewhere, as in `[failed]` or `job-42-failed`, is only tested. So are the other outcome words, status codes, and taking out color codes.
 
 **Lights**
 - After settling in, a line lights up its row unless it's familiar, and a familiar line leaves a dark row dark, unless it merges with a lit one. Nothing lights up while settling in, or for a batch that's marked as backlog.
@@ -70,7 +70,7 @@ Any term with a digit in it is taken for an ID. One that has no digit and no lab
 - Behind a frozen view, a row is lit only if a part of it is shown lit or it has lit up since, and then it stays lit. No row that's shown unmuted is muted behind it. That muting in a frozen view lasts after it's resumed is only tested.
 
 **The view**
-- New lines, the clock, sorting and freezing don't change which row is selected. The ranking has each row once, with the lit ones first, and the selected row is found in it, whatever it has merged with.
+- New lines, the clock, sorting and freezing don't change which row is selected. The ranking has each row once, and the selected row is found in it, whatever it has merged with. Whenever the rows are ranked, the lit ones come first.
 - New lines and the clock don't change a frozen view's rows or their order.
 
 **Crashes**

@@ -187,14 +187,15 @@ pub fn App.open_lines(edit self) {
 
 pub fn App.close_lines(edit self) { @opened = none }
 
-// The same row is selected and open, and every row has the lines that it had, frozen or not. A row
-// that has lit up behind a frozen view is still lit, and no other has lit up.
+// The same row is selected and open, and every row is still ranked and has the lines that it had,
+// frozen or not. A row that has lit up behind a frozen view is still lit, and no other has lit up.
 spec fn App.differs_only_in_attention(self, earlier: App) -> Bool {
   @selected == earlier.selected
     and @opened == earlier.opened
     and @is_frozen() == earlier.is_frozen()
     and @rows().has_same_lines(earlier.rows())
     and @catalog.rows.has_same_lines(earlier.catalog.rows)
+    and (if earlier.rows().is_listed_by(earlier.ranking) { @rows().is_listed_by(@ranking) })
     and every id in 0..@catalog.rows.id_count() {
       @catalog.rows.is_lit_since(id, @rows().total)
         == earlier.catalog.rows.is_lit_since(id, @rows().total)
