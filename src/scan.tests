@@ -336,3 +336,39 @@ test "only the first 2 KB of a template is drawn, and the whole line decides its
   expect template("{long}failed") == "{long[..2048]}…"
   expect outcomes("{long}failed") == "failed"
 }
+
+// Keys that mean something else to the scanner: a unit, or a label for an address or a name.
+const keys: List<Text> = [
+  "bytes", "ms", "s", "min", "B", "host", "upstream", "user", "path", "took",
+]
+
+const field_values: List<Text> = [
+  "13", "-", "ann", "5ms", "10.0.0.1", "/cart", "https://a.io/b?c=d",
+]
+
+const status_keys: List<Text> = ["status", "statusCode", "http.status", "s3_status", "exit_code"]
+
+type Pair { key: u8, value: u8 }
+
+fn Pair.text(self, sign: Str) -> Text {
+  "{keys[@key % keys.size]}{sign}{field_values[@value % field_values.size]}"
+}
+
+test "a labeled status is an outcome, whatever fields are around it" (
+  before: List<Pair>,
+  after: List<Pair>,
+  key: u8,
+) {
+  (sign, separator) = (each("=", ":", ": ", " = "), each(" ", "\t", ",", ", ", ";", "|"))
+  status = each("503", "1", "5xx")
+  fields = before.map(pair => pair.text(sign))
+    + ["{status_keys[key % status_keys.size]}{sign}{status}"]
+    + after.map(pair => pair.text(sign))
+  expect outcomes(fields.join(separator)) == status
+}
+
+test "a key is never the unit of the number before it" {
+  key = each(keys)
+  expect template("size=42 {key}=13") == "size=___ {key}=___"
+  expect template("id: 42 {key}: 13") == "id: ___ {key}: ___"
+}
