@@ -27,6 +27,9 @@
 - A message lights up if it needs a new row, or if it's the variant that turns an ordinary word into a blank. One that differs from a known row only in a name or at a blank doesn't.
 - Different words that end in -ed, -ing or -ion aren't taken as variants, and two ordinary words in a row are never both blanked.
 - "ok" and "up" are still outcomes where they only touch an ID, a status code or an escape, as in `eth0:up`, `status=200_OK` and `\"ok\"`, or are the whole name, as in `node up`.
+- A class such as `5xx` is a status code wherever a labeled number would be.
+- A unit's name is a key, and no unit, in `status=500 bytes=13` and `status: 500 bytes: 13`.
+- A path or a URL ends at a comma or a semicolon that starts a field such as `status=`.
 - Symbols such as ✓, and text in scripts without spaces, are treated as outcomes.
 - A line that matches no template exactly is compared with the 100 latest rows that have the same punctuation and outcomes. In a flood of free text, a variant of an older row may get its own.
 - A merged row is lit if any of its parts was, and muted only if all were. A muted row that lights up is unmuted.

@@ -2,14 +2,13 @@
 // marking the words that say how something went.
 import ./pattern { Pattern, Token, blank, covers }
 import ./terms { Term }
-import ./vocabulary
+import ./vocabulary { max_code_bytes }
 
 const number_bytes = ascii_set("0123456789.,:")
 const hex_letters = ascii_set("abcdefABCDEF-")
 
 // Few words this long can be spelled with the letters a to f.
 const min_hex_id_bytes = 6
-const max_code_bytes = 3
 
 // With these, most random IDs of 21 letters are jumbled, and few names in camel case are.
 const min_jumble_bytes = 16
@@ -85,7 +84,7 @@ pub fn pattern_of(line: Str) -> Pattern {
 
     is_candidate =
       candidate is none and is_bare_status(line_terms, at) and not scanner.ends_with_id_label()
-    scanner.add(term)
+    scanner.add(term, is_key(line_terms, at))
     if is_candidate {
       candidate = (term.text, scanner.pattern.tokens.size - 1)
       scanner.quantity_end = none  // No quantity goes on past a bare number.
@@ -118,7 +117,7 @@ pub proof fn backup_lines_stay_apart(template: [Token]) {
   verdicts_set_lines_apart(template, "backup failed", "backup succeeded", 7, 13)
 }
 
-fn Scanner.add(edit self, term: Term) {
+fn Scanner.add(edit self, term: Term, is_key: Bool) {
   proved require @is_sound()
   claim @is_sound() and @pattern.tokens.size > 0
   claim @pattern.tokens.last() is some(last)
@@ -146,7 +145,7 @@ fn Scanner.add(edit self, term: Term) {
   }
 
   lower = term.text.lower_ascii()
-  if @ends_with_number() and vocabulary.is_unit(lower) {
+  if not is_key and @ends_with_number() and vocabulary.is_unit(lower) {
     // With a unit, it wasn't a status code after all.
     @pattern.tokens[@pattern.tokens.size - 1] = Token { kind: :value, text: blank }
     @end_quantity()
@@ -227,7 +226,7 @@ fn Scanner.token_for(self, term: Term, lower: Str) -> Token {
 
 // As in "exit code 1", "status=503" or "GET /cart 503".
 fn Scanner.is_status_code(self, text: Str) -> Bool {
-  if text.size > max_code_bytes or text.to_int() is none { return false }
+  if not vocabulary.is_code(text) { return false }
   follows_request = @label.starts_with("/")
     and text.size == max_code_bytes
     and @pattern.tokens.last_items(3).any(token => vocabulary.is_http_method(token.text))
@@ -258,7 +257,21 @@ fn is_bare_status(line: [Term], at: Size) -> Bool {
   if at > 0 and not term.is_spaced { return false }
 
   next = line.get(at + 1) else return true
-  next.is_spaced and not vocabulary.is_unit(next.text.lower_ascii())
+  next.is_spaced and (is_key(line, at + 1) or not vocabulary.is_unit(next.text.lower_ascii()))
+}
+
+// Whether this term names the next field, as "bytes" does in `status=200 bytes=13`. A colon alone
+// doesn't show that, since one often follows a unit, as in `after 5 seconds: no reply`.
+fn is_key(line: [Term], at: Size) -> Bool {
+  require at < line.size
+
+  sign = line.get(at + 1) else return false
+  if sign.text is not ":" | "=" { return false }
+  if sign.text == "=" and not sign.is_spaced { return true }
+  if at < 3 or line[at - 2].text != sign.text { return false }
+
+  previous_key = line[at - 3].text.lower_ascii()
+  vocabulary.is_code_label(previous_key) or vocabulary.is_name_label(previous_key)
 }
 
 // Whether the line has an HTTP method and then a path or a URL, with only punctuation between them.

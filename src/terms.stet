@@ -4,6 +4,8 @@ import ./vocabulary
 const spacing = ascii_set_where(c => c <= ' ' or c == 0x7f)
 const joiners = ascii_set("_-./:@+%~\\")
 const url_endings = ascii_set_where(c => c <= ' ' or c == 0x7f or "\"'`<>()[]\{}|".has(c))
+const field_separators = ascii_set(",;")
+const key_bytes = ascii_set_where(c => c.is_letter() or c.is_digit() or "_-.".has(c))
 const sentence_endings = ascii_set(".:,;")
 const address_digits = ascii_set("0123456789abcdefABCDEF:.")
 const digits = ascii_set("0123456789")
@@ -121,7 +123,23 @@ fn run_size(text: Str) -> Size {
   }
 
   is_url = text[..size].trim_start_chars(":").starts_with("/") or text[..size].contains("://")
-  if is_url { text.bytes.find_in_or_end(url_endings) } else { max(size, 1) }
+  if is_url { url_size(text) } else { max(size, 1) }
+}
+
+// A URL or a path may have commas in it, but the one in `path=/cart,status=500` ends it.
+fn url_size(text: Str) -> Size {
+  for at, byte in text.bytes {
+    if url_endings.has(byte) { return at }
+    if field_separators.has(byte) and starts_with_outcome_key(text[at + 1..]) { return at }
+  }
+
+  text.size
+}
+
+fn starts_with_outcome_key(text: Str) -> Bool {
+  key = text[..text.bytes.skip(0, key_bytes)].lower_ascii()
+  text[key.size..].trim_start_chars(" ").get(0) is some('=' | ':')
+    and (vocabulary.is_code_label(key) or vocabulary.is_outcome_label(key))
 }
 
 fn continues_run(text: Str, at: Size) -> Bool {
@@ -182,7 +200,9 @@ fn add_run(edit terms: List<Term>, run: Str, is_spaced: Bool) {
 // Whether `whole`, which is `label`, a colon and `after`, is two things and not one address.
 fn is_label(label: Str, after: Str, whole: Str, earlier: [Term]) -> Bool {
   if after.starts_with("//") or is_hex_address(whole) { return false }
-  if label.bytes.any(b => b.is_digit() or b is '/' | '@' | '[') { return false }
+  if label.bytes.any(b => b is '/' | '@' | '[') { return false }
+  if vocabulary.is_code(after) and vocabulary.is_code_label(label.lower_ascii()) { return true }
+  if label.bytes.any(b => b.is_digit()) { return false }
 
   has_port = not label.is_empty() and after.bytes.all(b => b.is_digit())
   previous = earlier.last_items(3).last_where(term => not term.is_mark())?.text else ""

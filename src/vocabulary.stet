@@ -2,6 +2,7 @@
 
 // This leaves out names such as Fred and Ahmed.
 const min_action_bytes = 6
+pub const max_code_bytes = 3
 const punctuation = ascii_set_where(c => not c.is_letter() and not c.is_digit())
 
 fn set_of(words: Str) -> Set<Text> { Set.of(words.words().map(word => "{word}")) }
@@ -108,6 +109,11 @@ pub fn is_name_label(word: Str) -> Bool { name_labels.has(last_part(word)) }
 // Whether a word reads as something that happened, like "wedged", "draining" or "eviction".
 pub fn is_action(word: Str) -> Bool {
   word.size >= min_action_bytes and ["ed", "ing", "ion"].any(ending => word.ends_with(ending))
+}
+
+// Whether this could be a status code: a small number, or a class of them such as 5xx.
+pub fn is_code(word: Str) -> Bool {
+  word.size <= max_code_bytes and word.trim_suffix("xx").to_int() is not none
 }
 
 // Whether a small number that follows is a status code.
