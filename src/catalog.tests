@@ -223,3 +223,14 @@ test "a failed request gets its own row, whichever field is next to its status" 
 }
 
 expect summary(["status=2xx", "status=5xx"]) == ["1 status=2xx", "1 status=5xx"]
+
+test "a level or a state isn't blanked with the time, host or path that it's joined to" {
+  (good, bad) = each(
+    ("2027-01-06 05:36:30,120:INFO:Connected", "2027-01-06 05:36:31,500:WARNING:Disconnected"),
+    ("2027-01-06 05:36:30,120:INFO:backup done", "2027-01-06 05:36:31,500:INFO:wipe done"),
+    ("probe web-1:healthy", "probe web-1:unhealthy"),
+    ("probe,/data/db,ok", "probe,/data/db,unreachable"),
+    ("probe path=/data/db,db=online", "probe path=/data/db,db=offline"),
+  )
+  expect summary([good, bad]).size == 2
+}
