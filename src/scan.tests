@@ -372,3 +372,22 @@ test "a key is never the unit of the number before it" {
   expect template("size=42 {key}=13") == "size=___ {key}=___"
   expect template("id: 42 {key}: 13") == "id: ___ {key}: ___"
 }
+
+test "an outcome that's a field of its own is kept, whichever value comes before it" (choice: u8) {
+  values = ids + addresses + ["05:36:30,120", "2027-01-06T05:36:30Z", "app/main.py:42", "5ms"]
+  value = each(values)
+  words = opposites.join(" ").words().list()
+  word = words[choice % words.size]
+
+  // A colon can be part of a URL or a path, and so can a comma in a query.
+  is_url = value.starts_with("/") or value.contains("://")
+  joiners = if value.has('?') { [",db=", ";db="] } else { [",db=", ";db=", ",", ";"] }
+  for joiner in joiners + (if is_url { [] } else { [":"] }) {
+    for ending in ["", ".", ":more", ",7"] {
+      expect outcomes("{value}{joiner}{word}{ending}") == word
+    }
+  }
+}
+
+expect template("fe80::dead:beef") == "___" and template("[::bad]:80") == "___"
+expect template("GET /orders?state=open,closed 200") == "GET ___ 200"
