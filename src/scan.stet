@@ -297,16 +297,12 @@ fn is_value(text: Str, label: Str) -> Bool {
   text.bytes.any(b => b.is_digit()) or is_hex_id(text) or is_address(text, label)
 }
 
-// Whether a value has no word in it besides its ID or address. The "up" of eth0:up is such a word.
-// So is the "ok" of status=200_ok, and of \"ok\", which passes for a path only by its escape.
+// Whether a value has no word in it besides its ID or address. The "ok" of status=200_ok is such a
+// word. So is that of \"ok\", which passes for a path only by its escape.
 fn is_all_id(value: Str, label: Str) -> Bool {
   require value.size > 0
 
   if vocabulary.is_code_label(label) and value[0].is_digit() { return false }
-  if value.cut_last(':') is (_, some(last)) and vocabulary.is_short_verdict(last) {
-    return is_path(value)
-  }
-
   not value.has('\\') or is_value(terms.without_final_escapes(value), label)
 }
 

@@ -379,11 +379,13 @@ test "an outcome that's a field of its own is kept, whichever value comes before
   words = opposites.join(" ").words().list()
   word = words[choice % words.size]
 
-  // A colon can be part of a URL or a path, and so can a comma in a query.
-  is_url = value.starts_with("/") or value.contains("://")
+  // A comma can be part of a query. A colon can be part of a URL or a path, or of an address such
+  // as ::1:dead.
+  is_hex = word is "bad" | "dead" and value.has(':') and terms.is_hex_address("{value}:0")
+  takes_colon = value.starts_with("/") or value.contains("://") or is_hex
   joiners = if value.has('?') { [",db=", ";db="] } else { [",db=", ";db=", ",", ";"] }
-  for joiner in joiners + (if is_url { [] } else { [":"] }) {
-    for ending in ["", ".", ":more", ",7"] {
+  for joiner in joiners + (if takes_colon { [] } else { [":"] }) {
+    for ending in ["", ".", ":x7", ",7"] {
       expect outcomes("{value}{joiner}{word}{ending}") == word
     }
   }

@@ -126,20 +126,41 @@ fn run_size(text: Str) -> Size {
   if is_url { url_size(text) } else { max(size, 1) }
 }
 
-// A URL or a path may have commas in it, but the one in `path=/cart,status=500` ends it.
+// A URL or a path may have commas in it, but it doesn't run on over an outcome.
 fn url_size(text: Str) -> Size {
+  var is_query = false
   for at, byte in text.bytes {
     if url_endings.has(byte) { return at }
-    if field_separators.has(byte) and starts_with_outcome_key(text[at + 1..]) { return at }
+    if byte == '?' { is_query = true }
+    if field_separators.has(byte) {
+      // A query may list such words, as in ?state=open,closed.
+      field = text[at + 1..]
+      if assigns_outcome(field) or (not is_query and starts_with_outcome(field)) { return at }
+    }
   }
 
   text.size
 }
 
-fn starts_with_outcome_key(text: Str) -> Bool {
-  key = text[..text.bytes.skip(0, key_bytes)].lower_ascii()
-  text[key.size..].trim_start_chars(" ").get(0) is some('=' | ':')
-    and (vocabulary.is_code_label(key) or vocabulary.is_outcome_label(key))
+// The key or the word that a field starts with, if any.
+fn first_word(field: Str) -> Str {
+  if not (field.get(0) is some(first) and first.is_letter()) { return "" }
+  field[..field.bytes.skip(0, key_bytes)].trim_end_chars(".")
+}
+
+fn starts_with_outcome(field: Str) -> Bool {
+  word = first_word(field)
+  not word.is_empty() and vocabulary.is_outcome(word.lower_ascii(), is_id: true)
+}
+
+// As in `status=500` or `db:offline`.
+fn assigns_outcome(field: Str) -> Bool {
+  key = first_word(field).lower_ascii()
+  rest = field[key.size..].trim_start_chars(" ")
+  if key.is_empty() or rest.get(0) is not some('=' | ':') { return false }
+  vocabulary.is_code_label(key)
+    or vocabulary.is_outcome_label(key)
+    or starts_with_outcome(rest[1..].trim_start_chars(" "))
 }
 
 fn continues_run(text: Str, at: Size) -> Bool {
@@ -164,7 +185,7 @@ fn bracketed_address_size(text: Str) -> Size? {
   if end > close + 2 { end } else { none }
 }
 
-// Takes off the labels at the front of a run, as in INFO:root:ready, and the full stop at its end.
+// Cuts a run into its fields, as in INFO:root:ready, and takes off the full stop at its end.
 fn add_run(edit terms: List<Term>, run: Str, is_spaced: Bool) {
   from run
   claim terms.size >= old terms.size
@@ -179,10 +200,11 @@ fn add_run(edit terms: List<Term>, run: Str, is_spaced: Bool) {
   is_whole = run.ends_with("::") and is_hex_address(run)
   body = if is_whole { run } else { run.trim_end_chars(sentence_endings) }
   var rest = body, follows_space = is_spaced
-  while rest.cut(':') is (label, some(after)) and is_label(label, after, rest, terms) {
+  while dividing_colon(rest, terms) is some(colon) {
     invariant rest.size <= body.size and rest == body.bytes[body.size - rest.size..]
     invariant body.has(':') or rest == body
 
+    (label, after) = (rest[..colon], rest[colon + 1..])
     prove appears_at(run, label, body.size - rest.size)
     if not label.is_empty() { terms.push(Term { text: label, is_spaced: follows_space }) }
     terms.push(Term { text: ":", is_spaced: follows_space and label.is_empty() })
@@ -197,10 +219,38 @@ fn add_run(edit terms: List<Term>, run: Str, is_spaced: Bool) {
   }
 }
 
-// Whether `whole`, which is `label`, a colon and `after`, is two things and not one address.
-fn is_label(label: Str, after: Str, whole: Str, earlier: [Term]) -> Bool {
-  if after.starts_with("//") or is_hex_address(whole) { return false }
-  if label.bytes.any(b => b is '/' | '@' | '[') { return false }
+// The first colon that divides two things, and isn't part of an ID or an address. It follows a
+// label, or comes before an outcome, as in 05:36:30:ERROR.
+fn dividing_colon(run: Str, earlier: [Term]) -> Size? {
+  claim if result is some(at) { at < run.size and run[at] == ':' }
+
+  first = try run.find(':')
+  if run[0] is '/' | '[' or run[first + 1..].starts_with("//") or is_hex_address(run) {
+    return none
+  }
+
+  address_end = leading_address_size(run)
+  if address_end is none and is_label(run[..first], run[first + 1..], earlier) { return first }
+  for at in (address_end else first)..run.size {
+    if run[at] != ':' { continue }
+    field = run[at + 1..]
+    if field.starts_with("//") { return none }
+    if starts_with_outcome(field) or assigns_outcome(field) { return at }
+  }
+
+  none
+}
+
+// The size of an IPv6 or MAC address that starts the run and has a colon after it.
+fn leading_address_size(run: Str) -> Size? {
+  start = run.first_bytes(max_ipv6_bytes + 1)
+  size = try start[..start.bytes.skip(0, address_digits)].find_last(':')
+  if is_hex_address(run[..size]) { size } else { none }
+}
+
+// Whether `label`, a colon and `after` are a label and its value, and not one address.
+fn is_label(label: Str, after: Str, earlier: [Term]) -> Bool {
+  if label.bytes.any(b => b is '/' | '@') { return false }
   if vocabulary.is_code(after) and vocabulary.is_code_label(label.lower_ascii()) { return true }
   if label.bytes.any(b => b.is_digit()) { return false }
 
