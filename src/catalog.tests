@@ -234,3 +234,14 @@ test "a level or a state isn't blanked with the time, host or path that it's joi
   )
   expect summary([good, bad]).size == 2
 }
+
+test "an address that ends in a word such as \"user\" shares a row with the others" {
+  expect summary(["GET /cart took 5ms", "GET /api/user took 7ms"]) == ["2 GET ___ took ___"]
+  expect summary(["pod-1-api: got 5 jobs", "pod-1-worker: got 7 jobs"]) == ["2 ___: got ___ jobs"]
+  expect summary(["read /cart 12 times", "read /status 13 times"]) == ["2 read ___ times"]
+}
+
+test "a path that ends in \"status\" doesn't hide the real one" {
+  expect summary(["GET /api/status 12 200", "GET /api/status 12 500"])
+    == ["1 GET ___ 200", "1 GET ___ 500"]
+}
