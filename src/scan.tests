@@ -393,3 +393,29 @@ test "an outcome that's a field of its own is kept, whichever value comes before
 
 expect template("fe80::dead:beef") == "___" and template("[::bad]:80") == "___"
 expect template("GET /orders?state=open,closed 200") == "GET ___ 200"
+
+// Each of these says something about the term after it.
+const labels: List<Text> = [
+  "user", "id", "worker", "for", "status", "code", "exit", "msg", "result",
+]
+
+test "what an address or an ID ends in doesn't change how the rest of the line is read" {
+  label = each(labels)
+  rest = each(" took 5ms", " 12 times", ": got 7", ": 12", "\": no reply", " pick-up", " 200_ok")
+  forms = ["/*", "/api/v1/*", "https://a.io/?sort=*", "ann@mail.*", `C\*`, "/failed/*"]
+  for form in forms {
+    expect pattern_of("read {form.replace("*", label)}{rest}").tokens
+      == pattern_of("read {form.replace("*", "cart")}{rest}").tokens
+  }
+
+  // One such as job-7-status may well label a status, so only the labels for names are tried.
+  if label is "user" | "id" | "worker" | "for" {
+    for form in ["pod-1-*", "to mail-*"] {
+      expect pattern_of("{form.replace("*", label)}{rest}").tokens.map(token => token.kind)
+        == pattern_of("{form.replace("*", "cart")}{rest}").tokens.map(token => token.kind)
+    }
+  }
+}
+
+expect outcomes("x-b3-status: 503 k8s.io/code=7 HTTP/2 404") == "503 7 404"
+expect pattern_of(`"s3_key": "ann`).tokens.last()?.kind == some(pattern.Kind.name)
