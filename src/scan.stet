@@ -1,6 +1,6 @@
 // Turns one line into a pattern, by blanking what's plainly an ID, an address or a duration, and
 // marking the words that say how something went.
-import ./pattern { Pattern, Token, blank, covers }
+import ./pattern { Kind, Pattern, Token, blank, covers }
 import ./terms { Term }
 import ./vocabulary { max_code_bytes }
 
@@ -19,7 +19,8 @@ type HttpStatus = Int where 100 <= it <= 599
 
 type Scanner {
   pattern: Pattern = Pattern {},
-  label: Text = "",            // the last term that wasn't punctuation, in lower case
+  previous: Text = "",         // the last term that wasn't punctuation, in lower case
+  is_labeled: Bool = false,    // whether that term can say what the next one is
   is_assigned: Bool = false,   // whether a colon or an equals sign has come since
   quantity_end: Size? = none,  // how many tokens there were after the last number with a unit
 }
@@ -35,7 +36,7 @@ spec fn Scanner.keeps(self, at: Int) -> Bool {
 // A verdict can't be taken for the number before a unit, now or when a quantity is cut back.
 spec fn Scanner.is_sound(self) -> Bool {
   (if @pattern.tokens.last() is some(last) and is_verdict(last.text) {
-    @label is "succeeded" | "failed"
+    @previous is "succeeded" | "failed"
   }) and if @quantity_end is some(end) { @keeps(end - 1) }
 }
 
@@ -156,8 +157,21 @@ fn Scanner.add(edit self, term: Term, is_key: Bool) {
     }
   }
 
-  @label = lower
+  @is_labeled = is_key or can_label(lower, @pattern.tokens[@pattern.tokens.size - 1].kind)
+  @previous = lower
   @is_assigned = false
+}
+
+fn Scanner.label(self) -> Str {
+  if @is_labeled { @previous } else { "" }
+}
+
+// An address or an ID may end in a label by chance, as /api/user and pod-1-worker do. One that may
+// label an outcome, such as x-b3-status, is trusted unless it's an address.
+fn can_label(lower: Str, kind: Kind) -> Bool {
+  if kind is :word or vocabulary.is_protocol(lower) { return true }
+  if is_path(lower) or lower.has('@') { return false }
+  not lower.has('-') or vocabulary.is_code_label(lower) or vocabulary.is_outcome_label(lower)
 }
 
 fn Scanner.push(edit self, take token: Token, is_spaced: Bool) {
@@ -169,7 +183,7 @@ fn Scanner.ends_with_number(self) -> Bool {
   @pattern.tokens.last() is some(last)
     and last.kind is not :mark
     and last.text != "-"
-    and @label.trim_start_chars("-").trim_start_chars(number_bytes).is_empty()
+    and @previous.trim_start_chars("-").trim_start_chars(number_bytes).is_empty()
 }
 
 // Makes one blank of a quantity that has several parts, such as "1m 30s" or "1 hour and 5 minutes".
@@ -201,9 +215,9 @@ fn Scanner.token_for(self, term: Term, lower: Str) -> Token {
 
   text = term.text
   if @is_status_code(text) { return Token { kind: :outcome, text } }
-  if is_value(text, @label) {
+  if is_value(text, @label()) {
     var verdicts = vocabulary.verdicts_in(lower)
-    if not verdicts.is_empty() and is_all_id(lower, @label) {
+    if not verdicts.is_empty() and is_all_id(lower, @label()) {
       verdicts.retain(word => not vocabulary.is_short_verdict(word))
     }
 
@@ -213,24 +227,24 @@ fn Scanner.token_for(self, term: Term, lower: Str) -> Token {
     }
   }
 
-  is_host_name = text.has('-') and vocabulary.is_address_label(@label)
+  is_host_name = text.has('-') and vocabulary.is_address_label(@label())
   is_name = is_host_name
-    or (vocabulary.is_name_label(@label) and (@is_assigned or not vocabulary.is_action(lower)))
+    or (vocabulary.is_name_label(@label()) and (@is_assigned or not vocabulary.is_action(lower)))
 
   // We can't tell what a wide symbol or phrase means, so it's safest to keep it.
   is_outcome = term.is_wide()
     or vocabulary.is_outcome(lower, is_id: is_name or is_jumbled(text))
-    or (@is_assigned and vocabulary.is_outcome_label(@label))
+    or (@is_assigned and vocabulary.is_outcome_label(@label()))
   Token { kind: if is_outcome { :outcome } else if is_name { :name } else { :word }, text }
 }
 
 // As in "exit code 1", "status=503" or "GET /cart 503".
 fn Scanner.is_status_code(self, text: Str) -> Bool {
   if not vocabulary.is_code(text) { return false }
-  follows_request = @label.starts_with("/")
+  follows_request = @previous.starts_with("/")
     and text.size == max_code_bytes
     and @pattern.tokens.last_items(3).any(token => vocabulary.is_http_method(token.text))
-  follows_request or vocabulary.is_code_label(@label)
+  follows_request or vocabulary.is_code_label(@label())
 }
 
 fn Scanner.has_status_code(self) -> Bool {

@@ -117,9 +117,9 @@ pub fn is_code(word: Str) -> Bool {
 }
 
 // Whether a small number that follows is a status code.
-pub fn is_code_label(word: Str) -> Bool {
-  code_labels.has(last_part(word)) or word.starts_with("http/")
-}
+pub fn is_code_label(word: Str) -> Bool { code_labels.has(last_part(word)) or is_protocol(word) }
+
+pub fn is_protocol(word: Str) -> Bool { word.starts_with("http/") }
 
 // This one takes the word as it was written.
 pub fn is_http_method(word: Str) -> Bool {
