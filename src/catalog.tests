@@ -245,3 +245,9 @@ test "a path that ends in \"status\" doesn't hide the real one" {
   expect summary(["GET /api/status 12 200", "GET /api/status 12 500"])
     == ["1 GET ___ 200", "1 GET ___ 500"]
 }
+
+test "a URL that has brackets or a query shares a row with the others" {
+  paths = ["/cart", "/orders?filter[state]=new&ids[]=7", "/img/photo(1).jpg", "http://[::1]:80/a"]
+  expect summary(paths.map(path => "\"GET {path} HTTP/1.1\" 200")) == [`4 "GET ___" 200`]
+  expect summary(["uri:/cart size:7", "uri:/cart?id=7 size:7"]) == ["2 uri:___ size:___"]
+}
