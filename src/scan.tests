@@ -419,3 +419,18 @@ test "what an address or an ID ends in doesn't change how the rest of the line i
 
 expect outcomes("x-b3-status: 503 k8s.io/code=7 HTTP/2 404") == "503 7 404"
 expect pattern_of(`"s3_key": "ann`).tokens.last()?.kind == some(pattern.Kind.name)
+
+const url_starts: List<Text> = ["/", "/a/b", "https://a.io/", "http://[::1]:80/", "http://ann@db/"]
+
+const url_pieces: List<Text> = [
+  "cart", "7", "/", "?q", "=", "&", "#", "%20", "*", "!", "$", "é", ",x", ";x", "(1)", "(a,b)",
+  "[]", "[name]", "?filter[active]",
+]
+
+test "any URL is one blank, and what's around it is kept" (choices: List<u8>) {
+  url = each(url_starts) + choices.map(choice => url_pieces[choice % url_pieces.size]).join("")
+  form = each("GET * 200", "uri:* size:7", "(see *)", "[*]", "open(*, 2)", "\"*\"", "a|*|b")
+  expect pattern_of(form.replace("*", url)).tokens == pattern_of(form.replace("*", "/a")).tokens
+}
+
+expect outcomes("/db(offline) /cart[status=500] /cart(id=7,code=1)") == "offline 500 1"
