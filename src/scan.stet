@@ -200,12 +200,10 @@ fn Scanner.end_quantity(edit self) {
 }
 
 fn mark_token(text: Str) -> Token {
-  match text {
-    "/" | "::" => Token { kind: :value, text: blank }
-    // Many logs write a dash for a value that's absent.
-    "-" => Token { kind: :word, text }
-    else => Token { kind: :mark, text }
-  }
+  if text.starts_with("/") or text == "::" { return Token { kind: :value, text: blank } }
+
+  // Many logs write a dash for a value that's absent.
+  Token { kind: if text == "-" { :word } else { :mark }, text }
 }
 
 fn Scanner.token_for(self, term: Term, lower: Str) -> Token {

@@ -430,7 +430,9 @@ const url_pieces: List<Text> = [
 test "any URL is one blank, and what's around it is kept" (choices: List<u8>) {
   url = each(url_starts) + choices.map(choice => url_pieces[choice % url_pieces.size]).join("")
   form = each("GET * 200", "uri:* size:7", "(see *)", "[*]", "open(*, 2)", "\"*\"", "a|*|b")
+  if form.starts_with("uri:") and url.starts_with("//") { return }  // That makes "uri" a scheme.
   expect pattern_of(form.replace("*", url)).tokens == pattern_of(form.replace("*", "/a")).tokens
 }
 
+expect template("GET /= or /? or // 200") == "GET ___ or ___ or ___ 200"
 expect outcomes("/db(offline) /cart[status=500] /cart(id=7,code=1)") == "offline 500 1"

@@ -4,7 +4,7 @@ import ./vocabulary
 const spacing = ascii_set_where(c => c <= ' ' or c == 0x7f)
 const joiners = ascii_set("_-./:@+%~\\")
 const url_endings = ascii_set_where(c => c <= ' ' or c == 0x7f or "\"'`<>()[]\{}|".has(c))
-const field_separators = ascii_set(",;")
+const field_starts = ascii_set(",;([")
 const key_bytes = ascii_set_where(c => c.is_letter() or c.is_digit() or "_-.".has(c))
 const sentence_endings = ascii_set(".:,;")
 const address_digits = ascii_set("0123456789abcdefABCDEF:.")
@@ -122,24 +122,38 @@ fn run_size(text: Str) -> Size {
     size += 1
   }
 
-  is_url = text[..size].trim_start_chars(":").starts_with("/") or text[..size].contains("://")
+  is_url = text.starts_with("/") or text[..size].contains(":/")
   if is_url { url_size(text) } else { max(size, 1) }
 }
 
-// A URL or a path may have commas in it, but it doesn't run on over an outcome.
+// A URL or a path may have commas and pairs of brackets in it, but it doesn't run on over an
+// outcome.
 fn url_size(text: Str) -> Size {
-  var is_query = false
+  var is_query = false, is_in_brackets = false
   for at, byte in text.bytes {
-    if url_endings.has(byte) { return at }
     if byte == '?' { is_query = true }
-    if field_separators.has(byte) {
+    if field_starts.has(byte) {
       // A query may list such words, as in ?state=open,closed.
       field = text[at + 1..]
       if assigns_outcome(field) or (not is_query and starts_with_outcome(field)) { return at }
     }
+
+    if not url_endings.has(byte) { continue }
+    if not is_in_brackets and not starts_with_brackets(text[at..]) { return at }
+    is_in_brackets = not is_in_brackets
   }
 
   text.size
+}
+
+// As in (1) or [name], with nothing between the two that would end a URL.
+fn starts_with_brackets(text: Str) -> Bool {
+  require text.size > 0
+
+  if text[0] is not '(' | '[' { return false }
+  inside = text[1..]
+  inside.get(inside.bytes.find_in_or_end(url_endings))
+    == some(if text[0] == '(' { ')' } else { ']' })
 }
 
 // The key or the word that a field starts with, if any.
