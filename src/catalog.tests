@@ -251,3 +251,12 @@ test "a URL that has brackets or a query shares a row with the others" {
   expect summary(paths.map(path => "\"GET {path} HTTP/1.1\" 200")) == [`4 "GET ___" 200`]
   expect summary(["uri:/cart size:7", "uri:/cart?id=7 size:7"]) == ["2 uri:___ size:___"]
 }
+
+test "a hex ID next to a duration isn't taken for a part of it" {
+  expect summary(["served 12a4567c 5ms", "served 1234567d 5ms", "served 1234567b 5ms"])
+    == ["3 served ___"]
+}
+
+test "a duration in msec isn't a status" {
+  expect summary(["GET /cart 120 msec", "GET /cart 121 msec", "GET /cart 2 sec"]) == ["3 GET ___"]
+}
