@@ -436,3 +436,20 @@ test "any URL is one blank, and what's around it is kept" (choices: List<u8>) {
 
 expect template("GET /= or /? or // 200") == "GET ___ or ___ or ___ 200"
 expect outcomes("/db(offline) /cart[status=500] /cart(id=7,code=1)") == "offline 500 1"
+
+// These are written out, as logs spell them.
+const time_units: List<Text> = [
+  "ns", "nsec", "nsecs", "nanos", "us", "µs", "usec", "usecs", "micros", "ms", "msec", "msecs",
+  "millis", "millisec", "millisecs", "s", "sec", "secs", "seconds", "m", "min", "mins", "h", "hrs",
+]
+
+test "a hex ID and a duration are two blanks, whatever they are" (number: u32, hex_digit: u8) {
+  id = "{Int(number).zero_pad(5)}{Int(hex_digit % 16).hex(1)}"
+  form = each("GET /cart DURATION ID", "ID DURATION", "ID, DURATION", "DURATION and ID")
+  for unit in time_units {
+    for duration in ["120{unit}", "120 {unit}", "1h 120 {unit}"] {
+      expect pattern_of(form.replace("ID", id).replace("DURATION", duration)).tokens
+        == pattern_of(form.replace("ID", "x7").replace("DURATION", "PT5S")).tokens
+    }
+  }
+}
