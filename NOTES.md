@@ -32,6 +32,7 @@
 - A path or a URL may have commas, semicolons and pairs of brackets in it. It ends at one that comes before an outcome, as in `/db(offline)` and `/cart,status=500`. In a query, the outcome has to have a key.
 - Any other ID, address or time ends at a colon that comes before an outcome, as in `05:36:30:ERROR` and `web-1:unhealthy`, unless it all reads as an IPv6 address.
 - An address, or an ID or a name with a hyphen, isn't a label, so the word after `/api/user` or `pod-1-worker` isn't a name. A key before `=` always is one, and `x-b3-status` labels a status.
+- The parts of a duration such as `1h 30m` make one blank. A size is never such a part, and nor is a term such as `12345d`, which is taken for a hex ID.
 - Symbols such as ✓, and text in scripts without spaces, are treated as outcomes.
 - A line that matches no template exactly is compared with the 100 latest rows that have the same punctuation and outcomes. In a flood of free text, a variant of an older row may get its own.
 - A merged row is lit if any of its parts was, and muted only if all were. A muted row that lights up is unmuted.

@@ -22,22 +22,22 @@ type Scanner {
   previous: Text = "",         // the last term that wasn't punctuation, in lower case
   is_labeled: Bool = false,    // whether that term can say what the next one is
   is_assigned: Bool = false,   // whether a colon or an equals sign has come since
-  quantity_end: Size? = none,  // how many tokens there were after the last number with a unit
+  duration_end: Size? = none,  // how many tokens there were after the last duration
 }
 
-// There's a token at this position, which can be written over, and joining the parts of a quantity
+// There's a token at this position, which can be written over, and joining the parts of a duration
 // can't take it away.
 spec fn Scanner.keeps(self, at: Int) -> Bool {
   0 <= at < @pattern.tokens.size
     and not is_verdict(@pattern.tokens[at].text)
-    and if @quantity_end is some(end) { at < end }
+    and if @duration_end is some(end) { at < end }
 }
 
-// A verdict can't be taken for the number before a unit, now or when a quantity is cut back.
+// A verdict can't be taken for the number before a unit, now or when a duration is cut back.
 spec fn Scanner.is_sound(self) -> Bool {
   (if @pattern.tokens.last() is some(last) and is_verdict(last.text) {
     @previous is "succeeded" | "failed"
-  }) and if @quantity_end is some(end) { @keeps(end - 1) }
+  }) and if @duration_end is some(end) { @keeps(end - 1) }
 }
 
 // The words that the spec says must never share a row.
@@ -88,7 +88,7 @@ pub fn pattern_of(line: Str) -> Pattern {
     scanner.add(term, is_key(line_terms, at))
     if is_candidate {
       candidate = (term.text, scanner.pattern.tokens.size - 1)
-      scanner.quantity_end = none  // No quantity goes on past a bare number.
+      scanner.duration_end = none  // No duration goes on past a bare number.
     }
   }
 
@@ -149,12 +149,10 @@ fn Scanner.add(edit self, term: Term, is_key: Bool) {
   if not is_key and @ends_with_number() and vocabulary.is_unit(lower) {
     // With a unit, it wasn't a status code after all.
     @pattern.tokens[@pattern.tokens.size - 1] = Token { kind: :value, text: blank }
-    @end_quantity()
+    if vocabulary.is_time_unit(lower) { @end_duration() }
   } else {
     @push(@token_for(term, lower), term.is_spaced)
-    if lower[0].is_digit() and vocabulary.is_unit(lower.trim_start_chars(number_bytes)) {
-      @end_quantity()
-    }
+    if is_duration(lower) { @end_duration() }
   }
 
   @is_labeled = is_key or can_label(lower, @pattern.tokens[@pattern.tokens.size - 1].kind)
@@ -186,9 +184,9 @@ fn Scanner.ends_with_number(self) -> Bool {
     and @previous.trim_start_chars("-").trim_start_chars(number_bytes).is_empty()
 }
 
-// Makes one blank of a quantity that has several parts, such as "1m 30s" or "1 hour and 5 minutes".
-fn Scanner.end_quantity(edit self) {
-  if @quantity_end is some(end) and end < @pattern.tokens.size {
+// Makes one blank of a duration that has several parts, such as "1m 30s" or "1 hour and 5 minutes".
+fn Scanner.end_duration(edit self) {
+  if @duration_end is some(end) and end < @pattern.tokens.size {
     between = @pattern.tokens[end..@pattern.tokens.size - 1]
     if between.all(token => token.text == "," or token.text == "and") {
       @pattern.tokens.truncate(end)
@@ -196,7 +194,16 @@ fn Scanner.end_quantity(edit self) {
     }
   }
 
-  @quantity_end = @pattern.tokens.size
+  @duration_end = @pattern.tokens.size
+}
+
+// As in 30s. One such as 1234567d is far more likely to be a hex ID than a number of days.
+fn is_duration(lower: Str) -> Bool {
+  unit = lower.trim_start_chars(number_bytes)
+  lower.get(0) is some(first)
+    and first.is_digit()
+    and vocabulary.is_time_unit(unit)
+    and not (unit == "d" and lower.size >= min_hex_id_bytes and not lower.has('.'))
 }
 
 fn mark_token(text: Str) -> Token {

@@ -7,11 +7,13 @@ const punctuation = ascii_set_where(c => not c.is_letter() and not c.is_digit())
 
 fn set_of(words: Str) -> Set<Text> { Set.of(words.words().map(word => "{word}")) }
 
-const units = set_of("""
-  ns us µs μs ms s m h d sec secs min mins hr hrs millis nanosecond nanoseconds microsecond
-  microseconds millisecond milliseconds second seconds minute minutes hour hours day days week weeks
-  b kb mb gb tb kib mib gib tib byte bytes am pm
+const time_units = set_of("""
+  ns us µs μs ms s m h d nsec nsecs usec usecs msec msecs millisec millisecs sec secs min mins hr hrs
+  nanos micros millis nanosecond nanoseconds microsecond microseconds millisecond milliseconds
+  second seconds minute minutes hour hours day days week weeks
   """)
+
+const other_units = set_of("b kb mb gb tb kib mib gib tib byte bytes am pm")
 
 const calendar_names = set_of("""
   Jan Feb Mar Apr May Jun Jul Aug Sep Oct Nov Dec January February March April June July August
@@ -131,7 +133,9 @@ fn last_part(word: Str) -> Str {
   word[(word.bytes.find_last_where(b => punctuation.has(b)) else -1) + 1..]
 }
 
-pub fn is_unit(word: Str) -> Bool { units.has(word) }
+pub fn is_unit(word: Str) -> Bool { time_units.has(word) or other_units.has(word) }
+
+pub fn is_time_unit(word: Str) -> Bool { time_units.has(word) }
 
 // This one takes the word as it was written, since "may" and "sat" aren't dates.
 pub fn is_calendar_name(word: Str) -> Bool { calendar_names.has(word) }
