@@ -218,3 +218,20 @@ test "zeros in the middle of a line aren't a hole" {
   append("app.log", "\x00two\n")
   expect drain(edit follower) == "one\x00two\n"
 }
+
+test "a quiet file is given up, even if an older one is still written to" {
+  stuck = io.open_to_write("app.log")
+  var follower = Follower.open("app.log")
+  for number in 0..3 {
+    io.rename("app.log", "app.log.{number}")
+    append("app.log", "")
+    for _ in 0..10 {
+      stuck.add("still here\n")
+      expect drain(edit follower) == "still here\n"
+      _ = tasks.sleep(1m)
+    }
+  }
+
+  // The stuck writer's own, the follower's for that file, and its one for the log.
+  expect Disk.open_count() == 3
+}
