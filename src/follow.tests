@@ -235,3 +235,39 @@ test "a quiet file is given up, even if an older one is still written to" {
   // The stuck writer's own, the follower's for that file, and its one for the log.
   expect Disk.open_count() == 3
 }
+
+type Event = rotate | write(file: u8) | wait(minutes: u8)
+
+// The model is when each file last had the name or a line, in minutes.
+test "the files that are read are the log, and the old ones that aren't quiet" (
+  events: List<Event>,
+) {
+  append("app.log", "")
+  var follower = Follower.open("app.log"), now = 0, active_at: List<Int> = [0]
+  for event in events {
+    newest = active_at.size - 1
+    var expected = ""
+    match event {
+      :rotate => {
+        io.rename("app.log", "app.log.{newest}")
+        append("app.log", "")
+        active_at.push(now)
+      }
+      :write(choice) => {
+        file = choice % active_at.size
+        if file == newest { append("app.log", "x\n") } else { append("app.log.{file}", "x\n") }
+        if now - active_at[file] < 5 { (active_at[file], expected) = (now, "x\n") }
+      }
+      :wait(minutes) => {
+        // An even number, so that no file is just at its five minutes.
+        length = Int(minutes % 4) * 2
+        _ = tasks.sleep(1m * length)
+        now += length
+        active_at[newest] = now
+      }
+    }
+
+    expect drain(edit follower) == expected
+    expect Disk.open_count() == active_at.count(at => now - at < 5)
+  }
+}
