@@ -104,11 +104,16 @@ pub fn Follower.next(edit self) -> Batch? {
     if reader.next() is some(batch) { return batch }
   }
 
-  if @readers.size > 1 and Clock.monotonic() - @readers[0].active_at > rotation_grace {
-    _ = @readers.remove(0)
-  }
-
+  @close_quiet_files()
   none
+}
+
+// The file that last had the name is kept, however quiet it is.
+fn Follower.close_quiet_files(edit self) {
+  now = Clock.monotonic()
+  current = @readers.pop() else return
+  @readers.retain(reader => now - reader.active_at <= rotation_grace)
+  @readers.push(current)
 }
 
 pub fn Follower.unread_bytes(self) -> Size {
