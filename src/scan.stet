@@ -146,15 +146,15 @@ fn Scanner.add(edit self, term: Term, is_key: Bool) {
   }
 
   lower = term.text.lower_ascii()
-  if not is_key and @ends_with_number() and vocabulary.is_unit(lower) {
+  is_unit = not is_key and @ends_with_number() and vocabulary.is_unit(lower)
+  if is_unit {
     // With a unit, it wasn't a status code after all.
     @pattern.tokens[@pattern.tokens.size - 1] = Token { kind: :value, text: blank }
-    if vocabulary.is_time_unit(lower) { @end_duration() }
   } else {
     @push(@token_for(term, lower), term.is_spaced)
-    if is_duration(lower) { @end_duration() }
   }
 
+  if is_unit and vocabulary.is_time_unit(lower) or is_duration(lower) { @end_duration() }
   @is_labeled = is_key or can_label(lower, @pattern.tokens[@pattern.tokens.size - 1].kind)
   @previous = lower
   @is_assigned = false
@@ -168,6 +168,7 @@ fn Scanner.label(self) -> Str {
 // label an outcome, such as x-b3-status, is trusted unless it's an address.
 fn can_label(lower: Str, kind: Kind) -> Bool {
   if kind is :word or vocabulary.is_protocol(lower) { return true }
+  if not (lower.bytes.last() is some(last) and last.is_letter()) { return false }
   if is_path(lower) or lower.has('@') { return false }
   not lower.has('-') or vocabulary.is_code_label(lower) or vocabulary.is_outcome_label(lower)
 }

@@ -129,6 +129,9 @@ fn run_size(text: Str) -> Size {
 // A URL or a path may have commas and pairs of brackets in it, but it doesn't run on over an
 // outcome.
 fn url_size(text: Str) -> Size {
+  claim result <= text.size and every at in 0..result { text[at] > ' ' }
+  claim result == text.size or url_endings.has(text[result]) or field_starts.has(text[result])
+
   var is_query = false, is_in_brackets = false
   for at, byte in text.bytes {
     if byte == '?' { is_query = true }
@@ -138,22 +141,22 @@ fn url_size(text: Str) -> Size {
       if assigns_outcome(field) or (not is_query and starts_with_outcome(field)) { return at }
     }
 
-    if not url_endings.has(byte) { continue }
-    if not is_in_brackets and not starts_with_brackets(text[at..]) { return at }
-    is_in_brackets = not is_in_brackets
+    if byte is '(' | '[' and is_closed(byte, text.bytes[at + 1..]) {
+      is_in_brackets = true
+    } else if byte is ')' | ']' and is_in_brackets {
+      is_in_brackets = false
+    } else if url_endings.has(byte) {
+      return at
+    }
   }
 
   text.size
 }
 
-// As in (1) or [name], with nothing between the two that would end a URL.
-fn starts_with_brackets(text: Str) -> Bool {
-  require text.size > 0
-
-  if text[0] is not '(' | '[' { return false }
-  inside = text[1..]
-  inside.get(inside.bytes.find_in_or_end(url_endings))
-    == some(if text[0] == '(' { ')' } else { ']' })
+// Whether a bracket is closed, as in (1) or [name], before anything that would end a URL.
+fn is_closed(opener: u8, rest: [u8]) -> Bool {
+  closer: u8 = if opener == '(' { ')' } else { ']' }
+  rest.get(rest.find_in_or_end(url_endings)) == some(closer)
 }
 
 // The key or the word that a field starts with, if any.
@@ -164,14 +167,16 @@ fn first_word(field: Str) -> Str {
 
 fn starts_with_outcome(field: Str) -> Bool {
   word = first_word(field)
-  not word.is_empty() and vocabulary.is_outcome(word.lower_ascii(), is_id: true)
+  not word.is_empty() and vocabulary.is_whole_outcome(word.lower_ascii())
 }
 
 // As in `status=500` or `db:offline`.
 fn assigns_outcome(field: Str) -> Bool {
-  key = first_word(field).lower_ascii()
-  rest = field[key.size..].trim_start_chars(" ")
-  if key.is_empty() or rest.get(0) is not some('=' | ':') { return false }
+  word = first_word(field)
+  rest = field[word.size..].trim_start_chars(" ")
+  if word.is_empty() or rest.get(0) is not some('=' | ':') { return false }
+
+  key = word.lower_ascii()
   vocabulary.is_code_label(key)
     or vocabulary.is_outcome_label(key)
     or starts_with_outcome(rest[1..].trim_start_chars(" "))

@@ -94,10 +94,18 @@ pub fn verdicts_in(term: Str) -> List<Str> {
 pub fn is_outcome(word: Str, is_id: Bool) -> Bool {
   claim if word is "succeeded" | "failed" { result }
 
-  states.has(word)
-    or ["error", "exception", "n't"].any(ending => word.ends_with(ending))
+  is_state(word)
     or verdicts_in(word).any(part => not (is_id and is_short_verdict(part)))
     or (is_id and is_short_verdict(word.trim_chars(punctuation)))
+}
+
+// Whether a word is an outcome as a whole, and not just by a part between its punctuation.
+pub fn is_whole_outcome(word: Str) -> Bool {
+  is_state(word) or verdicts.has(word) or verdict_stems.any(stem => word.contains(stem))
+}
+
+fn is_state(word: Str) -> Bool {
+  states.has(word) or ["error", "exception", "n't"].any(ending => word.ends_with(ending))
 }
 
 pub fn is_short_verdict(word: Str) -> Bool { short_verdicts.has(word) }
