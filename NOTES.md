@@ -4,6 +4,12 @@
 - **Are TRACE and CONNECT methods that make a request line?** They're taken not to be. TRACE is far more often a log level, and CONNECT has no path.
 - **What may come between a method and its path, or between an ID's label and its number?** Any punctuation is allowed in the first, so `GET | /ping` is a request and `method=GET path=/ping` isn't. Only `:` or `=` is allowed in the second, so `user: 200` is an ID and `user | 200` isn't.
 - **Is a name an ID, for the rule on "ok" and "up"?** It's taken as one after a word such as "user" or "job", and so is a hyphenated host after "to". So `job backup_ok` can share a row with `job backup_later`, though never with `job backup_failed`.
+- **Should a word that's new at a blank light up?** It doesn't, unless it's a known outcome. So `replica lag is unbounded` joins `replica lag is 5ms`, and `node unresponsive` joins `node responsive`. Lighting it would also light each new name.
+- **Should a status in other forms count?** It doesn't in `[500] GET /cart`, `GET /cart -> 500,`, `status=1001`, `success=0` or `exited with 1`, so those share a row with the good lines. Taking more numbers would split rows by their IDs and sizes.
+- **Should a state inside an ID count?** It doesn't, so `job-42-skipped` shares a row with `job-42-complete`. Counting it would give hosts such as `debug-node-1` their own rows.
+- **Should only the start of a huge line decide its row?** All of it does, which can take over 100 times its size in memory. With a limit, a "failed" at its end would be missed.
+- **Are 100 rows enough to compare a line with?** After 100 others with the same punctuation, even a line that's been seen, such as `user bob left`, can light up again. More would slow a flood of free text.
+- **Should a replacement that starts with the old file's lines be counted from its start?** It is, so a log that's kept up to date by rsync is counted again at each copy. A rotated file that's overwritten, as by `shred`, is read again too.
 
 ## Rules that must always hold
 1. Every complete line is counted exactly once, even while the view is frozen, templates merge or the file is rotated. Half a line isn't counted.
@@ -25,7 +31,7 @@
 - A log that's missing or isn't a regular file at the start is an error, with exit code 1. Later, the monitor says so and keeps trying.
 - Lines are timed by when they're read, and not by their timestamps.
 - A message lights up if it needs a new row, or if it's the variant that turns an ordinary word into a blank. One that differs from a known row only in a name or at a blank doesn't.
-- Different words that end in -ed, -ing or -ion aren't taken as variants, and two ordinary words in a row are never both blanked.
+- Different words that end in -ed, -ing or -ion aren't taken as variants of each other, though a blank takes any of them. Two ordinary words in a row are never both blanked.
 - "ok" and "up" are still outcomes where they only touch an ID, a status code or an escape, as in `eth0:up`, `status=200_OK` and `\"ok\"`, or are the whole name, as in `node up`.
 - A class such as `5xx` is a status code wherever a labeled number would be.
 - A unit's name is a key, and no unit, in `status=500 bytes=13` and `status: 500 bytes: 13`.

@@ -31,9 +31,9 @@ A live monitor for a log that's growing too fast to read. It collapses the lines
 With nothing selected, Enter, `a` and `m` act on the top row.
 
 ## How it works
-**Likeness.** IDs, addresses, dates, durations and other numbers are blanked at once. Outcomes are never blanked: those are words such as "failed", "not" and "ERROR", status codes, and whatever follows `status=`. A name after a word such as "user" becomes a blank when a second one is seen. Any other word takes four variants, and then only if most of the words are shared. The vocabulary is English, and is in src/vocabulary.stet.
+**Likeness.** IDs, addresses, dates, durations and other numbers are blanked at once. Outcomes are never blanked: those are words such as "failed", "not" and "ERROR", status codes, and any word that follows `status=`. A name after a word such as "user" becomes a blank when a second one is seen. Any other word takes four variants, and then only if most of the words are shared. A blank takes any word that isn't a known outcome, without lighting up, so `replica lag is unbounded` joins `replica lag is ___`. The vocabulary is English, and is in src/vocabulary.stet.
 
-**Status codes.** A status code is an outcome, and any other number is a changing part, so `errors=0` and `errors=5` share a row. A path is an address, so `GET /cart` and `GET /orders/7` do too. A short number is a status code after a word such as "status", "code", "exit" or "HTTP/1.1", or right after a request such as `GET /cart`.
+**Status codes.** A status code is an outcome, and any other number is a changing part, so `errors=0` and `errors=5` share a row. A path is an address, so `GET /cart` and `GET /orders/7` do too. A number of up to three digits is a status code after a word such as "status", "code", "exit" or "HTTP/1.1", or right after a request such as `GET /cart`.
 
 A request line has GET, HEAD, POST, PUT, PATCH, DELETE or OPTIONS followed by a path or a URL, quoted or not. If it has no status code in those places, its status code is the first whole number from 100 to 599 that
 - has white space, or an end of the line, on each side,
@@ -42,7 +42,7 @@ A request line has GET, HEAD, POST, PUT, PATCH, DELETE or OPTIONS followed by a 
 
 That rule has two limits. A request line with some other bare number from 100 to 599 ahead of its status is split by that number, and its real status is a blank. A status in any other form, such as `[500] GET /cart`, is a blank too, so those failures are counted with the good requests.
 
-**Outcomes inside an ID or an address.** The short words "ok" and "up", in either case, aren't outcomes when they're only a part of an ID or an address, as in `V1St-ok_jd`, `/sign-up` or `user pick-up`. Everywhere else they are, as in `link 7 up` and `backup_ok`. Longer words such as "failed", "done" and "not" still count inside an ID or an address, as in `job-42-failed`. So an ID or an address that spells a longer outcome word gets its own row.
+**Outcomes inside an ID or an address.** The short words "ok" and "up", in either case, aren't outcomes when they're only a part of an ID or an address, as in `V1St-ok_jd`, `/sign-up` or `user pick-up`. Everywhere else they are, as in `link 7 up` and `backup_ok`. Longer words such as "failed", "done" and "not" still count inside an ID or an address, as in `job-42-failed`. So an ID or an address that spells one of those gets its own row. Words for a state, such as "skipped" and "offline", count only as a field of their own, as in `web-1:offline`. In `job-42-skipped` and `disk1...corrupt` they're blanked with the ID.
 
 Any term with a digit in it is taken for an ID. One that has no digit and no label is taken for a word, though its "ok" or "up" is ignored if it's long and strewn with capitals. About one in a million random IDs of 21 characters still gets its own row for such a part.
 
@@ -50,7 +50,7 @@ Any term with a digit in it is taken for an ID. One that has no digit and no lab
 
 **A replaced file.** The log is followed by its name. A file that takes the name is read from its start, and the old one is read until it's been quiet for five minutes. A truncated file is read again from its start, even if it has already grown back.
 
-**Speed.** On one test machine it read about 180,000 lines a second, in 4 MB of memory. A log of free text, where every line is its own template, took 1.3 KB for each.
+**Speed.** On one test machine it read about 150,000 lines a second, in 4 MB of memory. A log of free text, where every line is its own template, took 1.3 KB for each. One line of 48 MB of JSON took 5.5 GB.
 
 ## What's proved
 **Counting**
@@ -76,6 +76,6 @@ Any term with a digit in it is taken for an ID. One that has no digit and no lab
 **Crashes**
 - Scanning and counting any lines comes to an end, and can't panic. How long it takes is only tested, on lines of a megabyte or two.
 - No index, sum or conversion in the rest of the program's own code can fail either. The libraries that read the file and draw the screen aren't covered.
-- Both assume that counts of lines and bytes stay under 2^56, and that the monotonic clock never goes back. Those are checked at run time. Neither covers running out of memory, which a line that never ends or an endless flood of new templates can cause.
+- Both assume that counts of lines and bytes stay under 2^56, and that the monotonic clock never goes back. Those are checked at run time. Neither covers running out of memory, which a huge line or an endless flood of new templates can cause.
 
 The rest is only tested: what's taken for an ID, an address or a duration, and so which lines are grouped together; the rates; the rest of the order; the real lines that are kept; which key does what; and all that's drawn, including that a log's control characters don't reach the terminal.
