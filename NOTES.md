@@ -35,7 +35,7 @@
 - "ok" and "up" are still outcomes where they only touch an ID, a status code or an escape, as in `eth0:up`, `status=200_OK` and `\"ok\"`, or are the whole name, as in `node up`.
 - A class such as `5xx` is a status code wherever a labeled number would be.
 - A unit's name is a key, and no unit, in `status=500 bytes=13` and `status: 500 bytes: 13`.
-- A path or a URL may have commas, semicolons and pairs of brackets in it. It ends at one that comes before an outcome, as in `/db(offline)` and `/cart,status=500`. In a query, the outcome has to have a key.
+- A path or a URL may have commas, semicolons, equals signs and pairs of brackets in it. It ends at one that comes before an outcome, as in `/db(offline)`, `/db[0]:offline` and `/cart,status=500`. In a query, it takes a field with a key, such as `,status=500`.
 - Any other ID, address or time ends at a colon that comes before an outcome, as in `05:36:30:ERROR` and `web-1:unhealthy`, unless it all reads as an IPv6 address.
 - An address, or an ID or a name with a hyphen, isn't a label, so the word after `/api/user` or `pod-1-worker` isn't a name. A key before `=` always is one, and `x-b3-status` labels a status.
 - The parts of a duration such as `1h 30m` make one blank. A size is never such a part, and nor is a term such as `12345d`, which is taken for a hex ID.

@@ -453,3 +453,10 @@ test "a hex ID and a duration are two blanks, whatever they are" (number: u32, h
     }
   }
 }
+
+test "an outcome that's assigned to a path is kept" {
+  start = each("/db=", "dir:/db=", "/db(1)=", "/db[0]:", "/app/main.py(42):")
+  for word in opposites.join(" ").words() { expect outcomes("{start}{word}") == word }
+}
+
+expect template("GET /issues?state=open&q=is[0]:closed 200") == "GET ___ 200"

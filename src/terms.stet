@@ -5,6 +5,7 @@ const spacing = ascii_set_where(c => c <= ' ' or c == 0x7f)
 const joiners = ascii_set("_-./:@+%~\\")
 const url_endings = ascii_set_where(c => c <= ' ' or c == 0x7f or "\"'`<>()[]\{}|".has(c))
 const field_starts = ascii_set(",;([")
+const assignments = ascii_set("=:")
 const key_bytes = ascii_set_where(c => c.is_letter() or c.is_digit() or "_-.".has(c))
 const sentence_endings = ascii_set(".:,;")
 const address_digits = ascii_set("0123456789abcdefABCDEF:.")
@@ -130,12 +131,18 @@ fn run_size(text: Str) -> Size {
 // outcome.
 fn url_size(text: Str) -> Size {
   claim result <= text.size and every at in 0..result { text[at] > ' ' }
-  claim result == text.size or url_endings.has(text[result]) or field_starts.has(text[result])
+  claim result == text.size
+    or url_endings.has(text[result])
+    or field_starts.has(text[result])
+    or assignments.has(text[result])
 
   var is_query = false, is_in_brackets = false
   for at, byte in text.bytes {
     if byte == '?' { is_query = true }
-    if field_starts.has(byte) {
+
+    // Any other colon may be part of the path, as in /v1/jobs:start.
+    is_assignment = byte == '=' or (byte == ':' and at > 0 and text[at - 1] is ')' | ']')
+    if field_starts.has(byte) or (is_assignment and not is_query) {
       // A query may list such words, as in ?state=open,closed.
       field = text[at + 1..]
       if assigns_outcome(field) or (not is_query and starts_with_outcome(field)) { return at }
