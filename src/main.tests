@@ -147,3 +147,21 @@ test "it settles in for 30 seconds, and looks at the log five times a second" wi
     }
   })
 }
+
+test "bad news that starts with \"un\" lights up, even at a name or a blank" with scenarios {
+  scenarios.run(main, autostart: false, () => {
+    write_file("app.log", "node responsive\nreplica lag is 5ms\nuser bob left\nGET /cart 200\n")
+    monitor = start_command("app.log --settle 0s", has_terminal: true)
+    expect shows(monitor, " 4 lines ")
+    append("node unresponsive\nreplica lag is UNBOUNDED\nuser una left\nGET /unsubscribe 200\n")
+    expect shows(monitor, " 8 lines ")
+    expect shown_rows(monitor).sorted() == [
+      "1 node responsive",
+      "1 replica lag is ___",
+      "2 GET ___ 200",
+      "2 user ___ left",
+      "NEW 1 node unresponsive",
+      "NEW 1 replica lag is UNBOUNDED",
+    ]
+  })
+}
