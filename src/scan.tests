@@ -460,3 +460,46 @@ test "an outcome that's assigned to a path is kept" {
 }
 
 expect template("GET /issues?state=open&q=is[0]:closed 200") == "GET ___ 200"
+
+fn letters(choices: [u8]) -> Text { choices.map(choice => "{Char('a' + choice % 26)}").join("") }
+
+// The word in lower case, capitalized and in capitals.
+fn spellings(word: Str) -> List<Text> {
+  ["{word}", word[..1].upper_ascii() + word[1..], word.upper_ascii()]
+}
+
+const places_for_a_state: List<Text> = [
+  "*",
+  "node *",
+  "lag is *.",
+  "user=*",
+  `{"db":"*"}`,
+  "[*] db",
+  "db:*",
+  "web-1:*",
+  "05:36:30:*:x7",
+  "/db,*",
+  "/db(*)",
+  "/db=*",
+  "/db[0]:*",
+  "/a?b=c,db=*",
+]
+
+const places_inside_a_value: List<Text> = [
+  "/*", "/a/*/b", "/a?b=*", "/a?b=c,*", "job-42-*", "user ann-*", "*.example.com", "*@a.io", "*7",
+]
+
+test "a long word that starts with \"un\" is an outcome just where \"offline\" is" (
+  first: [u8; 6],
+  more: List<u8>,
+) {
+  for word in spellings("un{letters(first)}{letters(more)}") + spellings("offline") {
+    for place in places_for_a_state { expect outcomes(place.replace("*", word)) == word }
+    for place in places_inside_a_value { expect outcomes(place.replace("*", word)) == "" }
+  }
+}
+
+test "one that's shorter, or has other capitals or more than letters, isn't" {
+  word = each("una", "unicorn", "UNIFORM", "uNbounded", "UNbounded", "unXkPqRsTv", "under_way")
+  for place in places_for_a_state { expect outcomes(place.replace("*", word)) == "" }
+}
