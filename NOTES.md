@@ -4,7 +4,6 @@
 - **Are TRACE and CONNECT methods that make a request line?** They're taken not to be. TRACE is far more often a log level, and CONNECT has no path.
 - **What may come between a method and its path, or between an ID's label and its number?** Any punctuation is allowed in the first, so `GET | /ping` is a request and `method=GET path=/ping` isn't. Only `:` or `=` is allowed in the second, so `user: 200` is an ID and `user | 200` isn't.
 - **Is a name an ID, for the rule on "ok" and "up"?** It's taken as one after a word such as "user" or "job", and so is a hyphenated host after "to". So `job backup_ok` can share a row with `job backup_later`, though never with `job backup_failed`.
-- **Should a word that's new at a blank light up?** It doesn't, unless it's a known outcome. So `replica lag is unbounded` joins `replica lag is 5ms`, and `node unresponsive` joins `node responsive`. Lighting it would also light each new name.
 - **Should a status in other forms count?** It doesn't in `[500] GET /cart`, `GET /cart -> 500,`, `status=1001`, `success=0` or `exited with 1`, so those share a row with the good lines. Taking more numbers would split rows by their IDs and sizes.
 - **Should a state inside an ID count?** It doesn't, so `job-42-skipped` shares a row with `job-42-complete`. Counting it would give hosts such as `debug-node-1` their own rows.
 - **Should only the start of a huge line decide its row?** All of it does, which can take over 100 times its size in memory. With a limit, a "failed" at its end would be missed.

@@ -31,7 +31,9 @@ A live monitor for a log that's growing too fast to read. It collapses the lines
 With nothing selected, Enter, `a` and `m` act on the top row.
 
 ## How it works
-**Likeness.** IDs, addresses, dates, durations and other numbers are blanked at once. Outcomes are never blanked: those are words such as "failed", "not" and "ERROR", status codes, and any word that follows `status=`. A name after a word such as "user" becomes a blank when a second one is seen. Any other word takes four variants, and then only if most of the words are shared. A blank takes any word that isn't a known outcome, without lighting up, so `replica lag is unbounded` joins `replica lag is ___`. The vocabulary is English, and is in src/vocabulary.stet.
+**Likeness.** IDs, addresses, dates, durations and other numbers are blanked at once. Outcomes are never blanked: those are words such as "failed", "not" and "ERROR", status codes, and any word that follows `status=`. A name after a word such as "user" becomes a blank when a second one is seen. Any other word takes four variants, and then only if most of the words are shared. The vocabulary is English, and is in src/vocabulary.stet.
+
+**New words at a name or a blank.** A word of eight or more letters from a to z that starts with "un", in lower case, capitalized or in capitals, is an outcome wherever "offline" is. So `node unresponsive` lights up, and so does `user Underwood`. Any other word that isn't a known outcome stays dark there: `replica lag is enormous` joins `replica lag is ___`, and `node sluggish` joins `node responsive`.
 
 **Status codes.** A status code is an outcome, and any other number is a changing part, so `errors=0` and `errors=5` share a row. A path is an address, so `GET /cart` and `GET /orders/7` do too. A number of up to three digits is a status code after a word such as "status", "code", "exit" or "HTTP/1.1", or right after a request such as `GET /cart`.
 

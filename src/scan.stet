@@ -240,6 +240,7 @@ fn Scanner.token_for(self, term: Term, lower: Str) -> Token {
   // We can't tell what a wide symbol or phrase means, so it's safest to keep it.
   is_outcome = term.is_wide()
     or vocabulary.is_outcome(lower, is_id: is_name or is_jumbled(text))
+    or vocabulary.is_negation(text)
     or (@is_assigned and vocabulary.is_outcome_label(@label()))
   Token { kind: if is_outcome { :outcome } else if is_name { :name } else { :word }, text }
 }

@@ -174,7 +174,7 @@ fn first_word(field: Str) -> Str {
 
 fn starts_with_outcome(field: Str) -> Bool {
   word = first_word(field)
-  not word.is_empty() and vocabulary.is_whole_outcome(word.lower_ascii())
+  not word.is_empty() and vocabulary.is_whole_outcome(word)
 }
 
 // As in `status=500` or `db:offline`.

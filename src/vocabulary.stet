@@ -2,6 +2,10 @@
 
 // This leaves out names such as Fred and Ahmed.
 const min_action_bytes = 6
+
+// This leaves out words such as "under" and "unique", and names such as Una.
+const min_negation_bytes = 8
+
 pub const max_code_bytes = 3
 const punctuation = ascii_set_where(c => not c.is_letter() and not c.is_digit())
 
@@ -99,9 +103,23 @@ pub fn is_outcome(word: Str, is_id: Bool) -> Bool {
     or (is_id and is_short_verdict(word.trim_chars(punctuation)))
 }
 
-// Whether a word is an outcome as a whole, and not just by a part between its punctuation.
-pub fn is_whole_outcome(word: Str) -> Bool {
-  is_state(word) or verdicts.has(word) or verdict_stems.any(stem => word.contains(stem))
+// Whether a word is an outcome as a whole, and not just by a part between its punctuation. This one
+// takes the word as it was written.
+pub fn is_whole_outcome(written: Str) -> Bool {
+  word = written.lower_ascii()
+  is_state(word)
+    or is_negation(written)
+    or verdicts.has(word)
+    or verdict_stems.any(stem => word.contains(stem))
+}
+
+// As in "unresponsive". This one takes the word as it was written, since unXkPqRsTv is an ID.
+pub fn is_negation(word: Str) -> Bool {
+  if word.size < min_negation_bytes { return false }
+
+  rest = word.bytes[2..]
+  if word.starts_with("UN") { return rest.all(b => b is 'A'..='Z') }
+  (word.starts_with("un") or word.starts_with("Un")) and rest.all(b => b is 'a'..='z')
 }
 
 fn is_state(word: Str) -> Bool {
