@@ -260,3 +260,29 @@ test "a hex ID next to a duration isn't taken for a part of it" {
 test "a duration in msec isn't a status" {
   expect summary(["GET /cart 120 msec", "GET /cart 121 msec", "GET /cart 2 sec"]) == ["3 GET ___"]
 }
+
+test "a result that's a number has its own row" {
+  lines: List<Text> = [
+    "backup success=1",
+    "backup success=0",
+    `{"success":1}`,
+    `{"success":0}`,
+    "backup exited with 0",
+    "backup exited with 1",
+    "closed status=1000",
+    "closed status=1006",
+  ]
+  expect summary(lines) == lines.map(line => "1 {line}")
+}
+
+test "other numbers after such words aren't results" {
+  lines: List<Text> = [
+    "batch success=17",
+    "batch success=250",
+    "sent code=4821",
+    "sent code=7730",
+    "GET /api/status 1234",
+    "GET /api/status 5678",
+  ]
+  expect summary(lines) == ["2 batch success=___", "2 sent code=___", "2 GET ___"]
+}
