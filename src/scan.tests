@@ -503,3 +503,97 @@ test "one that's shorter, or has other capitals or more than letters, isn't" {
   word = each("una", "unicorn", "UNIFORM", "uNbounded", "UNbounded", "unXkPqRsTv", "under_way")
   for place in places_for_a_state { expect outcomes(place.replace("*", word)) == "" }
 }
+
+type FiveDigits = Int where 0 <= it <= 99_999
+
+// The outcomes that have a digit, without the backslash of an escaped quote.
+fn numeric_outcomes(line: Str) -> Text {
+  outcomes(line)
+    .replace("\\", "")
+    .words()
+    .filter(word => word.bytes.any(b => b.is_digit()))
+    .join(" ")
+}
+
+// Each way to write a key and its value.
+fn assignments_of(key: Str, sign: Str, value: Str) -> List<Text> {
+  var fields = List<Text>()
+  for spelled in spellings(key) {
+    for around_key in ["", "\"", "'", `\"`] {
+      for around_value in ["", "\"", "'", `\"`] {
+        fields.push("{around_key}{spelled}{around_key}{sign}{around_value}{value}{around_value}")
+      }
+    }
+  }
+
+  fields
+}
+
+test "the value of \"success\" or \"status\" is an outcome, however the field is written" (
+  before: Pair,
+  after: Pair,
+  number: FiveDigits,
+  choice: u8,
+) {
+  (key, value) = each(("success", number % 2), ("status", number))
+  sign = each("=", ":", ": ", " = ")
+  separator = [" ", ",", "; ", "|"][choice % 4]
+  prefix = ["", "ws.", "s3_", "x-"][choice / 4 % 4]
+  for field in assignments_of("{prefix}{key}", sign, "{value}") {
+    line = [before.text(sign), field, after.text(sign)].join(separator)
+    expect numeric_outcomes(line) == "{value}"
+    expect numeric_outcomes("upstream {field}") == "{value}"
+  }
+}
+
+test "any other number near those words is a blank" {
+  for (key, value) in [
+    ("success", "2"),
+    ("success", "10"),
+    ("success", "0.5"),
+    ("success", "1 ms"),
+    ("status", "100000"),
+    ("status", "1006.5"),
+    ("status", "1500 ms"),
+    ("code", "1006"),
+    ("successes", "1"),
+    ("status_id", "1006"),
+  ] {
+    for field in assignments_of(key, "=", value) + assignments_of(key, ": ", value) {
+      expect numeric_outcomes(field) == ""
+    }
+  }
+
+  for line in [
+    "success 1",
+    "status 1006",
+    "status | 1006",
+    "/a/status: 1006",
+    "/a/success: 1",
+    "/a?status=1006",
+    `"status": {"1006": 7}`,
+  ] {
+    expect numeric_outcomes(line) == ""
+  }
+}
+
+const after_exit: List<Text> = ["1", "-9", "137", "5xx", " ", ":", "=", "(", ",", "ms", "code", "x"]
+
+test "a number is an outcome after \"exited with\" just where it is after \"exit\"" (
+  choices: List<u8>,
+) {
+  start = each("", "backup ", "job-7-", "child.", "/api/", "web-1:")
+  rest = choices.map(choice => after_exit[choice % after_exit.size]).join("")
+  for words in spellings("exited with") {
+    expect numeric_outcomes("{start}{words} {rest}") == numeric_outcomes("{start}exit {rest}")
+  }
+}
+
+expect numeric_outcomes("began with 3 jobs, and exited, with 2 left") == ""
+
+test "a result doesn't hide a request's status" {
+  (field, number) = each(("success=0", "0"), ("status=1006", "1006"), ("exited with 1", "1"))
+  request = each(requests)
+  expect numeric_outcomes("{request} 500 {field}") == "500 {number}"
+  expect numeric_outcomes("{field} {request} 500") == "{number} 500"
+}
