@@ -44,6 +44,8 @@ A request line has GET, HEAD, POST, PUT, PATCH, DELETE or OPTIONS followed by a 
 
 That rule has two limits. A request line with some other bare number from 100 to 599 ahead of its status is split by that number, and its real status is a blank. A status in any other form, such as `[500] GET /cart`, is a blank too, so those failures are counted with the good requests.
 
+**Results that are numbers.** These are outcomes too: 0 or 1 as the value of the key "success", a whole number of up to five digits as the value of the key "status", and a number after "exited with" that would be one after "exit". A key may be in either case, comes before `=` or `:`, and may be quoted, as may its value. `success=17` and `code=4821` are blanks.
+
 **Outcomes inside an ID or an address.** The short words "ok" and "up", in either case, aren't outcomes when they're only a part of an ID or an address, as in `V1St-ok_jd`, `/sign-up` or `user pick-up`. Everywhere else they are, as in `link 7 up` and `backup_ok`. Longer words such as "failed", "done" and "not" still count inside an ID or an address, as in `job-42-failed`. So an ID or an address that spells one of those gets its own row. Words for a state, such as "skipped" and "offline", count only as a field of their own, as in `web-1:offline`. In `job-42-skipped`, `disk1...corrupt` and `/dev/sda:offline` they're blanked with the ID or the path.
 
 Any term with a digit in it is taken for an ID. One that has no digit and no label is taken for a word, though its "ok" or "up" is ignored if it's long and strewn with capitals. About one in a million random IDs of 21 characters still gets its own row for such a part.

@@ -22,6 +22,7 @@ type Scanner {
   previous: Text = "",         // the last term that wasn't punctuation, in lower case
   is_labeled: Bool = false,    // whether that term can say what the next one is
   is_assigned: Bool = false,   // whether a colon or an equals sign has come since
+  is_in_object: Bool = false,  // whether a brace has, so that the next term is a key of its own
   duration_end: Size? = none,  // how many tokens there were after the last duration
 }
 
@@ -69,7 +70,7 @@ pub fn pattern_of(line: Str) -> Pattern {
 
   // The first number that could be a request's status, and the position of its token. Only the
   // whole line shows whether it is one.
-  var scanner = Scanner {}, candidate: (Str, Size)? = none
+  var scanner = Scanner {}, candidate: (Str, Size)? = none, has_status_code = false
   for at, term in line_terms {
     // A verdict that has been added is never written over, as a unit's number or as the status.
     invariant scanner.is_sound()
@@ -85,6 +86,10 @@ pub fn pattern_of(line: Str) -> Pattern {
 
     is_candidate =
       candidate is none and is_bare_status(line_terms, at) and not scanner.ends_with_id_label()
+    if scanner.is_request_status(term.text) and not has_unit(line_terms, at) {
+      has_status_code = true
+    }
+
     scanner.add(term, is_key(line_terms, at))
     if is_candidate {
       candidate = (term.text, scanner.pattern.tokens.size - 1)
@@ -92,7 +97,7 @@ pub fn pattern_of(line: Str) -> Pattern {
     }
   }
 
-  if candidate is some((text, at)) and not scanner.has_status_code() and is_request(line_terms) {
+  if candidate is some((text, at)) and not has_status_code and is_request(line_terms) {
     scanner.pattern.tokens[at] = Token { kind: :outcome, text }
   }
 
@@ -142,11 +147,13 @@ fn Scanner.add(edit self, term: Term, is_key: Bool) {
 
   if term.is_mark() {
     if term.text is ":" | "=" { @is_assigned = true }
+    if term.text == "\{" { @is_in_object = true }
     return @push(mark_token(term.text), term.is_spaced)
   }
 
   lower = term.text.lower_ascii()
-  is_unit = not is_key and @ends_with_number() and vocabulary.is_unit(lower)
+  is_exited_with = lower == "with" and vocabulary.is_exited(@label()) and not @ends_with_mark()
+  is_unit = not is_key and @ends_with_number() and names_unit(lower)
   if is_unit {
     // With a unit, it wasn't a status code after all.
     @pattern.tokens[@pattern.tokens.size - 1] = Token { kind: :value, text: blank }
@@ -156,8 +163,8 @@ fn Scanner.add(edit self, term: Term, is_key: Bool) {
 
   if is_unit and vocabulary.is_time_unit(lower) or is_duration(lower) { @end_duration() }
   @is_labeled = is_key or can_label(lower, @pattern.tokens[@pattern.tokens.size - 1].kind)
-  @previous = lower
-  @is_assigned = false
+  @previous = if is_exited_with { vocabulary.exited_with } else { lower }
+  (@is_assigned, @is_in_object) = (false, false)
 }
 
 fn Scanner.label(self) -> Str {
@@ -170,13 +177,18 @@ fn can_label(lower: Str, kind: Kind) -> Bool {
   if kind is :word or vocabulary.is_protocol(lower) { return true }
   if not (lower.bytes.last() is some(last) and last.is_letter()) { return false }
   if is_path(lower) or lower.has('@') { return false }
-  not lower.has('-') or vocabulary.is_code_label(lower) or vocabulary.is_outcome_label(lower)
+  not lower.has('-')
+    or vocabulary.is_code_label(lower)
+    or vocabulary.is_outcome_label(lower)
+    or vocabulary.is_exited(lower)
 }
 
 fn Scanner.push(edit self, take token: Token, is_spaced: Bool) {
   if is_spaced { @pattern.spaces.push(@pattern.tokens.size) }
   @pattern.tokens.push(token)
 }
+
+fn Scanner.ends_with_mark(self) -> Bool { @pattern.tokens.last()?.kind is some(:mark) }
 
 fn Scanner.ends_with_number(self) -> Bool {
   @pattern.tokens.last() is some(last)
@@ -220,7 +232,7 @@ fn Scanner.token_for(self, term: Term, lower: Str) -> Token {
   claim if is_verdict(result.text) { result.text == term.text }
 
   text = term.text
-  if @is_status_code(text) { return Token { kind: :outcome, text } }
+  if @is_status_code(text) or @is_result(text) { return Token { kind: :outcome, text } }
   if is_value(text, @label()) {
     var verdicts = vocabulary.verdicts_in(lower)
     if not verdicts.is_empty() and is_all_id(lower, @label()) {
@@ -254,8 +266,19 @@ fn Scanner.is_status_code(self, text: Str) -> Bool {
   follows_request or vocabulary.is_code_label(@label())
 }
 
-fn Scanner.has_status_code(self) -> Bool {
-  @pattern.tokens.any(token => token.kind is :outcome and token.text.to_int() is not none)
+// Whether a request line that has this status code needs no other.
+fn Scanner.is_request_status(self, text: Str) -> Bool {
+  @is_status_code(text) and text.to_int() is not none and @label() != vocabulary.exited_with
+}
+
+// As in `success=0` or `"status": "1006"`. A term keeps the backslash of an escaped quote after it.
+fn Scanner.is_result(self, text: Str) -> Bool {
+  if not @is_assigned { return false }
+
+  key = @previous.trim_end_chars("\\")
+  vocabulary.is_result(key, text.trim_end_chars("\\"))
+    and (@is_labeled or not (is_path(key) or key.has('@')))
+    and not @is_in_object
 }
 
 // As in `user`, `user:` or `"user" =`. A path such as /user is a blank by now, so it isn't one.
@@ -278,7 +301,14 @@ fn is_bare_status(line: [Term], at: Size) -> Bool {
   if at > 0 and not term.is_spaced { return false }
 
   next = line.get(at + 1) else return true
-  next.is_spaced and (is_key(line, at + 1) or not vocabulary.is_unit(next.text.lower_ascii()))
+  next.is_spaced and not has_unit(line, at)
+}
+
+fn names_unit(lower: Str) -> Bool { vocabulary.is_unit(terms.without_final_escapes(lower)) }
+
+fn has_unit(line: [Term], at: Size) -> Bool {
+  next = line.get(at + 1) else return false
+  names_unit(next.text.lower_ascii()) and not is_key(line, at + 1)
 }
 
 // Whether this term names the next field, as "bytes" does in `status=200 bytes=13`. A colon alone
@@ -292,7 +322,13 @@ fn is_key(line: [Term], at: Size) -> Bool {
   if at < 3 or line[at - 2].text != sign.text { return false }
 
   previous_key = line[at - 3].text.lower_ascii()
-  vocabulary.is_code_label(previous_key) or vocabulary.is_name_label(previous_key)
+  if vocabulary.is_code_label(previous_key) or vocabulary.is_name_label(previous_key) {
+    return true
+  }
+
+  // A result's key may be quoted.
+  key = line[..at - 2].last_items(2).last_where(term => not term.is_mark()) else return false
+  vocabulary.is_result(key.text.lower_ascii().trim_end_chars("\\"), line[at - 1].text)
 }
 
 // Whether the line has an HTTP method and then a path or a URL, with only punctuation between them.

@@ -9,6 +9,7 @@ const assignments = ascii_set("=:")
 const key_bytes = ascii_set_where(c => c.is_letter() or c.is_digit() or "_-.".has(c))
 const sentence_endings = ascii_set(".:,;")
 const address_digits = ascii_set("0123456789abcdefABCDEF:.")
+const quoting = ascii_set(" \"'\\")
 const digits = ascii_set("0123456789")
 const color_settings = ascii_set("0123456789;")
 const max_ipv6_bytes = 45
@@ -184,7 +185,9 @@ fn assigns_outcome(field: Str) -> Bool {
   if word.is_empty() or rest.get(0) is not some('=' | ':') { return false }
 
   key = word.lower_ascii()
+  value = rest[1..].trim_start_chars(quoting)
   vocabulary.is_code_label(key)
+    or vocabulary.is_result(key, value[..value.bytes.skip(0, digits)])
     or vocabulary.is_outcome_label(key)
     or starts_with_outcome(rest[1..].trim_start_chars(" "))
 }
@@ -277,7 +280,15 @@ fn leading_address_size(run: Str) -> Size? {
 // Whether `label`, a colon and `after` are a label and its value, and not one address.
 fn is_label(label: Str, after: Str, earlier: [Term]) -> Bool {
   if label.bytes.any(b => b is '/' | '@') { return false }
-  if vocabulary.is_code(after) and vocabulary.is_code_label(label.lower_ascii()) { return true }
+
+  key = label.lower_ascii()
+  if vocabulary.is_code(after) and vocabulary.is_code_label(key) { return true }
+
+  // The backslash is that of an escaped quote, which starts the value.
+  if vocabulary.is_result(key, after) or (after == "\\" and vocabulary.is_result_label(key)) {
+    return true
+  }
+
   if label.bytes.any(b => b.is_digit()) { return false }
 
   has_port = not label.is_empty() and after.bytes.all(b => b.is_digit())

@@ -7,6 +7,7 @@ const min_action_bytes = 6
 const min_negation_bytes = 8
 
 pub const max_code_bytes = 3
+const max_status_digits = 5
 const punctuation = ascii_set_where(c => not c.is_letter() and not c.is_digit())
 
 fn set_of(words: Str) -> Set<Text> { Set.of(words.words().map(word => "{word}")) }
@@ -70,6 +71,9 @@ const name_labels = set_of("""
   """)
 
 const code_labels = set_of("status statuscode code exit exitcode rc errno")
+
+// The only label that's two words.
+pub const exited_with = "exited with"
 
 // The words inside a term that tell success from failure.
 pub fn verdicts_in(term: Str) -> List<Str> {
@@ -145,7 +149,20 @@ pub fn is_code(word: Str) -> Bool {
 }
 
 // Whether a small number that follows is a status code.
-pub fn is_code_label(word: Str) -> Bool { code_labels.has(last_part(word)) or is_protocol(word) }
+pub fn is_code_label(word: Str) -> Bool {
+  code_labels.has(last_part(word)) or is_protocol(word) or word == exited_with
+}
+
+pub fn is_result_label(word: Str) -> Bool { last_part(word) is "status" | "success" }
+
+// Whether a number that's assigned to this key says how something went, as in success=0.
+pub fn is_result(key: Str, value: Str) -> Bool {
+  if value.trim_prefix("-").size > max_status_digits or value.to_int() is none { return false }
+  is_result_label(key) and (value is "0" | "1" or last_part(key) == "status")
+}
+
+// Whether "with" after this word labels a status code.
+pub fn is_exited(word: Str) -> Bool { last_part(word) == "exited" }
 
 pub fn is_protocol(word: Str) -> Bool { word.starts_with("http/") }
 
