@@ -286,3 +286,16 @@ test "other numbers after such words aren't results" {
   ]
   expect summary(lines) == ["2 batch success=___", "2 sent code=___", "2 GET ___"]
 }
+
+test "a state after a path or after dots has its own row" {
+  lines: List<Text> = [
+    "/dev/sda:online",
+    "/dev/sdb:online",
+    "/dev/sda:offline",
+    "checking disk1...ok",
+    "checking disk2...ok",
+    "checking disk1...corrupt",
+  ]
+  expect summary(lines)
+    == ["2 ___:online", "1 ___:offline", "2 checking ___...ok", "1 checking ___...corrupt"]
+}
