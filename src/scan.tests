@@ -597,3 +597,33 @@ test "a result doesn't hide a request's status" {
   expect numeric_outcomes("{request} 500 {field}") == "500 {number}"
   expect numeric_outcomes("{field} {request} 500") == "{number} 500"
 }
+
+test "an outcome that ends any value is kept, and the value is still one blank" (choice: u8) {
+  words = "{opposites.join(" ")} unresponsive IOError can't".words().map(word => "{word}")
+  word = words[choice % words.size]
+  ending = each("", ".", "!", ": x7", ",size=7", ";/dev/sdb", "(7)", "\"", "...x7", "...ok", ":ok")
+  more: List<Text> = ["/dev/sda", "https://a.io:80/b", `\\files\a`, "a.io:80", "05:36:30"]
+  for value in (ids + addresses + more).filter(value => not value.has('?')) {
+    for (joiner, shown) in [(":", ":"), ("...", "..."), (".......", "...")] {
+      // These spell one IPv6 address.
+      if joiner == ":" and word is "bad" | "dead" and value.contains("::") { continue }
+      expect template("to {value}{joiner}{word}{ending}")
+        == "to ___{shown}{template("{word}{ending}")}"
+    }
+  }
+}
+
+test "it's blanked in a query, in the middle of a value and after fewer dots" {
+  word = each("ok", "offline", "unresponsive")
+  for form in [
+    "/a?b=c:*", "/a?b=c...*", "https://a.io/?...*", "/a:*/b", "/a:*.txt", "/a:*?b", "/a:*7",
+    "/a...*/b", "disk1...*-7", "disk1..*", "disk1.*", "job-42-*",
+  ] {
+    expect template(form.replace("*", word)) == "___"
+  }
+}
+
+test "the end of an IPv6 address isn't an outcome" {
+  address = each("fe80::dead", "::1:bad", "1:2:3:4:5:6:7:dead")
+  for start in ["", "/peers/", "tcp://"] { expect template("{start}{address}") == "___" }
+}
