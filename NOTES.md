@@ -5,7 +5,6 @@
 - **What may come between a method and its path, or between an ID's label and its number?** Any punctuation is allowed in the first, so `GET | /ping` is a request and `method=GET path=/ping` isn't. Only `:` or `=` is allowed in the second, so `user: 200` is an ID and `user | 200` isn't.
 - **Is a name an ID, for the rule on "ok" and "up"?** It's taken as one after a word such as "user" or "job", and so is a hyphenated host after "to". So `job backup_ok` can share a row with `job backup_later`, though never with `job backup_failed`.
 - **Should a status in other forms count?** It doesn't in `[500] GET /cart`, `GET /cart -> 500,`, `status=1001`, `success=0` or `exited with 1`, so those share a row with the good lines. Taking more numbers would split rows by their IDs and sizes.
-- **Should a state inside an ID count?** It doesn't, so `job-42-skipped` shares a row with `job-42-complete`. Counting it would give hosts such as `debug-node-1` their own rows.
 - **Should only the start of a huge line decide its row?** All of it does, which can take over 100 times its size in memory. With a limit, a "failed" at its end would be missed.
 - **Are 100 rows enough to compare a line with?** After 100 others with the same punctuation, even a line that's been seen, such as `user bob left`, can light up again. More would slow a flood of free text.
 - **Should a replacement that starts with the old file's lines be counted from its start?** It is, so a log that's kept up to date by rsync is counted again at each copy. A rotated file that's overwritten, as by `shred`, is read again too.
@@ -38,6 +37,7 @@
 - A unit's name is a key, and no unit, in `status=500 bytes=13` and `status: 500 bytes: 13`.
 - A path or a URL may have commas, semicolons, equals signs and pairs of brackets in it. It ends at one that comes before an outcome, as in `/db(offline)`, `/db[0]:offline` and `/cart,status=500`. In a query, it takes a field with a key, such as `,status=500`.
 - Any other ID, address or time ends at a colon that comes before an outcome, as in `05:36:30:ERROR` and `web-1:unhealthy`, unless it all reads as an IPv6 address.
+- An outcome word after a colon or dots ends its value even if another field follows, as in `/dev/sda:offline,size=7`. Dots divide it from an ordinary word too, and any number of them count as three. A symbol after a path's colon is part of the path.
 - An address, or an ID or a name with a hyphen, isn't a label, so the word after `/api/user` or `pod-1-worker` isn't a name. A key before `=` always is one, and `x-b3-status` labels a status.
 - The parts of a duration such as `1h 30m` make one blank. A size is never such a part, and nor is a term such as `12345d`, which is taken for a hex ID.
 - Symbols such as ✓, and text in scripts without spaces, are treated as outcomes.

@@ -237,7 +237,8 @@ const id_forms: List<Text> = [
   "*@example.org",
   "*.internal:8080",
   `\\files\*\`,
-  "/v1/things:*",
+  "/v1/things:*/list",
+  "/v1/things:x-*",
   "src/*.py",
 ]
 
@@ -627,3 +628,5 @@ test "the end of an IPv6 address isn't an outcome" {
   address = each("fe80::dead", "::1:bad", "1:2:3:4:5:6:7:dead")
   for start in ["", "/peers/", "tcp://"] { expect template("{start}{address}") == "___" }
 }
+
+expect template("10.0.0.1:8080:dead:ok") == "___:dead:ok"

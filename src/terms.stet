@@ -8,11 +8,15 @@ const field_starts = ascii_set(",;([")
 const assignments = ascii_set("=:")
 const key_bytes = ascii_set_where(c => c.is_letter() or c.is_digit() or "_-.".has(c))
 const sentence_endings = ascii_set(".:,;")
+const final_marks = ascii_set(".:!?")
+const letters = ascii_set_where(c => c.is_letter())
 const address_digits = ascii_set("0123456789abcdefABCDEF:.")
 const quoting = ascii_set(" \"'\\")
 const digits = ascii_set("0123456789")
 const color_settings = ascii_set("0123456789;")
 const max_ipv6_bytes = 45
+const full_ipv6_colons = 7
+const ellipsis = "..."
 
 // A run that turns out to have a URL in it is cut at its first apostrophe, and the rest is read
 // again. With no limit, one long line of those would take hours.
@@ -81,10 +85,13 @@ pub fn split(line: Str) -> List<Term> {
 
     decreases line.size - at
 
-    start = line.bytes.skip(at, spacing)
-    if start == line.size { return terms }
+    gap_end = line.bytes.skip(at, spacing)
+    if gap_end == line.size { return terms }
+
+    // More than three dots before an outcome are padding, which mustn't set lines apart.
+    start = gap_end + (dots_before_outcome(line, gap_end) else ellipsis.size) - ellipsis.size
     run = line[start..start + run_size(line[start..])]
-    add_run(edit terms, run, start > at)
+    add_run(edit terms, run, gap_end > at)
     prove every end: Int {
       if is_word_at(line, start, end) {
         is_word_at(line[start..], 0, end - start)
@@ -119,13 +126,60 @@ fn run_size(text: Str) -> Size {
   while size < text.size and continues_run(text, size) {
     invariant apostrophes == 0 or any at in 0..size { text[at] == '\'' }
 
+    if starts_url_path(text, size) { return url_size(text) }
+    if dots_before_outcome(text, size) is some(dots) {
+      return if size == 0 { dots } else { size }
+    }
+
     if text[size] == '\'' { apostrophes += 1 }
     if apostrophes > max_apostrophes { break }
     size += 1
   }
 
-  is_url = text.starts_with("/") or text[..size].contains(":/")
-  if is_url { url_size(text) } else { max(size, 1) }
+  max(size, 1)
+}
+
+// Whether this is the slash that shows a run to be a URL or a path.
+fn starts_url_path(text: Str, at: Size) -> Bool {
+  require at < text.size
+
+  text[at] == '/' and (at == 0 or text[at - 1] == ':')
+}
+
+// How many dots start here, if there are three or more and they lead to an outcome.
+fn dots_before_outcome(text: Str, at: Size) -> Size? {
+  require at < text.size
+
+  if not text.bytes[at..].starts_with(ellipsis) or (at > 0 and text[at - 1] == '.') { return none }
+  end = text.bytes.skip(at, ".")
+  if is_final_outcome(text[end..]) { end - at } else { none }
+}
+
+// The "dead" of fe80::dead isn't an outcome.
+fn is_colon_before_outcome(text: Str, at: Size) -> Bool {
+  require at < text.size
+
+  if text[at] != ':' or not is_final_outcome(text[at + 1..]) { return false }
+  word = text.bytes[at + 1..text.bytes.skip(at + 1, letters)]
+  if not word.all(b => address_digits.has(b)) { return true }
+
+  before = text.bytes[..=at].last_items(max_ipv6_bytes)
+  address = before[(before.find_last_where(b => not address_digits.has(b)) else -1) + 1..]
+  not address.contains("::") and address.count(b => b == ':') != full_ipv6_colons
+}
+
+// Whether this starts with an outcome word that would end an ID, an address or a path. That's so of
+// "offline" and "offline,size=7", but not of "offline/7" or "offline.txt".
+fn is_final_outcome(field: Str) -> Bool {
+  var size = field.bytes.skip(0, letters)
+  if field.bytes[size..].first_items(2).equals_no_case_ascii("'t") { size += 2 }
+  if size == 0 or not vocabulary.is_whole_outcome(field[..size]) { return false }
+
+  after = field[size..]
+  if after.starts_with(ellipsis) { return true }
+  if after.strip_prefix(":") is some(more) and starts_with_outcome(more) { return true }
+  next = after.get(after.bytes.skip(0, final_marks)) else return true
+  url_endings.has(next) or field_starts.has(next) or next >= first_wide_byte
 }
 
 // A URL or a path may have commas and pairs of brackets in it, but it doesn't run on over an
@@ -136,12 +190,19 @@ fn url_size(text: Str) -> Size {
     or url_endings.has(text[result])
     or field_starts.has(text[result])
     or assignments.has(text[result])
+    or text[result] == '.'
 
-  var is_query = false, is_in_brackets = false
+  var is_path = false, is_query = false, is_in_brackets = false
   for at, byte in text.bytes {
+    if starts_url_path(text, at) { is_path = true }
     if byte == '?' { is_query = true }
+    if is_path and not is_query {
+      if is_colon_before_outcome(text, at) or dots_before_outcome(text, at) is not none {
+        return at
+      }
+    }
 
-    // Any other colon may be part of the path, as in /v1/jobs:start.
+    // Any other colon may be part of the path, as in /v1/jobs:start/7.
     is_assignment = byte == '=' or (byte == ':' and at > 0 and text[at - 1] is ')' | ']')
     if field_starts.has(byte) or (is_assignment and not is_query) {
       // A query may list such words, as in ?state=open,closed.
@@ -254,14 +315,13 @@ fn dividing_colon(run: Str, earlier: [Term]) -> Size? {
   claim if result is some(at) { at < run.size and run[at] == ':' }
 
   first = try run.find(':')
-  if run[0] is '/' | '[' or run[first + 1..].starts_with("//") or is_hex_address(run) {
-    return none
-  }
+  if run[0] is '/' | '[' or run[first + 1..].starts_with("//") { return none }
 
-  address_end = leading_address_size(run)
+  address_end: Size? = if is_hex_address(run) { run.size } else { leading_address_size(run) }
   if address_end is none and is_label(run[..first], run[first + 1..], earlier) { return first }
-  for at in (address_end else first)..run.size {
-    if run[at] != ':' { continue }
+  for at in first..run.size {
+    if is_colon_before_outcome(run, at) { return at }
+    if run[at] != ':' or at < (address_end else first) { continue }
     field = run[at + 1..]
     if field.starts_with("//") { return none }
     if starts_with_outcome(field) or assigns_outcome(field) { return at }
@@ -291,7 +351,9 @@ fn is_label(label: Str, after: Str, earlier: [Term]) -> Bool {
 
   if label.bytes.any(b => b.is_digit()) { return false }
 
-  has_port = not label.is_empty() and after.bytes.all(b => b.is_digit())
+  port_end = after.bytes.skip(0, digits)
+  has_port = not label.is_empty()
+    and (port_end == after.size or (port_end > 0 and is_colon_before_outcome(after, port_end)))
   previous = earlier.last_items(3).last_where(term => not term.is_mark())?.text else ""
   not (has_port and (is_host(label) or vocabulary.is_address_label(previous.lower_ascii())))
 }
