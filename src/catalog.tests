@@ -299,3 +299,26 @@ test "a state after a path or after dots has its own row" {
   expect summary(lines)
     == ["2 ___:online", "1 ___:offline", "2 checking ___...ok", "1 checking ___...corrupt"]
 }
+
+test "a name that ends in \"ok\" or \"up\" has its own row, and an address doesn't" {
+  names: List<Text> = [
+    "job sync_ok",
+    "job sync_err",
+    "eth0 changed to link-up",
+    "eth0 changed to link-lost",
+  ]
+  addresses: List<Text> = [
+    "GET /sign-up 200",
+    "GET /cart 200",
+    "sent to api-up.example.com",
+    "sent to api-2.example.com",
+  ]
+  expect summary(names + addresses) == [
+    "1 job sync_ok",
+    "1 job sync_err",
+    "1 ___ changed to link-up",
+    "1 ___ changed to link-lost",
+    "2 GET ___ 200",
+    "2 sent to ___",
+  ]
+}
