@@ -249,11 +249,23 @@ test "inside an ID or an address, only the longer outcome words set a line apart
     == "upload ___{longer.map(part => "{part}").join("-")} stored"
 }
 
-test "it's the same inside a name, or a host's name that has no digit" (parts: Parts) {
+test "in a name that has no digit, so does a last part that's \"ok\" or \"up\"" (parts: Parts) {
   (label, joiner) = each(("user ann-", "-"), ("session=x_", "_"), ("connected to api-", "-"))
   has_longer = parts.any(((part, _)) => part is :failed | :done | :down)
-  last = pattern_of("{label}{joined(parts, joiner)}").tokens.last()?.kind
-  expect last == some(if has_longer { pattern.Kind.outcome } else { :name })
+  ends_well = parts[parts.size - 1].0 is :ok | :up | :oK | :uP
+  name = "{label}{joined(parts, joiner)}"
+  is_id = is_jumbled(name.split_in(ascii_set(" =")).last() else panic("there's a name"))
+  is_outcome = has_longer or (ends_well and not is_id)
+  expect pattern_of(name).tokens.last()?.kind == some(if is_outcome { Kind.outcome } else { :name })
+}
+
+test "that last part doesn't count after a digit, a dot, a slash or strewn capitals" {
+  label = each("user ", "job=", "sent to ")
+  start = each("sync2", "nightly.sync", "nightly/sync", "UZbMDPhVPeWCDkTdlF")
+  for ending in ["-ok", "_OK", "-up", "_Up"] {
+    expect pattern_of("{label}{start}{ending}").tokens.last()?.kind is some(:name | :value)
+    expect pattern_of("{label}sync{ending}").tokens.last()?.kind is some(:outcome)
+  }
 }
 
 test "anywhere else, \"ok\" and \"up\" are outcomes" {
