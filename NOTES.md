@@ -3,7 +3,6 @@
 ## Open questions
 - **Are TRACE and CONNECT methods that make a request line?** They're taken not to be. TRACE is far more often a log level, and CONNECT has no path.
 - **What may come between a method and its path, or between an ID's label and its number?** Any punctuation is allowed in the first, so `GET | /ping` is a request and `method=GET path=/ping` isn't. Only `:` or `=` is allowed in the second, so `user: 200` is an ID and `user | 200` isn't.
-- **Is a name an ID, for the rule on "ok" and "up"?** It's taken as one after a word such as "user" or "job", and so is a hyphenated host after "to". So `job backup_ok` can share a row with `job backup_later`, though never with `job backup_failed`.
 - **Should a status in other forms count?** It doesn't in `[500] GET /cart`, `GET /cart -> 500,`, `status=1001`, `success=0` or `exited with 1`, so those share a row with the good lines. Taking more numbers would split rows by their IDs and sizes.
 - **Should only the start of a huge line decide its row?** All of it does, which can take over 100 times its size in memory. With a limit, a "failed" at its end would be missed.
 - **Are 100 rows enough to compare a line with?** After 100 others with the same punctuation, even a line that's been seen, such as `user bob left`, can light up again. More would slow a flood of free text.

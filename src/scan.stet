@@ -248,10 +248,11 @@ fn Scanner.token_for(self, term: Term, lower: Str) -> Token {
   is_host_name = text.has('-') and vocabulary.is_address_label(@label())
   is_name = is_host_name
     or (vocabulary.is_name_label(@label()) and (@is_assigned or not vocabulary.is_action(lower)))
+  is_id = is_jumbled(text) or (is_name and not vocabulary.ends_with_short_verdict(lower))
 
   // We can't tell what a wide symbol or phrase means, so it's safest to keep it.
   is_outcome = term.is_wide()
-    or vocabulary.is_outcome(lower, is_id: is_name or is_jumbled(text))
+    or vocabulary.is_outcome(lower, is_id)
     or vocabulary.is_negation(text)
     or (@is_assigned and vocabulary.is_outcome_label(@label()))
   Token { kind: if is_outcome { :outcome } else if is_name { :name } else { :word }, text }

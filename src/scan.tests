@@ -261,7 +261,7 @@ test "in a name that has no digit, so does a last part that's \"ok\" or \"up\"" 
 
 test "that last part doesn't count after a digit, a dot, a slash or strewn capitals" {
   label = each("user ", "job=", "sent to ")
-  start = each("sync2", "nightly.sync", "nightly/sync", "UZbMDPhVPeWCDkTdlF")
+  start = each("sync2", "nightly.sync", "nightly/db-sync", "UZbMDPhVPe-WCDkTdlF")
   for ending in ["-ok", "_OK", "-up", "_Up"] {
     expect pattern_of("{label}{start}{ending}").tokens.last()?.kind is some(:name | :value)
     expect pattern_of("{label}sync{ending}").tokens.last()?.kind is some(:outcome)

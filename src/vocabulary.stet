@@ -132,6 +132,13 @@ fn is_state(word: Str) -> Bool {
 
 pub fn is_short_verdict(word: Str) -> Bool { short_verdicts.has(word) }
 
+// As in sync_ok or link-up. A name with a dot or a slash is more likely to be an address.
+pub fn ends_with_short_verdict(name: Str) -> Bool {
+  is_short_verdict(last_part(name.trim_end_chars(punctuation)))
+    and not name.has('.')
+    and not name.has('/')
+}
+
 // Whether a word that follows this one and a colon or an equals sign is an outcome.
 pub fn is_outcome_label(word: Str) -> Bool { outcome_labels.has(last_part(word)) }
 
