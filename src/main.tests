@@ -165,3 +165,15 @@ test "bad news that starts with \"un\" lights up, even at a name or a blank" wit
     ]
   })
 }
+
+test "a fingerprint that starts like an outcome doesn't light up" with scenarios {
+  scenarios.run(main, autostart: false, () => {
+    line = "key SHA256:nThbg6kXUpJWGl7E1IGOCspRomTxdCARLviKw6E5SY8 used\n"
+    write_file("app.log", line)
+    monitor = start_command("app.log --settle 0s", has_terminal: true)
+    expect shows(monitor, " 1 line ")
+    append(line.replace("nTh", "No+") + line.replace("nTh", "oN/"))
+    expect shows(monitor, " 3 lines ")
+    expect shown_rows(monitor) == ["3 key ___ used"]
+  })
+}
