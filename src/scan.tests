@@ -642,3 +642,22 @@ test "the end of an IPv6 address isn't an outcome" {
 }
 
 expect template("10.0.0.1:8080:dead:ok") == "___:dead:ok"
+
+const base64_digits = "ABCDEFGHIJKLMNOPQRSTUVWXYZabcdefghijklmnopqrstuvwxyz0123456789+/"
+
+test "a value is one blank, though a random part of it starts like an outcome" (choices: [u8; 36]) {
+  drawn = choices.map(choice => "{Char(base64_digits[choice % 64])}").join("")
+  start = each("SHA256:", "ed25519:", "/verify/sig=", "/keys,")
+  for word in ["No", "oN", "ok", "UP", "yEs", "ERR", "bad", "dead", "Open", "alive", "unabcdef"] {
+    for rest in ["+{drawn}7", "/7{drawn}", "+bgkXUpJWGlEIGOCspRomTxdCARLviKwESY"] {
+      expect template("{start}{word}{rest}") == template("{start}nTh{rest}")
+    }
+  }
+}
+
+expect template("SHA256:No+bg6k SHA256:oN/bg6k smtp1:info@example.com /to=info@a.io") == "___"
+
+test "an outcome's field is kept when words go on from it" {
+  (word, rest) = (each("ERROR", "ok", "down", "failed"), each("/db", "/MainProcess", "+cached"))
+  expect outcomes("05:36:30:{word}{rest}") == "{word}{rest}"
+}
