@@ -36,6 +36,7 @@
 - A unit's name is a key, and no unit, in `status=500 bytes=13` and `status: 500 bytes: 13`.
 - A path or a URL may have commas, semicolons, equals signs and pairs of brackets in it. It ends at one that comes before an outcome, as in `/db(offline)`, `/db[0]:offline` and `/cart,status=500`. In a query, it takes a field with a key, such as `,status=500`.
 - Any other ID, address or time ends at a colon that comes before an outcome, as in `05:36:30:ERROR` and `web-1:unhealthy`, unless it all reads as an IPv6 address.
+- Neither ends before a word that only starts a base64 ID or an e-mail address, as in `SHA256:No+bg6k` and `smtp1:info@example.com`.
 - An outcome word after a colon or dots ends its value even if another field follows, as in `/dev/sda:offline,size=7`. Dots divide it from an ordinary word too, and any number of them count as three. A symbol after a path's colon is part of the path.
 - An address, or an ID or a name with a hyphen, isn't a label, so the word after `/api/user` or `pod-1-worker` isn't a name. A key before `=` always is one, and `x-b3-status` labels a status.
 - The parts of a duration such as `1h 30m` make one blank. A size is never such a part, and nor is a term such as `12345d`, which is taken for a hex ID.

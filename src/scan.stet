@@ -10,11 +10,6 @@ const hex_letters = ascii_set("abcdefABCDEF-")
 // Few words this long can be spelled with the letters a to f.
 const min_hex_id_bytes = 6
 
-// With these, most random IDs of 21 letters are jumbled, and few names in camel case are.
-const min_jumble_bytes = 16
-const min_jumble_humps = 3
-const max_bytes_per_capital = 3
-
 type HttpStatus = Int where 100 <= it <= 599
 
 type Scanner {
@@ -248,7 +243,7 @@ fn Scanner.token_for(self, term: Term, lower: Str) -> Token {
   is_host_name = text.has('-') and vocabulary.is_address_label(@label())
   is_name = is_host_name
     or (vocabulary.is_name_label(@label()) and (@is_assigned or not vocabulary.is_action(lower)))
-  is_id = is_jumbled(text) or (is_name and not vocabulary.ends_with_short_verdict(lower))
+  is_id = terms.is_jumbled(text) or (is_name and not vocabulary.ends_with_short_verdict(lower))
 
   // We can't tell what a wide symbol or phrase means, so it's safest to keep it.
   is_outcome = term.is_wide()
@@ -366,20 +361,6 @@ fn is_all_id(value: Str, label: Str) -> Bool {
 
 fn is_hex_id(text: Str) -> Bool {
   text.size >= min_hex_id_bytes and text.bytes.skip(0, hex_letters) == text.size
-}
-
-// Whether capitals are strewn through a word, as in a random ID that happens to have no digit.
-fn is_jumbled(text: Str) -> Bool {
-  if text.size < min_jumble_bytes { return false }
-
-  var capitals = 0, humps = 0
-  for at, byte in text.bytes {
-    if byte is not 'A'..='Z' { continue }
-    capitals += 1
-    if at > 0 and text[at - 1] is 'a'..='z' { humps += 1 }
-  }
-
-  humps >= min_jumble_humps and capitals * max_bytes_per_capital >= text.size
 }
 
 // A URL counts too. One slash between two words, as in read/write, doesn't make a path.

@@ -13,10 +13,19 @@ const letters = ascii_set_where(c => c.is_letter())
 const address_digits = ascii_set("0123456789abcdefABCDEF:.")
 const quoting = ascii_set(" \"'\\")
 const digits = ascii_set("0123456789")
+const base64_digits = ascii_set_where(c => c.is_letter() or c.is_digit() or c is '+' | '/')
 const color_settings = ascii_set("0123456789;")
 const max_ipv6_bytes = 45
 const full_ipv6_colons = 7
 const ellipsis = "..."
+
+// With these, most random IDs of 21 letters are jumbled, and few names in camel case are.
+const min_jumble_bytes = 16
+const min_jumble_humps = 3
+const max_bytes_per_capital = 3
+
+// Random IDs often start with a word that's this short.
+const max_chance_word_bytes = 3
 
 // A run that turns out to have a URL in it is cut at its first apostrophe, and the rest is read
 // again. With no limit, one long line of those would take hours.
@@ -236,7 +245,18 @@ fn first_word(field: Str) -> Str {
 
 fn starts_with_outcome(field: Str) -> Bool {
   word = first_word(field)
-  not word.is_empty() and vocabulary.is_whole_outcome(word)
+  not word.is_empty()
+    and vocabulary.is_whole_outcome(word)
+    and not starts_value(word, field[word.size..])
+}
+
+// Whether a word is only the start of an ID or an address, as in No+bg6k or info@example.com.
+fn starts_value(word: Str, after: Str) -> Bool {
+  if after.strip_prefix("@") is some(domain) { return is_host(first_word(domain)) }
+
+  rest = after[..after.bytes.skip(0, base64_digits)]
+  could_be_chance = word.size <= max_chance_word_bytes or rest.size >= min_jumble_bytes
+  is_jumbled(rest) or (could_be_chance and rest.bytes.any(b => b.is_digit()))
 }
 
 // As in `status=500` or `db:offline`.
@@ -367,4 +387,18 @@ pub fn is_hex_address(text: Str) -> Bool {
 
 pub fn is_host(text: Str) -> Bool {
   text == "localhost" or text.cut_last('.') is (_, some(ending)) and vocabulary.is_domain(ending)
+}
+
+// Whether capitals are strewn through a word, as in a random ID that happens to have no digit.
+pub fn is_jumbled(text: Str) -> Bool {
+  if text.size < min_jumble_bytes { return false }
+
+  var capitals = 0, humps = 0
+  for at, byte in text.bytes {
+    if byte is not 'A'..='Z' { continue }
+    capitals += 1
+    if at > 0 and text[at - 1] is 'a'..='z' { humps += 1 }
+  }
+
+  humps >= min_jumble_humps and capitals * max_bytes_per_capital >= text.size
 }
