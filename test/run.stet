@@ -3,6 +3,7 @@ import exec
 import io
 import net
 import tasks
+import unix
 import extra/tui
 
 const columns = 100
@@ -42,12 +43,18 @@ fn Monitor.wait_for(edit self, parts: [Str]) {
   }
 }
 
-fn Monitor.quit(take self) {
+// Returns the most memory that it used, or this script's own peak if that's higher.
+fn Monitor.quit(take self) -> ignorable Int {
   @terminal.add("q")
 
   // Read to the end, since it can't end while the terminal's buffer is full.
   while tasks.limit_waits(10s, () => @terminal.next()) is not none {}
+  _ = Exec.wait_without_reaping(@child)
+  :ok(_, _, peak) = Exec.resource_usage(@child) else panic("its memory can't be measured")
   if not exec.wait_for_end(@child) is :exited(0) { panic("it didn't end cleanly") }
+  :ok(_, _, own_peak) =
+    Process.resource_usage() else panic("this script's memory can't be measured")
+  peak else own_peak
 }
 
 // The writes end in the middle of lines, and race with the program's reads.
@@ -99,8 +106,23 @@ fn watch_awkward_lines(program: Setting) {
   monitor.quit()
 }
 
+fn check_memory(peak: Int, line_bytes: Size, line: Str) {
+  if peak > 10 * line_bytes { panic("a line of {line} took {peak} bytes") }
+}
+
+fn watch_huge_json(program: Setting) {
+  json = `"k":"v 12",`.repeat(1_000_000)
+  log = io.open_to_write("json.log")
+  for ending in ["succeeded", "succeeded", "failed"] { log.add("{json} backup {ending}\n") }
+  var monitor = Monitor.start("{program} --settle 0s json.log")
+  monitor.wait_for([" 3 lines", " 2 templates"])
+  for count in [" 2 ", " 1 "] { monitor.wait_for([count, `"k":"v ___","k"`]) }
+  check_memory(monitor.quit(), json.size, "JSON")
+}
+
 fn main() {
   program = Env.get("PROGRAM") else panic("PROGRAM isn't set")
+  watch_huge_json(program)
   watch_a_busy_log(program)
   watch_awkward_lines(program)
 
