@@ -120,8 +120,53 @@ fn watch_huge_json(program: Setting) {
   check_memory(monitor.quit(), json.size, "JSON")
 }
 
+// These give the most terms, the most fields in a run, the most outcomes, and the longest terms of
+// each kind. Each # is another symbol, and a ~ is a byte that isn't UTF-8, which is read as three.
+const bulky_pieces: List<Text> = [
+  ",",
+  "a:",
+  "ok ",
+  "# ",
+  "x",
+  "-",
+  "ok-",
+  "1,",
+  "/not",
+  "~",
+  "/~~~~~~~~~",
+  "~~#~ ",
+  "~".repeat(60) + " ",
+  "~".repeat(60_000) + " ",
+]
+
+fn watch_huge_lines(program: Setting) {
+  for piece in bulky_pieces {
+    var line: List<u8> = concat(["\x1b[1mGET / 200 "]), count = 0
+    while line.size < 10_000_000 {
+      count += 1
+      for byte in piece.bytes {
+        match byte {
+          '~' => line.push(0xff)
+          '#' => line.extend(
+            "{Char.of(u32(0x1_0000 + count % 0x10_0000)) else panic("it's in range")}"
+          )
+          else => line.push(byte)
+        }
+      }
+    }
+
+    io.save("huge.log", concat([line, "failed\n"]))
+    var monitor = Monitor.start("{program} huge.log")
+    monitor.wait_for([" 1 line "])
+    monitor.terminal.add("f")
+    monitor.wait_for(["FROZEN"])
+    check_memory(monitor.quit(), line.size, piece.first_bytes(80))
+  }
+}
+
 fn main() {
   program = Env.get("PROGRAM") else panic("PROGRAM isn't set")
+  watch_huge_lines(program)
   watch_huge_json(program)
   watch_a_busy_log(program)
   watch_awkward_lines(program)
