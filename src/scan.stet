@@ -12,6 +12,18 @@ const min_hex_id_bytes = 6
 
 type HttpStatus = Int where 100 <= it <= 599
 
+// How many of a term's neighbors can bear on it.
+const terms_behind = 4
+const terms_ahead = 2
+
+// What's been seen of an HTTP request. Only the whole line shows whether a number is its status.
+type Request {
+  follows_method: Bool = false,     // whether only punctuation has come since an HTTP method
+  is_found: Bool = false,           // whether a path or a URL has come there
+  has_status_code: Bool = false,    // whether one was labeled, or came right after the request
+  candidate: (Text, Size)? = none,  // the first bare number, and the position of its token
+}
+
 type Scanner {
   pattern: Pattern = Pattern {},
   previous: Text = "",         // the last term that wasn't punctuation, in lower case
@@ -49,51 +61,40 @@ pub fn pattern_of(line: Str) -> Pattern {
   claim never panics
   claim terminates
 
-  // **Outcomes stay apart.** A verdict among the line's terms is kept as an outcome, and none is
+  // **Outcomes stay apart.** A verdict among the line's words is kept as an outcome, and none is
   // made up.
-  spec all_terms = terms.split(terms.without_colors(line))
-  claim every term in all_terms {
-    if is_verdict(term.text) { has_outcome(result.tokens, term.text) }
+  spec bytes = terms.without_colors(line).bytes
+  claim every start: Int, end: Int {
+    if terms.is_word_at(bytes, start, end) and is_verdict(bytes[start..end]) {
+      has_outcome(result.tokens, bytes[start..end])
+    }
   }
 
   claim every token in result.tokens {
-    if is_verdict(token.text) { all_terms.any(term => term.text == token.text) }
+    if is_verdict(token.text) { bytes.contains(token.text) }
   }
 
   plain = terms.without_colors(line)
-  line_terms = terms.split(plain)
+  var cutter = terms.Cutter.new(plain), scanner = Scanner {}, request = Request {}
 
-  // The first number that could be a request's status, and the position of its token. Only the
-  // whole line shows whether it is one.
-  var scanner = Scanner {}, candidate: (Str, Size)? = none, has_status_code = false
-  for at, term in line_terms {
-    // A verdict that has been added is never written over, as a unit's number or as the status.
-    invariant scanner.is_sound()
-    invariant if candidate is some((text, position)) {
-      scanner.keeps(position) and not is_verdict(text)
-    }
-
-    invariant every done in 0..at {
-      if is_verdict(line_terms[done].text) {
-        has_outcome(scanner.pattern.tokens, line_terms[done].text)
-      }
-    }
-
-    is_candidate =
-      candidate is none and is_bare_status(line_terms, at) and not scanner.ends_with_id_label()
-    if scanner.is_request_status(term.text) and not has_unit(line_terms, at) {
-      has_status_code = true
-    }
-
-    scanner.add(term, is_key(line_terms, at))
+  // The next term to scan is near[at].
+  var near = List<Term>(), at = 0
+  loop {
+    while near.size <= at + terms_ahead and cutter.next(near) is some(term) { near.push(term) }
+    if at == near.size { break }
+    is_candidate = request.is_candidate(near, at, scanner)
+    request.read(near, at, scanner)
+    scanner.add(near[at], is_key(near, at))
     if is_candidate {
-      candidate = (term.text, scanner.pattern.tokens.size - 1)
+      request.candidate = ("{near[at].text}", scanner.pattern.tokens.size - 1)
       scanner.duration_end = none  // No duration goes on past a bare number.
     }
+
+    if at < terms_behind { at += 1 } else { _ = near.remove(0) }
   }
 
-  if candidate is some((text, at)) and not has_status_code and is_request(line_terms) {
-    scanner.pattern.tokens[at] = Token { kind: :outcome, text }
+  if request.bare_status() is some((text, position)) {
+    scanner.pattern.tokens[position] = Token { kind: :outcome, text }
   }
 
   scanner.pattern
@@ -327,17 +328,27 @@ fn is_key(line: [Term], at: Size) -> Bool {
   vocabulary.is_result(key.text.lower_ascii().trim_end_chars("\\"), line[at - 1].text)
 }
 
-// Whether the line has an HTTP method and then a path or a URL, with only punctuation between them.
-fn is_request(line: [Term]) -> Bool {
-  var follows_method = false
-  for term in line {
-    // The path / has no letter in it.
-    if term.is_mark() and not term.text.starts_with("/") { continue }
-    if follows_method and is_path(term.text) { return true }
-    follows_method = vocabulary.is_http_method(term.text)
-  }
+fn Request.is_candidate(self, line: [Term], at: Size, scanner: Scanner) -> Bool {
+  require at < line.size
 
-  false
+  @candidate is none and is_bare_status(line, at) and not scanner.ends_with_id_label()
+}
+
+// Call this before the term is added to the scanner.
+fn Request.read(edit self, line: [Term], at: Size, scanner: Scanner) {
+  require at < line.size
+
+  term = line[at]
+  if scanner.is_request_status(term.text) and not has_unit(line, at) { @has_status_code = true }
+
+  // The path / has no letter in it.
+  if term.is_mark() and not term.text.starts_with("/") { return }
+  if @follows_method and is_path(term.text) { @is_found = true }
+  @follows_method = vocabulary.is_http_method(term.text)
+}
+
+fn Request.bare_status(self) -> (Text, Size)? {
+  if @is_found and not @has_status_code { @candidate } else { none }
 }
 
 fn is_value(text: Str, label: Str) -> Bool {

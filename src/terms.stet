@@ -78,39 +78,53 @@ pub spec fn has_term(terms: [Term], text: [u8]) -> Bool {
   any term in terms { term.text == text }
 }
 
-pub fn split(line: Str) -> List<Term> {
-  // No word is lost, cut in two or joined to another, and no term is made up.
-  claim every start: Int, end: Int {
-    if is_word_at(line, start, end) { has_term(result, line.bytes[start..end]) }
+// Gives a line's terms one at a time, since a list of them can take many times the line's size. It
+// reads a run at a time, and cuts that into its fields, as in INFO:root:ready.
+pub type Cutter {
+  pub readonly line: Str,
+  pub readonly at: Size = 0,
+  fields_end: Size = 0,  // where the run ends, but for a full stop or the like
+  run_end: Size = 0,
+  is_at_colon: Bool = false,  // whether the next term is a colon between two fields
+}
+
+pub fn Cutter.new(line: Str) -> Cutter { Cutter { line } }
+
+// `earlier` ends with the three terms before this one.
+pub fn Cutter.next(edit self, earlier: [Term]) -> Term? {
+  from self
+
+  var is_spaced = false
+  if @at == @run_end {
+    start = @line.bytes.skip(@at, spacing)
+    if start == @line.size { return none }
+    is_spaced = start > @at
+    @start_run(start)
   }
 
-  claim every term in result { line.contains(term.text) }
-
-  var terms = List<Term>(), at = 0
-  loop {
-    invariant every first: Int, end: Int {
-      if first < at and is_word_at(line, first, end) { has_term(terms, line.bytes[first..end]) }
-    }
-
-    decreases line.size - at
-
-    gap_end = line.bytes.skip(at, spacing)
-    if gap_end == line.size { return terms }
-
-    // More than three dots before an outcome are padding, which mustn't set lines apart.
-    start = gap_end + (dots_before_outcome(line, gap_end) else ellipsis.size) - ellipsis.size
-    run = line[start..start + run_size(line[start..])]
-    add_run(edit terms, run, gap_end > at)
-    prove every end: Int {
-      if is_word_at(line, start, end) {
-        is_word_at(line[start..], 0, end - start)
-          and is_word_at(run, 0, end - start)
-          and has_term(terms, line.bytes[start..end])
-      }
-    }
-
-    at = start + run.size
+  start = @at
+  if @is_at_colon {
+    (@at, @is_at_colon) = (start + 1, false)
+  } else if start >= @fields_end {
+    @at = @run_end
+  } else if dividing_colon(@line[start..@fields_end], earlier) is some(colon) {
+    (@at, @is_at_colon) = (start + max(colon, 1), colon > 0)
+  } else {
+    @at = @fields_end
   }
+
+  Term { text: @line[start..@at], is_spaced }
+}
+
+fn Cutter.start_run(edit self, start: Size) {
+  require start < @line.size
+
+  // More than three dots before an outcome are padding, which mustn't set lines apart.
+  @at = start + (dots_before_outcome(@line, start) else ellipsis.size) - ellipsis.size
+  @run_end = @at + run_size(@line[@at..])
+  run = @line[@at..@run_end]
+  is_whole = run.ends_with("::") and is_hex_address(run)
+  @fields_end = if is_whole { @run_end } else { @at + run.trim_end_chars(sentence_endings).size }
 }
 
 // The size of the run of bytes that belong together at the start of `text`.
@@ -293,40 +307,6 @@ fn bracketed_address_size(text: Str) -> Size? {
   if not text[..close].has(':') or not text[close..].starts_with("]:") { return none }
   end = text.bytes.skip(close + 2, digits)
   if end > close + 2 { end } else { none }
-}
-
-// Cuts a run into its fields, as in INFO:root:ready, and takes off the full stop at its end.
-fn add_run(edit terms: List<Term>, run: Str, is_spaced: Bool) {
-  from run
-  claim terms.size >= old terms.size
-    and every at in 0..old terms.size { terms[at].text == (old terms)[at].text }
-  claim every at in old terms.size..terms.size { run.contains(terms[at].text) }
-  claim every end: Int {
-    if is_word_at(run, 0, end) and run.size <= end + 1 and run[run.size - 1] > ' ' {
-      has_term(terms, run.bytes[..end])
-    }
-  }
-
-  is_whole = run.ends_with("::") and is_hex_address(run)
-  body = if is_whole { run } else { run.trim_end_chars(sentence_endings) }
-  var rest = body, follows_space = is_spaced
-  while dividing_colon(rest, terms) is some(colon) {
-    invariant rest.size <= body.size and rest == body.bytes[body.size - rest.size..]
-    invariant body.has(':') or rest == body
-
-    (label, after) = (rest[..colon], rest[colon + 1..])
-    prove appears_at(run, label, body.size - rest.size)
-    if not label.is_empty() { terms.push(Term { text: label, is_spaced: follows_space }) }
-    terms.push(Term { text: ":", is_spaced: follows_space and label.is_empty() })
-    (rest, follows_space) = (after, false)
-  }
-
-  prove appears_at(run, rest, body.size - rest.size)
-    and appears_at(run, run[body.size..], body.size)
-  if not rest.is_empty() { terms.push(Term { text: rest, is_spaced: follows_space }) }
-  if body.size < run.size {
-    terms.push(Term { text: run[body.size..], is_spaced: is_spaced and body.is_empty() })
-  }
 }
 
 // The first colon that divides two things, and isn't part of an ID or an address. It follows a
