@@ -97,6 +97,15 @@ pub fn outline(tokens: [Token]) -> Text {
 // padding doesn't set lines apart.
 pub data Pattern { tokens: List<Token> = [], spaces: List<Size> = [] }
 
+pub fn Pattern.push(edit self, take token: Token, is_spaced: Bool) {
+  if is_spaced { @spaces.push(@tokens.size) }
+  @tokens.push(token)
+}
+
+pub fn Pattern.drop_spaces_from(edit self, position: Size) {
+  while @spaces.last() is some(at) and at >= position { @spaces.pop() }
+}
+
 // Blanks with only spaces between them, such as a date and a time, are shown as one.
 pub fn Pattern.text(self) -> Text {
   var text = "", next_space = 0

@@ -1,5 +1,6 @@
 // Turns one line into a pattern, by blanking what's plainly an ID, an address or a duration, and
 // marking the words that say how something went.
+import ./abridge { Abridger }
 import ./pattern { Kind, Pattern, Token, blank, covers }
 import ./terms { Term }
 import ./vocabulary { max_code_bytes }
@@ -16,6 +17,9 @@ type HttpStatus = Int where 100 <= it <= 599
 const terms_behind = 4
 const terms_ahead = 2
 
+// The scanner looks back at its latest tokens, and may change them, so these aren't abridged yet.
+const recent_tokens = 8
+
 // What's been seen of an HTTP request. Only the whole line shows whether a number is its status.
 type Request {
   follows_method: Bool = false,     // whether only punctuation has come since an HTTP method
@@ -26,6 +30,7 @@ type Request {
 
 type Scanner {
   pattern: Pattern = Pattern {},
+  abridger: Abridger = Abridger.new(),
   previous: Text = "",         // the last term that wasn't punctuation, in lower case
   is_labeled: Bool = false,    // whether that term can say what the next one is
   is_assigned: Bool = false,   // whether a colon or an equals sign has come since
@@ -90,13 +95,13 @@ pub fn pattern_of(line: Str) -> Pattern {
       scanner.duration_end = none  // No duration goes on past a bare number.
     }
 
+    scanner.abridge(recent_tokens)
     if at < terms_behind { at += 1 } else { _ = near.remove(0) }
   }
 
-  if request.bare_status() is some((text, position)) {
-    scanner.pattern.tokens[position] = Token { kind: :outcome, text }
-  }
-
+  scanner.abridge(0)
+  if request.bare_status() is some((text, position)) { scanner.set_status(text, position) }
+  scanner.abridger.sum_up(edit scanner.pattern)
   scanner.pattern
 }
 
@@ -144,7 +149,7 @@ fn Scanner.add(edit self, term: Term, is_key: Bool) {
   if term.is_mark() {
     if term.text is ":" | "=" { @is_assigned = true }
     if term.text == "\{" { @is_in_object = true }
-    return @push(mark_token(term.text), term.is_spaced)
+    return @pattern.push(mark_token(term.text), term.is_spaced)
   }
 
   lower = term.text.lower_ascii()
@@ -154,13 +159,28 @@ fn Scanner.add(edit self, term: Term, is_key: Bool) {
     // With a unit, it wasn't a status code after all.
     @pattern.tokens[@pattern.tokens.size - 1] = Token { kind: :value, text: blank }
   } else {
-    @push(@token_for(term, lower), term.is_spaced)
+    @pattern.push(@token_for(term, lower), term.is_spaced)
   }
 
   if is_unit and vocabulary.is_time_unit(lower) or is_duration(lower) { @end_duration() }
   @is_labeled = is_key or can_label(lower, @pattern.tokens[@pattern.tokens.size - 1].kind)
   @previous = if is_exited_with { vocabulary.exited_with } else { lower }
   (@is_assigned, @is_in_object) = (false, false)
+}
+
+fn Scanner.abridge(edit self, recent: Size) {
+  size = @pattern.tokens.size
+  @abridger.trim(edit @pattern, recent)
+  if @pattern.tokens.size < size { @duration_end = none }
+}
+
+// Makes an outcome of the number that was blanked at this position, or abridged away.
+fn Scanner.set_status(edit self, text: Str, at: Size) {
+  if at >= @pattern.tokens.size {
+    @abridger.add_outcome(text)
+  } else if @pattern.tokens[at].is_blank() {
+    @pattern.tokens[at] = Token { kind: :outcome, text }
+  }
 }
 
 fn Scanner.label(self) -> Str {
@@ -179,11 +199,6 @@ fn can_label(lower: Str, kind: Kind) -> Bool {
     or vocabulary.is_exited(lower)
 }
 
-fn Scanner.push(edit self, take token: Token, is_spaced: Bool) {
-  if is_spaced { @pattern.spaces.push(@pattern.tokens.size) }
-  @pattern.tokens.push(token)
-}
-
 fn Scanner.ends_with_mark(self) -> Bool { @pattern.tokens.last()?.kind is some(:mark) }
 
 fn Scanner.ends_with_number(self) -> Bool {
@@ -199,7 +214,7 @@ fn Scanner.end_duration(edit self) {
     between = @pattern.tokens[end..@pattern.tokens.size - 1]
     if between.all(token => token.text == "," or token.text == "and") {
       @pattern.tokens.truncate(end)
-      while @pattern.spaces.last() is some(at) and at >= end { @pattern.spaces.pop() }
+      @pattern.drop_spaces_from(end)
     }
   }
 

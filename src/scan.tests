@@ -723,3 +723,8 @@ test "long lines that differ only in IDs, addresses and durations have one patte
   )
   expect short.tokens == long.tokens
 }
+
+test "past its start, a line's pattern has only which outcomes occur" {
+  expect pattern_of("{long_start()} a ok b failed c 7 ok").tokens
+    == pattern_of("{long_start()} failed ok").tokens
+}

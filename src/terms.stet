@@ -35,6 +35,9 @@ const max_apostrophes = 3
 // a term of its own, or a number next to it would blank the whole message.
 const first_wide_byte = 0xe0
 
+// A line of up to this many bytes is always judged whole.
+pub const max_whole_line_bytes = 64 * 1024
+
 pub data Term { text: Str, is_spaced: Bool } where text.size > 0
 
 pub fn Term.is_mark(self) -> Bool { @text.bytes.all(b => not is_letter_or_digit(b)) }

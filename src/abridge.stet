@@ -1,0 +1,65 @@
+// Keeps a huge line's pattern small. It has the line's first tokens, and then only says which
+// outcomes occur in the rest. That's counted in tokens and not in bytes, so that a longer ID or
+// duration doesn't move the cut.
+import siphash
+import ./pattern { Pattern, Token, blank }
+import ./terms
+
+// A token weighs one, and one more for each of this many bytes. So no line's tokens weigh more than
+// the line has bytes.
+const bytes_per_weight = 64
+
+pub type Abridger {
+  kept: Size = 0,                           // how many tokens are known to be in the start
+  room: Size = terms.max_whole_line_bytes,  // how much more the start may weigh
+  // There can be millions of different outcomes in the rest, so only their hashes are kept.
+  hashes: Set<u64> = Set(),
+  // These ones are kept in full too, so that "failed" doesn't depend on a hash.
+  verdicts: Set<Text> = Set(),
+}
+
+pub fn Abridger.new() -> Abridger { Abridger {} }
+
+// Takes out the tokens that come after the start, apart from the last `recent`.
+pub fn Abridger.trim(edit self, edit pattern: Pattern, recent: Size) {
+  // Joining the parts of a duration may have taken some tokens away.
+  @kept = min(@kept, pattern.tokens.size)
+
+  while pattern.tokens.size - @kept > recent {
+    decreases pattern.tokens.size - @kept
+
+    weight = 1 + pattern.tokens[@kept].text.size / bytes_per_weight
+    if weight <= @room {
+      (@kept, @room) = (@kept + 1, @room - weight)
+    } else {
+      @room = 0
+      token = pattern.tokens.remove(@kept)
+      if token.kind is :outcome { @add_outcome(token.text) }
+      pattern.drop_spaces_from(@kept)
+    }
+  }
+}
+
+pub fn Abridger.add_outcome(edit self, text: Str) {
+  @hashes.add(hash(text))
+  lower = text.lower_ascii()
+  if lower is "failed" | "succeeded" {
+    @verdicts.add(text)
+  } else if lower.contains("failed") {
+    @verdicts.add("{blank}failed")
+  }
+}
+
+// Ends the pattern with tokens that stand for the outcomes in the rest, in whatever order they
+// came.
+pub fn Abridger.sum_up(self, edit pattern: Pattern) {
+  if @hashes.is_empty() { return }
+
+  var sum = u64(0)
+  for one in @hashes { sum = sum +% one }
+  for text in @verdicts.keys().sorted() { pattern.push(Token { kind: :outcome, text }, true) }
+  pattern.push(Token { kind: :outcome, text: "…{sum.hex(16)}" }, true)
+}
+
+// The key isn't a secret, since whoever writes the log can already choose a line's row.
+fn hash(text: Str) -> u64 { siphash.siphash([0; 16], text) }
