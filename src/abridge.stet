@@ -3,11 +3,17 @@
 // duration doesn't move the cut.
 import siphash
 import ./pattern { Pattern, Token, blank }
-import ./terms
+import ./terms { Term, max_term_bytes }
+import ./vocabulary
 
 // A token weighs one, and one more for each of this many bytes. So no line's tokens weigh more than
 // the line has bytes.
 const bytes_per_weight = 64
+
+// This much of the end of a huge term is kept, since it may be a label or say "Exception".
+const term_end_bytes = 32
+
+const word_bytes = ascii_set_where(c => c.is_letter() or c.is_digit())
 
 pub type Abridger {
   kept: Size = 0,                           // how many tokens are known to be in the start
@@ -59,6 +65,25 @@ pub fn Abridger.sum_up(self, edit pattern: Pattern) {
   for one in @hashes { sum = sum +% one }
   for text in @verdicts.keys().sorted() { pattern.push(Token { kind: :outcome, text }, true) }
   pattern.push(Token { kind: :outcome, text: "…{sum.hex(16)}" }, true)
+}
+
+// What to scan in place of a huge term: its start, the verdicts that are anywhere in it, and its
+// end.
+pub fn stand_in_for(term: Term) -> Text {
+  start = term.text.first_bytes(max_term_bytes)
+
+  // All of a wide term is one outcome.
+  if term.is_wide() { return "{start}…{hash(term.text).hex(16)}" }
+
+  var verdicts = Set<Text>(), rest = term.text
+  while rest.find_in(word_bytes) is some(at) {
+    end = rest.bytes.skip(at, word_bytes)
+    part = rest[at..end].lower_ascii()
+    for verdict in vocabulary.verdicts_in(part) { verdicts.add(verdict) }
+    rest = rest[end..]
+  }
+
+  "{start}-{verdicts.keys().sorted().join("-")}-{term.text.last_bytes(term_end_bytes)}"
 }
 
 // The key isn't a secret, since whoever writes the log can already choose a line's row.

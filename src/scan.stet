@@ -89,7 +89,7 @@ pub fn pattern_of(line: Str) -> Pattern {
     if at == near.size { break }
     is_candidate = request.is_candidate(near, at, scanner)
     request.read(near, at, scanner)
-    scanner.add(near[at], is_key(near, at))
+    scanner.add_any_size(near[at], is_key(near, at))
     if is_candidate {
       request.candidate = ("{near[at].text}", scanner.pattern.tokens.size - 1)
       scanner.duration_end = none  // No duration goes on past a bare number.
@@ -122,6 +122,13 @@ pub proof fn backup_lines_stay_apart(template: [Token]) {
     and covers(template, pattern_of("backup succeeded").tokens))
 
   verdicts_set_lines_apart(template, "backup failed", "backup succeeded", 7, 13)
+}
+
+fn Scanner.add_any_size(edit self, term: Term, is_key: Bool) {
+  if term.text.size <= terms.max_term_bytes { return @add(term, is_key) }
+
+  text = abridge.stand_in_for(term)
+  @add(Term { text, is_spaced: term.is_spaced }, is_key)
 }
 
 fn Scanner.add(edit self, term: Term, is_key: Bool) {
@@ -242,7 +249,10 @@ fn Scanner.token_for(self, term: Term, lower: Str) -> Token {
   claim if is_verdict(term.text) { result.kind is :outcome and result.text == term.text }
   claim if is_verdict(result.text) { result.text == term.text }
 
+  // We can't tell what a wide symbol or phrase means, so it's safest to keep it.
   text = term.text
+  if term.is_wide() { return Token { kind: :outcome, text } }
+
   if @is_status_code(text) or @is_result(text) { return Token { kind: :outcome, text } }
   if is_value(text, @label()) {
     var verdicts = vocabulary.verdicts_in(lower)
@@ -261,9 +271,7 @@ fn Scanner.token_for(self, term: Term, lower: Str) -> Token {
     or (vocabulary.is_name_label(@label()) and (@is_assigned or not vocabulary.is_action(lower)))
   is_id = terms.is_jumbled(text) or (is_name and not vocabulary.ends_with_short_verdict(lower))
 
-  // We can't tell what a wide symbol or phrase means, so it's safest to keep it.
-  is_outcome = term.is_wide()
-    or vocabulary.is_outcome(lower, is_id)
+  is_outcome = vocabulary.is_outcome(lower, is_id)
     or vocabulary.is_negation(text)
     or (@is_assigned and vocabulary.is_outcome_label(@label()))
   Token { kind: if is_outcome { :outcome } else if is_name { :name } else { :word }, text }
@@ -320,7 +328,7 @@ fn names_unit(lower: Str) -> Bool { vocabulary.is_unit(terms.without_final_escap
 
 fn has_unit(line: [Term], at: Size) -> Bool {
   next = line.get(at + 1) else return false
-  names_unit(next.text.lower_ascii()) and not is_key(line, at + 1)
+  names_unit(next.as_word()) and not is_key(line, at + 1)
 }
 
 // Whether this term names the next field, as "bytes" does in `status=200 bytes=13`. A colon alone
@@ -333,14 +341,14 @@ fn is_key(line: [Term], at: Size) -> Bool {
   if sign.text == "=" and not sign.is_spaced { return true }
   if at < 3 or line[at - 2].text != sign.text { return false }
 
-  previous_key = line[at - 3].text.lower_ascii()
+  previous_key = line[at - 3].as_word()
   if vocabulary.is_code_label(previous_key) or vocabulary.is_name_label(previous_key) {
     return true
   }
 
   // A result's key may be quoted.
   key = line[..at - 2].last_items(2).last_where(term => not term.is_mark()) else return false
-  vocabulary.is_result(key.text.lower_ascii().trim_end_chars("\\"), line[at - 1].text)
+  vocabulary.is_result(key.as_word().trim_end_chars("\\"), line[at - 1].text)
 }
 
 fn Request.is_candidate(self, line: [Term], at: Size, scanner: Scanner) -> Bool {

@@ -38,11 +38,17 @@ const first_wide_byte = 0xe0
 // A line of up to this many bytes is always judged whole.
 pub const max_whole_line_bytes = 64 * 1024
 
+// No term of such a line is longer, though a byte that isn't UTF-8 is read as three.
+pub const max_term_bytes = 3 * max_whole_line_bytes
+
 pub data Term { text: Str, is_spaced: Bool } where text.size > 0
 
 pub fn Term.is_mark(self) -> Bool { @text.bytes.all(b => not is_letter_or_digit(b)) }
 
 pub fn Term.is_wide(self) -> Bool { @text[0] >= first_wide_byte }
+
+// What to look up in the vocabulary. Only its end makes a term a label, so a huge one isn't copied.
+pub fn Term.as_word(self) -> Text { @text.last_bytes(max_term_bytes).lower_ascii() }
 
 fn is_letter_or_digit(byte: u8) -> Bool { byte.is_letter() or byte.is_digit() or byte >= 0x80 }
 
@@ -357,8 +363,11 @@ fn is_label(label: Str, after: Str, earlier: [Term]) -> Bool {
   port_end = after.bytes.skip(0, digits)
   has_port = not label.is_empty()
     and (port_end == after.size or (port_end > 0 and is_colon_before_outcome(after, port_end)))
-  previous = earlier.last_items(3).last_where(term => not term.is_mark())?.text else ""
-  not (has_port and (is_host(label) or vocabulary.is_address_label(previous.lower_ascii())))
+  if not has_port { return true }
+  if is_host(label) { return false }
+
+  previous = earlier.last_items(3).last_where(term => not term.is_mark()) else return true
+  not vocabulary.is_address_label(previous.as_word())
 }
 
 // An IPv6 or MAC address, which may have no digit in it.
