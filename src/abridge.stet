@@ -6,9 +6,10 @@ import ./pattern { Pattern, Token, blank }
 import ./terms { Term, max_term_bytes }
 import ./vocabulary
 
-// A token weighs one, and one more for each of this many bytes. So no line's tokens weigh more than
-// the line has bytes.
-const bytes_per_weight = 64
+// A line's start ends at whichever of these comes first. For most lines that's the count, so that
+// even a longer name doesn't move it.
+const max_start_tokens = terms.max_whole_line_bytes
+const max_start_bytes = 512 * 1024
 
 // This much of the end of a huge term is kept, since it may be a label or say "Exception".
 const term_end_bytes = 32
@@ -16,10 +17,12 @@ const term_end_bytes = 32
 const word_bytes = ascii_set_where(c => c.is_letter() or c.is_digit())
 
 pub type Abridger {
-  kept: Size = 0,                           // how many tokens are known to be in the start
-  room: Size = terms.max_whole_line_bytes,  // how much more the start may weigh
-  // There can be millions of different outcomes in the rest, so only their hashes are kept.
-  hashes: Set<u64> = Set(),
+  kept: Size = 0,                 // how many tokens are known to be in the start
+  room: Size? = max_start_bytes,  // how many more bytes it may have, until it has ended
+  // There can be millions of different outcomes in the rest, so only their hashes are kept. A Set
+  // would take several times as much memory.
+  hashes: List<u64> = [],
+  distinct: Size = 0,  // how many there were when their repeats were last taken out
   // These ones are kept in full too, so that "failed" doesn't depend on a hash.
   verdicts: Set<Text> = Set(),
 }
@@ -34,11 +37,11 @@ pub fn Abridger.trim(edit self, edit pattern: Pattern, recent: Size) {
   while pattern.tokens.size - @kept > recent {
     decreases pattern.tokens.size - @kept
 
-    weight = 1 + pattern.tokens[@kept].text.size / bytes_per_weight
-    if weight <= @room {
-      (@kept, @room) = (@kept + 1, @room - weight)
+    size = pattern.tokens[@kept].text.size
+    if @kept < max_start_tokens and @room is some(room) and size <= room {
+      (@kept, @room) = (@kept + 1, room - size)
     } else {
-      @room = 0
+      @room = none
       token = pattern.tokens.remove(@kept)
       if token.kind is :outcome { @add_outcome(token.text) }
       pattern.drop_spaces_from(@kept)
@@ -47,7 +50,9 @@ pub fn Abridger.trim(edit self, edit pattern: Pattern, recent: Size) {
 }
 
 pub fn Abridger.add_outcome(edit self, text: Str) {
-  @hashes.add(hash(text))
+  @hashes.push(hash(text))
+  if @hashes.size > 2 * @distinct { @drop_repeats() }
+
   lower = text.lower_ascii()
   if lower is "failed" | "succeeded" {
     @verdicts.add(text)
@@ -56,11 +61,18 @@ pub fn Abridger.add_outcome(edit self, text: Str) {
   }
 }
 
+fn Abridger.drop_repeats(edit self) {
+  @hashes.sort()
+  @hashes.dedup()
+  @distinct = @hashes.size
+}
+
 // Ends the pattern with tokens that stand for the outcomes in the rest, in whatever order they
 // came.
-pub fn Abridger.sum_up(self, edit pattern: Pattern) {
+pub fn Abridger.sum_up(edit self, edit pattern: Pattern) {
   if @hashes.is_empty() { return }
 
+  @drop_repeats()
   var sum = u64(0)
   for one in @hashes { sum = sum +% one }
   for text in @verdicts.keys().sorted() { pattern.push(Token { kind: :outcome, text }, true) }

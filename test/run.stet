@@ -155,9 +155,15 @@ fn watch_huge_lines(program: Setting) {
       }
     }
 
-    io.save("huge.log", concat([line, "failed\n"]))
+    io.save_with("huge.log", add => {
+      for ending in ["succeeded\n", "failed\n"] {
+        add(line)
+        add(ending)
+      }
+    })
+
     var monitor = Monitor.start("{program} huge.log")
-    monitor.wait_for([" 1 line "])
+    monitor.wait_for([" 2 lines", " 2 templates"])
     monitor.terminal.add("f")
     monitor.wait_for(["FROZEN"])
     check_memory(monitor.quit(), line.size, piece.first_bytes(80))
