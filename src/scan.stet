@@ -31,9 +31,10 @@ type Request {
 type Scanner {
   pattern: Pattern = Pattern {},
   abridger: Abridger = Abridger.new(),
-  previous: Text = "",         // the last term that wasn't punctuation, in lower case
-  is_labeled: Bool = false,    // whether that term can say what the next one is
-  is_assigned: Bool = false,   // whether a colon or an equals sign has come since
+  previous: Text = "",  // the last term that wasn't punctuation, in lower case
+  is_labeled: Bool = false,  // whether that term can say what the next one is
+  is_request_suffix: Bool = false,  // whether it ended a request's path, as in GET /jobs:start
+  is_assigned: Bool = false,  // whether a colon or an equals sign has come since
   is_in_object: Bool = false,  // whether a brace has, so that the next term is a key of its own
   duration_end: Size? = none,  // how many tokens there were after the last duration
 }
@@ -161,6 +162,9 @@ fn Scanner.add(edit self, term: Term, is_key: Bool) {
 
   lower = term.text.lower_ascii()
   is_exited_with = lower == "with" and vocabulary.is_exited(@label()) and not @ends_with_mark()
+  is_request_suffix = not term.is_spaced
+    and @pattern.tokens.last()?.text is some(":" | "...")
+    and @ends_with_request()
   is_unit = not is_key and @ends_with_number() and names_unit(lower)
   if is_unit {
     // With a unit, it wasn't a status code after all.
@@ -172,6 +176,7 @@ fn Scanner.add(edit self, term: Term, is_key: Bool) {
   if is_unit and vocabulary.is_time_unit(lower) or is_duration(lower) { @end_duration() }
   @is_labeled = is_key or can_label(lower, @pattern.tokens[@pattern.tokens.size - 1].kind)
   @previous = if is_exited_with { vocabulary.exited_with } else { lower }
+  @is_request_suffix = is_request_suffix
   (@is_assigned, @is_in_object) = (false, false)
 }
 
@@ -280,10 +285,17 @@ fn Scanner.token_for(self, term: Term, lower: Str) -> Token {
 // As in "exit code 1", "status=503" or "GET /cart 503".
 fn Scanner.is_status_code(self, text: Str) -> Bool {
   if not vocabulary.is_code(text) { return false }
-  follows_request = @previous.starts_with("/")
-    and text.size == max_code_bytes
+  (text.size == max_code_bytes and @ends_with_request()) or vocabulary.is_code_label(@label())
+}
+
+// One mark, such as a quote, may have come since.
+fn Scanner.ends_with_request(self) -> Bool {
+  if @is_request_suffix {
+    return @pattern.tokens.last_items(2).any(token => token.kind is :outcome)
+  }
+
+  @previous.starts_with("/")
     and @pattern.tokens.last_items(3).any(token => vocabulary.is_http_method(token.text))
-  follows_request or vocabulary.is_code_label(@label())
 }
 
 // Whether a request line that has this status code needs no other.

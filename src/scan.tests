@@ -728,3 +728,18 @@ test "past its start, a line's pattern has only which outcomes occur" {
   expect pattern_of("{long_start()} a ok b failed c 7 ok").tokens
     == pattern_of("{long_start()} failed ok").tokens
 }
+
+test "a status still follows a request whose path ends in an outcome" {
+  (ending, words) = each((":start", "start"), ("...ok", "ok"), (":stop:ok", "stop ok"))
+  for form in ["slot 301 GET * 500", "GET * 500, 5ms", `"GET *" 500,`] {
+    expect outcomes(form.replace("*", "/v1/jobs{ending}")) == "{words} 500"
+  }
+}
+
+test "no group of an IPv6 address is an outcome" (choices: [u8; 8], gap: u8) {
+  groups = choices.map(choice => ["2001", "db8", "bad", "dead"][choice % 4])
+  at = Int(gap % 8)
+  for address in [groups.join(":"), "{groups[..at].join(":")}::{groups[at + 1..].join(":")}"] {
+    for start in ["", "/peers/", "tcp://"] { expect template("{start}{address}") == "___" }
+  }
+}

@@ -187,17 +187,24 @@ fn dots_before_outcome(text: Str, at: Size) -> Size? {
   if is_final_outcome(text[end..]) { end - at } else { none }
 }
 
-// The "dead" of fe80::dead isn't an outcome.
 fn is_colon_before_outcome(text: Str, at: Size) -> Bool {
   require at < text.size
 
-  if text[at] != ':' or not is_final_outcome(text[at + 1..]) { return false }
-  word = text.bytes[at + 1..text.bytes.skip(at + 1, letters)]
-  if not word.all(b => address_digits.has(b)) { return true }
+  text[at] == ':' and is_final_outcome(text[at + 1..]) and not is_ipv6_group(text, at + 1)
+}
 
-  before = text.bytes[..=at].last_items(max_ipv6_bytes)
-  address = before[(before.find_last_where(b => not address_digits.has(b)) else -1) + 1..]
-  not address.contains("::") and address.count(b => b == ':') != full_ipv6_colons
+// Whether the word that starts here is a part of an IPv6 address, as in fe80::dead.
+fn is_ipv6_group(text: [u8], at: Size) -> Bool {
+  require at <= text.size
+
+  (behind, ahead) = (text[..at].last_items(max_ipv6_bytes), text[at..].first_items(max_ipv6_bytes))
+  before = behind[(behind.find_last_where(b => not address_digits.has(b)) else -1) + 1..]
+  after = ahead[..ahead.skip(0, address_digits)]
+  if after.size < ahead.skip(0, letters) { return false }
+  if before.contains("::") or after.contains("::") { return true }
+
+  colons = before.count(b => b == ':')
+  colons <= full_ipv6_colons <= colons + after.trim_chars(sentence_endings).count(b => b == ':')
 }
 
 // Whether this starts with an outcome word that would end an ID, an address or a path. That's so of
