@@ -85,6 +85,7 @@ pub fn pattern_of(line: Str) -> Pattern {
 
   // The next term to scan is near[at].
   var near = List<Term>(), at = 0
+  near.reserve(terms_behind + 1 + terms_ahead)
   loop {
     while near.size <= at + terms_ahead and cutter.next(near) is some(term) { near.push(term) }
     if at == near.size { break }

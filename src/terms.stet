@@ -3,6 +3,10 @@ import ./vocabulary
 
 const spacing = ascii_set_where(c => c <= ' ' or c == 0x7f)
 const joiners = ascii_set("_-./:@+%~\\")
+
+// These go on a run whatever is around them, so they can be skipped quickly.
+const plain_bytes = ascii_set_where(c => c.is_letter() or c.is_digit() or "_-:".has(c))
+
 const url_endings = ascii_set_where(c => c <= ' ' or c == 0x7f or "\"'`<>()[]\{}|".has(c))
 const field_starts = ascii_set(",;([")
 const assignments = ascii_set("=:")
@@ -154,7 +158,7 @@ fn run_size(text: Str) -> Size {
 
   if bracketed_address_size(text) is some(size) { return size }
 
-  var size = 0, apostrophes = 0
+  var size = text.bytes.skip(0, plain_bytes), apostrophes = 0
   while size < text.size and continues_run(text, size) {
     invariant apostrophes == 0 or any at in 0..size { text[at] == '\'' }
 
@@ -165,7 +169,7 @@ fn run_size(text: Str) -> Size {
 
     if text[size] == '\'' { apostrophes += 1 }
     if apostrophes > max_apostrophes { break }
-    size += 1
+    size = text.bytes.skip(size + 1, plain_bytes)
   }
 
   max(size, 1)

@@ -82,19 +82,24 @@ pub fn verdicts_in(term: Str) -> List<Str> {
 
   prove if term == "succeeded" { appears_at(term, "succeed", 0) }
   prove if term == "failed" { appears_at(term, "failed", 0) }
-  var found = List<Str>()
-  for part in term.split_in(punctuation) {
+  var found = List<Str>(), rest = term
+  if not term.bytes.any(b => b.is_letter()) { return found }
+  loop {
+    invariant if is_verdict { rest == term }
+    decreases rest.size
+
+    (part, after) = rest.cut_in(punctuation)
     if verdicts.has(part) { found.push(part) }
     for tried, stem in verdict_stems {
       invariant if is_verdict and tried > 2 or term == "failed" and tried > 0 {
         found.any(word => word.size > 2)
       }
 
-      if part.contains(stem) { found.push(stem) }
+      if part.size >= stem.size and part.contains(stem) { found.push(stem) }
     }
-  }
 
-  found
+    rest = after else return found
+  }
 }
 
 // `is_id` says that the word is an ID or an address. One that's only "ok" or "up" is an outcome
@@ -152,7 +157,9 @@ pub fn is_action(word: Str) -> Bool {
 
 // Whether this could be a status code: a small number, or a class of them such as 5xx.
 pub fn is_code(word: Str) -> Bool {
-  word.size <= max_code_bytes and word.trim_suffix("xx").to_int() is not none
+  word.size <= max_code_bytes
+    and word.bytes.any(b => b.is_digit())
+    and word.trim_suffix("xx").to_int() is not none
 }
 
 // Whether a small number that follows is a status code.
