@@ -2,7 +2,7 @@
 // outcomes occur in the rest. That's counted in tokens and not in bytes, so that a longer ID or
 // duration doesn't move the cut.
 import siphash
-import ./pattern { Pattern, Token, blank }
+import ./pattern { Pattern, Token, blank, has_outcome, is_verdict, marks_verdicts }
 import ./terms { Term, max_term_bytes }
 import ./vocabulary
 
@@ -24,13 +24,33 @@ pub type Abridger {
   hashes: List<u64> = [],
   distinct: Size = 0,  // how many there were when their repeats were last taken out
   // These ones are kept in full too, so that "failed" doesn't depend on a hash.
-  verdicts: Set<Text> = Set(),
+  verdicts: List<Text> = [],
+}
+
+// Whether this outcome is among the tokens, or has been taken out of them and kept in full.
+pub spec fn Abridger.holds(self, tokens: [Token], word: [u8]) -> Bool {
+  has_outcome(tokens, word) or @has_verdict(word)
+}
+
+pub spec fn Abridger.has_verdict(self, word: [u8]) -> Bool {
+  any verdict in @verdicts { verdict == word }
 }
 
 pub fn Abridger.new() -> Abridger { Abridger {} }
 
 // Takes out the tokens that come after the start, apart from the last `recent`.
 pub fn Abridger.trim(edit self, edit pattern: Pattern, recent: Size) {
+  // No verdict is lost or made up.
+  claim every word: [u8] {
+    if is_verdict(word) {
+      @holds(pattern.tokens, word) == (old self).holds(old pattern.tokens, word)
+    }
+  }
+
+  claim if marks_verdicts(old pattern.tokens) { marks_verdicts(pattern.tokens) }
+  claim pattern.tokens.size < old pattern.tokens.size or pattern.tokens == old pattern.tokens
+  claim if recent > 0 { pattern.tokens.last() == (old pattern.tokens).last() }
+
   // Joining the parts of a duration may have taken some tokens away.
   @kept = min(@kept, pattern.tokens.size)
 
@@ -50,14 +70,20 @@ pub fn Abridger.trim(edit self, edit pattern: Pattern, recent: Size) {
 }
 
 pub fn Abridger.add_outcome(edit self, text: Str) {
+  claim every word: [u8] {
+    if is_verdict(word) {
+      @has_verdict(word) == ((old self).has_verdict(word) or text == word)
+    }
+  }
+
   @hashes.push(hash(text))
   if @hashes.size > 2 * @distinct { @drop_repeats() }
 
   lower = text.lower_ascii()
   if lower is "failed" | "succeeded" {
-    @verdicts.add(text)
+    @verdicts.push_unique("{text}")
   } else if lower.contains("failed") {
-    @verdicts.add("{blank}failed")
+    @verdicts.push_unique("{blank}failed")
   }
 }
 
@@ -70,18 +96,30 @@ fn Abridger.drop_repeats(edit self) {
 // Ends the pattern with tokens that stand for the outcomes in the rest, in whatever order they
 // came.
 pub fn Abridger.sum_up(edit self, edit pattern: Pattern) {
+  claim every word: [u8] {
+    if is_verdict(word) {
+      has_outcome(pattern.tokens, word) == (old self).holds(old pattern.tokens, word)
+    }
+  }
+
+  claim if marks_verdicts(old pattern.tokens) { marks_verdicts(pattern.tokens) }
+
+  @verdicts.sort()
+  for text in @verdicts { pattern.push(Token { kind: :outcome, text }, true) }
   if @hashes.is_empty() { return }
 
   @drop_repeats()
   var sum = u64(0)
   for one in @hashes { sum = sum +% one }
-  for text in @verdicts.keys().sorted() { pattern.push(Token { kind: :outcome, text }, true) }
   pattern.push(Token { kind: :outcome, text: "…{sum.hex(16)}" }, true)
 }
 
 // What to scan in place of a huge term: its start, the verdicts that are anywhere in it, and its
 // end.
 pub fn stand_in_for(term: Term) -> Text {
+  require term.text.size > max_term_bytes
+  claim result.size > terms.max_whole_line_bytes
+
   start = term.text.first_bytes(max_term_bytes)
 
   // All of a wide term is one outcome.

@@ -120,3 +120,18 @@ pub fn Pattern.text(self) -> Text {
 
   text
 }
+
+// The words that the spec says must never share a row.
+pub spec fn is_verdict(word: [u8]) -> Bool {
+  word is "succeeded" | "Succeeded" | "SUCCEEDED" | "failed" | "Failed" | "FAILED"
+}
+
+pub spec fn has_outcome(tokens: [Token], word: [u8]) -> Bool {
+  any token in tokens { token.kind is :outcome and token.text == word }
+}
+
+pub spec fn marks_verdicts(tokens: [Token]) -> Bool {
+  every token in tokens {
+    if is_verdict(token.text) { token.kind is :outcome }
+  }
+}

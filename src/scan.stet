@@ -1,7 +1,7 @@
 // Turns one line into a pattern, by blanking what's plainly an ID, an address or a duration, and
 // marking the words that say how something went.
 import ./abridge { Abridger }
-import ./pattern { Kind, Pattern, Token, blank, covers }
+import ./pattern { Kind, Pattern, Token, blank, covers, has_outcome, is_verdict, marks_verdicts }
 import ./terms { Term }
 import ./vocabulary { max_code_bytes }
 
@@ -31,6 +31,7 @@ type Request {
 type Scanner {
   pattern: Pattern = Pattern {},
   abridger: Abridger = Abridger.new(),
+  request: Request = Request {},
   previous: Text = "",  // the last term that wasn't punctuation, in lower case
   is_labeled: Bool = false,  // whether that term can say what the next one is
   is_request_suffix: Bool = false,  // whether it ended a request's path, as in GET /jobs:start
@@ -39,29 +40,20 @@ type Scanner {
   duration_end: Size? = none,  // how many tokens there were after the last duration
 }
 
-// There's a token at this position, which can be written over, and joining the parts of a duration
-// can't take it away.
-spec fn Scanner.keeps(self, at: Int) -> Bool {
-  0 <= at < @pattern.tokens.size
-    and not is_verdict(@pattern.tokens[at].text)
-    and if @duration_end is some(end) { at < end }
-}
-
-// A verdict can't be taken for the number before a unit, now or when a duration is cut back.
+// A verdict is an outcome. It can't be taken for the number before a unit, now or when a duration
+// is cut back, or for a request's status.
 spec fn Scanner.is_sound(self) -> Bool {
-  (if @pattern.tokens.last() is some(last) and is_verdict(last.text) {
-    @previous is "succeeded" | "failed"
-  }) and if @duration_end is some(end) { @keeps(end - 1) }
+  marks_verdicts(@pattern.tokens)
+    and (if @pattern.tokens.last() is some(last) and is_verdict(last.text) {
+      @previous is "succeeded" | "failed"
+    })
+    and (if @duration_end is some(end) {
+      0 < end <= @pattern.tokens.size and not is_verdict(@pattern.tokens[end - 1].text)
+    })
+    and if @request.candidate is some((text, _)) { not is_verdict(text) }
 }
 
-// The words that the spec says must never share a row.
-pub spec fn is_verdict(word: [u8]) -> Bool {
-  word is "succeeded" | "Succeeded" | "SUCCEEDED" | "failed" | "Failed" | "FAILED"
-}
-
-pub spec fn has_outcome(tokens: [Token], word: [u8]) -> Bool {
-  any token in tokens { token.kind is :outcome and token.text == word }
-}
+spec fn Scanner.holds(self, word: [u8]) -> Bool { @abridger.holds(@pattern.tokens, word) }
 
 pub fn pattern_of(line: Str) -> Pattern {
   claim never panics
@@ -81,30 +73,33 @@ pub fn pattern_of(line: Str) -> Pattern {
   }
 
   plain = terms.without_colors(line)
-  var cutter = terms.Cutter.new(plain), scanner = Scanner {}, request = Request {}
+  var cutter = terms.Cutter.new(plain), scanner = Scanner {}
 
   // The next term to scan is near[at].
   var near = List<Term>(), at = 0
   near.reserve(terms_behind + 1 + terms_ahead)
   loop {
-    while near.size <= at + terms_ahead and cutter.next(near) is some(term) { near.push(term) }
-    if at == near.size { break }
-    is_candidate = request.is_candidate(near, at, scanner)
-    request.read(near, at, scanner)
-    scanner.add_any_size(near[at], is_key(near, at))
-    if is_candidate {
-      request.candidate = ("{near[at].text}", scanner.pattern.tokens.size - 1)
-      scanner.duration_end = none  // No duration goes on past a bare number.
+    invariant cutter.line == plain and 0 <= at <= near.size and scanner.is_sound()
+    invariant every start: Int, end: Int {
+      if start < cutter.at
+          and terms.is_word_at(bytes, start, end)
+          and is_verdict(bytes[start..end]) {
+        scanner.holds(bytes[start..end]) or terms.has_term(near, at, bytes[start..end])
+      }
     }
 
-    scanner.abridge(recent_tokens)
+    invariant every term in near { bytes.contains(term.text) }
+    invariant every word: [u8] {
+      if is_verdict(word) and scanner.holds(word) { bytes.contains(word) }
+    }
+
+    decreases plain.size - cutter.at + near.size - at
+
+    cutter.fill(edit near, at + 1 + terms_ahead)
+    if at == near.size { return scanner.finish() }
+    scanner.read(near, at)
     if at < terms_behind { at += 1 } else { _ = near.remove(0) }
   }
-
-  scanner.abridge(0)
-  if request.bare_status() is some((text, position)) { scanner.set_status(text, position) }
-  scanner.abridger.sum_up(edit scanner.pattern)
-  scanner.pattern
 }
 
 // **Outcomes stay apart.** If one line has the word "failed" or "succeeded" and another hasn't, no
@@ -126,11 +121,57 @@ pub proof fn backup_lines_stay_apart(template: [Token]) {
   verdicts_set_lines_apart(template, "backup failed", "backup succeeded", 7, 13)
 }
 
-fn Scanner.add_any_size(edit self, term: Term, is_key: Bool) {
-  if term.text.size <= terms.max_term_bytes { return @add(term, is_key) }
+// Takes in the term at this position, among its neighbors.
+fn Scanner.read(edit self, line: [Term], at: Size) {
+  require at < line.size
+  proved require @is_sound()
+  claim @is_sound()
+  claim every word: [u8] {
+    if is_verdict(word) {
+      @holds(word) == ((old self).holds(word) or line[at].text == word)
+    }
+  }
 
-  text = abridge.stand_in_for(term)
-  @add(Term { text, is_spaced: term.is_spaced }, is_key)
+  term = line[at]
+  is_candidate =
+    @request.candidate is none and is_bare_status(line, at) and not @ends_with_id_label()
+  if @is_request_status(term.text) and not has_unit(line, at) { @request.has_status_code = true }
+  @request.look_at(term)
+
+  if term.text.size <= terms.max_term_bytes {
+    @add(term, is_key(line, at))
+  } else {
+    text = abridge.stand_in_for(term)
+    @add(Term { text, is_spaced: term.is_spaced }, is_key(line, at))
+  }
+
+  if is_candidate {
+    @request.candidate = ("{term.text}", @pattern.tokens.size - 1)
+    @duration_end = none  // No duration goes on past a bare number.
+  }
+
+  @abridge(recent_tokens)
+}
+
+fn Scanner.finish(take self) -> Pattern {
+  proved require @is_sound()
+  claim marks_verdicts(result.tokens)
+  claim every word: [u8] {
+    if is_verdict(word) { has_outcome(result.tokens, word) == (old self).holds(word) }
+  }
+
+  @abridger.trim(edit @pattern, 0)
+  if @request.bare_status() is some((text, at)) {
+    // The number is a blank by now, unless it has been abridged away.
+    if at >= @pattern.tokens.size {
+      @abridger.add_outcome(text)
+    } else if @pattern.tokens[at].is_blank() {
+      @pattern.tokens[at] = Token { kind: :outcome, text }
+    }
+  }
+
+  @abridger.sum_up(edit @pattern)
+  @pattern
 }
 
 fn Scanner.add(edit self, term: Term, is_key: Bool) {
@@ -149,10 +190,6 @@ fn Scanner.add(edit self, term: Term, is_key: Bool) {
 
   claim every at in 0..@pattern.tokens.size - 1 {
     (old @pattern.tokens).get(at) == some(@pattern.tokens[at])
-  }
-
-  claim every at: Size {
-    if (old self).keeps(at) { @keeps(at) }
   }
 
   if term.is_mark() {
@@ -185,15 +222,6 @@ fn Scanner.abridge(edit self, recent: Size) {
   size = @pattern.tokens.size
   @abridger.trim(edit @pattern, recent)
   if @pattern.tokens.size < size { @duration_end = none }
-}
-
-// Makes an outcome of the number that was blanked at this position, or abridged away.
-fn Scanner.set_status(edit self, text: Str, at: Size) {
-  if at >= @pattern.tokens.size {
-    @abridger.add_outcome(text)
-  } else if @pattern.tokens[at].is_blank() {
-    @pattern.tokens[at] = Token { kind: :outcome, text }
-  }
 }
 
 fn Scanner.label(self) -> Str {
@@ -337,7 +365,11 @@ fn is_bare_status(line: [Term], at: Size) -> Bool {
   next.is_spaced and not has_unit(line, at)
 }
 
-fn names_unit(lower: Str) -> Bool { vocabulary.is_unit(terms.without_final_escapes(lower)) }
+fn names_unit(lower: Str) -> Bool {
+  claim if lower is "succeeded" | "failed" { not result }
+
+  vocabulary.is_unit(terms.without_final_escapes(lower))
+}
 
 fn has_unit(line: [Term], at: Size) -> Bool {
   next = line.get(at + 1) else return false
@@ -364,19 +396,7 @@ fn is_key(line: [Term], at: Size) -> Bool {
   vocabulary.is_result(key.as_word().trim_end_chars("\\"), line[at - 1].text)
 }
 
-fn Request.is_candidate(self, line: [Term], at: Size, scanner: Scanner) -> Bool {
-  require at < line.size
-
-  @candidate is none and is_bare_status(line, at) and not scanner.ends_with_id_label()
-}
-
-// Call this before the term is added to the scanner.
-fn Request.read(edit self, line: [Term], at: Size, scanner: Scanner) {
-  require at < line.size
-
-  term = line[at]
-  if scanner.is_request_status(term.text) and not has_unit(line, at) { @has_status_code = true }
-
+fn Request.look_at(edit self, term: Term) {
   // The path / has no letter in it.
   if term.is_mark() and not term.text.starts_with("/") { return }
   if @follows_method and is_path(term.text) { @is_found = true }

@@ -72,6 +72,8 @@ pub fn without_colors(line: Str) -> Text {
 
 // Takes off \n, \r and \t, and the backslash that came before a quote.
 pub fn without_final_escapes(text: Str) -> Str {
+  claim if not text.has('\\') { result == text }
+
   var rest = text
   while rest.cut_last('\\') is (before, some("" | "n" | "r" | "t")) { rest = before }
   rest
@@ -87,8 +89,8 @@ pub spec fn is_word_at(line: [u8], start: Int, end: Int) -> Bool {
 
 spec fn is_gap(line: [u8], at: Int) -> Bool { not 0 <= at < line.size or line[at] <= ' ' }
 
-pub spec fn has_term(terms: [Term], text: [u8]) -> Bool {
-  any term in terms { term.text == text }
+pub spec fn has_term(terms: [Term], first: Int, text: [u8]) -> Bool {
+  any at in 0..terms.size { at >= first and terms[at].text == text }
 }
 
 // Gives a line's terms one at a time, since a list of them can take many times the line's size. It
@@ -100,19 +102,63 @@ pub type Cutter {
   run_end: Size = 0,
   is_at_colon: Bool = false,  // whether the next term is a colon between two fields
 }
+  claim @at <= @run_end <= @line.size and @fields_end <= @run_end
+  claim @line.is_boundary(@at) and @line.is_boundary(@fields_end) and @line.is_boundary(@run_end)
+  claim if @is_at_colon { @at < @fields_end and @line[@at] == ':' }
+
+  // No word starts in what's left of a run.
+  claim every at in @at..@run_end { not is_gap(@line, at - 1) }
 
 pub fn Cutter.new(line: Str) -> Cutter { Cutter { line } }
 
-// `earlier` ends with the three terms before this one.
-pub fn Cutter.next(edit self, earlier: [Term]) -> Term? {
+// Adds the next terms to the latest ones, until there are `count` or the line ends.
+pub fn Cutter.fill(edit self, edit terms: List<Term>, count: Size) {
   from self
+  claim @line == old @line and @at - old @at >= terms.size - old terms.size >= 0
+  claim every at in 0..old terms.size { terms[at].text == (old terms)[at].text }
+
+  // No word is lost, cut in two or joined to another, and no term is made up.
+  claim every start: Int, end: Int {
+    if is_word_at(@line, start, end) and start >= old @at and (start < @at or terms.size < count) {
+      has_term(terms, old terms.size, @line.bytes[start..end])
+    }
+  }
+
+  claim every at in old terms.size..terms.size { @line.contains(terms[at].text) }
+
+  while terms.size < count {
+    invariant every start: Int, end: Int {
+      if is_word_at(@line, start, end) and old @at <= start < @at {
+        has_term(terms, old terms.size, @line.bytes[start..end])
+      }
+    }
+
+    term = @next(terms) else return
+    terms.push(term)
+  }
+}
+
+fn Cutter.next(edit self, earlier: [Term]) -> Term? {
+  from self
+  claim @line == old @line
+  claim if result is some(term) {
+    @at > old @at and @line.contains(term.text)
+  } else {
+    @at == old @at
+  }
+
+  claim every start: Int, end: Int {
+    if is_word_at(@line, start, end) and start >= old @at {
+      result is some(term) and (start >= @at or term.text == @line.bytes[start..end])
+    }
+  }
 
   var is_spaced = false
   if @at == @run_end {
     start = @line.bytes.skip(@at, spacing)
     if start == @line.size { return none }
     is_spaced = start > @at
-    @start_run(start)
+    (@at, @fields_end, @run_end) = run_at(@line, start)
   }
 
   start = @at
@@ -126,18 +172,30 @@ pub fn Cutter.next(edit self, earlier: [Term]) -> Term? {
     @at = @fields_end
   }
 
+  prove appears_at(@line, @line.bytes[start..@at], start)
   Term { text: @line[start..@at], is_spaced }
 }
 
-fn Cutter.start_run(edit self, start: Size) {
-  require start < @line.size
+// Where the run that's here starts, where its fields end, and where it ends.
+fn run_at(line: Str, at: Size) -> (Size, Size, Size) {
+  require at < line.size and line.is_boundary(at) and line[at] > ' '
+  claim at <= result.0 <= result.1 <= result.2 <= line.size and result.0 < result.2
+  claim line.is_boundary(result.0) and line.is_boundary(result.1) and line.is_boundary(result.2)
+  claim every inside in at..result.2 { line[inside] > ' ' }
+  claim every end: Int {
+    if is_word_at(line, at, end) { result.0 == at and result.1 == end }
+  }
 
   // More than three dots before an outcome are padding, which mustn't set lines apart.
-  @at = start + (dots_before_outcome(@line, start) else ellipsis.size) - ellipsis.size
-  @run_end = @at + run_size(@line[@at..])
-  run = @line[@at..@run_end]
+  start = at + (dots_before_outcome(line, at) else ellipsis.size) - ellipsis.size
+  run = line[start..start + run_size(line[start..])]
+  prove every end: Int {
+    if is_word_at(line, at, end) { start == at and is_word_at(line[start..], 0, end - start) }
+  }
+
   is_whole = run.ends_with("::") and is_hex_address(run)
-  @fields_end = if is_whole { @run_end } else { @at + run.trim_end_chars(sentence_endings).size }
+  fields = if is_whole { run } else { run.trim_end_chars(sentence_endings) }
+  (start, start + fields.size, start + run.size)
 }
 
 // The size of the run of bytes that belong together at the start of `text`.
@@ -185,6 +243,9 @@ fn starts_url_path(text: Str, at: Size) -> Bool {
 // How many dots start here, if there are three or more and they lead to an outcome.
 fn dots_before_outcome(text: Str, at: Size) -> Size? {
   require at < text.size
+  claim if result is some(dots) {
+    ellipsis.size <= dots <= text.size - at and every dot in at..at + dots { text[dot] == '.' }
+  }
 
   if not text.bytes[at..].starts_with(ellipsis) or (at > 0 and text[at - 1] == '.') { return none }
   end = text.bytes.skip(at, ".")
@@ -228,6 +289,7 @@ fn is_final_outcome(field: Str) -> Bool {
 // A URL or a path may have commas and pairs of brackets in it, but it doesn't run on over an
 // outcome.
 fn url_size(text: Str) -> Size {
+  claim if text.size > 0 and (is_letter_or_digit(text[0]) or joiners.has(text[0])) { result > 0 }
   claim result <= text.size and every at in 0..result { text[at] > ' ' }
   claim result == text.size
     or url_endings.has(text[result])
@@ -237,6 +299,8 @@ fn url_size(text: Str) -> Size {
 
   var is_path = false, is_query = false, is_in_brackets = false
   for at, byte in text.bytes {
+    invariant at > 0 or not is_path
+
     if starts_url_path(text, at) { is_path = true }
     if byte == '?' { is_query = true }
     if is_path and not is_query {
