@@ -1,16 +1,11 @@
 # Notes
 
 ## Open questions
-- **Are TRACE and CONNECT methods that make a request line?** They're taken not to be. TRACE is far more often a log level, and CONNECT has no path.
-- **What may come between a method and its path, or between an ID's label and its number?** Any punctuation is allowed in the first, so `GET | /ping` is a request and `method=GET path=/ping` isn't. Only `:` or `=` is allowed in the second, so `user: 200` is an ID and `user | 200` isn't.
-- **Should a status in other forms count?** It doesn't in `[500] GET /cart`, `GET /cart -> 500,`, `status=1001`, `success=0` or `exited with 1`, so those share a row with the good lines. Taking more numbers would split rows by their IDs and sizes.
-- **Should only the start of a huge line decide its row?** All of it does, which can take over 100 times its size in memory. With a limit, a "failed" at its end would be missed.
-- **Are 100 rows enough to compare a line with?** After 100 others with the same punctuation, even a line that's been seen, such as `user bob left`, can light up again. More would slow a flood of free text.
-- **Should a replacement that starts with the old file's lines be counted from its start?** It is, so a log that's kept up to date by rsync is counted again at each copy. A rotated file that's overwritten, as by `shred`, is read again too.
+There are none.
 
 ## Rules that must always hold
-1. Every complete line is counted exactly once, even while the view is frozen, templates merge or the file is rotated. Half a line isn't counted.
-2. "backup succeeded" and "backup failed" never share a row, however many other words they have in common.
+1. Every complete line is counted exactly once, whatever its size, even while the view is frozen, templates merge or the file is rotated. Half a line isn't counted.
+2. "backup succeeded" and "backup failed" never share a row, however many other words they have in common. A line that says "failed" never shares a row with one that doesn't, however long the lines are.
 3. Two request lines whose status codes differ, by README.md's rule, never share a row.
 4. Lines that differ only in an ID, an address or a duration share a row, within the limits that README.md gives.
 5. The row that I selected stays selected as the rankings shift. If it merges, the merged row is selected.
@@ -22,7 +17,6 @@
 - Lines that are already in the file are counted. They're familiar, and stay out of the rates.
 - A line is complete at its line feed. An empty line counts, and has a row of its own.
 - An unfinished line is dropped when its file is truncated or given up. With `--tail`, one that's unfinished at the start is counted once it's complete.
-- A replacement that's a copy of the old file is a new log, so its lines are counted again.
 - The log is looked at five times a second. Lines that are truncated away before they're read can't be counted, and nor can a file that has the name only between two looks.
 - A truncation is noticed by the 1 KB before the reading position. If the file regrows with just those bytes there, it passes for the same log.
 - A log that's missing or isn't a regular file at the start is an error, with exit code 1. Later, the monitor says so and keeps trying.
@@ -41,11 +35,11 @@
 - An address, or an ID or a name with a hyphen, isn't a label, so the word after `/api/user` or `pod-1-worker` isn't a name. A key before `=` always is one, and `x-b3-status` labels a status.
 - The parts of a duration such as `1h 30m` make one blank. A size is never such a part, and nor is a term such as `12345d`, which is taken for a hex ID.
 - Symbols such as ✓, and text in scripts without spaces, are treated as outcomes.
-- A line that matches no template exactly is compared with the 100 latest rows that have the same punctuation and outcomes. In a flood of free text, a variant of an older row may get its own.
 - A merged row is lit if any of its parts was, and muted only if all were. A muted row that lights up is unmuted.
 - Muting a lit row acknowledges it. The selection follows a row that's muted or acknowledged.
 - In a frozen view, keys act on what's shown. A row that has lit up behind it stays lit. Rows that have merged behind it stay lit until each one is acknowledged, and aren't muted until each one is.
 - The notices at the bottom, such as that the log is missing, still come and go while the view is frozen.
 - A word is cut in two at its fourth apostrophe.
-- Only the first 4 KB of a real line is kept to show, and the first 2 KB of a template is drawn. The whole line decides its row.
+- Only the first 4 KB of a real line is kept to show, and the first 2 KB of a template is drawn.
+- The outcomes past a huge line's start end its template, as a checksum such as `…3fa2c41b9d07e655`. That's seldom in the part that's drawn, so two such rows can look the same.
 - Color codes are left out, and other control characters and invalid UTF-8 show as �. In a template, an ASCII control character is a space.

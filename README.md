@@ -33,16 +33,18 @@ With nothing selected, Enter, `a` and `m` act on the top row.
 ## How it works
 **Likeness.** IDs, addresses, dates, durations and other numbers are blanked at once. Outcomes are never blanked: those are words such as "failed", "not" and "ERROR", status codes, and any word that follows `status=`. A name after a word such as "user" becomes a blank when a second one is seen. Any other word takes four variants, and then only if most of the words are shared. The vocabulary is English, and is in src/vocabulary.stet.
 
+A line that matches no template exactly is compared with the 100 latest rows that have the same punctuation and outcomes. So after a flood of free text, even a line that's been seen, such as `user bob left`, can light up again in a row of its own.
+
 **New words at a name or a blank.** A word of eight or more letters from a to z that starts with "un", in lower case, capitalized or in capitals, is an outcome wherever "offline" is. So `node unresponsive` lights up, and so does `user Underwood`. Any other word that isn't a known outcome stays dark there: `replica lag is enormous` joins `replica lag is ___`, and `node sluggish` joins `node responsive`.
 
 **Status codes.** A status code is an outcome, and any other number is a changing part, so `errors=0` and `errors=5` share a row. A path is an address, so `GET /cart` and `GET /orders/7` do too. A number of up to three digits is a status code after a word such as "status", "code", "exit" or "HTTP/1.1", or right after a request such as `GET /cart`.
 
-A request line has GET, HEAD, POST, PUT, PATCH, DELETE or OPTIONS followed by a path or a URL, quoted or not. If it has no status code in those places, its status code is the first whole number from 100 to 599 that
+A request line has GET, HEAD, POST, PUT, PATCH, DELETE or OPTIONS followed by a path or a URL, quoted or not, with only punctuation between them. So `GET | /ping` is one, and `TRACE /ping`, `CONNECT db:443` and `method=GET path=/ping` aren't. If it has no status code in those places, its status code is the first whole number from 100 to 599 that
 - has white space, or an end of the line, on each side,
 - has no unit after it, such as "ms" or "bytes", and
-- doesn't come straight after a word that labels an ID, such as "request" or "user".
+- doesn't come straight after a word that labels an ID, such as "request" or "user", or after such a word and `:` or `=`. So `user: 200` is an ID, and `user | 200` isn't.
 
-That rule has two limits. A request line with some other bare number from 100 to 599 ahead of its status is split by that number, and its real status is a blank. A status in any other form, such as `[500] GET /cart`, is a blank too, so those failures are counted with the good requests.
+That rule has two limits. A request line with some other bare number from 100 to 599 ahead of its status is split by that number, and its real status is a blank. A status in any other form, such as `[500] GET /cart` or `GET /cart -> 500,`, is a blank too, so those failures are counted with the good requests.
 
 **Results that are numbers.** These are outcomes too: 0 or 1 as the value of the key "success", a whole number of up to five digits as the value of the key "status", and a number after "exited with" that would be one after "exit". A key may be in either case, comes before `=` or `:`, and may be quoted, as may its value. `success=17` and `code=4821` are blanks.
 
@@ -52,11 +54,15 @@ Any outcome word counts when it ends an ID, an address or a path and comes strai
 
 Any term with a digit in it is taken for an ID. One that has no digit and no label is taken for a word. With a label or without, its "ok" or "up" is ignored if it's long and strewn with capitals. About one in a million random IDs of 21 characters still gets its own row for such a part.
 
+**Huge lines.** A line of up to 64 KB is judged whole. A longer one's row depends on its start, and on which outcomes occur in the rest, in any order and however often. Other words in the rest don't count. The start is its first 65,536 words, marks and blanks, or 512 KB of them if that comes first, and in that case a longer name can move the cut and cost a row. A single word, ID or address of over 192 KB is judged by its two ends, and by which of the outcome words that count inside an ID occur in it.
+
+A line of 10 MB or more takes at most ten times its size in memory. The keys and the screen wait while it's scanned, for about a second for each 10 MB. An unfinished line is held in memory until its line feed comes.
+
 **History.** Each row keeps its count, a minute of activity and its last 100 lines. The rate is over the last 10 seconds. Templates are never forgotten, and nothing is saved between runs.
 
-**A replaced file.** The log is followed by its name. A file that takes the name is read from its start, and the old one is read until it's been quiet for five minutes. A truncated file is read again from its start, even if it has already grown back.
+**A replaced file.** The log is followed by its name. A file that takes the name is read from its start, and the old one is read until it's been quiet for five minutes. A replacement is a new log, even if it starts with the old one's lines, so a log that's kept up to date by rsync is counted again at each copy. So is a rotated file that's overwritten, as by `shred`. A truncated file is read again from its start, even if it has already grown back.
 
-**Speed.** On one test machine it read about 150,000 lines a second, in 4 MB of memory. A log of free text, where every line is its own template, took 1.3 KB for each. One line of 48 MB of JSON took 5.5 GB.
+**Speed.** On one test machine it read about 150,000 lines a second, in 4 MB of memory. A log of free text, where every line is its own template, took 1.3 KB for each. Lines of 10 MB took 50 MB if they were JSON, and up to 90 MB if they weren't UTF-8.
 
 ## What's proved
 **Counting**
@@ -65,8 +71,8 @@ Any term with a digit in it is taken for an ID. One that has no digit and no lab
 - A line is counted in a row whose template covers it, and goes on covering it. That row has one more line than the rows that it was made from, and no other row changes.
 
 **Outcomes**
-- Only rows with the same outcomes in the same places merge, and two lines under one template have the same outcomes in the same places.
-- A line with the word "failed" never shares a row with a line that doesn't contain it anywhere, whatever else they say, and the same goes for "succeeded". That's proved for the word in lower case, capitalized or in capitals, with white space or an end of the line on each side, and at most one of `.:,;` after it. Finding it elsewhere, as in `[failed]` or `job-42-failed`, is only tested. So are the other outcome words, status codes, and taking out color codes.
+- Only rows with the same outcomes in the same places merge, and two lines under one template have the same outcomes in the same places. For huge lines, the places only go for their starts.
+- A line with the word "failed" never shares a row with a line that doesn't contain it anywhere, whatever else they say and however long they are, and the same goes for "succeeded". That's proved for the word in lower case, capitalized or in capitals, with white space or an end of the line on each side, and at most one of `.:,;` after it. Finding it elsewhere, as in `[failed]` or `job-42-failed`, is only tested. So are the other outcome words, status codes, results that are numbers, and taking out color codes. Past a huge line's start, the other outcomes are told apart by a 64-bit checksum, which is only tested too.
 
 **Lights**
 - After settling in, a line lights up its row unless it's familiar, and a familiar line leaves a dark row dark, unless it merges with a lit one. Nothing lights up while settling in, or for a batch that's marked as backlog.
@@ -80,8 +86,8 @@ Any term with a digit in it is taken for an ID. One that has no digit and no lab
 - New lines and the clock don't change a frozen view's rows or their order.
 
 **Crashes**
-- Scanning and counting any lines comes to an end, and can't panic. How long it takes is only tested, on lines of a megabyte or two.
+- Scanning and counting any lines comes to an end, and can't panic. Its time and memory are only tested, on lines of up to 11 MB.
 - No index, sum or conversion in the rest of the program's own code can fail either. The libraries that read the file and draw the screen aren't covered.
-- Both assume that counts of lines and bytes stay under 2^56, and that the monotonic clock never goes back. Those are checked at run time. Neither covers running out of memory, which a huge line or an endless flood of new templates can cause.
+- Both assume that counts of lines and bytes stay under 2^56, and that the monotonic clock never goes back. Those are checked at run time. Neither covers running out of memory, which a line of gigabytes or an endless flood of new templates can cause.
 
 The rest is only tested: what's taken for an ID, an address or a duration, and so which lines are grouped together; the rates; the rest of the order; the real lines that are kept; which key does what; and all that's drawn, including that a log's control characters don't reach the terminal.
