@@ -127,12 +127,6 @@ pub fn Cutter.fill(edit self, edit terms: List<Term>, count: Size) {
   claim every at in old terms.size..terms.size { @line.contains(terms[at].text) }
 
   while terms.size < count {
-    invariant every start: Int, end: Int {
-      if is_word_at(@line, start, end) and old @at <= start < @at {
-        has_term(terms, old terms.size, @line.bytes[start..end])
-      }
-    }
-
     term = @next(terms) else return
     terms.push(term)
   }
@@ -172,7 +166,6 @@ fn Cutter.next(edit self, earlier: [Term]) -> Term? {
     @at = @fields_end
   }
 
-  prove appears_at(@line, @line.bytes[start..@at], start)
   Term { text: @line[start..@at], is_spaced }
 }
 
@@ -219,6 +212,9 @@ fn run_size(text: Str) -> Size {
   var size = text.bytes.skip(0, plain_bytes), apostrophes = 0
   while size < text.size and continues_run(text, size) {
     invariant apostrophes == 0 or any at in 0..size { text[at] == '\'' }
+
+    // This is why a URL's run can't be empty.
+    invariant size == 0 or is_letter_or_digit(text[0]) or joiners.has(text[0])
 
     if starts_url_path(text, size) { return url_size(text) }
     if dots_before_outcome(text, size) is some(dots) {
