@@ -322,3 +322,60 @@ test "a name that ends in \"ok\" or \"up\" has its own row, and an address doesn
     "2 sent to ___",
   ]
 }
+
+test "an outcome at the end of a Docker message has its own row" {
+  messages = [
+    "db is online", "db is offline", "connection opened", "connection closed", "job exited with 0",
+    "job exited with 1", "sent status=200", "sent status=500",
+  ]
+  expect summary(messages.map(message => `{"log":"*\n"}`.replace("*", message)))
+    == messages.map(message => `1 {"log":"* "}`.replace("*", message))
+}
+
+test "a request shares a row with itself, however it's escaped" {
+  lines: List<Text> = [
+    `{"log":"GET /cart -\u003e 500\r\n"}`,
+    `{"log":"GET \/cart -> 500\n"}`,
+    `{"log":"GET /cart -\u003e 200\n"}`,
+  ]
+  expect summary(lines) == [`2 {"log":"GET ___ -> 500 "}`, `1 {"log":"GET ___ -> 200 "}`]
+}
+
+test "a state next to an escaped quote or tab has its own row" {
+  lines: List<Text> = [
+    `{"log":"{\"db\":\"online\"}\n"}`,
+    `{"log":"{\"db\":\"offline\"}\n"}`,
+    `{"msg":"db\tonline"}`,
+    `{"msg":"db\toffline"}`,
+  ]
+  expect summary(lines) == [
+    `1 {"log":"{"db":"online"} "}`,
+    `1 {"log":"{"db":"offline"} "}`,
+    `1 {"msg":"db online"}`,
+    `1 {"msg":"db offline"}`,
+  ]
+}
+
+test "an escaped color code is left out" {
+  lines: List<Text> = [
+    `{"log":"GET /cart \u001b[31m500\u001b[0m 5ms\n"}`,
+    `{"log":"GET /cart 500 7ms\n"}`,
+    `{"log":"GET /cart \u001b[32m200\u001b[0m 5ms\n"}`,
+  ]
+  expect summary(lines) == [`2 {"log":"GET ___ 500 ___ "}`, `1 {"log":"GET ___ 200 ___ "}`]
+}
+
+test "a Windows path is one blank, in JSON or not" {
+  lines: List<Text> = [
+    `{"log":"opened C:\\temp\\new.txt\n"}`,
+    `{"log":"opened C:\\data\\a.txt\n"}`,
+    `opened C:\temp\new.txt`,
+    `opened C:\data\a.txt`,
+  ]
+  expect summary(lines) == [`2 {"log":"opened C:___ "}`, "2 opened C:___"]
+}
+
+test "a state at the end of a quoted message has its own row" {
+  expect summary([`level=info msg="db is online\n"`, `level=info msg="db is offline\n"`])
+    == [`1 level=info msg="db is online "`, `1 level=info msg="db is offline "`]
+}

@@ -16,6 +16,8 @@ fn append(text: Str) {
   scenarios.main_host().edit_disk(disk => disk.files["app.log"].extend(text))
 }
 
+fn log_of(lines: [Str]) -> Text { lines.map(line => "{line}\n").join("") }
+
 test "it counts lines as they arrive, until q" with scenarios {
   scenarios.run(main, autostart: false, () => {
     write_file("app.log", "one\ntwo\nthr")
@@ -175,5 +177,32 @@ test "a fingerprint that starts like an outcome doesn't light up" with scenarios
     append(line.replace("nTh", "No+") + line.replace("nTh", "oN/"))
     expect shows(monitor, " 3 lines ")
     expect shown_rows(monitor) == ["3 key ___ used"]
+  })
+}
+
+test "a failed request in a Docker log lights up, and its line is shown as written" with scenarios {
+  scenarios.run(main, autostart: false, () => {
+    write_file("app.log", log_of([`{"log":"GET /cart 200\n"}`, `{"log":"GET /orders/7 200\n"}`]))
+    monitor = start_command("app.log --settle 0s", has_terminal: true)
+    expect shows(monitor, " 2 lines ")
+    failure = `{"log":"GET /cart 500\n"}`
+    append(log_of([failure]))
+    expect shows(monitor, " 3 lines ")
+    expect shown_rows(monitor) == [`NEW 1 {"log":"GET ___ 500 "}`, `2 {"log":"GET ___ 200 "}`]
+    monitor.type_text("\r")
+    expect shows(monitor, failure)
+  })
+}
+
+test "an escaped command or a broken escape is counted, and does nothing" with scenarios {
+  scenarios.run(main, autostart: false, () => {
+    lines = [`{"log":"a \u001b]0;x\u0007 b"}`, `{"log":"\ud800 \u12 \q"}`, `{"log":"one\ntwo\`]
+    write_file("app.log", log_of(lines))
+    monitor = start_command("app.log --settle 0s", has_terminal: true)
+    expect shows(monitor, " 3 lines ")
+    monitor.type_text("\r")
+    expect shows(monitor, lines[0])
+    output = monitor.terminal_output()
+    expect not output.contains("\x1b]0;") and not output.has('\x07')
   })
 }
