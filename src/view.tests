@@ -442,3 +442,15 @@ test "a real line says how much of it wasn't kept" {
   monitor.press("\r")
   expect monitor.frame().text().contains("7… and 4 more bytes")
 }
+
+test "no escape ends a line, or reaches the terminal as a control" (units: List<u16>) {
+  first = each(0x0a, 0x1b, 0x85, 0x9b, 0x9d, 0x2028, 0x202e, 0xd83d)
+  escapes = units.map(unit => "\\u{Int(unit).hex(4)}").join("")
+  var monitor = Monitor {}
+  monitor.log("\{a\\u{first.hex(4)}]0;title\\u0007\\r\\n{escapes}\n")
+  expect monitor.app.rows().total == 1
+  for keys in ["", "\r"] {
+    monitor.press(keys)
+    expect monitor.frame().text().chars.all(char => char == '\n' or not char.is_unsafe_to_print())
+  }
+}

@@ -139,9 +139,20 @@ const bulky_pieces: List<Text> = [
   "~".repeat(60_000) + " ",
 ]
 
-fn watch_huge_lines(program: Setting) {
-  for piece in bulky_pieces {
-    var line: List<u8> = concat(["\x1b[1mGET / 200 "]), count = 0
+// Each step of reading a JSON line's escapes could cost a copy of the line.
+const escaped_pieces: List<Text> = [
+  "x",
+  "~",
+  `\`,
+  `\ud83d`,
+  `ok\\n\" `,
+  `\u001b[`,
+  "~".repeat(1000) + `\u001b[0m\\n\"`,
+]
+
+fn watch_huge_lines(program: Setting, start: Str, pieces: [Text]) {
+  for piece in pieces {
+    var line: List<u8> = concat([start]), count = 0
     while line.size < 10_000_000 {
       count += 1
       for byte in piece.bytes {
@@ -172,7 +183,8 @@ fn watch_huge_lines(program: Setting) {
 
 fn main() {
   program = Env.get("PROGRAM") else panic("PROGRAM isn't set")
-  watch_huge_lines(program)
+  watch_huge_lines(program, "\x1b[1mGET / 200 ", bulky_pieces)
+  watch_huge_lines(program, `{"log":"\u001b[1mGET / 200\\n\" `, escaped_pieces)
   watch_huge_json(program)
   watch_a_busy_log(program)
   watch_awkward_lines(program)
