@@ -181,10 +181,35 @@ fn watch_huge_lines(program: Setting, start: Str, pieces: [Text]) {
   }
 }
 
+// The words give each row a template of the most tokens, and the rest of the line isn't UTF-8.
+fn watch_mixed_lines(program: Setting, start: Str, word_bytes: Size) {
+  var line: List<u8> = concat([start])
+  while line.size < word_bytes { line.extend("{"okay ".repeat(40)}\\r\\n\"\\n\"\x1b[m") }
+  while line.size < 10_000_000 {
+    line.grow_by(60_000, 0xff)
+    line.push(' ')
+  }
+
+  io.save_with("mixed.log", add => {
+    for ending in [" ok\n", " failed\n", " x\n", " y\n"] {
+      add(line)
+      add(ending)
+    }
+  })
+
+  var monitor = Monitor.start("{program} mixed.log")
+  monitor.wait_for([" 4 lines", " 3 templates"])
+  check_memory(monitor.quit(), line.size, "{start} and {word_bytes} bytes of words")
+}
+
 fn main() {
   program = Env.get("PROGRAM") else panic("PROGRAM isn't set")
   watch_huge_lines(program, "\x1b[1mGET / 200 ", bulky_pieces)
   watch_huge_lines(program, `{"log":"\u001b[1mGET / 200\\n\" `, escaped_pieces)
+  for start in ["a", "\{"] {
+    for word_bytes in [400_000, 4_500_000] { watch_mixed_lines(program, start, word_bytes) }
+  }
+
   watch_huge_json(program)
   watch_a_busy_log(program)
   watch_awkward_lines(program)
