@@ -107,8 +107,7 @@ pub fn App.take_in(edit self, batch: Batch, elapsed: Duration) {
       @catalog.rows.has_no_new_light(old @catalog.rows)
     }
 
-    text = bytes.utf8_lossy()
-    _ = @catalog.add(Line { text, second, is_after_settling })
+    _ = @catalog.add(Line { bytes, second, is_after_settling })
   }
 }
 

@@ -69,7 +69,7 @@ pub fn Catalog.add(edit self, line: Line) -> Id {
   }
 
   // The row's template covers the line, and no later line will change that or put a light out.
-  spec tokens = scan.pattern_of(line.text).tokens
+  spec tokens = scan.pattern_of(line.bytes).tokens
   claim covers(@rows.template(result), tokens)
   claim @rows.continues(old @rows)
 
@@ -93,7 +93,7 @@ pub fn Catalog.add(edit self, line: Line) -> Id {
       and any id in 0..@rows.id_count() { has_no_new_word((old @rows).template(id), tokens) }
   }
 
-  scanned = scan.pattern_of(line.text)
+  scanned = scan.pattern_of(line.bytes)
   id = @by_tokens.get(scanned.tokens) else return @add_by_likeness(line, scanned)
   @rows.count_line(id, line, scanned.tokens)
   id

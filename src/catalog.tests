@@ -1,4 +1,4 @@
-fn Catalog.add_text(edit self, text: Str) -> Id { @add(Line { text }) }
+fn Catalog.add_text(edit self, text: Str) -> Id { @add(Line { bytes: text }) }
 
 // Each row's count and template, after these lines.
 fn summary(lines: [Text]) -> List<Text> {
@@ -164,7 +164,9 @@ test "a random ID with \"ok\" or \"up\" in it joins the others, even if it has n
   expect summary(ids.map(id => "upload {id} stored")) == ["7 upload ___ stored"]
 }
 
-fn Catalog.add_settled(edit self, text: Str) -> Id { @add(Line { text, is_after_settling: true }) }
+fn Catalog.add_settled(edit self, text: Str) -> Id {
+  @add(Line { bytes: text, is_after_settling: true })
+}
 
 fn Catalog.lit_count(self) -> Size { @rows.ids().count(id => @rows.row(id).attention is :lit) }
 

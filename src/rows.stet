@@ -9,7 +9,7 @@ import ./samples { Samples }
 pub type Id = Size
 
 pub data Line {
-  text: Str,
+  bytes: [u8],
   second: Size? = none,  // when it arrived, unless it was in the file before the watch began
   is_after_settling: Bool = false,
 }
@@ -336,7 +336,7 @@ pub fn Rows.count_line(edit self, id: Id, line: Line, tokens: [Token]) {
   pattern.widen(edit row.pattern.tokens, tokens)
   row.count += 1
   @total += 1
-  row.samples.record(@total, line.text)
+  row.samples.record(@total, line.bytes.utf8_lossy())
   if line.second is some(second) {
     row.activity.record(second)
     @activity.record(second)

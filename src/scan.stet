@@ -55,7 +55,7 @@ spec fn Scanner.is_sound(self) -> Bool {
 
 spec fn Scanner.holds(self, word: [u8]) -> Bool { @abridger.holds(@pattern.tokens, word) }
 
-pub fn pattern_of(line: Str) -> Pattern {
+pub fn pattern_of(line: [u8]) -> Pattern {
   claim never panics
   claim terminates
 
@@ -104,7 +104,7 @@ pub fn pattern_of(line: Str) -> Pattern {
 
 // **Outcomes stay apart.** If one line has the word "failed" or "succeeded" and another hasn't, no
 // template covers both, whatever else they say.
-pub proof fn verdicts_set_lines_apart(template: [Token], a: Str, b: Str, start: Int, end: Int) {
+pub proof fn verdicts_set_lines_apart(template: [Token], a: [u8], b: [u8], start: Int, end: Int) {
   spec plain = terms.without_colors(a)
 
   require terms.is_word_at(plain, start, end), is_verdict(plain.bytes[start..end])

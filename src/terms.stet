@@ -56,18 +56,21 @@ pub fn Term.as_word(self) -> Text { @text.last_bytes(max_term_bytes).lower_ascii
 
 fn is_letter_or_digit(byte: u8) -> Bool { byte.is_letter() or byte.is_digit() or byte >= 0x80 }
 
-pub fn without_colors(line: Str) -> Text {
-  claim if not line.has('\x1b') { result == line }
+// The text is made last, since it's up to three times the size of bytes that aren't UTF-8.
+pub fn without_colors(line: [u8]) -> Text {
+  claim if not line.has('\x1b') { result == line.utf8_lossy() }
 
-  var plain = "", rest = line
-  while rest.cut_text("\x1b[") is (before, some(after)) {
-    plain.add(before)
-    rest = after.trim_start_chars(color_settings)
+  if not line.has('\x1b') { return line.utf8_lossy() }
+
+  var plain = List<u8>(), rest = line
+  while rest.cut_bytes("\x1b[") is (before, some(after)) {
+    plain.extend(before)
+    rest = after[after.skip(0, color_settings)..]
     if rest.get(0) is some(command) and command.is_letter() { rest = rest[1..] }
   }
 
-  plain.add(rest)
-  plain
+  plain.extend(rest)
+  plain.utf8_lossy()
 }
 
 // Takes off \n, \r and \t, and the backslash that came before a quote.
