@@ -11,7 +11,9 @@ There are none.
 5. The row that I selected stays selected as the rankings shift. If it merges, the merged row is selected.
 6. After settling in, an unfamiliar message lights up, and stays lit until I acknowledge it.
 7. A frozen view doesn't change unless I change it.
-8. Nothing in the log can crash the monitor or send commands to my terminal.
+8. Nothing in the log, escaped or not, can crash the monitor or send commands to my terminal.
+9. In a JSON line, an outcome counts next to an escape that README.md lists just as it does next to the character itself.
+10. A line of 10 MB or more takes at most ten times its size in memory.
 
 ## Other rules
 - Lines that are already in the file are counted. They're familiar, and stay out of the rates.
@@ -39,6 +41,8 @@ There are none.
 - Muting a lit row acknowledges it. The selection follows a row that's muted or acknowledged.
 - In a frozen view, keys act on what's shown. A row that has lit up behind it stays lit. Rows that have merged behind it stay lit until each one is acknowledged, and aren't muted until each one is.
 - The notices at the bottom, such as that the log is missing, still come and go while the view is frozen.
+- The white space before a JSON line's `{` is ASCII's. A line with a color code or a byte-order mark there isn't JSON.
+- Color codes are left out after escapes are read, so a `\n` with one between it and the quote isn't straight before that quote.
 - A word is cut in two at its fourth apostrophe.
 - Only the first 4 KB of a real line is kept to show, and the first 2 KB of a template is drawn.
 - The outcomes past a huge line's start end its template, as a checksum such as `…3fa2c41b9d07e655`. That's seldom in the part that's drawn, so two such rows can look the same.

@@ -54,6 +54,10 @@ Any outcome word counts when it ends an ID, an address or a path and comes strai
 
 Any term with a digit in it is taken for an ID. One that has no digit and no label is taken for a word. With a label or without, its "ok" or "up" is ignored if it's long and strewn with capitals. About one in a million random IDs of 21 characters still gets its own row for such a part.
 
+**Escapes.** A line is JSON if its first character, after any white space, is `{`. In such a line, `\n`, `\r`, `\t`, `\"`, `\/`, `\\`, and `\u` with four hex digits are read as the characters that they stand for, once, from left to right. A surrogate pair is one character, and half a pair stays as written. After that, in any line, `\n` or `\r\n` straight before a double quote is white space. The line is judged that way, so Docker's `{"log":"GET /cart 500\n"}` has the template `{"log":"GET ___ 500 "}`. An escaped line feed never ends a line, and the real lines show their escapes as written.
+
+Every other backslash is taken for a part of a Windows path, so an outcome that touches it can be blanked and stay dark. That goes for `msg="db\toffline"`, and for JSON that has something before its brace, as in `web-1 | {"msg":"db\toffline"}`. The other way around, a quoted path that ends in `\n`, such as `"logs\n"`, loses that ending and may get a row of its own.
+
 **Huge lines.** A line of up to 64 KB is judged whole. A longer one's row depends on its start, and on which outcomes occur in the rest, in any order and however often. Other words in the rest don't count. The start is its first 65,536 words, marks and blanks, or 512 KB of them if that comes first, and in that case a longer name can move the cut and cost a row. A single word, ID or address of over 192 KB is judged by its two ends, and by which of the outcome words that count inside an ID occur in it.
 
 A line of 10 MB or more takes at most ten times its size in memory. The keys and the screen wait while it's scanned, for about a second for each 10 MB. An unfinished line is held in memory until its line feed comes.

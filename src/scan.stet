@@ -1,6 +1,7 @@
 // Turns one line into a pattern, by blanking what's plainly an ID, an address or a duration, and
 // marking the words that say how something went.
 import ./abridge { Abridger }
+import ./escapes
 import ./pattern { Kind, Pattern, Token, blank, covers, has_outcome, is_verdict, marks_verdicts }
 import ./terms { Term }
 import ./vocabulary { max_code_bytes }
@@ -61,7 +62,7 @@ pub fn pattern_of(line: [u8]) -> Pattern {
 
   // **Outcomes stay apart.** A verdict among the line's words is kept as an outcome, and none is
   // made up.
-  spec bytes = terms.without_colors(line).bytes
+  spec bytes = escapes.plain_text(line).bytes
   claim every start: Int, end: Int {
     if terms.is_word_at(bytes, start, end) and is_verdict(bytes[start..end]) {
       has_outcome(result.tokens, bytes[start..end])
@@ -72,7 +73,7 @@ pub fn pattern_of(line: [u8]) -> Pattern {
     if is_verdict(token.text) { bytes.contains(token.text) }
   }
 
-  plain = terms.without_colors(line)
+  plain = escapes.plain_text(line)
   var cutter = terms.Cutter.new(plain), scanner = Scanner {}
 
   // The next term to scan is near[at].
@@ -105,10 +106,10 @@ pub fn pattern_of(line: [u8]) -> Pattern {
 // **Outcomes stay apart.** If one line has the word "failed" or "succeeded" and another hasn't, no
 // template covers both, whatever else they say.
 pub proof fn verdicts_set_lines_apart(template: [Token], a: [u8], b: [u8], start: Int, end: Int) {
-  spec plain = terms.without_colors(a)
+  spec plain = escapes.plain_text(a)
 
   require terms.is_word_at(plain, start, end), is_verdict(plain.bytes[start..end])
-  require not terms.without_colors(b).bytes.contains(plain.bytes[start..end])
+  require not escapes.plain_text(b).bytes.contains(plain.bytes[start..end])
 
   claim not (covers(template, pattern_of(a).tokens) and covers(template, pattern_of(b).tokens))
 }

@@ -294,6 +294,7 @@ test "anywhere else, \"ok\" and \"up\" are outcomes" {
     "status=200_*",
     "10.0.0.1:*",
     `{\"health\":\"*\"}`,
+    `body={\"health\":\"*\"}`,
     `msg="backup *\r\n"`,
   ).replace("*", word)
   expect outcomes(line).lower_ascii().contains(word.lower_ascii())

@@ -1,0 +1,50 @@
+// Reads a line's escapes. A backslash can also be part of a Windows path, so most are read only in
+// a line that's JSON.
+import scan { unicode_escape }
+import ./terms { without_colors }
+
+const white_space = ascii_set(" \t\n\x0b\x0c\r")
+
+// The text that a line is judged by, with its escapes read and its color codes left out.
+pub fn plain_text(line: [u8]) -> Text {
+  claim if not line.has('\\') or not (is_json(line) or line.contains(`\n"`)) {
+    result == without_colors(line)
+  }
+
+  if not may_have_escapes(line) { return without_colors(line) }
+
+  var bytes = if is_json(line) { unescaped(line) } else { copy line }
+  for ending in [`\r\n"`, `\n"`] { bytes = bytes.replace(ending, ` "`) }
+  without_colors(bytes)
+}
+
+fn is_json(line: [u8]) -> Bool { line.get(line.skip(0, white_space)) is some('{') }
+
+fn may_have_escapes(line: [u8]) -> Bool {
+  line.has('\\') and (is_json(line) or line.contains(`\n"`))
+}
+
+fn unescaped(json: [u8]) -> List<u8> {
+  var bytes = List<u8>(), rest = json
+  bytes.reserve(json.size)
+  while rest.find('\\') is some(at) {
+    (char, size) = first_escape(rest[at..]) else ('\\', 1)
+    bytes.extend(rest[..at])
+    bytes.extend("{char}")
+    rest = rest[at + size..]
+  }
+
+  bytes.extend(rest)
+  bytes
+}
+
+// The character that the backslash at the start stands for, if any, and the size of its escape.
+fn first_escape(json: [u8]) -> (Char, Size)? {
+  match try json.get(1) {
+    'n' => ('\n', 2)
+    'r' => ('\r', 2)
+    't' => ('\t', 2)
+    '"' | '/' | '\\' => (Char(json[1]), 2)
+    else => unicode_escape(json)
+  }
+}
