@@ -8,14 +8,17 @@ const white_space = ascii_set(" \t\n\x0b\x0c\r")
 // The text that a line is judged by, with its escapes read and its color codes left out.
 pub fn plain_text(line: [u8]) -> Text {
   claim if not line.has('\\') or not (is_json(line) or line.contains(`\n"`)) {
-    result == without_colors(line)
+    result == without_colors(line).utf8_lossy()
   }
 
-  if not may_have_escapes(line) { return without_colors(line) }
+  if not may_have_escapes(line) { return without_colors(line).utf8_lossy() }
 
+  // To save memory, each copy replaces the last. The text is made at the end, since it's three
+  // times the size of any bytes that aren't UTF-8.
   var bytes = if is_json(line) { unescaped(line) } else { copy line }
   for ending in [`\r\n"`, `\n"`] { bytes = bytes.replace(ending, ` "`) }
-  without_colors(bytes)
+  bytes = without_colors(bytes)
+  bytes.utf8_lossy()
 }
 
 fn is_json(line: [u8]) -> Bool { line.get(line.skip(0, white_space)) is some('{') }

@@ -56,13 +56,11 @@ pub fn Term.as_word(self) -> Text { @text.last_bytes(max_term_bytes).lower_ascii
 
 fn is_letter_or_digit(byte: u8) -> Bool { byte.is_letter() or byte.is_digit() or byte >= 0x80 }
 
-// The text is made last, since it's up to three times the size of bytes that aren't UTF-8.
-pub fn without_colors(line: [u8]) -> Text {
-  claim if not line.has('\x1b') { result == line.utf8_lossy() }
-
-  if not line.has('\x1b') { return line.utf8_lossy() }
+pub fn without_colors(line: [u8]) -> List<u8> {
+  claim if not line.has('\x1b') { result == line }
 
   var plain = List<u8>(), rest = line
+  plain.reserve(line.size)
   while rest.cut_bytes("\x1b[") is (before, some(after)) {
     plain.extend(before)
     rest = after[after.skip(0, color_settings)..]
@@ -70,7 +68,7 @@ pub fn without_colors(line: [u8]) -> Text {
   }
 
   plain.extend(rest)
-  plain.utf8_lossy()
+  plain
 }
 
 // Takes off \n, \r and \t, and the backslash that came before a quote.

@@ -184,7 +184,8 @@ fn real_lines(edit app: App, id: Id) {
 }
 
 fn sample_row(sample: Sample) {
-  text = printf.replace_control_chars(terms.without_colors(sample.text).replace("\t", "  "))
+  plain = terms.without_colors(sample.text).utf8_lossy()
+  text = printf.replace_control_chars(plain.replace("\t", "  "))
   ending = if sample.cut_bytes > 0 { "… and {counted(sample.cut_bytes, "more byte")}" } else { "" }
   ui.row(gap: 1, () => {
     ui.label(
