@@ -336,7 +336,7 @@ pub fn Rows.count_line(edit self, id: Id, line: Line, tokens: [Token]) {
   pattern.widen(edit row.pattern.tokens, tokens)
   row.count += 1
   @total += 1
-  row.samples.record(@total, line.bytes.utf8_lossy())
+  row.samples.record(@total, line.bytes)
   if line.second is some(second) {
     row.activity.record(second)
     @activity.record(second)

@@ -11,10 +11,15 @@ pub type Samples { pub readonly latest: Deque<Sample> = Deque() }
 
 pub fn Samples.new() -> Samples { Samples {} }
 
-pub fn Samples.record(edit self, number: Size, line: Str) {
+pub fn Samples.record(edit self, number: Size, line: [u8]) {
   if @latest.size == max_samples { @latest.pop_front() }
-  text = line.first_bytes(max_sample_bytes)
-  @latest.push_back(Sample { number, text, cut_bytes: line.size - text.size })
+  kept = if line.size > max_sample_bytes {
+    line[..max_sample_bytes].trim_partial_char()
+  } else {
+    line
+  }
+
+  @latest.push_back(Sample { number, text: kept.utf8_lossy(), cut_bytes: line.size - kept.size })
 }
 
 pub fn Samples.absorb(edit self, take other: Samples) {

@@ -14,3 +14,11 @@ test "a long line is cut between characters" {
   samples.record(1, "x" + "é".repeat(max_sample_bytes / 2))
   expect samples.latest[0].text.size == max_sample_bytes - 1 and samples.latest[0].cut_bytes == 2
 }
+
+test "a line that isn't UTF-8 is measured by its bytes in the log" {
+  var samples = Samples.new()
+  samples.record(1, List.filled(max_sample_bytes + 2, u8(0xff)))
+  samples.record(2, ['a', 0xc3])
+  expect samples.latest[0].text == "�".repeat(max_sample_bytes) and samples.latest[0].cut_bytes == 2
+  expect samples.latest[1].text == "a�" and samples.latest[1].cut_bytes == 0
+}
