@@ -59,6 +59,7 @@ spec fn Scanner.holds(self, word: [u8]) -> Bool { @abridger.holds(@pattern.token
 pub fn pattern_of(line: [u8]) -> Pattern {
   claim never panics
   claim terminates
+  claim escapes.plain_text(line) returns _  // A proof about this call can then speak of that one.
 
   // **Outcomes stay apart.** A verdict among the line's words is kept as an outcome, and none is
   // made up.
@@ -119,7 +120,10 @@ pub proof fn backup_lines_stay_apart(template: [Token]) {
   claim not (covers(template, pattern_of("backup failed").tokens)
     and covers(template, pattern_of("backup succeeded").tokens))
 
-  verdicts_set_lines_apart(template, "backup failed", "backup succeeded", 7, 13)
+  if escapes.plain_text("backup failed") returns _
+      and escapes.plain_text("backup succeeded") returns _ {
+    verdicts_set_lines_apart(template, "backup failed", "backup succeeded", 7, 13)
+  }
 }
 
 // Takes in the term at this position, among its neighbors.
