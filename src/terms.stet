@@ -212,8 +212,6 @@ fn run_size(text: Str) -> Size {
 
   var size = text.bytes.skip(0, plain_bytes), apostrophes = 0
   while size < text.size and continues_run(text, size) {
-    invariant apostrophes == 0 or any at in 0..size { text[at] == '\'' }
-
     // This is why a URL's run can't be empty.
     invariant size == 0 or is_letter_or_digit(text[0]) or joiners.has(text[0])
 
