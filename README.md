@@ -44,7 +44,7 @@ A request line has GET, HEAD, POST, PUT, PATCH, DELETE or OPTIONS followed by a 
 - has no unit after it, such as "ms" or "bytes", and
 - doesn't come straight after a word that labels an ID, such as "request" or "user", or after such a word and `:` or `=`. So `user: 200` is an ID, and `user | 200` isn't.
 
-That rule has two limits. A request line with some other bare number from 100 to 599 ahead of its status is split by that number, and its real status is a blank. A status in any other form, such as `[500] GET /cart` or `GET /cart -> 500,`, is a blank too, so those failures are counted with the good requests.
+That rule has two limits. A request line with some other bare number from 100 to 599 ahead of its status is split by that number, and its real status is a blank. A status in any other form, such as `[500] GET /cart`, `GET /cart -> 500,` or `{"log":"500 GET /cart"}`, is a blank too, so those failures are counted with the good requests.
 
 **Results that are numbers.** These are outcomes too: 0 or 1 as the value of the key "success", a whole number of up to five digits as the value of the key "status", and a number after "exited with" that would be one after "exit". A key may be in either case, comes before `=` or `:`, and may be quoted, as may its value. `success=17` and `code=4821` are blanks.
 
@@ -56,7 +56,7 @@ Any term with a digit in it is taken for an ID. One that has no digit and no lab
 
 **Escapes.** A line is JSON if its first character, after any white space, is `{`. In such a line, `\n`, `\r`, `\t`, `\"`, `\/`, `\\`, and `\u` with four hex digits are read as the characters that they stand for, once, from left to right. A surrogate pair is one character, and half a pair stays as written. After that, in any line, `\n` or `\r\n` straight before a double quote is white space. The line is judged that way, so Docker's `{"log":"GET /cart 500\n"}` has the template `{"log":"GET ___ 500 "}`. An escaped line feed never ends a line, and the real lines show their escapes as written.
 
-Every other backslash is taken for a part of a Windows path, so an outcome that touches it can be blanked and stay dark. That goes for `msg="db\toffline"`, and for JSON that has something before its brace, as in `web-1 | {"msg":"db\toffline"}`. The other way around, a quoted path that ends in `\n`, such as `"logs\n"`, loses that ending and may get a row of its own.
+Every other backslash is taken for a part of a Windows path, so an outcome that touches it can be blanked and stay dark. That goes for `msg="db\toffline"` and `msg="offline\n\n"`, and for JSON that has something before its brace, as in `web-1 | {"msg":"db\toffline"}`. The other way around, a quoted path that ends in `\n`, such as `"logs\n"`, loses that ending and may get a row of its own.
 
 **Huge lines.** A line of up to 64 KB is judged whole. A longer one's row depends on its start, and on which outcomes occur in the rest, in any order and however often. Other words in the rest don't count. The start is its first 65,536 words, marks and blanks, or 512 KB of them if that comes first, and in that case a longer name can move the cut and cost a row. A single word, ID or address of over 192 KB is judged by its two ends, and by which of the outcome words that count inside an ID occur in it.
 
@@ -66,7 +66,7 @@ A line of 10 MB or more takes at most ten times its size in memory. The keys and
 
 **A replaced file.** The log is followed by its name. A file that takes the name is read from its start, and the old one is read until it's been quiet for five minutes. A replacement is a new log, even if it starts with the old one's lines, so a log that's kept up to date by rsync is counted again at each copy. So is a rotated file that's overwritten, as by `shred`. A truncated file is read again from its start, even if it has already grown back.
 
-**Speed.** On one test machine it read about 150,000 lines a second, in 4 MB of memory. A log of free text, where every line is its own template, took 1.3 KB for each. Lines of 10 MB took 50 MB if they were JSON, and up to 90 MB if they weren't UTF-8.
+**Speed.** On one test machine it read about 150,000 lines a second, in 4 MB of memory. A log of free text, where every line is its own template, took 1.3 KB for each. Lines of 10 MB took 40 to 60 MB if they were JSON, and up to 80 MB if they weren't UTF-8. Each row of such lines can keep several MB for good.
 
 ## What's proved
 **Counting**
@@ -76,7 +76,7 @@ A line of 10 MB or more takes at most ten times its size in memory. The keys and
 
 **Outcomes**
 - Only rows with the same outcomes in the same places merge, and two lines under one template have the same outcomes in the same places. For huge lines, the places only go for their starts.
-- A line with the word "failed" never shares a row with a line that doesn't contain it anywhere, whatever else they say and however long they are, and the same goes for "succeeded". That's proved for the word in lower case, capitalized or in capitals, with white space or an end of the line on each side, and at most one of `.:,;` after it. Finding it elsewhere, as in `[failed]` or `job-42-failed`, is only tested. So are the other outcome words, status codes, results that are numbers, and taking out color codes. Past a huge line's start, the other outcomes are told apart by a 64-bit checksum, which is only tested too.
+- A line with the word "failed" never shares a row with a line that doesn't contain it anywhere, whatever else they say and however long they are, and the same goes for "succeeded". Both lines are taken with their escapes read and their color codes left out. That's proved for the word in lower case, capitalized or in capitals, with white space or an end of the line on each side, and at most one of `.:,;` after it. Finding it elsewhere, as in `[failed]` or `job-42-failed`, is only tested. So are the other outcome words, status codes, results that are numbers, reading escapes and taking out color codes. It's proved that no escape is read in a line that isn't JSON and has no `\n"`. Past a huge line's start, the other outcomes are told apart by a 64-bit checksum, which is only tested too.
 
 **Lights**
 - After settling in, a line lights up its row unless it's familiar, and a familiar line leaves a dark row dark, unless it merges with a lit one. Nothing lights up while settling in, or for a batch that's marked as backlog.
