@@ -76,7 +76,7 @@ A line of 10 MB or more takes at most ten times its size in memory. The keys and
 
 **Outcomes**
 - Only rows with the same outcomes in the same places merge, and two lines under one template have the same outcomes in the same places. For huge lines, the places only go for their starts.
-- A line with the word "failed" never shares a row with a line that doesn't contain it anywhere, whatever else they say and however long they are, and the same goes for "succeeded". Both lines are taken with their escapes read and their color codes left out. That's proved for the word in lower case, capitalized or in capitals, with white space or an end of the line on each side, and at most one of `.:,;` after it. Finding it elsewhere, as in `[failed]` or `job-42-failed`, is only tested. So are the other outcome words, status codes, results that are numbers, reading escapes and taking out color codes. It's proved that no escape is read in a line that isn't JSON and has no `\n"`. Past a huge line's start, the other outcomes are told apart by a 64-bit checksum, which is only tested too.
+- A line with the word "failed" never shares a row with a line that doesn't contain it anywhere, whatever else they say and however long they are, and the same goes for "succeeded". Both lines are taken with their escapes read and their color codes left out. That's proved for the word in lower case, capitalized or in capitals, with white space or an end of the line on each side, and at most one of `.:,;` after it. Finding it elsewhere, as in `[failed]` or `job-42-failed`, is only tested. So are the other outcome words, status codes, results that are numbers, telling which lines are JSON, reading escapes and taking out color codes. It's proved that no escape is read in a line that isn't JSON and has no `\n"`. Past a huge line's start, the other outcomes are told apart by a 64-bit checksum, which is only tested too.
 
 **Lights**
 - After settling in, a line lights up its row unless it's familiar, and a familiar line leaves a dark row dark, unless it merges with a lit one. Nothing lights up while settling in, or for a batch that's marked as backlog.
