@@ -14,16 +14,18 @@ There are none.
 8. Nothing in the log, escaped or not, can crash the monitor or send commands to my terminal.
 9. In a JSON line, an outcome counts next to an escape that README.md lists just as it does next to the character itself.
 10. A line of 10 MB or more takes at most ten times its size in memory.
+11. A row lights up for a surge exactly when one begins while it isn't muted, by README.md's test. It stays lit until I acknowledge it, whatever is frozen or merged.
+12. Surges never change a count, a template or which row is selected.
 
 ## Other rules
-- Lines that are already in the file are counted. They're familiar, and stay out of the rates.
+- Lines that are already in the file are counted. They're familiar, and stay out of the rates and the test for a surge.
 - A line is complete at its line feed. An empty line counts, and has a row of its own.
 - An unfinished line is dropped when its file is truncated or given up. With `--tail`, one that's unfinished at the start is counted once it's complete.
 - The log is looked at five times a second. Lines that are truncated away before they're read can't be counted, and nor can a file that has the name only between two looks.
 - A truncation is noticed by the 1 KB before the reading position. If the file regrows with just those bytes there, it passes for the same log.
 - A log that's missing or isn't a regular file at the start is an error, with exit code 1. Later, the monitor says so and keeps trying.
 - Lines are timed by when they're read, and not by their timestamps.
-- A message lights up if it needs a new row, or if it's the variant that turns an ordinary word into a blank. One that differs from a known row only in a name or at a blank doesn't.
+- A message lights up as NEW if it needs a new row, or if it's the variant that turns an ordinary word into a blank. One that differs from a known row only in a name or at a blank doesn't.
 - Different words that end in -ed, -ing or -ion aren't taken as variants of each other, though a blank takes any of them. Two ordinary words in a row are never both blanked.
 - "ok" and "up" are still outcomes where they only touch an ID, a status code or an escape, as in `eth0:up`, `status=200_OK` and `\"ok\"`, or are the whole name, as in `node up`.
 - A class such as `5xx` is a status code wherever a labeled number would be.
@@ -37,9 +39,15 @@ There are none.
 - An address, or an ID or a name with a hyphen, isn't a label, so the word after `/api/user` or `pod-1-worker` isn't a name. A key before `=` always is one, and `x-b3-status` labels a status.
 - The parts of a duration such as `1h 30m` make one blank. A size is never such a part, and nor is a term such as `12345d`, which is taken for a hex ID.
 - Symbols such as ✓, and text in scripts without spaces, are treated as outcomes.
-- A merged row is lit if any of its parts was, and muted only if all were. A muted row that lights up is unmuted.
+- A merged row is lit for each reason that any of its parts was, and muted only if all were. A muted row that lights up as NEW is unmuted.
 - Muting a lit row acknowledges it. The selection follows a row that's muted or acknowledged.
-- In a frozen view, keys act on what's shown. A row that has lit up behind it stays lit. Rows that have merged behind it stay lit until each one is acknowledged, and aren't muted until each one is.
+- In a frozen view, keys act on what's shown. A row that has lit up behind it stays lit, and so isn't muted. A row that's acknowledged as NEW there comes back as SURGE if a surge has lit it since. Rows that have merged behind it stay lit until each one is acknowledged, and aren't muted until each one is.
+- A second's test for a surge is made at the next look at the log, before any more lines are counted. A key that's pressed before that look comes before the test. Seconds that pass while the monitor is busy or suspended are all tested afterward.
+- A surge's peak is its highest RATE at any test, passed or failed, from the one that began it to the one that ended it.
+- A merged row has one surge: the one that began last, or the higher in a tie, or else the older row's. It lasts while any part's would, or longer if the merged row passes, and until then its peak follows the merged row's RATE.
+- The lines that were kept when a surge began include any that were already in the file. If another surge begins while they're shown, its lines take their place. Tab starts at the end of the lines that it switches to.
+- A surge's age is written as `19s`, `2m 0s` or `26h 0m 5s`.
+- `--surge` takes only digits or `off`, so `+5` and `OFF` are refused.
 - The notices at the bottom, such as that the log is missing, still come and go while the view is frozen.
 - The white space before a JSON line's `{` is ASCII's. A line with a color code or a byte-order mark there isn't JSON.
 - Color codes are left out after escapes are read, so a `\n` with one between it and the quote isn't straight before that quote.
