@@ -91,7 +91,7 @@ pub fn App.take_in(edit self, batch: Batch, elapsed: Duration) {
     @catalog.rows.has_no_new_light(old @catalog.rows)
   } else {
     every id in (old @catalog.rows).id_count()..@catalog.rows.id_count() {
-      @catalog.rows.is_lit(id)
+      @catalog.rows.is_new(id)
     }
   }
 
@@ -101,7 +101,7 @@ pub fn App.take_in(edit self, batch: Batch, elapsed: Duration) {
     invariant @catalog.rows.continues(old @catalog.rows)
     invariant if is_after_settling {
       every id in (old @catalog.rows).id_count()..@catalog.rows.id_count() {
-        @catalog.rows.is_lit(id)
+        @catalog.rows.is_new(id)
       }
     } else {
       @catalog.rows.has_no_new_light(old @catalog.rows)
@@ -196,8 +196,8 @@ spec fn App.differs_only_in_attention(self, earlier: App) -> Bool {
     and @catalog.rows.has_same_lines(earlier.catalog.rows)
     and (if earlier.rows().is_listed_by(earlier.ranking) { @rows().is_listed_by(@ranking) })
     and every id in 0..@catalog.rows.id_count() {
-      @catalog.rows.is_lit_since(id, @rows().total)
-        == earlier.catalog.rows.is_lit_since(id, @rows().total)
+      @catalog.rows.is_new_since(id, @rows().total)
+        == earlier.catalog.rows.is_new_since(id, @rows().total)
     }
 }
 
@@ -211,11 +211,11 @@ pub fn App.acknowledge(edit self) {
   // That row's light goes out, and no other row changes.
   claim every id in 0..@rows().id_count() {
     spec was = (old self).rows().attention(id)
-    @rows().attention(id) == if (old self).is_target(id) and was is :lit { :familiar } else { was }
+    @rows().attention(id) == if (old self).is_target(id) and was is :new { :familiar } else { was }
   }
 
   id = @target() else return
-  if @rows().row(id).attention is :lit { @set_attention(id, :familiar) }
+  if @rows().row(id).attention is :new { @set_attention(id, :familiar) }
   @rank()
 }
 
@@ -225,7 +225,7 @@ pub fn App.acknowledge_all(edit self) {
   // Every light goes out, and no row is muted or unmuted.
   claim every id in 0..@rows().id_count() {
     spec was = (old self).rows().attention(id)
-    @rows().attention(id) == if was is :lit { :familiar } else { was }
+    @rows().attention(id) == if was is :new { :familiar } else { was }
   }
 
   seen = @rows().total
@@ -253,7 +253,7 @@ pub fn App.toggle_mute(edit self) {
 // Behind a frozen view the row may have lit up or merged. A key only speaks for what's shown, so
 // the row behind may be due more attention than this.
 fn App.set_attention(edit self, id: Id, attention: Attention) {
-  proved require id < @rows().id_count() and attention is not :lit
+  proved require id < @rows().id_count() and attention is not :new
   claim @differs_only_in_attention(old self)
   claim @rows().sets_attention(id, attention, (old self).rows())
 

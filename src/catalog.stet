@@ -74,8 +74,8 @@ pub fn Catalog.add(edit self, line: Line) -> Id {
   claim @rows.continues(old @rows)
 
   // **Lights up** if it's unfamiliar and settling in is over. Otherwise a dark row stays dark.
-  claim @rows.is_lit(result)
-    == (@rows.inherits_light(result, old @rows)
+  claim @rows.is_new(result)
+    == (@rows.inherits_new(result, old @rows)
       or (line.is_after_settling and not (old self).knows(tokens, pattern.outline(tokens))))
 
   // This is how a frozen view can tell a light that it doesn't show.
@@ -88,7 +88,7 @@ pub fn Catalog.add(edit self, line: Line) -> Id {
 
   // Whatever the indexes hold, a line that has a word that's new to every row can't stay dark, and
   // nor can a new row.
-  claim if line.is_after_settling and not @rows.is_lit(result) {
+  claim if line.is_after_settling and not @rows.is_new(result) {
     @rows.id_count() == (old @rows).id_count()
       and any id in 0..@rows.id_count() { has_no_new_word((old @rows).template(id), tokens) }
   }
@@ -104,10 +104,10 @@ fn Catalog.add_by_likeness(edit self, line: Line, scanned: Pattern) -> Id {
   claim @rows.total == old @rows.total + 1
   claim covers(@rows.template(result), scanned.tokens) and @rows.continues(old @rows)
   spec is_known = (old self).knows(scanned.tokens, pattern.outline(scanned.tokens))
-  claim @rows.is_lit(result)
-    == (@rows.inherits_light(result, old @rows) or (line.is_after_settling and not is_known))
+  claim @rows.is_new(result)
+    == (@rows.inherits_new(result, old @rows) or (line.is_after_settling and not is_known))
   claim if is_known { @rows.id_count() == (old @rows).id_count() }
-  claim if line.is_after_settling and not is_known { @rows.lit_at(result) >= @rows.total }
+  claim if line.is_after_settling and not is_known { @rows.new_at(result) >= @rows.total }
   claim result < @rows.id_count() and @rows.changes_only(result, old @rows)
 
   edit candidates = @by_outline.get_or_insert(pattern.outline(scanned.tokens), [])
@@ -136,10 +136,10 @@ fn count_in_match(edit rows: Rows, found: Match, line: Line, scanned: Pattern) -
   }
 
   claim if not found.rows.is_empty() { rows.id_count() == (old rows).id_count() }
-  claim rows.is_lit(result)
-    == (rows.inherits_light(result, old rows)
+  claim rows.is_new(result)
+    == (rows.inherits_new(result, old rows)
       or (found.fit is :unfamiliar and line.is_after_settling))
-  claim if found.fit is :unfamiliar and line.is_after_settling { rows.lit_at(result) == rows.total }
+  claim if found.fit is :unfamiliar and line.is_after_settling { rows.new_at(result) == rows.total }
 
   id = if found.rows is [first, ..] { first } else { rows.add(scanned) }
   spec added = rows

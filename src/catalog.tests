@@ -168,7 +168,7 @@ fn Catalog.add_settled(edit self, text: Str) -> Id {
   @add(Line { bytes: text, is_after_settling: true })
 }
 
-fn Catalog.lit_count(self) -> Size { @rows.ids().count(id => @rows.row(id).attention is :lit) }
+fn Catalog.lit_count(self) -> Size { @rows.ids().count(id => @rows.row(id).attention is :new) }
 
 // The claims say that a line is familiar if the indexes find its row. This checks that they do.
 test "a line that's been seen, or differs from one only in a name, lights nothing" (

@@ -9,7 +9,7 @@ test "each routine message gets one row, and only the incidents light up" {
   set_time_limit(120s)
   var practice = Practice.new(7, Moment.epoch()), monitor = App.new("practice", 0s)
   play_until(edit practice, edit monitor, first_incident - step)
-  expect monitor.ranking.size == routine.size and monitor.count_rows(:lit) == 0
+  expect monitor.ranking.size == routine.size and monitor.count_rows(:new) == 0
 
   play_until(edit practice, edit monitor, first_incident + incident_length)
   expect monitor.ranking[..2].map(id => monitor.rows().row(id).pattern.text()).sorted()
@@ -17,6 +17,6 @@ test "each routine message gets one row, and only the incidents light up" {
 
   // Every incident has happened by now. One of their messages is also a routine one.
   play_until(edit practice, edit monitor, 5m)
-  expect monitor.count_rows(:lit) == Incident.all.sum(incident => messages_of(incident).size) - 1
+  expect monitor.count_rows(:new) == Incident.all.sum(incident => messages_of(incident).size) - 1
   expect monitor.count_rows(:familiar) == routine.size
 }

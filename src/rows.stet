@@ -17,14 +17,14 @@ pub data Line {
 pub table Attention | urgency: Int {
   muted             | 0
   familiar          | 1
-  lit               | 2
+  new               | 2
 }
 
 pub type Row {
   pub readonly pattern: Pattern,
   pub readonly count: Size = 0,
   pub readonly attention: Attention = :familiar,
-  lit_at: Size = 0,  // how many lines had been counted when it last lit up
+  new_at: Size = 0,  // how many lines had been counted when it last lit up as NEW
   pub readonly activity: Activity = Activity.new(),
   pub readonly samples: Samples = Samples.new(),
 }
@@ -32,10 +32,10 @@ pub type Row {
 fn Row.absorb(edit self, take other: Row) {
   proved require lines_up(@pattern.tokens, other.pattern.tokens)
   proved require @count + other.count <= Size.largest()
-  claim @count == old @count + other.count and @lit_at == max(old @lit_at, other.lit_at)
+  claim @count == old @count + other.count and @new_at == max(old @new_at, other.new_at)
 
   // **Stays lit.** A merge never puts a light out.
-  claim (@attention is :lit) == (old @attention is :lit or other.attention is :lit)
+  claim (@attention is :new) == (old @attention is :new or other.attention is :new)
 
   // A merge never mutes lines that weren't muted.
   claim (@attention is :muted) == (old @attention is :muted and other.attention is :muted)
@@ -52,13 +52,13 @@ fn Row.absorb(edit self, take other: Row) {
   pattern.widen(edit @pattern.tokens, other.pattern.tokens)
   @count += other.count
   if other.attention.urgency > @attention.urgency { @attention = other.attention }
-  @lit_at = max(@lit_at, other.lit_at)
+  @new_at = max(@new_at, other.new_at)
   @activity.absorb(take other.activity)
   @samples.absorb(take other.samples)
 }
 
 // Whether it's lit by a line that came after the first `seen`.
-fn Row.is_lit_since(self, seen: Size) -> Bool { @attention is :lit and @lit_at > seen }
+fn Row.is_new_since(self, seen: Size) -> Bool { @attention is :new and @new_at > seen }
 
 type Slot = row(Row) | merged_into(Id)
 
@@ -88,7 +88,7 @@ pub type Rows {
   claim @total == @slots.sum(slot => lines_in(slot))
   claim every id, slot in @slots {
     match slot {
-      :row(row) => row.lit_at <= @total
+      :row(row) => row.new_at <= @total
       :merged_into(older) => older < id
     }
   }
@@ -109,14 +109,14 @@ pub spec fn Rows.attention(self, id: Int) -> Attention {
   if @slots.get(home(@slots, id)) is some(:row(row)) { row.attention } else { :familiar }
 }
 
-pub spec fn Rows.is_lit(self, id: Int) -> Bool { @attention(id) is :lit }
+pub spec fn Rows.is_new(self, id: Int) -> Bool { @attention(id) is :new }
 
-pub spec fn Rows.lit_at(self, id: Int) -> Int {
-  if @slots.get(home(@slots, id)) is some(:row(row)) { row.lit_at } else { 0 }
+pub spec fn Rows.new_at(self, id: Int) -> Int {
+  if @slots.get(home(@slots, id)) is some(:row(row)) { row.new_at } else { 0 }
 }
 
-pub spec fn Rows.is_lit_since(self, id: Int, seen: Int) -> Bool {
-  @is_lit(id) and @lit_at(id) > seen
+pub spec fn Rows.is_new_since(self, id: Int, seen: Int) -> Bool {
+  @is_new(id) and @new_at(id) > seen
 }
 
 // The list has each row once, and nothing else.
@@ -132,7 +132,7 @@ pub spec fn Rows.has_same_lines(self, earlier: Rows) -> Bool {
     @home(id) == earlier.home(id)
       and @count(id) == earlier.count(id)
       and @template(id) == earlier.template(id)
-      and @lit_at(id) == earlier.lit_at(id)
+      and @new_at(id) == earlier.new_at(id)
   }
 }
 
@@ -153,7 +153,7 @@ pub spec fn Rows.continues(self, earlier: Rows) -> Bool {
       @home(earlier.home(id)) == @home(id)
         and stands_for(@template(id), earlier.template(id))
         and @attention(id).urgency >= earlier.attention(id).urgency
-        and @lit_at(id) >= earlier.lit_at(id)
+        and @new_at(id) >= earlier.new_at(id)
     }
 }
 
@@ -168,21 +168,21 @@ pub proof fn continues_twice(first: Rows, second: Rows, third: Rows) {
   claim third.continues(first)
 }
 
-// Whether one of the earlier rows that `id`'s has been made from was lit.
-pub spec fn Rows.inherits_light(self, id: Int, earlier: Rows) -> Bool {
-  any part in 0..earlier.id_count() { @home(part) == @home(id) and earlier.is_lit(part) }
+// Whether one of the earlier rows that `id`'s has been made from was NEW.
+pub spec fn Rows.inherits_new(self, id: Int, earlier: Rows) -> Bool {
+  any part in 0..earlier.id_count() { @home(part) == @home(id) and earlier.is_new(part) }
 }
 
-// Each light was on earlier, or is dated later than that.
+// Each NEW light was on earlier, or is dated later than that.
 pub spec fn Rows.dates_new_lights(self, earlier: Rows) -> Bool {
   every id in 0..@id_count() {
-    if @is_lit(id) { @inherits_light(id, earlier) or @lit_at(id) > earlier.total }
+    if @is_new(id) { @inherits_new(id, earlier) or @new_at(id) > earlier.total }
   }
 }
 
 pub spec fn Rows.has_no_new_light(self, earlier: Rows) -> Bool {
   every id in 0..@id_count() {
-    if @is_lit(id) { @inherits_light(id, earlier) }
+    if @is_new(id) { @inherits_new(id, earlier) }
   }
 }
 
@@ -196,13 +196,13 @@ pub spec fn Rows.changes_only(self, id: Int, earlier: Rows) -> Bool {
   }
 }
 
-// All that has happened is that rows have merged into `id`'s, which is lit if any of them was.
+// All that has happened is that rows have merged into `id`'s, which is NEW if any of them was.
 pub spec fn Rows.only_merges_into(self, id: Int, earlier: Rows) -> Bool {
   @total == earlier.total
     and @id_count() == earlier.id_count()
     and @continues(earlier)
     and @changes_only(id, earlier)
-    and @is_lit(id) == @inherits_light(id, earlier)
+    and @is_new(id) == @inherits_new(id, earlier)
 }
 
 // How many of the earlier lines are in the rows that `id`'s has been made from.
@@ -243,7 +243,7 @@ pub proof fn lights_stay_dated(was: Rows, was_shown: Rows, now: Rows, shown: Row
   require 0 <= id < was_shown.id_count(), was.continues(was_shown), was.dates_new_lights(was_shown)
   require shown.sets_attention(id, shown.attention(id), was_shown)
   require now.sets_attention(id, now.attention(id), was)
-  require now.is_lit(id) == (was.is_lit_since(id, shown.total) or was.inherits_light(id, shown))
+  require now.is_new(id) == (was.is_new_since(id, shown.total) or was.inherits_new(id, shown))
   claim now.dates_new_lights(shown)
 
   prove every part in 0..shown.id_count() {
@@ -305,7 +305,7 @@ pub fn Rows.current(self, id: Id) -> Id {
 pub fn Rows.row(self, id: Id) -> read Row {
   proved require id < @id_count()
   claim result.pattern.tokens == @template(id) and result.attention == @attention(id)
-  claim result.count == @count(id) and result.lit_at == @lit_at(id)
+  claim result.count == @count(id) and result.new_at == @new_at(id)
 
   :row(row) = @slots[@current(id)] else never
   row
@@ -316,7 +316,7 @@ pub fn Rows.add(edit self, take first: Pattern) -> Id {
   claim @total == old @total and @continues(old self)
   claim result == (old self).id_count() and @id_count() == result + 1
   claim @changes_only(result, old self) and @template(result) == first.tokens
-  claim not @is_lit(result)
+  claim not @is_new(result)
 
   @slots.push(:row(Row { pattern: first }))
   @slots.size - 1
@@ -329,7 +329,7 @@ pub fn Rows.count_line(edit self, id: Id, line: Line, tokens: [Token]) {
   claim id < @id_count() and stands_for(@template(id), tokens)
   claim if stands_for((old self).template(id), tokens) { @template(id) == (old self).template(id) }
   claim @changes_only(id, old self) and @id_count() == (old self).id_count()
-  claim @is_lit(id) == (old self).is_lit(id)
+  claim @is_new(id) == (old self).is_new(id)
 
   at = @current(id)
   :row(row) = edit @slots[at] else never
@@ -343,15 +343,15 @@ pub fn Rows.count_line(edit self, id: Id, line: Line, tokens: [Token]) {
   }
 }
 
-// Lights a row up, for the line that was just counted.
+// Lights a row up as NEW, for the line that was just counted.
 pub fn Rows.light_up(edit self, id: Id) {
   proved require id < @id_count()
-  claim @total == old @total and @continues(old self) and @is_lit(id) and @lit_at(id) == @total
+  claim @total == old @total and @continues(old self) and @is_new(id) and @new_at(id) == @total
   claim @changes_only(id, old self) and @template(id) == (old self).template(id)
 
   at = @current(id)
   :row(row) = edit @slots[at] else never
-  (row.attention, row.lit_at) = (:lit, @total)
+  (row.attention, row.new_at) = (:new, @total)
 }
 
 pub fn Rows.set_attention(edit self, id: Id, attention: Attention) {
@@ -368,7 +368,7 @@ pub fn Rows.acknowledge_first(edit self, seen: Size) {
   claim @has_same_lines(old self)
   claim every id in 0..@id_count() {
     @attention(id)
-      == if (old self).is_lit(id) and @lit_at(id) <= seen {
+      == if (old self).is_new(id) and @new_at(id) <= seen {
         :familiar
       } else {
         (old self).attention(id)
@@ -376,7 +376,7 @@ pub fn Rows.acknowledge_first(edit self, seen: Size) {
   }
 
   for edit slot in @slots {
-    if edit slot is :row(row) and row.attention is :lit and not row.is_lit_since(seen) {
+    if edit slot is :row(row) and row.attention is :new and not row.is_new_since(seen) {
       row.attention = :familiar
     }
   }
@@ -386,7 +386,7 @@ pub fn Rows.acknowledge_first(edit self, seen: Size) {
 // operator has been acting on. The row may be several rows there, and it may have lit up since.
 pub fn Rows.attention_due(self, id: Id, shown: Rows) -> Attention {
   proved require id < @id_count() and shown.id_count() <= @id_count()
-  claim (result is :lit) == (@is_lit_since(id, shown.total) or @inherits_light(id, shown))
+  claim (result is :new) == (@is_new_since(id, shown.total) or @inherits_new(id, shown))
   claim every part in 0..shown.id_count() {
     if @home(part) == @home(id) { result.urgency >= shown.attention(part).urgency }
   }
@@ -397,13 +397,13 @@ pub fn Rows.attention_due(self, id: Id, shown: Rows) -> Attention {
     }
   }
 
-  if @row(id).is_lit_since(shown.total) { return :lit }
+  if @row(id).is_new_since(shown.total) { return :new }
 
   at = @current(id)
   var due = Attention.muted
   for part in 0..@slots.size {
-    invariant (due is :lit)
-      == any done in 0..min(part, shown.id_count()) { @home(done) == at and shown.is_lit(done) }
+    invariant (due is :new)
+      == any done in 0..min(part, shown.id_count()) { @home(done) == at and shown.is_new(done) }
     invariant every done in 0..min(part, shown.id_count()) {
       if @home(done) == at { due.urgency >= shown.attention(done).urgency }
     }
@@ -428,7 +428,7 @@ pub fn Rows.merge(edit self, a: Id, b: Id) {
     @template(a) == (old self).template(a)
   }
 
-  claim @is_lit(a) == ((old self).is_lit(a) or (old self).is_lit(b))
+  claim @is_new(a) == ((old self).is_new(a) or (old self).is_new(b))
 
   older = min(@current(a), @current(b))
   newer = max(@current(a), @current(b))

@@ -17,8 +17,8 @@ const megabyte = 1_000_000
 const sideways_step = 20
 
 const heading_style = Style { dim: true }
-const lit_style = Style { color: :yellow, bold: true }
-const lit_badge_style = Style { color: :black, background: :yellow, bold: true }
+const new_style = Style { color: :yellow, bold: true }
+const new_badge_style = Style { color: :black, background: :yellow, bold: true }
 const frozen_style = Style { color: :black, background: :cyan }
 const trend_style = Style { color: :green }
 const blank_style = Style { color: :cyan }
@@ -54,9 +54,9 @@ fn status_bar(app: App) {
   ui.row(gap: 2, () => {
     ui.label(app.title, style: Style { bold: true }, width: :fill)
     if app.settling_left() is some(left) { ui.label("settling in, {left.ms().ceil_div(1000)}s") }
-    lit = app.count_rows(:lit)
+    lit = app.count_rows(:new)
     if lit > 0 {
-      ui.label(" {lit.with_commas()} NEW ", style: lit_badge_style)
+      ui.label(" {lit.with_commas()} NEW ", style: new_badge_style)
     }
 
     ui.label(counted(app.rows().total, "line"))
@@ -111,7 +111,7 @@ fn selection_keys(edit app: App, page: Size) {
 
 fn appearance(attention: Attention) -> (Text, Style) {
   match attention {
-    :lit => ("NEW", lit_style)
+    :new => ("NEW", new_style)
     :familiar => ("", Style {})
     :muted => ("muted", Style { dim: true })
   }

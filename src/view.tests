@@ -388,12 +388,12 @@ test "only a, A and m put out a light, whatever else happens" (steps: List<Step>
   var monitor = settled_on("copied db to tape\n")
   _ = monitor.frame()
   for step in steps {
-    lit = monitor.app.ranking.filter(id => monitor.app.rows().row(id).attention is :lit)
+    lit = monitor.app.ranking.filter(id => monitor.app.rows().row(id).attention is :new)
     monitor.take_step(step)
     key = if step is :key(choice) { every_key[choice % every_key.size] } else { "" }
-    put_out = lit.count(id => monitor.app.rows().row(id).attention is not :lit)
+    put_out = lit.count(id => monitor.app.rows().row(id).attention is not :new)
     expect put_out <= if key == "A" { lit.size } else if key is "a" | "m" { 1 } else { 0 }
-    expect monitor.screen()[0].contains("NEW") == (monitor.app.count_rows(:lit) > 0)
+    expect monitor.screen()[0].contains("NEW") == (monitor.app.count_rows(:new) > 0)
   }
 }
 
