@@ -6,12 +6,12 @@ fn activity_of(seconds: [Size]) -> Activity {
 
 test "a steady log has a steady rate from its first second, which fades when it stops" {
   var activity = Activity.new()
-  for second in 0..100 {
+  for second in 0..400 {
     for _ in 0..3 { activity.record(second) }
     expect activity.rate(second) == if second == 0 { 0.0 } else { 3.0 }
   }
 
-  expect activity.rate(105) == 1.5 and activity.rate(110) == 0.0
+  expect activity.rate(405) == 1.5 and activity.rate(410) == 0.0
   expect activity.ticks.size == history_seconds + 1
 }
 
@@ -23,4 +23,16 @@ test "a merged history is that of both rows' lines" (a: List<u8>, b: List<u8>, l
   merged.absorb(activity_of(second))
   now = ((first + second).max() else 0) + later
   expect merged.trend(now, 12) == activity_of((first + second).sorted()).trend(now, 12)
+}
+
+test "the busiest ten seconds are found wherever they start" (
+  seconds: List<u8>,
+  start: u8,
+  more: u8,
+) {
+  end = Int(start) + 10 + more
+  counts =
+    List.filled_by(Int(more) + 1, at => seconds.count(n => at + start <= n < at + start + 10))
+  activity = activity_of(seconds.map(n => Size(n)).sorted())
+  expect Int(activity.busiest_between(start, end)) == counts.max()
 }

@@ -4,6 +4,7 @@ import ./catalog { Catalog }
 import ./follow { Batch }
 import ./ranking { Order }
 import ./rows { Attention, Id, Line, Rows, lights_stay_dated }
+import ./surge { Factor, Tests, default_factor }
 
 // What a frozen view shows. The catalog goes on counting behind it.
 type Snapshot { rows: Rows, elapsed: Duration }
@@ -11,6 +12,7 @@ type Snapshot { rows: Rows, elapsed: Duration }
 pub type App {
   pub readonly title: Text,
   settling_time: Duration,
+  surge_factor: Factor?,       // none if surges aren't looked for
   pub problem: Text? = none,   // why the log can't be read just now
   pub unread_bytes: Size = 0,  // how far the monitor is behind the log
   catalog: Catalog = Catalog.new(),
@@ -40,7 +42,9 @@ spec fn shown_rows(catalog: Catalog, frozen: Snapshot?) -> Rows {
   if frozen is some(snapshot) { snapshot.rows } else { catalog.rows }
 }
 
-pub fn App.new(title: Str, settling_time: Duration) -> App { App { title, settling_time } }
+pub fn App.new(title: Str, settling_time: Duration, surge_factor: Factor? = default_factor) -> App {
+  App { title, settling_time, surge_factor }
+}
 
 pub fn App.is_frozen(self) -> Bool { @frozen is not none }
 
@@ -95,6 +99,9 @@ pub fn App.take_in(edit self, batch: Batch, elapsed: Duration) {
     }
   }
 
+  // The seconds that are over are tested as they were, before these lines can merge any rows.
+  @test_for_surges(elapsed)
+
   second: Size? = if batch.is_backlog { none } else { whole_seconds(elapsed) }
   is_after_settling = not batch.is_backlog and elapsed >= @settling_time
   for bytes in batch.lines.lines() {
@@ -119,7 +126,16 @@ pub fn App.refresh(edit self, elapsed: Duration) {
   claim identical(@catalog, old @catalog)
 
   @elapsed = elapsed
+  @test_for_surges(elapsed)
   if not @is_frozen() { @rank() }
+}
+
+fn App.test_for_surges(edit self, elapsed: Duration) {
+  factor = @surge_factor else return
+  (done, now) = (@catalog.rows.tested_until, whole_seconds(elapsed))
+  if now > done {
+    @catalog.test_for_surges(Tests.due(done, now, @settling_time, factor))
+  }
 }
 
 fn App.rank(edit self) { @ranking = ranking.rank(@rows(), @order, @now()) }
@@ -215,7 +231,7 @@ pub fn App.acknowledge(edit self) {
   }
 
   id = @target() else return
-  if @rows().row(id).attention is :new { @set_attention(id, :familiar) }
+  if @rows().row(id).attention.is_lit { @set_attention(id, :familiar) }
   @rank()
 }
 

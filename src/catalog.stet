@@ -3,6 +3,7 @@ import ./likeness { has_no_new_word, is_same_message }
 import ./pattern { Pattern, Token, covers, lines_up, stands_for }
 import ./rows { Attention, Id, Line, Rows, continues_twice, one_row_has_the_new_lines }
 import ./scan
+import ./surge { Tests }
 
 // An ordinary word becomes a blank once this many different ones have been seen in its place.
 const variants_for_guess = 4
@@ -163,6 +164,8 @@ fn merge_with_twin(edit rows: Rows, edit by_tokens: Map<List<Token>, Id>, id: Id
   twin = by_tokens.get_or_insert(rows.row(id).pattern.tokens, id)
   if rows.current(twin) != rows.current(id) { rows.merge(twin, id) }
 }
+
+pub fn Catalog.test_for_surges(edit self, tests: Tests) { @rows.test_for_surges(tests) }
 
 pub fn Catalog.set_attention(edit self, id: Id, attention: Attention) {
   proved require id < @rows.id_count()

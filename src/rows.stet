@@ -3,6 +3,7 @@
 import ./activity { Activity }
 import ./pattern { Pattern, Token, covers, lines_up, stands_for }
 import ./samples { Samples }
+import ./surge { Surge, Tests }
 
 // A row's place in the order that rows were added. It stays valid for good, and after a merge it
 // stands for the merged row.
@@ -14,10 +15,12 @@ pub data Line {
   is_after_settling: Bool = false,
 }
 
-pub table Attention | urgency: Int {
-  muted             | 0
-  familiar          | 1
-  new               | 2
+// A row that's lit for both reasons is :new, since one acknowledgment clears both.
+pub table Attention | urgency: Int | is_lit: Bool {
+  muted             | 0            | false
+  familiar          | 1            | false
+  surge             | 2            | true
+  new               | 3            | true
 }
 
 pub type Row {
@@ -27,6 +30,7 @@ pub type Row {
   new_at: Size = 0,  // how many lines had been counted when it last lit up as NEW
   pub readonly activity: Activity = Activity.new(),
   pub readonly samples: Samples = Samples.new(),
+  pub readonly latest_surge: Surge? = none,
 }
 
 fn Row.absorb(edit self, take other: Row) {
@@ -57,6 +61,11 @@ fn Row.absorb(edit self, take other: Row) {
   @samples.absorb(take other.samples)
 }
 
+fn Row.test_for_surge(edit self, tests: Tests) {
+  has_begun = tests.run(edit @latest_surge, @activity)
+  if has_begun and @attention is :familiar { @attention = :surge }
+}
+
 // Whether it's lit by a line that came after the first `seen`.
 fn Row.is_new_since(self, seen: Size) -> Bool { @attention is :new and @new_at > seen }
 
@@ -82,6 +91,7 @@ spec fn home(slots: [Slot], id: Int) -> Int {
 pub type Rows {
   slots: List<Slot> = [],
   pub readonly total: Size = 0,
+  pub readonly tested_until: Size = 0,  // the tests for surges are done up to this second
   pub readonly activity: Activity = Activity.new(),
 }
   // **Counted once.** The rows' counts add up to the number of lines.
@@ -354,6 +364,13 @@ pub fn Rows.light_up(edit self, id: Id) {
   (row.attention, row.new_at) = (:new, @total)
 }
 
+pub fn Rows.test_for_surges(edit self, tests: Tests) {
+  @tested_until = tests.last
+  for edit slot in @slots {
+    if edit slot is :row(row) { row.test_for_surge(tests) }
+  }
+}
+
 pub fn Rows.set_attention(edit self, id: Id, attention: Attention) {
   proved require id < @id_count()
   claim @sets_attention(id, attention, old self)
@@ -376,7 +393,7 @@ pub fn Rows.acknowledge_first(edit self, seen: Size) {
   }
 
   for edit slot in @slots {
-    if edit slot is :row(row) and row.attention is :new and not row.is_new_since(seen) {
+    if edit slot is :row(row) and row.attention.is_lit and not row.is_new_since(seen) {
       row.attention = :familiar
     }
   }

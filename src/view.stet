@@ -19,6 +19,8 @@ const sideways_step = 20
 const heading_style = Style { dim: true }
 const new_style = Style { color: :yellow, bold: true }
 const new_badge_style = Style { color: :black, background: :yellow, bold: true }
+const surge_style = Style { color: :magenta, bold: true }
+const surge_badge_style = Style { color: :black, background: :magenta, bold: true }
 const frozen_style = Style { color: :black, background: :cyan }
 const trend_style = Style { color: :green }
 const blank_style = Style { color: :cyan }
@@ -54,17 +56,21 @@ fn status_bar(app: App) {
   ui.row(gap: 2, () => {
     ui.label(app.title, style: Style { bold: true }, width: :fill)
     if app.settling_left() is some(left) { ui.label("settling in, {left.ms().ceil_div(1000)}s") }
-    lit = app.count_rows(:new)
-    if lit > 0 {
-      ui.label(" {lit.with_commas()} NEW ", style: new_badge_style)
-    }
-
+    light_count(app.count_rows(:new), "NEW", new_badge_style)
+    light_count(app.count_rows(:surge), "SURGE", surge_badge_style)
     ui.label(counted(app.rows().total, "line"))
     ui.label(rate_text(app.rows().activity.rate(app.now())))
     ui.label(counted(app.ranking.size, "template"))
     muted = app.count_rows(:muted)
     if muted > 0 { ui.label("{muted.with_commas()} muted") }
   })
+}
+
+// Its width is fixed, so that a crowded line is cut elsewhere.
+fn light_count(count: Size, badge: Str, style: Style) {
+  if count == 0 { return }
+  text = " {count.with_commas()} {badge} "
+  ui.label(text, style: style, width: :fixed(text.size))
 }
 
 fn counted(count: Int, noun: Str) -> Text {
@@ -112,6 +118,7 @@ fn selection_keys(edit app: App, page: Size) {
 fn appearance(attention: Attention) -> (Text, Style) {
   match attention {
     :new => ("NEW", new_style)
+    :surge => ("SURGE", surge_style)
     :familiar => ("", Style {})
     :muted => ("muted", Style { dim: true })
   }

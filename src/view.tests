@@ -1,5 +1,6 @@
 // A Session runs the view with no terminal.
 import ./follow { Batch }
+import ./surge { Factor }
 
 const settling_time = 100s
 const up = "\x1b[A"
@@ -453,4 +454,144 @@ test "no escape ends a line, or reaches the terminal as a control" (units: List<
     monitor.press(keys)
     expect monitor.frame().text().chars.all(char => char == '\n' or not char.is_unsafe_to_print())
   }
+}
+
+const miss = "cache miss\n"
+
+// A watch that's just beginning, on a log that has these lines.
+fn watching(backlog: Str, factor: Factor? = 5, settle: Duration = 0s) -> Monitor {
+  var monitor = Monitor { app: App.new("app.log", settle, factor) }
+  monitor.app.take_in(Batch { lines: backlog.bytes, is_backlog: true }, 0s)
+  monitor.wait(0s)
+  monitor
+}
+
+fn Monitor.wait_until(edit self, time: Duration) { @wait(time - @elapsed) }
+
+// The lines come in this second, which is then over.
+fn Monitor.log_in(edit self, second: Size, lines: Str) {
+  @wait_until(1s * second)
+  @log(lines)
+}
+
+// Each row's badge, from the top of the screen down.
+fn Monitor.badges(edit self) -> List<Text> {
+  @screen()[2..2 + @app.ranking.size]
+    .map(line => if line[0].is_digit() { "" } else { "{line.cut(' ').0}" })
+}
+
+fn bad_gateways(second: Size) -> Text {
+  "GET /cart 502\n".repeat(if 30 <= second <= 39 { 21 } else { 1 })
+}
+
+test "a familiar message lights up when it reaches so many times its usual rate, and stays lit" {
+  (factor, lit_from) = each((some(5), 32), (some(3), 31), (some(22), 999), (none, 999))
+  var monitor = watching("GET /cart 502\n", factor)
+  for second in 0..200 {
+    monitor.log(bad_gateways(second))
+    expect monitor.badges() == [if second + 1 >= lit_from { "SURGE" } else { "" }]
+  }
+}
+
+test "a surge takes 20 lines, whatever was already in the file" {
+  set_time_limit(120s)
+  var monitor = watching("cache hit\ncache miss\n".repeat(each(1, 100_000)))
+  monitor.wait_until(25s)
+  monitor.app.take_in(Batch { lines: concat(["cache hit\n".repeat(19), miss.repeat(20)]) }, 25s)
+  monitor.wait(999ms)
+  expect monitor.badges() == ["", ""]
+  monitor.wait(1ms)
+  expect monitor.templates() == ["cache miss", "cache hit"] and monitor.badges() == ["SURGE", ""]
+}
+
+test "nothing is tested until settling in is over and the watch is 20 seconds old" {
+  (second, settle, badge) = each(
+    (5, 0s, ""),
+    (9, 0s, ""),
+    (10, 0s, "SURGE"),
+    (25, 1m, ""),
+    (25, 35s, "SURGE"),
+    (25, 35.001s, ""),
+  )
+  var monitor = watching(miss, settle: settle)
+  monitor.log_in(second, miss.repeat(20))
+  monitor.wait(24h)
+  expect monitor.badges() == [badge]
+}
+
+test "an acknowledged row stays dark until its next surge" {
+  var monitor = watching(miss)
+  for second in 30..410 {
+    monitor.log_in(second, miss.repeat(if second < 400 { 30 } else { 300 }))
+    if monitor.elapsed == 35s { monitor.press("a") }
+    expect monitor.badges() == [if 35s <= monitor.elapsed < 405s { "" } else { "SURGE" }]
+  }
+}
+
+// It's 35 s, and `cache miss` has been lit since 31 s.
+fn lit_by_misses(count: Size) -> Monitor {
+  var monitor = watching(miss)
+  monitor.log_in(30, miss.repeat(count))
+  expect monitor.badges() == ["SURGE"]
+  monitor.wait_until(35s)
+  monitor
+}
+
+test "a surge is over once its row has failed 30 tests running" {
+  (second, badge) = each((69, ""), (70, "SURGE"))
+  var monitor = lit_by_misses(20)
+  monitor.press(each("a", "A", "mm"))
+  monitor.log_in(second, miss.repeat(500))
+  expect monitor.badges() == [badge]
+}
+
+test "a job that runs each minute lights up again only if it doubles" {
+  (count, badge) = each((199, ""), (200, "SURGE"))
+  var monitor = lit_by_misses(100)
+  monitor.press("a")
+  for second in [90, 150] { monitor.log_in(second, miss.repeat(100)) }
+  monitor.wait_until(210s)
+  expect monitor.badges() == [""]
+  monitor.log(miss.repeat(count))
+  expect monitor.badges() == [badge]
+}
+
+test "a surge that begins while its row is muted never lights it" {
+  var monitor = watching(miss)
+  monitor.press("m")
+  monitor.log_in(30, miss.repeat(20))
+  expect monitor.badges() == ["muted"]
+  monitor.wait_until(35s)
+  monitor.press("m")
+  monitor.wait_until(100s)
+  expect monitor.badges() == [""]
+  monitor.log(miss.repeat(500))
+  expect monitor.badges() == ["SURGE"]
+}
+
+test "a row that's lit for both reasons is NEW, and one acknowledgment clears both" {
+  var monitor = watching("")
+  monitor.log_in(30, miss.repeat(20))
+  expect monitor.badges() == ["NEW"] and monitor.screen()[0].starts_with("app.log 1 NEW 20 lines")
+  monitor.press(each("a", "A", "mm"))
+  monitor.wait(5s)
+  expect monitor.badges() == [""]
+}
+
+test "NEW comes before SURGE in every sort, and they're counted and colored apart" {
+  var monitor = watching(miss + "cache hit\n".repeat(50))
+  monitor.log_in(0, "cache hit\n".repeat(50))
+  monitor.log_in(30, miss.repeat(20) + "cache hit\n".repeat(50) + "other\n")
+  monitor.press(each("", "s", "ss"))
+  expect monitor.badges() == ["NEW", "SURGE", ""] and monitor.screen()[0].contains("1 NEW 1 SURGE")
+  lines = monitor.frame().runs()
+  expect lines[2][0].style.color == :yellow and lines[3][0].style.color == :magenta
+}
+
+test "both counts can be read, however crowded the top line is" {
+  var monitor = watching(miss + "cache hit\n")
+  monitor.press("Gm")
+  monitor.log_in(30, miss.repeat(1000) + "other\n")
+  monitor.session.resize((each(80, 50, 40), 12))
+  expect monitor.screen()[0].contains("1 NEW 1 SURGE")
 }

@@ -1,0 +1,69 @@
+// Tells when a row's lines are coming much faster than usual.
+import ./activity { Activity, history_seconds, rate_seconds }
+
+const min_lines = 20
+const min_watch = 20s
+const failures_to_end = 30
+
+// A surge has to double any ten seconds that ended at least this long ago, so that a job that runs
+// each minute isn't one.
+const repeat_seconds = 45
+
+// How many times its usual rate a row has to reach.
+pub type Factor = Int where 2 <= it <= 1000
+
+pub const default_factor: Factor = 5
+
+// Times here are whole seconds since the watch began.
+pub type Surge { pub readonly began: Size, last_pass: Size }
+
+// One at each second from `first` to `last`.
+pub data Tests { first: Int, last: Size, factor: Factor } where first > rate_seconds
+
+// The tests that have come due since those up to `done` were made.
+pub fn Tests.due(done: Size, now: Size, settling_time: Duration, factor: Factor) -> Tests {
+  start = max(settling_time, min_watch).round_up(1s).seconds()
+  Tests { first: max(done + 1, start), last: now, factor }
+}
+
+// The lines and the seconds that the usual rate is taken over.
+fn usual(activity: Activity, now: Size) -> (i128, Int) {
+  (start, end) = (max(now - history_seconds, 0), now - rate_seconds)
+  (activity.lines_between(start, end), end - start)
+}
+
+// The test, of the ten seconds that end at `now`.
+fn passes(activity: Activity, now: Size, factor: Factor) -> Bool {
+  lines = activity.lines_between(now - rate_seconds, now)
+  if lines < min_lines { return false }
+
+  (usual_lines, usual_seconds) = usual(activity, now)
+  lines * usual_seconds >= usual_lines * rate_seconds * factor
+    and lines >= 2 * activity.busiest_between(now - history_seconds, now - repeat_seconds)
+}
+
+// Whether the test at `now` is still a part of it.
+fn Surge.lasts_until(self, now: Size) -> Bool { now <= @last_pass + failures_to_end }
+
+// Brings a row's latest surge up to date. Returns true if one began.
+pub fn Tests.run(self, edit latest: Surge?, activity: Activity) -> Bool {
+  var has_begun = false
+
+  // With no recent lines a test changes nothing, so a long pause costs no more than a short one.
+  for now in @first..=min(@last, activity.quiet_since() + rate_seconds) {
+    if test_once(edit latest, activity, now, @factor) { has_begun = true }
+  }
+
+  has_begun
+}
+
+fn test_once(edit latest: Surge?, activity: Activity, now: Size, factor: Factor) -> Bool {
+  has_passed = passes(activity, now, factor)
+  if edit latest is some(surge) and surge.lasts_until(now) {
+    if has_passed { surge.last_pass = now }
+    return false
+  }
+
+  if has_passed { latest = Surge { began: now, last_pass: now } }
+  has_passed
+}
