@@ -244,9 +244,9 @@ pub fn App.acknowledge_all(edit self) {
     @rows().attention(id) == if was is :new { :familiar } else { was }
   }
 
-  seen = @rows().total
-  @catalog.acknowledge_first(seen)
-  if edit @frozen is some(snapshot) { snapshot.rows.acknowledge_first(seen) }
+  seen = @rows().seen()
+  @catalog.acknowledge_seen(seen)
+  if edit @frozen is some(snapshot) { snapshot.rows.acknowledge_seen(seen) }
   @rank()
 }
 

@@ -1,7 +1,7 @@
 // Finds the row that each line belongs in, and merges rows that turn out to be one message.
 import ./likeness { has_no_new_word, is_same_message }
 import ./pattern { Pattern, Token, covers, lines_up, stands_for }
-import ./rows { Attention, Id, Line, Rows, continues_twice, one_row_has_the_new_lines }
+import ./rows { Attention, Id, Line, Rows, Seen, continues_twice, one_row_has_the_new_lines }
 import ./scan
 import ./surge { Tests }
 
@@ -174,7 +174,7 @@ pub fn Catalog.set_attention(edit self, id: Id, attention: Attention) {
   @rows.set_attention(id, attention)
 }
 
-pub fn Catalog.acknowledge_first(edit self, seen: Size) { @rows.acknowledge_first(seen) }
+pub fn Catalog.acknowledge_seen(edit self, seen: Seen) { @rows.acknowledge_seen(seen) }
 
 // The rows that are the same message as some pattern.
 type Match { rows: List<Id>, fit: Fit }

@@ -27,7 +27,8 @@ pub type Row {
   pub readonly pattern: Pattern,
   pub readonly count: Size = 0,
   pub readonly attention: Attention = :familiar,
-  new_at: Size = 0,  // how many lines had been counted when it last lit up as NEW
+  new_at: Size = 0,        // how many lines had been counted when it last lit up as NEW
+  surge_lit_at: Size = 0,  // how far the tests had got when a surge last lit it
   pub readonly activity: Activity = Activity.new(),
   pub readonly samples: Samples = Samples.new(),
   pub readonly latest_surge: Surge? = none,
@@ -57,17 +58,27 @@ fn Row.absorb(edit self, take other: Row) {
   @count += other.count
   if other.attention.urgency > @attention.urgency { @attention = other.attention }
   @new_at = max(@new_at, other.new_at)
+  @surge_lit_at = max(@surge_lit_at, other.surge_lit_at)
   @activity.absorb(take other.activity)
   @samples.absorb(take other.samples)
 }
 
 fn Row.test_for_surge(edit self, tests: Tests) {
   has_begun = tests.run(edit @latest_surge, @activity)
-  if has_begun and @attention is :familiar { @attention = :surge }
+  if not has_begun or @attention is :muted { return }
+  @surge_lit_at = tests.last
+  if @attention is :familiar { @attention = :surge }
 }
 
-// Whether it's lit by a line that came after the first `seen`.
-fn Row.is_new_since(self, seen: Size) -> Bool { @attention is :new and @new_at > seen }
+// How far a view has got, in counting lines and in testing for surges. A surge can begin with no
+// further line, so it takes both to tell which lights the view doesn't show.
+pub data Seen { lines: Size, seconds: Size }
+
+// The light that has come on since then, if one has.
+fn Row.light_since(self, seen: Seen) -> Attention? {
+  if @attention is :new and @new_at > seen.lines { return :new }
+  if @attention.is_lit and @surge_lit_at > seen.seconds { :surge } else { none }
+}
 
 type Slot = row(Row) | merged_into(Id)
 
@@ -125,8 +136,17 @@ pub spec fn Rows.new_at(self, id: Int) -> Int {
   if @slots.get(home(@slots, id)) is some(:row(row)) { row.new_at } else { 0 }
 }
 
+pub spec fn Rows.surge_lit_at(self, id: Int) -> Int {
+  if @slots.get(home(@slots, id)) is some(:row(row)) { row.surge_lit_at } else { 0 }
+}
+
 pub spec fn Rows.is_new_since(self, id: Int, seen: Int) -> Bool {
   @is_new(id) and @new_at(id) > seen
+}
+
+pub spec fn Rows.light_since(self, id: Int, seen: Seen) -> Attention? {
+  if @is_new_since(id, seen.lines) { return :new }
+  if @attention(id).is_lit and @surge_lit_at(id) > seen.seconds { :surge } else { none }
 }
 
 // The list has each row once, and nothing else.
@@ -279,6 +299,8 @@ proof fn home_after_merge(before: [Slot], after: [Slot], older: Id, newer: Id, i
 
 pub fn Rows.new() -> Rows { Rows {} }
 
+pub fn Rows.seen(self) -> Seen { Seen { lines: @total, seconds: @tested_until } }
+
 // The rows that haven't been merged into others.
 pub fn Rows.ids(self) -> List<Id> {
   claim @is_listed_by(result)
@@ -380,21 +402,21 @@ pub fn Rows.set_attention(edit self, id: Id, attention: Attention) {
   row.attention = attention
 }
 
-// Puts out the lights that the first `seen` lines turned on.
-pub fn Rows.acknowledge_first(edit self, seen: Size) {
+// Puts out the lights that have been seen, and leaves those that have come on since.
+pub fn Rows.acknowledge_seen(edit self, seen: Seen) {
   claim @has_same_lines(old self)
   claim every id in 0..@id_count() {
     @attention(id)
-      == if (old self).is_new(id) and @new_at(id) <= seen {
-        :familiar
+      == if (old self).attention(id).is_lit {
+        (old self).light_since(id, seen) else :familiar
       } else {
         (old self).attention(id)
       }
   }
 
   for edit slot in @slots {
-    if edit slot is :row(row) and row.attention.is_lit and not row.is_new_since(seen) {
-      row.attention = :familiar
+    if edit slot is :row(row) and row.attention.is_lit {
+      row.attention = row.light_since(seen) else :familiar
     }
   }
 }
@@ -414,10 +436,8 @@ pub fn Rows.attention_due(self, id: Id, shown: Rows) -> Attention {
     }
   }
 
-  if @row(id).is_new_since(shown.total) { return :new }
-
   at = @current(id)
-  var due = Attention.muted
+  var due = @row(id).light_since(shown.seen()) else :muted
   for part in 0..@slots.size {
     invariant (due is :new)
       == any done in 0..min(part, shown.id_count()) { @home(done) == at and shown.is_new(done) }

@@ -595,3 +595,29 @@ test "both counts can be read, however crowded the top line is" {
   monitor.session.resize((each(80, 50, 40), 12))
   expect monitor.screen()[0].contains("1 NEW 1 SURGE")
 }
+
+test "a key in a frozen view puts out the surge that's shown, and not one that began behind it" {
+  (count, badge) = each((0, ""), (500, "SURGE"))
+  var monitor = lit_by_misses(20)
+  monitor.wait_until(50s)
+  monitor.press("f")
+  before = monitor.still_parts()
+  monitor.log_in(100, miss.repeat(count))
+  monitor.wait_until(110s)
+  expect monitor.still_parts() == before
+  monitor.press(each("A", "a", "mm"))
+  expect monitor.badges() == [""]
+  monitor.press("f")
+  expect monitor.badges() == [badge]
+}
+
+test "that's so even if the view shows all of the surge's lines, or shows its row as NEW" {
+  var monitor = watching(each(miss, ""))
+  monitor.app.take_in(Batch { lines: miss.repeat(20).into_bytes() }, 30s)
+  monitor.wait_until(30.5s)
+  monitor.press("f")
+  monitor.wait(1s)
+  monitor.press(each("A", "a", "m"))
+  monitor.press("f")
+  expect monitor.badges() == ["SURGE"]
+}
