@@ -69,7 +69,7 @@ pub fn Activity.recent_lines(self, now: Size) -> Size {
 // Lines per second, lately.
 pub fn Activity.rate(self, now: Size) -> F64 {
   if now == 0 { return 0.0 }
-  F64(@recent_lines(now)) / F64(min(now, rate_seconds))
+  F64(@lines_between(now - rate_seconds, now)) / F64(min(now, rate_seconds))
 }
 
 // The last minute's lines, in equal periods from the oldest to the newest.

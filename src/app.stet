@@ -22,9 +22,10 @@ pub type App {
   pub readonly ranking: List<Id> = [],  // the rows, from the top of the screen down
   // This is a row and not a position, so nothing has to be done when the ranking shifts.
   pub readonly selected: Id? = none,
-  pub readonly opened: Id? = none,  // the row whose real lines are shown
-  pub readonly top: Size = 0,       // the first position on the screen
-  pub first_column: Size = 0,       // how far the text is scrolled sideways
+  pub readonly opened: Id? = none,      // the row whose real lines are shown
+  pub shows_surge_lines: Bool = false,  // those from when its surge began, and not the latest
+  pub readonly top: Size = 0,           // the first position on the screen
+  pub first_column: Size = 0,           // how far the text is scrolled sideways
 }
   // **Stays lit.** Behind a frozen view, each row that's shown lit is still lit, and only those
   // that are shown muted are muted, whatever they've merged with.
@@ -198,6 +199,7 @@ fn App.target(self) -> Id? { @selected else @ranking.first() }
 pub fn App.open_lines(edit self) {
   @selected = @target()
   @opened = @selected
+  @shows_surge_lines = false
 }
 
 pub fn App.close_lines(edit self) { @opened = none }

@@ -64,7 +64,7 @@ fn Row.absorb(edit self, take other: Row) {
 }
 
 fn Row.test_for_surge(edit self, tests: Tests) {
-  has_begun = tests.run(edit @latest_surge, @activity)
+  has_begun = tests.run(edit @latest_surge, @activity, @samples)
   if not has_begun or @attention is :muted { return }
   @surge_lit_at = tests.last
   if @attention is :familiar { @attention = :surge }

@@ -1,5 +1,6 @@
 // Tells when a row's lines are coming much faster than usual.
 import ./activity { Activity, history_seconds, rate_seconds }
+import ./samples { Samples }
 
 const min_lines = 20
 const min_watch = 20s
@@ -15,7 +16,13 @@ pub type Factor = Int where 2 <= it <= 1000
 pub const default_factor: Factor = 5
 
 // Times here are whole seconds since the watch began.
-pub type Surge { pub readonly began: Size, last_pass: Size }
+pub type Surge {
+  pub readonly began: Size,
+  last_pass: Size,
+  pub readonly peak_rate: F64,
+  pub readonly usual_rate: F64,           // when it began
+  pub readonly samples: Frozen<Samples>,  // the lines that its row had kept by then
+}
 
 // One at each second from `first` to `last`.
 pub data Tests { first: Int, last: Size, factor: Factor } where first > rate_seconds
@@ -46,24 +53,40 @@ fn passes(activity: Activity, now: Size, factor: Factor) -> Bool {
 fn Surge.lasts_until(self, now: Size) -> Bool { now <= @last_pass + failures_to_end }
 
 // Brings a row's latest surge up to date. Returns true if one began.
-pub fn Tests.run(self, edit latest: Surge?, activity: Activity) -> Bool {
+pub fn Tests.run(self, edit latest: Surge?, activity: Activity, samples: Samples) -> Bool {
   var has_begun = false
 
   // With no recent lines a test changes nothing, so a long pause costs no more than a short one.
   for now in @first..=min(@last, activity.quiet_since() + rate_seconds) {
-    if test_once(edit latest, activity, now, @factor) { has_begun = true }
+    if test_once(edit latest, activity, samples, now, @factor) { has_begun = true }
   }
 
   has_begun
 }
 
-fn test_once(edit latest: Surge?, activity: Activity, now: Size, factor: Factor) -> Bool {
+fn test_once(
+  edit latest: Surge?,
+  activity: Activity,
+  samples: Samples,
+  now: Size,
+  factor: Factor,
+) -> Bool {
   has_passed = passes(activity, now, factor)
   if edit latest is some(surge) and surge.lasts_until(now) {
     if has_passed { surge.last_pass = now }
+    surge.peak_rate = max(surge.peak_rate, activity.rate(now))
     return false
   }
 
-  if has_passed { latest = Surge { began: now, last_pass: now } }
-  has_passed
+  if not has_passed { return false }
+  (usual_lines, usual_seconds) = usual(activity, now)
+  latest = Surge {
+    began: now,
+    last_pass: now,
+    peak_rate: activity.rate(now),
+    usual_rate: F64(usual_lines) / F64(usual_seconds),
+    samples: Frozen.of(samples),
+  }
+
+  true
 }

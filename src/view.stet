@@ -6,6 +6,7 @@ import ./app { App }
 import ./pattern { Pattern, blank }
 import ./rows { Attention, Id, Row }
 import ./samples { Sample }
+import ./surge { Surge }
 import ./terms
 
 const badge_columns = 5
@@ -176,18 +177,42 @@ fn real_lines(edit app: App, id: Id) {
     style: style,
     () => ui.styled_text(template_runs(row.pattern)),
   )
-  latest = row.samples.latest
+  if row.latest_surge is some(surge) { ui.label(surge_text(surge, app.now())) }
+  samples = if app.shows_surge_lines and row.latest_surge is some(surge) {
+    surge.samples.latest
+  } else {
+    row.samples.latest
+  }
+
+  when = if app.shows_surge_lines { " when the surge began," } else { "" }
   rate = rate_text(row.activity.rate(app.now()))
   ui.label(
-    "the last {latest.size} of {counted(row.count, "line")}, {rate}  {badge}",
+    "the last {samples.size}{when} of {counted(row.count, "line")}, {rate}  {badge}",
     style: heading_style,
   )
   ui.separator()
 
-  ui.scroll_list("lines", latest.size, follows_end: true, at => sample_row(latest[at]))
-  if ui.is_pressed(:char('j')) { ui.scroll_by("lines", 1) }
-  if ui.is_pressed(:char('k')) { ui.scroll_by("lines", -1) }
+  // Each list has its own name, so that it starts at its end.
+  (list, other) = if app.shows_surge_lines { ("surge", "latest") } else { ("latest", "surge") }
+  ui.scroll_list(list, samples.size, follows_end: true, at => sample_row(samples[at]))
+  if ui.is_pressed(:char('j')) { ui.scroll_by(list, 1) }
+  if ui.is_pressed(:char('k')) { ui.scroll_by(list, -1) }
+  if row.latest_surge is not none and ui.is_pressed(:tab, help: other) {
+    app.shows_surge_lines = not app.shows_surge_lines
+  }
+
   if ui.is_pressed(:escape, help: "back") or ui.is_pressed(:enter) { app.close_lines() }
+}
+
+fn surge_text(surge: Surge, now: Size) -> Text {
+  (peak, usual) = (rate_text(surge.peak_rate), rate_text(surge.usual_rate))
+  "surged {age_text(now - surge.began)} ago, peak {peak}, usually {usual}"
+}
+
+fn age_text(seconds: Int) -> Text {
+  if seconds < 60 { return "{seconds}s" }
+  minutes = "{seconds / 60 % 60}m {seconds % 60}s"
+  if seconds < 3600 { minutes } else { "{seconds / 3600}h {minutes}" }
 }
 
 fn sample_row(sample: Sample) {

@@ -480,6 +480,14 @@ fn Monitor.badges(edit self) -> List<Text> {
     .map(line => if line[0].is_digit() { "" } else { "{line.cut(' ').0}" })
 }
 
+// What Enter tells of the row's surge.
+fn Monitor.story(edit self) -> Text {
+  @press("\r")
+  line = @screen()[2]
+  @press("\r")
+  line
+}
+
 fn bad_gateways(second: Size) -> Text {
   "GET /cart 502\n".repeat(if 30 <= second <= 39 { 21 } else { 1 })
 }
@@ -538,11 +546,12 @@ fn lit_by_misses(count: Size) -> Monitor {
 }
 
 test "a surge is over once its row has failed 30 tests running" {
-  (second, badge) = each((69, ""), (70, "SURGE"))
+  (second, badge, age, usual) = each((69, "", "39s", "0.0"), (70, "SURGE", "0s", "0.3"))
   var monitor = lit_by_misses(20)
   monitor.press(each("a", "A", "mm"))
   monitor.log_in(second, miss.repeat(500))
   expect monitor.badges() == [badge]
+  expect monitor.story() == "surged {age} ago, peak 50.0/s, usually {usual}/s"
 }
 
 test "a job that runs each minute lights up again only if it doubles" {
@@ -560,7 +569,7 @@ test "a surge that begins while its row is muted never lights it" {
   var monitor = watching(miss)
   monitor.press("m")
   monitor.log_in(30, miss.repeat(20))
-  expect monitor.badges() == ["muted"]
+  expect monitor.badges() == ["muted"] and monitor.story().contains("peak 2.0/s")
   monitor.wait_until(35s)
   monitor.press("m")
   monitor.wait_until(100s)
@@ -597,7 +606,7 @@ test "both counts can be read, however crowded the top line is" {
 }
 
 test "a key in a frozen view puts out the surge that's shown, and not one that began behind it" {
-  (count, badge) = each((0, ""), (500, "SURGE"))
+  (count, badge, peak) = each((0, "", "2.0"), (500, "SURGE", "50.0"))
   var monitor = lit_by_misses(20)
   monitor.wait_until(50s)
   monitor.press("f")
@@ -605,10 +614,11 @@ test "a key in a frozen view puts out the surge that's shown, and not one that b
   monitor.log_in(100, miss.repeat(count))
   monitor.wait_until(110s)
   expect monitor.still_parts() == before
+  expect monitor.story() == "surged 19s ago, peak 2.0/s, usually 0.0/s"
   monitor.press(each("A", "a", "mm"))
   expect monitor.badges() == [""]
   monitor.press("f")
-  expect monitor.badges() == [badge]
+  expect monitor.badges() == [badge] and monitor.story().contains("peak {peak}/s")
 }
 
 test "that's so even if the view shows all of the surge's lines, or shows its row as NEW" {
@@ -621,3 +631,50 @@ test "that's so even if the view shows all of the surge's lines, or shows its ro
   monitor.press("f")
   expect monitor.badges() == ["SURGE"]
 }
+
+test "an opened row tells of its surge, and Tab shows the lines from when that began" {
+  var monitor = watching("GET /cart 502\n")
+  for second in 0..200 { monitor.log(bad_gateways(second)) }
+  monitor.session.resize((80, 110))
+  monitor.press("\r")
+  latest = monitor.screen()
+  expect latest[2] == "surged 2m 48s ago, peak 21.0/s, usually 1.0/s"
+  expect latest[3] == "the last 100 of 401 lines, 1.0/s SURGE"
+  expect latest[5..105] == List.filled_by(100, at => "{302 + at} GET /cart 502")
+  expect latest[105] == "tab surge escape back a ack shift+a all m mute f freeze s sort q quit"
+
+  monitor.press("\t")
+  kept = monitor.screen()
+  expect kept[2] == latest[2]
+  expect kept[3] == "the last 73 when the surge began, of 401 lines, 1.0/s SURGE"
+  expect kept[5..78] == List.filled_by(73, at => "{1 + at} GET /cart 502")
+  expect kept[78] == "tab latest escape back a ack shift+a all m mute f freeze s sort q quit"
+
+  monitor.press(each("\t", "\r\r"))
+  expect monitor.screen() == latest
+}
+
+test "Tab starts at the end of the other lines, which can be scrolled too" {
+  var monitor = lit_by_misses(20)
+  monitor.log(miss.repeat(20))
+  monitor.press("\rkkk\t")
+  expect monitor.screen()[10].starts_with("21 cache miss")
+  monitor.press(up + "k")
+  expect monitor.screen()[10].starts_with("19 cache miss")
+  monitor.press("\t")
+  expect monitor.screen()[10].starts_with("41 cache miss")
+}
+
+test "Tab does nothing on a row that hasn't surged, even if it has behind a frozen view" {
+  var monitor = watching(miss)
+  monitor.press("\rf")
+  monitor.log_in(30, miss.repeat(20))
+  before = monitor.screen()
+  monitor.press("\t")
+  expect monitor.screen() == before and not before.any(line => line.contains("surge"))
+  monitor.press("f")
+  expect monitor.screen()[3] == "the last 21 of 21 lines, 2.0/s SURGE"
+}
+
+expect [59, 60, 3599, 3600, 93_605].map(age_text)
+  == ["59s", "1m 0s", "59m 59s", "1h 0m 0s", "26h 0m 5s"]
