@@ -61,6 +61,7 @@ fn Row.absorb(edit self, take other: Row) {
   @surge_lit_at = max(@surge_lit_at, other.surge_lit_at)
   @activity.absorb(take other.activity)
   @samples.absorb(take other.samples)
+  @latest_surge = surge.merged(@latest_surge, other.latest_surge)
 }
 
 fn Row.test_for_surge(edit self, tests: Tests) {

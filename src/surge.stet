@@ -52,6 +52,14 @@ fn passes(activity: Activity, now: Size, factor: Factor) -> Bool {
 // Whether the test at `now` is still a part of it.
 fn Surge.lasts_until(self, now: Size) -> Bool { now <= @last_pass + failures_to_end }
 
+// The surge of a row that's made from two.
+pub fn merged(take older: Surge?, take newer: Surge?) -> Surge? {
+  a = older else return newer
+  b = newer else return a
+  told = if b.began > a.began or (b.began == a.began and b.peak_rate > a.peak_rate) { b } else { a }
+  Surge { ..told, last_pass: max(a.last_pass, b.last_pass) }
+}
+
 // Brings a row's latest surge up to date. Returns true if one began.
 pub fn Tests.run(self, edit latest: Surge?, activity: Activity, samples: Samples) -> Bool {
   var has_begun = false

@@ -678,3 +678,69 @@ test "Tab does nothing on a row that hasn't surged, even if it has behind a froz
 
 expect [59, 60, 3599, 3600, 93_605].map(age_text)
   == ["59s", "1m 0s", "59m 59s", "1h 0m 0s", "26h 0m 5s"]
+
+fn aisle(name: Str, count: Size = 1) -> Text {
+  "restocked 5 units in the {name} aisle\n".repeat(count)
+}
+
+// A line for one more aisle will merge these three.
+fn watching_aisles() -> Monitor {
+  watching(miss + aisle("garden") + aisle("kitchen") + aisle("toys"))
+}
+
+test "a surging row that merges is still selected, and still tells of its surge" {
+  var monitor = watching_aisles()
+  monitor.log_in(30, miss.repeat(50) + aisle(each("garden", "toys"), 20))
+  expect monitor.screen()[0].starts_with("app.log 2 SURGE")
+  monitor.press("jj")
+  monitor.log_in(33, aisle("books"))
+  monitor.press(each("", "s", "ss"))
+  expect monitor.templates() == ["restocked ___ units in the ___ aisle", "cache miss"]
+  expect monitor.highlighted().starts_with("NEW 24 ")
+    and monitor.screen()[0].contains("1 NEW 1 SURGE")
+  monitor.press("a")
+  monitor.wait_until(100s)
+  expect monitor.highlighted().starts_with("24 ") and monitor.badges() == ["SURGE", ""]
+  expect monitor.story() == "surged 1m 9s ago, peak 2.1/s, usually 0.0/s"
+}
+
+test "a merged row is tested on the sum of its parts, from the end of that second" {
+  var monitor = watching_aisles()
+  monitor.app.take_in(Batch { lines: concat([aisle("garden", 10), aisle("toys", 10)]) }, 30s)
+  monitor.elapsed = 33s
+  monitor.log(aisle("b7"))
+  expect monitor.badges() == ["SURGE", ""]
+  expect monitor.story() == "surged 0s ago, peak 2.1/s, usually 0.0/s"
+}
+
+test "it tells of the surge that began last, or of the higher in a tie" {
+  (high, low) = each(("garden", "toys"), ("toys", "garden"))
+  (delay, story) = each((0s, "surged 20s ago, peak 9.0/s"), (1s, "surged 19s ago, peak 2.0/s"))
+  var monitor = watching_aisles()
+  monitor.app.take_in(Batch { lines: aisle(high, 90).into_bytes() }, 30s)
+  monitor.app.take_in(Batch { lines: aisle(low, 20).into_bytes() }, 30s + delay)
+  monitor.log_in(50, aisle("b7"))
+  expect monitor.story().starts_with(story)
+}
+
+test "it's in a surge while any part's would last, even one that it doesn't tell of" {
+  (second, badge) = each((89, ""), (90, "SURGE"))
+  var monitor = watching_aisles()
+  monitor.log_in(30, aisle("toys", 20))
+  monitor.log_in(35, aisle("garden", 20))
+  monitor.log_in(50, aisle("toys", 100))
+  monitor.log(aisle("b7"))
+  monitor.press("a")
+  monitor.log_in(second, aisle("toys", 1000))
+  expect monitor.badges() == [badge, ""]
+}
+
+test "surging rows that merged behind a frozen view stay lit until each is acknowledged" {
+  (keys, badge) = each(("a", "SURGE"), ("m", "SURGE"), ("aa", ""), ("am", ""), ("A", ""))
+  var monitor = watching_aisles()
+  monitor.log_in(30, aisle("garden", 20) + aisle("toys", 20))
+  monitor.press("f")
+  monitor.log(aisle("b7"))
+  monitor.press("{keys}f")
+  expect monitor.badges() == [badge, ""]
+}
