@@ -1,5 +1,5 @@
-// logwatch [--settle TIME] [--tail] FILE
-// logwatch [--settle TIME] --practice
+// logwatch [--settle TIME] [--surge N] [--tail] FILE
+// logwatch [--settle TIME] [--surge N] --practice
 //
 // Follows a log, and shows its lines as message templates until the operator quits.
 must only panic explicitly
@@ -13,17 +13,37 @@ import ./app { App }
 import ./follow { Follower }
 import ./practice { Practice }
 import ./source { Source }
+import ./surge { Factor, default_factor }
 import ./view
 
-// Collapses a growing log into message templates, and highlights the unfamiliar ones.
+// A factor, or "off".
+type SurgeOption { factor: Factor? = default_factor }
+
+SurgeOption is Shown {
+  fn text(self) -> Text {
+    if @factor is some(factor) { "{factor}" } else { "off" }
+  }
+}
+
+SurgeOption is FromText {
+  misfit = "must be a whole number from 2 to 1000, or off"
+
+  fn read(text: Str) -> SurgeOption? {
+    if text == "off" { return SurgeOption { factor: none } }
+    SurgeOption { factor: try Factor.of(try text.parse_digits(10)) }
+  }
+}
+
+// Collapses a growing log into message templates, and highlights the unfamiliar and surging ones.
 data Options {
   file: cli.File?,
-  practice: Bool,          // watch a made-up log that has occasional incidents
-  tail: Bool,              // skip the lines that are already in FILE
-  settle: Duration = 30s,  // how long to learn what's normal before anything lights up
+  practice: Bool,                       // watch a made-up log that has occasional incidents
+  tail: Bool,                           // skip the lines that are already in FILE
+  settle: Duration = 30s,               // how long to learn what's normal before anything lights up
+  surge: SurgeOption = SurgeOption {},  // light up a row at N times its usual rate, or "off"
 } where (file is none) == practice, "give either a FILE or --practice"
 
-Options is cli.Cli { file as "FILE" }
+Options is cli.Cli { file as "FILE", surge as "--surge N" }
 
 // How long the program has to finish after a signal such as SIGTERM.
 const time_to_stop = 5s
@@ -61,7 +81,7 @@ fn open_source(options: Options) -> Source {
 fn main() -> u8 {
   options = cli.read<Options>("logwatch") catch e { return cli.report(e) }
   var source = open_source(options) catch e { return io.report(1, "logwatch: {e}") }
-  var app = App.new(options.file?.text() else "practice log", options.settle)
+  var app = App.new(options.file?.text() else "practice log", options.settle, options.surge.factor)
   ending = watch(edit source, edit app) catch e {
     return io.report(1, "logwatch: can't use the terminal: {e}")
   }

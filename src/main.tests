@@ -206,3 +206,32 @@ test "an escaped command or a broken escape is counted, and does nothing" with s
     expect not output.contains("\x1b]0;") and not output.has('\x07')
   })
 }
+
+test "--surge sets how many times its usual rate lights a row up" with scenarios {
+  (option, lit_from) = each(("", 32), ("--surge 3", 31), ("--surge 22", 99), ("--surge off", 99))
+  scenarios.run(main, autostart: false, () => {
+    write_file("app.log", "GET /cart 502\n")
+    monitor = start_command("app.log --settle 0s {option}", has_terminal: true)
+    scenarios.wait(500ms)
+    for second in 0..45 {
+      expect screen(monitor).contains(" 1 SURGE ") == (second >= lit_from)
+      append("GET /cart 502\n".repeat(if 30 <= second <= 39 { 21 } else { 1 }))
+      scenarios.wait(1s)
+    }
+
+    expect shows(monitor, " 246 lines ")
+  })
+}
+
+test "--surge takes a whole number from 2 to 1,000" with scenarios {
+  scenarios.run(main, autostart: false, () => {
+    for value in ["1", "2.5", "1001", "0", "-5", "+5", "", "OFF", "99999999999999999999"] {
+      refused = run_command("app.log --surge={value}")
+      expect refused.exit_code == 2 and refused.stderr.contains("from 2 to 1000, or off")
+    }
+
+    for value in ["2", "1000"] {
+      expect run_command("app.log --surge {value}").stderr.contains("no such file")
+    }
+  })
+}
