@@ -227,8 +227,14 @@ test "lights and surges match the model, whatever is muted, frozen or merged" (
   for step in steps {
     pair.take_step(step)
     pair.expect_same_rows()
-  }
+    if not pair.app.is_frozen() { continue }
 
-  pair.take_step(:freeze)
-  pair.expect_same_rows()
+    // Drawn steps seldom press a key and resume just after something has happened behind the view.
+    for key in [Step.acknowledge, Step.acknowledge_all, Step.mute] {
+      var resumed = copy pair
+      resumed.take_step(key)
+      resumed.take_step(:freeze)
+      resumed.expect_same_rows()
+    }
+  }
 }

@@ -744,3 +744,20 @@ test "surging rows that merged behind a frozen view stay lit until each is ackno
   monitor.press("{keys}f")
   expect monitor.badges() == [badge, ""]
 }
+
+test "a light that came on behind a frozen view outlasts a merge there, and then a key" {
+  var monitor = watching_aisles()
+  monitor.press("f")
+  monitor.log_in(30, aisle(each("garden", "toys"), 20))
+  monitor.log(aisle("b7"))
+  monitor.press(each("Af", "Gmf"))
+  expect monitor.badges() == ["SURGE", ""]
+}
+
+test "unmuting in a frozen view doesn't light a row that has surged behind it" {
+  var monitor = watching(miss)
+  monitor.press("mf")
+  monitor.log_in(30, miss.repeat(20))
+  monitor.press("mf")
+  expect monitor.badges() == [""] and monitor.story().starts_with("surged 0s ago")
+}
