@@ -1,61 +1,6 @@
 // Runs the built program, PROGRAM, on a terminal of its own, and checks what it draws.
-import exec
 import io
-import net
-import tasks
-import unix
-import extra/tui
-
-const columns = 100
-const rows = 24
-
-type Monitor { child: exec.Child, terminal: net.ConnId, screen: tui.Pane }
-
-fn Monitor.start(command: Command) -> Monitor {
-  options = exec.Start {
-    input: :terminal,
-    output: :terminal,
-    rows,
-    columns,
-    input_permit: exec.any_input(),
-  }
-
-  :started(child) = exec.start(command, options) else panic("it didn't start")
-  terminal = Exec.stream(child, :input) else panic("it has no terminal")
-  Monitor { child, terminal, screen: tui.Pane.new(columns, rows, 0) }
-}
-
-// Plays the program's output on a terminal emulator, until a line there has all of these parts.
-fn Monitor.wait_for(edit self, parts: [Str]) {
-  deadline = Clock.monotonic() + 60s
-  loop {
-    shown = @screen.frame(0).text()
-    if shown.lines().any(line => parts.all(part => line.contains(part))) { return }
-    output = tasks.limit_waits(deadline - Clock.monotonic(), () => @terminal.next()) catch _ {
-      none
-    }
-
-    if output is none or Clock.monotonic() > deadline {
-      panic("it didn't show {parts}, but {shown}")
-    }
-
-    _ = @screen.push(output else [])
-  }
-}
-
-// Returns the most memory that it used, or this script's own peak if that's higher.
-fn Monitor.quit(take self) -> ignorable Int {
-  @terminal.add("q")
-
-  // Read to the end, since it can't end while the terminal's buffer is full.
-  while tasks.limit_waits(10s, () => @terminal.next()) is not none {}
-  _ = Exec.wait_without_reaping(@child)
-  :ok(_, _, peak) = Exec.resource_usage(@child) else panic("its memory can't be measured")
-  if not exec.wait_for_end(@child) is :exited(0) { panic("it didn't end cleanly") }
-  :ok(_, _, own_peak) =
-    Process.resource_usage() else panic("this script's memory can't be measured")
-  peak else own_peak
-}
+import ./monitor { Monitor }
 
 // The writes end in the middle of lines, and race with the program's reads.
 fn write_requests(log: io.File, count: Size) {
