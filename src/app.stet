@@ -33,6 +33,7 @@ pub type App {
 
   // A light that has been acknowledged in a frozen view doesn't come back when it's resumed.
   claim if @frozen is some(snapshot) { @catalog.rows.dates_new_lights(snapshot.rows) }
+  claim if @frozen is some(snapshot) { @catalog.rows.dates_surge_lights(snapshot.rows) }
 
   // Every ID that's kept is one of a row that's shown.
   claim every id in @ranking { id < shown_rows(@catalog, @frozen).id_count() }
@@ -87,7 +88,10 @@ pub fn App.take_in(edit self, batch: Batch, elapsed: Duration) {
   claim @catalog.rows.total == old @catalog.rows.total + batch.lines.lines().size
   claim @catalog.rows.continues(old @catalog.rows)
 
-  // **Lights up** only after settling in, and never for a backlog. From then on every new row does.
+  // Only a test turns a SURGE light on, and never a line or a merge.
+  claim @catalog.rows.dates_surge_lights(old @catalog.rows)
+
+  // **Lights up** as NEW only after settling in, and never for a backlog. Then every new row does.
   claim before Catalog.add(_, line) {
     line.is_after_settling == (not batch.is_backlog and elapsed >= old @settling_time)
   }
@@ -107,6 +111,7 @@ pub fn App.take_in(edit self, batch: Batch, elapsed: Duration) {
   is_after_settling = not batch.is_backlog and elapsed >= @settling_time
   for bytes in batch.lines.lines() {
     invariant @catalog.rows.continues(old @catalog.rows)
+    invariant @catalog.rows.dates_surge_lights(old @catalog.rows)
     invariant if is_after_settling {
       every id in (old @catalog.rows).id_count()..@catalog.rows.id_count() {
         @catalog.rows.is_new(id)
@@ -124,7 +129,12 @@ pub fn App.refresh(edit self, elapsed: Duration) {
   claim @selected == old @selected
   claim identical(@frozen, old @frozen)
   claim if @is_frozen() { @ranking == old @ranking } else { @rows().is_listed_by(@ranking) }
-  claim identical(@catalog, old @catalog)
+  claim @catalog.rows.only_adds_surges(old @catalog.rows)
+  claim if @surge_factor is none {
+    identical(@catalog, old @catalog)
+  } else {
+    @catalog.rows.tested_until >= elapsed.seconds()
+  }
 
   @elapsed = elapsed
   @test_for_surges(elapsed)
@@ -215,7 +225,9 @@ spec fn App.differs_only_in_attention(self, earlier: App) -> Bool {
     and (if earlier.rows().is_listed_by(earlier.ranking) { @rows().is_listed_by(@ranking) })
     and every id in 0..@catalog.rows.id_count() {
       @catalog.rows.is_new_since(id, @rows().total)
-        == earlier.catalog.rows.is_new_since(id, @rows().total)
+          == earlier.catalog.rows.is_new_since(id, @rows().total)
+        and @catalog.rows.is_surge_lit_since(id, @rows().tested_until)
+          == earlier.catalog.rows.is_surge_lit_since(id, @rows().tested_until)
     }
 }
 
@@ -229,7 +241,7 @@ pub fn App.acknowledge(edit self) {
   // That row's light goes out, and no other row changes.
   claim every id in 0..@rows().id_count() {
     spec was = (old self).rows().attention(id)
-    @rows().attention(id) == if (old self).is_target(id) and was is :new { :familiar } else { was }
+    @rows().attention(id) == if (old self).is_target(id) and was.is_lit { :familiar } else { was }
   }
 
   id = @target() else return
@@ -243,7 +255,7 @@ pub fn App.acknowledge_all(edit self) {
   // Every light goes out, and no row is muted or unmuted.
   claim every id in 0..@rows().id_count() {
     spec was = (old self).rows().attention(id)
-    @rows().attention(id) == if was is :new { :familiar } else { was }
+    @rows().attention(id) == if was.is_lit { :familiar } else { was }
   }
 
   seen = @rows().seen()
@@ -271,7 +283,7 @@ pub fn App.toggle_mute(edit self) {
 // Behind a frozen view the row may have lit up or merged. A key only speaks for what's shown, so
 // the row behind may be due more attention than this.
 fn App.set_attention(edit self, id: Id, attention: Attention) {
-  proved require id < @rows().id_count() and attention is not :new
+  proved require id < @rows().id_count() and not attention.is_lit
   claim @differs_only_in_attention(old self)
   claim @rows().sets_attention(id, attention, (old self).rows())
 

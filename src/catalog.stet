@@ -1,7 +1,9 @@
 // Finds the row that each line belongs in, and merges rows that turn out to be one message.
 import ./likeness { has_no_new_word, is_same_message }
 import ./pattern { Pattern, Token, covers, lines_up, stands_for }
-import ./rows { Attention, Id, Line, Rows, Seen, continues_twice, one_row_has_the_new_lines }
+import ./rows {
+  Attention, Id, Line, Rows, Seen, changes_only_twice, continues_twice, one_row_has_the_new_lines,
+}
 import ./scan
 import ./surge { Tests }
 
@@ -120,6 +122,8 @@ fn Catalog.add_by_likeness(edit self, line: Line, scanned: Pattern) -> Id {
     spec merged = @rows
     merge_with_twin(edit @rows, edit @by_tokens, id)
     proof continues_twice(counted, merged, @rows)
+    proof changes_only_twice(old @rows, counted, merged, id)
+    proof changes_only_twice(old @rows, merged, @rows, id)
   }
 
   move_to_end(edit candidates, @rows.current(id))
@@ -165,7 +169,13 @@ fn merge_with_twin(edit rows: Rows, edit by_tokens: Map<List<Token>, Id>, id: Id
   if rows.current(twin) != rows.current(id) { rows.merge(twin, id) }
 }
 
-pub fn Catalog.test_for_surges(edit self, tests: Tests) { @rows.test_for_surges(tests) }
+pub fn Catalog.test_for_surges(edit self, tests: Tests) {
+  proved require @rows.tested_until < tests.first and @rows.tested_until <= tests.last
+  claim @rows.only_adds_surges(old @rows) and @rows.tested_until == tests.last
+  claim identical(self, Catalog { ..old self, rows: @rows })
+
+  @rows.test_for_surges(tests)
+}
 
 pub fn Catalog.set_attention(edit self, id: Id, attention: Attention) {
   proved require id < @rows.id_count()

@@ -7,13 +7,13 @@ pub table Order | next: Order {
   newest        | :count
 }
 
-// In any order, lit rows come first and muted rows last. Ties go to the commoner row and then the
-// older, so that rows don't trade places for no reason.
+// In any order, NEW rows come first, then SURGE rows, and muted rows last. Ties go to the commoner
+// row and then the older, so that rows don't trade places for no reason.
 pub fn rank(rows: Rows, order: Order, now: Size) -> List<Id> {
   // No row is left off the screen, or shown twice.
   claim rows.is_listed_by(result)
 
-  // A light is never ranked below a dark row.
+  // A light is never ranked below a dark row, nor NEW below SURGE.
   claim every at in 1..result.size {
     rows.attention(result[at - 1]).urgency >= rows.attention(result[at]).urgency
   }

@@ -3,7 +3,7 @@
 import ./activity { Activity }
 import ./pattern { Pattern, Token, covers, lines_up, stands_for }
 import ./samples { Samples }
-import ./surge { Surge, Tests }
+import ./surge { Surge, Tests, began_at }
 
 // A row's place in the order that rows were added. It stays valid for good, and after a merge it
 // stands for the merged row.
@@ -41,6 +41,9 @@ fn Row.absorb(edit self, take other: Row) {
 
   // **Stays lit.** A merge never puts a light out.
   claim (@attention is :new) == (old @attention is :new or other.attention is :new)
+  claim @attention.is_lit == ((old @attention).is_lit or other.attention.is_lit)
+  claim @surge_lit_at == max(old @surge_lit_at, other.surge_lit_at)
+  claim began_at(@latest_surge) == max(began_at(old @latest_surge), began_at(other.latest_surge))
 
   // A merge never mutes lines that weren't muted.
   claim (@attention is :muted) == (old @attention is :muted and other.attention is :muted)
@@ -111,6 +114,8 @@ pub type Rows {
   claim every id, slot in @slots {
     match slot {
       :row(row) => row.new_at <= @total
+        and row.surge_lit_at <= @tested_until
+        and began_at(row.latest_surge) <= @tested_until
       :merged_into(older) => older < id
     }
   }
@@ -141,13 +146,21 @@ pub spec fn Rows.surge_lit_at(self, id: Int) -> Int {
   if @slots.get(home(@slots, id)) is some(:row(row)) { row.surge_lit_at } else { 0 }
 }
 
+pub spec fn Rows.surge_began(self, id: Int) -> Int {
+  if @slots.get(home(@slots, id)) is some(:row(row)) { began_at(row.latest_surge) } else { 0 }
+}
+
+pub spec fn Rows.is_surge_lit_since(self, id: Int, second: Int) -> Bool {
+  @attention(id).is_lit and @surge_lit_at(id) > second
+}
+
 pub spec fn Rows.is_new_since(self, id: Int, seen: Int) -> Bool {
   @is_new(id) and @new_at(id) > seen
 }
 
 pub spec fn Rows.light_since(self, id: Int, seen: Seen) -> Attention? {
   if @is_new_since(id, seen.lines) { return :new }
-  if @attention(id).is_lit and @surge_lit_at(id) > seen.seconds { :surge } else { none }
+  if @is_surge_lit_since(id, seen.seconds) { :surge } else { none }
 }
 
 // The list has each row once, and nothing else.
@@ -157,7 +170,7 @@ pub spec fn Rows.is_listed_by(self, ids: [Id]) -> Bool {
   }
 }
 
-// Nothing differs but which rows are lit or muted.
+// Nothing differs but the surges, and which rows are lit or muted.
 pub spec fn Rows.has_same_lines(self, earlier: Rows) -> Bool {
   @total == earlier.total and @id_count() == earlier.id_count() and every id in 0..@id_count() {
     @home(id) == earlier.home(id)
@@ -167,9 +180,30 @@ pub spec fn Rows.has_same_lines(self, earlier: Rows) -> Bool {
   }
 }
 
+pub spec fn Rows.has_same_surges(self, earlier: Rows) -> Bool {
+  @tested_until == earlier.tested_until and every id in 0..@id_count() {
+    @surge_lit_at(id) == earlier.surge_lit_at(id) and @surge_began(id) == earlier.surge_began(id)
+  }
+}
+
+// **Lights up for a surge** exactly when one has begun while its row wasn't muted. No count or
+// template changes, no light goes out, and no row is muted or unmuted.
+pub spec fn Rows.only_adds_surges(self, earlier: Rows) -> Bool {
+  @has_same_lines(earlier)
+    and earlier.tested_until <= @tested_until
+    and every id in 0..@id_count() {
+      if @surge_began(id) > earlier.tested_until and earlier.attention(id) is not :muted {
+        @attention(id) == (if earlier.is_new(id) { :new } else { :surge })
+          and @surge_lit_at(id) == @tested_until
+      } else {
+        @attention(id) == earlier.attention(id) and @surge_lit_at(id) == earlier.surge_lit_at(id)
+      }
+    }
+}
+
 // Nothing differs but that `id`'s row has this attention.
 pub spec fn Rows.sets_attention(self, id: Int, attention: Attention, earlier: Rows) -> Bool {
-  @has_same_lines(earlier) and every other in 0..@id_count() {
+  @has_same_lines(earlier) and @has_same_surges(earlier) and every other in 0..@id_count() {
     @attention(other)
       == if @home(other) == @home(id) { attention } else { earlier.attention(other) }
   }
@@ -180,11 +214,13 @@ pub spec fn Rows.sets_attention(self, id: Int, attention: Attention, earlier: Ro
 pub spec fn Rows.continues(self, earlier: Rows) -> Bool {
   earlier.id_count() <= @id_count()
     and earlier.total <= @total
+    and earlier.tested_until <= @tested_until
     and every id in 0..earlier.id_count() {
       @home(earlier.home(id)) == @home(id)
         and stands_for(@template(id), earlier.template(id))
         and @attention(id).urgency >= earlier.attention(id).urgency
         and @new_at(id) >= earlier.new_at(id)
+        and @surge_lit_at(id) >= earlier.surge_lit_at(id)
     }
 }
 
@@ -217,13 +253,46 @@ pub spec fn Rows.has_no_new_light(self, earlier: Rows) -> Bool {
   }
 }
 
-// Every row is just as it was, apart from `id`'s and those that have merged into it.
+pub spec fn Rows.inherits_surge(self, id: Int, earlier: Rows) -> Bool {
+  any part in 0..earlier.id_count() {
+    @home(part) == @home(id) and earlier.attention(part) is :surge
+  }
+}
+
+// Each SURGE light was on earlier, or is from a later test.
+pub spec fn Rows.dates_surge_lights(self, earlier: Rows) -> Bool {
+  every id in 0..@id_count() {
+    if @attention(id) is :surge {
+      @inherits_surge(id, earlier) or @surge_lit_at(id) > earlier.tested_until
+    }
+  }
+}
+
+// Every row is just as it was, apart from `id`'s and those that have merged into it. No test has
+// been made, so it shows SURGE only if one of them did.
 pub spec fn Rows.changes_only(self, id: Int, earlier: Rows) -> Bool {
-  earlier.id_count() <= @id_count() and every other in 0..@id_count() {
-    @home(other) == @home(id)
-      or (other < earlier.id_count()
-        and @home(other) == earlier.home(other)
-        and identical(@slots[other], earlier.slots[other]))
+  earlier.id_count() <= @id_count()
+    and @tested_until == earlier.tested_until
+    and (if @attention(id) is :surge { @inherits_surge(id, earlier) })
+    and every other in 0..@id_count() {
+      @home(other) == @home(id)
+        or (other < earlier.id_count()
+          and @home(other) == earlier.home(other)
+          and identical(@slots[other], earlier.slots[other]))
+    }
+}
+
+pub proof fn changes_only_twice(first: Rows, second: Rows, third: Rows, id: Id) {
+  require id < second.id_count(), second.changes_only(id, first)
+  require third.changes_only(id, second), third.continues(second)
+  claim third.changes_only(id, first)
+
+  prove every part in 0..second.id_count() {
+    if third.home(part) == third.home(id) and second.attention(part) is :surge {
+      third.inherits_surge(id, first)
+    }
+  } by {
+    cases second.home(part) == second.home(id)
   }
 }
 
@@ -275,7 +344,12 @@ pub proof fn lights_stay_dated(was: Rows, was_shown: Rows, now: Rows, shown: Row
   require shown.sets_attention(id, shown.attention(id), was_shown)
   require now.sets_attention(id, now.attention(id), was)
   require now.is_new(id) == (was.is_new_since(id, shown.total) or was.inherits_new(id, shown))
-  claim now.dates_new_lights(shown)
+  require was.dates_surge_lights(was_shown)
+  require if now.attention(id) is :surge {
+    was.is_surge_lit_since(id, shown.tested_until) or was.inherits_surge(id, shown)
+  }
+
+  claim now.dates_new_lights(shown) and now.dates_surge_lights(shown)
 
   prove every part in 0..shown.id_count() {
     if was.home(part) != was.home(id) { shown.home(part) != shown.home(id) }
@@ -339,6 +413,7 @@ pub fn Rows.row(self, id: Id) -> read Row {
   proved require id < @id_count()
   claim result.pattern.tokens == @template(id) and result.attention == @attention(id)
   claim result.count == @count(id) and result.new_at == @new_at(id)
+  claim result.surge_lit_at == @surge_lit_at(id)
 
   :row(row) = @slots[@current(id)] else never
   row
@@ -388,6 +463,9 @@ pub fn Rows.light_up(edit self, id: Id) {
 }
 
 pub fn Rows.test_for_surges(edit self, tests: Tests) {
+  proved require @tested_until < tests.first and @tested_until <= tests.last
+  claim @only_adds_surges(old self) and @tested_until == tests.last
+
   @tested_until = tests.last
   for edit slot in @slots {
     if edit slot is :row(row) { row.test_for_surge(tests) }
@@ -405,7 +483,7 @@ pub fn Rows.set_attention(edit self, id: Id, attention: Attention) {
 
 // Puts out the lights that have been seen, and leaves those that have come on since.
 pub fn Rows.acknowledge_seen(edit self, seen: Seen) {
-  claim @has_same_lines(old self)
+  claim @has_same_lines(old self) and @has_same_surges(old self)
   claim every id in 0..@id_count() {
     @attention(id)
       == if (old self).attention(id).is_lit {
@@ -427,6 +505,11 @@ pub fn Rows.acknowledge_seen(edit self, seen: Seen) {
 pub fn Rows.attention_due(self, id: Id, shown: Rows) -> Attention {
   proved require id < @id_count() and shown.id_count() <= @id_count()
   claim (result is :new) == (@is_new_since(id, shown.total) or @inherits_new(id, shown))
+  claim if result is not :new {
+    (result is :surge)
+      == (@is_surge_lit_since(id, shown.tested_until) or @inherits_surge(id, shown))
+  }
+
   claim every part in 0..shown.id_count() {
     if @home(part) == @home(id) { result.urgency >= shown.attention(part).urgency }
   }
@@ -441,7 +524,16 @@ pub fn Rows.attention_due(self, id: Id, shown: Rows) -> Attention {
   var due = @row(id).light_since(shown.seen()) else :muted
   for part in 0..@slots.size {
     invariant (due is :new)
-      == any done in 0..min(part, shown.id_count()) { @home(done) == at and shown.is_new(done) }
+      == (@is_new_since(id, shown.total)
+        or any done in 0..min(part, shown.id_count()) { @home(done) == at and shown.is_new(done) })
+    invariant if due is not :new {
+      (due is :surge)
+        == (@is_surge_lit_since(id, shown.tested_until)
+          or any done in 0..min(part, shown.id_count()) {
+            @home(done) == at and shown.attention(done) is :surge
+          })
+    }
+
     invariant every done in 0..min(part, shown.id_count()) {
       if @home(done) == at { due.urgency >= shown.attention(done).urgency }
     }
