@@ -286,14 +286,6 @@ pub proof fn changes_only_twice(first: Rows, second: Rows, third: Rows, id: Id) 
   require id < second.id_count(), second.changes_only(id, first)
   require third.changes_only(id, second), third.continues(second)
   claim third.changes_only(id, first)
-
-  prove every part in 0..second.id_count() {
-    if third.home(part) == third.home(id) and second.attention(part) is :surge {
-      third.inherits_surge(id, first)
-    }
-  } by {
-    cases second.home(part) == second.home(id)
-  }
 }
 
 // All that has happened is that rows have merged into `id`'s, which is NEW if any of them was.

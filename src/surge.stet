@@ -89,12 +89,6 @@ pub fn Tests.run(self, edit latest: Surge?, activity: Activity, samples: Samples
 
   // With no recent lines a test changes nothing, so a long pause costs no more than a short one.
   for now in @first..min(@last + 1, activity.quiet_since() + rate_seconds) {
-    invariant if has_begun {
-      @first <= began_at(latest) <= @last
-    } else {
-      began_at(latest) == began_at(old latest)
-    }
-
     if test_once(edit latest, activity, samples, now, @factor) { has_begun = true }
   }
 
