@@ -7,6 +7,9 @@ const trend_seconds = 60
 // The seconds behind the rate, and the five minutes that a surge is measured against.
 pub const history_seconds = rate_seconds + 300
 
+// Older seconds are dropped this many at a time, since all the others have to be moved.
+const spare_seconds = 60
+
 type Tick { second: Size, lines: Size }
 
 // Only seconds that had lines are stored, oldest first, so a rare template costs little.
@@ -20,7 +23,10 @@ pub fn Activity.record(edit self, second: Size) {
     return
   }
 
-  @ticks.remove_range(0, count_before(@ticks, second - history_seconds))
+  if @ticks.first() is some(oldest) and oldest.second < second - history_seconds - spare_seconds {
+    @ticks.remove_range(0, count_before(@ticks, second - history_seconds))
+  }
+
   @ticks.push(Tick { second, lines: 1 })
 }
 
@@ -29,25 +35,25 @@ pub fn Activity.absorb(edit self, take other: Activity) {
   @ticks.sort_by(tick => tick.second)
 }
 
+// Nearly every search is for the last few seconds. With many rows, a binary one misses the cache.
 fn count_before(ticks: [Tick], second: Int) -> Size {
-  ticks.partition_point(tick => tick.second < second)
+  if ticks.find_last_where(tick => tick.second < second) is some(at) { at + 1 } else { 0 }
 }
 
-fn Activity.ticks_between(self, start: Int, end: Int) -> [Tick] {
-  later = @ticks[count_before(@ticks, start)..]
-  later[..count_before(later, end)]
+fn lines_since(ticks: [Tick], start: Int) -> i128 {
+  ticks[count_before(ticks, start)..].sum(tick => i128(tick.lines))
 }
 
 pub fn Activity.lines_between(self, start: Int, end: Int) -> i128 {
-  @ticks_between(start, end).sum(tick => i128(tick.lines))
+  lines_since(@ticks[..count_before(@ticks, end)], start)
 }
 
 // The most lines in any ten seconds from `start` to `end`.
 pub fn Activity.busiest_between(self, start: Int, end: Int) -> i128 {
-  // Ten seconds that start with a quiet one have no more lines than the next ten.
+  // Ten seconds that end with a quiet one have no more lines than those that end a second sooner.
   var most: i128 = 0
-  for tick in @ticks_between(start, end) {
-    most = max(most, @lines_between(tick.second, min(tick.second + rate_seconds, end)))
+  for at, tick in @ticks[..count_before(@ticks, end)] {
+    most = max(most, lines_since(@ticks[..=at], max(tick.second + 1 - rate_seconds, start)))
   }
 
   most

@@ -12,7 +12,11 @@ test "a steady log has a steady rate from its first second, which fades when it 
   }
 
   expect activity.rate(405) == 1.5 and activity.rate(410) == 0.0
-  expect activity.ticks.size == history_seconds + 1
+}
+
+test "old seconds are dropped a minute at a time" {
+  (seconds, kept) = each((371, 371), (372, 311), (432, 371), (433, 311))
+  expect activity_of(List.filled_by(seconds, second => Size(second))).ticks.size == kept
 }
 
 expect activity_of([9, 10, 19, 20, 69, 70]).trend(70, 6) == [2, 1, 0, 0, 0, 1]
