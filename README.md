@@ -1,5 +1,5 @@
 # Log Pattern Watch
-A live monitor for a log that's growing too fast to read. It collapses the lines into message templates, shows how often each occurs, and lights up the ones that it hasn't seen before.
+A live monitor for a log that's growing too fast to read. It collapses the lines into message templates, shows how often each occurs, and lights up the ones that it hasn't seen before, or that surge.
 
     practice log                        2 NEW   83,215 lines  81.1/s  15 templates
                 COUNT      RATE 1 MIN  TEMPLATE, by count
@@ -14,6 +14,7 @@ A live monitor for a log that's growing too fast to read. It collapses the lines
     tmp/logwatch --practice                  # a made-up shop, whose first incident comes after 35 s
     tmp/logwatch app.log                     # counts what's in the file, and then follows it
     tmp/logwatch --tail --settle 2m app.log  # only new lines, and learns for 2 minutes, not 30 s
+    tmp/logwatch --surge 10 app.log          # a surge takes ten times the usual rate, not five
 
 | Key | What it does |
 |-|-|
@@ -21,16 +22,28 @@ A live monitor for a log that's growing too fast to read. It collapses the lines
 | Home, End, `g`, `G` | Selects the first or the last row |
 | Left, Right | Scrolls long templates sideways |
 | Enter | Opens the real lines behind the row |
+| Tab | Switches between the latest lines and those from when the row's surge began |
 | Esc | Closes them, or drops the selection and goes back to the top |
 | `a`, `A` | Acknowledges the row, or every row |
 | `m` | Mutes or unmutes the row. A muted row is dimmed at the bottom, and is still counted |
 | `f` | Freezes or resumes the view. Counting goes on behind it |
-| `s` | Sorts by count, by rate or by the newest template. Lit rows always come first |
+| `s` | Sorts by count, by rate or by the newest template. NEW rows always come first, and then SURGE rows |
 | `q` | Quits |
 
 With nothing selected, Enter, `a` and `m` act on the top row.
 
 ## How it works
+**Surges.** Each row is tested at the end of every second, once settling in is over and the watch is 20 seconds old. It passes if its last ten seconds have
+- at least 20 lines,
+- at least five times its usual rate, which is its average over the 300 seconds before those ten, or as many of them as the watch has had, and
+- at least twice the lines of any ten seconds that ended 45 to 300 seconds ago, so that a job that runs each minute doesn't keep lighting up.
+
+Lines that were already in the file play no part. `--surge N` puts a whole number from 2 to 1,000 in place of five, and `--surge off` turns the test off.
+
+A surge begins when a row passes and isn't already in one, and is over once the row has failed 30 tests running. Its beginning lights the row as SURGE, unless it's muted, until `a`, `A` or `m` acknowledges it. A row that's also NEW shows as NEW, and one acknowledgment clears both. Enter tells of the row's latest surge, lit or not, as in `surged 2m 48s ago, peak 21.0/s, usually 1.0/s`. Testing goes on behind a frozen view. A merged row has the sum of its parts' histories, and tells of the surge that began last.
+
+The test has limits. A very slow rise can stay dark, since the usual rate rises with it. So can an early repeat, within five minutes of a burst that was over half its size. Lines are timed by when they're read, so those that are read late, in a lump, can pass for a surge, as after Ctrl-Z, a long backlog or a writer that buffers.
+
 **Likeness.** IDs, addresses, dates, durations and other numbers are blanked at once. Outcomes are never blanked: those are words such as "failed", "not" and "ERROR", status codes, and any word that follows `status=`. A name after a word such as "user" becomes a blank when a second one is seen. Any other word takes four variants, and then only if most of the words are shared. The vocabulary is English, and is in src/vocabulary.stet.
 
 A line that matches no template exactly is compared with the 100 latest rows that have the same punctuation and outcomes. So after a flood of free text, even a line that's been seen, such as `user bob left`, can light up again in a row of its own.
@@ -62,11 +75,11 @@ Every other backslash is taken for a part of a Windows path, so an outcome that 
 
 A line of 10 MB or more takes at most ten times its size in memory. The keys and the screen wait while it's scanned, for about a second for each 10 MB. An unfinished line is held in memory until its line feed comes.
 
-**History.** Each row keeps its count, a minute of activity and its last 100 lines. The rate is over the last 10 seconds. Templates are never forgotten, and nothing is saved between runs.
+**History.** Each row keeps its count, five or six minutes of activity and its last 100 lines. One that has surged also keeps its latest surge, with the lines that it had when that began. The rate is over the last 10 seconds. Templates are never forgotten, and nothing is saved between runs.
 
 **A replaced file.** The log is followed by its name. A file that takes the name is read from its start, and the old one is read until it's been quiet for five minutes. A replacement is a new log, even if it starts with the old one's lines, so a log that's kept up to date by rsync is counted again at each copy. So is a rotated file that's overwritten, as by `shred`. A truncated file is read again from its start, even if it has already grown back.
 
-**Speed.** On one test machine it read about 150,000 lines a second, in 4 MB of memory. A log of free text, where every line is its own template, took 1.3 KB for each. Lines of 10 MB took 40 to 60 MB if they were JSON, and up to 80 MB if they weren't UTF-8. Each row of such lines can keep several MB for good.
+**Speed.** On one test machine it read about 150,000 lines a second, in 4 MB of memory. A log of free text, where every line is its own template, took 1.3 KB for each. With 100,000 rows, a key took under 0.1 s. When each of them had had a line every second for five minutes, they took 3.3 GB, and freezing took up to a second. Lines of 10 MB took 40 to 60 MB if they were JSON, and up to 80 MB if they weren't UTF-8. Each row of such lines can keep several MB for good.
 
 ## What's proved
 **Counting**
@@ -79,19 +92,21 @@ A line of 10 MB or more takes at most ten times its size in memory. The keys and
 - A line with the word "failed" never shares a row with a line that doesn't contain it anywhere, whatever else they say and however long they are, and the same goes for "succeeded". Both lines are taken with their escapes read and their color codes left out. That's proved for the word in lower case, capitalized or in capitals, with white space or an end of the line on each side, and at most one of `.:,;` after it. Finding it elsewhere, as in `[failed]` or `job-42-failed`, is only tested. So are the other outcome words, status codes, results that are numbers, telling which lines are JSON, reading escapes and taking out color codes. It's proved that no escape is read in a line that isn't JSON and has no `\n"`. Past a huge line's start, the other outcomes are told apart by a 64-bit checksum, which is only tested too.
 
 **Lights**
-- After settling in, a line lights up its row unless it's familiar, and a familiar line leaves a dark row dark, unless it merges with a lit one. Nothing lights up while settling in, or for a batch that's marked as backlog.
+- After settling in, a line lights up its row as NEW unless it's familiar, and a familiar line leaves a dark row dark, unless it merges with a lit one. Nothing lights up as NEW while settling in, or for a batch that's marked as backlog.
 - A line can only be familiar if some row differs from it in nothing but names and blanks. It always is if its pattern is a row's template, however long ago that was seen. A variant is familiar if it's like one of the rows that it's compared with. That those are the 100 latest is only tested.
+- The tests light a row exactly when a surge has begun in it while it wasn't muted. They change no count or template, put out no light, and mute or unmute no row. No line or merge makes a row SURGE unless a part of it was.
+- At each test, a surge begins exactly when the row passes and hasn't in the 30 seconds before. No test comes due twice, while settling in, or before the watch is 20 seconds old. By its history, a row that passes has at least 20 recent lines and is busier than usual. Keeping and adding up that history, the rest of the test, and that no second is missed are only tested, against a slow model.
 - No line or merge puts a light out, or mutes a row.
 - Acknowledging or muting a row changes only that row, and acknowledging all only puts out lights. They keep the selection, and every row's count and template.
 - Behind a frozen view, a row is lit only if a part of it is shown lit or it has lit up since, and then it stays lit. No row that's shown unmuted is muted behind it. That muting in a frozen view lasts after it's resumed is only tested.
 
 **The view**
-- New lines, the clock, sorting and freezing don't change which row is selected. The ranking has each row once, and the selected row is found in it, whatever it has merged with. Whenever the rows are ranked, the lit ones come first.
-- New lines and the clock don't change a frozen view's rows or their order.
+- New lines, surges, the clock, sorting and freezing don't change which row is selected. The ranking has each row once, and the selected row is found in it, whatever it has merged with. Whenever the rows are ranked, the NEW ones come first, and then the SURGE ones.
+- New lines, surges and the clock don't change a frozen view's rows or their order.
 
 **Crashes**
 - Scanning and counting any lines comes to an end, and can't panic. Its time and memory are only tested, on lines of up to 11 MB.
 - No index, sum or conversion in the rest of the program's own code can fail either. The libraries that read the file and draw the screen aren't covered.
 - Both assume that counts of lines and bytes stay under 2^56, and that the monotonic clock never goes back. Those are checked at run time. Neither covers running out of memory, which a line of gigabytes or an endless flood of new templates can cause.
 
-The rest is only tested: what's taken for an ID, an address or a duration, and so which lines are grouped together; the rates; the rest of the order; the real lines that are kept; which key does what; and all that's drawn, including that a log's control characters don't reach the terminal.
+The rest is only tested: what's taken for an ID, an address or a duration, and so which lines are grouped together; the rates; what a row tells of its surge, and which surge a merged row has; the rest of the order; the real lines that are kept; which key does what; and all that's drawn, including that a log's control characters don't reach the terminal.
