@@ -41,6 +41,8 @@ fn count_before(ticks: [Tick], second: Int) -> Size {
 }
 
 fn lines_since(ticks: [Tick], start: Int) -> i128 {
+  claim 0 <= result <= ticks.size * Size.largest()
+
   ticks[count_before(ticks, start)..].sum(tick => i128(tick.lines))
 }
 
