@@ -1,7 +1,8 @@
 # Notes
 
 ## Open questions
-There are none.
+- Should `A` leave a light on if the filter hides its row? The ticket for the filter doesn't name `A`, so it still acknowledges every row that the top line counts, listed or not.
+- What should become of a selected row that the filter hides? That ticket doesn't say. By rule 5 it stays selected, and it's highlighted again once it's listed. Until then, keys in the list act as if nothing were selected, so that `a` and `m` never change a row that I can't see.
 
 ## Rules that must always hold
 1. Every complete line is counted exactly once, whatever its size, even while the view is frozen, templates merge or the file is rotated. Half a line isn't counted.
@@ -16,6 +17,8 @@ There are none.
 10. A line of 10 MB or more takes at most ten times its size in memory.
 11. A row lights up for a surge exactly when one begins while it isn't muted, by README.md's test. It stays lit until I acknowledge it, whatever is frozen or merged.
 12. Surges never change a count, a template or which row is selected.
+13. A filter never changes a count or a template. Every complete line is counted once, whether or not its row is listed.
+14. No character that I type at the prompt acts as a command.
 
 ## Other rules
 - Lines that are already in the file are counted. They're familiar, and stay out of the rates and the test for a surge.
@@ -48,6 +51,12 @@ There are none.
 - The lines that were kept when a surge began include any that were already in the file. If another surge begins while they're shown, its lines take their place. Tab starts at the end of the lines that it switches to.
 - A surge's age is written as `19s`, `2m 0s` or `26h 0m 5s`.
 - `--surge` takes only digits or `off`, so `+5` and `OFF` are refused.
+- A filter is matched against the template as it's drawn, so `blank` finds `(blank line)`, and nothing past a template's first 2 KB is found. Spaces at its ends count. In a frozen view, it's matched against the frozen templates.
+- A row comes into a filtered list, or leaves it, when a new blank changes its template. If it's open, it stays open, and `a` and `m` still act on it.
+- The filter's line isn't shown in an opened row. A filter that's too long for that line is cut, and the numbers aren't.
+- The prompt takes the key help's place, and its cursor stays at the end. Pasted text is text there, with spaces for its line breaks. Keys that move through the list do nothing there. Ctrl-C and Ctrl-Z aren't characters, and still quit and suspend.
+- In the list, Esc drops the selection and leaves the filter.
+- On a screen of under 88 columns, the key help leaves out `down select`, to make room for `/`.
 - The notices at the bottom, such as that the log is missing, still come and go while the view is frozen.
 - The white space before a JSON line's `{` is ASCII's. A line with a color code or a byte-order mark there isn't JSON.
 - Color codes are left out after escapes are read, so a `\n` with one between it and the quote isn't straight before that quote.
