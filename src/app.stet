@@ -1,6 +1,7 @@
 // The monitor's state, and what the operator can do to it. There are no ports here.
 import ./activity { Activity }
 import ./catalog { Catalog }
+import ./filter { Filter }
 import ./follow { Batch }
 import ./ranking { Order }
 import ./rows { Attention, Id, Line, Rows, lights_stay_dated }
@@ -19,8 +20,11 @@ pub type App {
   frozen: Snapshot? = none,
   elapsed: Duration = 0s,  // since the watch began
   pub readonly order: Order = :count,
-  pub readonly ranking: List<Id> = [],  // the rows, from the top of the screen down
-  // This is a row and not a position, so nothing has to be done when the ranking shifts.
+  pub readonly ranking: List<Id> = [],  // all the rows, in that order
+  pub readonly filter: Filter? = none,
+  pub readonly listed: List<Id> = [],  // the ranked rows that the filter lets through
+  // This is a row and not a position, so nothing has to be done when the ranking shifts. It stays
+  // selected while the filter hides it.
   pub readonly selected: Id? = none,
   pub readonly opened: Id? = none,      // the row whose real lines are shown
   pub shows_surge_lines: Bool = false,  // those from when its surge began, and not the latest
@@ -37,6 +41,7 @@ pub type App {
 
   // Every ID that's kept is one of a row that's shown.
   claim every id in @ranking { id < shown_rows(@catalog, @frozen).id_count() }
+  claim every id in @listed { id < shown_rows(@catalog, @frozen).id_count() }
   claim if @selected is some(id) { id < shown_rows(@catalog, @frozen).id_count() }
   claim if @opened is some(id) { id < shown_rows(@catalog, @frozen).id_count() }
 
@@ -149,10 +154,23 @@ fn App.test_for_surges(edit self, elapsed: Duration) {
   }
 }
 
-fn App.rank(edit self) { @ranking = ranking.rank(@rows(), @order, @now()) }
+fn App.rank(edit self) {
+  @ranking = ranking.rank(@rows(), @order, @now())
+  @apply_filter()
+}
+
+fn App.apply_filter(edit self) {
+  @listed = if @filter is some(filter) { filter.narrow(@ranking, @rows()) } else { @ranking }
+}
+
+// An empty text removes the filter.
+pub fn App.set_filter(edit self, text: Str) {
+  @filter = if text.is_empty() { none } else { Filter.new(text) }
+  @apply_filter()
+}
 
 pub fn App.change_order(edit self) {
-  claim identical(self, App { ..old self, order: @order, ranking: @ranking })
+  claim identical(self, App { ..old self, order: @order, ranking: @ranking, listed: @listed })
   claim @rows().is_listed_by(@ranking)
 
   @order = @order.next
@@ -169,46 +187,48 @@ pub fn App.toggle_freeze(edit self) {
   @rank()
 }
 
-// Where the selected row is in the ranking.
+// Where the selected row is in the list, unless the filter hides it.
 pub fn App.position(self) -> Size? {
-  claim if result is some(at) {
-    @selected is some(id) and @ranking[at] == @rows().current(id)
-  }
+  claim if result is some(at) { @selected is some(id) and @listed[at] == @rows().current(id) }
 
   // **Stays selected.** Wherever its row is ranked, and whatever it has merged with, it's found.
   claim if @selected is not none and @rows().is_listed_by(@ranking) { result is not none }
 
-  @ranking.find(@rows().current(try @selected))
+  @listed.find(@rows().current(try @selected))
 }
 
-// Moves down by so many rows, or up, and stops at the ends. With nothing selected, it starts from
-// just above the top.
+// Moves down by so many rows, or up, and stops at the ends. With no listed row selected, it starts
+// from just above the top.
 pub fn App.move_selection(edit self, rows_down: Int) {
   require rows_down <= Size.largest() and rows_down >= -Size.largest()
 
-  if @ranking.is_empty() { return }
-  @selected = @ranking[((@position() else -1) + rows_down).clamp(0, @ranking.size - 1)]
+  if @listed.is_empty() { return }
+  @selected = @listed[((@position() else -1) + rows_down).clamp(0, @listed.size - 1)]
 }
 
 pub fn App.clear_selection(edit self) { @selected = none }
 
 // Scrolls as little as it takes to show the selected row, or to the top if there's none.
 pub fn App.scroll_to_selection(edit self, height: Size) {
-  claim identical(self, App { ..old self, top: @top }) and @top <= @ranking.size
+  claim identical(self, App { ..old self, top: @top }) and @top <= @listed.size
   claim if height > 0 and @position() is some(at) { @top <= at < @top + height }
 
   at = @position() else 0
   lowest = max(at - max(height, 1) + 1, 0)
-  highest = min(at, max(@ranking.size - height, 0))
+  highest = min(at, max(@listed.size - height, 0))
   @top = max(min(@top, highest), lowest)
 }
 
-// The row that a key acts on: the selected one, or else the top one.
-fn App.target(self) -> Id? { @selected else @ranking.first() }
+// The row that a key acts on: the open or selected one, or else the top one. It's never a row that
+// the filter keeps off the screen.
+fn App.target(self) -> Id? {
+  @opened else if @position() is none { @listed.first() } else { @selected }
+}
 
 pub fn App.open_lines(edit self) {
-  @selected = @target()
-  @opened = @selected
+  id = @target() else return
+  @selected = id
+  @opened = id
   @shows_surge_lines = false
 }
 

@@ -1,4 +1,5 @@
 // A pattern is a line's tokens, with blanks in place of the parts that change.
+import printf
 
 pub const blank = "___"
 
@@ -119,6 +120,11 @@ pub fn Pattern.text(self) -> Text {
   }
 
   text
+}
+
+// What the screen shows for this template, and so what a filter searches.
+pub fn Pattern.drawn_text(self) -> Text {
+  if @tokens.is_empty() { "(blank line)" } else { printf.replace_control_chars(@text()) }
 }
 
 // The words that the spec says must never share a row.

@@ -97,9 +97,20 @@ fn template_table(edit app: App) {
     selection_keys(edit app, page)
     app.scroll_to_selection(page)
     selected = app.position()
-    for offset, id in app.ranking[app.top..].first_items(page) {
+    for offset, id in app.listed[app.top..].first_items(page) {
       template_row(app, app.rows().row(id), trend_columns, selected == some(app.top + offset))
     }
+  })
+
+  if app.filter is some(filter) { filter_line(filter.text, app.listed.size, app.ranking.size) }
+}
+
+// The numbers have a fixed width, so that it's a long filter that's cut.
+fn filter_line(text: Str, listed: Size, total: Size) {
+  numbers = "\": {listed.with_commas()} of {counted(total, "row")}"
+  ui.row(() => {
+    ui.label("filter \"{text}")
+    ui.label(numbers, width: :fixed(numbers.size))
   })
 }
 
@@ -108,8 +119,8 @@ fn selection_keys(edit app: App, page: Size) {
   if ui.is_pressed(:up) or ui.is_pressed(:char('k')) { app.move_selection(-1) }
   if ui.is_pressed(:page_down) { app.move_selection(page) }
   if ui.is_pressed(:page_up) { app.move_selection(-page) }
-  if ui.is_pressed(:end) or ui.is_pressed(:char('G')) { app.move_selection(app.ranking.size) }
-  if ui.is_pressed(:home) or ui.is_pressed(:char('g')) { app.move_selection(-app.ranking.size) }
+  if ui.is_pressed(:end) or ui.is_pressed(:char('G')) { app.move_selection(app.listed.size) }
+  if ui.is_pressed(:home) or ui.is_pressed(:char('g')) { app.move_selection(-app.listed.size) }
   if ui.is_pressed(:escape) { app.clear_selection() }
   if ui.is_pressed(:enter, help: "lines") { app.open_lines() }
   if ui.is_pressed(:right) { app.first_column.add_capped(sideways_step) }
@@ -152,9 +163,9 @@ fn template_row(app: App, row: Row, trend_columns: Size, is_selected: Bool) {
 }
 
 fn template_runs(pattern: Pattern, is_colored: Bool = true) -> List<Run> {
-  if pattern.tokens.is_empty() { return [Run { text: "(blank line)", style: heading_style }] }
+  text = pattern.drawn_text()
+  if pattern.tokens.is_empty() { return [Run { text, style: heading_style }] }
 
-  text = printf.replace_control_chars(pattern.text())
   var runs = List<Run>()
   for at, words in text.split_text(blank) {
     if at > 0 {

@@ -761,3 +761,177 @@ test "unmuting in a frozen view doesn't light a row that has surged behind it" {
   monitor.press("mf")
   expect monitor.badges() == [""] and monitor.story().starts_with("surged 0s ago")
 }
+
+fn watching_shop(first_line: Str = "") -> Monitor {
+  watching(
+    first_line
+      + "cache hit\n".repeat(5)
+      + "GET /cart 200\n".repeat(4)
+      + miss.repeat(3)
+      + "GET /cart 502\n".repeat(2)
+      + "backup failed\n"
+  )
+}
+
+const shop_rows: List<Text> = [
+  "5 cache hit", "4 GET ___ 200", "3 cache miss", "2 GET ___ 502", "1 backup failed",
+]
+
+fn Monitor.filter_by(edit self, text: Str) { @app.set_filter(text) }
+
+// The rows on the screen, each as its badge, its count and its template.
+fn Monitor.listed_rows(edit self) -> List<Text> {
+  @screen()[2..].filter(line => line.contains("/s ")).map(line => {
+    words = line.words().filter(word => not word.ends_with("/s") and word[0] != "█"[0])
+    words.join(" ")
+  })
+}
+
+fn Monitor.filter_line(edit self) -> Text? {
+  @screen().first_where(line => line.starts_with("filter "))
+}
+
+test "a filter narrows the list in either case, and an empty one brings it all back" {
+  var monitor = watching_shop()
+  before = monitor.screen()
+  monitor.filter_by("CACHE")
+  expect monitor.listed_rows() == ["5 cache hit", "3 cache miss"]
+  expect monitor.screen()[4] == `filter "CACHE": 2 of 5 rows`
+  expect monitor.screen()[0] == "app.log 15 lines 0.0/s 5 templates"
+  monitor.filter_by("")
+  expect monitor.screen() == before and monitor.listed_rows() == shop_rows
+}
+
+test "a filter finds a blank as it's drawn, and not the value that it stands for" {
+  var monitor = watching_shop()
+  monitor.filter_by("___ 502")
+  expect monitor.listed_rows() == ["2 GET ___ 502"]
+
+  text = each("c.che", "c*", "cart", "hit ")
+  monitor.filter_by(text)
+  expect monitor.screen()[2] == "filter \"{text}\": 0 of 5 rows"
+  before = monitor.screen()
+  monitor.press(each("\r", "m", "a", "G"))
+  expect monitor.screen() == before
+  monitor.filter_by("")
+  expect monitor.listed_rows() == shop_rows and monitor.highlighted() == ""
+}
+
+test "only what can be drawn is found, and only A to Z match in either case" {
+  (line, text, count) = each(
+    ("", "(Blank", 1),
+    ("one \u{9b}!", "one �!", 1),
+    ("took   1 ms 10.0.0.1 in all", "took ___ in", 1),
+    ("took 1 ms 10.0.0.1 in all", "___ ___", 0),
+    ("École closed", "ÉCOLE", 1),
+    ("École closed", "école", 0),
+    ("{"very ".repeat(400)}long", "long", 1),
+    ("{"very ".repeat(410)}long", "long", 0),
+  )
+  var monitor = watching("{line}\n")
+  monitor.filter_by(text)
+  expect monitor.filter_line() == "filter \"{text}\": {count} of 1 row"
+}
+
+test "a filtered list keeps up, and the rows that it hides are still counted" {
+  var monitor = watching_shop()
+  monitor.filter_by("cache")
+  monitor.log("cache miss\nbackup failed\n".repeat(10))
+  expect monitor.listed_rows() == ["13 cache miss", "5 cache hit"]
+  expect monitor.screen()[0].contains(" 35 lines ")
+  monitor.filter_by("")
+  expect monitor.listed_rows()[1] == "11 backup failed"
+}
+
+test "a new row that matches is listed, and one that doesn't still shows on the top line" {
+  var monitor = watching_shop()
+  monitor.filter_by("cache")
+  monitor.log("cache server refused the connection\n")
+  expect monitor.listed_rows()[0] == "NEW 1 cache server refused the connection"
+  expect monitor.filter_line() == `filter "cache": 3 of 6 rows`
+
+  monitor.log("disk full\n")
+  expect monitor.lit_rows().size == 1 and monitor.screen()[0].contains(" 2 NEW ")
+  monitor.press("aa")
+  expect monitor.lit_rows().is_empty() and monitor.screen()[0].contains(" 1 NEW ")
+  monitor.press("A")
+  expect not monitor.screen()[0].contains("NEW")
+}
+
+test "with nothing selected, m mutes the top row that's listed, which stays listed" {
+  var monitor = watching_shop()
+  monitor.filter_by("get")
+  monitor.press("m")
+  expect monitor.listed_rows() == ["2 GET ___ 502", "muted 4 GET ___ 200"]
+  monitor.filter_by("")
+  expect monitor.listed_rows()[0] == "5 cache hit"
+}
+
+test "the selection moves and scrolls among the rows that are listed" {
+  var monitor = watching(distinct_lines(30))
+  monitor.press("G")
+  monitor.filter_by("x".repeat(11))
+  expect monitor.highlighted().ends_with(" {"x".repeat(30)}") and monitor.app.top == 12
+  monitor.press("gj")
+  expect monitor.highlighted().ends_with(" {"x".repeat(12)}") and monitor.app.top == 0
+  monitor.press(escape)
+  expect monitor.highlighted() == "" and monitor.filter_line() is not none
+}
+
+test "a selected row that's hidden stays selected, and keys leave it alone" {
+  var monitor = watching_shop()
+  monitor.press("G")
+  monitor.filter_by("nothing")
+  monitor.press("\rmj")
+  monitor.filter_by("cache")
+  monitor.press("m")
+  expect monitor.listed_rows() == ["3 cache miss", "muted 5 cache hit"]
+  expect monitor.highlighted() == ""
+  monitor.filter_by("")
+  expect monitor.highlighted() == "1 0.0/s backup failed"
+}
+
+test "a merge can take a row out of the list or bring it in, and it stays selected" {
+  var monitor = watching_aisles()
+  monitor.filter_by("toys")
+  monitor.press("j")
+  monitor.log(aisle("books"))
+  expect monitor.filter_line() == `filter "toys": 0 of 2 rows`
+  monitor.press("a")
+  monitor.filter_by("")
+  expect monitor.highlighted().starts_with("NEW 4 ")
+
+  var other = watching_aisles()
+  other.filter_by("___ aisle")
+  expect other.listed_rows().is_empty()
+  other.log(aisle("books"))
+  expect other.listed_rows() == ["NEW 4 restocked ___ units in the ___ aisle"]
+}
+
+test "keys act on an open row, even once it no longer matches" {
+  var monitor = watching_aisles()
+  monitor.log("toys sold out\n")
+  monitor.filter_by("toys")
+  monitor.press("G\r")
+  monitor.log(aisle("books"))
+  monitor.press("m\r")
+  expect monitor.listed_rows() == ["NEW 1 toys sold out"]
+  expect monitor.screen()[0].ends_with("1 muted")
+}
+
+test "a frozen view is filtered by the templates that it shows" {
+  var monitor = watching_aisles()
+  monitor.press("f")
+  monitor.log(aisle("books") + "toys sold out\n")
+  monitor.filter_by("toys")
+  expect monitor.listed_rows() == ["1 restocked ___ units in the toys aisle"]
+  expect monitor.filter_line() == `filter "toys": 1 of 4 rows`
+  monitor.press("f")
+  expect monitor.listed_rows() == ["NEW 1 toys sold out"]
+}
+
+test "a long filter leaves room for its numbers" {
+  var monitor = watching_shop()
+  monitor.filter_by("x".repeat(100))
+  expect monitor.filter_line() == "filter \"{"x".repeat(57)}…\": 0 of 5 rows"
+}
