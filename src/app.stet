@@ -21,6 +21,7 @@ pub type App {
   elapsed: Duration = 0s,  // since the watch began
   pub readonly order: Order = :count,
   pub readonly ranking: List<Id> = [],  // all the rows, in that order
+  pub prompt: Text? = none,  // what has been typed, while the prompt for a filter is open
   pub readonly filter: Filter? = none,
   pub readonly listed: List<Id> = [],  // the ranked rows that the filter lets through
   // This is a row and not a position, so nothing has to be done when the ranking shifts. It stays
@@ -163,8 +164,9 @@ fn App.apply_filter(edit self) {
   @listed = if @filter is some(filter) { filter.narrow(@ranking, @rows()) } else { @ranking }
 }
 
-// An empty text removes the filter.
-pub fn App.set_filter(edit self, text: Str) {
+// Closes the prompt and makes its text the filter. An empty text removes the filter.
+pub fn App.submit_prompt(edit self) {
+  text = @prompt.take() else return
   @filter = if text.is_empty() { none } else { Filter.new(text) }
   @apply_filter()
 }

@@ -235,3 +235,20 @@ test "--surge takes a whole number from 2 to 1,000" with scenarios {
     }
   })
 }
+
+test "the log is still read while a filter is typed" with scenarios {
+  scenarios.run(main, autostart: false, () => {
+    write_file("app.log", "queue full\nbackup failed\n")
+    monitor = start_command("app.log --settle 0s", has_terminal: true)
+    expect shows(monitor, " 2 lines ")
+    monitor.type_text("/que")
+    expect shows(monitor, "/que")
+    append("queue full\nbackup failed\n")
+    expect shows(monitor, " 4 lines ")
+    monitor.type_text("ue\r")
+    expect shows(monitor, `filter "queue": 1 of 2 rows`)
+    expect shown_rows(monitor) == ["2 queue full"]
+    monitor.type_text("/q\x03")
+    expect monitor.wait_for_exit(1s) == 130
+  })
+}

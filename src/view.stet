@@ -13,6 +13,7 @@ const badge_columns = 5
 const count_columns = 11
 const rate_columns = 9
 const wide_screen = 100
+const full_help_columns = 88
 const max_template_rows = 4
 const megabyte = 1_000_000
 const sideways_step = 20
@@ -41,6 +42,10 @@ pub fn show(edit app: App) {
   }
 
   if app.problem is some(problem) { ui.label(problem, style: Style { color: :red, bold: true }) }
+  if app.prompt is none { command_keys(edit app) } else { filter_prompt(edit app) }
+}
+
+fn command_keys(edit app: App) {
   if ui.is_pressed(:char('a'), help: "ack") { app.acknowledge() }
   if ui.is_pressed(:char('A'), help: "all") { app.acknowledge_all() }
   if ui.is_pressed(:char('m'), help: "mute") { app.toggle_mute() }
@@ -51,6 +56,21 @@ pub fn show(edit app: App) {
   if ui.is_pressed(:char('s'), help: "sort") { app.change_order() }
   if ui.is_pressed(:char('q'), help: "quit") { ui.quit() }
   ui.key_help()
+}
+
+fn filter_prompt(edit app: App) {
+  // The cursor stays at the end, so that Backspace always removes the last character.
+  ui.intercept_keys(event => moves_cursor_back(event))
+  ui.row(() => {
+    ui.label("/")
+    if edit app.prompt is some(text) and ui.text_input("filter", edit text) { app.submit_prompt() }
+  })
+
+  if ui.is_pressed(:escape) { app.prompt = none }
+}
+
+fn moves_cursor_back(event: tui.Event) -> Bool {
+  event is :key(:left | :home, _) | :key(:char('a' | 'b'), :ctrl) | :key(:char('b'), :alt)
 }
 
 fn status_bar(app: App) {
@@ -94,7 +114,7 @@ fn template_table(edit app: App) {
     })
 
     page = max(height - 1, 0)
-    selection_keys(edit app, page)
+    if app.prompt is none { list_keys(edit app, width, page) }
     app.scroll_to_selection(page)
     selected = app.position()
     for offset, id in app.listed[app.top..].first_items(page) {
@@ -114,8 +134,10 @@ fn filter_line(text: Str, listed: Size, total: Size) {
   })
 }
 
-fn selection_keys(edit app: App, page: Size) {
-  if ui.is_pressed(:down, help: "select") or ui.is_pressed(:char('j')) { app.move_selection(1) }
+fn list_keys(edit app: App, width: Size, page: Size) {
+  // If the help can't all fit, it leaves out the key that's easiest to guess.
+  down_help = if width >= full_help_columns { "select" } else { "" }
+  if ui.is_pressed(:down, help: down_help) or ui.is_pressed(:char('j')) { app.move_selection(1) }
   if ui.is_pressed(:up) or ui.is_pressed(:char('k')) { app.move_selection(-1) }
   if ui.is_pressed(:page_down) { app.move_selection(page) }
   if ui.is_pressed(:page_up) { app.move_selection(-page) }
@@ -123,6 +145,7 @@ fn selection_keys(edit app: App, page: Size) {
   if ui.is_pressed(:home) or ui.is_pressed(:char('g')) { app.move_selection(-app.listed.size) }
   if ui.is_pressed(:escape) { app.clear_selection() }
   if ui.is_pressed(:enter, help: "lines") { app.open_lines() }
+  if ui.is_pressed(:char('/'), help: "filter") { app.prompt = "" }
   if ui.is_pressed(:right) { app.first_column.add_capped(sideways_step) }
   if ui.is_pressed(:left) { app.first_column = max(app.first_column - sideways_step, 0) }
 }

@@ -327,8 +327,21 @@ test "whatever is pressed, the rows on the screen hold every line once" (steps: 
     shown = monitor.app.ranking.sum(id => monitor.app.rows().row(id).count)
     expect shown + monitor.app.unshown_lines() == logged
     expect step is :key(_) or monitor.app.selected == selected
-    expect (monitor.app.selected is none) == (monitor.app.position() is none)
+    expect monitor.app.listed == monitor.app.ranking.filter(id => monitor.is_wanted(id))
+    expect (monitor.app.position() is not none)
+      == (monitor.app.selected is some(id) and monitor.is_wanted(id))
   }
+}
+
+// A slow model of the filter, which tries it at each place in the runs that are drawn.
+fn Monitor.is_wanted(self, id: Id) -> Bool {
+  text = @app.filter?.text else ""
+  drawn = template_runs(@app.rows().row(id).pattern).map(run => run.text).join("")
+  for at in 0..=drawn.size {
+    if drawn.bytes[at..].first_items(text.size).equals_no_case_ascii(text) { return true }
+  }
+
+  false
 }
 
 test "it says when it's behind the log" {
@@ -338,9 +351,10 @@ test "it says when it's behind the log" {
 }
 
 test "the help fits on a narrow terminal" {
-  var monitor = Monitor {}
+  (columns, start) = each((80, ""), (87, ""), (88, "down select "))
+  var monitor = Monitor { session: ui.Session.new((columns, 12)) }
   expect monitor.screen().last()
-    == "down select enter lines a ack shift+a all m mute f freeze s sort q quit"
+    == "{start}enter lines / filter a ack shift+a all m mute f freeze s sort q quit"
 }
 
 fn Monitor.take_step(edit self, step: Step) {
@@ -777,7 +791,7 @@ const shop_rows: List<Text> = [
   "5 cache hit", "4 GET ___ 200", "3 cache miss", "2 GET ___ 502", "1 backup failed",
 ]
 
-fn Monitor.filter_by(edit self, text: Str) { @app.set_filter(text) }
+fn Monitor.filter_by(edit self, text: Str) { @press("/{text}\r") }
 
 // The rows on the screen, each as its badge, its count and its template.
 fn Monitor.listed_rows(edit self) -> List<Text> {
@@ -934,4 +948,76 @@ test "a long filter leaves room for its numbers" {
   var monitor = watching_shop()
   monitor.filter_by("x".repeat(100))
   expect monitor.filter_line() == "filter \"{"x".repeat(57)}…\": 0 of 5 rows"
+}
+
+test "commands are text at the prompt, and Esc there changes nothing" {
+  var monitor = watching_shop()
+  monitor.press("/qmfs")
+  expect monitor.screen().last() == "/qmfs"
+  monitor.press("\x7f".repeat(5) + "backup failed\r")
+  expect monitor.listed_rows() == ["1 backup failed"] and not monitor.session.has_quit()
+  expect not monitor.app.is_frozen() and monitor.app.order == :count
+
+  monitor.press("j")
+  before = monitor.still_parts()
+  monitor.press("/")
+  expect monitor.screen().last() == "/"
+  monitor.press("cache" + escape)
+  expect monitor.still_parts() == before
+  expect monitor.filter_line() == `filter "backup failed": 1 of 5 rows`
+}
+
+const printable_ascii: Text = List.filled_by(95, at => "{Char(u8(32 + at))}").join("")
+
+test "whatever is typed at the prompt becomes the filter, and does nothing else" (more: Text) {
+  var monitor = watching_shop()
+  monitor.log("disk full\n")
+  monitor.press("jj")
+  before = monitor.still_parts()
+  text = printable_ascii + printf.replace_control_chars(more)
+  monitor.filter_by(text)
+  expect monitor.app.filter?.text == text and not monitor.session.has_quit()
+  monitor.filter_by("")
+  expect monitor.still_parts() == before
+}
+
+test "other keys at the prompt move nothing, and Backspace removes the last character" {
+  key = each(up, down, left, right, "\t", "\x1b[H", "\x1b[F", "\x1b[6~", "\x01", "\x02", "\x1bb")
+  var monitor = watching_shop()
+  monitor.press("jj/")
+  before = monitor.screen()
+  monitor.press("café{key}\x7f!")
+  expect monitor.screen() == before[..7] + ["/caf!"] and monitor.app.position() == 1
+}
+
+test "a paste is text, even its line breaks and controls" {
+  var monitor = watching_shop()
+  monitor.press("/\x1b[200~cache\rmiss\r\x1b[201~\r")
+  expect monitor.listed_rows() == ["3 cache miss"]
+  monitor.press("/\x1b[200~\rq\x03\x1b]0;title\x07\u{9b}\u{202e}\x1b[201~")
+  for keys in ["", "\r"] {
+    monitor.press(keys)
+    expect monitor.frame().text().chars.all(char => char == '\n' or not char.is_unsafe_to_print())
+  }
+
+  expect not monitor.session.has_quit()
+}
+
+test "a word that's off the screen is found, and / does nothing in the opened row" {
+  line =
+    `{"time":"2027-01-06T10:00:00Z","level":"error","service":"checkout","msg":"payment declined"}`
+  var monitor = watching_shop("{line}\n")
+  monitor.filter_by("payment")
+  list = monitor.screen()
+  expect list[2].starts_with(`1 0.0/s {"time"`) and not list[2].contains("payment")
+  expect list[3] == `filter "payment": 1 of 6 rows`
+  expect list[4].contains("/ filter") and list[4].ends_with("q quit")
+
+  monitor.press("\r")
+  opened = monitor.screen()
+  expect opened.any(shown => shown.starts_with("1 {line.first_bytes(60)}"))
+  monitor.press("/")
+  expect monitor.screen() == opened
+  monitor.press(escape)
+  expect monitor.screen() == list
 }
