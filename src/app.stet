@@ -156,23 +156,28 @@ fn App.test_for_surges(edit self, elapsed: Duration) {
 }
 
 fn App.rank(edit self) {
-  @ranking = ranking.rank(@rows(), @order, @now())
-  @apply_filter()
-}
-
-fn App.apply_filter(edit self) {
-  @listed = if @filter is some(filter) { filter.narrow(@ranking, @rows()) } else { @ranking }
+  now = @now()
+  rows = if @frozen is some(snapshot) { snapshot.rows } else { @catalog.rows }
+  @ranking = ranking.rank(rows, @order, now)
+  @listed = if edit @filter is some(filter) { filter.narrow(@ranking, rows) } else { @ranking }
 }
 
 // Closes the prompt and makes its text the filter. An empty text removes the filter.
 pub fn App.submit_prompt(edit self) {
   text = @prompt.take() else return
   @filter = if text.is_empty() { none } else { Filter.new(text) }
-  @apply_filter()
+  @rank()
 }
 
 pub fn App.change_order(edit self) {
-  claim identical(self, App { ..old self, order: @order, ranking: @ranking, listed: @listed })
+  claim identical(self, App {
+    ..old self,
+    order: @order,
+    ranking: @ranking,
+    filter: @filter,
+    listed: @listed,
+  })
+
   claim @rows().is_listed_by(@ranking)
 
   @order = @order.next

@@ -1021,3 +1021,38 @@ test "a word that's off the screen is found, and / does nothing in the opened ro
   monitor.press(escape)
   expect monitor.screen() == list
 }
+
+const filter_texts = ["", "COPIED", "db", "d ___ to", "user ann", "___ left", "failed"]
+
+type FilterStep = filter(u8) | other(Step)
+
+// Each row's count and template, whatever the order.
+fn Monitor.tally(self) -> List<(Size, Text)> {
+  @app.rows().ids().map(id => (@app.rows().row(id).count, @app.rows().row(id).pattern.text()))
+}
+
+test "a filter lists what the model does, and changes no count or template" (
+  steps: List<FilterStep>,
+) {
+  set_time_limit(120s)
+  var monitor = settled_on("user ann left\ncopied db to tape\ncopied web to tape\n")
+  var unfiltered = settled_on("user ann left\ncopied db to tape\ncopied web to tape\n")
+  monitor.filter_by(each("db", "___"))
+  for step in steps {
+    selected = monitor.app.selected
+    match step {
+      // In an opened row, the text would be taken for commands.
+      :filter(choice) => if monitor.app.opened is none {
+        monitor.filter_by(filter_texts[choice % filter_texts.size])
+      }
+      :other(other) => {
+        monitor.take_step(other)
+        unfiltered.take_step(other)
+      }
+    }
+
+    expect monitor.app.listed == monitor.app.ranking.filter(id => monitor.is_wanted(id))
+    expect monitor.tally() == unfiltered.tally()
+    expect step is :other(:key(_)) or monitor.app.selected == selected
+  }
+}

@@ -55,3 +55,8 @@ pub fn Monitor.quit(take self) -> ignorable Int {
     Process.resource_usage() else panic("this script's memory can't be measured")
   peak else own_peak
 }
+
+// An ordinary word of five letters, which is different for each number below 100,000.
+pub fn word_for(number: Size) -> Text {
+  number.zero_pad(5).bytes.map(digit => "{Char("ghjklmpqrs"[digit - '0'])}").join("")
+}

@@ -1,11 +1,11 @@
 // Has a tenth of 100,000 rows surge at once, in the built program, PROGRAM.
 import io
 import tasks
-import ./monitor { Monitor }
+import ./monitor { Monitor, word_for }
 
 // A line that has no word in common with that for any other number.
 fn free_text(number: Size) -> Text {
-  word = number.zero_pad(5).bytes.map(digit => "{Char("ghjklmpqrs"[digit - '0'])}").join("")
+  word = word_for(number)
   "{word} {word} {word}\n"
 }
 
