@@ -1,7 +1,7 @@
 // The monitor's state, and what the operator can do to it. There are no ports here.
 import ./activity { Activity }
 import ./catalog { Catalog }
-import ./filter { Filter }
+import ./filter { Filter, lets_through, narrow }
 import ./follow { Batch }
 import ./ranking { Order }
 import ./rows { Attention, Id, Line, Rows, lights_stay_dated }
@@ -40,13 +40,16 @@ pub type App {
   claim if @frozen is some(snapshot) { @catalog.rows.dates_new_lights(snapshot.rows) }
   claim if @frozen is some(snapshot) { @catalog.rows.dates_surge_lights(snapshot.rows) }
 
+  // A filter only leaves rows out, and keeps the rest in their order.
+  claim @listed == @ranking.filter(id => lets_through(@filter, id))
+
   // Every ID that's kept is one of a row that's shown.
   claim every id in @ranking { id < shown_rows(@catalog, @frozen).id_count() }
   claim every id in @listed { id < shown_rows(@catalog, @frozen).id_count() }
   claim if @selected is some(id) { id < shown_rows(@catalog, @frozen).id_count() }
   claim if @opened is some(id) { id < shown_rows(@catalog, @frozen).id_count() }
 
-spec fn shown_rows(catalog: Catalog, frozen: Snapshot?) -> Rows {
+fn shown_rows(catalog: Catalog, frozen: Snapshot?) -> read Rows {
   if frozen is some(snapshot) { snapshot.rows } else { catalog.rows }
 }
 
@@ -74,9 +77,7 @@ pub fn App.count_rows(self, attention: Attention) -> Size {
 }
 
 // The rows on the screen.
-pub fn App.rows(self) -> read Rows {
-  if @frozen is some(snapshot) { snapshot.rows } else { @catalog.rows }
-}
+pub fn App.rows(self) -> read Rows { shown_rows(@catalog, @frozen) }
 
 // The lines that have been counted since the view was frozen.
 pub fn App.unshown_lines(self) -> Size { @catalog.rows.total - @rows().total }
@@ -88,7 +89,7 @@ pub fn App.take_in(edit self, batch: Batch, elapsed: Duration) {
   claim terminates
 
   claim @selected == old @selected
-  claim identical(@frozen, old @frozen) and @ranking == old @ranking
+  claim identical(@frozen, old @frozen) and @ranking == old @ranking and @listed == old @listed
 
   // **Counted once,** whether or not the view is frozen.
   claim @catalog.rows.total == old @catalog.rows.total + batch.lines.lines().size
@@ -135,6 +136,7 @@ pub fn App.refresh(edit self, elapsed: Duration) {
   claim @selected == old @selected
   claim identical(@frozen, old @frozen)
   claim if @is_frozen() { @ranking == old @ranking } else { @rows().is_listed_by(@ranking) }
+  claim if @is_frozen() { @listed == old @listed }
   claim @catalog.rows.only_adds_surges(old @catalog.rows)
   claim if @surge_factor is none {
     identical(@catalog, old @catalog)
@@ -156,17 +158,26 @@ fn App.test_for_surges(edit self, elapsed: Duration) {
 }
 
 fn App.rank(edit self) {
-  now = @now()
-  rows = if @frozen is some(snapshot) { snapshot.rows } else { @catalog.rows }
-  @ranking = ranking.rank(rows, @order, now)
-  @listed = if edit @filter is some(filter) { filter.narrow(@ranking, rows) } else { @ranking }
+  @ranking = ranking.rank(@rows(), @order, @now())
+  @listed = narrow(edit @filter, @ranking, shown_rows(@catalog, @frozen))
+}
+
+pub spec fn App.differs_only_in_filter(self, earlier: App) -> Bool {
+  identical(self, App { ..earlier, prompt: @prompt, filter: @filter, listed: @listed, top: @top })
 }
 
 // Closes the prompt and makes its text the filter. An empty text removes the filter.
 pub fn App.submit_prompt(edit self) {
+  // **A filter changes no count or template,** and no light or selection either.
+  claim @differs_only_in_filter(old self)
+  claim @prompt is none
+  claim if old @prompt is some(typed) {
+    if typed.is_empty() { @filter is none } else { @filter?.text == typed }
+  }
+
   text = @prompt.take() else return
   @filter = if text.is_empty() { none } else { Filter.new(text) }
-  @rank()
+  @listed = narrow(edit @filter, @ranking, shown_rows(@catalog, @frozen))
 }
 
 pub fn App.change_order(edit self) {
@@ -198,8 +209,11 @@ pub fn App.toggle_freeze(edit self) {
 pub fn App.position(self) -> Size? {
   claim if result is some(at) { @selected is some(id) and @listed[at] == @rows().current(id) }
 
-  // **Stays selected.** Wherever its row is ranked, and whatever it has merged with, it's found.
-  claim if @selected is not none and @rows().is_listed_by(@ranking) { result is not none }
+  // **Stays selected.** Wherever its row is ranked, and whatever it has merged with, it's found,
+  // unless the filter hides it.
+  claim if @selected is some(id) and @rows().is_listed_by(@ranking) {
+    (result is not none) == lets_through(@filter, @rows().home(id))
+  }
 
   @listed.find(@rows().current(try @selected))
 }
@@ -259,7 +273,9 @@ spec fn App.differs_only_in_attention(self, earlier: App) -> Bool {
 }
 
 spec fn App.is_target(self, id: Int) -> Bool {
-  (@selected else @ranking.first()) is some(target) and @rows().home(id) == @rows().home(target)
+  is_in_list = @selected is some(selected) and @listed.has(@rows().home(selected))
+  (@opened else if is_in_list { @selected } else { @listed.first() }) is some(target)
+    and @rows().home(id) == @rows().home(target)
 }
 
 pub fn App.acknowledge(edit self) {
@@ -289,6 +305,12 @@ pub fn App.acknowledge_all(edit self) {
   @catalog.acknowledge_seen(seen)
   if edit @frozen is some(snapshot) { snapshot.rows.acknowledge_seen(seen) }
   @rank()
+}
+
+// So `a` and `m` never change a row that's neither open nor listed.
+pub proof fn hidden_row_is_no_target(app: App, id: Id) {
+  require app.opened is none, app.is_target(id)
+  claim any listed in app.listed { app.rows().home(listed) == app.rows().home(id) }
 }
 
 // Muting a lit row acknowledges it too.

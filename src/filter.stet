@@ -1,6 +1,6 @@
 // Narrows the list to the rows whose templates contain some text.
 import ./pattern { Pattern }
-import ./rows { Id, Rows }
+import ./rows { Id, Row, Rows }
 
 // Whether a row matched when it had so many lines.
 type Verdict { count: Size, is_match: Bool }
@@ -19,18 +19,24 @@ fn Filter.matches(self, template: Pattern) -> Bool {
   template.drawn_text().lower_ascii().contains(@lower_text)
 }
 
-// Whether the row matched when it was last ranked.
-pub fn Filter.lets_through(self, id: Id) -> Bool { @verdicts.get(id)?.is_match else false }
+fn Filter.judge(edit self, id: Id, row: Row) {
+  if @verdicts.get(id)?.count == row.count { return }
+  @verdicts[id] = Verdict { count: row.count, is_match: @matches(row.pattern) }
+}
 
-pub fn Filter.narrow(edit self, ranking: [Id], rows: Rows) -> List<Id> {
+// Whether the row matched when it was last ranked. With no filter, every row does.
+pub fn lets_through(filter: Filter?, id: Id) -> Bool {
+  filter is none or filter?.verdicts.get(id)?.is_match == true
+}
+
+pub fn narrow(edit filter: Filter?, ranking: [Id], rows: Rows) -> List<Id> {
   proved require every id in ranking { id < rows.id_count() }
+  claim result == ranking.filter(id => lets_through(filter, id))
+  claim filter?.text == (old filter)?.text
 
-  for id in ranking {
-    row = rows.row(id)
-    if @verdicts.get(id)?.count != row.count {
-      @verdicts[id] = Verdict { count: row.count, is_match: @matches(row.pattern) }
-    }
+  if edit filter is some(active) {
+    for id in ranking { active.judge(id, rows.row(id)) }
   }
 
-  ranking.filter(id => @lets_through(id))
+  ranking.filter(id => lets_through(filter, id))
 }

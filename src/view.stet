@@ -28,6 +28,11 @@ const trend_style = Style { color: :green }
 const blank_style = Style { color: :cyan }
 
 pub fn show(edit app: App) {
+  // **Nothing that's typed at the prompt is a command.**
+  claim if old app.prompt is not none and old app.opened is none {
+    app.differs_only_in_filter(old app) and ui.quit never called
+  }
+
   status_bar(app)
   if app.opened is some(id) { real_lines(edit app, id) } else { template_table(edit app) }
   if app.is_frozen() {
@@ -59,6 +64,8 @@ fn command_keys(edit app: App) {
 }
 
 fn filter_prompt(edit app: App) {
+  claim app.differs_only_in_filter(old app)
+
   // The cursor stays at the end, so that Backspace always removes the last character.
   ui.intercept_keys(event => moves_cursor_back(event))
   ui.row(() => {
@@ -103,6 +110,10 @@ fn rate_text(rate: F64) -> Text {
 }
 
 fn template_table(edit app: App) {
+  claim if old app.prompt is not none {
+    app.differs_only_in_filter(old app) and app.prompt is not none
+  }
+
   ui.with_size((width, height) => {
     trend_columns = if width >= wide_screen { 12 } else { 6 }
     ui.row(gap: 1, () => {
