@@ -21,18 +21,23 @@ A live monitor for a log that's growing too fast to read. It collapses the lines
 | Up, Down, `k`, `j`, Page Up, Page Down | Selects a row |
 | Home, End, `g`, `G` | Selects the first or the last row |
 | Left, Right | Scrolls long templates sideways |
+| `/` | Filters the rows by some text. Enter sets the filter, or removes it if nothing's typed, and Esc cancels |
 | Enter | Opens the real lines behind the row |
 | Tab | Switches between the latest lines and those from when the row's surge began |
 | Esc | Closes them, or drops the selection and goes back to the top |
-| `a`, `A` | Acknowledges the row, or every row |
+| `a`, `A` | Acknowledges the row, or every row, listed or not |
 | `m` | Mutes or unmutes the row. A muted row is dimmed at the bottom, and is still counted |
 | `f` | Freezes or resumes the view. Counting goes on behind it |
 | `s` | Sorts by count, by rate or by the newest template. NEW rows always come first, and then SURGE rows |
 | `q` | Quits |
 
-With nothing selected, Enter, `a` and `m` act on the top row.
+With nothing selected, Enter, `a` and `m` act on the top row that's listed. They do so too while a filter hides the selected row.
 
 ## How it works
+**Filtering.** A filter lists only the rows whose template contains its text, in their usual order, muted ones included. The template is taken as it's drawn, with `___` for a blank, including any part that you'd have to scroll to. The letters A to Z match in either case, and no character is a wildcard. Real lines aren't searched, so a value that became a blank isn't found: `cart` doesn't find `GET ___ 502`, but `___ 502` does.
+
+A line under the list shows the filter, as in `filter "cache": 2 of 5 rows`. The rows that it hides are still counted and still light up, and the top line includes them.
+
 **Surges.** Each row is tested at the end of every second, once settling in is over and the watch is 20 seconds old. It passes if its last ten seconds have
 - at least 20 lines,
 - at least five times its usual rate, which is its average over the 300 seconds before those ten, or as many of them as the watch has had, and
@@ -79,7 +84,7 @@ A line of 10 MB or more takes at most ten times its size in memory. The keys and
 
 **A replaced file.** The log is followed by its name. A file that takes the name is read from its start, and the old one is read until it's been quiet for five minutes. A replacement is a new log, even if it starts with the old one's lines, so a log that's kept up to date by rsync is counted again at each copy. So is a rotated file that's overwritten, as by `shred`. A truncated file is read again from its start, even if it has already grown back.
 
-**Speed.** On one test machine it read about 150,000 lines a second, in 4 MB of memory. A log of free text, where every line is its own template, took 1.3 KB for each. With 100,000 rows, a key took under 0.2 s. When each of them had had a line every second for five minutes, they took 3.3 GB, and freezing took up to a second. Lines of 10 MB took 40 to 60 MB if they were JSON, and up to 80 MB if they weren't UTF-8. Each row of such lines can keep several MB for good.
+**Speed.** On one test machine it read about 150,000 lines a second, in 4 MB of memory. A log of free text, where every line is its own template, took 1.3 KB for each. With 100,000 rows, a key took under 0.2 s, with a filter or without. Setting a filter searches every template, which took 0.1 s for as many JSON rows, and 0.7 s for templates of 2 KB. When each of 100,000 rows had had a line every second for five minutes, they took 3.3 GB, and freezing took up to a second. Lines of 10 MB took 40 to 60 MB if they were JSON, and up to 80 MB if they weren't UTF-8. Each row of such lines can keep several MB for good.
 
 ## What's proved
 **Counting**
@@ -101,8 +106,14 @@ A line of 10 MB or more takes at most ten times its size in memory. The keys and
 - Behind a frozen view, a row is lit only if a part of it is shown lit or it has lit up since, and then it stays lit. No row that's shown unmuted is muted behind it. That muting in a frozen view lasts after it's resumed is only tested.
 
 **The view**
-- New lines, surges, the clock, sorting and freezing don't change which row is selected. The ranking has each row once, and the selected row is found in it, whatever it has merged with. Whenever the rows are ranked, the NEW ones come first, and then the SURGE ones.
+- New lines, surges, the clock, sorting and freezing don't change which row is selected. The ranking has each row once, and the selected row is found in the list, whatever it has merged with, unless a filter hides it. Whenever the rows are ranked, the NEW ones come first, and then the SURGE ones.
 - New lines, surges and the clock don't change a frozen view's rows or their order.
+
+**Filtering**
+- Setting or removing a filter changes no count, template, light or selection. The claims on counting hold with any filter.
+- The list is the ranking in its order, less any rows that the filter hides, and with no filter it's all of it. Which rows match, and that the list keeps up with their templates, is only tested, against a slow model.
+- In the list, acknowledging or muting a row never changes one that isn't listed.
+- While the prompt is open over the list, no key runs one of the monitor's commands: only the prompt, the filter and the list's scrolling can change. Ctrl-C and Ctrl-Z are the terminal library's, and still work.
 
 **Crashes**
 - Scanning and counting any lines comes to an end, and can't panic. Its time and memory are only tested, on lines of up to 11 MB.
