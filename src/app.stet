@@ -49,7 +49,7 @@ pub type App {
   claim if @selected is some(id) { id < shown_rows(@catalog, @frozen).id_count() }
   claim if @opened is some(id) { id < shown_rows(@catalog, @frozen).id_count() }
 
-fn shown_rows(catalog: Catalog, frozen: Snapshot?) -> read Rows {
+spec fn shown_rows(catalog: Catalog, frozen: Snapshot?) -> Rows {
   if frozen is some(snapshot) { snapshot.rows } else { catalog.rows }
 }
 
@@ -77,7 +77,12 @@ pub fn App.count_rows(self, attention: Attention) -> Size {
 }
 
 // The rows on the screen.
-pub fn App.rows(self) -> read Rows { shown_rows(@catalog, @frozen) }
+pub fn App.rows(self) -> read Rows { rows_on_screen(@catalog, @frozen) }
+
+// This borrows just two fields, so that the filter can be edited beside them.
+fn rows_on_screen(catalog: Catalog, frozen: Snapshot?) -> read Rows {
+  if frozen is some(snapshot) { snapshot.rows } else { catalog.rows }
+}
 
 // The lines that have been counted since the view was frozen.
 pub fn App.unshown_lines(self) -> Size { @catalog.rows.total - @rows().total }
@@ -159,7 +164,7 @@ fn App.test_for_surges(edit self, elapsed: Duration) {
 
 fn App.rank(edit self) {
   @ranking = ranking.rank(@rows(), @order, @now())
-  @listed = narrow(edit @filter, @ranking, shown_rows(@catalog, @frozen))
+  @listed = narrow(edit @filter, @ranking, rows_on_screen(@catalog, @frozen))
 }
 
 pub spec fn App.differs_only_in_filter(self, earlier: App) -> Bool {
@@ -177,7 +182,7 @@ pub fn App.submit_prompt(edit self) {
 
   text = @prompt.take() else return
   @filter = if text.is_empty() { none } else { Filter.new(text) }
-  @listed = narrow(edit @filter, @ranking, shown_rows(@catalog, @frozen))
+  @listed = narrow(edit @filter, @ranking, rows_on_screen(@catalog, @frozen))
 }
 
 pub fn App.change_order(edit self) {
@@ -189,6 +194,7 @@ pub fn App.change_order(edit self) {
     listed: @listed,
   })
 
+  claim @filter?.text == (old @filter)?.text
   claim @rows().is_listed_by(@ranking)
 
   @order = @order.next
