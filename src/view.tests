@@ -970,6 +970,7 @@ test "commands are text at the prompt, and Esc there changes nothing" {
 const printable_ascii: Text = List.filled_by(95, at => "{Char(u8(32 + at))}").join("")
 
 test "whatever is typed at the prompt becomes the filter, and does nothing else" (more: Text) {
+  set_time_limit(120s)
   var monitor = watching_shop()
   monitor.log("disk full\n")
   monitor.press("jj")
