@@ -88,36 +88,49 @@ A line of 10 MB or more takes at most ten times its size in memory. The keys and
 
 ## What's proved
 **Counting**
-- Cutting the input into lines loses and repeats no byte, and never passes on half a line. Each batch of lines that's read is taken in once. That the right bytes are read from a growing, truncated or rotated file is only tested.
+- Cutting the input into lines loses and repeats no byte, and never passes on half a line. Whatever is read is taken in once.
 - Each line that's taken in adds exactly one to the total, frozen or not, and the rows' counts always add up to that total.
-- A line is counted in a row whose template covers it, and goes on covering it. That row has one more line than the rows that it was made from, and no other row changes.
+- A line is counted in one row, whose template fits it and always will. That row gains just this line and those of any rows that merge into it, and no other row changes.
+
+Two steps that every rule here relies on are only tested: reading the right bytes from a growing, truncated or rotated file, and handing each line's whole text on to be counted.
 
 **Outcomes**
-- Only rows with the same outcomes in the same places merge, and two lines under one template have the same outcomes in the same places. For huge lines, the places only go for their starts.
-- A line with the word "failed" never shares a row with a line that doesn't contain it anywhere, whatever else they say and however long they are, and the same goes for "succeeded". Both lines are taken with their escapes read and their color codes left out. That's proved for the word in lower case, capitalized or in capitals, with white space or an end of the line on each side, and at most one of `.:,;` after it. Finding it elsewhere, as in `[failed]` or `job-42-failed`, is only tested. So are the other outcome words, status codes, results that are numbers, telling which lines are JSON, reading escapes and taking out color codes. It's proved that no escape is read in a line that isn't JSON and has no `\n"`. Past a huge line's start, the other outcomes are told apart by a 64-bit checksum, which is only tested too.
+- Lines share a row only if the same outcomes were found in them, in the same places. In a huge line, only the places in its start count.
+- A line with the word "failed" never shares a row with a line that doesn't contain it anywhere, however long they are. The same goes for "succeeded". That's proved where the word is in lower case, capitalized or in capitals, and stands by itself, with at most one of `.:,;` after it. Both lines are taken with their escapes read and their color codes left out.
 
-**Lights**
-- After settling in, a line lights up its row as NEW unless it's familiar, and a familiar line leaves a dark row dark, unless it merges with a lit one. Nothing lights up as NEW while settling in, or for a batch that's marked as backlog.
-- A line can only be familiar if some row differs from it in nothing but names and blanks. It always is if its pattern is a row's template, however long ago that was seen. A variant is familiar if it's like one of the rows that it's compared with. That those are the 100 latest is only tested.
-- The tests light a row exactly when a surge has begun in it while it wasn't muted. They change no count or template, put out no light, and mute or unmute no row. No line or merge makes a row SURGE unless a part of it was.
-- At each test, a surge begins exactly when the row passes and hasn't in the 30 seconds before. No test comes due twice, while settling in, or before the watch is 20 seconds old. By its history, a row that passes has at least 20 recent lines and is busier than usual. Keeping and adding up that history, the rest of the test, and that no second is missed are only tested, against a slow model.
+Finding any other outcome is only tested, and one that's missed can be counted with the good lines and stay dark. That goes for `[failed]` and `job-42-failed`, the other outcome words, status codes, results that are numbers, and the checksum that stands for those past a huge line's start. Telling which lines are JSON, reading escapes and taking out color codes are only tested too, though it's proved that no escape is read in a line that isn't JSON and has no `\n"`.
+
+**NEW lights**
+- After settling in, a line lights up its row as NEW unless it's familiar. A familiar line leaves a dark row dark, unless that row merges with a lit one.
+- Nothing lights up as NEW while settling in, or for a line that was already in the file. Telling which lines those are is only tested.
+- A line can only be familiar if some row differs from it in nothing but names and blanks. It always is if it matches a row's template exactly, however old the row is. It also is if it differs only that way from a row that it's compared with, and they share most of their words. That it's compared with the 100 latest is only tested.
+
+**SURGE lights**
+- A surge lights its row exactly when it begins while the row isn't muted. Surges change no count or template, put out no light, and mute or unmute no row. A line or a merge never makes a row SURGE unless a part of it was.
+- Whenever a row is put to the surge test, a surge begins exactly if it passes and hasn't in the 30 seconds before. No second comes due for that test twice, while settling in, or before the watch is 20 seconds old.
+- A row passes only if its history shows at least 20 lines in ten seconds, and more than its usual rate.
+
+It isn't proved that a real surge is noticed. That a busy row passes, the factor of five, the rule on repeats, keeping the history, and that no second is skipped are only tested, against a slow model.
+
+**Acknowledging and muting**
 - No line or merge puts a light out, or mutes a row.
-- Acknowledging or muting a row changes only that row, and acknowledging all only puts out lights. They keep the selection, and every row's count and template.
-- Behind a frozen view, a row is lit only if a part of it is shown lit or it has lit up since, and then it stays lit. No row that's shown unmuted is muted behind it. That muting in a frozen view lasts after it's resumed is only tested.
+- `a` and `m` change only the row that they act on, and `A` only puts out lights. They keep the selection, and every row's count and template.
+- A light that comes on behind a frozen view stays on, whatever you acknowledge or mute there. A row behind that view is lit only if it has lit up since or a part of it is shown lit, and it's never muted while it's shown unmuted. That muting in a frozen view lasts after it's resumed is only tested.
 
 **The view**
-- New lines, surges, the clock, sorting and freezing don't change which row is selected. The ranking has each row once, and the selected row is found in the list, whatever it has merged with, unless a filter hides it. Whenever the rows are ranked, the NEW ones come first, and then the SURGE ones.
+- New lines, surges, the clock, sorting and freezing don't change which row is selected. It's still found in the list after a merge, unless a filter hides it.
+- Sorting puts each row in the order once, with the NEW ones first, and then the SURGE ones.
 - New lines, surges and the clock don't change a frozen view's rows or their order.
 
 **Filtering**
-- Setting or removing a filter changes no count, template, light or selection. The claims on counting hold with any filter.
-- The list is the ranking in its order, less any rows that the filter hides, and with no filter it's all of it. Which rows match, and that the list keeps up with their templates, is only tested, against a slow model.
-- In the list, acknowledging or muting a row never changes one that isn't listed.
+- Setting or removing a filter changes no count, template, light or selection. The rules on counting hold with any filter.
+- A filter only leaves rows out, and keeps the rest in their order. Which rows it lists is only tested, including that it keeps up with their templates, and that every row is listed when there's no filter.
+- In the list, `a` and `m` never change a row that the filter hides. `A` does acknowledge hidden rows.
 - While the prompt is open over the list, no key runs one of the monitor's commands: only the prompt, the filter and the list's scrolling can change. Ctrl-C and Ctrl-Z are the terminal library's, and still work.
 
 **Crashes**
 - Scanning and counting any lines comes to an end, and can't panic. Its time and memory are only tested, on lines of up to 11 MB.
 - No index, sum or conversion in the rest of the program's own code can fail either. The libraries that read the file and draw the screen aren't covered.
-- Both assume that counts of lines and bytes stay under 2^56, and that the monotonic clock never goes back. Those are checked at run time. Neither covers running out of memory, which a line of gigabytes or an endless flood of new templates can cause.
+- Both rules assume that counts of lines and bytes stay under 2^56, and that the system's timer never goes back. Those are checked at run time. Neither covers running out of memory, which a line of gigabytes or an endless flood of new templates can cause.
 
-The rest is only tested: what's taken for an ID, an address or a duration, and so which lines are grouped together; the rates; what a row tells of its surge, and which surge a merged row has; the rest of the order; the real lines that are kept; which key does what; and all that's drawn, including that a log's control characters don't reach the terminal.
+The rest is only tested: what's taken for an ID, an address or a duration, and so which lines are grouped together; the rates; what a row tells of its surge, and which surge a merged row has; the order of the rows, beyond their lights; the real lines that are kept; which key does what; and all that's drawn, including that a log's control characters don't reach the terminal.
