@@ -252,3 +252,35 @@ test "the log is still read while a filter is typed" with scenarios {
     expect monitor.wait_for_exit(1s) == 130
   })
 }
+
+// Starts on a log that has the first line, and appends the second.
+fn watch_pair(first: Str, second: Str) -> HostProcess {
+  write_file("app.log", log_of([first]))
+  monitor = start_command("app.log --settle 0s", has_terminal: true)
+  expect shows(monitor, " 1 line ")
+  append(log_of([second]))
+  expect shows(monitor, " 2 lines ")
+  monitor
+}
+
+test "a failure lights up, though its key is in camel case" with scenarios {
+  (line, good, bad) = each(
+    (`{"path":"/cart","DownstreamStatus":*}`, "200", "502"),
+    ("HTTPStatus=*", "200", "500"),
+    ("responseCode: *", "200", "500"),
+    ("isSuccess=*", "1", "0"),
+  )
+  scenarios.run(main, autostart: false, () => {
+    monitor = watch_pair(line.replace("*", good), line.replace("*", bad))
+    template = line.replace("/cart", "___")
+    expect shown_rows(monitor)
+      == ["NEW 1 {template.replace("*", bad)}", "1 {template.replace("*", good)}"]
+  })
+}
+
+test "a barcode or a long code doesn't" with scenarios {
+  (key, first, second) = each(("barcode", 200, 500), ("responseCode", 4821, 7730))
+  scenarios.run(main, autostart: false, () => {
+    expect shown_rows(watch_pair("{key}={first}", "{key}={second}")) == ["2 {key}=___"]
+  })
+}
