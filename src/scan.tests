@@ -843,3 +843,66 @@ test "a line is JSON only if a brace comes first, after any white space" {
     expect outcomes("{start}{message}") == ""
   }
 }
+
+const key_starts: List<Text> = [
+  "http", "HTTP", "Downstream", "is", "country", "s3", "x-b3", "req.http", "httpStatus", "é",
+  "/api/job", "/a,job", "ann@job",
+]
+
+const around_a_key: List<Text> = [
+  "=",
+  ":",
+  ": ",
+  " = ",
+  " ",
+  "\"",
+  `\"`,
+  ",",
+  "\{",
+  "0",
+  "1",
+  "503",
+  "1006",
+  "5xx",
+  "-9",
+  "200_ok",
+  "wedged",
+  "bytes: 13",
+  "ms",
+  "GET /a -> 404 ",
+  "10.0.0.1:",
+  "/a,",
+  "to ",
+]
+
+// What's made of each token, however its words are spelled.
+fn readings(line: Str) -> List<(Kind, Text)> {
+  pattern_of(line).tokens.map(token => (token.kind, token.text.lower_ascii().replace("_", "")))
+}
+
+test "a key in camel case labels just what it does with an underscore" (
+  before: List<u8>,
+  after: List<u8>,
+  start_choice: u8,
+) {
+  ending = each("Status", "Code", "Success")
+  start = key_starts[start_choice % key_starts.size]
+  [ahead, behind] = [before, after].map(choices => {
+    choices.map(choice => around_a_key[choice % around_a_key.size]).join("")
+  }) else panic("there are two")
+
+  for form in ["* ", "*=", "*:", "*: ", `"*":`, `\"*\":`, `\"*\":\"`] {
+    for value in ["0", "503", "1006", "wedged", "503 bytes: 13"] {
+      for lead in ["{ahead} ", "/a,", "10.0.0.1:", "to "] {
+        line = "{lead}{form}{value} {behind}"
+        expect readings(line.replace("*", "{start}{ending}"))
+          == readings(line.replace("*", "{start}_{ending.lower_ascii()}"))
+      }
+    }
+  }
+}
+
+test "without that capital, or with more after it, it labels nothing" {
+  key = each("barcode", "BARCODE", "Barcode", "httpstatus", "httpCodes", "httpStatusId", "CodeName")
+  for field in assignments_of(key, each("=", ": ", " "), "503") { expect outcomes(field) == "" }
+}
