@@ -3,6 +3,7 @@
 ## Open questions
 - Should `A` leave a light on if the filter hides its row? The ticket for the filter doesn't name `A`, so it still acknowledges every row that the top line counts, listed or not.
 - What should become of a selected row that the filter hides? That ticket doesn't say. By rule 5 it stays selected, and it's highlighted again once it's listed. Until then, keys in the list act as if nothing were selected, so that `a` and `m` never change a row that I can't see.
+- Should a label such as `countryCode` hide a request's bare status? It labels a status code just as `country_code` does, so `GET /cart -> 500 countryCode=44` joins the same line with 200. README.md gives this as a limit.
 
 ## Rules that must always hold
 1. Every complete line is counted exactly once, whatever its size, even while the view is frozen, templates merge or the file is rotated. Half a line isn't counted.

@@ -66,6 +66,8 @@ That rule has two limits. A request line with some other bare number from 100 to
 
 **Results that are numbers.** These are outcomes too: 0 or 1 as the value of the key "success", a whole number of up to five digits as the value of the key "status", and a number after "exited with" that would be one after "exit". A key may be in either case, comes before `=` or `:`, and may be quoted, as may its value. `success=17` and `code=4821` are blanks.
 
+**Longer labels.** "status", "code" and "success" label a value at the end of a longer word too, after punctuation or with a capital letter: `http_status`, `httpStatus`, `HTTPStatus`, `responseCode` and `isSuccess` are labels, and `barcode` isn't. The limit is that `countryCode` is one as well, just as `country_code` is. So `countryCode=44` gets its own row, and counts as a request's status code, which leaves the bare 500 of `GET /cart -> 500 countryCode=44` a blank.
+
 **Outcomes inside an ID or an address.** The short words "ok" and "up", in either case, aren't outcomes when they're only a part of an ID or an address, as in `V1St-ok_jd`, `/sign-up` or `user up-north`. Everywhere else they are, as in `link 7 up` and `backup_ok`. They also count as the last part of a name that has no digit, dot or slash, even after a label, so `job sync_ok` and `user pick-up` get their own rows. Longer words such as "failed", "done" and "not" still count inside an ID or an address, as in `job-42-failed`. So an ID or an address that spells one of those gets its own row. Words for a state, such as "skipped" and "offline", count only as a field of their own, as in `web-1:offline`. After a hyphen they're part of the ID, so `job-42-skipped` shares a row with `job-42-complete`.
 
 Any outcome word counts when it ends an ID, an address or a path and comes straight after a colon, or after three or more dots, as in `/dev/sda:offline` and `disk1...corrupt`. So `/v1/jobs:start` gets its own row too. That doesn't go for a URL's query, or for an IPv6 address such as `fe80::dead`.

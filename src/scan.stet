@@ -33,7 +33,7 @@ type Scanner {
   pattern: Pattern = Pattern {},
   abridger: Abridger = Abridger.new(),
   request: Request = Request {},
-  previous: Text = "",  // the last term that wasn't punctuation, in lower case
+  previous: Text = "",  // the last term that wasn't punctuation, spelled as a label
   is_labeled: Bool = false,  // whether that term can say what the next one is
   is_request_suffix: Bool = false,  // whether it ended a request's path, as in GET /jobs:start
   is_assigned: Bool = false,  // whether a colon or an equals sign has come since
@@ -217,8 +217,9 @@ fn Scanner.add(edit self, term: Term, is_key: Bool) {
   }
 
   if is_unit and vocabulary.is_time_unit(lower) or is_duration(lower) { @end_duration() }
-  @is_labeled = is_key or can_label(lower, @pattern.tokens[@pattern.tokens.size - 1].kind)
-  @previous = if is_exited_with { vocabulary.exited_with } else { lower }
+  label = vocabulary.split_camel_label(term.text) else take lower
+  @is_labeled = is_key or can_label(label, @pattern.tokens[@pattern.tokens.size - 1].kind)
+  @previous = if is_exited_with { vocabulary.exited_with } else { label }
   @is_request_suffix = is_request_suffix
   (@is_assigned, @is_in_object) = (false, false)
 }

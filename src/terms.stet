@@ -52,7 +52,7 @@ pub fn Term.is_mark(self) -> Bool { @text.bytes.all(b => not is_letter_or_digit(
 pub fn Term.is_wide(self) -> Bool { @text[0] >= first_wide_byte }
 
 // What to look up in the vocabulary. Only its end makes a term a label, so a huge one isn't copied.
-pub fn Term.as_word(self) -> Text { @text.last_bytes(max_term_bytes).lower_ascii() }
+pub fn Term.as_word(self) -> Text { vocabulary.as_label(@text.last_bytes(max_term_bytes)) }
 
 fn is_letter_or_digit(byte: u8) -> Bool { byte.is_letter() or byte.is_digit() or byte >= 0x80 }
 
@@ -358,7 +358,7 @@ fn assigns_outcome(field: Str) -> Bool {
   rest = field[word.size..].trim_start_chars(" ")
   if word.is_empty() or rest.get(0) is not some('=' | ':') { return false }
 
-  key = word.lower_ascii()
+  key = vocabulary.as_label(word)
   value = rest[1..].trim_start_chars(quoting)
   vocabulary.is_code_label(key)
     or vocabulary.is_result(key, value[..value.bytes.skip(0, digits)])
@@ -420,7 +420,7 @@ fn leading_address_size(run: Str) -> Size? {
 fn is_label(label: Str, after: Str, earlier: [Term]) -> Bool {
   if label.bytes.any(b => b is '/' | '@') { return false }
 
-  key = label.lower_ascii()
+  key = vocabulary.as_label(label)
   if vocabulary.is_code(after) and vocabulary.is_code_label(key) { return true }
 
   // The backslash is that of an escaped quote, which starts the value.

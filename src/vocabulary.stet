@@ -72,6 +72,9 @@ const name_labels = set_of("""
 
 const code_labels = set_of("status statuscode code exit exitcode rc errno")
 
+// These labels may end a word in camel case, with no punctuation before them.
+const camel_labels = ["Status", "Code", "Success"]
+
 // The only label that's two words.
 pub const exited_with = "exited with"
 
@@ -142,6 +145,22 @@ pub fn ends_with_short_verdict(name: Str) -> Bool {
   is_short_verdict(last_part(name.trim_end_chars(punctuation)))
     and not name.has('.')
     and not name.has('/')
+}
+
+// Takes a word as it was written, and spells it for the functions that tell whether it's a label.
+pub fn as_label(written: Str) -> Text { split_camel_label(written) else written.lower_ascii() }
+
+// Spells httpStatus as http_status. This one takes the word as it was written.
+pub fn split_camel_label(written: Str) -> Text? {
+  // A quoted key may end in the backslash of an escaped quote.
+  word = written.trim_end_chars("\\")
+  for ending in camel_labels {
+    if word.strip_suffix(ending) is some(start) and not start.is_empty() {
+      return "{start}_{written[start.size..]}".lower_ascii()
+    }
+  }
+
+  none
 }
 
 // Whether a word that follows this one and a colon or an equals sign is an outcome.
