@@ -872,6 +872,36 @@ test "a new row that matches is listed, and one that doesn't still shows on the 
   expect not monitor.screen()[0].contains("NEW")
 }
 
+test "A leaves the light of a row that the filter hides" {
+  (before, after) = each(("", ""), ("f", ""), ("f", "f"), ("\r", escape))
+  var monitor = watching("cache hit\n")
+  monitor.filter_by("cache")
+  monitor.log("backup failed\ncache server refused the connection\n")
+  expect monitor.screen()[0].contains(" 2 NEW ")
+  monitor.press("{before}A{after}")
+  expect monitor.screen()[0].contains(" 1 NEW ")
+  monitor.filter_by("")
+  expect monitor.lit_rows().size == 1 and monitor.listed_rows()[0] == "NEW 1 backup failed"
+  monitor.press("A")
+  expect not monitor.screen()[0].contains("NEW")
+}
+
+test "it puts out the lights that are scrolled off the screen, and that of the open row" {
+  var monitor = watching_aisles()
+  monitor.filter_by("x")
+  monitor.log(distinct_lines(30) + "backup failed\n")
+  monitor.press("A")
+  expect monitor.screen()[0].contains(" 1 NEW ")
+
+  monitor.filter_by("toys")
+  monitor.press("\r")
+  monitor.log(aisle("books"))
+  expect monitor.screen()[0].contains(" 2 NEW ") and monitor.app.listed.is_empty()
+  monitor.press("A{escape}")
+  monitor.filter_by("")
+  expect monitor.lit_rows().size == 1 and monitor.listed_rows()[0] == "NEW 1 backup failed"
+}
+
 test "with nothing selected, m mutes the top row that's listed, which stays listed" {
   var monitor = watching_shop()
   monitor.filter_by("get")
