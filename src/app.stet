@@ -298,13 +298,28 @@ pub fn App.acknowledge(edit self) {
   @rank()
 }
 
+// Whether the filter hides this row, and it isn't open.
+spec fn App.hides(self, id: Int) -> Bool {
+  not lets_through(@filter, @rows().home(id))
+    and not (@opened is some(open) and @rows().home(open) == @rows().home(id))
+}
+
 pub fn App.acknowledge_all(edit self) {
   claim @differs_only_in_attention(old self)
 
-  // Every light goes out, and no row is muted or unmuted.
+  // Every light goes out but a hidden row's, and no row is muted or unmuted.
   claim every id in 0..@rows().id_count() {
     spec was = (old self).rows().attention(id)
-    @rows().attention(id) == if was.is_lit { :familiar } else { was }
+    @rows().attention(id) == if was.is_lit and not (old self).hides(id) { :familiar } else { was }
+  }
+
+  // **Stays lit.** Once the rows are ranked, only one that's listed or open can lose its light.
+  claim if (old self).rows().is_listed_by(old @ranking) {
+    every id in 0..@rows().id_count() {
+      @rows().attention(id) == (old self).rows().attention(id)
+        or (old @listed).has(@rows().home(id))
+        or (@opened is some(open) and @rows().home(open) == @rows().home(id))
+    }
   }
 
   seen = @rows().seen()

@@ -71,8 +71,28 @@ table Message | text: Str                                  | row: Id {
   numbered    | "restocked 5 units in the b7 aisle\n"      | 0
 }
 
+table Search | text: Str {
+  everything | ""
+  cache      | "cache"
+  aisles     | "aisle"
+  toys       | "toys"
+  merged     | "___ aisle"
+}
+
+fn ModelRow.matches(self, search: Search) -> Bool {
+  match search {
+    :everything => true
+    :cache => @parts == [3]
+    :aisles => @parts != [3]
+    :toys => @parts == [2]
+    :merged => @parts.size > 1
+  }
+}
+
 type Model {
   factor: Factor,
+  search: Search = :everything,
+  opened: Id? = none,
   rows: List<ModelRow> = List.filled_by(3, id => ModelRow { parts: [id], line_numbers: [id + 1] }),
   frozen: List<ModelRow>? = none,
   now: Int = 0,
@@ -118,6 +138,14 @@ fn Model.acknowledge(edit self, id: Id) {
   }
 }
 
+fn Model.acknowledge_all(edit self) {
+  in_view = (@frozen else @rows).filter(row => {
+    row.matches(@search) or (@opened is some(id) and row.parts.has(id))
+  })
+
+  for row in in_view { @acknowledge(row.parts[0]) }
+}
+
 fn Model.toggle_mute(edit self, id: Id) {
   @acknowledge(id)
   edit live = @rows.first_where(row => row.parts.has(id)) else panic("it has a row")
@@ -156,6 +184,8 @@ type Step =
   | acknowledge_all
   | mute
   | freeze
+  | filter(Search)
+  | enter
 
 type Pair { app: App, model: Model }
 
@@ -173,7 +203,7 @@ fn Pair.log(edit self, message: Message, burst: Burst) {
 }
 
 fn Pair.take_step(edit self, step: Step) {
-  target = @app.target() else panic("there are rows")
+  target = @app.target()
   match step {
     :log(message, burst) => @log(message, burst)
     :keep_up(message, burst) => for _ in 0..8 {
@@ -184,19 +214,28 @@ fn Pair.take_step(edit self, step: Step) {
     :select(choice) => @app.move_selection(Int(choice % 5) - 2)
     :acknowledge => {
       @app.acknowledge()
-      @model.acknowledge(target)
+      if target is some(id) { @model.acknowledge(id) }
     }
     :acknowledge_all => {
       @app.acknowledge_all()
-      for id in 0..4 { @model.acknowledge(id) }
+      @model.acknowledge_all()
     }
     :mute => {
       @app.toggle_mute()
-      @model.toggle_mute(target)
+      if target is some(id) { @model.toggle_mute(id) }
     }
     :freeze => {
       @app.toggle_freeze()
       @model.frozen = if @model.frozen is none { @model.rows } else { none }
+    }
+    :filter(search) => {
+      @app.prompt = "{search.text}"
+      @app.submit_prompt()
+      @model.search = search
+    }
+    :enter => {
+      if @app.opened is none { @app.open_lines() } else { @app.close_lines() }
+      @model.opened = if @model.opened is none { target } else { none }
     }
   }
 
@@ -218,7 +257,7 @@ fn Pair.expect_same_rows(self) {
   }
 }
 
-test "lights and surges match the model, whatever is muted, frozen or merged" (
+test "lights and surges match the model, whatever is muted, frozen, filtered or merged" (
   steps: List<Step>,
   is_keen: Bool,
 ) {
@@ -234,6 +273,13 @@ test "lights and surges match the model, whatever is muted, frozen or merged" (
       var resumed = copy pair
       resumed.take_step(key)
       resumed.take_step(:freeze)
+      resumed.expect_same_rows()
+    }
+
+    // Nor do they often set a filter that hides only some of the rows that have merged there.
+    for search in Search.all {
+      var resumed = copy pair
+      for next in [Step.filter(search), :acknowledge_all, :freeze] { resumed.take_step(next) }
       resumed.expect_same_rows()
     }
   }

@@ -1087,3 +1087,19 @@ test "a filter lists what the model does, and changes no count or template" (
     expect step is :other(:key(_)) or monitor.app.selected == selected
   }
 }
+
+test "no key puts out the light of a row that's hidden and isn't open" (steps: List<Step>) {
+  set_time_limit(120s)
+  var monitor = watching("copied db to tape\n")
+  monitor.log("copied web to tape\ncopied mail to tape\nuser ann left\n")
+  monitor.filter_by(each("web", "___", "user"))
+  for step in steps {
+    open = monitor.app.opened.map(id => monitor.app.rows().current(id))
+    hidden_lights = monitor.app.ranking.filter(id => {
+      monitor.app.rows().row(id).attention.is_lit and not monitor.is_wanted(id) and open != id
+    })
+
+    monitor.take_step(step)
+    expect hidden_lights.all(id => monitor.app.rows().row(id).attention.is_lit)
+  }
+}
