@@ -1,8 +1,6 @@
 # Notes
 
 ## Open questions
-- Should `A` leave a light on if the filter hides its row? The ticket for the filter doesn't name `A`, so it still acknowledges every row that the top line counts, listed or not.
-- What should become of a selected row that the filter hides? That ticket doesn't say. By rule 5 it stays selected, and it's highlighted again once it's listed. Until then, keys in the list act as if nothing were selected, so that `a` and `m` never change a row that I can't see.
 - Should a label such as `countryCode` hide a request's bare status? It labels a status code just as `country_code` does, so `GET /cart -> 500 countryCode=44` joins the same line with 200. README.md gives this as a limit.
 
 ## Rules that must always hold
@@ -20,6 +18,7 @@
 12. Surges never change a count, a template or which row is selected.
 13. A filter never changes a count or a template. Every complete line is counted once, whether or not its row is listed.
 14. No character that I type at the prompt acts as a command.
+15. No key puts out the light of a row that's hidden by the filter and isn't open.
 
 ## Other rules
 - Lines that are already in the file are counted. They're familiar, and stay out of the rates and the test for a surge.
@@ -54,6 +53,7 @@
 - `--surge` takes only digits or `off`, so `+5` and `OFF` are refused.
 - A filter is matched against the template as it's drawn, so `blank` finds `(blank line)`, and nothing past a template's first 2 KB is found. Spaces at its ends count. In a frozen view, it's matched against the frozen templates.
 - A row comes into a filtered list, or leaves it, when a new blank changes its template. If it's open, it stays open, and `a` and `m` still act on it.
+- A selected row that the filter hides stays selected, and is highlighted again once it's listed.
 - The filter's line isn't shown in an opened row. A filter that's too long for that line is cut, and the numbers aren't.
 - The prompt takes the key help's place, and its cursor stays at the end. Pasted text is text there, with spaces for its line breaks. Keys that move through the list do nothing there. Ctrl-C and Ctrl-Z aren't characters, and still quit and suspend.
 - In the list, Esc drops the selection and leaves the filter.

@@ -25,7 +25,7 @@ A live monitor for a log that's growing too fast to read. It collapses the lines
 | Enter | Opens the real lines behind the row |
 | Tab | Switches between the latest lines and those from when the row's surge began |
 | Esc | Closes them, or drops the selection and goes back to the top |
-| `a`, `A` | Acknowledges the row, or every row, listed or not |
+| `a`, `A` | Acknowledges the row, or every row that's listed or open |
 | `m` | Mutes or unmutes the row. A muted row is dimmed at the bottom, and is still counted |
 | `f` | Freezes or resumes the view. Counting goes on behind it |
 | `s` | Sorts by count, by rate or by the newest template. NEW rows always come first, and then SURGE rows |
@@ -36,7 +36,7 @@ With nothing selected, Enter, `a` and `m` act on the top row that's listed. They
 ## How it works
 **Filtering.** A filter lists only the rows whose template contains its text, in their usual order, muted ones included. The template is taken as it's drawn, with `___` for a blank, including any part that you'd have to scroll to. The letters A to Z match in either case, and no character is a wildcard. Real lines aren't searched, so a value that became a blank isn't found: `cart` doesn't find `GET ___ 502`, but `___ 502` does.
 
-A line under the list shows the filter, as in `filter "cache": 2 of 5 rows`. The rows that it hides are still counted and still light up, and the top line includes them.
+A line under the list shows the filter, as in `filter "cache": 2 of 5 rows`. The rows that it hides are still counted and still light up, and the top line includes them. `A` acknowledges the rows that are listed, on the screen or scrolled off it, and the one that's open. A hidden row keeps its light. A frozen view goes by its frozen list.
 
 **Surges.** Each row is tested at the end of every second, once settling in is over and the watch is 20 seconds old. It passes if its last ten seconds have
 - at least 20 lines,
@@ -127,7 +127,7 @@ It isn't proved that a real surge is noticed. That a busy row passes, the factor
 **Filtering**
 - Setting or removing a filter changes no count, template, light or selection. The rules on counting hold with any filter.
 - A filter only leaves rows out, and keeps the rest in their order. Which rows it lists is only tested, including that it keeps up with their templates, and that every row is listed when there's no filter.
-- In the list, `a` and `m` never change a row that the filter hides. `A` does acknowledge hidden rows.
+- `a`, `A` and `m` never change a row that the filter hides, unless it's open. `A` puts out every other light that's shown.
 - While the prompt is open over the list, no key runs one of the monitor's commands: only the prompt, the filter and the list's scrolling can change. Ctrl-C and Ctrl-Z are the terminal library's, and still work.
 
 **Crashes**

@@ -304,6 +304,14 @@ spec fn App.hides(self, id: Int) -> Bool {
     and not (@opened is some(open) and @rows().home(open) == @rows().home(id))
 }
 
+fn App.unhidden_rows(self) -> List<Id> {
+  claim every id in result { id < @rows().id_count() and @rows().home(id) == id }
+  claim every id in 0..@rows().id_count() { result.has(@rows().home(id)) == not @hides(id) }
+
+  open = @opened.map(id => @rows().current(id))
+  @rows().ids().filter(id => lets_through(@filter, id) or open == id)
+}
+
 pub fn App.acknowledge_all(edit self) {
   claim @differs_only_in_attention(old self)
 
@@ -313,19 +321,15 @@ pub fn App.acknowledge_all(edit self) {
     @rows().attention(id) == if was.is_lit and not (old self).hides(id) { :familiar } else { was }
   }
 
-  // **Stays lit.** Once the rows are ranked, only one that's listed or open can lose its light.
-  claim if (old self).rows().is_listed_by(old @ranking) {
-    every id in 0..@rows().id_count() {
-      @rows().attention(id) == (old self).rows().attention(id)
-        or (old @listed).has(@rows().home(id))
-        or (@opened is some(open) and @rows().home(open) == @rows().home(id))
-    }
-  }
-
-  seen = @rows().seen()
-  @catalog.acknowledge_seen(seen)
-  if edit @frozen is some(snapshot) { snapshot.rows.acknowledge_seen(seen) }
+  @acknowledge_rows(@unhidden_rows())
   @rank()
+}
+
+// **Stays lit.** So once the rows are ranked, `A` changes none that's neither listed nor open.
+pub proof fn unlisted_row_is_hidden(app: App, id: Id) {
+  require app.rows().is_listed_by(app.ranking), id < app.rows().id_count()
+  require not (app.opened is some(open) and app.rows().home(open) == app.rows().home(id))
+  claim app.hides(id) == not app.listed.has(app.rows().home(id))
 }
 
 // So `a` and `m` never change a row that's neither open nor listed.
@@ -364,5 +368,21 @@ fn App.set_attention(edit self, id: Id, attention: Attention) {
     proof lights_stay_dated(old @catalog.rows, was_shown, @catalog.rows, snapshot.rows, id)
   } else {
     @catalog.set_attention(id, attention)
+  }
+}
+
+fn App.acknowledge_rows(edit self, ids: [Id]) {
+  proved require every id in ids { id < @rows().id_count() and @rows().home(id) == id }
+  claim @differs_only_in_attention(old self)
+  claim every id in 0..@rows().id_count() {
+    spec was = (old self).rows().attention(id)
+    @rows().attention(id) == if was.is_lit and ids.has(@rows().home(id)) { :familiar } else { was }
+  }
+
+  if edit @frozen is some(snapshot) {
+    snapshot.rows.acknowledge(ids)
+    @catalog.acknowledge_as_in(snapshot.rows)
+  } else {
+    @catalog.acknowledge(ids)
   }
 }

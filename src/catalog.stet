@@ -2,7 +2,7 @@
 import ./likeness { has_no_new_word, is_same_message }
 import ./pattern { Pattern, Token, covers, lines_up, stands_for }
 import ./rows {
-  Attention, Id, Line, Rows, Seen, changes_only_twice, continues_twice, one_row_has_the_new_lines,
+  Attention, Id, Line, Rows, changes_only_twice, continues_twice, one_row_has_the_new_lines,
 }
 import ./scan
 import ./surge { Tests }
@@ -184,7 +184,18 @@ pub fn Catalog.set_attention(edit self, id: Id, attention: Attention) {
   @rows.set_attention(id, attention)
 }
 
-pub fn Catalog.acknowledge_seen(edit self, seen: Seen) { @rows.acknowledge_seen(seen) }
+pub fn Catalog.acknowledge(edit self, ids: [Id]) {
+  proved require every id in ids { id < @rows.id_count() and @rows.home(id) == id }
+
+  @rows.acknowledge(ids)
+}
+
+pub fn Catalog.acknowledge_as_in(edit self, shown: Rows) {
+  proved require @rows.continues(shown)
+  claim @rows.follows_acknowledgments(shown, old @rows)
+
+  @rows.acknowledge_as_in(shown)
+}
 
 // The rows that are the same message as some pattern.
 type Match { rows: List<Id>, fit: Fit }

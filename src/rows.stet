@@ -76,7 +76,7 @@ fn Row.test_for_surge(edit self, tests: Tests) {
 
 // How far a view has got, in counting lines and in testing for surges. A surge can begin with no
 // further line, so it takes both to tell which lights the view doesn't show.
-pub data Seen { lines: Size, seconds: Size }
+data Seen { lines: Size, seconds: Size }
 
 // The light that has come on since then, if one has.
 fn Row.light_since(self, seen: Seen) -> Attention? {
@@ -156,11 +156,6 @@ pub spec fn Rows.is_surge_lit_since(self, id: Int, second: Int) -> Bool {
 
 pub spec fn Rows.is_new_since(self, id: Int, seen: Int) -> Bool {
   @is_new(id) and @new_at(id) > seen
-}
-
-pub spec fn Rows.light_since(self, id: Int, seen: Seen) -> Attention? {
-  if @is_new_since(id, seen.lines) { return :new }
-  if @is_surge_lit_since(id, seen.seconds) { :surge } else { none }
 }
 
 // The list has each row once, and nothing else.
@@ -366,7 +361,7 @@ proof fn home_after_merge(before: [Slot], after: [Slot], older: Id, newer: Id, i
 
 pub fn Rows.new() -> Rows { Rows {} }
 
-pub fn Rows.seen(self) -> Seen { Seen { lines: @total, seconds: @tested_until } }
+fn Rows.seen(self) -> Seen { Seen { lines: @total, seconds: @tested_until } }
 
 // The rows that haven't been merged into others.
 pub fn Rows.ids(self) -> List<Id> {
@@ -473,23 +468,79 @@ pub fn Rows.set_attention(edit self, id: Id, attention: Attention) {
   row.attention = attention
 }
 
-// Puts out the lights that have been seen, and leaves those that have come on since.
-pub fn Rows.acknowledge_seen(edit self, seen: Seen) {
+// Puts out these rows' lights.
+pub fn Rows.acknowledge(edit self, ids: [Id]) {
+  proved require every id in ids { id < @id_count() and @home(id) == id }
   claim @has_same_lines(old self) and @has_same_surges(old self)
   claim every id in 0..@id_count() {
-    @attention(id)
-      == if (old self).attention(id).is_lit {
-        (old self).light_since(id, seen) else :familiar
-      } else {
-        (old self).attention(id)
-      }
+    spec was = (old self).attention(id)
+    @attention(id) == if was.is_lit and ids.has(@home(id)) { :familiar } else { was }
   }
 
+  for at, id in ids {
+    invariant @has_same_lines(old self) and @has_same_surges(old self)
+    invariant every other in 0..@id_count() {
+      spec was = (old self).attention(other)
+      @attention(other) == if was.is_lit and ids[..at].has(@home(other)) { :familiar } else { was }
+    }
+
+    if @row(id).attention.is_lit { @set_attention(id, :familiar) }
+  }
+}
+
+// Puts out the lights that have been acknowledged in `shown`, an earlier copy of these rows. It
+// leaves those that are still on there, and those that have come on since. Asking `attention_due`
+// about each row would take a pass over all the rows for each one.
+pub fn Rows.acknowledge_as_in(edit self, shown: Rows) {
+  proved require @continues(shown)
+  claim @follows_acknowledgments(shown, old self) and @has_same_surges(old self)
+  claim every id in 0..@id_count() {
+    @attention(id) == (old self).light_due(id, shown, shown.id_count())
+  }
+
+  seen = shown.seen()
   for edit slot in @slots {
     if edit slot is :row(row) and row.attention.is_lit {
       row.attention = row.light_since(seen) else :familiar
     }
   }
+
+  for part in 0..shown.slots.size {
+    invariant @has_same_lines(old self) and @has_same_surges(old self)
+    invariant every id in 0..@id_count() { @attention(id) == (old self).light_due(id, shown, part) }
+
+    light = shown.row(part).attention
+    if light.is_lit and light.urgency > @row(part).attention.urgency { @set_attention(part, light) }
+  }
+}
+
+// Only lights have changed. Those that are on are the ones that `shown` has, and the ones that had
+// come on since.
+pub spec fn Rows.follows_acknowledgments(self, shown: Rows, earlier: Rows) -> Bool {
+  @has_same_lines(earlier)
+    and @continues(shown)
+    and @dates_new_lights(shown)
+    and @dates_surge_lights(shown)
+    and every id in 0..@id_count() {
+      @is_new_since(id, shown.total) == earlier.is_new_since(id, shown.total)
+        and @is_surge_lit_since(id, shown.tested_until)
+          == earlier.is_surge_lit_since(id, shown.tested_until)
+    }
+}
+
+// What's left of a row's light, going by the rows of `shown` that are below `end`.
+spec fn Rows.light_due(self, id: Int, shown: Rows, end: Int) -> Attention {
+  if not @attention(id).is_lit { return @attention(id) }
+  if @is_new_since(id, shown.total) or @has_part(id, :new, shown, end) { return :new }
+  if @is_surge_lit_since(id, shown.tested_until) or @has_part(id, :surge, shown, end) {
+    return :surge
+  }
+
+  :familiar
+}
+
+spec fn Rows.has_part(self, id: Int, light: Attention, shown: Rows, end: Int) -> Bool {
+  any part in 0..end { @home(part) == @home(id) and shown.attention(part) == light }
 }
 
 // The attention that a row is due, going by `shown`, an earlier copy of these rows that the

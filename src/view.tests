@@ -869,7 +869,7 @@ test "a new row that matches is listed, and one that doesn't still shows on the 
   monitor.press("aa")
   expect monitor.lit_rows().is_empty() and monitor.screen()[0].contains(" 1 NEW ")
   monitor.press("A")
-  expect not monitor.screen()[0].contains("NEW")
+  expect monitor.screen()[0].contains(" 1 NEW ")
 }
 
 test "A leaves the light of a row that the filter hides" {
