@@ -94,6 +94,18 @@ test "the hole that a truncation leaves isn't part of a line" {
   expect drain(edit follower) == "two\n"
 }
 
+test "nor is one that comes after a line feed, as `echo > app.log` leaves it" {
+  append("app.log", "cache hit\n")
+  var follower = Follower.open("app.log", skips_backlog: true)
+  truncate("app.log")
+  append("app.log", "\n")
+  io.open_to_write("app.log").write_at(each(10, 2 * chunk_bytes + 5), "backup failed\n")
+  expect drain(edit follower) == "\nbackup failed\n"
+
+  var restarted = Follower.open("app.log")
+  expect drain(edit restarted) == "\nbackup failed\n"
+}
+
 type Step = write_half | poll | rotate | reopen | copy_and_truncate
 
 // The writer keeps its file across a rotation until it reopens the log, as a service does.

@@ -284,3 +284,12 @@ test "a barcode or a long code doesn't" with scenarios {
     expect shown_rows(watch_pair("{key}={first}", "{key}={second}")) == ["2 {key}=___"]
   })
 }
+
+test "a line of zero bytes is blank, and one after other text is a space" with scenarios {
+  scenarios.run(main, autostart: false, () => {
+    write_file("app.log", "\x00\x00\x00\n\nx\x00y\n")
+    monitor = start_command("app.log --settle 0s", has_terminal: true)
+    expect shows(monitor, " 3 lines ")
+    expect shown_rows(monitor) == ["2 (blank line)", "1 x y"]
+  })
+}
