@@ -231,6 +231,31 @@ test "zeros in the middle of a line aren't a hole" {
   expect drain(edit follower) == "one\x00two\n"
 }
 
+type Piece = zero | hole | text | carriage_return | line_feed | poll
+type Pieces = List<Piece> where it.size <= 24
+
+test "zeros at a line's start are no part of it, wherever the reads end" (pieces: Pieces) {
+  set_time_limit(120s)
+  append("app.log", "")
+  var follower = Follower.open("app.log"), written = "", seen = ""
+  for piece in pieces + [Piece.line_feed, :poll] {
+    text: Text = match piece {
+      :zero => "\x00"
+      :hole => "\x00".repeat(chunk_bytes + 1)
+      :text => "x"
+      :carriage_return => "\r"
+      :line_feed => "\n"
+      :poll => ""
+    }
+
+    append("app.log", text)
+    written.add(text)
+    if piece is :poll { seen.add(drain(edit follower)) }
+  }
+
+  expect seen == written.split('\n').map(line => line.trim_start_chars("\x00")).join("\n")
+}
+
 test "a quiet file is given up, even if an older one is still written to" {
   stuck = io.open_to_write("app.log")
   var follower = Follower.open("app.log")
