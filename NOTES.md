@@ -19,6 +19,7 @@
 13. A filter never changes a count or a template. Every complete line is counted once, whether or not its row is listed.
 14. No character that I type at the prompt acts as a command.
 15. No key puts out the light of a row that's hidden by the filter and isn't open.
+16. Zero bytes at a line's start never change its row, and it's still counted exactly once.
 
 ## Other rules
 - Lines that are already in the file are counted. They're familiar, and stay out of the rates and the test for a surge.

@@ -86,11 +86,13 @@ A line of 10 MB or more takes at most ten times its size in memory. The keys and
 
 **A replaced file.** The log is followed by its name. A file that takes the name is read from its start, and the old one is read until it's been quiet for five minutes. A replacement is a new log, even if it starts with the old one's lines, so a log that's kept up to date by rsync is counted again at each copy. So is a rotated file that's overwritten, as by `shred`. A truncated file is read again from its start, even if it has already grown back.
 
+Zero bytes at the start of any line are no part of it, however many there are. They aren't shown and take no memory, and a line of nothing else is a blank line. So the hole that `echo > app.log` leaves, when the writer keeps its position, is harmless. Zero bytes after other text are part of their line, so the hole after a `printf x > app.log` makes a huge one.
+
 **Speed.** On one test machine it read about 150,000 lines a second, in 4 MB of memory. A log of free text, where every line is its own template, took 1.3 KB for each. With 100,000 rows, a key took under 0.2 s, and a filter added little to that. Setting one searches every template, which took 0.1 s for as many JSON rows, and 0.7 s for templates of 2 KB. When each of 100,000 rows had had a line every second for five minutes, they took 3.3 GB, and freezing took up to a second. Lines of 10 MB took 40 to 60 MB if they were JSON, and up to 80 MB if they weren't UTF-8. Each row of such lines can keep several MB for good.
 
 ## What's proved
 **Counting**
-- Cutting the input into lines loses and repeats no byte, and never passes on half a line. Whatever is read is taken in once.
+- Cutting the input into lines leaves out the zero bytes at each line's start, and never keeps them for a later read. It loses and repeats no other byte, and never passes on half a line. Whatever is read is taken in once.
 - Each line that's taken in adds exactly one to the total, frozen or not, and the rows' counts always add up to that total.
 - A line is counted in one row, whose template fits it and always will. That row gains just this line and those of any rows that merge into it, and no other row changes.
 

@@ -47,12 +47,10 @@ fn Reader.next(edit self) -> Batch? {
     return none
   }
 
-  // A writer that keeps its position when its file is truncated leaves a hole of zeros before it.
-  hole = if @splitter.unfinished.is_empty() { chunk.skip(0, "\x00") } else { 0 }
   @offset = byte_count(@offset + chunk.size)
   @overlap = copy bytes.last_items(overlap_bytes)
   @active_at = Clock.monotonic()
-  Batch { lines: @splitter.feed(chunk[hole..]), is_backlog }
+  Batch { lines: @splitter.feed(chunk), is_backlog }
 }
 
 // A line that was unfinished at the truncation never will be finished, so it's dropped.
