@@ -293,3 +293,27 @@ test "a line of zero bytes is blank, and one after other text is a space" with s
     expect shown_rows(monitor) == ["2 (blank line)", "1 x y"]
   })
 }
+
+test "a failed request lights up, though the word after its status could be a unit" with scenarios {
+  (line, template) = each(
+    (`"GET /cart HTTP/1.1" * US`, `"GET ___" * US`),
+    ("GET /cart status=* GB", "GET ___ status=* GB"),
+    ("GET /cart status * bytes 13", "GET ___ status * bytes ___"),
+  )
+  scenarios.run(main, autostart: false, () => {
+    expect shown_rows(watch_pair(line.replace("*", "200"), line.replace("*", "500")))
+      == ["NEW 1 {template.replace("*", "500")}", "1 {template.replace("*", "200")}"]
+  })
+}
+
+test "a number with \"ms\", with no label or in no request is still a quantity" with scenarios {
+  (line, first, second, template) = each(
+    (`"GET /cart HTTP/1.1" * ms`, "200", "500", `"GET ___" ___`),
+    ("GET /cart * bytes", "200", "500", "GET ___"),
+    ("last status * seconds ago", "120", "240", "last status ___ ago"),
+  )
+  scenarios.run(main, autostart: false, () => {
+    expect shown_rows(watch_pair(line.replace("*", first), line.replace("*", second)))
+      == ["2 {template}"]
+  })
+}
