@@ -906,3 +906,74 @@ test "without that capital, or with more after it, it labels nothing" {
   key = each("barcode", "BARCODE", "Barcode", "httpstatus", "httpCodes", "httpStatusId", "CodeName")
   for field in assignments_of(key, each("=", ": ", " "), "503") { expect outcomes(field) == "" }
 }
+
+const status_labels: List<Text> = [
+  "status ",
+  "status=",
+  "STATUS: ",
+  `"status":`,
+  `\"status\": `,
+  "code ",
+  "rc=",
+  "httpStatus=",
+  "x-b3-status:",
+  "HTTP/1.1 ",
+  `HTTP/2" `,
+  "exited with ",
+]
+
+fn unit_names() -> List<Text> {
+  time_units + "b kb mb gb tb kib byte bytes am pm d day weeks".words().map(word => "{word}")
+}
+
+// The catalog is proved to put lines in one row only if they have the same outcomes.
+test "in a request line, no word but \"ms\" changes how a labeled status is read" (
+  code: Code,
+  before: List<Field>,
+  after: List<Field>,
+  choices: [u8; 3],
+) {
+  request = requests[choices[0] % requests.size]
+  unit = unit_names()[choices[1] % unit_names().size]
+  other = letters([choices[2], choices[0]])
+  form = each("{request} then * |", "* | {request} then", "* | * | {request} then")
+  for label in status_labels {
+    for word in [unit, unit.upper_ascii(), other.upper_ascii(), "{unit} 13"] {
+      if word is "ms" | "ms 13" { continue }
+      line = line_of(before, form.replace("*", "{label}{code} {word}"), after)
+      expect numeric_outcomes(line).words().has("{code}")
+    }
+
+    // Nor is a bare number taken for the status, where it wouldn't be with another country.
+    if label is `\"status\": ` | "exited with " { continue }
+    [britain, germany] = ["GB", "DE"].map(country => {
+      outcomes(line_of(before, form.replace("*", "{label}{code} {country}"), after))
+    }) else panic("there are two")
+
+    expect britain == germany
+  }
+}
+
+test "any other number that has a unit is a quantity" (code: Code, choice: u8) {
+  (label, unit) = (each(status_labels), unit_names()[choice % unit_names().size])
+  for line in [
+    "GET /cart -> {label}{code} ms",
+    "{label}{code} ms\\n GET /cart",
+    "GET /cart -> {label}{code}{unit}",
+    "GET /cart -> {label}99 {unit}",
+    "GET /cart -> {label}600 {unit}",
+    "GET /cart {code} {unit}",
+    "GET /status {code} {unit}",
+    "GET /cart -> {label}then {code} {unit}",
+    "{label}{code} {unit}",
+    "{label}{code} {unit} GET cache /cart",
+    "TRACE /cart {label}{code} {unit}",
+  ] {
+    expect numeric_outcomes(line) == ""
+  }
+}
+
+test "a labeled status is found before a unit's name, however far it is from the request" {
+  form = each("status * US {long_start()} GET /a", "GET /a {long_start()} status * US")
+  expect not can_share_row(form.replace("*", "200"), form.replace("*", "500"))
+}
