@@ -2,6 +2,7 @@
 
 ## Open questions
 - Should a label such as `countryCode` hide a request's bare status? It labels a status code just as `country_code` does, so `GET /cart -> 500 countryCode=44` joins the same line with 200. README.md gives this as a limit.
+- Is `MS` the "ms" that makes a request's labeled status a duration? I took it not to be, since it's also a country's code, and a hidden failure costs more than an extra row.
 
 ## Rules that must always hold
 1. Every complete line is counted exactly once, whatever its size, even while the view is frozen, templates merge or the file is rotated. Half a line isn't counted.
@@ -33,7 +34,7 @@
 - Different words that end in -ed, -ing or -ion aren't taken as variants of each other, though a blank takes any of them. Two ordinary words in a row are never both blanked.
 - "ok" and "up" are still outcomes where they only touch an ID, a status code or an escape, as in `eth0:up`, `status=200_OK` and `\"ok\"`, or are the whole name, as in `node up`.
 - A class such as `5xx` is a status code wherever a labeled number would be.
-- "success", "status" and "exited" may be the last part of a longer word, as other labels may, so `ws.status=1006` is a result. A status may have a minus sign. A number with a unit is no result, and nor is one in a query or inside `"status": {…}`.
+- "success", "status" and "exited" may be the last part of a longer word, as other labels may, so `ws.status=1006` is a result. A status may have a minus sign. A number with a unit is no result, though it may be a request's status code, and nor is one in a query or inside `"status": {…}`.
 - `success=0`, `status=1006` and `exited with 1` aren't a request's status code, so `GET /cart -> 500 success=0` keeps its 500.
 - A unit's name is a key, and no unit, in `status=500 bytes=13` and `status: 500 bytes: 13`.
 - A path or a URL may have commas, semicolons, equals signs and pairs of brackets in it. It ends at one that comes before an outcome, as in `/db(offline)`, `/db[0]:offline` and `/cart,status=500`. In a query, it takes a field with a key, such as `,status=500`.

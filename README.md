@@ -55,7 +55,7 @@ A line that matches no template exactly is compared with the 100 latest rows tha
 
 **New words at a name or a blank.** A word of eight or more letters from a to z that starts with "un", in lower case, capitalized or in capitals, is an outcome wherever "offline" is. So `node unresponsive` lights up, and so does `user Underwood`. Any other word that isn't a known outcome stays dark there: `replica lag is enormous` joins `replica lag is ___`, and `node sluggish` joins `node responsive`.
 
-**Status codes.** A status code is an outcome, and any other number is a changing part, so `errors=0` and `errors=5` share a row. A path is an address, so `GET /cart` and `GET /orders/7` do too. A number of up to three digits is a status code after a word such as "status", "code", "exit" or "HTTP/1.1", or right after a request such as `GET /cart`.
+**Status codes.** A status code is an outcome, and any other number is a changing part, so `errors=0` and `errors=5` share a row. A path is an address, so `GET /cart` and `GET /orders/7` do too. A number of up to three digits is a status code after a word such as "status", "code", "exit" or "HTTP/1.1", or right after a request such as `GET /cart`, unless a unit such as "ms" or "bytes" comes next.
 
 A request line has GET, HEAD, POST, PUT, PATCH, DELETE or OPTIONS followed by a path or a URL, quoted or not, with only punctuation between them. So `GET | /ping` is one, and `TRACE /ping`, `CONNECT db:443` and `method=GET path=/ping` aren't. If it has no status code in those places, its status code is the first whole number from 100 to 599 that
 - has white space, or an end of the line, on each side,
@@ -63,6 +63,8 @@ A request line has GET, HEAD, POST, PUT, PATCH, DELETE or OPTIONS followed by a 
 - doesn't come straight after a word that labels an ID, such as "request" or "user", or after such a word and `:` or `=`. So `user: 200` is an ID, and `user | 200` isn't.
 
 That rule has two limits. A request line with some other bare number from 100 to 599 ahead of its status is split by that number, and its real status is a blank. A status in any other form, such as `[500] GET /cart`, `GET /cart -> 500,` or `{"log":"500 GET /cart"}`, is a blank too, so those failures are counted with the good requests.
+
+In a request line, a whole number from 100 to 599 that follows a label such as "status", "code" or "HTTP/1.1" is a status code whatever word comes after it, except "ms" in lower case. So `"GET /cart HTTP/1.1" 500 US` and `GET /cart status 500 bytes 13` keep their 500. The limit is that a real size or duration there is taken for a status too, so `"GET /cart HTTP/1.1" 512 bytes` gets its own row, and a bare status after it is a blank. A number is still a quantity if it has a unit and no label, as in `GET /cart 500 US`, if its unit touches it, or if its line has no request, as in `last status 240 seconds ago`.
 
 **Results that are numbers.** These are outcomes too: 0 or 1 as the value of the key "success", a whole number of up to five digits as the value of the key "status", and a number after "exited with" that would be one after "exit". A key may be in either case, comes before `=` or `:`, and may be quoted, as may its value. `success=17` and `code=4821` are blanks.
 

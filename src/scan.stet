@@ -27,6 +27,7 @@ type Request {
   is_found: Bool = false,           // whether a path or a URL has come there
   has_status_code: Bool = false,    // whether one was labeled, or came right after the request
   candidate: (Text, Size)? = none,  // the first bare number, and the position of its token
+  is_in_line: Bool? = none,         // whether the whole line has one, if that's been needed
 }
 
 type Scanner {
@@ -38,6 +39,7 @@ type Scanner {
   is_request_suffix: Bool = false,  // whether it ended a request's path, as in GET /jobs:start
   is_assigned: Bool = false,  // whether a colon or an equals sign has come since
   is_in_object: Bool = false,  // whether a brace has, so that the next term is a key of its own
+  takes_no_unit: Bool = false,  // whether that term is a status code, despite the word after it
   duration_end: Size? = none,  // how many tokens there were after the last duration
 }
 
@@ -99,7 +101,7 @@ pub fn pattern_of(line: [u8]) -> Pattern {
 
     cutter.fill(edit near, at + 1 + terms_ahead)
     if at == near.size { return scanner.finish() }
-    scanner.read(near, at)
+    scanner.read(near, at, plain)
     if at < terms_behind { at += 1 } else { _ = near.remove(0) }
   }
 }
@@ -127,7 +129,7 @@ pub proof fn backup_lines_stay_apart(template: [Token]) {
 }
 
 // Takes in the term at this position, among its neighbors.
-fn Scanner.read(edit self, line: [Term], at: Size) {
+fn Scanner.read(edit self, line: [Term], at: Size, whole_line: Str) {
   require at < line.size
   proved require @is_sound()
   claim @is_sound()
@@ -140,7 +142,11 @@ fn Scanner.read(edit self, line: [Term], at: Size) {
   term = line[at]
   is_candidate =
     @request.candidate is none and is_bare_status(line, at) and not @ends_with_id_label()
-  if @is_request_status(term.text) and not has_unit(line, at) { @request.has_status_code = true }
+  takes_no_unit = @is_status_despite_unit(line, at) and @request.is_in(whole_line)
+  if @is_request_status(term.text) and (takes_no_unit or not has_unit(line, at)) {
+    @request.has_status_code = true
+  }
+
   @request.look_at(term)
 
   if term.text.size <= terms.max_term_bytes {
@@ -150,6 +156,7 @@ fn Scanner.read(edit self, line: [Term], at: Size) {
     @add(Term { text, is_spaced: term.is_spaced }, is_key(line, at))
   }
 
+  @takes_no_unit = takes_no_unit
   if is_candidate {
     @request.candidate = ("{term.text}", @pattern.tokens.size - 1)
     @duration_end = none  // No duration goes on past a bare number.
@@ -208,7 +215,7 @@ fn Scanner.add(edit self, term: Term, is_key: Bool) {
   is_request_suffix = not term.is_spaced
     and @pattern.tokens.last()?.text is some(":" | "...")
     and @ends_with_request()
-  is_unit = not is_key and @ends_with_number() and names_unit(lower)
+  is_unit = not is_key and not @takes_no_unit and @ends_with_number() and names_unit(lower)
   if is_unit {
     // With a unit, it wasn't a status code after all.
     @pattern.tokens[@pattern.tokens.size - 1] = Token { kind: :value, text: blank }
@@ -338,6 +345,18 @@ fn Scanner.is_request_status(self, text: Str) -> Bool {
   @is_status_code(text) and text.to_int() is not none and @label() != vocabulary.exited_with
 }
 
+// Whether this term is a status code if its line has a request, as in `HTTP/1.1" 500 US`.
+fn Scanner.is_status_despite_unit(self, line: [Term], at: Size) -> Bool {
+  require at < line.size
+
+  text = line[at].text
+  is_http_status(text)
+    and (vocabulary.is_code_label(@label()) or @is_result(text))
+    and has_unit(line, at)
+    and line.get(at + 1) is some(unit)
+    and terms.without_final_escapes(unit.text) != "ms"
+}
+
 // As in `success=0` or `"status": "1006"`. A term keeps the backslash of an escaped quote after it.
 fn Scanner.is_result(self, text: Str) -> Bool {
   if not @is_assigned { return false }
@@ -358,13 +377,16 @@ fn Scanner.ends_with_id_label(self) -> Bool {
   end > 0 and vocabulary.is_name_label(@pattern.tokens[end - 1].text.lower_ascii())
 }
 
+fn is_http_status(text: Str) -> Bool {
+  text.size == max_code_bytes and text.to_int() is some(code) and HttpStatus.of(code) is not none
+}
+
 // Whether this term is a number from 100 to 599 that stands by itself, and has no unit.
 fn is_bare_status(line: [Term], at: Size) -> Bool {
   require at < line.size
 
   term = line[at]
-  if term.text.size != max_code_bytes { return false }
-  if HttpStatus.of(term.text.to_int() else return false) is none { return false }
+  if not is_http_status(term.text) { return false }
   if at > 0 and not term.is_spaced { return false }
 
   next = line.get(at + 1) else return true
@@ -407,6 +429,33 @@ fn Request.look_at(edit self, term: Term) {
   if term.is_mark() and not term.text.starts_with("/") { return }
   if @follows_method and is_path(term.text) { @is_found = true }
   @follows_method = vocabulary.is_http_method(term.text)
+}
+
+// A status may come before its request, so this looks ahead, though only once for a line.
+fn Request.is_in(edit self, line: Str) -> Bool {
+  if @is_in_line is none { @is_in_line = @is_found or has_request(line) }
+  @is_in_line == true
+}
+
+fn has_request(line: Str) -> Bool {
+  claim never panics
+  claim terminates
+
+  // This saves cutting most other lines twice.
+  if not vocabulary.http_methods.any(method => line.contains(method)) { return false }
+
+  var cutter = terms.Cutter.new(line), latest = List<Term>(), request = Request {}
+  while not request.is_found {
+    invariant cutter.line == line
+    decreases line.size - cutter.at
+
+    at = latest.size
+    cutter.fill(edit latest, at + 1)
+    request.look_at(latest.get(at) else return false)
+    if at >= terms_behind { _ = latest.remove(0) }
+  }
+
+  true
 }
 
 fn Request.bare_status(self) -> (Text, Size)? {

@@ -72,6 +72,8 @@ const name_labels = set_of("""
 
 const code_labels = set_of("status statuscode code exit exitcode rc errno")
 
+pub const http_methods = ["GET", "HEAD", "POST", "PUT", "PATCH", "DELETE", "OPTIONS"]
+
 // These labels may end a word in camel case, with no punctuation before them.
 const camel_labels = ["Status", "Code", "Success"]
 
@@ -200,9 +202,7 @@ pub fn is_exited(word: Str) -> Bool { last_part(word) == "exited" }
 pub fn is_protocol(word: Str) -> Bool { word.starts_with("http/") }
 
 // This one takes the word as it was written.
-pub fn is_http_method(word: Str) -> Bool {
-  word is "GET" | "HEAD" | "POST" | "PUT" | "PATCH" | "DELETE" | "OPTIONS"
-}
+pub fn is_http_method(word: Str) -> Bool { http_methods.has(word) }
 
 // The "status" of "http.status" or "backup_status".
 fn last_part(word: Str) -> Str {
