@@ -317,3 +317,33 @@ test "a number with \"ms\", with no label or in no request is still a quantity" 
       == ["2 {template}"]
   })
 }
+
+test "a failure lights up beside any color code, and is shown without it" with scenarios {
+  (first, second, good, bad) = each(
+    (
+      "\x1b[1mexit code\x1b(B\x1b[m 0",
+      "\x1b[1mexit code\x1b(B\x1b[m 1",
+      "exit code 0",
+      "exit code 1",
+    ),
+    (
+      "db is \x1b[38:5:46monline\x1b[0m",
+      "db is \x1b[38:5:196moffline\x1b[0m",
+      "db is online",
+      "db is offline",
+    ),
+  )
+  scenarios.run(main, autostart: false, () => {
+    monitor = watch_pair(first, second)
+    expect shown_rows(monitor) == ["NEW 1 {bad}", "1 {good}"]
+    monitor.type_text("\r")
+    expect becomes_true(1s, () => screen(monitor).lines().any(line => line.trim() == "2 {bad}"))
+  })
+}
+
+test "a colored status joins a plain one" with scenarios {
+  scenarios.run(main, autostart: false, () => {
+    monitor = watch_pair("GET /cart 500", "GET /cart \x1b[38:2::255:0:0m500\x1b[0m")
+    expect shown_rows(monitor) == ["2 GET ___ 500"]
+  })
+}
