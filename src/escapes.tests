@@ -40,3 +40,8 @@ test "escapes are read first, then line endings, and then color codes" {
 test "an escape is read next to bytes that aren't UTF-8" {
   expect plain_text(concat(["\{", [0xc3], `\u00a9`, [0xa9], `\`, [0xff], `\t`])) == "\{�©�\\�\t"
 }
+
+test "a color code that's cut off is left out, and takes no field that follows it" {
+  for code in ["\x1b[38;5;1", "\x1b[38:5:1"] { expect plain_text("up{code}") == "up" }
+  expect plain_text("db\x1b[31:failed \x1b(0") == "db:failed \x1b(0"
+}

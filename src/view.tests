@@ -470,6 +470,47 @@ test "no escape ends a line, or reaches the terminal as a control" (units: List<
   }
 }
 
+// A color code's settings are numbers, any of which may be missing.
+type Setting { number: u8?, is_after_colon: Bool }
+type Color = select(List<Setting>) | tput_reset | usual_characters
+
+fn Color.text(self) -> Text {
+  match self {
+    :select(settings) => {
+      var text = "\x1b["
+      for at, setting in settings.first_items(8) {
+        if at > 0 {
+          text.add(if setting.is_after_colon { ":" } else { ";" })
+        }
+
+        if setting.number is some(number) { text.add_int(number) }
+      }
+
+      text + "m"
+    }
+    :tput_reset => "\x1b(B\x1b[m"
+    :usual_characters => "\x1b(B"
+  }
+}
+
+test "color codes change nothing on the screen, wherever they are" (colors: List<(u8, Color)>) {
+  line = each("exit code 1", "db:offline (Bad) [1:2m", `{"log":"GET /cart 500"}`)
+  var parts = line.char_list().map(char => "{char}")
+  for (place, color) in colors.first_items(20) { parts[place % parts.size].add(color.text()) }
+  colored = parts.join("")
+
+  var monitor = watching("{colored}\n"), plain = watching("{line}\n")
+  expect monitor.screen() == plain.screen()
+  if line.starts_with("\{") {
+    var escaped = watching("{colored.replace("\x1b", `\u001b`)}\n")
+    expect escaped.screen() == plain.screen()
+  }
+
+  monitor.press("\r")
+  plain.press("\r")
+  expect monitor.screen() == plain.screen()
+}
+
 const miss = "cache miss\n"
 
 // A watch that's just beginning, on a log that has these lines.
