@@ -66,4 +66,4 @@
 - A word is cut in two at its fourth apostrophe.
 - Only the first 4 KB of a real line is kept to show, and the first 2 KB of a template is drawn.
 - The outcomes past a huge line's start end its template, as a checksum such as `…3fa2c41b9d07e655`. That's seldom in the part that's drawn, so two such rows can look the same.
-- Color codes are left out, and other control characters and invalid UTF-8 show as �. In a template, an ASCII control character is a space.
+- Color codes are left out, including `\e(B` and those with colons, such as `\e[38:5:196m`. Other control characters and invalid UTF-8 show as �. In a template, an ASCII control character is a space.
