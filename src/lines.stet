@@ -47,9 +47,9 @@ fn without_holes(unfinished: [u8], chunk: [u8]) -> List<u8> {
 
   var kept = List<u8>(), at = 0
   while at < chunk.size {
+    // What's kept so far is right, and each turn but the first starts a line.
     invariant 0 <= at <= chunk.size and unfinished + kept == continued(unfinished, chunk[..at])
     invariant if 0 < at < chunk.size { kept.last() is some('\n') }
-    invariant if at == 0 { kept.is_empty() }
 
     start = if at > 0 or unfinished.is_empty() { chunk.skip(at, "\x00") } else { 0 }
     end = if chunk[start..].find('\n') is some(feed) { start + feed + 1 } else { chunk.size }

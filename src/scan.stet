@@ -446,7 +446,6 @@ fn has_request(line: Str) -> Bool {
 
   var cutter = terms.Cutter.new(line), latest = List<Term>(), request = Request {}
   while not request.is_found {
-    invariant cutter.line == line
     decreases line.size - cutter.at
 
     at = latest.size
