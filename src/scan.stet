@@ -140,11 +140,17 @@ fn Scanner.read(edit self, line: [Term], at: Size, whole_line: Str) {
   }
 
   term = line[at]
-  is_candidate =
-    @request.candidate is none and is_bare_status(line, at) and not @ends_with_id_label()
-  takes_no_unit = @is_status_despite_unit(line, at) and @request.is_in(whole_line)
-  if @is_request_status(term.text) and (takes_no_unit or not has_unit(line, at)) {
-    @request.has_status_code = true
+  var is_candidate = false, takes_no_unit = false
+  if vocabulary.is_code(term.text) {
+    is_before_unit = has_unit(line, at)
+    is_candidate = @request.candidate is none
+      and not is_before_unit
+      and is_bare_status(line, at)
+      and not @ends_with_id_label()
+    takes_no_unit = is_before_unit and @outranks_unit(line, at) and @request.is_in(whole_line)
+    if (takes_no_unit or not is_before_unit) and @is_request_status(term.text) {
+      @request.has_status_code = true
+    }
   }
 
   @request.look_at(term)
@@ -345,14 +351,14 @@ fn Scanner.is_request_status(self, text: Str) -> Bool {
   @is_status_code(text) and text.to_int() is not none and @label() != vocabulary.exited_with
 }
 
-// Whether this term is a status code if its line has a request, as in `HTTP/1.1" 500 US`.
-fn Scanner.is_status_despite_unit(self, line: [Term], at: Size) -> Bool {
+// Whether this number before a unit is a status code if its line has a request, as in
+// `HTTP/1.1" 500 US`.
+fn Scanner.outranks_unit(self, line: [Term], at: Size) -> Bool {
   require at < line.size
 
   text = line[at].text
   is_http_status(text)
     and (vocabulary.is_code_label(@label()) or @is_result(text))
-    and has_unit(line, at)
     and line.get(at + 1) is some(unit)
     and terms.without_final_escapes(unit.text) != "ms"
 }
@@ -381,7 +387,7 @@ fn is_http_status(text: Str) -> Bool {
   text.size == max_code_bytes and text.to_int() is some(code) and HttpStatus.of(code) is not none
 }
 
-// Whether this term is a number from 100 to 599 that stands by itself, and has no unit.
+// Whether this term is a number from 100 to 599 that stands by itself.
 fn is_bare_status(line: [Term], at: Size) -> Bool {
   require at < line.size
 
@@ -390,7 +396,7 @@ fn is_bare_status(line: [Term], at: Size) -> Bool {
   if at > 0 and not term.is_spaced { return false }
 
   next = line.get(at + 1) else return true
-  next.is_spaced and not has_unit(line, at)
+  next.is_spaced
 }
 
 fn names_unit(lower: Str) -> Bool {

@@ -153,8 +153,10 @@ pub fn ends_with_short_verdict(name: Str) -> Bool {
 pub fn as_label(written: Str) -> Text { split_camel_label(written) else written.lower_ascii() }
 
 // Spells httpStatus as http_status. This one takes the word as it was written.
-pub fn split_camel_label(written: Str) -> Text? {
-  // A quoted key may end in the backslash of an escaped quote.
+pub inline fn split_camel_label(written: Str) -> Text? {
+  // This rules most words out quickly. A quoted key may end in the backslash of an escaped quote.
+  if written.bytes.last() is not some('s' | 'e' | '\\') { return none }
+
   word = written.trim_end_chars("\\")
   for ending in camel_labels {
     if word.strip_suffix(ending) is some(start) and not start.is_empty() {
@@ -202,7 +204,9 @@ pub fn is_exited(word: Str) -> Bool { last_part(word) == "exited" }
 pub fn is_protocol(word: Str) -> Bool { word.starts_with("http/") }
 
 // This one takes the word as it was written.
-pub fn is_http_method(word: Str) -> Bool { http_methods.has(word) }
+pub fn is_http_method(word: Str) -> Bool {
+  word.get(0) is some('A'..='Z') and http_methods.has(word)
+}
 
 // The "status" of "http.status" or "backup_status".
 fn last_part(word: Str) -> Str {
