@@ -37,5 +37,9 @@ fn main() {
   log.add("payment queue failed\nbackup failed\n")
   monitor.wait_for([`filter "PAYMENT Q": 10,001 of 100,002 rows`])
   monitor.wait_for([" 2 NEW ", "100,002 lines"])
+
+  // Behind a frozen view, this must take one pass over the rows, and not one for each.
+  monitor.terminal.add("fAf")
+  monitor.wait_for([" 1 NEW ", "100,002 lines"])
   monitor.quit()
 }

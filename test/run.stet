@@ -40,7 +40,8 @@ fn watch_a_busy_log(program: Setting) {
 const awkward_pieces: List<Text> = [
   "a'", "a://a'", "a:", ":", "[1:", "\\n", "1ms, ", "\x1b[", "/", ".", "1,", "ok-", "成é",
   "GET 200 ", "1:ok:", "1:", "/,ok", "/,a=", "/(,ok", "/()", "/():ok", "/=ok", "/[", "1...",
-  "1...ok", "ok...", "x/a:ok...", "a:/b:ok...", "/:ok:", "/::bad", "bad:",
+  "1...ok", "ok...", "x/a:ok...", "a:/b:ok...", "/:ok:", "/::bad", "bad:", "\x1b[1:",
+  "GET status 500 US ",
 ]
 
 fn watch_awkward_lines(program: Setting) {
