@@ -34,7 +34,7 @@
 - Different words that end in -ed, -ing or -ion aren't taken as variants of each other, though a blank takes any of them. Two ordinary words in a row are never both blanked.
 - "ok" and "up" are still outcomes where they only touch an ID, a status code or an escape, as in `eth0:up`, `status=200_OK` and `\"ok\"`, or are the whole name, as in `node up`.
 - A class such as `5xx` is a status code wherever a labeled number would be.
-- "success", "status" and "exited" may be the last part of a longer word, as other labels may, so `ws.status=1006` is a result. A status may have a minus sign. A number with a unit is no result, though it may be a request's status code, and nor is one in a query or inside `"status": {…}`.
+- "success", "status" and "exited" may be the last part of a longer word, as other labels may, so `ws.status=1006` is a result. A status may have a minus sign. A number with a unit is no result, and nor is one in a query or inside `"status": {…}`. Before a unit's name, though, it may still be a request's status code.
 - `success=0`, `status=1006` and `exited with 1` aren't a request's status code, so `GET /cart -> 500 success=0` keeps its 500.
 - A unit's name is a key, and no unit, in `status=500 bytes=13` and `status: 500 bytes: 13`.
 - A path or a URL may have commas, semicolons, equals signs and pairs of brackets in it. It ends at one that comes before an outcome, as in `/db(offline)`, `/db[0]:offline` and `/cart,status=500`. In a query, it takes a field with a key, such as `,status=500`.
@@ -54,7 +54,7 @@
 - A surge's age is written as `19s`, `2m 0s` or `26h 0m 5s`.
 - `--surge` takes only digits or `off`, so `+5` and `OFF` are refused.
 - A filter is matched against the template as it's drawn, so `blank` finds `(blank line)`, and nothing past a template's first 2 KB is found. Spaces at its ends count. In a frozen view, it's matched against the frozen templates.
-- A row comes into a filtered list, or leaves it, when a new blank changes its template. If it's open, it stays open, and `a` and `m` still act on it.
+- A row comes into a filtered list, or leaves it, when a new blank changes its template. If it's open, it stays open, and `a`, `A` and `m` still act on it.
 - A selected row that the filter hides stays selected, and is highlighted again once it's listed.
 - The filter's line isn't shown in an opened row. A filter that's too long for that line is cut, and the numbers aren't.
 - The prompt takes the key help's place, and its cursor stays at the end. Pasted text is text there, with spaces for its line breaks. Keys that move through the list do nothing there. Ctrl-C and Ctrl-Z aren't characters, and still quit and suspend.

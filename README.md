@@ -131,7 +131,7 @@ It isn't proved that a real surge is noticed. That a busy row passes, the factor
 **Filtering**
 - Setting or removing a filter changes no count, template, light or selection. The rules on counting hold with any filter.
 - A filter only leaves rows out, and keeps the rest in their order. Which rows it lists is only tested, including that it keeps up with their templates, and that every row is listed when there's no filter.
-- `a`, `A` and `m` never change a row that the filter hides, unless it's open. `A` puts out every other light that's shown.
+- `a`, `A` and `m` never change a row that the filter hides, unless it's open. `A` does put out the light of each row that's listed or open.
 - While the prompt is open over the list, no key runs one of the monitor's commands: only the prompt, the filter and the list's scrolling can change. Ctrl-C and Ctrl-Z are the terminal library's, and still work.
 
 **Crashes**

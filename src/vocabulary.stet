@@ -154,7 +154,8 @@ pub fn as_label(written: Str) -> Text { split_camel_label(written) else written.
 
 // Spells httpStatus as http_status. This one takes the word as it was written.
 pub inline fn split_camel_label(written: Str) -> Text? {
-  // This rules most words out quickly. A quoted key may end in the backslash of an escaped quote.
+  // The labels' last letters rule most words out quickly. A key may also end in the backslash of an
+  // escaped quote.
   if written.bytes.last() is not some('s' | 'e' | '\\') { return none }
 
   word = written.trim_end_chars("\\")
