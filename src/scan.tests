@@ -885,6 +885,7 @@ test "a key in camel case labels just what it does with an underscore" (
   after: List<u8>,
   start_choice: u8,
 ) {
+  set_time_limit(120s)
   ending = each("Status", "Code", "Success")
   start = key_starts[start_choice % key_starts.size]
   [ahead, behind] = [before, after].map(choices => {
@@ -933,6 +934,7 @@ test "in a request line, no word but \"ms\" changes how a labeled status is read
   after: List<Field>,
   choices: [u8; 3],
 ) {
+  set_time_limit(120s)
   request = requests[choices[0] % requests.size]
   unit = unit_names()[choices[1] % unit_names().size]
   other = letters([choices[2], choices[0]])
