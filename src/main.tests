@@ -12,11 +12,44 @@ fn shows(monitor: HostProcess, text: Str) -> Bool {
   becomes_true(1s, () => screen(monitor).contains(text))
 }
 
+// The screen's rows, each as its light, its count and its template.
+fn shown_rows(monitor: HostProcess) -> List<Text> {
+  lines = screen(monitor).lines().map(line => "{line}")
+  heading = lines.find_where(line => line.contains("TEMPLATE")) else panic("there's no heading")
+  template_column = lines[heading].find_bytes("TEMPLATE") else panic("it was just found")
+  lines[heading + 1..].filter(line => line.contains("/s ")).map(line => {
+    words = line.words().list()
+    light_and_count = words[..if words[0] == "NEW" { 2 } else { 1 }].join(" ")
+    template = line.char_list()[template_column..].map(char => "{char}").join("")
+    "{light_and_count} {template.trim()}"
+  })
+}
+
 fn append(text: Str) {
   scenarios.main_host().edit_disk(disk => disk.files["app.log"].extend(text))
 }
 
 fn log_of(lines: [Str]) -> Text { lines.map(line => "{line}\n").join("") }
+
+fn shows_line_count(monitor: HostProcess, count: Size) -> Bool {
+  shows(monitor, " {count.with_noun("line", "lines")} ")
+}
+
+// Starts on a log that has these lines, and waits until they're counted.
+fn watch_log(lines: [Str], options: Str = "--settle 0s") -> HostProcess {
+  write_file("app.log", log_of(lines))
+  monitor = start_command("app.log {options}", has_terminal: true)
+  expect shows_line_count(monitor, lines.size)
+  monitor
+}
+
+// Then appends the later lines, and waits for those too.
+fn watch_pair(earlier: [Str], later: [Str]) -> HostProcess {
+  monitor = watch_log(earlier)
+  append(log_of(later))
+  expect shows_line_count(monitor, earlier.size + later.size)
+  monitor
+}
 
 test "it counts lines as they arrive, until q" with scenarios {
   scenarios.run(main, autostart: false, () => {
@@ -32,9 +65,7 @@ test "it counts lines as they arrive, until q" with scenarios {
 
 test "Ctrl-C isn't a success" with scenarios {
   scenarios.run(main, autostart: false, () => {
-    write_file("app.log", "")
-    monitor = start_command("app.log", has_terminal: true)
-    expect shows(monitor, "0 lines")
+    monitor = watch_log([], options: "")
     monitor.type_text("\x03")
     expect monitor.wait_for_exit(1s) == 130
   })
@@ -52,9 +83,7 @@ test "it says so if there's no file or no terminal" with scenarios {
 
 test "it waits for a log that's removed, and follows the next" with scenarios {
   scenarios.run(main, autostart: false, () => {
-    write_file("app.log", "one\n")
-    monitor = start_command("app.log", has_terminal: true)
-    expect shows(monitor, "1 line")
+    monitor = watch_log(["one"], options: "")
     scenarios.remove_file("app.log")
     expect shows(monitor, "Waiting for the log")
     write_file("app.log", "two\nthree\n")
@@ -64,8 +93,7 @@ test "it waits for a log that's removed, and follows the next" with scenarios {
 
 test "--settle sets when messages begin to light up" with scenarios {
   scenarios.run(main, autostart: false, () => {
-    write_file("app.log", "backup succeeded\n")
-    monitor = start_command("app.log --settle 2s", has_terminal: true)
+    monitor = watch_log(["backup succeeded"], options: "--settle 2s")
     expect shows(monitor, "settling in, 2s")
     scenarios.wait(3s)
     append("backup succeeded\nbackup failed\n")
@@ -94,34 +122,18 @@ test "--tail counts only what's written from now on" with scenarios {
 
 test "the terminal is put back after SIGTERM" with scenarios {
   scenarios.run(main, autostart: false, () => {
-    write_file("app.log", "")
-    monitor = start_command("app.log", has_terminal: true)
-    expect shows(monitor, "0 lines")
+    monitor = watch_log([], options: "")
     monitor.signal(:term)
     expect monitor.wait_for_exit(1s) == 143 and not screen(monitor).contains("0 lines")
   })
 }
 
-// The screen's rows, each as its light, its count and its template.
-fn shown_rows(monitor: HostProcess) -> List<Text> {
-  lines = screen(monitor).lines().map(line => "{line}")
-  heading = lines.find_where(line => line.contains("TEMPLATE")) else panic("there's no heading")
-  template_column = lines[heading].find_bytes("TEMPLATE") else panic("it was just found")
-  lines[heading + 1..].filter(line => line.contains("/s ")).map(line => {
-    words = line.words().list()
-    light_and_count = words[..if words[0] == "NEW" { 2 } else { 1 }].join(" ")
-    template = line.char_list()[template_column..].map(char => "{char}").join("")
-    "{light_and_count} {template.trim()}"
-  })
-}
-
 test "a failed request lights up, though its status comes before the request" with scenarios {
   scenarios.run(main, autostart: false, () => {
-    write_file("app.log", "06:00:00 | 200 | 1.2ms | 10.0.0.1 | GET \"/ping\"\n")
-    monitor = start_command("app.log --settle 0s", has_terminal: true)
-    expect shows(monitor, " 1 line ")
-    append("06:00:01 | 500 | 3.4ms | 10.0.0.2 | GET \"/ping\"\n")
-    expect shows(monitor, " 2 lines ")
+    monitor = watch_pair(
+      [`06:00:00 | 200 | 1.2ms | 10.0.0.1 | GET "/ping"`],
+      [`06:00:01 | 500 | 3.4ms | 10.0.0.2 | GET "/ping"`],
+    )
     expect shown_rows(monitor)
       == [`NEW 1 ___ | 500 | ___ | ___ | GET "___"`, `1 ___ | 200 | ___ | ___ | GET "___"`]
   })
@@ -129,19 +141,17 @@ test "a failed request lights up, though its status comes before the request" wi
 
 test "an ID that happens to have \"ok\" or \"up\" in it doesn't light up" with scenarios {
   scenarios.run(main, autostart: false, () => {
-    write_file("app.log", "upload V1StGXR8_Z5jdHi6B-myT stored\n")
-    monitor = start_command("app.log --settle 0s", has_terminal: true)
-    expect shows(monitor, " 1 line ")
-    append("upload V1StGXR8-ok_jdHi6BmyT stored\nupload Up_tGXR8Z5jdHi6BxmyTq stored\n")
-    expect shows(monitor, " 3 lines ")
+    monitor = watch_pair(
+      ["upload V1StGXR8_Z5jdHi6B-myT stored"],
+      ["upload V1StGXR8-ok_jdHi6BmyT stored", "upload Up_tGXR8Z5jdHi6BxmyTq stored"],
+    )
     expect shown_rows(monitor) == ["3 upload ___ stored"]
   })
 }
 
 test "it settles in for 30 seconds, and looks at the log five times a second" with scenarios {
   scenarios.run(main, autostart: false, () => {
-    write_file("app.log", "")
-    monitor = start_command("app.log", has_terminal: true)
+    monitor = watch_log([], options: "")
     expect shows(monitor, "settling in, 30s")
     for count in 1..=3 {
       append("tick\n")
@@ -152,11 +162,10 @@ test "it settles in for 30 seconds, and looks at the log five times a second" wi
 
 test "bad news that starts with \"un\" lights up, even at a name or a blank" with scenarios {
   scenarios.run(main, autostart: false, () => {
-    write_file("app.log", "node responsive\nreplica lag is 5ms\nuser bob left\nGET /cart 200\n")
-    monitor = start_command("app.log --settle 0s", has_terminal: true)
-    expect shows(monitor, " 4 lines ")
-    append("node unresponsive\nreplica lag is UNBOUNDED\nuser una left\nGET /unsubscribe 200\n")
-    expect shows(monitor, " 8 lines ")
+    monitor = watch_pair(
+      ["node responsive", "replica lag is 5ms", "user bob left", "GET /cart 200"],
+      ["node unresponsive", "replica lag is UNBOUNDED", "user una left", "GET /unsubscribe 200"],
+    )
     expect shown_rows(monitor).sorted() == [
       "1 node responsive",
       "1 replica lag is ___",
@@ -170,24 +179,16 @@ test "bad news that starts with \"un\" lights up, even at a name or a blank" wit
 
 test "a fingerprint that starts like an outcome doesn't light up" with scenarios {
   scenarios.run(main, autostart: false, () => {
-    line = "key SHA256:nThbg6kXUpJWGl7E1IGOCspRomTxdCARLviKw6E5SY8 used\n"
-    write_file("app.log", line)
-    monitor = start_command("app.log --settle 0s", has_terminal: true)
-    expect shows(monitor, " 1 line ")
-    append(line.replace("nTh", "No+") + line.replace("nTh", "oN/"))
-    expect shows(monitor, " 3 lines ")
+    line = "key SHA256:nThbg6kXUpJWGl7E1IGOCspRomTxdCARLviKw6E5SY8 used"
+    monitor = watch_pair([line], [line.replace("nTh", "No+"), line.replace("nTh", "oN/")])
     expect shown_rows(monitor) == ["3 key ___ used"]
   })
 }
 
 test "a failed request in a Docker log lights up, and its line is shown as written" with scenarios {
   scenarios.run(main, autostart: false, () => {
-    write_file("app.log", log_of([`{"log":"GET /cart 200\n"}`, `{"log":"GET /orders/7 200\n"}`]))
-    monitor = start_command("app.log --settle 0s", has_terminal: true)
-    expect shows(monitor, " 2 lines ")
     failure = `{"log":"GET /cart 500\n"}`
-    append(log_of([failure]))
-    expect shows(monitor, " 3 lines ")
+    monitor = watch_pair([`{"log":"GET /cart 200\n"}`, `{"log":"GET /orders/7 200\n"}`], [failure])
     expect shown_rows(monitor) == [`NEW 1 {"log":"GET ___ 500 "}`, `2 {"log":"GET ___ 200 "}`]
     monitor.type_text("\r")
     expect shows(monitor, failure)
@@ -197,9 +198,7 @@ test "a failed request in a Docker log lights up, and its line is shown as writt
 test "an escaped command or a broken escape is counted, and does nothing" with scenarios {
   scenarios.run(main, autostart: false, () => {
     lines = [`{"log":"a \u001b]0;x\u0007 b"}`, `{"log":"\ud800 \u12 \q"}`, `{"log":"one\ntwo\`]
-    write_file("app.log", log_of(lines))
-    monitor = start_command("app.log --settle 0s", has_terminal: true)
-    expect shows(monitor, " 3 lines ")
+    monitor = watch_log(lines)
     monitor.type_text("\r")
     expect shows(monitor, lines[0])
     output = monitor.terminal_output()
@@ -238,9 +237,7 @@ test "--surge takes a whole number from 2 to 1,000" with scenarios {
 
 test "the log is still read while a filter is typed" with scenarios {
   scenarios.run(main, autostart: false, () => {
-    write_file("app.log", "queue full\nbackup failed\n")
-    monitor = start_command("app.log --settle 0s", has_terminal: true)
-    expect shows(monitor, " 2 lines ")
+    monitor = watch_log(["queue full", "backup failed"])
     monitor.type_text("/que")
     expect shows(monitor, "/que")
     append("queue full\nbackup failed\n")
@@ -253,16 +250,6 @@ test "the log is still read while a filter is typed" with scenarios {
   })
 }
 
-// Starts on a log that has the first line, and appends the second.
-fn watch_pair(first: Str, second: Str) -> HostProcess {
-  write_file("app.log", log_of([first]))
-  monitor = start_command("app.log --settle 0s", has_terminal: true)
-  expect shows(monitor, " 1 line ")
-  append(log_of([second]))
-  expect shows(monitor, " 2 lines ")
-  monitor
-}
-
 test "a failure lights up, though its key is in camel case" with scenarios {
   (line, good, bad) = each(
     (`{"path":"/cart","DownstreamStatus":*}`, "200", "502"),
@@ -271,25 +258,23 @@ test "a failure lights up, though its key is in camel case" with scenarios {
     ("isSuccess=*", "1", "0"),
   )
   scenarios.run(main, autostart: false, () => {
-    monitor = watch_pair(line.replace("*", good), line.replace("*", bad))
+    monitor = watch_pair([line.replace("*", good)], [line.replace("*", bad)])
     template = line.replace("/cart", "___")
     expect shown_rows(monitor)
       == ["NEW 1 {template.replace("*", bad)}", "1 {template.replace("*", good)}"]
   })
 }
 
-test "a barcode or a long code doesn't" with scenarios {
+test "a barcode or a long code doesn't light up" with scenarios {
   (key, first, second) = each(("barcode", 200, 500), ("responseCode", 4821, 7730))
   scenarios.run(main, autostart: false, () => {
-    expect shown_rows(watch_pair("{key}={first}", "{key}={second}")) == ["2 {key}=___"]
+    expect shown_rows(watch_pair(["{key}={first}"], ["{key}={second}"])) == ["2 {key}=___"]
   })
 }
 
 test "a line of zero bytes is blank, and one after other text is a space" with scenarios {
   scenarios.run(main, autostart: false, () => {
-    write_file("app.log", "\x00\x00\x00\n\nx\x00y\n")
-    monitor = start_command("app.log --settle 0s", has_terminal: true)
-    expect shows(monitor, " 3 lines ")
+    monitor = watch_log(["\x00\x00\x00", "", "x\x00y"])
     expect shown_rows(monitor) == ["2 (blank line)", "1 x y"]
   })
 }
@@ -301,7 +286,7 @@ test "a failed request lights up, though the word after its status could be a un
     ("GET /cart status * bytes 13", "GET ___ status * bytes ___"),
   )
   scenarios.run(main, autostart: false, () => {
-    expect shown_rows(watch_pair(line.replace("*", "200"), line.replace("*", "500")))
+    expect shown_rows(watch_pair([line.replace("*", "200")], [line.replace("*", "500")]))
       == ["NEW 1 {template.replace("*", "500")}", "1 {template.replace("*", "200")}"]
   })
 }
@@ -313,7 +298,7 @@ test "a number with \"ms\", with no label or in no request is still a quantity" 
     ("last status * seconds ago", "120", "240", "last status ___ ago"),
   )
   scenarios.run(main, autostart: false, () => {
-    expect shown_rows(watch_pair(line.replace("*", first), line.replace("*", second)))
+    expect shown_rows(watch_pair([line.replace("*", first)], [line.replace("*", second)]))
       == ["2 {template}"]
   })
 }
@@ -334,7 +319,7 @@ test "a failure lights up beside any color code, and is shown without it" with s
     ),
   )
   scenarios.run(main, autostart: false, () => {
-    monitor = watch_pair(first, second)
+    monitor = watch_pair([first], [second])
     expect shown_rows(monitor) == ["NEW 1 {bad}", "1 {good}"]
     monitor.type_text("\r")
     expect becomes_true(1s, () => screen(monitor).lines().any(line => line.trim() == "2 {bad}"))
@@ -343,7 +328,7 @@ test "a failure lights up beside any color code, and is shown without it" with s
 
 test "a colored status joins a plain one" with scenarios {
   scenarios.run(main, autostart: false, () => {
-    monitor = watch_pair("GET /cart 500", "GET /cart \x1b[38:2::255:0:0m500\x1b[0m")
+    monitor = watch_pair(["GET /cart 500"], ["GET /cart \x1b[38:2::255:0:0m500\x1b[0m"])
     expect shown_rows(monitor) == ["2 GET ___ 500"]
   })
 }
