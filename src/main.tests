@@ -51,6 +51,8 @@ fn watch_pair(earlier: [Str], later: [Str]) -> HostProcess {
   monitor
 }
 
+// ---- Starting and stopping ----
+
 test "it counts lines as they arrive, until q" with scenarios {
   scenarios.run(main, autostart: false, () => {
     write_file("app.log", "one\ntwo\nthr")
@@ -71,6 +73,14 @@ test "Ctrl-C isn't a success" with scenarios {
   })
 }
 
+test "the terminal is put back after SIGTERM" with scenarios {
+  scenarios.run(main, autostart: false, () => {
+    monitor = watch_log([], options: "")
+    monitor.signal(:term)
+    expect monitor.wait_for_exit(1s) == 143 and not screen(monitor).contains("0 lines")
+  })
+}
+
 test "it says so if there's no file or no terminal" with scenarios {
   scenarios.run(main, autostart: false, () => {
     missing = run_command("app.log")
@@ -81,25 +91,7 @@ test "it says so if there's no file or no terminal" with scenarios {
   })
 }
 
-test "it waits for a log that's removed, and follows the next" with scenarios {
-  scenarios.run(main, autostart: false, () => {
-    monitor = watch_log(["one"], options: "")
-    scenarios.remove_file("app.log")
-    expect shows(monitor, "Waiting for the log")
-    write_file("app.log", "two\nthree\n")
-    expect shows(monitor, "3 lines") and not screen(monitor).contains("Waiting")
-  })
-}
-
-test "--settle sets when messages begin to light up" with scenarios {
-  scenarios.run(main, autostart: false, () => {
-    monitor = watch_log(["backup succeeded"], options: "--settle 2s")
-    expect shows(monitor, "settling in, 2s")
-    scenarios.wait(3s)
-    append("backup succeeded\nbackup failed\n")
-    expect shows(monitor, " 1 NEW ")
-  })
-}
+// ---- Options ----
 
 test "it takes a file or --practice, and not both" with scenarios {
   scenarios.run(main, autostart: false, () => {
@@ -120,89 +112,13 @@ test "--tail counts only what's written from now on" with scenarios {
   })
 }
 
-test "the terminal is put back after SIGTERM" with scenarios {
+test "--settle sets when messages begin to light up" with scenarios {
   scenarios.run(main, autostart: false, () => {
-    monitor = watch_log([], options: "")
-    monitor.signal(:term)
-    expect monitor.wait_for_exit(1s) == 143 and not screen(monitor).contains("0 lines")
-  })
-}
-
-test "a failed request lights up, though its status comes before the request" with scenarios {
-  scenarios.run(main, autostart: false, () => {
-    monitor = watch_pair(
-      [`06:00:00 | 200 | 1.2ms | 10.0.0.1 | GET "/ping"`],
-      [`06:00:01 | 500 | 3.4ms | 10.0.0.2 | GET "/ping"`],
-    )
-    expect shown_rows(monitor)
-      == [`NEW 1 ___ | 500 | ___ | ___ | GET "___"`, `1 ___ | 200 | ___ | ___ | GET "___"`]
-  })
-}
-
-test "an ID that happens to have \"ok\" or \"up\" in it doesn't light up" with scenarios {
-  scenarios.run(main, autostart: false, () => {
-    monitor = watch_pair(
-      ["upload V1StGXR8_Z5jdHi6B-myT stored"],
-      ["upload V1StGXR8-ok_jdHi6BmyT stored", "upload Up_tGXR8Z5jdHi6BxmyTq stored"],
-    )
-    expect shown_rows(monitor) == ["3 upload ___ stored"]
-  })
-}
-
-test "it settles in for 30 seconds, and looks at the log five times a second" with scenarios {
-  scenarios.run(main, autostart: false, () => {
-    monitor = watch_log([], options: "")
-    expect shows(monitor, "settling in, 30s")
-    for count in 1..=3 {
-      append("tick\n")
-      expect becomes_true(250ms, () => screen(monitor).contains(" {count} line"))
-    }
-  })
-}
-
-test "bad news that starts with \"un\" lights up, even at a name or a blank" with scenarios {
-  scenarios.run(main, autostart: false, () => {
-    monitor = watch_pair(
-      ["node responsive", "replica lag is 5ms", "user bob left", "GET /cart 200"],
-      ["node unresponsive", "replica lag is UNBOUNDED", "user una left", "GET /unsubscribe 200"],
-    )
-    expect shown_rows(monitor).sorted() == [
-      "1 node responsive",
-      "1 replica lag is ___",
-      "2 GET ___ 200",
-      "2 user ___ left",
-      "NEW 1 node unresponsive",
-      "NEW 1 replica lag is UNBOUNDED",
-    ]
-  })
-}
-
-test "a fingerprint that starts like an outcome doesn't light up" with scenarios {
-  scenarios.run(main, autostart: false, () => {
-    line = "key SHA256:nThbg6kXUpJWGl7E1IGOCspRomTxdCARLviKw6E5SY8 used"
-    monitor = watch_pair([line], [line.replace("nTh", "No+"), line.replace("nTh", "oN/")])
-    expect shown_rows(monitor) == ["3 key ___ used"]
-  })
-}
-
-test "a failed request in a Docker log lights up, and its line is shown as written" with scenarios {
-  scenarios.run(main, autostart: false, () => {
-    failure = `{"log":"GET /cart 500\n"}`
-    monitor = watch_pair([`{"log":"GET /cart 200\n"}`, `{"log":"GET /orders/7 200\n"}`], [failure])
-    expect shown_rows(monitor) == [`NEW 1 {"log":"GET ___ 500 "}`, `2 {"log":"GET ___ 200 "}`]
-    monitor.type_text("\r")
-    expect shows(monitor, failure)
-  })
-}
-
-test "an escaped command or a broken escape is counted, and does nothing" with scenarios {
-  scenarios.run(main, autostart: false, () => {
-    lines = [`{"log":"a \u001b]0;x\u0007 b"}`, `{"log":"\ud800 \u12 \q"}`, `{"log":"one\ntwo\`]
-    monitor = watch_log(lines)
-    monitor.type_text("\r")
-    expect shows(monitor, lines[0])
-    output = monitor.terminal_output()
-    expect not output.contains("\x1b]0;") and not output.has('\x07')
+    monitor = watch_log(["backup succeeded"], options: "--settle 2s")
+    expect shows(monitor, "settling in, 2s")
+    scenarios.wait(3s)
+    append("backup succeeded\nbackup failed\n")
+    expect shows(monitor, " 1 NEW ")
   })
 }
 
@@ -235,18 +151,46 @@ test "--surge takes a whole number from 2 to 1,000" with scenarios {
   })
 }
 
-test "the log is still read while a filter is typed" with scenarios {
+// ---- Following the log ----
+
+test "it settles in for 30 seconds, and looks at the log five times a second" with scenarios {
   scenarios.run(main, autostart: false, () => {
-    monitor = watch_log(["queue full", "backup failed"])
-    monitor.type_text("/que")
-    expect shows(monitor, "/que")
-    append("queue full\nbackup failed\n")
-    expect shows(monitor, " 4 lines ")
-    monitor.type_text("ue\r")
-    expect shows(monitor, `filter "queue": 1 of 2 rows`)
-    expect shown_rows(monitor) == ["2 queue full"]
-    monitor.type_text("/q\x03")
-    expect monitor.wait_for_exit(1s) == 130
+    monitor = watch_log([], options: "")
+    expect shows(monitor, "settling in, 30s")
+    for count in 1..=3 {
+      append("tick\n")
+      expect becomes_true(250ms, () => screen(monitor).contains(" {count} line"))
+    }
+  })
+}
+
+test "it waits for a log that's removed, and follows the next" with scenarios {
+  scenarios.run(main, autostart: false, () => {
+    monitor = watch_log(["one"], options: "")
+    scenarios.remove_file("app.log")
+    expect shows(monitor, "Waiting for the log")
+    write_file("app.log", "two\nthree\n")
+    expect shows(monitor, "3 lines") and not screen(monitor).contains("Waiting")
+  })
+}
+
+test "a line of zero bytes is blank, and one after other text is a space" with scenarios {
+  scenarios.run(main, autostart: false, () => {
+    monitor = watch_log(["\x00\x00\x00", "", "x\x00y"])
+    expect shown_rows(monitor) == ["2 (blank line)", "1 x y"]
+  })
+}
+
+// ---- Status codes ----
+
+test "a failed request lights up, though its status comes before the request" with scenarios {
+  scenarios.run(main, autostart: false, () => {
+    monitor = watch_pair(
+      [`06:00:00 | 200 | 1.2ms | 10.0.0.1 | GET "/ping"`],
+      [`06:00:01 | 500 | 3.4ms | 10.0.0.2 | GET "/ping"`],
+    )
+    expect shown_rows(monitor)
+      == [`NEW 1 ___ | 500 | ___ | ___ | GET "___"`, `1 ___ | 200 | ___ | ___ | GET "___"`]
   })
 }
 
@@ -272,13 +216,6 @@ test "a barcode or a long code doesn't light up" with scenarios {
   })
 }
 
-test "a line of zero bytes is blank, and one after other text is a space" with scenarios {
-  scenarios.run(main, autostart: false, () => {
-    monitor = watch_log(["\x00\x00\x00", "", "x\x00y"])
-    expect shown_rows(monitor) == ["2 (blank line)", "1 x y"]
-  })
-}
-
 test "a failed request lights up, though the word after its status could be a unit" with scenarios {
   (line, template) = each(
     (`"GET /cart HTTP/1.1" * US`, `"GET ___" * US`),
@@ -300,6 +237,66 @@ test "a number with \"ms\", with no label or in no request is still a quantity" 
   scenarios.run(main, autostart: false, () => {
     expect shown_rows(watch_pair([line.replace("*", first)], [line.replace("*", second)]))
       == ["2 {template}"]
+  })
+}
+
+// ---- Outcome words, IDs and addresses ----
+
+test "bad news that starts with \"un\" lights up, even at a name or a blank" with scenarios {
+  scenarios.run(main, autostart: false, () => {
+    monitor = watch_pair(
+      ["node responsive", "replica lag is 5ms", "user bob left", "GET /cart 200"],
+      ["node unresponsive", "replica lag is UNBOUNDED", "user una left", "GET /unsubscribe 200"],
+    )
+    expect shown_rows(monitor).sorted() == [
+      "1 node responsive",
+      "1 replica lag is ___",
+      "2 GET ___ 200",
+      "2 user ___ left",
+      "NEW 1 node unresponsive",
+      "NEW 1 replica lag is UNBOUNDED",
+    ]
+  })
+}
+
+test "an ID that happens to have \"ok\" or \"up\" in it doesn't light up" with scenarios {
+  scenarios.run(main, autostart: false, () => {
+    monitor = watch_pair(
+      ["upload V1StGXR8_Z5jdHi6B-myT stored"],
+      ["upload V1StGXR8-ok_jdHi6BmyT stored", "upload Up_tGXR8Z5jdHi6BxmyTq stored"],
+    )
+    expect shown_rows(monitor) == ["3 upload ___ stored"]
+  })
+}
+
+test "a fingerprint that starts like an outcome doesn't light up" with scenarios {
+  scenarios.run(main, autostart: false, () => {
+    line = "key SHA256:nThbg6kXUpJWGl7E1IGOCspRomTxdCARLviKw6E5SY8 used"
+    monitor = watch_pair([line], [line.replace("nTh", "No+"), line.replace("nTh", "oN/")])
+    expect shown_rows(monitor) == ["3 key ___ used"]
+  })
+}
+
+// ---- Escapes and color codes ----
+
+test "a failed request in a Docker log lights up, and its line is shown as written" with scenarios {
+  scenarios.run(main, autostart: false, () => {
+    failure = `{"log":"GET /cart 500\n"}`
+    monitor = watch_pair([`{"log":"GET /cart 200\n"}`, `{"log":"GET /orders/7 200\n"}`], [failure])
+    expect shown_rows(monitor) == [`NEW 1 {"log":"GET ___ 500 "}`, `2 {"log":"GET ___ 200 "}`]
+    monitor.type_text("\r")
+    expect shows(monitor, failure)
+  })
+}
+
+test "an escaped command or a broken escape is counted, and does nothing" with scenarios {
+  scenarios.run(main, autostart: false, () => {
+    lines = [`{"log":"a \u001b]0;x\u0007 b"}`, `{"log":"\ud800 \u12 \q"}`, `{"log":"one\ntwo\`]
+    monitor = watch_log(lines)
+    monitor.type_text("\r")
+    expect shows(monitor, lines[0])
+    output = monitor.terminal_output()
+    expect not output.contains("\x1b]0;") and not output.has('\x07')
   })
 }
 
@@ -330,5 +327,22 @@ test "a colored status joins a plain one" with scenarios {
   scenarios.run(main, autostart: false, () => {
     monitor = watch_pair(["GET /cart 500"], ["GET /cart \x1b[38:2::255:0:0m500\x1b[0m"])
     expect shown_rows(monitor) == ["2 GET ___ 500"]
+  })
+}
+
+// ---- Filtering and freezing ----
+
+test "the log is still read while a filter is typed" with scenarios {
+  scenarios.run(main, autostart: false, () => {
+    monitor = watch_log(["queue full", "backup failed"])
+    monitor.type_text("/que")
+    expect shows(monitor, "/que")
+    append("queue full\nbackup failed\n")
+    expect shows(monitor, " 4 lines ")
+    monitor.type_text("ue\r")
+    expect shows(monitor, `filter "queue": 1 of 2 rows`)
+    expect shown_rows(monitor) == ["2 queue full"]
+    monitor.type_text("/q\x03")
+    expect monitor.wait_for_exit(1s) == 130
   })
 }
