@@ -12,16 +12,16 @@ fn shows(monitor: HostProcess, text: Str) -> Bool {
   becomes_true(1s, () => screen(monitor).contains(text))
 }
 
-// The screen's rows, each as its light, its count and its template.
+// The screen's rows, each as its badge, its count and its template.
 fn shown_rows(monitor: HostProcess) -> List<Text> {
   lines = screen(monitor).lines().map(line => "{line}")
   heading = lines.find_where(line => line.contains("TEMPLATE")) else panic("there's no heading")
   template_column = lines[heading].find_bytes("TEMPLATE") else panic("it was just found")
   lines[heading + 1..].filter(line => line.contains("/s ")).map(line => {
     words = line.words().list()
-    light_and_count = words[..if words[0] == "NEW" { 2 } else { 1 }].join(" ")
+    badge_and_count = words[..if words[0] is "NEW" | "muted" { 2 } else { 1 }].join(" ")
     template = line.char_list()[template_column..].map(char => "{char}").join("")
-    "{light_and_count} {template.trim()}"
+    "{badge_and_count} {template.trim()}"
   })
 }
 
@@ -219,6 +219,7 @@ test "a barcode or a long code doesn't light up" with scenarios {
 test "a failed request lights up, though the word after its status could be a unit" with scenarios {
   (line, template) = each(
     (`"GET /cart HTTP/1.1" * US`, `"GET ___" * US`),
+    (`"GET /cart HTTP/1.1" * MS`, `"GET ___" * MS`),
     ("GET /cart status=* GB", "GET ___ status=* GB"),
     ("GET /cart status * bytes 13", "GET ___ status * bytes ___"),
   )
@@ -237,6 +238,40 @@ test "a number with \"ms\", with no label or in no request is still a quantity" 
   scenarios.run(main, autostart: false, () => {
     expect shown_rows(watch_pair([line.replace("*", first)], [line.replace("*", second)]))
       == ["2 {template}"]
+  })
+}
+
+test "a labeled status before a unit's name is kept if a request comes later" with scenarios {
+  scenarios.run(main, autostart: false, () => {
+    expect shown_rows(watch_pair(["status 200 US GET /cart"], ["status 500 US GET /cart"]))
+      == ["NEW 1 status 500 US GET ___", "1 status 200 US GET ___"]
+  })
+}
+
+test "a labeled number before a unit's name is a quantity beside TRACE" with scenarios {
+  scenarios.run(main, autostart: false, () => {
+    expect shown_rows(watch_pair(["status 200 US TRACE /cart"], ["status 500 US TRACE /cart"]))
+      == ["2 status ___ TRACE ___"]
+  })
+}
+
+test "a country's code hides a bare status, as README.md's limits say" with scenarios {
+  scenarios.run(main, autostart: false, () => {
+    monitor = watch_pair(["GET /cart -> 200 countryCode=44"], ["GET /cart -> 500 countryCode=44"])
+    expect shown_rows(monitor) == ["2 GET ___ -> ___ countryCode=44"]
+  })
+}
+
+test "a status before a unit's name is kept, and a later duration is one blank" with scenarios {
+  template = "GET ___ httpStatus=* US took ___"
+  (good, bad) = (template.replace("*", "200"), template.replace("*", "503"))
+  (status, rows) = each((200, "2 {good}"), (503, "NEW 1 {bad}\n1 {good}"))
+  scenarios.run(main, autostart: false, () => {
+    monitor = watch_pair(
+      ["GET /cart httpStatus=200 US took 1 min 30 s"],
+      ["GET /pay httpStatus={status} US took 5 ms"],
+    )
+    expect shown_rows(monitor).join("\n") == rows
   })
 }
 
@@ -274,6 +309,23 @@ test "a fingerprint that starts like an outcome doesn't light up" with scenarios
     line = "key SHA256:nThbg6kXUpJWGl7E1IGOCspRomTxdCARLviKw6E5SY8 used"
     monitor = watch_pair([line], [line.replace("nTh", "No+"), line.replace("nTh", "oN/")])
     expect shown_rows(monitor) == ["3 key ___ used"]
+  })
+}
+
+test "a state that ends a path lights up, though another field follows" with scenarios {
+  scenarios.run(main, autostart: false, () => {
+    expect shown_rows(watch_pair(["/dev/sda:online,size=7"], ["/dev/sdb:offline,size=9"]))
+      == ["NEW 1 ___:offline,size=___", "1 ___:online,size=___"]
+  })
+}
+
+test "a word in the middle of a path, or more dots, light nothing" with scenarios {
+  (first, second, template) = each(
+    ("/v1/jobs:start/7", "/v1/jobs:stop/8", "___"),
+    ("disk1...corrupt", "disk2.......corrupt", "___...corrupt"),
+  )
+  scenarios.run(main, autostart: false, () => {
+    expect shown_rows(watch_pair([first], [second])) == ["2 {template}"]
   })
 }
 
@@ -330,6 +382,16 @@ test "a colored status joins a plain one" with scenarios {
   })
 }
 
+test "a failure lights up behind zero bytes, an escape and color codes at once" with scenarios {
+  scenarios.run(main, autostart: false, () => {
+    failure = `{"msg":"db\t` + "\x1b[38:5:196moffline\x1b(B\x1b[m\"}"
+    monitor = watch_pair([`{"msg":"db\tonline"}`], ["\x00\x00\x00{failure}"])
+    expect shown_rows(monitor) == [`NEW 1 {"msg":"db offline"}`, `1 {"msg":"db online"}`]
+    monitor.type_text("\r")
+    expect shows(monitor, ` 2 {"msg":"db\toffline"}`)
+  })
+}
+
 // ---- Filtering and freezing ----
 
 test "the log is still read while a filter is typed" with scenarios {
@@ -344,5 +406,32 @@ test "the log is still read while a filter is typed" with scenarios {
     expect shown_rows(monitor) == ["2 queue full"]
     monitor.type_text("/q\x03")
     expect monitor.wait_for_exit(1s) == 130
+  })
+}
+
+test "rows that merged behind a frozen view stay lit if the filter hides one" with scenarios {
+  (text, row) = each(("web", "NEW 3 copied ___ to tape"), ("copied", "3 copied ___ to tape"))
+  keys = each("A", "aa")
+  scenarios.run(main, autostart: false, () => {
+    monitor = watch_pair([], ["copied db to tape", "copied web to tape"])
+    monitor.type_text("/{text}\rf")
+    expect shows(monitor, "FROZEN")
+    append("copied db2 to tape\n")
+    expect shows(monitor, "1 more line")
+    monitor.type_text("{keys}f/\r")
+    expect shows_line_count(monitor, 3) and shown_rows(monitor) == [row]
+  })
+}
+
+test "A in a frozen view leaves a muted row muted, and an unseen light on" with scenarios {
+  scenarios.run(main, autostart: false, () => {
+    monitor = watch_log(["cache hit", "backup failed"])
+    monitor.type_text("f/backup\rm")
+    expect shows(monitor, "1 muted")
+    append("backup failed\nbackup failed\nbackup stalled\n")
+    expect shows(monitor, "3 more lines")
+    monitor.type_text("Af")
+    expect shows_line_count(monitor, 5)
+    expect shown_rows(monitor) == ["NEW 1 backup stalled", "muted 3 backup failed"]
   })
 }
