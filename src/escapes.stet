@@ -1,7 +1,7 @@
 // Reads a line's escapes. A backslash can also be part of a Windows path, so most are read only in
 // a line that's JSON.
 import scan { unicode_escape }
-import ./terms { without_colors }
+import ./colors { without_colors }
 
 const white_space = ascii_set(" \t\n\x0b\x0c\r")
 

@@ -18,14 +18,9 @@ const address_digits = ascii_set("0123456789abcdefABCDEF:.")
 const quoting = ascii_set(" \"'\\")
 const digits = ascii_set("0123456789")
 const base64_digits = ascii_set_where(c => c.is_letter() or c.is_digit() or c is '+' | '/')
-const settings = ascii_set("0123456789;")
-const color_settings = ascii_set("0123456789;:")
 const max_ipv6_bytes = 45
 const full_ipv6_colons = 7
 const ellipsis = "..."
-
-// `tput sgr0` writes this after an escape byte, before it resets the colors.
-const charset_reset = "(B"
 
 // With these, most random IDs of 21 letters are jumbled, and few names in camel case are.
 const min_jumble_bytes = 16
@@ -59,35 +54,6 @@ pub fn Term.is_wide(self) -> Bool { @text[0] >= first_wide_byte }
 pub fn Term.as_word(self) -> Text { vocabulary.as_label(@text.last_bytes(max_term_bytes)) }
 
 fn is_letter_or_digit(byte: u8) -> Bool { byte.is_letter() or byte.is_digit() or byte >= 0x80 }
-
-pub fn without_colors(line: [u8]) -> List<u8> {
-  claim if not line.has('\x1b') { result == line }
-
-  var plain = List<u8>(), rest = line
-  plain.reserve(line.size)
-  while rest.cut('\x1b') is (before, some(after)) {
-    plain.extend(before)
-    size = color_code_size(after)
-    if size == 0 { plain.push('\x1b') }
-    rest = after[size..]
-  }
-
-  plain.extend(rest)
-  plain
-}
-
-// How many of the bytes after an escape byte are a color code.
-fn color_code_size(after: [u8]) -> Size {
-  claim result <= after.size
-
-  if after.starts_with(charset_reset) { return charset_reset.size }
-  if not after.starts_with("[") { return 0 }
-
-  // Colons belong only to a color. After any other code, one may start a field such as :failed.
-  color_end = after.skip(1, color_settings)
-  end = if after.get(color_end) is none | some('m') { color_end } else { after.skip(1, settings) }
-  if after.get(end) is some(command) and command.is_letter() { end + 1 } else { end }
-}
 
 // Takes off \n, \r and \t, and the backslash that came before a quote.
 pub fn without_final_escapes(text: Str) -> Str {

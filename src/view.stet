@@ -3,11 +3,11 @@ import printf
 import extra/term_ui as ui
 import extra/tui { Run, Style }
 import ./app { App }
+import ./colors { without_colors }
 import ./pattern { Pattern, blank }
 import ./rows { Attention, Id, Row }
 import ./samples { Sample }
 import ./surge { Surge }
-import ./terms
 
 const badge_columns = 5
 const count_columns = 11
@@ -261,7 +261,7 @@ fn age_text(seconds: Int) -> Text {
 }
 
 fn sample_row(sample: Sample) {
-  plain = terms.without_colors(sample.text).utf8_lossy()
+  plain = without_colors(sample.text).utf8_lossy()
   text = printf.replace_control_chars(plain.replace("\t", "  "))
   ending = if sample.cut_bytes > 0 { "… and {counted(sample.cut_bytes, "more byte")}" } else { "" }
   ui.row(gap: 1, () => {
