@@ -1,6 +1,7 @@
 // Turns one line into a pattern, by blanking what's plainly an ID, an address or a duration, and
 // marking the words that say how something went.
 import ./abridge { Abridger }
+import ./addresses { is_address, is_path }
 import ./escapes
 import ./pattern { Kind, Pattern, Token, blank, covers, has_outcome, is_verdict, marks_verdicts }
 import ./terms { Term }
@@ -488,20 +489,4 @@ fn is_all_id(value: Str, label: Str) -> Bool {
 
 fn is_hex_id(text: Str) -> Bool {
   text.size >= min_hex_id_bytes and text.bytes.skip(0, hex_letters) == text.size
-}
-
-// A URL counts too. One slash between two words, as in read/write, doesn't make a path.
-fn is_path(text: Str) -> Bool {
-  text.trim_start_chars(ascii_set(".~")).starts_with("/")
-    or text.count("/") >= 2
-    or (text.has('/') and text.has('.'))
-    or text.has('\\')
-}
-
-fn is_address(text: Str, label: Str) -> Bool {
-  is_path(text)
-    or text.has('@')
-    or terms.is_hex_address(text)
-    or terms.is_host(text)
-    or (text.has('.') and vocabulary.is_address_label(label))
 }

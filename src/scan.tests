@@ -19,7 +19,7 @@ const ids: List<Text> = [
   "550e8400-e29b-41d4-a716-446655440000", "abcdefab-dead-beef-face-abcdefabcdef",
 ]
 
-const addresses: List<Text> = [
+const sample_addresses: List<Text> = [
   "10.0.0.1", "10.0.0.1:8080", "10.0.0.0/8", "::1", "fe80::", "dead:beef::cafe", "[::1]:443",
   "aa:bb:cc:dd:ee:ff", "localhost", "localhost:80", "db:5432", "db.example.com", "db.prod.cluster",
   "ann@example.org", "https://example.com/a?b=c&d=e", "/", "/var/run/db.sock", "src/main.py",
@@ -42,7 +42,7 @@ const durations: List<Text> = [
 ]
 
 test "any ID, address or duration gives the same pattern" {
-  value = each(ids + addresses + durations)
+  value = each(ids + sample_addresses + durations)
   (before, after) =
     each(("sent to ", ""), ("sent to ", ", twice."), ("(peer=", ")"), ("at \"", "\""))
   expect pattern_of("{before}{value}{after}").tokens == pattern_of("{before}1{after}").tokens
@@ -390,14 +390,15 @@ test "a key is never the unit of the number before it" {
 }
 
 test "an outcome that's a field of its own is kept, whichever value comes before it" (choice: u8) {
-  values = ids + addresses + ["05:36:30,120", "2027-01-06T05:36:30Z", "app/main.py:42", "5ms"]
+  values =
+    ids + sample_addresses + ["05:36:30,120", "2027-01-06T05:36:30Z", "app/main.py:42", "5ms"]
   value = each(values)
   words = opposites.join(" ").words().list()
   word = words[choice % words.size]
 
   // A comma can be part of a query. A colon can be part of a URL or a path, or of an address such
   // as ::1:dead.
-  is_hex = word is "bad" | "dead" and value.has(':') and terms.is_hex_address("{value}:0")
+  is_hex = word is "bad" | "dead" and value.has(':') and addresses.is_hex_address("{value}:0")
   takes_colon = value.starts_with("/") or value.contains("://") or is_hex
   joiners = if value.has('?') { [",db=", ";db="] } else { [",db=", ";db=", ",", ";"] }
   for joiner in joiners + (if takes_colon { [] } else { [":"] }) {
@@ -619,7 +620,7 @@ test "an outcome that ends any value is kept, and the value is still one blank" 
   word = words[choice % words.size]
   ending = each("", ".", "!", ": x7", ",size=7", ";/dev/sdb", "(7)", "\"", "...x7", "...ok", ":ok")
   more: List<Text> = ["/dev/sda", "https://a.io:80/b", `\\files\a`, "a.io:80", "05:36:30"]
-  for value in (ids + addresses + more).filter(value => not value.has('?')) {
+  for value in (ids + sample_addresses + more).filter(value => not value.has('?')) {
     for (joiner, shown) in [(":", ":"), ("...", "..."), (".......", "...")] {
       // These spell one IPv6 address.
       if joiner == ":" and word is "bad" | "dead" and value.contains("::") { continue }

@@ -1,4 +1,5 @@
 // Cuts a line into terms: words, punctuation, and things such as URLs that have to stay whole.
+import ./addresses { is_hex_address, is_host }
 import ./vocabulary
 
 const spacing = ascii_set_where(c => c <= ' ' or c == 0x7f)
@@ -14,12 +15,9 @@ const key_bytes = ascii_set_where(c => c.is_letter() or c.is_digit() or "_-.".ha
 const sentence_endings = ascii_set(".:,;")
 const final_marks = ascii_set(".:!?")
 const letters = ascii_set_where(c => c.is_letter())
-const address_digits = ascii_set("0123456789abcdefABCDEF:.")
 const quoting = ascii_set(" \"'\\")
 const digits = ascii_set("0123456789")
 const base64_digits = ascii_set_where(c => c.is_letter() or c.is_digit() or c is '+' | '/')
-const max_ipv6_bytes = 45
-const full_ipv6_colons = 7
 const ellipsis = "..."
 
 // With these, most random IDs of 21 letters are jumbled, and few names in camel case are.
@@ -192,7 +190,7 @@ fn run_size(text: Str) -> Size {
     return text.bytes.find_where(b => b < 0x80 or 0xc0 <= b < first_wide_byte) else text.size
   }
 
-  if bracketed_address_size(text) is some(size) { return size }
+  if addresses.bracketed_address_size(text) is some(size) { return size }
 
   var size = text.bytes.skip(0, plain_bytes), apostrophes = 0
   while size < text.size and continues_run(text, size) {
@@ -234,21 +232,7 @@ fn dots_before_outcome(text: Str, at: Size) -> Size? {
 fn is_colon_before_outcome(text: Str, at: Size) -> Bool {
   require at < text.size
 
-  text[at] == ':' and is_final_outcome(text[at + 1..]) and not is_ipv6_group(text, at + 1)
-}
-
-// Whether the word that starts here is a part of an IPv6 address, as in fe80::dead.
-fn is_ipv6_group(text: [u8], at: Size) -> Bool {
-  require at <= text.size
-
-  (behind, ahead) = (text[..at].last_items(max_ipv6_bytes), text[at..].first_items(max_ipv6_bytes))
-  before = behind[(behind.find_last_where(b => not address_digits.has(b)) else -1) + 1..]
-  after = ahead[..ahead.skip(0, address_digits)]
-  if after.size < ahead.skip(0, letters) { return false }
-  if before.contains("::") or after.contains("::") { return true }
-
-  colons = before.count(b => b == ':')
-  colons <= full_ipv6_colons <= colons + after.trim_chars(sentence_endings).count(b => b == ':')
+  text[at] == ':' and is_final_outcome(text[at + 1..]) and not addresses.is_ipv6_group(text, at + 1)
 }
 
 // Whether this starts with an outcome word that would end an ID, an address or a path. That's so of
@@ -361,17 +345,6 @@ fn continues_run(text: Str, at: Size) -> Bool {
   }
 }
 
-// As in [::1]:8080.
-fn bracketed_address_size(text: Str) -> Size? {
-  require text.size > 0
-
-  if text[0] != '[' { return none }
-  close = text.bytes.skip(1, address_digits)
-  if not text[..close].has(':') or not text[close..].starts_with("]:") { return none }
-  end = text.bytes.skip(close + 2, digits)
-  if end > close + 2 { end } else { none }
-}
-
 // The first colon that divides two things, and isn't part of an ID or an address. It follows a
 // label, or comes before an outcome, as in 05:36:30:ERROR.
 fn dividing_colon(run: Str, earlier: [Term]) -> Size? {
@@ -380,7 +353,12 @@ fn dividing_colon(run: Str, earlier: [Term]) -> Size? {
   first = try run.find(':')
   if run[0] is '/' | '[' or run[first + 1..].starts_with("//") { return none }
 
-  address_end: Size? = if is_hex_address(run) { run.size } else { leading_address_size(run) }
+  address_end: Size? = if is_hex_address(run) {
+    run.size
+  } else {
+    addresses.leading_address_size(run)
+  }
+
   if address_end is none and is_label(run[..first], run[first + 1..], earlier) { return first }
   for at in first..run.size {
     if is_colon_before_outcome(run, at) { return at }
@@ -391,13 +369,6 @@ fn dividing_colon(run: Str, earlier: [Term]) -> Size? {
   }
 
   none
-}
-
-// The size of an IPv6 or MAC address that starts the run and has a colon after it.
-fn leading_address_size(run: Str) -> Size? {
-  start = run.first_bytes(max_ipv6_bytes + 1)
-  size = try start[..start.bytes.skip(0, address_digits)].find_last(':')
-  if is_hex_address(run[..size]) { size } else { none }
 }
 
 // Whether `label`, a colon and `after` are a label and its value, and not one address.
@@ -422,17 +393,6 @@ fn is_label(label: Str, after: Str, earlier: [Term]) -> Bool {
 
   previous = earlier.last_items(3).last_where(term => not term.is_mark()) else return true
   not vocabulary.is_address_label(previous.as_word())
-}
-
-// An IPv6 or MAC address, which may have no digit in it.
-pub fn is_hex_address(text: Str) -> Bool {
-  text.size <= max_ipv6_bytes
-    and text.bytes.skip(0, address_digits) == text.size
-    and text.count(":") >= 2
-}
-
-pub fn is_host(text: Str) -> Bool {
-  text == "localhost" or text.cut_last('.') is (_, some(ending)) and vocabulary.is_domain(ending)
 }
 
 // Whether capitals are strewn through a word, as in a random ID that happens to have no digit.
