@@ -323,7 +323,7 @@ fn Scanner.token_for(self, term: Term, lower: Str) -> Token {
   is_host_name = text.has('-') and vocabulary.is_address_label(@label())
   is_name = is_host_name
     or (vocabulary.is_name_label(@label()) and (@is_assigned or not vocabulary.is_action(lower)))
-  is_id = terms.is_jumbled(text) or (is_name and not vocabulary.ends_with_short_verdict(lower))
+  is_id = vocabulary.is_jumbled(text) or (is_name and not vocabulary.ends_with_short_verdict(lower))
 
   is_outcome = vocabulary.is_outcome(lower, is_id)
     or vocabulary.is_negation(text)

@@ -256,7 +256,7 @@ test "in a name that has no digit, so does a last part that's \"ok\" or \"up\"" 
   has_longer = parts.any(((part, _)) => part is :failed | :done | :down)
   ends_well = parts[parts.size - 1].0 is :ok | :up | :oK | :uP
   name = "{label}{joined(parts, joiner)}"
-  is_id = terms.is_jumbled(name.split_in(ascii_set(" =")).last() else panic("there's a name"))
+  is_id = vocabulary.is_jumbled(name.split_in(ascii_set(" =")).last() else panic("there's a name"))
   is_outcome = has_longer or (ends_well and not is_id)
   expect pattern_of(name).tokens.last()?.kind == some(if is_outcome { Kind.outcome } else { :name })
 }

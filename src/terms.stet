@@ -1,5 +1,6 @@
 // Cuts a line into terms: words, punctuation, and things such as URLs that have to stay whole.
 import ./addresses { is_hex_address, is_host }
+import ./fields { ellipsis, field_starts, first_wide_byte, url_endings }
 import ./vocabulary
 
 const spacing = ascii_set_where(c => c <= ' ' or c == 0x7f)
@@ -8,33 +9,13 @@ const joiners = ascii_set("_-./:@+%~\\")
 // These go on a run whatever is around them, so they can be skipped quickly.
 const plain_bytes = ascii_set_where(c => c.is_letter() or c.is_digit() or "_-:".has(c))
 
-const url_endings = ascii_set_where(c => c <= ' ' or c == 0x7f or "\"'`<>()[]\{}|".has(c))
-const field_starts = ascii_set(",;([")
 const assignments = ascii_set("=:")
-const key_bytes = ascii_set_where(c => c.is_letter() or c.is_digit() or "_-.".has(c))
 const sentence_endings = ascii_set(".:,;")
-const final_marks = ascii_set(".:!?")
-const letters = ascii_set_where(c => c.is_letter())
-const quoting = ascii_set(" \"'\\")
 const digits = ascii_set("0123456789")
-const base64_digits = ascii_set_where(c => c.is_letter() or c.is_digit() or c is '+' | '/')
-const ellipsis = "..."
-
-// With these, most random IDs of 21 letters are jumbled, and few names in camel case are.
-const min_jumble_bytes = 16
-const min_jumble_humps = 3
-const max_bytes_per_capital = 3
-
-// Random IDs often start with a word that's this short.
-const max_chance_word_bytes = 3
 
 // A run that turns out to have a URL in it is cut at its first apostrophe, and the rest is read
 // again. With no limit, one long line of those would take hours.
 const max_apostrophes = 3
-
-// UTF-8 from here up has symbols and the scripts that are written without spaces. A run of those is
-// a term of its own, or a number next to it would blank the whole message.
-const first_wide_byte = 0xe0
 
 // A line of up to this many bytes is always judged whole.
 pub const max_whole_line_bytes = 64 * 1024
@@ -170,8 +151,8 @@ fn run_at(line: Str, at: Size) -> (Size, Size, Size) {
   }
 
   is_whole = run.ends_with("::") and is_hex_address(run)
-  fields = if is_whole { run } else { run.trim_end_chars(sentence_endings) }
-  (start, start + fields.size, start + run.size)
+  trimmed = if is_whole { run } else { run.trim_end_chars(sentence_endings) }
+  (start, start + trimmed.size, start + run.size)
 }
 
 // The size of the run of bytes that belong together at the start of `text`.
@@ -226,31 +207,21 @@ fn dots_before_outcome(text: Str, at: Size) -> Size? {
 
   if not text.bytes[at..].starts_with(ellipsis) or (at > 0 and text[at - 1] == '.') { return none }
   end = text.bytes.skip(at, ".")
-  if is_final_outcome(text[end..]) { end - at } else { none }
+  if fields.is_outcome(text[end..], after: :joining) { end - at } else { none }
 }
 
+// Whether this colon ends a value even if that may have colons of its own.
 fn is_colon_before_outcome(text: Str, at: Size) -> Bool {
   require at < text.size
 
-  text[at] == ':' and is_final_outcome(text[at + 1..]) and not addresses.is_ipv6_group(text, at + 1)
-}
-
-// Whether this starts with an outcome word that would end an ID, an address or a path. That's so of
-// "offline" and "offline,size=7", but not of "offline/7" or "offline.txt".
-fn is_final_outcome(field: Str) -> Bool {
-  var size = field.bytes.skip(0, letters)
-  if field.bytes[size..].first_items(2).equals_no_case_ascii("'t") { size += 2 }
-  if size == 0 or not vocabulary.is_whole_outcome(field[..size]) { return false }
-
-  after = field[size..]
-  if after.starts_with(ellipsis) { return true }
-  if after.strip_prefix(":") is some(more) and starts_with_outcome(more) { return true }
-  next = after.get(after.bytes.skip(0, final_marks)) else return true
-  url_endings.has(next) or field_starts.has(next) or next >= first_wide_byte
+  text[at] == ':'
+    and fields.is_outcome(text[at + 1..], after: :joining)
+    and not addresses.is_ipv6_group(text, at + 1)
 }
 
 // A URL or a path may have commas and pairs of brackets in it, but it doesn't run on over an
-// outcome.
+// outcome. It can have all three kinds of mark: its colons and dots are joining, and its commas and
+// the like are dividing, or listing once its query has begun.
 fn url_size(text: Str) -> Size {
   claim if text.size > 0 and (is_letter_or_digit(text[0]) or joiners.has(text[0])) { result > 0 }
   claim result <= text.size and every at in 0..result { text[at] > ' ' }
@@ -275,9 +246,8 @@ fn url_size(text: Str) -> Size {
     // Any other colon may be part of the path, as in /v1/jobs:start/7.
     is_assignment = byte == '=' or (byte == ':' and at > 0 and text[at - 1] is ')' | ']')
     if field_starts.has(byte) or (is_assignment and not is_query) {
-      // A query may list such words, as in ?state=open,closed.
-      field = text[at + 1..]
-      if assigns_outcome(field) or (not is_query and starts_with_outcome(field)) { return at }
+      mark: fields.Mark = if is_query { :listing } else { :dividing }
+      if fields.is_outcome(text[at + 1..], after: mark) { return at }
     }
 
     if byte is '(' | '[' and is_closed(byte, text.bytes[at + 1..]) {
@@ -296,42 +266,6 @@ fn url_size(text: Str) -> Size {
 fn is_closed(opener: u8, rest: [u8]) -> Bool {
   closer: u8 = if opener == '(' { ')' } else { ']' }
   rest.get(rest.find_in_or_end(url_endings)) == some(closer)
-}
-
-// The key or the word that a field starts with, if any.
-fn first_word(field: Str) -> Str {
-  if not (field.get(0) is some(first) and first.is_letter()) { return "" }
-  field[..field.bytes.skip(0, key_bytes)].trim_end_chars(".")
-}
-
-fn starts_with_outcome(field: Str) -> Bool {
-  word = first_word(field)
-  not word.is_empty()
-    and vocabulary.is_whole_outcome(word)
-    and not starts_value(word, field[word.size..])
-}
-
-// Whether a word is only the start of an ID or an address, as in No+bg6k or info@example.com.
-fn starts_value(word: Str, after: Str) -> Bool {
-  if after.strip_prefix("@") is some(domain) { return is_host(first_word(domain)) }
-
-  rest = after[..after.bytes.skip(0, base64_digits)]
-  could_be_chance = word.size <= max_chance_word_bytes or rest.size >= min_jumble_bytes
-  is_jumbled(rest) or (could_be_chance and rest.bytes.any(b => b.is_digit()))
-}
-
-// As in `status=500` or `db:offline`.
-fn assigns_outcome(field: Str) -> Bool {
-  word = first_word(field)
-  rest = field[word.size..].trim_start_chars(" ")
-  if word.is_empty() or rest.get(0) is not some('=' | ':') { return false }
-
-  key = vocabulary.as_label(word)
-  value = rest[1..].trim_start_chars(quoting)
-  vocabulary.is_code_label(key)
-    or vocabulary.is_result(key, value[..value.bytes.skip(0, digits)])
-    or vocabulary.is_outcome_label(key)
-    or starts_with_outcome(rest[1..].trim_start_chars(" "))
 }
 
 fn continues_run(text: Str, at: Size) -> Bool {
@@ -362,10 +296,12 @@ fn dividing_colon(run: Str, earlier: [Term]) -> Size? {
   if address_end is none and is_label(run[..first], run[first + 1..], earlier) { return first }
   for at in first..run.size {
     if is_colon_before_outcome(run, at) { return at }
+
+    // Any colon may be joining, as above. One that's past any IPv6 or MAC address is dividing too.
     if run[at] != ':' or at < (address_end else first) { continue }
     field = run[at + 1..]
     if field.starts_with("//") { return none }
-    if starts_with_outcome(field) or assigns_outcome(field) { return at }
+    if fields.is_outcome(field, after: :dividing) { return at }
   }
 
   none
@@ -393,18 +329,4 @@ fn is_label(label: Str, after: Str, earlier: [Term]) -> Bool {
 
   previous = earlier.last_items(3).last_where(term => not term.is_mark()) else return true
   not vocabulary.is_address_label(previous.as_word())
-}
-
-// Whether capitals are strewn through a word, as in a random ID that happens to have no digit.
-pub fn is_jumbled(text: Str) -> Bool {
-  if text.size < min_jumble_bytes { return false }
-
-  var capitals = 0, humps = 0
-  for at, byte in text.bytes {
-    if byte is not 'A'..='Z' { continue }
-    capitals += 1
-    if at > 0 and text[at - 1] is 'a'..='z' { humps += 1 }
-  }
-
-  humps >= min_jumble_humps and capitals * max_bytes_per_capital >= text.size
 }

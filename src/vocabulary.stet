@@ -6,6 +6,11 @@ const min_action_bytes = 6
 // This leaves out words such as "under" and "unique", and names such as Una.
 const min_negation_bytes = 8
 
+// With these, most random IDs of 21 letters are jumbled, and few names in camel case are.
+pub const min_jumble_bytes = 16
+const min_jumble_humps = 3
+const max_bytes_per_capital = 3
+
 pub const max_code_bytes = 3
 const max_status_digits = 5
 const punctuation = ascii_set_where(c => not c.is_letter() and not c.is_digit())
@@ -220,6 +225,21 @@ pub fn is_time_unit(word: Str) -> Bool { time_units.has(word) }
 
 // This one takes the word as it was written, since "may" and "sat" aren't dates.
 pub fn is_calendar_name(word: Str) -> Bool { calendar_names.has(word) }
+
+// Whether capitals are strewn through a word, as in a random ID that happens to have no digit.
+// This one takes the word as it was written.
+pub fn is_jumbled(text: Str) -> Bool {
+  if text.size < min_jumble_bytes { return false }
+
+  var capitals = 0, humps = 0
+  for at, byte in text.bytes {
+    if byte is not 'A'..='Z' { continue }
+    capitals += 1
+    if at > 0 and text[at - 1] is 'a'..='z' { humps += 1 }
+  }
+
+  humps >= min_jumble_humps and capitals * max_bytes_per_capital >= text.size
+}
 
 pub fn is_domain(word: Str) -> Bool { domains.has(word) }
 
