@@ -7,7 +7,8 @@ import ./terms { Term, max_term_bytes }
 import ./vocabulary
 
 // A line's start ends at whichever of these comes first. For most lines that's the count, so that
-// even a longer name doesn't move it.
+// even a longer name doesn't move it. Each token takes at least a byte of its line, so this many
+// are enough for any line that has to be judged whole.
 const max_start_tokens = terms.max_whole_line_bytes
 const max_start_bytes = 512 * 1024
 
@@ -23,7 +24,7 @@ pub type Abridger {
   // would take several times as much memory.
   hashes: List<u64> = [],
   distinct: Size = 0,  // how many there were when their repeats were last taken out
-  // These ones are kept in full too, so that "failed" doesn't depend on a hash.
+  // Verdicts are kept in full too, so that "failed" doesn't depend on a hash.
   verdicts: List<Text> = [],
 }
 
@@ -83,6 +84,9 @@ pub fn Abridger.add_outcome(edit self, text: Str) {
   if lower is "failed" | "succeeded" {
     @verdicts.push_unique("{text}")
   } else if lower.contains("failed") {
+    // A line that says "failed" inside a term, as job-42-failed does, mustn't join one that doesn't
+    // either, even if their checksums collide. There can be any number of such terms, so one token
+    // stands for them all.
     @verdicts.push_unique("{blank}failed")
   }
 }
@@ -114,8 +118,8 @@ pub fn Abridger.sum_up(edit self, edit pattern: Pattern) {
   pattern.push(Token { kind: :outcome, text: "…{sum.hex(16)}" }, true)
 }
 
-// What to scan in place of a huge term: its start, the verdicts that are anywhere in it, and its
-// end.
+// What to scan in place of a huge term: its start, the inner outcomes that are anywhere in it,
+// and its end.
 pub fn stand_in_for(term: Term) -> Text {
   require term.text.size > max_term_bytes
   claim result.size > terms.max_whole_line_bytes
@@ -125,15 +129,15 @@ pub fn stand_in_for(term: Term) -> Text {
   // All of a wide term is one outcome.
   if term.is_wide() { return "{start}…{hash(term.text).hex(16)}" }
 
-  var verdicts = Set<Text>(), rest = term.text
+  var outcomes = Set<Text>(), rest = term.text
   while rest.find_in(word_bytes) is some(at) {
     end = rest.bytes.skip(at, word_bytes)
     part = rest[at..end].lower_ascii()
-    for verdict in vocabulary.verdicts_in(part) { verdicts.add(verdict) }
+    for outcome in vocabulary.inner_outcomes_in(part) { outcomes.add(outcome) }
     rest = rest[end..]
   }
 
-  "{start}-{verdicts.keys().sorted().join("-")}-{term.text.last_bytes(term_end_bytes)}"
+  "{start}-{outcomes.keys().sorted().join("-")}-{term.text.last_bytes(term_end_bytes)}"
 }
 
 // The key isn't a secret, since whoever writes the log can already choose a line's row.

@@ -3,14 +3,14 @@ import ./pattern { Pattern }
 import ./rows { Id, Row, Rows }
 
 // Whether a row matched when it had so many lines.
-type Verdict { count: Size, is_match: Bool }
+type CachedMatch { count: Size, is_match: Bool }
 
 pub type Filter {
   pub readonly text: Text,  // as it was typed
   lower_text: Text,
   // It's too slow to search every template each time that the rows are ranked. A template only
-  // changes when its row gains lines, so a verdict holds until the count changes.
-  verdicts: Map<Id, Verdict> = Map(),
+  // changes when its row gains lines, so an answer holds until the count changes.
+  cache: Map<Id, CachedMatch> = Map(),
 }
 
 pub fn Filter.new(text: Str) -> Filter { Filter { text, lower_text: text.lower_ascii() } }
@@ -20,13 +20,13 @@ fn Filter.matches(self, template: Pattern) -> Bool {
 }
 
 fn Filter.judge(edit self, id: Id, row: Row) {
-  if @verdicts.get(id)?.count == row.count { return }
-  @verdicts[id] = Verdict { count: row.count, is_match: @matches(row.pattern) }
+  if @cache.get(id)?.count == row.count { return }
+  @cache[id] = CachedMatch { count: row.count, is_match: @matches(row.pattern) }
 }
 
 // Whether the row matched when it was last ranked. With no filter, every row does.
 pub fn lets_through(filter: Filter?, id: Id) -> Bool {
-  filter is none or filter?.verdicts.get(id)?.is_match == true
+  filter is none or filter?.cache.get(id)?.is_match == true
 }
 
 pub fn narrow(edit filter: Filter?, ranking: [Id], rows: Rows) -> List<Id> {

@@ -127,7 +127,8 @@ pub fn Pattern.drawn_text(self) -> Text {
   if @tokens.is_empty() { "(blank line)" } else { printf.replace_control_chars(@text()) }
 }
 
-// The words that the spec says must never share a row.
+// A verdict is one of the two outcomes that the spec says must never share a row. The proofs follow
+// these through the scanner, and the other outcomes are only tested.
 pub spec fn is_verdict(word: [u8]) -> Bool {
   word is "succeeded" | "Succeeded" | "SUCCEEDED" | "failed" | "Failed" | "FAILED"
 }

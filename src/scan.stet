@@ -130,25 +130,25 @@ pub proof fn backup_lines_stay_apart(template: [Token]) {
 }
 
 // Takes in the term at this position, among its neighbors.
-fn Scanner.read(edit self, line: [Term], at: Size, whole_line: Str) {
-  require at < line.size
+fn Scanner.read(edit self, near: [Term], at: Size, line: Str) {
+  require at < near.size
   proved require @is_sound()
   claim @is_sound()
   claim every word: [u8] {
     if is_verdict(word) {
-      @holds(word) == ((old self).holds(word) or line[at].text == word)
+      @holds(word) == ((old self).holds(word) or near[at].text == word)
     }
   }
 
-  term = line[at]
+  term = near[at]
   var is_candidate = false, takes_no_unit = false
   if vocabulary.is_code(term.text) {
-    is_before_unit = has_unit(line, at)
+    is_before_unit = has_unit(near, at)
     is_candidate = @request.candidate is none
       and not is_before_unit
-      and is_bare_status(line, at)
+      and is_bare_status(near, at)
       and not @ends_with_id_label()
-    takes_no_unit = is_before_unit and @outranks_unit(line, at) and @request.is_in(whole_line)
+    takes_no_unit = is_before_unit and @outranks_unit(near, at) and @request.is_in(line)
     if (takes_no_unit or not is_before_unit) and @is_request_status(term.text) {
       @request.has_status_code = true
     }
@@ -157,10 +157,10 @@ fn Scanner.read(edit self, line: [Term], at: Size, whole_line: Str) {
   @request.look_at(term)
 
   if term.text.size <= terms.max_term_bytes {
-    @add(term, is_key(line, at))
+    @add(term, is_key(near, at))
   } else {
     text = abridge.stand_in_for(term)
-    @add(Term { text, is_spaced: term.is_spaced }, is_key(line, at))
+    @add(Term { text, is_spaced: term.is_spaced }, is_key(near, at))
   }
 
   @takes_no_unit = takes_no_unit
@@ -309,21 +309,21 @@ fn Scanner.token_for(self, term: Term, lower: Str) -> Token {
 
   if @is_status_code(text) or @is_result(text) { return Token { kind: :outcome, text } }
   if is_value(text, @label()) {
-    var verdicts = vocabulary.verdicts_in(lower)
-    if not verdicts.is_empty() and is_all_id(lower, @label()) {
-      verdicts.retain(word => not vocabulary.is_short_verdict(word))
+    var outcomes = vocabulary.inner_outcomes_in(lower)
+    if not outcomes.is_empty() and is_all_id(lower, @label()) {
+      outcomes.retain(word => not vocabulary.is_short_outcome(word))
     }
 
     return Token {
-      kind: if verdicts.is_empty() { :value } else { :outcome },
-      text: blank + verdicts.join("-"),
+      kind: if outcomes.is_empty() { :value } else { :outcome },
+      text: blank + outcomes.join("-"),
     }
   }
 
   is_host_name = text.has('-') and vocabulary.is_address_label(@label())
   is_name = is_host_name
     or (vocabulary.is_name_label(@label()) and (@is_assigned or not vocabulary.is_action(lower)))
-  is_id = vocabulary.is_jumbled(text) or (is_name and not vocabulary.ends_with_short_verdict(lower))
+  is_id = vocabulary.is_jumbled(text) or (is_name and not vocabulary.ends_with_short_outcome(lower))
 
   is_outcome = vocabulary.is_outcome(lower, is_id)
     or vocabulary.is_negation(text)
@@ -354,13 +354,13 @@ fn Scanner.is_request_status(self, text: Str) -> Bool {
 
 // Whether this number before a unit is a status code if its line has a request, as in
 // `HTTP/1.1" 500 US`.
-fn Scanner.outranks_unit(self, line: [Term], at: Size) -> Bool {
-  require at < line.size
+fn Scanner.outranks_unit(self, near: [Term], at: Size) -> Bool {
+  require at < near.size
 
-  text = line[at].text
+  text = near[at].text
   is_http_status(text)
     and (vocabulary.is_code_label(@label()) or @is_result(text))
-    and line.get(at + 1) is some(unit)
+    and near.get(at + 1) is some(unit)
     and terms.without_final_escapes(unit.text) != "ms"
 }
 
@@ -389,14 +389,14 @@ fn is_http_status(text: Str) -> Bool {
 }
 
 // Whether this term is a number from 100 to 599 that stands by itself.
-fn is_bare_status(line: [Term], at: Size) -> Bool {
-  require at < line.size
+fn is_bare_status(near: [Term], at: Size) -> Bool {
+  require at < near.size
 
-  term = line[at]
+  term = near[at]
   if not is_http_status(term.text) { return false }
   if at > 0 and not term.is_spaced { return false }
 
-  next = line.get(at + 1) else return true
+  next = near.get(at + 1) else return true
   next.is_spaced
 }
 
@@ -406,29 +406,29 @@ fn names_unit(lower: Str) -> Bool {
   vocabulary.is_unit(terms.without_final_escapes(lower))
 }
 
-fn has_unit(line: [Term], at: Size) -> Bool {
-  next = line.get(at + 1) else return false
-  names_unit(next.as_word()) and not is_key(line, at + 1)
+fn has_unit(near: [Term], at: Size) -> Bool {
+  next = near.get(at + 1) else return false
+  names_unit(next.as_label()) and not is_key(near, at + 1)
 }
 
 // Whether this term names the next field, as "bytes" does in `status=200 bytes=13`. A colon alone
 // doesn't show that, since one often follows a unit, as in `after 5 seconds: no reply`.
-fn is_key(line: [Term], at: Size) -> Bool {
-  require at < line.size
+fn is_key(near: [Term], at: Size) -> Bool {
+  require at < near.size
 
-  sign = line.get(at + 1) else return false
+  sign = near.get(at + 1) else return false
   if sign.text is not ":" | "=" { return false }
   if sign.text == "=" and not sign.is_spaced { return true }
-  if at < 3 or line[at - 2].text != sign.text { return false }
+  if at < 3 or near[at - 2].text != sign.text { return false }
 
-  previous_key = line[at - 3].as_word()
+  previous_key = near[at - 3].as_label()
   if vocabulary.is_code_label(previous_key) or vocabulary.is_name_label(previous_key) {
     return true
   }
 
   // A result's key may be quoted.
-  key = line[..at - 2].last_items(2).last_where(term => not term.is_mark()) else return false
-  vocabulary.is_result(key.as_word().trim_end_chars("\\"), line[at - 1].text)
+  key = near[..at - 2].last_items(2).last_where(term => not term.is_mark()) else return false
+  vocabulary.is_result(key.as_label().trim_end_chars("\\"), near[at - 1].text)
 }
 
 fn Request.look_at(edit self, term: Term) {

@@ -29,8 +29,8 @@ pub fn Term.is_mark(self) -> Bool { @text.bytes.all(b => not is_letter_or_digit(
 
 pub fn Term.is_wide(self) -> Bool { @text[0] >= first_wide_byte }
 
-// What to look up in the vocabulary. Only its end makes a term a label, so a huge one isn't copied.
-pub fn Term.as_word(self) -> Text { vocabulary.as_label(@text.last_bytes(max_term_bytes)) }
+// How it's spelled as a label. Only its end makes a term a label, so a huge one isn't copied.
+pub fn Term.as_label(self) -> Text { vocabulary.as_label(@text.last_bytes(max_term_bytes)) }
 
 fn is_letter_or_digit(byte: u8) -> Bool { byte.is_letter() or byte.is_digit() or byte >= 0x80 }
 
@@ -328,5 +328,5 @@ fn is_label(label: Str, after: Str, earlier: [Term]) -> Bool {
   if is_host(label) { return false }
 
   previous = earlier.last_items(3).last_where(term => not term.is_mark()) else return true
-  not vocabulary.is_address_label(previous.as_word())
+  not vocabulary.is_address_label(previous.as_label())
 }

@@ -40,16 +40,16 @@ const address_labels = set_of("to from at on via host hostname addr address peer
 
 // These are found anywhere in a term, as in BackupFailed. They're long, so that a random ID won't
 // have one by chance.
-const verdict_stems = ["failed", "failure", "succeed", "success", "unsuccess"]
+const outcome_stems = ["failed", "failure", "succeed", "success", "unsuccess"]
 
 // These count as part of a longer term too, between punctuation, as in job-42-done.
-const verdicts = set_of("""
+const inner_outcomes = set_of("""
   ok fail fails failing error fatal panic denied refused rejected accepted timeout aborted crashed
   killed passed done completed started stopped up down not
   """)
 
 // These don't count in an ID or an address, where they turn up by chance or as in /sign-up.
-const short_verdicts = set_of("ok up")
+const short_outcomes = set_of("ok up")
 
 // These count only on their own, since they could well be part of a host's name or a path.
 const states = set_of("""
@@ -85,8 +85,8 @@ const camel_labels = ["Status", "Code", "Success"]
 // The only label that's two words.
 pub const exited_with = "exited with"
 
-// The words inside a term that tell success from failure.
-pub fn verdicts_in(term: Str) -> List<Str> {
+// The outcomes that count even inside a longer term.
+pub fn inner_outcomes_in(term: Str) -> List<Str> {
   spec is_verdict = term is "succeeded" | "failed"
   claim if is_verdict { result.any(word => word.size > 2) }
 
@@ -99,8 +99,8 @@ pub fn verdicts_in(term: Str) -> List<Str> {
     decreases rest.size
 
     (part, after) = rest.cut_in(punctuation)
-    if verdicts.has(part) { found.push(part) }
-    for tried, stem in verdict_stems {
+    if inner_outcomes.has(part) { found.push(part) }
+    for tried, stem in outcome_stems {
       invariant if is_verdict and tried > 2 or term == "failed" and tried > 0 {
         found.any(word => word.size > 2)
       }
@@ -118,8 +118,8 @@ pub fn is_outcome(word: Str, is_id: Bool) -> Bool {
   claim if word is "succeeded" | "failed" { result }
 
   is_state(word)
-    or verdicts_in(word).any(part => not (is_id and is_short_verdict(part)))
-    or (is_id and is_short_verdict(word.trim_chars(punctuation)))
+    or inner_outcomes_in(word).any(part => not (is_id and is_short_outcome(part)))
+    or (is_id and is_short_outcome(word.trim_chars(punctuation)))
 }
 
 // Whether a word is an outcome as a whole, and not just by a part between its punctuation. This one
@@ -128,8 +128,8 @@ pub fn is_whole_outcome(written: Str) -> Bool {
   word = written.lower_ascii()
   is_state(word)
     or is_negation(written)
-    or verdicts.has(word)
-    or verdict_stems.any(stem => word.contains(stem))
+    or inner_outcomes.has(word)
+    or outcome_stems.any(stem => word.contains(stem))
 }
 
 // As in "unresponsive". This one takes the word as it was written, since unXkPqRsTv is an ID.
@@ -145,11 +145,11 @@ fn is_state(word: Str) -> Bool {
   states.has(word) or ["error", "exception", "n't"].any(ending => word.ends_with(ending))
 }
 
-pub fn is_short_verdict(word: Str) -> Bool { short_verdicts.has(word) }
+pub fn is_short_outcome(word: Str) -> Bool { short_outcomes.has(word) }
 
 // As in sync_ok or link-up. A name with a dot or a slash is more likely to be an address.
-pub fn ends_with_short_verdict(name: Str) -> Bool {
-  is_short_verdict(last_part(name.trim_end_chars(punctuation)))
+pub fn ends_with_short_outcome(name: Str) -> Bool {
+  is_short_outcome(last_part(name.trim_end_chars(punctuation)))
     and not name.has('.')
     and not name.has('/')
 }
