@@ -59,12 +59,6 @@ pub proof fn shared_template_means_same_outcomes(template: [Token], a: [Token], 
   }
 }
 
-// A template never loses a line by growing wider.
-pub proof fn widening_keeps_lines(wider: [Token], template: [Token], line: [Token]) {
-  require covers(wider, template), covers(template, line)
-  claim covers(wider, line)
-}
-
 // Blanks the tokens of `template` that differ from `other`.
 pub fn widen(edit template: [Token], other: [Token]) {
   proved require lines_up(template, other)
