@@ -51,3 +51,16 @@ fn first_escape(json: [u8]) -> (Char, Size)? {
     else => unicode_escape(json)
   }
 }
+
+// Outside JSON, `\"` isn't read, so its backslash ends the term before the quote. This takes it
+// off.
+pub inline fn without_quote_escape(term: Str) -> Str { term.trim_end_chars("\\") }
+
+// Takes off that backslash, and any \n, \r or \t that ends the term.
+pub fn without_final_escapes(text: Str) -> Str {
+  claim if not text.has('\\') { result == text }
+
+  var rest = text
+  while rest.cut_last('\\') is (before, some("" | "n" | "r" | "t")) { rest = before }
+  rest
+}

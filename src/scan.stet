@@ -2,7 +2,7 @@
 // marking the words that say how something went.
 import ./abridge { Abridger }
 import ./addresses { is_address, is_path }
-import ./escapes
+import ./escapes { without_final_escapes, without_quote_escape }
 import ./pattern { Kind, Pattern, Token, blank, covers, has_outcome, is_verdict, marks_verdicts }
 import ./terms { Term }
 import ./vocabulary { max_code_bytes }
@@ -361,15 +361,15 @@ fn Scanner.outranks_unit(self, near: [Term], at: Size) -> Bool {
   is_http_status(text)
     and (vocabulary.is_code_label(@label()) or @is_result(text))
     and near.get(at + 1) is some(unit)
-    and terms.without_final_escapes(unit.text) != "ms"
+    and without_final_escapes(unit.text) != "ms"
 }
 
-// As in `success=0` or `"status": "1006"`. A term keeps the backslash of an escaped quote after it.
+// As in `success=0` or `"status": "1006"`.
 fn Scanner.is_result(self, text: Str) -> Bool {
   if not @is_assigned { return false }
 
-  key = @previous.trim_end_chars("\\")
-  vocabulary.is_result(key, text.trim_end_chars("\\"))
+  key = without_quote_escape(@previous)
+  vocabulary.is_result(key, without_quote_escape(text))
     and (@is_labeled or not (is_path(key) or key.has('@')))
     and not @is_in_object
 }
@@ -403,7 +403,7 @@ fn is_bare_status(near: [Term], at: Size) -> Bool {
 fn names_unit(lower: Str) -> Bool {
   claim if lower is "succeeded" | "failed" { not result }
 
-  vocabulary.is_unit(terms.without_final_escapes(lower))
+  vocabulary.is_unit(without_final_escapes(lower))
 }
 
 fn has_unit(near: [Term], at: Size) -> Bool {
@@ -428,7 +428,7 @@ fn is_key(near: [Term], at: Size) -> Bool {
 
   // A result's key may be quoted.
   key = near[..at - 2].last_items(2).last_where(term => not term.is_mark()) else return false
-  vocabulary.is_result(key.as_label().trim_end_chars("\\"), near[at - 1].text)
+  vocabulary.is_result(without_quote_escape(key.as_label()), near[at - 1].text)
 }
 
 fn Request.look_at(edit self, term: Term) {
@@ -484,7 +484,7 @@ fn is_all_id(value: Str, label: Str) -> Bool {
   require value.size > 0
 
   if vocabulary.is_code_label(label) and value[0].is_digit() { return false }
-  not value.has('\\') or is_value(terms.without_final_escapes(value), label)
+  not value.has('\\') or is_value(without_final_escapes(value), label)
 }
 
 fn is_hex_id(text: Str) -> Bool {

@@ -34,15 +34,6 @@ pub fn Term.as_label(self) -> Text { vocabulary.as_label(@text.last_bytes(max_te
 
 fn is_letter_or_digit(byte: u8) -> Bool { byte.is_letter() or byte.is_digit() or byte >= 0x80 }
 
-// Takes off \n, \r and \t, and the backslash that came before a quote.
-pub fn without_final_escapes(text: Str) -> Str {
-  claim if not text.has('\\') { result == text }
-
-  var rest = text
-  while rest.cut_last('\\') is (before, some("" | "n" | "r" | "t")) { rest = before }
-  rest
-}
-
 // Whether these are letters that stand by themselves. One mark, such as a full stop, may follow.
 pub spec fn is_word_at(line: [u8], start: Int, end: Int) -> Bool {
   0 <= start < end <= line.size

@@ -1,4 +1,5 @@
 // What single words suggest about a line. Unless it says otherwise, a function takes lower case.
+import ./escapes { without_quote_escape }
 
 // This leaves out names such as Fred and Ahmed.
 const min_action_bytes = 6
@@ -163,7 +164,7 @@ pub inline fn split_camel_label(written: Str) -> Text? {
   // escaped quote.
   if written.bytes.last() is not some('s' | 'e' | '\\') { return none }
 
-  word = written.trim_end_chars("\\")
+  word = without_quote_escape(written)
   for ending in camel_labels {
     if word.strip_suffix(ending) is some(start) and not start.is_empty() {
       return "{start}_{written[start.size..]}".lower_ascii()
