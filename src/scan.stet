@@ -3,7 +3,8 @@
 import ./abridge { Abridger }
 import ./addresses { is_address, is_path }
 import ./escapes { without_final_escapes, without_quote_escape }
-import ./pattern { Kind, Pattern, Token, blank, covers, has_outcome, is_verdict, marks_verdicts }
+import ./labels { Context }
+import ./pattern { Pattern, Token, blank, covers, has_outcome, is_verdict, marks_verdicts }
 import ./terms { Term }
 import ./vocabulary { max_code_bytes }
 
@@ -35,13 +36,11 @@ type Scanner {
   pattern: Pattern = Pattern {},
   abridger: Abridger = Abridger.new(),
   request: Request = Request {},
-  previous: Text = "",  // the last term that wasn't punctuation, spelled as a label
-  is_labeled: Bool = false,  // whether that term can say what the next one is
-  is_request_suffix: Bool = false,  // whether it ended a request's path, as in GET /jobs:start
-  is_assigned: Bool = false,  // whether a colon or an equals sign has come since
-  is_in_object: Bool = false,  // whether a brace has, so that the next term is a key of its own
-  takes_no_unit: Bool = false,  // whether that term is a status code, despite the word after it
-  duration_end: Size? = none,  // how many tokens there were after the last duration
+  context: Context = Context.new(),
+  // whether the last word ended a request's path, as in GET /jobs:start
+  is_request_suffix: Bool = false,
+  takes_no_unit: Bool = false,  // whether it is a status code, despite the word after it
+  duration_end: Size? = none,   // how many tokens there were after the last duration
 }
 
 // A verdict is an outcome. It can't be taken for the number before a unit, now or when a duration
@@ -49,7 +48,7 @@ type Scanner {
 spec fn Scanner.is_sound(self) -> Bool {
   marks_verdicts(@pattern.tokens)
     and (if @pattern.tokens.last() is some(last) and is_verdict(last.text) {
-      @previous is "succeeded" | "failed"
+      @context.previous is "succeeded" | "failed"
     })
     and (if @duration_end is some(end) {
       0 < end <= @pattern.tokens.size and not is_verdict(@pattern.tokens[end - 1].text)
@@ -157,10 +156,10 @@ fn Scanner.read(edit self, near: [Term], at: Size, line: Str) {
   @request.look_at(term)
 
   if term.text.size <= terms.max_term_bytes {
-    @add(term, is_key(near, at))
+    @add(term, labels.is_key(near, at))
   } else {
     text = abridge.stand_in_for(term)
-    @add(Term { text, is_spaced: term.is_spaced }, is_key(near, at))
+    @add(Term { text, is_spaced: term.is_spaced }, labels.is_key(near, at))
   }
 
   @takes_no_unit = takes_no_unit
@@ -212,13 +211,12 @@ fn Scanner.add(edit self, term: Term, is_key: Bool) {
   }
 
   if term.is_mark() {
-    if term.text is ":" | "=" { @is_assigned = true }
-    if term.text == "\{" { @is_in_object = true }
-    return @pattern.push(mark_token(term.text), term.is_spaced)
+    token = mark_token(term.text)
+    @context.pass_mark(token)
+    return @pattern.push(token, term.is_spaced)
   }
 
   lower = term.text.lower_ascii()
-  is_exited_with = lower == "with" and vocabulary.is_exited(@label()) and not @ends_with_mark()
   is_request_suffix = not term.is_spaced
     and @pattern.tokens.last()?.text is some(":" | "...")
     and @ends_with_request()
@@ -231,11 +229,8 @@ fn Scanner.add(edit self, term: Term, is_key: Bool) {
   }
 
   if is_unit and vocabulary.is_time_unit(lower) or is_duration(lower) { @end_duration() }
-  label = vocabulary.split_camel_label(term.text) else take lower
-  @is_labeled = is_key or can_label(label, @pattern.tokens[@pattern.tokens.size - 1].kind)
-  @previous = if is_exited_with { vocabulary.exited_with } else { label }
+  @context.pass_word(term.text, lower, @pattern.tokens[@pattern.tokens.size - 1].kind, is_key)
   @is_request_suffix = is_request_suffix
-  (@is_assigned, @is_in_object) = (false, false)
 }
 
 fn Scanner.abridge(edit self, recent: Size) {
@@ -244,29 +239,11 @@ fn Scanner.abridge(edit self, recent: Size) {
   if @pattern.tokens.size < size { @duration_end = none }
 }
 
-fn Scanner.label(self) -> Str {
-  if @is_labeled { @previous } else { "" }
-}
-
-// An address or an ID may end in a label by chance, as /api/user and pod-1-worker do. One that may
-// label an outcome, such as x-b3-status, is trusted unless it's an address.
-fn can_label(lower: Str, kind: Kind) -> Bool {
-  if kind is :word or vocabulary.is_protocol(lower) { return true }
-  if not (lower.bytes.last() is some(last) and last.is_letter()) { return false }
-  if is_path(lower) or lower.has('@') { return false }
-  not lower.has('-')
-    or vocabulary.is_code_label(lower)
-    or vocabulary.is_outcome_label(lower)
-    or vocabulary.is_exited(lower)
-}
-
-fn Scanner.ends_with_mark(self) -> Bool { @pattern.tokens.last()?.kind is some(:mark) }
-
 fn Scanner.ends_with_number(self) -> Bool {
   @pattern.tokens.last() is some(last)
     and last.kind is not :mark
     and last.text != "-"
-    and @previous.trim_start_chars("-").trim_start_chars(number_bytes).is_empty()
+    and @context.previous.trim_start_chars("-").trim_start_chars(number_bytes).is_empty()
 }
 
 // Makes one blank of a duration that has several parts, such as "1m 30s" or "1 hour and 5 minutes".
@@ -308,9 +285,9 @@ fn Scanner.token_for(self, term: Term, lower: Str) -> Token {
   if term.is_wide() { return Token { kind: :outcome, text } }
 
   if @is_status_code(text) or @is_result(text) { return Token { kind: :outcome, text } }
-  if is_value(text, @label()) {
+  if is_value(text, @context.label()) {
     var outcomes = vocabulary.inner_outcomes_in(lower)
-    if not outcomes.is_empty() and is_all_id(lower, @label()) {
+    if not outcomes.is_empty() and is_all_id(lower, @context.label()) {
       outcomes.retain(word => not vocabulary.is_short_outcome(word))
     }
 
@@ -320,21 +297,23 @@ fn Scanner.token_for(self, term: Term, lower: Str) -> Token {
     }
   }
 
-  is_host_name = text.has('-') and vocabulary.is_address_label(@label())
+  is_host_name = text.has('-') and vocabulary.is_address_label(@context.label())
   is_name = is_host_name
-    or (vocabulary.is_name_label(@label()) and (@is_assigned or not vocabulary.is_action(lower)))
+    or (vocabulary.is_name_label(@context.label())
+      and (@context.is_assigned or not vocabulary.is_action(lower)))
   is_id = vocabulary.is_jumbled(text) or (is_name and not vocabulary.ends_with_short_outcome(lower))
 
   is_outcome = vocabulary.is_outcome(lower, is_id)
     or vocabulary.is_negation(text)
-    or (@is_assigned and vocabulary.is_outcome_label(@label()))
+    or (@context.is_assigned and vocabulary.is_outcome_label(@context.label()))
   Token { kind: if is_outcome { :outcome } else if is_name { :name } else { :word }, text }
 }
 
 // As in "exit code 1", "status=503" or "GET /cart 503".
 fn Scanner.is_status_code(self, text: Str) -> Bool {
   if not vocabulary.is_code(text) { return false }
-  (text.size == max_code_bytes and @ends_with_request()) or vocabulary.is_code_label(@label())
+  (text.size == max_code_bytes and @ends_with_request())
+    or vocabulary.is_code_label(@context.label())
 }
 
 // One mark, such as a quote, may have come since.
@@ -343,13 +322,13 @@ fn Scanner.ends_with_request(self) -> Bool {
     return @pattern.tokens.last_items(2).any(token => token.kind is :outcome)
   }
 
-  @previous.starts_with("/")
+  @context.previous.starts_with("/")
     and @pattern.tokens.last_items(3).any(token => vocabulary.is_http_method(token.text))
 }
 
 // Whether a request line that has this status code needs no other.
 fn Scanner.is_request_status(self, text: Str) -> Bool {
-  @is_status_code(text) and text.to_int() is not none and @label() != vocabulary.exited_with
+  @is_status_code(text) and text.to_int() is not none and @context.label() != vocabulary.exited_with
 }
 
 // Whether this number before a unit is a status code if its line has a request, as in
@@ -359,19 +338,19 @@ fn Scanner.outranks_unit(self, near: [Term], at: Size) -> Bool {
 
   text = near[at].text
   is_http_status(text)
-    and (vocabulary.is_code_label(@label()) or @is_result(text))
+    and (vocabulary.is_code_label(@context.label()) or @is_result(text))
     and near.get(at + 1) is some(unit)
     and without_final_escapes(unit.text) != "ms"
 }
 
 // As in `success=0` or `"status": "1006"`.
 fn Scanner.is_result(self, text: Str) -> Bool {
-  if not @is_assigned { return false }
+  if not @context.is_assigned { return false }
 
-  key = without_quote_escape(@previous)
+  key = without_quote_escape(@context.previous)
   vocabulary.is_result(key, without_quote_escape(text))
-    and (@is_labeled or not (is_path(key) or key.has('@')))
-    and not @is_in_object
+    and (@context.is_labeled or not (is_path(key) or key.has('@')))
+    and not @context.is_in_object
 }
 
 // As in `user`, `user:` or `"user" =`. A path such as /user is a blank by now, so it isn't one.
@@ -408,27 +387,7 @@ fn names_unit(lower: Str) -> Bool {
 
 fn has_unit(near: [Term], at: Size) -> Bool {
   next = near.get(at + 1) else return false
-  names_unit(next.as_label()) and not is_key(near, at + 1)
-}
-
-// Whether this term names the next field, as "bytes" does in `status=200 bytes=13`. A colon alone
-// doesn't show that, since one often follows a unit, as in `after 5 seconds: no reply`.
-fn is_key(near: [Term], at: Size) -> Bool {
-  require at < near.size
-
-  sign = near.get(at + 1) else return false
-  if sign.text is not ":" | "=" { return false }
-  if sign.text == "=" and not sign.is_spaced { return true }
-  if at < 3 or near[at - 2].text != sign.text { return false }
-
-  previous_key = near[at - 3].as_label()
-  if vocabulary.is_code_label(previous_key) or vocabulary.is_name_label(previous_key) {
-    return true
-  }
-
-  // A result's key may be quoted.
-  key = near[..at - 2].last_items(2).last_where(term => not term.is_mark()) else return false
-  vocabulary.is_result(without_quote_escape(key.as_label()), near[at - 1].text)
+  names_unit(next.as_label()) and not labels.is_key(near, at + 1)
 }
 
 fn Request.look_at(edit self, term: Term) {

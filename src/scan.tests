@@ -1,4 +1,5 @@
 import random
+import ./pattern { Kind }
 
 fn template(line: Str) -> Text { pattern_of(line).text() }
 
@@ -412,12 +413,12 @@ expect template("fe80::dead:beef") == "___" and template("[::bad]:80") == "___"
 expect template("GET /orders?state=open,closed 200") == "GET ___ 200"
 
 // Each of these says something about the term after it.
-const labels: List<Text> = [
+const sample_labels: List<Text> = [
   "user", "id", "worker", "for", "status", "code", "exit", "msg", "result",
 ]
 
 test "what an address or an ID ends in doesn't change how the rest of the line is read" {
-  label = each(labels)
+  label = each(sample_labels)
   rest = each(" took 5ms", " 12 times", ": got 7", ": 12", "\": no reply", " pick-up", " 200_ok")
   forms = ["/*", "/api/v1/*", "https://a.io/?sort=*", "ann@mail.*", `C\*`, "/failed/*"]
   for form in forms {
@@ -435,7 +436,7 @@ test "what an address or an ID ends in doesn't change how the rest of the line i
 }
 
 expect outcomes("x-b3-status: 503 k8s.io/code=7 HTTP/2 404") == "503 7 404"
-expect pattern_of(`"s3_key": "ann`).tokens.last()?.kind == some(pattern.Kind.name)
+expect pattern_of(`"s3_key": "ann`).tokens.last()?.kind == some(Kind.name)
 
 const url_starts: List<Text> = ["/", "/a/b", "https://a.io/", "http://[::1]:80/", "http://ann@db/"]
 
