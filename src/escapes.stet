@@ -52,8 +52,7 @@ fn first_escape(json: [u8]) -> (Char, Size)? {
   }
 }
 
-// Outside JSON, `\"` isn't read, so its backslash ends the term before the quote. This takes it
-// off.
+// Takes off the backslash of a `\"` that wasn't read, which ends the term before the quote.
 pub inline fn without_quote_escape(term: Str) -> Str { term.trim_end_chars("\\") }
 
 // Takes off that backslash, and any \n, \r or \t that ends the term.

@@ -27,7 +27,13 @@ pub fn Context.pass_mark(edit self, token: Token) {
 }
 
 // Takes the term as it was written and in lower case, and the kind of token that it became.
-pub fn Context.pass_word(edit self, written: Str, take lower: Text, kind: Kind, is_key: Bool) {
+pub inline fn Context.pass_word(
+  edit self,
+  written: Str,
+  take lower: Text,
+  kind: Kind,
+  is_key: Bool,
+) {
   is_exited_with = lower == "with" and vocabulary.is_exited(@label()) and not @follows_mark
   label = vocabulary.split_camel_label(written) else take lower
   @is_labeled = is_key or can_label(label, kind)

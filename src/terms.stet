@@ -23,6 +23,10 @@ pub const max_whole_line_bytes = 64 * 1024
 // No term of such a line is longer, though a byte that isn't UTF-8 is read as three.
 pub const max_term_bytes = 3 * max_whole_line_bytes
 
+// How many of a term's neighbors can bear on it.
+pub const terms_behind = 4
+pub const terms_ahead = 2
+
 pub data Term { text: Str, is_spaced: Bool } where text.size > 0
 
 pub fn Term.is_mark(self) -> Bool { @text.bytes.all(b => not is_letter_or_digit(b)) }

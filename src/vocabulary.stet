@@ -12,6 +12,9 @@ pub const min_jumble_bytes = 16
 const min_jumble_humps = 3
 const max_bytes_per_capital = 3
 
+// Few words this long can be spelled with the letters a to f.
+pub const min_hex_id_bytes = 6
+
 pub const max_code_bytes = 3
 const max_status_digits = 5
 const punctuation = ascii_set_where(c => not c.is_letter() and not c.is_digit())
