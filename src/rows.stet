@@ -1,5 +1,7 @@
 // The templates and their counts. The catalog decides where a line goes, and this module keeps the
-// books.
+// books. The terms that its claims use are in rows/specs.stet.
+part rows/specs, rows/lemmas
+
 import ./activity { Activity }
 import ./pattern { Pattern, Token, covers, lines_up, stands_for }
 import ./samples { Samples }
@@ -86,23 +88,6 @@ fn Row.light_since(self, seen: Seen) -> Attention? {
 
 type Slot = row(Row) | merged_into(Id)
 
-spec fn lines_in(slot: Slot) -> Int {
-  if slot is :row(row) { row.count } else { 0 }
-}
-
-// Where the merges that began at `id` have led.
-spec fn home(slots: [Slot], id: Int) -> Int {
-  claim if 0 <= id { 0 <= result <= id }
-  claim not (0 <= result < slots.size and slots[result] is :merged_into(next) and next < result)
-  decreases max(id, 0)
-
-  if 0 <= id < slots.size and slots[id] is :merged_into(next) and next < id {
-    home(slots, next)
-  } else {
-    id
-  }
-}
-
 pub type Rows {
   slots: List<Slot> = [],
   pub readonly total: Size = 0,
@@ -119,245 +104,6 @@ pub type Rows {
       :merged_into(older) => older < id
     }
   }
-
-pub spec fn Rows.id_count(self) -> Int { @slots.size }
-
-pub spec fn Rows.home(self, id: Int) -> Int { home(@slots, id) }
-
-pub spec fn Rows.count(self, id: Int) -> Int {
-  if @slots.get(home(@slots, id)) is some(slot) { lines_in(slot) } else { 0 }
-}
-
-pub spec fn Rows.template(self, id: Int) -> [Token] {
-  if @slots.get(home(@slots, id)) is some(:row(row)) { row.pattern.tokens } else { [] }
-}
-
-pub spec fn Rows.attention(self, id: Int) -> Attention {
-  if @slots.get(home(@slots, id)) is some(:row(row)) { row.attention } else { :familiar }
-}
-
-pub spec fn Rows.is_new(self, id: Int) -> Bool { @attention(id) is :new }
-
-pub spec fn Rows.new_at(self, id: Int) -> Int {
-  if @slots.get(home(@slots, id)) is some(:row(row)) { row.new_at } else { 0 }
-}
-
-pub spec fn Rows.surge_lit_at(self, id: Int) -> Int {
-  if @slots.get(home(@slots, id)) is some(:row(row)) { row.surge_lit_at } else { 0 }
-}
-
-pub spec fn Rows.surge_began(self, id: Int) -> Int {
-  if @slots.get(home(@slots, id)) is some(:row(row)) { began_at(row.latest_surge) } else { 0 }
-}
-
-pub spec fn Rows.is_surge_lit_since(self, id: Int, second: Int) -> Bool {
-  @attention(id).is_lit and @surge_lit_at(id) > second
-}
-
-pub spec fn Rows.is_new_since(self, id: Int, seen: Int) -> Bool {
-  @is_new(id) and @new_at(id) > seen
-}
-
-// The list has each row once, and nothing else.
-pub spec fn Rows.is_listed_by(self, ids: [Id]) -> Bool {
-  every id: Id {
-    ids.count_of(id) == if id < @id_count() and @home(id) == id { 1 } else { 0 }
-  }
-}
-
-// Nothing differs but the surges, and which rows are lit or muted.
-pub spec fn Rows.has_same_lines(self, earlier: Rows) -> Bool {
-  @total == earlier.total and @id_count() == earlier.id_count() and every id in 0..@id_count() {
-    @home(id) == earlier.home(id)
-      and @count(id) == earlier.count(id)
-      and @template(id) == earlier.template(id)
-      and @new_at(id) == earlier.new_at(id)
-  }
-}
-
-pub spec fn Rows.has_same_surges(self, earlier: Rows) -> Bool {
-  @tested_until == earlier.tested_until and every id in 0..@id_count() {
-    @surge_lit_at(id) == earlier.surge_lit_at(id) and @surge_began(id) == earlier.surge_began(id)
-  }
-}
-
-// **Lights up for a surge** exactly when one has begun while its row wasn't muted. No count or
-// template changes, no light goes out, and no row is muted or unmuted.
-pub spec fn Rows.only_adds_surges(self, earlier: Rows) -> Bool {
-  @has_same_lines(earlier)
-    and earlier.tested_until <= @tested_until
-    and every id in 0..@id_count() {
-      if @surge_began(id) > earlier.tested_until and earlier.attention(id) is not :muted {
-        @attention(id) == (if earlier.is_new(id) { :new } else { :surge })
-          and @surge_lit_at(id) == @tested_until
-      } else {
-        @attention(id) == earlier.attention(id) and @surge_lit_at(id) == earlier.surge_lit_at(id)
-      }
-    }
-}
-
-// Nothing differs but that `id`'s row has this attention.
-pub spec fn Rows.sets_attention(self, id: Int, attention: Attention, earlier: Rows) -> Bool {
-  @has_same_lines(earlier) and @has_same_surges(earlier) and every other in 0..@id_count() {
-    @attention(other)
-      == if @home(other) == @home(id) { attention } else { earlier.attention(other) }
-  }
-}
-
-// Each earlier row is still in one piece, and its template covers all that it did. Its light is on
-// if it was, and it's only muted if it was.
-pub spec fn Rows.continues(self, earlier: Rows) -> Bool {
-  earlier.id_count() <= @id_count()
-    and earlier.total <= @total
-    and earlier.tested_until <= @tested_until
-    and every id in 0..earlier.id_count() {
-      @home(earlier.home(id)) == @home(id)
-        and stands_for(@template(id), earlier.template(id))
-        and @attention(id).urgency >= earlier.attention(id).urgency
-        and @new_at(id) >= earlier.new_at(id)
-        and @surge_lit_at(id) >= earlier.surge_lit_at(id)
-    }
-}
-
-// So the template of a line's row covers it for good, through any merges.
-pub proof fn line_stays_covered(rows: Rows, earlier: Rows, id: Id, line: [Token]) {
-  require rows.continues(earlier), id < earlier.id_count(), covers(earlier.template(id), line)
-  claim covers(rows.template(id), line)
-}
-
-pub proof fn continues_twice(first: Rows, second: Rows, third: Rows) {
-  require second.continues(first), third.continues(second)
-  claim third.continues(first)
-}
-
-// Whether one of the earlier rows that `id`'s has been made from was NEW.
-pub spec fn Rows.inherits_new(self, id: Int, earlier: Rows) -> Bool {
-  any part in 0..earlier.id_count() { @home(part) == @home(id) and earlier.is_new(part) }
-}
-
-// Each NEW light was on earlier, or is dated later than that.
-pub spec fn Rows.dates_new_lights(self, earlier: Rows) -> Bool {
-  every id in 0..@id_count() {
-    if @is_new(id) { @inherits_new(id, earlier) or @new_at(id) > earlier.total }
-  }
-}
-
-pub spec fn Rows.has_no_new_light(self, earlier: Rows) -> Bool {
-  every id in 0..@id_count() {
-    if @is_new(id) { @inherits_new(id, earlier) }
-  }
-}
-
-pub spec fn Rows.inherits_surge(self, id: Int, earlier: Rows) -> Bool {
-  any part in 0..earlier.id_count() {
-    @home(part) == @home(id) and earlier.attention(part) is :surge
-  }
-}
-
-// Each SURGE light was on earlier, or is from a later test.
-pub spec fn Rows.dates_surge_lights(self, earlier: Rows) -> Bool {
-  every id in 0..@id_count() {
-    if @attention(id) is :surge {
-      @inherits_surge(id, earlier) or @surge_lit_at(id) > earlier.tested_until
-    }
-  }
-}
-
-// Every row is just as it was, apart from `id`'s and those that have merged into it. No test has
-// been made, so it shows SURGE only if one of them did.
-pub spec fn Rows.changes_only(self, id: Int, earlier: Rows) -> Bool {
-  earlier.id_count() <= @id_count()
-    and @tested_until == earlier.tested_until
-    and (if @attention(id) is :surge { @inherits_surge(id, earlier) })
-    and every other in 0..@id_count() {
-      @home(other) == @home(id)
-        or (other < earlier.id_count()
-          and @home(other) == earlier.home(other)
-          and identical(@slots[other], earlier.slots[other]))
-    }
-}
-
-pub proof fn changes_only_twice(first: Rows, second: Rows, third: Rows, id: Id) {
-  require id < second.id_count(), second.changes_only(id, first)
-  require third.changes_only(id, second), third.continues(second)
-  claim third.changes_only(id, first)
-}
-
-// All that has happened is that rows have merged into `id`'s, which is NEW if any of them was.
-pub spec fn Rows.only_merges_into(self, id: Int, earlier: Rows) -> Bool {
-  @total == earlier.total
-    and @id_count() == earlier.id_count()
-    and @continues(earlier)
-    and @changes_only(id, earlier)
-    and @is_new(id) == @inherits_new(id, earlier)
-}
-
-// How many of the earlier lines are in the rows that `id`'s has been made from.
-pub spec fn Rows.inherited(self, id: Int, earlier: Rows) -> Int {
-  inherited_below(self, id, earlier, earlier.id_count())
-}
-
-spec fn inherited_below(rows: Rows, id: Int, earlier: Rows, end: Int) -> Int {
-  if not 0 < end <= earlier.slots.size { return 0 }
-  last = if rows.home(end - 1) == rows.home(id) { lines_in(earlier.slots[end - 1]) } else { 0 }
-  inherited_below(rows, id, earlier, end - 1) + last
-}
-
-// If only one row has changed, it has all the new lines.
-pub proof fn one_row_has_the_new_lines(rows: Rows, id: Int, earlier: Rows) {
-  require 0 <= id < rows.id_count(), rows.changes_only(id, earlier)
-  claim rows.count(id) == rows.inherited(id, earlier) + rows.total - earlier.total
-
-  counts_below(rows, id, earlier, rows.id_count())
-}
-
-proof fn counts_below(rows: Rows, id: Int, earlier: Rows, end: Int) {
-  require 0 <= id < rows.id_count(), rows.changes_only(id, earlier), 0 <= end <= rows.id_count()
-
-  spec earlier_end = min(end, earlier.id_count())
-  claim rows.slots[..end].sum(slot => lines_in(slot))
-    == earlier.slots[..earlier_end].sum(slot => lines_in(slot))
-      - inherited_below(rows, id, earlier, earlier_end)
-      + (if rows.home(id) < end { rows.count(id) } else { 0 })
-
-  decreases end
-
-  if end > 0 { counts_below(rows, id, earlier, end - 1) }
-}
-
-// A key changes one row of a frozen view, and the row behind it gets the light that it's due.
-pub proof fn lights_stay_dated(was: Rows, was_shown: Rows, now: Rows, shown: Rows, id: Int) {
-  require 0 <= id < was_shown.id_count(), was.continues(was_shown), was.dates_new_lights(was_shown)
-  require shown.sets_attention(id, shown.attention(id), was_shown)
-  require now.sets_attention(id, now.attention(id), was)
-  require now.is_new(id) == (was.is_new_since(id, shown.total) or was.inherits_new(id, shown))
-  require was.dates_surge_lights(was_shown)
-  require if now.attention(id) is :surge {
-    was.is_surge_lit_since(id, shown.tested_until) or was.inherits_surge(id, shown)
-  }
-
-  claim now.dates_new_lights(shown) and now.dates_surge_lights(shown)
-
-  prove every part in 0..shown.id_count() {
-    if was.home(part) != was.home(id) { shown.home(part) != shown.home(id) }
-  }
-}
-
-proof fn home_after_merge(before: [Slot], after: [Slot], older: Id, newer: Id, id: Int) {
-  require 0 <= id < before.size, before.size == after.size, older < newer < before.size
-  require before[older] is :row(_), after[older] is :row(_), before[newer] is :row(_)
-  require after[newer] is :merged_into(target) and target == older
-  require every at in 0..before.size {
-    at == older or at == newer or identical(before[at], after[at])
-  }
-
-  claim home(after, id) == if home(before, id) == newer { older } else { home(before, id) }
-  decreases id
-
-  if before[id] is :merged_into(next) and next < id {
-    home_after_merge(before, after, older, newer, next)
-  }
-}
 
 pub fn Rows.new() -> Rows { Rows {} }
 
@@ -512,35 +258,6 @@ pub fn Rows.acknowledge_as_in(edit self, shown: Rows) {
     light = shown.row(part).attention
     if light.is_lit and light.urgency > @row(part).attention.urgency { @set_attention(part, light) }
   }
-}
-
-// Only lights have changed. Those that are on are the ones that `shown` has, and the ones that had
-// come on since.
-pub spec fn Rows.follows_acknowledgments(self, shown: Rows, earlier: Rows) -> Bool {
-  @has_same_lines(earlier)
-    and @continues(shown)
-    and @dates_new_lights(shown)
-    and @dates_surge_lights(shown)
-    and every id in 0..@id_count() {
-      @is_new_since(id, shown.total) == earlier.is_new_since(id, shown.total)
-        and @is_surge_lit_since(id, shown.tested_until)
-          == earlier.is_surge_lit_since(id, shown.tested_until)
-    }
-}
-
-// What's left of a row's light, going by the rows of `shown` that are below `end`.
-spec fn Rows.light_due(self, id: Int, shown: Rows, end: Int) -> Attention {
-  if not @attention(id).is_lit { return @attention(id) }
-  if @is_new_since(id, shown.total) or @has_part(id, :new, shown, end) { return :new }
-  if @is_surge_lit_since(id, shown.tested_until) or @has_part(id, :surge, shown, end) {
-    return :surge
-  }
-
-  :familiar
-}
-
-spec fn Rows.has_part(self, id: Int, light: Attention, shown: Rows, end: Int) -> Bool {
-  any part in 0..end { @home(part) == @home(id) and shown.attention(part) == light }
 }
 
 // The attention that a row is due, going by `shown`, an earlier copy of these rows that the
