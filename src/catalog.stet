@@ -78,7 +78,7 @@ pub fn Catalog.add(edit self, line: Line) -> Id {
 
   // **Lights up** if it's unfamiliar and settling in is over. Otherwise a dark row stays dark.
   claim @rows.is_new(result)
-    == (@rows.inherits_new(result, old @rows)
+    == (@rows.inherits(result, :new, old @rows)
       or (line.is_after_settling and not (old self).knows(tokens, pattern.outline(tokens))))
 
   // This is how a frozen view can tell a light that it doesn't show.
@@ -108,7 +108,7 @@ fn Catalog.add_by_likeness(edit self, line: Line, scanned: Pattern) -> Id {
   claim covers(@rows.template(result), scanned.tokens) and @rows.continues(old @rows)
   spec is_known = (old self).knows(scanned.tokens, pattern.outline(scanned.tokens))
   claim @rows.is_new(result)
-    == (@rows.inherits_new(result, old @rows) or (line.is_after_settling and not is_known))
+    == (@rows.inherits(result, :new, old @rows) or (line.is_after_settling and not is_known))
   claim if is_known { @rows.id_count() == (old @rows).id_count() }
   claim if line.is_after_settling and not is_known { @rows.new_at(result) >= @rows.total }
   claim result < @rows.id_count() and @rows.changes_only(result, old @rows)
@@ -142,7 +142,7 @@ fn count_in_match(edit rows: Rows, found: Match, line: Line, scanned: Pattern) -
 
   claim if not found.rows.is_empty() { rows.id_count() == (old rows).id_count() }
   claim rows.is_new(result)
-    == (rows.inherits_new(result, old rows)
+    == (rows.inherits(result, :new, old rows)
       or (found.fit is :unfamiliar and line.is_after_settling))
   claim if found.fit is :unfamiliar and line.is_after_settling { rows.new_at(result) == rows.total }
 

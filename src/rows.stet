@@ -264,10 +264,10 @@ pub fn Rows.acknowledge_as_in(edit self, shown: Rows) {
 // operator has been acting on. The row may be several rows there, and it may have lit up since.
 pub fn Rows.attention_due(self, id: Id, shown: Rows) -> Attention {
   proved require id < @id_count() and shown.id_count() <= @id_count()
-  claim (result is :new) == (@is_new_since(id, shown.total) or @inherits_new(id, shown))
+  claim (result is :new) == (@is_new_since(id, shown.total) or @inherits(id, :new, shown))
   claim if result is not :new {
     (result is :surge)
-      == (@is_surge_lit_since(id, shown.tested_until) or @inherits_surge(id, shown))
+      == (@is_surge_lit_since(id, shown.tested_until) or @inherits(id, :surge, shown))
   }
 
   claim every part in 0..shown.id_count() {

@@ -45,10 +45,10 @@ pub proof fn lights_stay_dated(was: Rows, was_shown: Rows, now: Rows, shown: Row
   require 0 <= id < was_shown.id_count(), was.continues(was_shown), was.dates_new_lights(was_shown)
   require shown.sets_attention(id, shown.attention(id), was_shown)
   require now.sets_attention(id, now.attention(id), was)
-  require now.is_new(id) == (was.is_new_since(id, shown.total) or was.inherits_new(id, shown))
+  require now.is_new(id) == (was.is_new_since(id, shown.total) or was.inherits(id, :new, shown))
   require was.dates_surge_lights(was_shown)
   require if now.attention(id) is :surge {
-    was.is_surge_lit_since(id, shown.tested_until) or was.inherits_surge(id, shown)
+    was.is_surge_lit_since(id, shown.tested_until) or was.inherits(id, :surge, shown)
   }
 
   claim now.dates_new_lights(shown) and now.dates_surge_lights(shown)

@@ -117,27 +117,23 @@ pub spec fn Rows.continues(self, earlier: Rows) -> Bool {
     }
 }
 
-// Whether one of the earlier rows that `id`'s has been made from was NEW.
-pub spec fn Rows.inherits_new(self, id: Int, earlier: Rows) -> Bool {
-  any part in 0..earlier.id_count() { @home(part) == @home(id) and earlier.is_new(part) }
+// Whether one of the earlier rows that `id`'s has been made from had this attention.
+pub spec fn Rows.inherits(self, id: Int, attention: Attention, earlier: Rows) -> Bool {
+  any part in 0..earlier.id_count() {
+    @home(part) == @home(id) and earlier.attention(part) == attention
+  }
 }
 
 // Each NEW light was on earlier, or is dated later than that.
 pub spec fn Rows.dates_new_lights(self, earlier: Rows) -> Bool {
   every id in 0..@id_count() {
-    if @is_new(id) { @inherits_new(id, earlier) or @new_at(id) > earlier.total }
+    if @is_new(id) { @inherits(id, :new, earlier) or @new_at(id) > earlier.total }
   }
 }
 
 pub spec fn Rows.has_no_new_light(self, earlier: Rows) -> Bool {
   every id in 0..@id_count() {
-    if @is_new(id) { @inherits_new(id, earlier) }
-  }
-}
-
-pub spec fn Rows.inherits_surge(self, id: Int, earlier: Rows) -> Bool {
-  any part in 0..earlier.id_count() {
-    @home(part) == @home(id) and earlier.attention(part) is :surge
+    if @is_new(id) { @inherits(id, :new, earlier) }
   }
 }
 
@@ -145,7 +141,7 @@ pub spec fn Rows.inherits_surge(self, id: Int, earlier: Rows) -> Bool {
 pub spec fn Rows.dates_surge_lights(self, earlier: Rows) -> Bool {
   every id in 0..@id_count() {
     if @attention(id) is :surge {
-      @inherits_surge(id, earlier) or @surge_lit_at(id) > earlier.tested_until
+      @inherits(id, :surge, earlier) or @surge_lit_at(id) > earlier.tested_until
     }
   }
 }
@@ -155,7 +151,7 @@ pub spec fn Rows.dates_surge_lights(self, earlier: Rows) -> Bool {
 pub spec fn Rows.changes_only(self, id: Int, earlier: Rows) -> Bool {
   earlier.id_count() <= @id_count()
     and @tested_until == earlier.tested_until
-    and (if @attention(id) is :surge { @inherits_surge(id, earlier) })
+    and (if @attention(id) is :surge { @inherits(id, :surge, earlier) })
     and every other in 0..@id_count() {
       @home(other) == @home(id)
         or (other < earlier.id_count()
@@ -170,7 +166,7 @@ pub spec fn Rows.only_merges_into(self, id: Int, earlier: Rows) -> Bool {
     and @id_count() == earlier.id_count()
     and @continues(earlier)
     and @changes_only(id, earlier)
-    and @is_new(id) == @inherits_new(id, earlier)
+    and @is_new(id) == @inherits(id, :new, earlier)
 }
 
 // How many of the earlier lines are in the rows that `id`'s has been made from.
