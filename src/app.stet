@@ -294,7 +294,7 @@ pub fn App.acknowledge(edit self) {
   }
 
   id = @target() else return
-  if @rows().row(id).attention.is_lit { @set_attention(id, :familiar) }
+  if @rows().row(id).attention.is_lit { @set_attention([id], :familiar) }
   @rank()
 }
 
@@ -321,7 +321,7 @@ pub fn App.acknowledge_all(edit self) {
     @rows().attention(id) == if was.is_lit and not (old self).hides(id) { :familiar } else { was }
   }
 
-  @acknowledge_rows(@unhidden_rows())
+  @set_attention(@rows().lit_among(@unhidden_rows()), :familiar)
   @rank()
 }
 
@@ -350,39 +350,31 @@ pub fn App.toggle_mute(edit self) {
   }
 
   id = @target() else return
-  @set_attention(id, if @rows().row(id).attention is :muted { :familiar } else { :muted })
+  @set_attention([id], if @rows().row(id).attention is :muted { :familiar } else { :muted })
   @rank()
 }
 
-// Behind a frozen view the row may have lit up or merged. A key only speaks for what's shown, so
-// the row behind may be due more attention than this.
-fn App.set_attention(edit self, id: Id, attention: Attention) {
-  proved require id < @rows().id_count() and not attention.is_lit
+// `a`, `A` and `m` all come here. Behind a frozen view a row may have lit up or merged, so it may
+// be due more attention than this.
+fn App.set_attention(edit self, ids: [Id], attention: Attention) {
+  proved require not attention.is_lit and every id in ids { id < @rows().id_count() }
   claim @differs_only_in_attention(old self)
-  claim @rows().sets_attention(id, attention, (old self).rows())
+  claim @rows().sets_attention(ids, attention, (old self).rows())
+  claim if @is_frozen() { @catalog.rows.follows(ids, @rows(), old @catalog.rows) }
 
   if edit @frozen is some(snapshot) {
     spec was_shown = snapshot.rows
-    snapshot.rows.set_attention(id, attention)
-    @catalog.set_attention(id, @catalog.rows.attention_due(id, snapshot.rows))
-    proof lights_stay_dated(old @catalog.rows, was_shown, @catalog.rows, snapshot.rows, id)
+    snapshot.rows.set_attention(ids, attention)
+    @catalog.follow(ids, snapshot.rows)
+    proof lights_stay_dated(
+      old @catalog.rows,
+      was_shown,
+      @catalog.rows,
+      snapshot.rows,
+      ids,
+      attention,
+    )
   } else {
-    @catalog.set_attention(id, attention)
-  }
-}
-
-fn App.acknowledge_rows(edit self, ids: [Id]) {
-  proved require every id in ids { id < @rows().id_count() and @rows().home(id) == id }
-  claim @differs_only_in_attention(old self)
-  claim every id in 0..@rows().id_count() {
-    spec was = (old self).rows().attention(id)
-    @rows().attention(id) == if was.is_lit and ids.has(@rows().home(id)) { :familiar } else { was }
-  }
-
-  if edit @frozen is some(snapshot) {
-    snapshot.rows.acknowledge(ids)
-    @catalog.acknowledge_as_in(snapshot.rows)
-  } else {
-    @catalog.acknowledge(ids)
+    @catalog.set_attention(ids, attention)
   }
 }

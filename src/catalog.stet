@@ -177,24 +177,18 @@ pub fn Catalog.test_for_surges(edit self, tests: Tests) {
   @rows.test_for_surges(tests)
 }
 
-pub fn Catalog.set_attention(edit self, id: Id, attention: Attention) {
-  proved require id < @rows.id_count()
-  claim @rows.sets_attention(id, attention, old @rows)
+pub fn Catalog.set_attention(edit self, ids: [Id], attention: Attention) {
+  proved require every id in ids { id < @rows.id_count() }
+  claim @rows.sets_attention(ids, attention, old @rows)
 
-  @rows.set_attention(id, attention)
+  @rows.set_attention(ids, attention)
 }
 
-pub fn Catalog.acknowledge(edit self, ids: [Id]) {
-  proved require every id in ids { id < @rows.id_count() and @rows.home(id) == id }
+pub fn Catalog.follow(edit self, ids: [Id], shown: Rows) {
+  proved require shown.id_count() <= @rows.id_count() and every id in ids { id < @rows.id_count() }
+  claim @rows.follows(ids, shown, old @rows)
 
-  @rows.acknowledge(ids)
-}
-
-pub fn Catalog.acknowledge_as_in(edit self, shown: Rows) {
-  proved require @rows.continues(shown)
-  claim @rows.follows_acknowledgments(shown, old @rows)
-
-  @rows.acknowledge_as_in(shown)
+  @rows.follow(ids, shown)
 }
 
 // The rows that are the same message as some pattern.

@@ -152,6 +152,13 @@ pub fn Rows.row(self, id: Id) -> read Row {
   row
 }
 
+pub fn Rows.lit_among(self, ids: [Id]) -> List<Id> {
+  proved require every id in ids { id < @id_count() }
+  claim every id: Id { result.has(id) == (ids.has(id) and @attention(id).is_lit) }
+
+  ids.filter(id => @row(id).attention.is_lit)
+}
+
 // Adds a row that has no lines yet.
 pub fn Rows.add(edit self, take first: Pattern) -> Id {
   claim @total == old @total and @continues(old self)
@@ -205,105 +212,73 @@ pub fn Rows.test_for_surges(edit self, tests: Tests) {
   }
 }
 
-pub fn Rows.set_attention(edit self, id: Id, attention: Attention) {
+pub fn Rows.set_attention(edit self, ids: [Id], attention: Attention) {
+  proved require every id in ids { id < @id_count() }
+  claim @sets_attention(ids, attention, old self)
+
+  for at, id in ids {
+    invariant @sets_attention(ids[..at], attention, old self)
+
+    @set_one_attention(id, attention)
+  }
+}
+
+fn Rows.set_one_attention(edit self, id: Id, attention: Attention) {
   proved require id < @id_count()
-  claim @sets_attention(id, attention, old self)
+  claim @has_same_lines(old self) and @has_same_surges(old self)
+  claim every other in 0..@id_count() {
+    @attention(other)
+      == if @home(other) == @home(id) { attention } else { (old self).attention(other) }
+  }
 
   at = @current(id)
   :row(row) = edit @slots[at] else never
   row.attention = attention
 }
 
-// Puts out these rows' lights.
-pub fn Rows.acknowledge(edit self, ids: [Id]) {
-  proved require every id in ids { id < @id_count() and @home(id) == id }
-  claim @has_same_lines(old self) and @has_same_surges(old self)
-  claim every id in 0..@id_count() {
-    spec was = (old self).attention(id)
-    @attention(id) == if was.is_lit and ids.has(@home(id)) { :familiar } else { was }
-  }
+// Call this once a key has changed these rows in `shown`, the copy that a frozen view shows.
+pub fn Rows.follow(edit self, ids: [Id], shown: Rows) {
+  proved require shown.id_count() <= @id_count() and every id in ids { id < @id_count() }
+  claim @follows(ids, shown, old self)
 
+  // Each of them starts from any light that has come on since.
+  var is_changed = List.filled(@slots.size, false)
   for at, id in ids {
-    invariant @has_same_lines(old self) and @has_same_surges(old self)
+    invariant @has_same_lines(old self)
+      and @has_same_surges(old self)
+      and is_changed.size == @id_count()
     invariant every other in 0..@id_count() {
-      spec was = (old self).attention(other)
-      @attention(other) == if was.is_lit and ids[..at].has(@home(other)) { :familiar } else { was }
+      spec was = old self
+      is_changed[was.home(other)] == was.is_among(other, ids[..at])
+        and @attention(other)
+          == if is_changed[was.home(other)] {
+            was.least_due(other, shown)
+          } else {
+            was.attention(other)
+          }
     }
 
-    if @row(id).attention.is_lit { @set_attention(id, :familiar) }
-  }
-}
-
-// Puts out the lights that have been acknowledged in `shown`, an earlier copy of these rows. It
-// leaves those that are still on there, and those that have come on since. Asking `attention_due`
-// about each row would take a pass over all the rows for each one.
-pub fn Rows.acknowledge_as_in(edit self, shown: Rows) {
-  proved require @continues(shown)
-  claim @follows_acknowledgments(shown, old self) and @has_same_surges(old self)
-  claim every id in 0..@id_count() {
-    @attention(id) == (old self).light_due(id, shown, shown.id_count())
+    is_changed[@current(id)] = true
+    @set_one_attention(id, @row(id).light_since(shown.seen()) else :muted)
   }
 
-  seen = shown.seen()
-  for edit slot in @slots {
-    if edit slot is :row(row) and row.attention.is_lit {
-      row.attention = row.light_since(seen) else :familiar
-    }
-  }
-
-  for part in 0..shown.slots.size {
-    invariant @has_same_lines(old self) and @has_same_surges(old self)
-    invariant every id in 0..@id_count() { @attention(id) == (old self).light_due(id, shown, part) }
-
-    light = shown.row(part).attention
-    if light.is_lit and light.urgency > @row(part).attention.urgency { @set_attention(part, light) }
-  }
-}
-
-// The attention that a row is due, going by `shown`, an earlier copy of these rows that the
-// operator has been acting on. The row may be several rows there, and it may have lit up since.
-pub fn Rows.attention_due(self, id: Id, shown: Rows) -> Attention {
-  proved require id < @id_count() and shown.id_count() <= @id_count()
-  claim (result is :new) == (@is_new_since(id, shown.total) or @inherits(id, :new, shown))
-  claim if result is not :new {
-    (result is :surge)
-      == (@is_surge_lit_since(id, shown.tested_until) or @inherits(id, :surge, shown))
-  }
-
-  claim every part in 0..shown.id_count() {
-    if @home(part) == @home(id) { result.urgency >= shown.attention(part).urgency }
-  }
-
-  claim if result is :familiar {
-    any part in 0..@id_count() {
-      @home(part) == @home(id) and (part >= shown.id_count() or shown.attention(part) is :familiar)
-    }
-  }
-
-  at = @current(id)
-  var due = @row(id).light_since(shown.seen()) else :muted
+  // A row doesn't list its parts, so finding them takes a pass over all the rows. `A` may have
+  // changed every row, so there's one pass for them all.
   for part in 0..@slots.size {
-    invariant (due is :new)
-      == (@is_new_since(id, shown.total)
-        or any done in 0..min(part, shown.id_count()) { @home(done) == at and shown.is_new(done) })
-    invariant if due is not :new {
-      (due is :surge)
-        == (@is_surge_lit_since(id, shown.tested_until)
-          or any done in 0..min(part, shown.id_count()) {
-            @home(done) == at and shown.attention(done) is :surge
-          })
+    invariant @has_same_lines(old self) and @has_same_surges(old self)
+    invariant every id in 0..@id_count() {
+      spec was = old self
+      if is_changed[was.home(id)] {
+        was.is_most_urgent(@attention(id), id, shown, part)
+      } else {
+        @attention(id) == was.attention(id)
+      }
     }
 
-    invariant every done in 0..min(part, shown.id_count()) {
-      if @home(done) == at { due.urgency >= shown.attention(done).urgency }
-    }
-
-    if @current(part) != at { continue }
+    if not is_changed[@current(part)] { continue }
     attention = if part < shown.slots.size { shown.row(part).attention } else { :familiar }
-    if attention.urgency > due.urgency { due = attention }
+    if attention.urgency > @row(part).attention.urgency { @set_one_attention(part, attention) }
   }
-
-  due
 }
 
 // Makes one row of two. It keeps the older ID, so that `current` can't go around in a circle.

@@ -40,21 +40,39 @@ proof fn counts_below(rows: Rows, id: Int, earlier: Rows, end: Int) {
   if end > 0 { counts_below(rows, id, earlier, end - 1) }
 }
 
-// A key changes one row of a frozen view, and the row behind it gets the light that it's due.
-pub proof fn lights_stay_dated(was: Rows, was_shown: Rows, now: Rows, shown: Rows, id: Int) {
-  require 0 <= id < was_shown.id_count(), was.continues(was_shown), was.dates_new_lights(was_shown)
-  require shown.sets_attention(id, shown.attention(id), was_shown)
-  require now.sets_attention(id, now.attention(id), was)
-  require now.is_new(id) == (was.is_new_since(id, shown.total) or was.inherits(id, :new, shown))
-  require was.dates_surge_lights(was_shown)
-  require if now.attention(id) is :surge {
-    was.is_surge_lit_since(id, shown.tested_until) or was.inherits(id, :surge, shown)
+// A key changes some rows of a frozen view, and the rows behind them get what they're due.
+pub proof fn lights_stay_dated(
+  was: Rows,
+  was_shown: Rows,
+  now: Rows,
+  shown: Rows,
+  ids: [Id],
+  attention: Attention,
+) {
+  require not attention.is_lit, every id in ids { id < was_shown.id_count() }
+  require was.continues(was_shown),
+    was.dates_new_lights(was_shown),
+    was.dates_surge_lights(was_shown)
+  require shown.sets_attention(ids, attention, was_shown), now.follows(ids, shown, was)
+  claim now.continues(shown) and now.dates_new_lights(shown) and now.dates_surge_lights(shown)
+
+  // The lights that have come on behind the view are as they were.
+  claim every id in 0..now.id_count() {
+    now.is_new_since(id, shown.total) == was.is_new_since(id, shown.total)
+      and now.is_surge_lit_since(id, shown.tested_until)
+        == was.is_surge_lit_since(id, shown.tested_until)
   }
 
-  claim now.dates_new_lights(shown) and now.dates_surge_lights(shown)
+  prove every id in 0..was.id_count() {
+    if was.inherits(id, :new, shown) { was.is_new(id) }
+  }
+
+  prove every id in 0..was.id_count() {
+    if was.inherits(id, :surge, shown) { was.attention(id).is_lit }
+  }
 
   prove every part in 0..shown.id_count() {
-    if was.home(part) != was.home(id) { shown.home(part) != shown.home(id) }
+    if was_shown.is_among(part, ids) { was.is_among(part, ids) }
   }
 }
 
@@ -72,4 +90,21 @@ proof fn home_after_merge(before: [Slot], after: [Slot], older: Id, newer: Id, i
   if before[id] is :merged_into(next) and next < id {
     home_after_merge(before, after, older, newer, next)
   }
+}
+
+// Where `Rows.follow` starts from.
+spec fn Rows.least_due(self, id: Int, shown: Rows) -> Attention {
+  if @is_new_since(id, shown.total) { return :new }
+  if @is_surge_lit_since(id, shown.tested_until) { :surge } else { :muted }
+}
+
+// Whether this is the most urgent of that and the attentions of the row's parts below `end`.
+spec fn Rows.is_most_urgent(self, attention: Attention, id: Int, shown: Rows, end: Int) -> Bool {
+  attention.urgency >= @least_due(id, shown).urgency
+    and (every part in 0..end {
+      if @home(part) == @home(id) { attention.urgency >= shown.attention(part).urgency }
+    })
+    and (attention == @least_due(id, shown) or any part in 0..end {
+      @home(part) == @home(id) and attention == shown.attention(part)
+    })
 }

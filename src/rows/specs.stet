@@ -94,11 +94,15 @@ pub spec fn Rows.only_adds_surges(self, earlier: Rows) -> Bool {
     }
 }
 
-// Nothing differs but that `id`'s row has this attention.
-pub spec fn Rows.sets_attention(self, id: Int, attention: Attention, earlier: Rows) -> Bool {
-  @has_same_lines(earlier) and @has_same_surges(earlier) and every other in 0..@id_count() {
-    @attention(other)
-      == if @home(other) == @home(id) { attention } else { earlier.attention(other) }
+// Whether any of `ids` stands for `id`'s row.
+pub spec fn Rows.is_among(self, id: Int, ids: [Id]) -> Bool {
+  any other in ids { @home(other) == @home(id) }
+}
+
+// Nothing differs but that these rows have this attention.
+pub spec fn Rows.sets_attention(self, ids: [Id], attention: Attention, earlier: Rows) -> Bool {
+  @has_same_lines(earlier) and @has_same_surges(earlier) and every id in 0..@id_count() {
+    @attention(id) == if earlier.is_among(id, ids) { attention } else { earlier.attention(id) }
   }
 }
 
@@ -180,31 +184,25 @@ spec fn inherited_below(rows: Rows, id: Int, earlier: Rows, end: Int) -> Int {
   inherited_below(rows, id, earlier, end - 1) + last
 }
 
-// Only lights have changed. Those that are on are the ones that `shown` has, and the ones that had
-// come on since.
-pub spec fn Rows.follows_acknowledgments(self, shown: Rows, earlier: Rows) -> Bool {
-  @has_same_lines(earlier)
-    and @continues(shown)
-    and @dates_new_lights(shown)
-    and @dates_surge_lights(shown)
-    and every id in 0..@id_count() {
-      @is_new_since(id, shown.total) == earlier.is_new_since(id, shown.total)
-        and @is_surge_lit_since(id, shown.tested_until)
-          == earlier.is_surge_lit_since(id, shown.tested_until)
-    }
+// **A key only speaks for what's shown.** `shown` is an earlier copy of these rows, which the
+// operator has been acting on. A row may be several rows there, and is due the most urgent of their
+// attentions, or any light that has come on since. A part that isn't shown can't have been muted.
+pub spec fn Rows.attention_due(self, id: Int, shown: Rows) -> Attention {
+  if @is_new_since(id, shown.total) or @inherits(id, :new, shown) { return :new }
+  if @is_surge_lit_since(id, shown.tested_until) or @inherits(id, :surge, shown) { return :surge }
+
+  has_unshown_part = any part in shown.id_count()..@id_count() { @home(part) == @home(id) }
+  if has_unshown_part or @inherits(id, :familiar, shown) { :familiar } else { :muted }
 }
 
-// What's left of a row's light, going by the rows of `shown` that are below `end`.
-spec fn Rows.light_due(self, id: Int, shown: Rows, end: Int) -> Attention {
-  if not @attention(id).is_lit { return @attention(id) }
-  if @is_new_since(id, shown.total) or @has_part(id, :new, shown, end) { return :new }
-  if @is_surge_lit_since(id, shown.tested_until) or @has_part(id, :surge, shown, end) {
-    return :surge
+// Nothing differs but that these rows have the attention that they're due.
+pub spec fn Rows.follows(self, ids: [Id], shown: Rows, earlier: Rows) -> Bool {
+  @has_same_lines(earlier) and @has_same_surges(earlier) and every id in 0..@id_count() {
+    @attention(id)
+      == if earlier.is_among(id, ids) {
+        earlier.attention_due(id, shown)
+      } else {
+        earlier.attention(id)
+      }
   }
-
-  :familiar
-}
-
-spec fn Rows.has_part(self, id: Int, light: Attention, shown: Rows, end: Int) -> Bool {
-  any part in 0..end { @home(part) == @home(id) and shown.attention(part) == light }
 }
