@@ -216,11 +216,7 @@ pub fn Rows.set_attention(edit self, ids: [Id], attention: Attention) {
   proved require every id in ids { id < @id_count() }
   claim @sets_attention(ids, attention, old self)
 
-  for at, id in ids {
-    invariant @sets_attention(ids[..at], attention, old self)
-
-    @set_one_attention(id, attention)
-  }
+  for id in ids { @set_one_attention(id, attention) }
 }
 
 fn Rows.set_one_attention(edit self, id: Id, attention: Attention) {
