@@ -360,12 +360,14 @@ fn App.set_attention(edit self, ids: [Id], attention: Attention) {
   proved require not attention.is_lit and every id in ids { id < @rows().id_count() }
   claim @differs_only_in_attention(old self)
   claim @rows().sets_attention(ids, attention, (old self).rows())
-  claim if @is_frozen() { @catalog.rows.follows(ids, @rows(), old @catalog.rows) }
+  claim if @is_frozen() {
+    @catalog.rows.sets_due_attention(ids, @rows(), old @catalog.rows)
+  }
 
   if edit @frozen is some(snapshot) {
     spec was_shown = snapshot.rows
     snapshot.rows.set_attention(ids, attention)
-    @catalog.follow(ids, snapshot.rows)
+    @catalog.set_due_attention(ids, snapshot.rows)
     proof lights_stay_dated(
       old @catalog.rows,
       was_shown,

@@ -184,11 +184,11 @@ pub fn Catalog.set_attention(edit self, ids: [Id], attention: Attention) {
   @rows.set_attention(ids, attention)
 }
 
-pub fn Catalog.follow(edit self, ids: [Id], shown: Rows) {
+pub fn Catalog.set_due_attention(edit self, ids: [Id], shown: Rows) {
   proved require shown.id_count() <= @rows.id_count() and every id in ids { id < @rows.id_count() }
-  claim @rows.follows(ids, shown, old @rows)
+  claim @rows.sets_due_attention(ids, shown, old @rows)
 
-  @rows.follow(ids, shown)
+  @rows.set_due_attention(ids, shown)
 }
 
 // The rows that are the same message as some pattern.

@@ -233,9 +233,9 @@ fn Rows.set_one_attention(edit self, id: Id, attention: Attention) {
 }
 
 // Call this once a key has changed these rows in `shown`, the copy that a frozen view shows.
-pub fn Rows.follow(edit self, ids: [Id], shown: Rows) {
+pub fn Rows.set_due_attention(edit self, ids: [Id], shown: Rows) {
   proved require shown.id_count() <= @id_count() and every id in ids { id < @id_count() }
-  claim @follows(ids, shown, old self)
+  claim @sets_due_attention(ids, shown, old self)
 
   // Each of them starts from any light that has come on since.
   var is_changed = List.filled(@slots.size, false)

@@ -53,7 +53,7 @@ pub proof fn lights_stay_dated(
   require was.continues(was_shown),
     was.dates_new_lights(was_shown),
     was.dates_surge_lights(was_shown)
-  require shown.sets_attention(ids, attention, was_shown), now.follows(ids, shown, was)
+  require shown.sets_attention(ids, attention, was_shown), now.sets_due_attention(ids, shown, was)
   claim now.continues(shown) and now.dates_new_lights(shown) and now.dates_surge_lights(shown)
 
   // The lights that have come on behind the view are as they were.
@@ -92,7 +92,7 @@ proof fn home_after_merge(before: [Slot], after: [Slot], older: Id, newer: Id, i
   }
 }
 
-// Where `Rows.follow` starts from.
+// Where `Rows.set_due_attention` starts from.
 spec fn Rows.least_due(self, id: Int, shown: Rows) -> Attention {
   if @is_new_since(id, shown.total) { return :new }
   if @is_surge_lit_since(id, shown.tested_until) { :surge } else { :muted }

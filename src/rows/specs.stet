@@ -196,7 +196,7 @@ pub spec fn Rows.attention_due(self, id: Int, shown: Rows) -> Attention {
 }
 
 // Nothing differs but that these rows have the attention that they're due.
-pub spec fn Rows.follows(self, ids: [Id], shown: Rows, earlier: Rows) -> Bool {
+pub spec fn Rows.sets_due_attention(self, ids: [Id], shown: Rows, earlier: Rows) -> Bool {
   @has_same_lines(earlier) and @has_same_surges(earlier) and every id in 0..@id_count() {
     @attention(id)
       == if earlier.is_among(id, ids) {
