@@ -9,10 +9,14 @@ const right = "\x1b[C"
 const left = "\x1b[D"
 const escape = "\x1b"
 
-type Monitor {
-  app: App = App.new("app.log", settling_time),
-  session: ui.Session = ui.Session.new((80, 12)),
-  elapsed: Duration = 0s,
+type Monitor { app: App, session: ui.Session = ui.Session.new((80, 12)), elapsed: Duration = 0s }
+
+// A watch that's just beginning, on a log that has these lines.
+fn watching(backlog: Str = "", factor: Factor? = 5, settle: Duration = 0s) -> Monitor {
+  var monitor = Monitor { app: App.new("app.log", settle, factor) }
+  monitor.app.take_in(Batch { lines: backlog.bytes, is_backlog: true }, 0s)
+  monitor.wait(0s)
+  monitor
 }
 
 fn Monitor.frame(edit self) -> tui.Frame {
@@ -50,8 +54,54 @@ fn Monitor.press(edit self, keys: Str) {
   _ = @frame()
 }
 
+// Whether nothing that's drawn could be a command to the terminal, before Enter or after it.
+fn Monitor.is_safe_to_print(edit self) -> Bool {
+  before = @frame().text()
+  @press("\r")
+  (before + @frame().text()).chars.all(char => char == '\n' or not char.is_unsafe_to_print())
+}
+
+type Step =
+  | key(u8)          // one of `step_keys`
+  | offered_key(u8)  // any that the screen takes just now, including / and q
+  | line(u8)
+  | pause
+  | resize(u8, u8)
+
+// These leave the screen readable, and the prompt closed.
+type PlainStep = Step where it is :key(_) | :line(_) | :pause
+
+const step_keys = ["a", "A", "m", "f", "s", "j", "k", "g", "G", "\r", escape, right, left]
+
+const step_lines = [
+  "copied db to tape",
+  "copied web to tape",
+  "copied mail to tape",
+  "copied wiki to tape",
+  "copied db2 to tape",
+  "copied db to tape failed",
+  "user ann left",
+  "user bob left",
+  "",
+]
+
+fn key_for(choice: u8) -> Str { step_keys[choice % step_keys.size] }
+
+fn Monitor.take_step(edit self, step: Step) {
+  match step {
+    :key(choice) => @press(key_for(choice))
+    :offered_key(choice) => {
+      events = @session.active_events()
+      if not events.is_empty() { @session.send_event(events[choice % events.size]) }
+    }
+    :line(choice) => @log("{step_lines[choice % step_lines.size]}\n")
+    :pause => @wait(20s)
+    :resize(columns, rows) => @session.resize((Int(columns), Int(rows % 16)))
+  }
+}
+
 test "each row has a count and a rate, and the backlog isn't in the rate" {
-  var monitor = Monitor {}
+  var monitor = watching(settle: settling_time)
   monitor.log("backup failed\ntook 1 ms\n\n", is_backlog: true)
   monitor.log("took 5ms\r\ntook 1.2s\ntook 1m\n")
   expect monitor.screen()[..5] == [
@@ -64,7 +114,7 @@ test "each row has a count and a rate, and the backlog isn't in the rate" {
 }
 
 test "s sorts by rate, then by what's newest, then by count again" {
-  var monitor = Monitor {}
+  var monitor = watching(settle: settling_time)
   monitor.log("common\n".repeat(9))
   monitor.wait(30s)
   monitor.log("lively\nlively\nlatest\n")
@@ -78,12 +128,9 @@ test "s sorts by rate, then by what's newest, then by count again" {
 }
 
 test "no bytes in the log reach the terminal as controls" (bytes: List<u8>) {
-  var monitor = Monitor {}
+  var monitor = watching(settle: settling_time)
   monitor.log(concat(["\x1b]0;title\x07\u{9b}2J", bytes, "\n"]))
-  for keys in ["", "\r"] {
-    monitor.press(keys)
-    expect monitor.frame().text().chars.all(char => char == '\n' or not char.is_unsafe_to_print())
-  }
+  expect monitor.is_safe_to_print()
 }
 
 // One line each of "x", "xx" and so on, which have nothing in common.
@@ -92,7 +139,7 @@ fn distinct_lines(count: Size) -> Text {
 }
 
 test "the selection stays on its row, and in sight, as the ranking shifts" {
-  var monitor = Monitor {}
+  var monitor = watching(settle: settling_time)
   monitor.log("mine\nother\n")
   expect monitor.highlighted() == ""
   monitor.press(down)
@@ -103,7 +150,7 @@ test "the selection stays on its row, and in sight, as the ranking shifts" {
 }
 
 test "the selection follows its row into a merge" {
-  var monitor = Monitor {}
+  var monitor = watching(settle: settling_time)
   monitor.log("copied db to tape\ncopied web to tape\nother\n")
   monitor.press(down + down)
   expect monitor.highlighted().ends_with("copied web to tape")
@@ -112,7 +159,7 @@ test "the selection follows its row into a merge" {
 }
 
 test "the selection stops at the ends, and Esc goes back to the top" {
-  var monitor = Monitor {}
+  var monitor = watching(settle: settling_time)
   monitor.press(down)
   monitor.log(distinct_lines(30))
   monitor.press(up + up)
@@ -126,23 +173,17 @@ test "the selection stops at the ends, and Esc goes back to the top" {
 }
 
 test "a long template can be scrolled sideways" {
-  var monitor = Monitor {}
+  var monitor = watching(settle: settling_time)
   monitor.log("{"very ".repeat(12)}long\n")
   expect monitor.screen()[2].ends_with("…")
   monitor.press(left + right)
   expect monitor.screen()[2].ends_with("long")
 }
 
-// A monitor that has learned these lines, and has finished settling in.
-fn settled_on(lines: Str) -> Monitor {
-  var monitor = Monitor {}
-  monitor.log(lines)
-  monitor.wait(settling_time)
-  monitor
-}
-
 test "after settling in, an unfamiliar message is lit at the top until it's acknowledged" {
-  var monitor = settled_on("backup 1 succeeded\nuser ann left\n")
+  var monitor = watching(settle: settling_time)
+  monitor.log("backup 1 succeeded\nuser ann left\n")
+  monitor.wait(settling_time)
   monitor.log("backup 2 succeeded\nuser bob left\n")
   expect monitor.lit_rows().is_empty()
 
@@ -158,7 +199,8 @@ test "after settling in, an unfamiliar message is lit at the top until it's ackn
 }
 
 test "settling in ends on time, and a backlog that's read later is still familiar" {
-  var monitor = Monitor { elapsed: settling_time - 1s }
+  var monitor = watching(settle: settling_time)
+  monitor.wait(settling_time - 1s)
   monitor.log("just in time\n")
   monitor.log("late\n")
   monitor.log("from the backlog\n", is_backlog: true)
@@ -166,20 +208,20 @@ test "settling in ends on time, and a backlog that's read later is still familia
 }
 
 test "a lit row stays lit when it merges with a familiar one" {
-  var monitor = settled_on("copied db to tape\n")
+  var monitor = watching("copied db to tape\n")
   monitor.log("copied web to tape\n")
   monitor.log("copied db2 to tape\n")
   expect monitor.templates() == ["copied ___ to tape"] and monitor.lit_rows().size == 1
 }
 
 test "a new word lights up even if it makes familiar rows merge" {
-  var monitor = settled_on("the cache is warm\nthe cache is cold\nthe cache is stale\n")
+  var monitor = watching("the cache is warm\nthe cache is cold\nthe cache is stale\n")
   monitor.log("the cache is kaput\n")
   expect monitor.templates() == ["the cache is ___"] and monitor.lit_rows().size == 1
 }
 
 test "with nothing selected a acknowledges the top row, and A acknowledges them all" {
-  var monitor = settled_on("")
+  var monitor = watching()
   monitor.press("aA")
   monitor.log(distinct_lines(3))
   monitor.press("a")
@@ -189,7 +231,7 @@ test "with nothing selected a acknowledges the top row, and A acknowledges them 
 }
 
 test "a muted row sinks, is still counted, and can be unmuted" {
-  var monitor = settled_on("user ann left\nuser ann left\nquiet\n")
+  var monitor = watching("user ann left\nuser ann left\nquiet\n")
   monitor.press(down + "m")
   monitor.log("user bob left\n")
   expect monitor.templates() == ["quiet", "user ___ left"]
@@ -199,7 +241,7 @@ test "a muted row sinks, is still counted, and can be unmuted" {
 }
 
 test "muting hides neither a failure nor a row that merges with the muted one" {
-  var monitor = settled_on("copied db to tape\ncopied web to tape\n")
+  var monitor = watching("copied db to tape\ncopied web to tape\n")
   monitor.press("m")
   monitor.log("copied db to tape failed\ncopied db2 to tape\n")
   expect monitor.templates() == ["copied db to tape failed", "copied ___ to tape"]
@@ -207,7 +249,7 @@ test "muting hides neither a failure nor a row that merges with the muted one" {
 }
 
 test "a frozen view stands still while lines are counted and rows merge behind it" {
-  var monitor = Monitor {}
+  var monitor = watching(settle: settling_time)
   monitor.log("copied db to tape\ncopied web to tape\n")
   monitor.press("f")
   before = monitor.screen()
@@ -222,7 +264,7 @@ test "a frozen view stands still while lines are counted and rows merge behind i
 }
 
 test "in a frozen view, keys act on what's shown and leave unseen lights on" {
-  var monitor = settled_on("copied db to tape\n")
+  var monitor = watching("copied db to tape\n")
   monitor.log("seen\n")
   monitor.press("f")
   monitor.log("unseen\ncopied web to tape\ncopied db2 to tape\n")
@@ -234,7 +276,7 @@ test "in a frozen view, keys act on what's shown and leave unseen lights on" {
 }
 
 test "acknowledging a frozen row leaves a light that has joined it behind the view" {
-  var monitor = settled_on("copied db to tape\n")
+  var monitor = watching("copied db to tape\n")
   monitor.log("copied web to tape\n")
   monitor.press("f")
   monitor.log("copied mail to tape\n")
@@ -255,20 +297,20 @@ fn merged_behind_the_view(take monitor: Monitor) -> Monitor {
 
 test "rows that merged behind a frozen view stay lit until each is acknowledged" {
   (keys, lit) = each(("a", 1), ("m", 1), ("Ga", 1), ("aa", 0), ("am", 0), ("A", 0))
-  var monitor = merged_behind_the_view(settled_on(""))
+  var monitor = merged_behind_the_view(watching())
   for key in "{keys}f".chars { monitor.press("{key}") }
   expect monitor.templates() == ["copied ___ to tape"] and monitor.lit_rows().size == lit
 }
 
 test "and they aren't muted until each is" {
   (keys, muted) = each(("m", 0), ("mm", 1), ("mmm", 0))
-  var monitor = merged_behind_the_view(Monitor {})
+  var monitor = merged_behind_the_view(watching(settle: settling_time))
   for key in "{keys}f".chars { monitor.press("{key}") }
   expect monitor.templates() == ["copied ___ to tape"] and monitor.app.count_rows(:muted) == muted
 }
 
 test "Enter opens the real lines, which follow their row into a merge" {
-  var monitor = Monitor {}
+  var monitor = watching(settle: settling_time)
   monitor.press("\r")
   monitor.log("copied web to tape\ncopied db to tape\nother\n")
   monitor.press("jj\r")
@@ -284,7 +326,7 @@ test "Enter opens the real lines, which follow their row into a merge" {
 }
 
 test "the real lines can be frozen and scrolled" {
-  var monitor = Monitor {}
+  var monitor = watching(settle: settling_time)
   monitor.log(List.filled_by(20, at => "job {at + 1}\n").join(""))
   monitor.press("\rf")
   monitor.log("job 21\n")
@@ -293,40 +335,17 @@ test "the real lines can be frozen and scrolled" {
   expect monitor.frame().text().contains("job 18") and not monitor.frame().text().contains("job 19")
 }
 
-type Step = key(u8) | line(u8) | pause | resize(u8, u8)
-
-const sample_lines = [
-  "copied db to tape",
-  "copied web to tape",
-  "copied db2 to tape",
-  "copied db to tape failed",
-  "user ann left",
-  "user bob left",
-  "",
-]
-
 test "whatever is pressed, the rows on the screen hold every line once" (steps: List<Step>) {
-  var monitor = settled_on(""), logged = 0
+  var monitor = watching(), logged = 0
   _ = monitor.frame()
   for step in steps {
     selected = monitor.app.selected
-    match step {
-      :key(choice) => {
-        events = monitor.session.active_events()
-        if not events.is_empty() { monitor.session.send_event(events[choice % events.size]) }
-      }
-      :line(choice) => {
-        monitor.log("{sample_lines[choice % sample_lines.size]}\n")
-        logged += 1
-      }
-      :pause => monitor.wait(20s)
-      :resize(columns, rows) => monitor.session.resize((Int(columns), Int(rows % 16)))
-    }
-
+    monitor.take_step(step)
+    if step is :line(_) { logged += 1 }
     _ = monitor.frame()
     shown = monitor.app.ranking.sum(id => monitor.app.rows().row(id).count)
     expect shown + monitor.app.unshown_lines() == logged
-    expect step is :key(_) or monitor.app.selected == selected
+    expect step is :key(_) | :offered_key(_) or monitor.app.selected == selected
     expect monitor.app.listed == monitor.app.ranking.filter(id => monitor.is_wanted(id))
     expect (monitor.app.position() is not none)
       == (monitor.app.selected is some(id) and monitor.is_wanted(id))
@@ -345,47 +364,26 @@ fn Monitor.is_wanted(self, id: Id) -> Bool {
 }
 
 test "it says when it's behind the log" {
-  var monitor = Monitor {}
+  var monitor = watching(settle: settling_time)
   monitor.app.unread_bytes = 1_200_500_000
   expect monitor.screen().has("Catching up, 1,200 MB to go")
 }
 
 test "the help fits on a narrow terminal" {
   (columns, start) = each((80, ""), (87, ""), (88, "down select "))
-  var monitor = Monitor { session: ui.Session.new((columns, 12)) }
+  var monitor = watching(settle: settling_time)
+  monitor.session.resize((columns, 12))
   expect monitor.screen().last()
     == "{start}enter lines / filter a ack shift+a all m mute f freeze s sort q quit"
 }
-
-fn Monitor.take_step(edit self, step: Step) {
-  match step {
-    :key(choice) => @press(every_key[choice % every_key.size])
-    :line(choice) => @log("{merging_lines[choice % merging_lines.size]}\n")
-    :pause => @wait(20s)
-    :resize(_, _) => {}
-  }
-}
-
-const every_key = ["a", "A", "m", "f", "s", "j", "k", "g", "G", "\r", escape, right, left]
-
-const merging_lines = [
-  "copied db to tape",
-  "copied web to tape",
-  "copied mail to tape",
-  "copied wiki to tape",
-  "copied db2 to tape",
-  "copied db to tape failed",
-  "user ann left",
-  "user bob left",
-]
 
 // All that's drawn, apart from the notice that counts the lines behind a frozen view.
 fn Monitor.still_parts(edit self) -> List<Text> {
   @screen().filter(line => not line.starts_with("FROZEN")) + [@highlighted()]
 }
 
-test "a frozen screen is the one that was there, until a key is pressed" (steps: List<Step>) {
-  var monitor = settled_on("user ann left\n")
+test "a frozen screen is the one that was there, until a key is pressed" (steps: List<PlainStep>) {
+  var monitor = watching("user ann left\n")
   for step in steps {
     (before, was_frozen) = (monitor.still_parts(), monitor.app.is_frozen())
     monitor.take_step(step)
@@ -399,13 +397,13 @@ test "a frozen screen is the one that was there, until a key is pressed" (steps:
   }
 }
 
-test "only a, A and m put out a light, whatever else happens" (steps: List<Step>) {
-  var monitor = settled_on("copied db to tape\n")
+test "only a, A and m put out a light, whatever else happens" (steps: List<PlainStep>) {
+  var monitor = watching("copied db to tape\n")
   _ = monitor.frame()
   for step in steps {
     lit = monitor.app.ranking.filter(id => monitor.app.rows().row(id).attention is :new)
     monitor.take_step(step)
-    key = if step is :key(choice) { every_key[choice % every_key.size] } else { "" }
+    key = if step is :key(choice) { key_for(choice) } else { "" }
     put_out = lit.count(id => monitor.app.rows().row(id).attention is not :new)
     expect put_out <= if key == "A" { lit.size } else if key is "a" | "m" { 1 } else { 0 }
     expect monitor.screen()[0].contains("NEW") == (monitor.app.count_rows(:new) > 0)
@@ -414,7 +412,7 @@ test "only a, A and m put out a light, whatever else happens" (steps: List<Step>
 
 test "a control character in the log is shown as a harmless one" {
   control = each("\x1b", "\x07", "\x08", "\x7f", "\u{84}", "\u{9b}", "\u{202e}")
-  var monitor = Monitor {}
+  var monitor = watching(settle: settling_time)
   monitor.log("one {control}!\n")
   expect monitor.screen()[2].ends_with(if control.size == 1 { " one !" } else { " one �!" })
   monitor.press("\r")
@@ -422,7 +420,7 @@ test "a control character in the log is shown as a harmless one" {
 }
 
 test "a row that merged with an unseen one behind a frozen view isn't muted with it" {
-  var monitor = Monitor {}
+  var monitor = watching(settle: settling_time)
   monitor.log("copied db to tape\n")
   monitor.press("f")
   monitor.log("copied web to tape\ncopied db2 to tape\n")
@@ -431,7 +429,7 @@ test "a row that merged with an unseen one behind a frozen view isn't muted with
 }
 
 test "equal rates go to the commoner row, and a second counts once it's over" {
-  var monitor = Monitor {}
+  var monitor = watching(settle: settling_time)
   monitor.log("rare\ncommon\ncommon\n", is_backlog: true)
   monitor.press("s")
   monitor.app.take_in(Batch { lines: copy "just now\n".bytes }, monitor.elapsed)
@@ -442,7 +440,7 @@ test "equal rates go to the commoner row, and a second counts once it's over" {
 }
 
 test "Page Up goes back a page, and Enter selects the top row if there's no selection" {
-  var monitor = Monitor {}
+  var monitor = watching(settle: settling_time)
   monitor.log(distinct_lines(30))
   monitor.press("\r")
   monitor.press(escape)
@@ -452,7 +450,8 @@ test "Page Up goes back a page, and Enter selects the top row if there's no sele
 }
 
 test "a real line says how much of it wasn't kept" {
-  var monitor = Monitor { session: ui.Session.new((200, 40)) }
+  var monitor = watching(settle: settling_time)
+  monitor.session.resize((200, 40))
   monitor.log("{"7".repeat(4100)}\n")
   monitor.press("\r")
   expect monitor.frame().text().contains("7… and 4 more bytes")
@@ -461,13 +460,10 @@ test "a real line says how much of it wasn't kept" {
 test "no escape ends a line, or reaches the terminal as a control" (units: List<u16>) {
   first = each(0x0a, 0x1b, 0x85, 0x9b, 0x9d, 0x2028, 0x202e, 0xd83d)
   escapes = units.map(unit => "\\u{Int(unit).hex(4)}").join("")
-  var monitor = Monitor {}
+  var monitor = watching(settle: settling_time)
   monitor.log("\{a\\u{first.hex(4)}]0;title\\u0007\\r\\n{escapes}\n")
   expect monitor.app.rows().total == 1
-  for keys in ["", "\r"] {
-    monitor.press(keys)
-    expect monitor.frame().text().chars.all(char => char == '\n' or not char.is_unsafe_to_print())
-  }
+  expect monitor.is_safe_to_print()
 }
 
 // A color code's settings are numbers, any of which may be missing.
@@ -512,14 +508,6 @@ test "color codes change nothing on the screen, wherever they are" (colors: List
 }
 
 const miss = "cache miss\n"
-
-// A watch that's just beginning, on a log that has these lines.
-fn watching(backlog: Str, factor: Factor? = 5, settle: Duration = 0s) -> Monitor {
-  var monitor = Monitor { app: App.new("app.log", settle, factor) }
-  monitor.app.take_in(Batch { lines: backlog.bytes, is_backlog: true }, 0s)
-  monitor.wait(0s)
-  monitor
-}
 
 fn Monitor.wait_until(edit self, time: Duration) { @wait(time - @elapsed) }
 
@@ -634,7 +622,7 @@ test "a surge that begins while its row is muted never lights it" {
 }
 
 test "a row that's lit for both reasons is NEW, and one acknowledgment clears both" {
-  var monitor = watching("")
+  var monitor = watching()
   monitor.log_in(30, miss.repeat(20))
   expect monitor.badges() == ["NEW"] and monitor.screen()[0].starts_with("app.log 1 NEW 20 lines")
   monitor.press(each("a", "A", "mm"))
@@ -1067,11 +1055,7 @@ test "a paste is text, even its line breaks and controls" {
   monitor.press("/\x1b[200~cache\rmiss\r\x1b[201~\r")
   expect monitor.listed_rows() == ["3 cache miss"]
   monitor.press("/\x1b[200~\rq\x03\x1b]0;title\x07\u{9b}\u{202e}\x1b[201~")
-  for keys in ["", "\r"] {
-    monitor.press(keys)
-    expect monitor.frame().text().chars.all(char => char == '\n' or not char.is_unsafe_to_print())
-  }
-
+  expect monitor.is_safe_to_print()
   expect not monitor.session.has_quit()
 }
 
@@ -1096,7 +1080,7 @@ test "a word that's off the screen is found, and / does nothing in the opened ro
 
 const filter_texts = ["", "COPIED", "db", "d ___ to", "user ann", "___ left", "failed"]
 
-type FilterStep = filter(u8) | other(Step)
+type FilterStep = filter(u8) | other(PlainStep)
 
 // Each row's count and template, whatever the order.
 fn Monitor.tally(self) -> List<(Size, Text)> {
@@ -1107,8 +1091,8 @@ test "a filter lists what the model does, and changes no count or template" (
   steps: List<FilterStep>,
 ) {
   set_time_limit(120s)
-  var monitor = settled_on("user ann left\ncopied db to tape\ncopied web to tape\n")
-  var unfiltered = settled_on("user ann left\ncopied db to tape\ncopied web to tape\n")
+  var monitor = watching("user ann left\ncopied db to tape\ncopied web to tape\n")
+  var unfiltered = watching("user ann left\ncopied db to tape\ncopied web to tape\n")
   monitor.filter_by(each("db", "___"))
   for step in steps {
     selected = monitor.app.selected
@@ -1129,7 +1113,7 @@ test "a filter lists what the model does, and changes no count or template" (
   }
 }
 
-test "no key puts out the light of a row that's hidden and isn't open" (steps: List<Step>) {
+test "no key puts out the light of a row that's hidden and isn't open" (steps: List<PlainStep>) {
   set_time_limit(120s)
   var monitor = watching("copied db to tape\n")
   monitor.log("copied web to tape\ncopied mail to tape\nuser ann left\n")
