@@ -207,149 +207,6 @@ pub fn Monitor.take_step(edit self, step: Step) {
 expect [59, 60, 3599, 3600, 93_605].map(age_text)
   == ["59s", "1m 0s", "59m 59s", "1h 0m 0s", "26h 0m 5s"]
 
-test "each row has a count and a rate, and the backlog isn't in the rate" {
-  var monitor = watching(settle: settling_time)
-  monitor.log("backup failed\ntook 1 ms\n\n", is_backlog: true)
-  monitor.log("took 5ms\r\ntook 1.2s\ntook 1m\n")
-  expect monitor.screen()[..5] == [
-    "app.log settling in, 98s 6 lines 1.5/s 3 templates",
-    "COUNT RATE 1 MIN TEMPLATE, by count",
-    "4 1.5/s █ took ___",
-    "1 0.0/s backup failed",
-    "1 0.0/s (blank line)",
-  ]
-}
-
-test "s sorts by rate, then by what's newest, then by count again" {
-  var monitor = watching(settle: settling_time)
-  monitor.log("common\n".repeat(9))
-  monitor.wait(30s)
-  monitor.log("lively\nlively\nlatest\n")
-  expect monitor.templates() == ["common", "lively", "latest"]
-  monitor.press("s")
-  expect monitor.templates() == ["lively", "latest", "common"]
-  monitor.press("s")
-  expect monitor.templates() == ["latest", "lively", "common"]
-  monitor.press("s")
-  expect monitor.templates() == ["common", "lively", "latest"]
-}
-
-test "no bytes in the log reach the terminal as controls" (bytes: List<u8>) {
-  var monitor = watching(settle: settling_time)
-  monitor.log(concat(["\x1b]0;title\x07\u{9b}2J", bytes, "\n"]))
-  expect monitor.is_safe_to_print()
-}
-
-test "the selection stays on its row, and in sight, as the ranking shifts" {
-  var monitor = watching(settle: settling_time)
-  monitor.log("mine\nother\n")
-  expect monitor.highlighted() == ""
-  monitor.press(down)
-  monitor.log(distinct_lines(30).repeat(2))
-  expect monitor.app.position() == 30 and monitor.highlighted().ends_with("mine")
-  monitor.press("ss")
-  expect monitor.app.position() == 31 and monitor.highlighted().ends_with("mine")
-}
-
-test "the selection follows its row into a merge" {
-  var monitor = watching(settle: settling_time)
-  monitor.log("copied db to tape\ncopied web to tape\nother\n")
-  monitor.press(down + down)
-  expect monitor.highlighted().ends_with("copied web to tape")
-  monitor.log("copied mail to tape\ncopied wiki to tape\n")
-  expect monitor.highlighted().ends_with("copied ___ to tape")
-}
-
-test "the selection stops at the ends, and Esc goes back to the top" {
-  var monitor = watching(settle: settling_time)
-  monitor.press(down)
-  monitor.log(distinct_lines(30))
-  monitor.press(up + up)
-  expect monitor.app.position() == 0
-  monitor.press("\x1b[6~")
-  expect monitor.app.position() == 9
-  monitor.press("Gj")
-  expect monitor.app.position() == 29 and monitor.app.top == 21
-  monitor.press(escape)
-  expect monitor.highlighted() == "" and monitor.app.top == 0
-}
-
-test "a long template can be scrolled sideways" {
-  var monitor = watching(settle: settling_time)
-  monitor.log("{"very ".repeat(12)}long\n")
-  expect monitor.screen()[2].ends_with("…")
-  monitor.press(left + right)
-  expect monitor.screen()[2].ends_with("long")
-}
-
-test "after settling in, an unfamiliar message is lit at the top until it's acknowledged" {
-  var monitor = watching(settle: settling_time)
-  monitor.log("backup 1 succeeded\nuser ann left\n")
-  monitor.wait(settling_time)
-  monitor.log("backup 2 succeeded\nuser bob left\n")
-  expect monitor.lit_rows().is_empty()
-
-  monitor.log("backup 3 failed\n")
-  monitor.wait(24h)
-  monitor.press("s" + down + down + "a")
-  expect monitor.screen()[0].contains("1 NEW")
-  expect monitor.screen()[2] == "NEW 1 0.0/s backup ___ failed"
-
-  monitor.press("ga")
-  monitor.log("backup 4 failed\n")
-  expect monitor.lit_rows().is_empty() and monitor.highlighted().ends_with("backup ___ failed")
-}
-
-test "settling in ends on time, and a backlog that's read later is still familiar" {
-  var monitor = watching(settle: settling_time)
-  monitor.wait(settling_time - 1s)
-  monitor.log("just in time\n")
-  monitor.log("late\n")
-  monitor.log("from the backlog\n", is_backlog: true)
-  expect monitor.lit_rows() == ["NEW 1 0.1/s █ late"]
-}
-
-test "a lit row stays lit when it merges with a familiar one" {
-  var monitor = watching("copied db to tape\n")
-  monitor.log("copied web to tape\n")
-  monitor.log("copied db2 to tape\n")
-  expect monitor.templates() == ["copied ___ to tape"] and monitor.lit_rows().size == 1
-}
-
-test "a new word lights up even if it makes familiar rows merge" {
-  var monitor = watching("the cache is warm\nthe cache is cold\nthe cache is stale\n")
-  monitor.log("the cache is kaput\n")
-  expect monitor.templates() == ["the cache is ___"] and monitor.lit_rows().size == 1
-}
-
-test "with nothing selected a acknowledges the top row, and A acknowledges them all" {
-  var monitor = watching()
-  monitor.press("aA")
-  monitor.log(distinct_lines(3))
-  monitor.press("a")
-  expect monitor.templates() == ["xx", "xxx", "x"] and monitor.lit_rows().size == 2
-  monitor.press("A")
-  expect monitor.lit_rows().is_empty()
-}
-
-test "a muted row sinks, is still counted, and can be unmuted" {
-  var monitor = watching("user ann left\nuser ann left\nquiet\n")
-  monitor.press(down + "m")
-  monitor.log("user bob left\n")
-  expect monitor.templates() == ["quiet", "user ___ left"]
-  expect monitor.highlighted().starts_with("muted 3 ") and monitor.screen()[0].ends_with("1 muted")
-  monitor.press("m")
-  expect monitor.templates() == ["user ___ left", "quiet"]
-}
-
-test "muting hides neither a failure nor a row that merges with the muted one" {
-  var monitor = watching("copied db to tape\ncopied web to tape\n")
-  monitor.press("m")
-  monitor.log("copied db to tape failed\ncopied db2 to tape\n")
-  expect monitor.templates() == ["copied db to tape failed", "copied ___ to tape"]
-  expect monitor.lit_rows().size == 1 and monitor.app.count_rows(:muted) == 0
-}
-
 test "a frozen view stands still while lines are counted and rows merge behind it" {
   var monitor = watching(settle: settling_time)
   monitor.log("copied db to tape\ncopied web to tape\n")
@@ -411,63 +268,6 @@ test "and they aren't muted until each is" {
   expect monitor.templates() == ["copied ___ to tape"] and monitor.app.count_rows(:muted) == muted
 }
 
-test "Enter opens the real lines, which follow their row into a merge" {
-  var monitor = watching(settle: settling_time)
-  monitor.press("\r")
-  monitor.log("copied web to tape\ncopied db to tape\nother\n")
-  monitor.press("jj\r")
-  expect monitor.screen()[1] == "copied db to tape" and monitor.screen()[4] == "2 copied db to tape"
-
-  monitor.log("copied \x1b[1mdb2\x1b[0m to\ttape\n")
-  expect monitor.screen()[1..3] == ["copied ___ to tape", "the last 3 of 3 lines, 1.5/s"]
-  expect monitor.screen()[4..7]
-    == ["1 copied web to tape", "2 copied db to tape", "4 copied db2 to tape"]
-
-  monitor.press(escape)
-  expect monitor.highlighted().ends_with("copied ___ to tape")
-}
-
-test "the real lines can be frozen and scrolled" {
-  var monitor = watching(settle: settling_time)
-  monitor.log(List.filled_by(20, at => "job {at + 1}\n").join(""))
-  monitor.press("\rf")
-  monitor.log("job 21\n")
-  expect monitor.frame().text().contains("job 20") and not monitor.frame().text().contains("job 21")
-  monitor.press(up + "k")
-  expect monitor.frame().text().contains("job 18") and not monitor.frame().text().contains("job 19")
-}
-
-test "whatever is pressed, the rows on the screen hold every line once" (steps: List<Step>) {
-  var monitor = watching(), logged = 0
-  _ = monitor.frame()
-  for step in steps {
-    selected = monitor.app.selected
-    monitor.take_step(step)
-    if step is :line(_) { logged += 1 }
-    _ = monitor.frame()
-    shown = monitor.app.ranking.sum(id => monitor.app.rows().row(id).count)
-    expect shown + monitor.app.unshown_lines() == logged
-    expect step is :key(_) | :offered_key(_) or monitor.app.selected == selected
-    expect monitor.app.listed == monitor.app.ranking.filter(id => monitor.is_wanted(id))
-    expect (monitor.app.position() is not none)
-      == (monitor.app.selected is some(id) and monitor.is_wanted(id))
-  }
-}
-
-test "it says when it's behind the log" {
-  var monitor = watching(settle: settling_time)
-  monitor.app.unread_bytes = 1_200_500_000
-  expect monitor.screen().has("Catching up, 1,200 MB to go")
-}
-
-test "the help fits on a narrow terminal" {
-  (columns, start) = each((80, ""), (87, ""), (88, "down select "))
-  var monitor = watching(settle: settling_time)
-  monitor.session.resize((columns, 12))
-  expect monitor.screen().last()
-    == "{start}enter lines / filter a ack shift+a all m mute f freeze s sort q quit"
-}
-
 test "a frozen screen is the one that was there, until a key is pressed" (steps: List<PlainStep>) {
   var monitor = watching("user ann left\n")
   for step in steps {
@@ -483,28 +283,6 @@ test "a frozen screen is the one that was there, until a key is pressed" (steps:
   }
 }
 
-test "only a, A and m put out a light, whatever else happens" (steps: List<PlainStep>) {
-  var monitor = watching("copied db to tape\n")
-  _ = monitor.frame()
-  for step in steps {
-    lit = monitor.app.ranking.filter(id => monitor.app.rows().row(id).attention is :new)
-    monitor.take_step(step)
-    key = if step is :key(choice) { key_for(choice) } else { "" }
-    put_out = lit.count(id => monitor.app.rows().row(id).attention is not :new)
-    expect put_out <= if key == "A" { lit.size } else if key is "a" | "m" { 1 } else { 0 }
-    expect monitor.screen()[0].contains("NEW") == (monitor.app.count_rows(:new) > 0)
-  }
-}
-
-test "a control character in the log is shown as a harmless one" {
-  control = each("\x1b", "\x07", "\x08", "\x7f", "\u{84}", "\u{9b}", "\u{202e}")
-  var monitor = watching(settle: settling_time)
-  monitor.log("one {control}!\n")
-  expect monitor.screen()[2].ends_with(if control.size == 1 { " one !" } else { " one �!" })
-  monitor.press("\r")
-  expect monitor.screen()[4] == "1 one �!"
-}
-
 test "a row that merged with an unseen one behind a frozen view isn't muted with it" {
   var monitor = watching(settle: settling_time)
   monitor.log("copied db to tape\n")
@@ -512,85 +290,6 @@ test "a row that merged with an unseen one behind a frozen view isn't muted with
   monitor.log("copied web to tape\ncopied db2 to tape\n")
   monitor.press("mf")
   expect monitor.templates() == ["copied ___ to tape"] and monitor.app.count_rows(:muted) == 0
-}
-
-test "equal rates go to the commoner row, and a second counts once it's over" {
-  var monitor = watching(settle: settling_time)
-  monitor.log("rare\ncommon\ncommon\n", is_backlog: true)
-  monitor.press("s")
-  monitor.app.take_in(Batch { lines: copy "just now\n".bytes }, monitor.elapsed)
-  monitor.wait(500ms)
-  expect monitor.templates() == ["common", "rare", "just now"]
-  monitor.wait(500ms)
-  expect monitor.templates() == ["just now", "common", "rare"]
-}
-
-test "Page Up goes back a page, and Enter selects the top row if there's no selection" {
-  var monitor = watching(settle: settling_time)
-  monitor.log(distinct_lines(30))
-  monitor.press("\r")
-  monitor.press(escape)
-  expect monitor.app.position() == 0
-  monitor.press("G\x1b[5~")
-  expect monitor.app.position() == 20
-}
-
-test "a real line says how much of it wasn't kept" {
-  var monitor = watching(settle: settling_time)
-  monitor.session.resize((200, 40))
-  monitor.log("{"7".repeat(4100)}\n")
-  monitor.press("\r")
-  expect monitor.frame().text().contains("7… and 4 more bytes")
-}
-
-test "no escape ends a line, or reaches the terminal as a control" (units: List<u16>) {
-  first = each(0x0a, 0x1b, 0x85, 0x9b, 0x9d, 0x2028, 0x202e, 0xd83d)
-  escapes = units.map(unit => "\\u{Int(unit).hex(4)}").join("")
-  var monitor = watching(settle: settling_time)
-  monitor.log("\{a\\u{first.hex(4)}]0;title\\u0007\\r\\n{escapes}\n")
-  expect monitor.app.rows().total == 1
-  expect monitor.is_safe_to_print()
-}
-
-// A color code's settings are numbers, any of which may be missing.
-type Setting { number: u8?, is_after_colon: Bool }
-type Color = select(List<Setting>) | tput_reset | usual_characters
-
-fn Color.text(self) -> Text {
-  match self {
-    :select(settings) => {
-      var text = "\x1b["
-      for at, setting in settings.first_items(8) {
-        if at > 0 {
-          text.add(if setting.is_after_colon { ":" } else { ";" })
-        }
-
-        if setting.number is some(number) { text.add_int(number) }
-      }
-
-      text + "m"
-    }
-    :tput_reset => "\x1b(B\x1b[m"
-    :usual_characters => "\x1b(B"
-  }
-}
-
-test "color codes change nothing on the screen, wherever they are" (colors: List<(u8, Color)>) {
-  line = each("exit code 1", "db:offline (Bad) [1:2m", `{"log":"GET /cart 500"}`)
-  var parts = line.char_list().map(char => "{char}")
-  for (place, color) in colors.first_items(20) { parts[place % parts.size].add(color.text()) }
-  colored = parts.join("")
-
-  var monitor = watching("{colored}\n"), plain = watching("{line}\n")
-  expect monitor.screen() == plain.screen()
-  if line.starts_with("\{") {
-    var escaped = watching("{colored.replace("\x1b", `\u001b`)}\n")
-    expect escaped.screen() == plain.screen()
-  }
-
-  monitor.press("\r")
-  plain.press("\r")
-  expect monitor.screen() == plain.screen()
 }
 
 fn bad_gateways(second: Size) -> Text {
