@@ -15,12 +15,12 @@ expect template("\x1b[1;32mready\x1b[0m\tin\x075s") == "ready in ___"
 expect template("任务42完成") == "任务___完成"
 expect template("y'all'd've fetched b'https://example.com/a?b=c'") == "y'all'd've fetched b'___'"
 
-const ids: List<Text> = [
+pub const ids: List<Text> = [
   "7", "-12", "1,234", "req-8f3a", "0xDEADBEEF", "deadbeef", "A1b2C3", "_x9-Yz_",
   "550e8400-e29b-41d4-a716-446655440000", "abcdefab-dead-beef-face-abcdefabcdef",
 ]
 
-const sample_addresses: List<Text> = [
+pub const sample_addresses: List<Text> = [
   "10.0.0.1", "10.0.0.1:8080", "10.0.0.0/8", "::1", "fe80::", "dead:beef::cafe", "[::1]:443",
   "aa:bb:cc:dd:ee:ff", "localhost", "localhost:80", "db:5432", "db.example.com", "db.prod.cluster",
   "ann@example.org", "https://example.com/a?b=c&d=e", "/", "/var/run/db.sock", "src/main.py",
@@ -62,7 +62,7 @@ const awkward_pieces = [
   "ms", "and", "to", "GET /", " 200 ", "user", "ok", "\\", "\"",
 ]
 
-fn from_pieces(choices: [u8]) -> Text {
+pub fn from_pieces(choices: [u8]) -> Text {
   choices.map(choice => awkward_pieces[choice % awkward_pieces.size]).join("")
 }
 
@@ -74,109 +74,8 @@ pub fn outcomes(line: Str) -> Text {
   pattern_of(line).tokens.filter(token => token.kind is :outcome).map(token => token.text).join(" ")
 }
 
-expect outcomes("INFO backup 7 succeeded") == "INFO succeeded"
-expect outcomes("backup did not finish, and can't") == "not can't"
-expect outcomes("BackupFailed: java.io.IOException") == "BackupFailed java.io.IOException"
-expect outcomes("job-42-done /jobs/42/FAILED job42succeeded") == "___done ___failed ___succeed"
-expect outcomes(`{"job_status": "wedged", "job": "nightly"}`) == "wedged"
-expect outcomes("备份7失败 ✗") == "备份 失败 ✗"
-expect outcomes("a8Ok3x debug-node-1 550e8400-dead-41d4 /user/login") == ""
-
-test "success and failure never line up, whatever is around them" (
-  before: List<u8>,
-  after: List<u8>,
-) {
-  // An unfinished color code would take the word's first letter as its own last.
-  (start, end) = (from_pieces(before).replace("\x1b", ""), from_pieces(after))
-  succeeded = pattern_of("{start}succeeded{end}")
-  failed = pattern_of("{start}failed{end}")
-  expect not pattern.lines_up(succeeded.tokens, failed.tokens)
-}
-
-type Part = ok | up | oK | uP | okay | setup | myT | x | failed | done | down
-type Parts = List<(Part, Bool)> where 1 <= it.size <= 5
-
-fn joined(parts: Parts, joiner: Str) -> Text {
-  parts
-    .map(((part, is_upper)) => if is_upper { part.name.upper_ascii() } else { "{part}" })
-    .join(joiner)
-}
-
-// Each is an ID or an address, whatever is put in place of the star.
-const id_forms: List<Text> = [
-  "V1StGXR8_*",
-  "*-7",
-  "a1-*_b2",
-  "/*",
-  "/api/*/list",
-  "https://shop.example/cart?step=*",
-  "*.example.com",
-  "*@example.org",
-  "*.internal:8080",
-  `\\files\*\`,
-  "/v1/things:*/list",
-  "/v1/things:x-*",
-  "src/*.py",
-]
-
-test "inside an ID or an address, only the longer outcome words set a line apart" (parts: Parts) {
-  (form, joiner) = (each(id_forms), each("-", "_"))
-  longer = parts.map(((part, _)) => part).filter(part => part is :failed | :done | :down)
-  expect template("upload {form.replace("*", joined(parts, joiner))} stored")
-    == "upload ___{longer.map(part => "{part}").join("-")} stored"
-}
-
-test "in a name that has no digit, so does a last part that's \"ok\" or \"up\"" (parts: Parts) {
-  (label, joiner) = each(("user ann-", "-"), ("session=x_", "_"), ("connected to api-", "-"))
-  has_longer = parts.any(((part, _)) => part is :failed | :done | :down)
-  ends_well = parts[parts.size - 1].0 is :ok | :up | :oK | :uP
-  name = "{label}{joined(parts, joiner)}"
-  is_id = vocabulary.is_jumbled(name.split_in(ascii_set(" =")).last() else panic("there's a name"))
-  is_outcome = has_longer or (ends_well and not is_id)
-  expect pattern_of(name).tokens.last()?.kind == some(if is_outcome { Kind.outcome } else { :name })
-}
-
-test "that last part doesn't count after a digit, a dot, a slash or strewn capitals" {
-  label = each("user ", "job=", "sent to ")
-  start = each("sync2", "nightly.sync", "nightly/db-sync", "UZbMDPhVPe-WCDkTdlF")
-  for ending in ["-ok", "_OK", "-up", "_Up"] {
-    expect pattern_of("{label}{start}{ending}").tokens.last()?.kind is some(:name | :value)
-    expect pattern_of("{label}sync{ending}").tokens.last()?.kind is some(:outcome)
-  }
-}
-
-test "anywhere else, \"ok\" and \"up\" are outcomes" {
-  word = each("ok", "OK", "Ok", "up", "UP", "uP")
-  line = each(
-    "*",
-    "link 7 *",
-    "backup_*",
-    "*-again",
-    "Backup.*",
-    "db:*",
-    "/health *",
-    "node *",
-    "job -*-",
-    "user=*",
-    "status=all-*",
-    "sent to *",
-    "NightlyDatabaseBackup_*",
-    "NightlyDbBackupJob_*",
-    "NIGHTLY_DATABASE_BACKUP_*",
-    "MongoDBReplicaSet-*",
-    "isMyDbUp_*",
-    "eth0:*",
-    "status=200_*",
-    "10.0.0.1:*",
-    `{\"health\":\"*\"}`,
-    `body={\"health\":\"*\"}`,
-    `msg="backup *\r\n"`,
-  ).replace("*", word)
-  expect outcomes(line).lower_ascii().contains(word.lower_ascii())
-}
-
 // These are written out, so that a word can't drop out of the vocabulary unnoticed.
-const opposites: List<Text> = [
+pub const opposites: List<Text> = [
   "succeeded failed",
   "success failure",
   "successful unsuccessful",
@@ -211,13 +110,6 @@ const opposites: List<Text> = [
   "DEBUG FATAL",
 ]
 
-test "each of two opposite words is an outcome, even where a name could be" {
-  form = each("the nightly backup is *", "job *", "user=*", "backup 7 *; see the log", "[*] backup")
-  for pair in opposites {
-    for word in pair.words() { expect outcomes(form.replace("*", word)) == word }
-  }
-}
-
 test "only the first 2 KB of a template is drawn, and the whole line decides its row" {
   long = "very long ".repeat(300)
   expect template("{long}failed") == "{long[..2048]}…"
@@ -234,28 +126,6 @@ test "a key is never the unit of the number before it" {
   expect template("size=42 {key}=13") == "size=___ {key}=___"
   expect template("id: 42 {key}: 13") == "id: ___ {key}: ___"
 }
-
-test "an outcome that's a field of its own is kept, whichever value comes before it" (choice: u8) {
-  values =
-    ids + sample_addresses + ["05:36:30,120", "2027-01-06T05:36:30Z", "app/main.py:42", "5ms"]
-  value = each(values)
-  words = opposites.join(" ").words().list()
-  word = words[choice % words.size]
-
-  // A comma can be part of a query. A colon can be part of a URL or a path, or of an address such
-  // as ::1:dead.
-  is_hex = word is "bad" | "dead" and value.has(':') and addresses.is_hex_address("{value}:0")
-  takes_colon = value.starts_with("/") or value.contains("://") or is_hex
-  joiners = if value.has('?') { [",db=", ";db="] } else { [",db=", ";db=", ",", ";"] }
-  for joiner in joiners + (if takes_colon { [] } else { [":"] }) {
-    for ending in ["", ".", ":x7", ",7"] {
-      expect outcomes("{value}{joiner}{word}{ending}") == word
-    }
-  }
-}
-
-expect template("fe80::dead:beef") == "___" and template("[::bad]:80") == "___"
-expect template("GET /orders?state=open,closed 200") == "GET ___ 200"
 
 // Each of these says something about the term after it.
 const sample_labels: List<Text> = [
@@ -296,9 +166,6 @@ test "any URL is one blank, and what's around it is kept" (choices: List<u8>) {
   expect pattern_of(form.replace("*", url)).tokens == pattern_of(form.replace("*", "/a")).tokens
 }
 
-expect template("GET /= or /? or // 200") == "GET ___ or ___ or ___ 200"
-expect outcomes("/db(offline) /cart[status=500] /cart(id=7,code=1)") == "offline 500 1"
-
 // These are written out, as logs spell them.
 pub const time_units: List<Text> = [
   "ns", "nsec", "nsecs", "nanos", "us", "µs", "usec", "usecs", "micros", "ms", "msec", "msecs",
@@ -316,13 +183,6 @@ test "a hex ID and a duration are two blanks, whatever they are" (number: u32, h
   }
 }
 
-test "an outcome that's assigned to a path is kept" {
-  start = each("/db=", "dir:/db=", "/db(1)=", "/db[0]:", "/app/main.py(42):")
-  for word in opposites.join(" ").words() { expect outcomes("{start}{word}") == word }
-}
-
-expect template("GET /issues?state=open&q=is[0]:closed 200") == "GET ___ 200"
-
 pub fn letters(choices: [u8]) -> Text {
   choices.map(choice => "{Char('a' + choice % 26)}").join("")
 }
@@ -330,93 +190,6 @@ pub fn letters(choices: [u8]) -> Text {
 // The word in lower case, capitalized and in capitals.
 pub fn spellings(word: Str) -> List<Text> {
   ["{word}", word[..1].upper_ascii() + word[1..], word.upper_ascii()]
-}
-
-const places_for_a_state: List<Text> = [
-  "*",
-  "node *",
-  "lag is *.",
-  "user=*",
-  `{"db":"*"}`,
-  "[*] db",
-  "db:*",
-  "web-1:*",
-  "05:36:30:*:x7",
-  "/db,*",
-  "/db(*)",
-  "/db=*",
-  "/db[0]:*",
-  "/a?b=c,db=*",
-]
-
-const places_inside_a_value: List<Text> = [
-  "/*", "/a/*/b", "/a?b=*", "/a?b=c,*", "job-42-*", "user ann-*", "*.example.com", "*@a.io", "*7",
-]
-
-test "a long word that starts with \"un\" is an outcome just where \"offline\" is" (
-  first: [u8; 6],
-  more: List<u8>,
-) {
-  for word in spellings("un{letters(first)}{letters(more)}") + spellings("offline") {
-    for place in places_for_a_state { expect outcomes(place.replace("*", word)) == word }
-    for place in places_inside_a_value { expect outcomes(place.replace("*", word)) == "" }
-  }
-}
-
-test "one that's shorter, or has other capitals or more than letters, isn't" {
-  word = each("una", "unicorn", "UNIFORM", "uNbounded", "UNbounded", "unXkPqRsTv", "under_way")
-  for place in places_for_a_state { expect outcomes(place.replace("*", word)) == "" }
-}
-
-test "an outcome that ends any value is kept, and the value is still one blank" (choice: u8) {
-  words = "{opposites.join(" ")} unresponsive IOError can't".words().map(word => "{word}")
-  word = words[choice % words.size]
-  ending = each("", ".", "!", ": x7", ",size=7", ";/dev/sdb", "(7)", "\"", "...x7", "...ok", ":ok")
-  more: List<Text> = ["/dev/sda", "https://a.io:80/b", `\\files\a`, "a.io:80", "05:36:30"]
-  for value in (ids + sample_addresses + more).filter(value => not value.has('?')) {
-    for (joiner, shown) in [(":", ":"), ("...", "..."), (".......", "...")] {
-      // These spell one IPv6 address.
-      if joiner == ":" and word is "bad" | "dead" and value.contains("::") { continue }
-      expect template("to {value}{joiner}{word}{ending}")
-        == "to ___{shown}{template("{word}{ending}")}"
-    }
-  }
-}
-
-test "it's blanked in a query, in the middle of a value and after fewer dots" {
-  word = each("ok", "offline", "unresponsive")
-  for form in [
-    "/a?b=c:*", "/a?b=c...*", "https://a.io/?...*", "/a:*/b", "/a:*.txt", "/a:*?b", "/a:*7",
-    "/a...*/b", "disk1...*-7", "disk1..*", "disk1.*", "job-42-*",
-  ] {
-    expect template(form.replace("*", word)) == "___"
-  }
-}
-
-test "the end of an IPv6 address isn't an outcome" {
-  address = each("fe80::dead", "::1:bad", "1:2:3:4:5:6:7:dead")
-  for start in ["", "/peers/", "tcp://"] { expect template("{start}{address}") == "___" }
-}
-
-expect template("10.0.0.1:8080:dead:ok") == "___:dead:ok"
-
-const base64_digits = "ABCDEFGHIJKLMNOPQRSTUVWXYZabcdefghijklmnopqrstuvwxyz0123456789+/"
-
-test "a value is one blank, though a random part of it starts like an outcome" (choices: [u8; 36]) {
-  drawn = choices.map(choice => "{Char(base64_digits[choice % 64])}").join("")
-  start = each("SHA256:", "ed25519:", "/verify/sig=", "/keys,")
-  for word in ["No", "oN", "ok", "UP", "yEs", "ERR", "bad", "dead", "Open", "alive", "unabcdef"] {
-    for rest in ["+{drawn}7", "/7{drawn}", "+bgkXUpJWGlEIGOCspRomTxdCARLviKwESY"] {
-      expect template("{start}{word}{rest}") == template("{start}nTh{rest}")
-    }
-  }
-}
-
-expect template("SHA256:No+bg6k SHA256:oN/bg6k smtp1:info@example.com /to=info@a.io") == "___"
-
-test "an outcome's field is kept when words go on from it" {
-  (word, rest) = (each("ERROR", "ok", "down", "failed"), each("/db", "/MainProcess", "+cached"))
-  expect outcomes("05:36:30:{word}{rest}") == "{word}{rest}"
 }
 
 // More tokens than any line of 64 KB has.
@@ -484,14 +257,6 @@ test "long lines that differ only in IDs, addresses and durations have one patte
 test "past its start, a line's pattern has only which outcomes occur" {
   expect pattern_of("{long_start()} a ok b failed c 7 ok").tokens
     == pattern_of("{long_start()} failed ok").tokens
-}
-
-test "no group of an IPv6 address is an outcome" (choices: [u8; 8], gap: u8) {
-  groups = choices.map(choice => ["2001", "db8", "bad", "dead"][choice % 4])
-  at = Int(gap % 8)
-  for address in [groups.join(":"), "{groups[..at].join(":")}::{groups[at + 1..].join(":")}"] {
-    for start in ["", "/peers/", "tcp://"] { expect template("{start}{address}") == "___" }
-  }
 }
 
 const short_escapes = [
