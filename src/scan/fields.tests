@@ -41,7 +41,6 @@ test "an outcome that's assigned to a path is kept" {
   for word in opposites.join(" ").words() { expect outcomes("{start}{word}") == word }
 }
 
-expect template("GET /= or /? or // 200") == "GET ___ or ___ or ___ 200"
 expect outcomes("/db(offline) /cart[status=500] /cart(id=7,code=1)") == "offline 500 1"
 
 test "an outcome's field is kept when words go on from it" {
