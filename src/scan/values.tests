@@ -1,6 +1,6 @@
 // IDs, addresses and durations, which are blanks.
 import ../pattern { Kind }
-import ../scan { ids, keys, pattern_of, sample_addresses, template, time_units }
+import ../scan { ids, keys, outcomes, pattern_of, sample_addresses, template, time_units }
 
 const durations: List<Text> = [
   "5ms",
@@ -81,4 +81,14 @@ test "a key is never the unit of the number before it" {
   key = each(keys)
   expect template("size=42 {key}=13") == "size=___ {key}=___"
   expect template("id: 42 {key}: 13") == "id: ___ {key}: ___"
+}
+
+test "a unit joins a plain number even across a slash, and doesn't join a code" {
+  expect template("sent 120 / s in all") == "sent ___ in all"
+  expect template("status 5xx ms, code +5 ms") == "status 5xx ms, code +5 ms"
+  expect outcomes("GET /a -> 500 code +12 ms") == "500 +12"
+}
+
+test "a huge term that ends in a unit's name isn't taken for that unit" {
+  expect outcomes("5 failed-ms{`\n`.repeat(96 * 1024 - 1)}").contains("failed")
 }
