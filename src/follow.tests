@@ -94,7 +94,7 @@ test "the hole that a truncation leaves isn't part of a line" {
   expect drain(edit follower) == "two\n"
 }
 
-test "nor is one that comes after a line feed, as `echo > app.log` leaves it" {
+test "a hole after a line feed, as `echo > app.log` leaves, isn't part of a line" {
   append("app.log", "cache hit\n")
   var follower = Follower.open("app.log", skips_backlog: true)
   truncate("app.log")

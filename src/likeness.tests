@@ -20,7 +20,7 @@ test "an outcome sets lines apart, however much else they share" {
   expect of("{shared} job succeeded", "{shared} job failed") == :unlike
 }
 
-test "so does an action that isn't in the vocabulary" {
+test "an action sets lines apart, even if it isn't in the vocabulary" {
   expect of("the nightly backup job wedged", "the nightly backup job flourished") == :unlike
   expect of("user authentication failed", "user ann failed") == :unlike
 }

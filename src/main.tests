@@ -53,7 +53,7 @@ fn watch_pair(earlier: [Str], later: [Str]) -> HostProcess {
 
 // ---- Starting and stopping ----
 
-test "it counts lines as they arrive, until q" with scenarios {
+test "the monitor counts lines as they arrive, until q" with scenarios {
   scenarios.run(main, autostart: false, () => {
     write_file("app.log", "one\ntwo\nthr")
     monitor = start_command("app.log", has_terminal: true)
@@ -81,7 +81,7 @@ test "the terminal is put back after SIGTERM" with scenarios {
   })
 }
 
-test "it says so if there's no file or no terminal" with scenarios {
+test "the monitor says so if there's no file or no terminal" with scenarios {
   scenarios.run(main, autostart: false, () => {
     missing = run_command("app.log")
     expect missing.exit_code == 1 and missing.stderr.contains("no such file")
@@ -93,7 +93,7 @@ test "it says so if there's no file or no terminal" with scenarios {
 
 // ---- Options ----
 
-test "it takes a file or --practice, and not both" with scenarios {
+test "the monitor takes a file or --practice, and not both" with scenarios {
   scenarios.run(main, autostart: false, () => {
     for arguments in ["", "app.log --practice"] {
       refused = run_command(arguments)
@@ -153,7 +153,8 @@ test "--surge takes a whole number from 2 to 1,000" with scenarios {
 
 // ---- Following the log ----
 
-test "it settles in for 30 seconds, and looks at the log five times a second" with scenarios {
+test "the monitor settles in for 30 seconds, and looks at the log five times a second"
+    with scenarios {
   scenarios.run(main, autostart: false, () => {
     monitor = watch_log([], options: "")
     expect shows(monitor, "settling in, 30s")
@@ -164,7 +165,7 @@ test "it settles in for 30 seconds, and looks at the log five times a second" wi
   })
 }
 
-test "it waits for a log that's removed, and follows the next" with scenarios {
+test "the monitor waits for a log that's removed, and follows the next" with scenarios {
   scenarios.run(main, autostart: false, () => {
     monitor = watch_log(["one"], options: "")
     scenarios.remove_file("app.log")

@@ -8,7 +8,7 @@ fn activity_of(bursts: [(Size, Size)]) -> Activity {
   activity
 }
 
-test "it takes 20 lines in the ten seconds that are over" {
+test "a surge takes 20 lines in the ten seconds that are over" {
   expect not passes(activity_of([(25, 19)]), 26, 5)
   now = each(25..=36)
   expect passes(activity_of([(25, 20)]), now, 5) == (26 <= now <= 35)
@@ -20,13 +20,13 @@ test "the usual rate is over as many seconds as the watch has had" {
   expect not passes(activity_of([(0, 20), (29, enough - 1)]), 30, factor)
 }
 
-test "and over 300 at most, which end where the last ten begin" {
+test "the usual rate is over 300 seconds at most, which end where the last ten begin" {
   second = each(89, 90, 389, 390)
   expect passes(activity_of([(second, 1), (399, 20)]), 400, 601) == (second is 89 | 390)
   expect passes(activity_of([(second, 1), (399, 20)]), 400, 600)
 }
 
-test "it takes twice the lines of any ten seconds that ended 45 to 300 seconds ago" {
+test "a surge takes twice the lines of any ten seconds that ended 45 to 300 seconds ago" {
   second = each(89, 90, 354, 355)
   expect passes(activity_of([(second, 50), (399, 99)]), 400, 5) == (second is 89 | 355)
   expect passes(activity_of([(second, 50), (399, 100)]), 400, 5)
