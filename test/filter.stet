@@ -1,6 +1,6 @@
 // Filters 100,000 long rows in the built program, PROGRAM.
 import io
-import ./monitor { Monitor, word_for }
+import ./monitor { Monitor, program, word_for }
 
 // Each row has its own word, which only the last part of its template has after "payment".
 fn long_line(number: Size) -> Text {
@@ -22,10 +22,9 @@ fn time_to_sort(edit monitor: Monitor) -> Duration {
 }
 
 fn main() {
-  program = Env.get("PROGRAM") else panic("PROGRAM isn't set")
   log = io.open_to_write("long.log")
   for number in 0..100_000 { log.add(long_line(number)) }
-  var monitor = Monitor.start("{program} --settle 0s --surge off long.log")
+  var monitor = Monitor.start("{program()} --settle 0s --surge off long.log")
   monitor.wait_for(["100,000 templates"])
   unfiltered = time_to_sort(edit monitor)
 

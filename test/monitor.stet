@@ -8,6 +8,8 @@ import extra/tui
 const columns = 100
 const rows = 24
 
+pub fn program() -> Setting { Env.get("PROGRAM") else panic("PROGRAM isn't set") }
+
 pub type Monitor { child: exec.Child, pub terminal: net.ConnId, screen: tui.Pane }
 
 pub fn Monitor.start(command: Command) -> Monitor {

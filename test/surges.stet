@@ -1,7 +1,7 @@
 // Has a tenth of 100,000 rows surge at once, in the built program, PROGRAM.
 import io
 import tasks
-import ./monitor { Monitor, word_for }
+import ./monitor { Monitor, program, word_for }
 
 // A line that has no word in common with that for any other number.
 fn free_text(number: Size) -> Text {
@@ -10,11 +10,10 @@ fn free_text(number: Size) -> Text {
 }
 
 fn main() {
-  program = Env.get("PROGRAM") else panic("PROGRAM isn't set")
   lines = List.filled_by(100_000, number => free_text(number))
   log = io.open_to_write("many.log")
   log.add(lines.join(""))
-  var monitor = Monitor.start("{program} --settle 0s many.log")
+  var monitor = Monitor.start("{program()} --settle 0s many.log")
   monitor.wait_for(["100,000 templates"])
 
   // The first test is of the seconds from 10 to 20.
