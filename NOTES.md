@@ -21,7 +21,6 @@
 - A line is complete at its line feed. An empty line counts, and has a row of its own.
 - An unfinished line is dropped when its file is truncated or given up. With `--tail`, one that's unfinished at the start is counted once it's complete.
 - The log is looked at five times a second. Lines that are truncated away before they're read can't be counted, and nor can a file that has the name only between two looks.
-- A truncation is noticed by the 1 KB before the reading position. If the file regrows with just those bytes there, it passes for the same log.
 - A log that's missing or isn't a regular file at the start is an error, with exit code 1. Later, the monitor says so and keeps trying.
 
 ### Words and labels
@@ -34,7 +33,7 @@
 ### Status codes and units
 - A class such as `5xx` is a status code wherever a labeled number would be.
 - "exited" may be the last part of a longer word, as other labels may.
-- A status may have a minus sign. A number with a unit is no result, and nor is one in a query or inside `"status": {…}`. Before a unit's name, though, it may still be a request's status code.
+- A status may have a minus sign. A number in a query or inside `"status": {…}` is no result.
 - `success=0`, `status=1006` and `exited with 1` aren't a request's status code, so `GET /cart -> 500 success=0` keeps its 500.
 - A unit's name is a key, and no unit, in `status=500 bytes=13` and `status: 500 bytes: 13`.
 - The parts of a duration such as `1h 30m` make one blank. A size is never such a part, and nor is a term such as `12345d`, which is taken for a hex ID.
@@ -59,7 +58,7 @@
 ### Surges
 - A second's test for a surge is made at the next look at the log, before any more lines are counted. A key that's pressed before that look comes before the test. Seconds that pass while the monitor is busy or suspended are all tested afterward.
 - A surge's peak is its highest RATE at any test, passed or failed, from the one that began it to the one that ended it.
-- A merged row has one surge: the one that began last, or the higher in a tie, or else the older row's. It lasts while any part's would, or longer if the merged row passes, and until then its peak follows the merged row's RATE.
+- If a merged row's surges began at once, it has the higher, or else the older row's. Its surge lasts while any part's would, or longer if the merged row passes, and until then its peak follows the merged row's RATE.
 - The lines that were kept when a surge began include any that were already in the file. If another surge begins while they're shown, its lines take their place. Tab starts at the end of the lines that it switches to.
 - A surge's age is written as `19s`, `2m 0s` or `26h 0m 5s`.
 - `--surge` takes only digits or `off`, so `+5` and `OFF` are refused.
@@ -73,5 +72,5 @@
 
 ### What's drawn
 - On a screen of under 88 columns, the key help leaves out `down select`, to make room for `/`.
-- Only the first 4 KB of a real line is kept to show, and the first 2 KB of a template is drawn, so a filter finds nothing past that.
+- Only the first 4 KB of a real line is kept to show.
 - The outcomes past a huge line's start end its template, as a checksum such as `…3fa2c41b9d07e655`. That's seldom in the part that's drawn, so two such rows can look the same.

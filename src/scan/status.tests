@@ -241,7 +241,7 @@ expect outcomes("GET /cart 503 ms 200") == "200"
 expect outcomes("ERROR 500 GET / failed") == "ERROR 500 failed"
 expect outcomes("|\x1b[97;41m 500 \x1b[0m| 3ms |\x1b[97;44m GET \x1b[0m \"/ping\"") == "500"
 
-// These are the limits that README.md gives.
+// These are among the limits that README.md gives.
 expect outcomes("shelf 301 GET /cart -> 500") == "301"
 expect outcomes("[500] GET /cart") == ""
 
