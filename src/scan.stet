@@ -184,8 +184,10 @@ fn Scanner.add_mark(edit self, term: Term, near: [Term], at: Size) {
   token = mark_token(term.text)
 
   // A mark that's a blank takes a unit on behalf of the number before it, as in 120 / s.
-  @expects_unit =
-    token.is_blank() and units.is_next(near, at) and units.can_join(@context.previous, near[at + 1])
+  @expects_unit = token.is_blank()
+    and near.get(at + 1) is some(next)
+    and units.can_join(@context.previous, next)
+    and units.is_next(near, at)
   @context.pass_mark(token)
   @pattern.push(token, term.is_spaced)
 }

@@ -37,6 +37,7 @@ pub fn is_duration(lower: Str) -> Bool {
   unit = lower.trim_start_chars(number_bytes)
   lower.get(0) is some(first)
     and first.is_digit()
+    and not unit.is_empty()
     and vocabulary.is_time_unit(unit)
     and not (unit == "d" and lower.size >= min_hex_id_bytes and not lower.has('.'))
 }
